@@ -1,0 +1,144 @@
+// The course description: checkpoints, waves, and the race's own rules.
+must only panic explicitly
+
+import ./clock { Time }
+import ./input { Invalid }
+
+pub const max_age = 150
+const max_metres = 10_000_000
+const max_pace = 3600
+const max_team_size = 1_000_000
+
+pub type Age = Int where 0 <= it <= max_age
+pub type Metres = Int where 0 <= it <= max_metres
+pub type TeamSize = Int where 1 <= it <= max_team_size
+
+// Seconds per kilometre, which is also milliseconds per metre.
+pub type Pace = Int where 1 <= it <= max_pace
+
+pub data Checkpoint { name: Text, metres: Metres }
+pub data Wave { name: Text, gun: Time }
+
+// In course order. The first is the start, and the last is the finish.
+pub type Checkpoints = List<Checkpoint> where it.size >= 2
+
+pub data Course { checkpoints: Checkpoints, waves: List<Wave>, rules: Rules }
+
+pub data Rules {
+  age_limits: List<Age> = [20, 30, 40, 50, 60, 70],  // where each group but the youngest begins
+  team_size: TeamSize = 4,
+  may_miss: Size = 0,
+  fastest: Pace = 120,
+}
+
+pub fn Course.finish(self) -> Size { @checkpoints.size - 1 }
+
+pub fn Course.find_checkpoint(self, name: Str) -> Size? {
+  @checkpoints.find_where(checkpoint => checkpoint.name == name)
+}
+
+// One runner's being at a checkpoint at a time.
+pub data Sighting { checkpoint: Size, time: Time }
+
+// Says whether someone could get from one to the other, going forward at the fastest pace.
+pub fn Course.is_possible(self, from: Sighting, to: Sighting) -> Bool {
+  require from.checkpoint < @checkpoints.size, to.checkpoint < @checkpoints.size
+  claim if result { from.checkpoint < to.checkpoint and from.time < to.time }
+
+  metres = @checkpoints[to.checkpoint].metres - @checkpoints[from.checkpoint].metres
+  from.checkpoint < to.checkpoint and metres > 0 and to.time - from.time >= metres * @rules.fastest
+}
+
+// Groups are numbered from the youngest.
+pub fn Rules.age_group(self, age: Age) -> Size { @age_limits.count(limit => limit <= age) }
+
+pub fn Rules.age_group_name(self, group: Size) -> Text {
+  require group <= @age_limits.size
+
+  youngest = if group == 0 { 0 } else { @age_limits[group - 1] }
+  if @age_limits.get(group) is some(next) { "{youngest}-{next - 1}" } else { "{youngest}+" }
+}
+
+pub fn parse(text: Str) -> Course {
+  var checkpoints = List<Checkpoint>(), waves = List<Wave>(), rules = Rules {}
+  var rules_given = Set<Text>()
+  input.each_statement(text, (_, statement) => {
+    words = statement.words().list()
+    match words {
+      ["checkpoint", name, metres] => add_checkpoint(edit checkpoints, name, metres)
+      ["wave", name, gun] => add_wave(edit waves, name, gun)
+      else => {
+        rules.set(words)
+        rule = words.first() else panic("a statement isn't blank")
+        if rules_given.has(rule) { fail Invalid { message: "'{rule}' is given twice" } }
+        rules_given.add(rule)
+      }
+    }
+  })
+
+  if checkpoints.size < 2 {
+    fail Invalid { message: "a course needs a start and a finish" }
+  }
+
+  if waves.is_empty() { fail Invalid { message: "a course needs a wave" } }
+  Course { checkpoints, waves, rules }
+}
+
+// A checkpoint's name begins the names of its logs, and ends there at a dot.
+const name_letters = ascii_set_where(c => c is 'a'..='z' | 'A'..='Z' | '0'..='9' | '-' | '_')
+
+fn add_checkpoint(edit checkpoints: List<Checkpoint>, name: Str, distance: Str) {
+  if name.skip(0, name_letters) < name.size {
+    fail Invalid { message: "a checkpoint's name can only have letters, digits, - and _" }
+  }
+
+  if checkpoints.any(other => other.name == name) {
+    fail Invalid { message: "there are two checkpoints called '{name}'" }
+  }
+
+  metres = input.number(distance, "a distance in metres", 0, max_metres)
+  if checkpoints.last() is some(before) {
+    if metres <= before.metres {
+      fail Invalid { message: "'{name}' must be further along than '{before.name}'" }
+    }
+  } else if metres != 0 {
+    fail Invalid { message: "the first checkpoint is the start, so it must be at 0 metres" }
+  }
+
+  checkpoints.push(Checkpoint { name, metres })
+}
+
+fn add_wave(edit waves: List<Wave>, name: Str, gun: Str) {
+  if waves.any(other => other.name == name) {
+    fail Invalid { message: "there are two waves called '{name}'" }
+  }
+
+  waves.push(Wave { name, gun: input.time(gun) })
+}
+
+fn Rules.set(edit self, words: [Str]) {
+  match words {
+    ["ages", ..] => @age_limits = parse_age_limits(words[1..])
+    ["team-size", count] => @team_size = input.number(count, "team-size", 1, max_team_size)
+    ["may-miss", count] => @may_miss = input.number(count, "may-miss", 0, max_metres)
+    ["fastest", pace] => @fastest = input.number(pace, "seconds per kilometre", 1, max_pace)
+    else => fail Invalid {
+      message: "expected checkpoint NAME METRES, wave NAME TIME, ages AGE..., team-size COUNT, "
+        + "may-miss COUNT or fastest SECONDS",
+    }
+  }
+}
+
+fn parse_age_limits(words: [Str]) -> List<Age> {
+  var limits = List<Age>()
+  for word in words {
+    age = input.number(word, "an age", 1, max_age)
+    if limits.last() is some(before) and age <= before {
+      fail Invalid { message: "the ages must go up" }
+    }
+
+    limits.push(age)
+  }
+
+  limits
+}
