@@ -33,6 +33,14 @@ pub data Rules {
 
 pub fn Course.finish(self) -> Size { @checkpoints.size - 1 }
 
+pub fn Course.checkpoint(self, index: Size) -> read Checkpoint {
+  @checkpoints.get(index) else panic("a checkpoint's index comes from this course")
+}
+
+pub fn Course.wave(self, index: Size) -> read Wave {
+  @waves.get(index) else panic("a wave's index comes from this course")
+}
+
 pub fn Course.find_checkpoint(self, name: Str) -> Size? {
   @checkpoints.find_where(checkpoint => checkpoint.name == name)
 }
@@ -42,10 +50,9 @@ pub data Sighting { checkpoint: Size, time: Time }
 
 // Says whether someone could get from one to the other, going forward at the fastest pace.
 pub fn Course.is_possible(self, from: Sighting, to: Sighting) -> Bool {
-  require from.checkpoint < @checkpoints.size, to.checkpoint < @checkpoints.size
   claim if result { from.checkpoint < to.checkpoint and from.time < to.time }
 
-  metres = @checkpoints[to.checkpoint].metres - @checkpoints[from.checkpoint].metres
+  metres = @checkpoint(to.checkpoint).metres - @checkpoint(from.checkpoint).metres
   from.checkpoint < to.checkpoint and metres > 0 and to.time - from.time >= metres * @rules.fastest
 }
 

@@ -25,6 +25,10 @@ pub type Entries {
 
 pub fn Entries.find(self, bib: Int) -> Size? { Size.of(try @runner_by_bib.get(bib)) }
 
+pub fn Entries.at(self, runner: Size) -> read Entry {
+  @all.get(runner) else panic("a runner's index comes from this list")
+}
+
 const columns: List<Text> = ["bib", "name", "gender", "age", "wave", "team"]
 
 pub fn parse(text: Str, course: Course) -> Entries {

@@ -1,0 +1,97 @@
+// The officials' corrections.
+must only panic explicitly
+
+import ./clock
+import ./course { Course, Sighting }
+import ./entries { Entries }
+import ./input { Invalid }
+import ./key
+
+// A checkpoint is an index into the course's checkpoints.
+pub type Ruling =
+  | time(Sighting)
+  | void(checkpoint: Size)
+  | excuse(checkpoint: Size)
+  | penalty(ms: clock.Time)
+  | disqualify
+
+pub data Correction { ruling: Ruling, line: Int, statement: Text }
+
+pub type Corrections { by_runner: Map<Size, List<Correction>> }
+
+pub fn Corrections.of(self, runner: Size) -> [Correction] { @by_runner.get(runner) else [] }
+
+const max_penalty_seconds = clock.end_of_clock / 1000 - 1
+
+// Corrections that contradict each other are refused, so their order never matters.
+pub fn parse(text: Str, course: Course, entries: Entries) -> Corrections {
+  var by_runner = Map<Size, List<Correction>>()
+  input.each_statement(text, (line, statement) => {
+    (bib, ruling) = parse_statement(statement.words().list(), course)
+    runner = entries.find(input.number(bib, "a bib", 0, key.max_bib))
+      else fail Invalid { message: "bib {bib} isn't on the entry list" }
+    by_runner.get_or_insert(runner, []).push(Correction { ruling, line, statement })
+  })
+
+  for runner, corrections in by_runner {
+    check_times(corrections, course, course.wave(entries.at(runner).wave).gun)
+  }
+
+  Corrections { by_runner }
+}
+
+// Each kind ends with a reason of at least one word.
+fn parse_statement(words: [Str], course: Course) -> (Text, Ruling) {
+  match words {
+    ["time", bib, name, time, _, ..] =>
+      (bib, :time(Sighting { checkpoint: checkpoint(name, course), time: input.time(time) }))
+    ["void", bib, name, _, ..] => (bib, :void(checkpoint(name, course)))
+    ["excuse", bib, name, _, ..] => {
+      excused = checkpoint(name, course)
+      if excused == course.finish() {
+        fail Invalid { message: "the finish can't be excused, but it can be given a time" }
+      }
+
+      (bib, :excuse(excused))
+    }
+    ["penalty", bib, seconds, _, ..] =>
+      (bib, :penalty(1000 * input.number(seconds, "a penalty's seconds", 1, max_penalty_seconds)))
+    ["disqualify", bib, _, ..] => (bib, :disqualify)
+    else => fail Invalid {
+      message: "expected time BIB CHECKPOINT TIME, void BIB CHECKPOINT, excuse BIB CHECKPOINT, "
+        + "penalty BIB SECONDS or disqualify BIB, and then a reason",
+    }
+  }
+}
+
+fn checkpoint(name: Str, course: Course) -> Size {
+  course.find_checkpoint(name)
+    else fail Invalid { message: "the course has no checkpoint called '{name}'" }
+}
+
+// A slip in typing a time could hand someone the race, so official times must be possible too.
+fn check_times(corrections: [Correction], course: Course, gun: clock.Time) {
+  var times = List<(Sighting, Int)>()
+  for correction in corrections {
+    if correction.ruling is :time(official) { times.push((official, correction.line)) }
+  }
+
+  times.sort_by_int(pair => pair.0.checkpoint)
+  var before: (Sighting, Int)? = none
+  for (official, line) in times {
+    if before is some((earlier, earlier_line)) {
+      if earlier.checkpoint == official.checkpoint {
+        fail Invalid { line, message: "line {earlier_line} already gives this time" }
+      }
+
+      if not course.is_possible(earlier, official) {
+        fail Invalid { line, message: "this time is too soon after the one on line {earlier_line}" }
+      }
+    } else if official.checkpoint > 0
+        and not course.is_possible(Sighting { checkpoint: 0, time: gun }, official) {
+      fail Invalid { line, message: "this time is too soon after the runner's wave" }
+    }
+
+    before = (official, line)
+  }
+}

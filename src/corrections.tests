@@ -1,0 +1,51 @@
+import ./course
+import ./entries
+
+fn parse_for_two(text: Str) -> Corrections {
+  race =
+    course.parse("checkpoint start 0\ncheckpoint half 1000\ncheckpoint finish 2000\nwave A 1:00:00")
+  parse(text, race, entries.parse("bib,name,gender,age,wave,team\n7,,F,,A,\n9,,M,,A,\n", race))
+}
+
+test "each kind of correction goes to its runner" {
+  text = """
+    time 9 finish 1:10:00 seen on video
+    # A comment
+    void 9 half the chip was in a bag
+    excuse 9 half sent the wrong way
+    penalty 9 30 littering
+    disqualify 9 rode a bicycle
+    """
+  corrections = parse_for_two(text)
+  expect corrections.of(0).is_empty()
+  expect corrections.of(1).map(correction => correction.ruling) == [
+    :time(Sighting { checkpoint: 2, time: 4_200_000 }),
+    :void(1),
+    :excuse(1),
+    :penalty(30_000),
+    :disqualify,
+  ]
+  expect corrections.of(1)[4].line == 6
+}
+
+fn refusal(text: Str) -> Text {
+  _ = parse_for_two(text) catch e { return "{e.line else 0}: {e.message}" }
+  "accepted"
+}
+
+test "a correction that can't be right is refused" {
+  expect refusal("disqualify 8 why") == "1: bib 8 isn't on the entry list"
+  expect refusal("disqualify 7").ends_with("and then a reason")
+  expect refusal("void 7 hill why") == "1: the course has no checkpoint called 'hill'"
+  expect refusal("excuse 7 finish why").starts_with("1: the finish can't be excused")
+  expect refusal("penalty 7 -5 why").starts_with("1: a penalty's seconds must be a whole number")
+}
+
+test "official times must be possible, in whatever order they're written" {
+  expect refusal("time 7 half 1:05:00 why\ntime 7 half 1:06:00 why")
+    == "2: line 1 already gives this time"
+  expect refusal("time 7 finish 1:06:59 why\ntime 7 half 1:05:00 why")
+    == "1: this time is too soon after the one on line 2"
+  expect refusal("time 7 half 1:01:59 why") == "1: this time is too soon after the runner's wave"
+  expect refusal("time 7 half 1:01:59 why\ntime 7 start 0:55:00 went early") == "accepted"
+}
