@@ -1,0 +1,113 @@
+import ./course
+
+// The gun is at 100, and each leg takes at least 10 ms. One checkpoint may be missed.
+const gun = 100
+
+fn tiny_course() -> Course {
+  course.parse("""
+    checkpoint start 0
+    checkpoint a 10
+    checkpoint b 20
+    checkpoint finish 30
+    wave A 0:00:00.100
+    fastest 1
+    may-miss 1
+    """)
+}
+
+fn at(checkpoint: Size, time: Time) -> Sighting { Sighting { checkpoint, time } }
+
+fn run_of(reads: [Sighting], rulings: [Ruling] = []) -> Run {
+  judge(tiny_course(), gun, rulings, reads)
+}
+
+fn clean() -> List<Sighting> { [at(0, 110), at(1, 130), at(2, 150), at(3, 170)] }
+
+test "a run is timed from mat to mat, without its warm-up and repeats" {
+  run = run_of([at(0, 99), at(0, 100), at(0, 101), at(3, 102), at(1, 130), at(2, 150), at(3, 170)])
+  expect run.time == 70
+  expect run.verdicts == [:before_start, :used, :repeat, :out_of_sequence, :used, :used, :used]
+}
+
+test "a runner whom the start mat missed is timed from the gun" {
+  run = run_of([at(1, 130), at(3, 170), at(0, 190)])
+  expect run.time == 70
+  expect run.visits == [:missed, :chip(130), :missed, :chip(170)]
+}
+
+test "too many missed checkpoints cost the place, unless they're excused" {
+  reads = [at(0, 110), at(3, 170)]
+  expect run_of(reads).status == :missed_checkpoints
+  expect run_of(reads, [:excuse(2)]).time == 60
+}
+
+test "going with an earlier wave gains nothing" {
+  reads = [at(0, 80), at(1, 110), at(2, 130), at(3, 150)]
+  expect run_of(reads).status == :in_doubt
+  expect run_of(reads, [:time(at(0, 80))]).time == 70
+}
+
+test "cutting the course isn't forgiven as a failed mat" {
+  run = run_of([at(0, 110), at(1, 130), at(2, 150), at(3, 151)])
+  expect run.status == :in_doubt and run.visits[2] == :doubtful
+}
+
+test "runs that don't reach the finish" {
+  expect run_of([]).status == :did_not_start
+  expect run_of([at(0, 50)]).status == :did_not_start
+  run = run_of([at(0, 110), at(2, 150)])
+  expect run.status == :did_not_finish
+  expect run.visits == [:chip(110), :missed, :chip(150), :not_reached]
+}
+
+test "an official time overrules the chip, and the reads that don't fit it" {
+  run = run_of(clean(), [:time(at(3, 155)), :excuse(2)])
+  expect run.time == 45
+  expect run.verdicts == [:used, :used, :out_of_sequence, :overruled]
+}
+
+test "voided reads leave a missed checkpoint" {
+  run = run_of(clean(), [:void(1)])
+  expect run.visits[1] == :missed and run.verdicts[1] == :voided and run.time == 60
+}
+
+test "penalties add up, and a disqualified runner has no time" {
+  expect run_of(clean(), [:penalty(5), :penalty(7)]).time == 72
+  run = run_of(clean(), [:disqualify])
+  expect run.status == :disqualified and run.time is none
+}
+
+type Mat = Int where 0 <= it <= 3
+type Tick = Int where 0 <= it <= 15
+
+test "every time has evidence, in course order and at a possible pace" (
+  ticks: List<(Mat, Tick)>,
+  voided: Mat?,
+  timed: (Mat, Tick)?,
+) {
+  reads = ticks.map(((mat, tick)) => at(mat, 90 + 5 * tick)).sorted_by(read => read.time)
+  var rulings = List<Ruling>()
+  if voided is some(mat) { rulings.push(:void(mat)) }
+  if timed is some((mat, tick)) { rulings.push(:time(at(mat, gun + 10 * mat + 3 * tick))) }
+  run = run_of(reads, rulings)
+
+  var used = List<Sighting>(), before = at(0, gun)
+  for mat, visit in run.visits {
+    time = visit.time() else continue
+    expect time - before.time >= 10 * (mat - before.checkpoint)
+    before = at(mat, time)
+    expect (visit is :official(_)) == rulings.has(:time(before))
+    if visit is :chip(_) {
+      expect voided != mat
+      used.push(before)
+    }
+  }
+
+  var marked_used = List<Sighting>()
+  for i, read in reads {
+    if run.verdicts[i] is :used { marked_used.push(read) }
+  }
+
+  expect marked_used == used
+  if run.time is some(time) { expect time >= 30 }
+}
