@@ -1,0 +1,35 @@
+// Team scores: the sum of the times of a team's fastest finishers.
+import ./course { TeamSize }
+import ./entries { Entries }
+import ./ranking { Finisher }
+
+// A team with too few finishers has no score.
+pub data Team { name: Text, scorers: List<Finisher>, score: Score? }
+pub data Score { total: Size, place: Int }
+
+// `finishers` has to be in order of time. Returns the teams by place and then by name, with those
+// that have no score last.
+pub fn score(finishers: [Finisher], entries: Entries, team_size: TeamSize) -> List<Team> {
+  var scorers_by_team = Map<Text, List<Finisher>>()
+  for entry in entries.all {
+    if entry.team is some(name) { _ = scorers_by_team.get_or_insert(name, []) }
+  }
+
+  for finisher in finishers {
+    name = entries.at(finisher.runner).team else continue
+    edit scorers = scorers_by_team.get(name) else panic("every team was added above")
+    if scorers.size < team_size { scorers.push(finisher) }
+  }
+
+  var complete = List<Team>(), incomplete = List<Team>()
+  for name, scorers in scorers_by_team {
+    edit list = if scorers.size == team_size { complete } else { incomplete }
+    list.push(Team { name, scorers, score: none })
+  }
+
+  totals = complete.map(team => team.scorers.sum(scorer => scorer.time))
+  for i, place in ranking.places(totals) { complete[i].score = Score { total: totals[i], place } }
+  complete.sort_by(team => (team.score?.place else 0, team.name[..]))
+  incomplete.sort_by(team => team.name[..])
+  complete + incomplete
+}
