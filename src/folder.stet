@@ -1,0 +1,57 @@
+// Loads an event from its folder.
+import io
+import ./corrections
+import ./course { Course }
+import ./entries
+import ./event { Event }
+import ./input { Invalid }
+import ./key
+import ./reads { LogFile, LogFiles }
+
+// `file` is a name within the event's folder.
+pub data BadFile { file: Text, problem: Invalid }
+
+pub fn BadFile.message(self) -> Text {
+  line = if @problem.line is some(number) { ":{number}" } else { "" }
+  "{@file}{line}: {@problem.message}"
+}
+
+pub fn load(folder: Path) -> Event {
+  race = course.parse(io.read_text("{folder}/course.txt")) catch Invalid(problem) {
+    fail BadFile { file: "course.txt", problem }
+  }
+
+  entered = entries.parse(io.read_text("{folder}/entries.csv"), race) catch Invalid(problem) {
+    fail BadFile { file: "entries.csv", problem }
+  }
+
+  rulings = io.read_text("{folder}/corrections.txt") catch io.Error { reason: :missing, .. } { "" }
+  corrected = corrections.parse(rulings, race, entered) catch problem {
+    fail BadFile { file: "corrections.txt", problem }
+  }
+
+  merged = reads.load(read_logs("{folder}/logs", race), entered)
+  Event { course: race, entries: entered, corrections: corrected, reads: merged }
+}
+
+// A file that belongs to no checkpoint is refused. If it's a misnamed log, skipping it would cost
+// runners their places.
+fn read_logs(folder: Path, race: Course) -> LogFiles {
+  var files = List<LogFile>()
+  for name in io.list_names(folder) {
+    if name.starts_with(".") { continue }
+    checkpoint = race.find_checkpoint(name.cut('.').0) else fail BadFile {
+      file: "logs/{name}",
+      problem: Invalid { message: "a log's name must be a checkpoint's, up to its first dot" },
+    }
+
+    files.push(LogFile { name, checkpoint, bytes: io.read("{folder}/{name}") })
+  }
+
+  if files.size > key.max_logs {
+    problem = Invalid { message: "a key only has room for {key.max_logs} logs" }
+    fail BadFile { file: "logs", problem }
+  }
+
+  files
+}
