@@ -31,6 +31,49 @@ test "the example's overall results" with scenarios {
   })
 }
 
+test "the example's age groups, teams, splits and missed checkpoints" with scenarios {
+  with_example(() => {
+    expect run_command("results race --out out").exit_code == 0
+    expect read_file("out/age-groups.csv") == """
+      age_group,place,bib,name,age,time,overall_place
+      F18-39,1,1,Ada Okafor,34,00:19:10.400,1
+      F18-39,2,3,"Chen, Mei",29,00:20:30.000,3
+      F60+,1,5,Eva Novák,62,00:31:00.000,6
+      M0-17,1,4,Dev Patel,17,00:20:30.000,3
+      M40-59,1,2,Ben Silva,41,00:19:30.000,2
+
+      """
+    expect read_file("out/teams.csv") == """
+      place,team,total,scorers,bibs
+      1,Harriers,00:38:40.400,2,1 2
+      2,Bakers,00:41:00.000,2,3 4
+      ,Owls,,1,7
+
+      """
+    expect read_file("out/missed.csv") == """
+      bib,name,status,checkpoint,finding,last_seen,last_seen_at,next_seen,next_seen_at
+      3,"Chen, Mei",finished,start,missed,,,bridge,09:08:10.000
+      4,Dev Patel,finished,hill,missed,bridge,09:13:02.000,finish,09:25:32.000
+      6,Finn Byrne,in_doubt,start,doubtful,,,bridge,09:10:00.000
+      8,Hana Sato,missed_checkpoints,bridge,missed,start,09:00:04.500,finish,09:15:04.500
+      8,Hana Sato,missed_checkpoints,hill,missed,start,09:00:04.500,finish,09:15:04.500
+      9,Ivo Kovač,did_not_finish,hill,not_reached,bridge,09:18:45.000,,
+
+      """
+
+    splits = read_file("out/splits.csv") else ""
+    expect splits.lines().size == 11
+    expect splits.lines()[0]
+      == "bib,name,status,started_at,split_bridge,leg_bridge,"
+        + "split_hill,leg_hill,split_finish,leg_finish"
+    expect splits.lines()[3]
+      == `3,"Chen, Mei",finished,09:00:00.000,00:08:10.000,00:08:10.000,`
+        + "00:14:15.000,00:06:05.000,00:20:30.000,00:06:15.000"
+    expect splits.lines()[4]
+      == "4,Dev Patel,finished,09:05:02.000,00:08:00.000,00:08:00.000,,,00:20:30.000,"
+  })
+}
+
 fn refused(message: Str) -> CommandResult {
   CommandResult { exit_code: 2, stderr: "funrun: {message}\n" }
 }

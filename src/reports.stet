@@ -9,12 +9,20 @@ import ./ranking { Finisher }
 
 pub table Report | file_name: Str {
   overall        | "overall.csv"
+  age_groups     | "age-groups.csv"
+  teams          | "teams.csv"
+  splits         | "splits.csv"
+  missed         | "missed.csv"
 }
 
 // Returns the file in pieces, which were made side by side.
 pub fn Report.text(self, event: Event, results: Results) -> List<Text> {
   match self {
     :overall => overall(event, results)
+    :age_groups => age_groups(event, results)
+    :teams => teams(event, results)
+    :splits => splits(event, results)
+    :missed => missed(event, results)
   }
 }
 
@@ -53,6 +61,92 @@ fn overall_row(edit out: Writer, event: Event, results: Results, runner: Size, p
     number(placed?.gender_place),
     number(placed?.group_place),
   ])
+}
+
+fn age_groups(event: Event, results: Results) -> List<Text> {
+  rules = event.course.rules
+  var grouped = results.finishers.filter(finisher => finisher.group_place is not none)
+  grouped.sort_by_int(
+    finisher => ranking.category(event.entries.at(finisher.runner), rules)
+      else panic("whoever has a place in a group has a group")
+  )
+  ["age_group,place,bib,name,age,time,overall_place\n"] + rows(grouped.size, (edit out, i) => {
+    finisher = grouped[i]
+    entry = event.entries.at(finisher.runner)
+    out.write_row([
+      age_group(entry, rules) else "",
+      number(finisher.group_place),
+      "{entry.bib}",
+      entry.name,
+      number(entry.age),
+      time(finisher.time),
+      "{finisher.place}",
+    ])
+  })
+}
+
+fn teams(event: Event, results: Results) -> List<Text> {
+  ["place,team,total,scorers,bibs\n"] + rows(results.teams.size, (edit out, i) => {
+    team = results.teams[i]
+    bibs = team.scorers.map(scorer => "{event.entries.at(scorer.runner).bib}").join(" ")
+    out.write_row([
+      number(team.score?.place),
+      team.name,
+      time(team.score?.total),
+      "{team.scorers.size}",
+      bibs,
+    ])
+  })
+}
+
+fn splits(event: Event, results: Results) -> List<Text> {
+  var header = "bib,name,status,started_at"
+  for checkpoint in event.course.checkpoints[1..] {
+    header.add(",split_{checkpoint.name},leg_{checkpoint.name}")
+  }
+
+  ["{header}\n"] + rows(results.runs.size, (edit out, runner) => {
+    run = results.runs[runner]
+    if run.status is :did_not_start { return }
+    entry = event.entries.at(runner)
+    for cell in ["{entry.bib}", entry.name, run.status.name, time(run.start)] {
+      out.write_cell(cell)
+    }
+
+    for checkpoint in 1..run.visits.size {
+      out.write_cell(time(run.split(checkpoint)))
+      out.write_cell(time(run.leg(checkpoint)))
+    }
+
+    out.end_row()
+  })
+}
+
+// A row for each gap in a run, and one for where an unfinished run was last seen.
+fn missed(event: Event, results: Results) -> List<Text> {
+  header = "bib,name,status,checkpoint,finding,last_seen,last_seen_at,next_seen,next_seen_at\n"
+  [header] + rows(results.runs.size, (edit out, runner) => {
+    run = results.runs[runner]
+    if run.visits.all(visit => visit is :not_reached) { return }
+    entry = event.entries.at(runner)
+    for checkpoint, visit in run.visits {
+      if visit.time() is not none { continue }
+      name = event.course.checkpoint(checkpoint).name
+      for cell in ["{entry.bib}", entry.name, run.status.name, name, visit.word()] {
+        out.write_cell(cell)
+      }
+
+      for seen in [run.last_seen_before(checkpoint), run.next_seen_after(checkpoint)] {
+        out.write_cell(
+          if seen is some(at) { event.course.checkpoint(at.checkpoint).name } else { "" }
+        )
+        out.write_cell(time(seen?.time))
+      }
+
+      out.end_row()
+      if visit is :not_reached { break }
+    }
+  })
 }
 
 pub fn age_group(entry: Entry, rules: Rules) -> Text? {

@@ -22,6 +22,15 @@ pub fn Visit.time(self) -> Time? {
   }
 }
 
+pub table Visit.word(self) -> Str {
+  :chip(_)     => "chip"
+  :official(_) => "official"
+  :excused     => "excused"
+  :missed      => "missed"
+  :doubtful    => "doubtful"
+  :not_reached => "not_reached"
+}
+
 pub type Status =
   | finished
   | in_doubt
@@ -39,6 +48,30 @@ pub data Run {
   penalty: Size,
   status: Status,
   time: Size?,
+}
+
+// The time from the runner's start.
+pub fn Run.split(self, checkpoint: Size) -> Size? { try @visits[checkpoint].time() - @start }
+
+// The time from the checkpoint before, if the runner has one at both.
+pub fn Run.leg(self, checkpoint: Size) -> Size? {
+  require checkpoint > 0
+
+  before = if checkpoint == 1 { 0 } else { try @split(checkpoint - 1) }
+  try @split(checkpoint) - before
+}
+
+pub fn Run.last_seen_before(self, checkpoint: Size) -> Sighting? {
+  @sighting(try @visits[..checkpoint].find_last_where(visit => visit.time() is not none))
+}
+
+pub fn Run.next_seen_after(self, checkpoint: Size) -> Sighting? {
+  later = @visits[checkpoint + 1..]
+  @sighting(checkpoint + 1 + try later.find_where(visit => visit.time() is not none))
+}
+
+fn Run.sighting(self, checkpoint: Size) -> Sighting? {
+  Sighting { checkpoint, time: try @visits[checkpoint].time() }
 }
 
 // `reads` has to be in order of time.
