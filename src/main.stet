@@ -1,6 +1,7 @@
 import cli
 import io
 import system
+import ./accounting
 import ./event
 import ./folder { BadFile }
 import ./reports { Report }
@@ -42,6 +43,14 @@ fn publish(path: Path, out: Path) {
     }
   } catch io.Error(e) {
     fail Failure.write_failed("the results are incomplete: {e}")
+  }
+
+  print(accounting.summary(race, results))
+}
+
+fn print(text: Str) {
+  io.with_stdout(add => add(text)) catch e {
+    fail Failure.write_failed("the output is incomplete: {e}")
   }
 }
 

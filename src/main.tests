@@ -74,6 +74,54 @@ test "the example's age groups, teams, splits and missed checkpoints" with scena
   })
 }
 
+test "the example's reads are all accounted for" with scenarios {
+  with_example(() => {
+    expect run_command("results race --out out").stdout == """
+      11 entered
+                6  finished
+                1  in_doubt
+                1  missed_checkpoints
+                1  did_not_finish
+                1  did_not_start
+                1  disqualified
+      39 read, from 6 logs
+               32  used: it gives the runner's time at its checkpoint
+                2  repeat: an earlier read at the checkpoint was used
+                2  before_start: it came before the runner's wave, or their official start
+                0  out_of_sequence: it doesn't fit the run in course order at a possible pace
+                0  overruled: an official gave a time for the checkpoint
+                0  voided: an official threw out the runner's reads at the checkpoint
+                1  unknown_bib: the bib isn't on the entry list
+                1  unreadable: the line isn't a time and a bib
+                1  cut_off: the log ends partway through the line
+      Runners with no time at a checkpoint, and one further on
+                2  start
+                1  bridge
+                2  hill
+
+      """
+    expect read_file("out/set-aside.csv") == """
+      log,line,reason,bib,time
+      finish.right.log,4,cut_off,,
+      hill.log,5,unreadable,,
+      bridge.log,6,unknown_bib,404,09:12:30.000
+      start.log,1,before_start,1,08:51:12.300
+      start.log,3,repeat,1,09:00:01.250
+      finish.right.log,2,repeat,1,09:19:11.450
+      start.log,7,before_start,6,09:00:20.000
+
+      """
+  })
+}
+
+test "a log's name is quoted where it needs to be" with scenarios {
+  with_example(() => {
+    write_file("race/logs/hill.a,b", "junk\n")
+    expect run_command("results race --out out").exit_code == 0
+    expect (read_file("out/set-aside.csv") else "").contains(`"hill.a,b",1,unreadable,,`)
+  })
+}
+
 fn refused(message: Str) -> CommandResult {
   CommandResult { exit_code: 2, stderr: "funrun: {message}\n" }
 }

@@ -1,6 +1,7 @@
 // The CSV files that are published.
 import csv { Writer }
 import parallel
+import ./accounting
 import ./clock
 import ./course { Rules }
 import ./entries { Entry }
@@ -13,6 +14,7 @@ pub table Report | file_name: Str {
   teams          | "teams.csv"
   splits         | "splits.csv"
   missed         | "missed.csv"
+  set_aside      | "set-aside.csv"
 }
 
 // Returns the file in pieces, which were made side by side.
@@ -23,6 +25,7 @@ pub fn Report.text(self, event: Event, results: Results) -> List<Text> {
     :teams => teams(event, results)
     :splits => splits(event, results)
     :missed => missed(event, results)
+    :set_aside => accounting.set_aside(event, results)
   }
 }
 
