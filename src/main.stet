@@ -3,6 +3,7 @@ import io
 import system
 import ./accounting
 import ./event
+import ./explain
 import ./folder { BadFile }
 import ./reports { Report }
 
@@ -10,6 +11,7 @@ import ./reports { Report }
 // entries.csv, logs/ and perhaps corrections.txt.
 type Command =
   | results(event: cli.File, ResultsOptions)  // write the rankings and reports
+  | explain(event: cli.File, bib: Int)        // show the evidence behind a runner's result
 
 data ResultsOptions {
   out: cli.File,  // the folder to write them in
@@ -19,7 +21,7 @@ Command is cli.Cli
 ResultsOptions is cli.Cli { out as "-o --out FOLDER" }
 
 // The ways that a run can fail. Each one holds the message for the user.
-type Failure = bad_input(Text) | write_failed(Text)
+type Failure = not_found(Text) | bad_input(Text) | write_failed(Text)
 
 fn load(path: Path) -> event.Event {
   folder.load(path) catch e {
@@ -48,6 +50,14 @@ fn publish(path: Path, out: Path) {
   print(accounting.summary(race, results))
 }
 
+fn show_evidence(path: Path, bib: Int) {
+  race = load(path)
+  print(
+    explain.explain(race, race.results(), bib)
+      else fail Failure.not_found("bib {bib} isn't on the entry list, and was never read")
+  )
+}
+
 fn print(text: Str) {
   io.with_stdout(add => add(text)) catch e {
     fail Failure.write_failed("the output is incomplete: {e}")
@@ -57,6 +67,7 @@ fn print(text: Str) {
 fn run(command: Command) {
   match command {
     :results(path, options) => publish(path.path(), options.out.path())
+    :explain(path, bib) => show_evidence(path.path(), bib)
   }
 }
 
@@ -68,6 +79,7 @@ fn main() -> u8 {
   command = cli.read<Command>("funrun") catch e { return cli.report(e) }
   run(command) catch failure {
     return match failure {
+      :not_found(message) => report_error(1, message)
       :bad_input(message) => report_error(2, message)
       :write_failed(message) => report_error(3, message)
     }

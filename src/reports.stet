@@ -173,6 +173,6 @@ fn number(value: Int?) -> Text {
   if value is some(n) { "{n}" } else { "" }
 }
 
-fn time(value: Size?) -> Text {
+pub fn time(value: Size?) -> Text {
   if value is some(ms) { clock.text(ms) } else { "" }
 }

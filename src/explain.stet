@@ -1,0 +1,122 @@
+// Shows the evidence behind one runner's result.
+import printf
+import unicode
+import ./clock
+import ./event { Event, Results }
+import ./key
+import ./ranking { Finisher }
+import ./reads { Read }
+import ./reports
+import ./run { Run }
+import ./verdict { Verdict }
+
+// It takes the same `results` as the published files do. Returns none if nothing is known of the
+// bib.
+pub fn explain(event: Event, results: Results, bib: Int) -> Text? {
+  runner = event.entries.find(bib) else return unknown_bib(event, bib)
+  run = results.runs[runner]
+  var out = heading(event, runner) + outcome(event, run)
+  if results.finishers.first_where(finisher => finisher.runner == runner) is some(finisher) {
+    out.add(places(event, results, finisher))
+  }
+
+  out.add("\n{checkpoints(event, run)}")
+  corrections = event.corrections.of(runner)
+  if not corrections.is_empty() { out.add("\nCorrections\n") }
+  for correction in corrections {
+    out.add("corrections.txt:{correction.line}  {safe(correction.statement)}\n")
+  }
+
+  out + "\n" + read_table(event, event.reads.of(runner), run.verdicts)
+}
+
+fn unknown_bib(event: Event, bib: Int) -> Text? {
+  reads = event.reads.of_unknown_bibs().filter(read => key.bib_of(read.key) == bib)
+  if reads.is_empty() { return none }
+  verdicts = List.filled(reads.size, Verdict.unknown_bib)
+  "Bib {bib} isn't on the entry list.\n\n{read_table(event, reads, verdicts)}"
+}
+
+fn heading(event: Event, runner: Size) -> Text {
+  entry = event.entries.at(runner)
+  wave = event.course.wave(entry.wave)
+  group = reports.age_group(entry, event.course.rules) else entry.gender.letter
+  "Bib {entry.bib}: {safe(entry.name)}, {group}, wave {safe(wave.name)} at {clock.text(wave.gun)}\n"
+}
+
+fn outcome(event: Event, run: Run) -> Text {
+  match run.status {
+    :finished => {
+      time = run.time else panic("a finisher has a time")
+      finish = run.visits[event.course.finish()].time() else panic("a finisher reached the finish")
+      origin = if run.visits[0].time() is none { "gun" } else { "start" }
+      penalty = if run.penalty > 0 { " + penalty {clock.text(run.penalty)}" } else { "" }
+      "Time {clock.text(time)} = finish {clock.text(finish)} - {origin} {clock.text(run.start)}{penalty}\n"
+    }
+    :in_doubt => "Not placed: a checkpoint's reads don't fit the run, so an official has to rule.\n"
+    :missed_checkpoints =>
+      "Not placed: missed more checkpoints than the {event.course.rules.may_miss} allowed.\n"
+    :did_not_finish => "Not placed: did not finish.\n"
+    :did_not_start => "Not placed: did not start.\n"
+    :disqualified => "Not placed: disqualified.\n"
+  }
+}
+
+fn places(event: Event, results: Results, finisher: Finisher) -> Text {
+  entry = event.entries.at(finisher.runner)
+  var out = "Place {finisher.place} of {results.finishers.size}, "
+    + "{finisher.gender_place} in {entry.gender.letter}"
+  if (finisher.group_place, reports.age_group(entry, event.course.rules))
+      is (some(place), some(group)) {
+    out.add(", {place} in {group}")
+  }
+
+  out.add("\n")
+  if results.teams.first_where(team => team.name == entry.team) is some(team) {
+    role = if team.scorers.has(finisher) { "Scores" } else { "Doesn't score" }
+    standing = if team.score is some(score) {
+      "is in place {score.place}"
+    } else {
+      "has too few finishers"
+    }
+
+    out.add("{role} for {safe(team.name)}, which {standing}\n")
+  }
+
+  out
+}
+
+fn checkpoints(event: Event, run: Run) -> Text {
+  var rows: List<List<Text>> = [["Checkpoint", "Evidence", "Clock", "Split", "Leg"]]
+  for index, visit in run.visits {
+    rows.push([
+      event.course.checkpoint(index).name,
+      visit.word(),
+      reports.time(visit.time()),
+      reports.time(if index > 0 { run.split(index) } else { none }),
+      reports.time(if index > 0 { run.leg(index) } else { none }),
+    ])
+  }
+
+  unicode.format_table(rows, [])
+}
+
+fn read_table(event: Event, reads: [Read], verdicts: [Verdict]) -> Text {
+  require reads.size == verdicts.size
+
+  if reads.is_empty() { return "No reads\n" }
+  var rows: List<List<Text>> = [["Read at", "Log line", "Verdict"]]
+  for i, read in reads {
+    verdict = verdicts[i]
+    rows.push([
+      clock.text(key.time_of(read.key)),
+      "{event.reads.log_of(read).name}:{read.line}",
+      if verdict is :used { verdict.name } else { "{verdict.name}: {verdict.meaning}" },
+    ])
+  }
+
+  unicode.format_table(rows, [])
+}
+
+// An entrant's name could hold a terminal's escape codes.
+fn safe(text: Str) -> Text { printf.replace_control_chars(text) }
