@@ -5,6 +5,7 @@ import ./accounting
 import ./event
 import ./explain
 import ./folder { BadFile }
+import ./invent
 import ./reports { Report }
 
 // Turns a fun run's checkpoint logs into results. An EVENT is a folder that has course.txt,
@@ -12,12 +13,20 @@ import ./reports { Report }
 type Command =
   | results(event: cli.File, ResultsOptions)  // write the rankings and reports
   | explain(event: cli.File, bib: Int)        // show the evidence behind a runner's result
+  | invent(InventOptions)                     // make up an event
 
 data ResultsOptions {
   out: cli.File,  // the folder to write them in
 }
 
+data InventOptions {
+  out: cli.File,                          // a new or empty folder for the event
+  runners: invent.RunnerCount = 300_000,  // how many are entered
+  seed: Int = 1,                          // the same seed gives the same event
+}
+
 Command is cli.Cli
+InventOptions is cli.Cli { out as "-o --out FOLDER" }
 ResultsOptions is cli.Cli { out as "-o --out FOLDER" }
 
 // The ways that a run can fail. Each one holds the message for the user.
@@ -58,6 +67,20 @@ fn show_evidence(path: Path, bib: Int) {
   )
 }
 
+fn save_invention(out: Path, runners: invent.RunnerCount, seed: Int) {
+  {
+    // A real event's logs can't be made again.
+    io.make_folders(out)
+    if not io.list_names(out).is_empty() { fail Failure.bad_input("--out isn't empty") }
+    io.make_folders("{out}/logs")
+    for file in invent.invent(runners, seed).files {
+      io.save(out.inside(file.name) else panic("the names are our own"), file.text, durable: false)
+    }
+  } catch io.Error(e) {
+    fail Failure.write_failed("the event is incomplete: {e}")
+  }
+}
+
 fn print(text: Str) {
   io.with_stdout(add => add(text)) catch e {
     fail Failure.write_failed("the output is incomplete: {e}")
@@ -68,6 +91,7 @@ fn run(command: Command) {
   match command {
     :results(path, options) => publish(path.path(), options.out.path())
     :explain(path, bib) => show_evidence(path.path(), bib)
+    :invent(options) => save_invention(options.out.path(), options.runners, options.seed)
   }
 }
 

@@ -202,3 +202,12 @@ test "a name can't run as a formula" with scenarios {
     expect (read_file("out/overall.csv") else "").contains("'=1+1")
   })
 }
+
+test "an invented event has results, and never replaces a real one" with scenarios {
+  with_example(() => {
+    runners = each(0, 30)
+    expect run_command("invent --out made-up --runners {runners}") == CommandResult {}
+    expect run_command("results made-up --out out").stdout.starts_with("{runners} entered")
+    expect run_command("invent --out race --runners 1") == refused("--out isn't empty")
+  })
+}
