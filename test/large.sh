@@ -1,0 +1,47 @@
+#!/bin/sh
+# Runs an invented event of full size through the built program, $PROGRAM. It runs in an empty folder.
+set -eu
+export LC_ALL=C
+
+fail() {
+  echo "$1"
+  exit 1
+}
+
+"$PROGRAM" invent --out race --runners 300000
+began=$(date +%s)
+"$PROGRAM" results race --out first > summary
+took=$(($(date +%s) - began))
+[ "$took" -le 20 ] || fail "the results took $took seconds"
+
+# Every line of every log was used or set aside.
+reads=$(cat race/logs/* | wc -l)
+used=$(awk '$2 == "used:" { gsub(",", "", $1); print $1 }' summary)
+set_aside=$(($(wc -l < first/set-aside.csv) - 1))
+[ "$reads" -gt 4000000 ] || fail "there are only $reads reads"
+[ "$reads" -eq $((used + set_aside)) ] || fail "$reads reads, $used used and $set_aside set aside"
+
+# Everyone is listed, and places follow times.
+[ "$(wc -l < first/overall.csv)" -eq 300001 ] || fail "overall.csv doesn't list everyone"
+awk -F, 'NR > 1 && $1 != "" {
+  if ($9 != time) place = NR - 1
+  if ($9 < time || $1 != place) exit 1
+  time = $9
+}' first/overall.csv || fail "a place is wrong"
+
+winner=$(awk -F, 'NR == 2 { print $2; exit }' first/overall.csv)
+"$PROGRAM" explain race "$winner" > evidence
+grep -q '^Place 1 of ' evidence || fail "the winner's evidence disagrees"
+
+# Logs are loaded by name, so renaming them changes the order. The lines are also dealt out afresh
+# and turned backward, which gives the vector merge quite different streams.
+for checkpoint in start 5k 10k 15k 20k finish; do
+  cat race/logs/"$checkpoint".* | tac > lines
+  rm race/logs/"$checkpoint".*
+  split -n r/3 lines race/logs/"$checkpoint".
+done
+
+"$PROGRAM" results race --out second > /dev/null
+for report in overall age-groups teams splits missed; do
+  cmp "first/$report.csv" "second/$report.csv"
+done
