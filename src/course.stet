@@ -7,11 +7,11 @@ import ./input { Invalid }
 pub const max_age = 150
 const max_metres = 10_000_000
 const max_pace = 3600
-const max_team_size = 1_000_000
+const max_count = 1_000_000
 
 pub type Age = Int where 0 <= it <= max_age
 pub type Metres = Int where 0 <= it <= max_metres
-pub type TeamSize = Int where 1 <= it <= max_team_size
+pub type TeamSize = Int where 1 <= it <= max_count
 
 // Seconds per kilometre, which is also milliseconds per metre.
 pub type Pace = Int where 1 <= it <= max_pace
@@ -126,8 +126,8 @@ fn add_wave(edit waves: List<Wave>, name: Str, gun: Str) {
 fn Rules.set(edit self, words: [Str]) {
   match words {
     ["ages", ..] => @age_limits = parse_age_limits(words[1..])
-    ["team-size", count] => @team_size = input.number(count, "team-size", 1, max_team_size)
-    ["may-miss", count] => @may_miss = input.number(count, "may-miss", 0, max_metres)
+    ["team-size", count] => @team_size = input.number(count, "team-size", 1, max_count)
+    ["may-miss", count] => @may_miss = input.number(count, "may-miss", 0, max_count)
     ["fastest", pace] => @fastest = input.number(pace, "seconds per kilometre", 1, max_pace)
     else => fail Invalid {
       message: "expected checkpoint NAME METRES, wave NAME TIME, ages AGE..., team-size COUNT, "

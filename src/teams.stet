@@ -27,9 +27,11 @@ pub fn score(finishers: [Finisher], entries: Entries, team_size: TeamSize) -> Li
     list.push(Team { name, scorers, score: none })
   }
 
-  totals = complete.map(team => team.scorers.sum(scorer => scorer.time))
-  for i, place in ranking.places(totals) { complete[i].score = Score { total: totals[i], place } }
-  complete.sort_by(team => (team.score?.place else 0, team.name[..]))
+  complete.sort_by(team => (total_of(team), team.name[..]))
   incomplete.sort_by(team => team.name[..])
+  totals = complete.map(team => total_of(team))
+  for i, place in ranking.places(totals) { complete[i].score = Score { total: totals[i], place } }
   complete + incomplete
 }
+
+fn total_of(team: Team) -> Int { team.scorers.sum(scorer => scorer.time) }
