@@ -83,6 +83,14 @@ pub fn judge(course: Course, gun: Time, rulings: [Ruling], reads: [Sighting]) ->
   claim (result.time is not none) == (result.status is :finished)
   claim if rulings.has(:disqualify) { result.time is none }
 
+  // Nobody else is denied a finish, and nobody gets one with a gap that should have been
+  // questioned.
+  claim (result.status is :finished)
+    == (not rulings.has(:disqualify)
+      and result.visits.last() is some(:chip(_) | :official(_))
+      and not result.visits.has(:doubtful)
+      and result.visits[1..].count(visit => visit is :missed) <= course.rules.may_miss)
+
   var visits = List.filled(course.checkpoints.size, Visit.not_reached), penalty: Size = 0
   for ruling in rulings {
     match ruling {
@@ -181,11 +189,6 @@ fn mark_gaps(edit visits: [Visit], rulings: [Ruling], reads: [Sighting]) {
 // A missed start isn't counted against `may_miss`, since being timed from the gun is its own cost.
 fn status_of(visits: [Visit], may_miss: Size, is_disqualified: Bool) -> Status {
   require visits.size >= 2
-  claim (result is :finished)
-    == (not is_disqualified
-      and visits[visits.size - 1] is :chip(_) | :official(_)
-      and not visits.has(:doubtful)
-      and visits[1..].count(visit => visit is :missed) <= may_miss)
 
   if is_disqualified { return :disqualified }
   if visits[visits.size - 1].time() is none {
