@@ -2,6 +2,8 @@
 
 ## Open questions
 - SPEC.md doesn't say whether a race is ranked by chip time or by gun time. It's ranked by chip time here, and the gun time is printed beside it.
+- SPEC.md doesn't say what happens to a runner who goes with an earlier wave. They're `in_doubt`, with no place, until an official rules. A race that allows it would need a `time` correction for each one's start.
+- SPEC.md doesn't say that the readers' clocks may disagree. They're taken to be in step, and no correction shifts a whole log.
 
 ## Rules that must always hold
 1. The merged stream is exactly what an ordinary merge produces, even when logs are empty or uneven in length.
@@ -11,3 +13,18 @@
 5. Nobody gets a time that the evidence doesn't support: it comes from their own reads, their wave's gun or an official, in course order and at a possible pace.
 6. Nobody who is disqualified, didn't finish or missed too many checkpoints takes a place or scores for a team.
 7. The evidence shown for a runner gives the same result as the published one.
+
+## Other rules
+- A mistake in course.txt, entries.csv or corrections.txt stops the run before anything is written. A bad line in a log doesn't, and is set aside.
+- A file in logs/ that isn't named for a checkpoint stops the run, unless its name begins with a dot. So does an `--out` inside logs/.
+- A log's line whose time or bib is out of range is `unreadable`. Leading zeros in a bib are ignored.
+- Of two equally long series of reads, the one that gets further is used, and then the earlier one, comparing from the end.
+- Of identical reads, the one in the log whose name sorts first is used, and then the one on the earlier line.
+- A runner's official times have to be possible from their gun and from each other, and there can be only one for a checkpoint. An official start may be before the gun, and then stands in for it.
+- An excused start is timed from the gun. A voided checkpoint counts as missed, unless it's excused or given a time. A runner's penalties add up.
+- `gun_time`, splits and legs leave out penalties. A leg is blank if the checkpoint before it has no time, except that the first leg may run from the gun.
+- Runners who tie are listed by bib, and teams by name. If teammates tie for the last scoring position, the lower bib scores.
+- Teams' names have to match exactly, apart from spaces around them. Genders score together.
+- A cell that a spreadsheet would run as a formula is written with a ' before it.
+- A course is at most 10,000 km, an age 150, `fastest` 3600, and `team-size` and `may-miss` a million. A penalty is under 48 hours.
+- `invent` only writes to a new or empty folder.
