@@ -8,12 +8,9 @@ import ./course
 import ./entries
 import ./explain
 import ./invent { File }
+import ./plain { text_of }
 import ./reads { LogFile }
 import ./reports { Report }
-
-fn text_of(files: [File], name: Str) -> Text {
-  (files.first_where(file => file.name == name) else panic("it's there")).text
-}
 
 // Loads the logs in the order that they're given.
 fn load(files: [File]) -> Event {

@@ -1,5 +1,9 @@
 // These tests run the real main on a simulated machine, which has the example event.
+import random { Rng }
 import server/scenarios { CommandResult, read_file, run_command, write_file }
+import ./clock
+import ./invent { File }
+import ./plain
 
 const example = embed "../example/"
 
@@ -210,4 +214,94 @@ test "an invented event has results, and never replaces a real one" with scenari
     expect run_command("results made-up --out out").stdout.starts_with("{runners} entered")
     expect run_command("invent --out race --runners 1") == refused("--out isn't empty")
   })
+}
+
+fn expect_plain_results(files: [File]) {
+  scenarios.run(main, autostart: false, () => {
+    for file in files { write_file("race/{file.name}", file.text) }
+    summary = run_command("results race --out out").stdout
+    for name, text in plain.results(files) {
+      expect (if name == "summary" { summary } else { read_file("out/{name}") else "" }) == text
+    }
+  })
+}
+
+test "an invented event's results are the plain model's" with scenarios {
+  expect_plain_results(invent.invent(400, 3).files)
+}
+
+test "an odd event's results are the plain model's" (seed: u32) with scenarios {
+  var rng = random.new(seed)
+  expect_plain_results(odd_event(edit rng))
+}
+
+const odd_bibs: List<Int> = [0, 1, 9, 10, 63, 64, 2047, 2048, 4095, 4096, 9999, 10_000, 9_999_999]
+
+// As they're written in entries.csv.
+const odd_names: List<Text> = [
+  "",
+  "Al",
+  " Zoë O'Neill ",
+  `"Ng, Mei"`,
+  "=1+1",
+  "a@b",
+  "-5",
+  "ID",
+  "Jean-Luc",
+  `"Bo ""B"" Li"`,
+  "李雷",
+  "Maria del Carmen Fernández de la Vega y Santiago",
+  `"Al"`,
+]
+
+fn pick(edit rng: Rng, choices: [Text]) -> Text { choices[rng.below(choices.size)] }
+
+// A short race on a coarse clock, with far-apart bibs, awkward names and every way to write a read.
+fn odd_event(edit rng: Rng) -> List<File> {
+  mats: List<Text> = ["a", "-b", "a_checkpoint_with_quite_a_long_name", "d"]
+  var race = "wave A 0:00:10\nwave =B 0:00:20\nfastest 100\nages 30\n"
+    + "team-size {1 + rng.below(3)}\nmay-miss {rng.below(3)}\n"
+  for i, mat in mats { race.add("checkpoint {mat} {100 * i}\n") }
+
+  bibs = rng.sample(odd_bibs, rng.below(odd_bibs.size))
+  ending = pick(edit rng, ["\n", "\r\n"])
+  var list = "wave,bib,name,gender,age,team{ending}", rulings = ""
+  for bib in bibs {
+    name = if rng.chance(0.01) { "\"Two\nlines\"" } else { pick(edit rng, odd_names) }
+    list.add("{pick(edit rng, ["A", "A", "=B"])},{bib},{name},{pick(edit rng, ["F", "m", "X"])},")
+    list.add("{pick(edit rng, ["", "9", "30", "150"])},{pick(edit rng, odd_names[..5])}{ending}")
+    for ruling in [
+      "disqualify @", "void @ -b", "time @ d 0:01:00", "time @ a 0:00:00", "excuse @ a",
+      "penalty @ 10", "penalty @ 172799", "penalty @ 172798", "penalty @ 100000",
+    ] {
+      if rng.chance(0.08) { rulings.add("{ruling.replace("@", "{bib}")} why\n") }
+    }
+  }
+
+  var logs = List<Text>.filled(2 * mats.size, "")
+  for bib in odd_bibs {
+    for _ in 0..rng.below(14) {
+      log = rng.below(logs.size)
+      step = if rng.chance(0.1) { rng.below(9) } else { 1 + 2 * (log / 2) + rng.below(2) }
+      time = clock.text(10_000 * step + rng.below(2))
+      logs[log].add(match rng.below(16) {
+        0 => " {time[1..8]} , 00{bib}\n"
+        1 => "{time},{bib}x\n\n# a comment\n"
+        else => "{time},{bib}{ending}"
+      })
+    }
+  }
+
+  var files: List<File> = [
+    File { name: "course.txt", text: race },
+    File { name: "entries.csv", text: list },
+    File { name: "corrections.txt", text: rulings },
+  ]
+
+  for log, text in logs {
+    name = "logs/{mats[log / 2]}.{["x", "y,z"][log % 2]}"
+    files.push(File { name, text: if rng.chance(0.1) { text.trim_end() } else { text } })
+  }
+
+  files
 }

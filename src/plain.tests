@@ -1,0 +1,296 @@
+// A slow and plain model of `results`, from an event's files to what's published.
+import csv { Writer }
+import ./clock
+import ./corrections
+import ./course { Course, Sighting }
+import ./entries
+import ./invent { File }
+import ./run { Run, Status }
+import ./verdict { Verdict }
+
+// The fields are in the order that reads are sorted by.
+pub data Read { time: clock.Time, bib: Int, log: Text, line: Int }
+pub data Lines { reads: List<Read>, bad: List<(Int, Verdict)> }
+
+Read is Ordered
+
+pub fn parse_log(log: Str, bytes: [u8]) -> Lines {
+  var reads = List<Read>(), bad = List<(Int, Verdict)>()
+  lines = (bytes.strip_prefix("\u{feff}") else bytes).split('\n').list()
+  for index, whole_line in lines {
+    text = whole_line.trim()
+    if text.is_empty() or text[0] == '#' { continue }
+    if index == lines.size - 1 {
+      bad.push((index + 1, :cut_off))
+    } else if text.cut(',') is (left, some(right))
+        and clock.parse(left.trim()) is some(time)
+        and right.trim().parse_digits(10) is some(bib)
+        and bib <= 9_999_999 {
+      reads.push(Read { time, bib, log, line: index + 1 })
+    } else {
+      bad.push((index + 1, :unreadable))
+    }
+  }
+
+  Lines { reads, bad }
+}
+
+data Runner {
+  bib: Int,
+  name: Text,
+  gender: Text,
+  age: Int?,
+  group: Text,
+  wave: course.Wave,
+  team: Text,
+  reads: List<Read>,
+  run: Run,
+}
+
+pub fn text_of(files: [File], name: Str) -> Text {
+  (files.first_where(file => file.name == name) else panic("it's there")).text
+}
+
+// Returns each report under its file's name, and the totals under "summary".
+pub fn results(files: [File]) -> Map<Text, Text> {
+  race = course.parse(text_of(files, "course.txt"))
+  var reads = List<Read>(), set_aside = List<(Text, Verdict)>(), log_count = 0
+  for file in files.sorted_by(file => file.name[..]) {
+    log = file.name.strip_prefix("logs/") else continue
+    lines = parse_log(log, file.text)
+    log_count += 1
+    reads.extend(lines.reads)
+    for (line, verdict) in lines.bad {
+      set_aside.push(("{cells([log]).trim_suffix("\n")},{line},{verdict.name},,\n", verdict))
+    }
+  }
+
+  reads.sort()
+  runners = judge_all(files, race, reads)
+  for read in reads {
+    if not runners.any(runner => runner.bib == read.bib) {
+      set_aside.push(set_aside_row(read, :unknown_bib))
+    }
+  }
+
+  for runner in runners {
+    for i, verdict in runner.run.verdicts {
+      if verdict is not :used { set_aside.push(set_aside_row(runner.reads[i], verdict)) }
+    }
+  }
+
+  Map<Text, Text>.of_pairs([
+    ("overall.csv", overall(race, runners)),
+    ("age-groups.csv", age_groups(race, runners)),
+    ("teams.csv", teams(race, runners)),
+    ("splits.csv", splits(race, runners)),
+    ("missed.csv", missed(race, runners)),
+    ("set-aside.csv", "log,line,reason,bib,time\n" + set_aside.map(each => each.0).join("")),
+    ("summary", summary(race, runners, set_aside.map(each => each.1), log_count)),
+  ])
+}
+
+fn judge_all(files: [File], race: Course, all_reads: [Read]) -> List<Runner> {
+  list = text_of(files, "entries.csv")
+  entered = entries.parse(list, race)
+  corrected = corrections.parse(text_of(files, "corrections.txt"), race, entered)
+  var runners = List<Runner>(), reader = csv.named_reader(list, ',')
+  while reader.next() {
+    bib = column(reader, "bib").to_int() else panic("it's valid")
+    (gender, age) = (column(reader, "gender").upper_ascii(), column(reader, "age").to_int())
+    wave =
+      race.waves.first_where(known => known.name == column(reader, "wave")) else panic("it's valid")
+    reads = all_reads.filter(read => read.bib == bib)
+    sightings = reads.map(read => Sighting {
+      checkpoint: race.find_checkpoint(read.log.cut('.').0) else panic("it's named for one"),
+      time: read.time,
+    })
+
+    rulings = corrected.of(entered.find(bib) else panic("it's entered")).map(each => each.ruling)
+    group = age.map(years => "{gender}{race.rules.age_group_name(race.rules.age_group(years))}")
+    runners.push(Runner {
+      bib,
+      name: column(reader, "name"),
+      gender,
+      age,
+      group: group else "",
+      wave,
+      team: column(reader, "team"),
+      reads,
+      run: run.judge(race, wave.gun, rulings, sightings),
+    })
+  }
+
+  runners.sorted_by(runner => runner.bib)
+}
+
+fn column(row: csv.Reader, name: Str) -> Text { (row.get(name) else "").trim() }
+
+fn Runner.time(self) -> Int { @run.time else panic("only a finisher is asked") }
+
+fn finishers(runners: [Runner]) -> List<Runner> {
+  runners.filter(runner => runner.run.time is not none).sorted_by(runner => runner.time())
+}
+
+fn place(runner: Runner, runners: [Runner], is_rival: fn(Runner) -> Bool) -> Text {
+  own = runner.run.time else return ""
+  "{1 + runners.count(other => other.run.time is some(theirs) and theirs < own and is_rival(other))}"
+}
+
+fn group_place(runner: Runner, runners: [Runner]) -> Text {
+  if runner.group == "" { "" } else { place(runner, runners, other => other.group == runner.group) }
+}
+
+fn overall(race: Course, runners: [Runner]) -> Text {
+  var out = "place,bib,name,gender,age_group,wave,team,status,time,gun_time,penalty,"
+    + "gender_place,group_place\n"
+  for runner in finishers(runners) + runners.filter(runner => runner.run.time is none) {
+    run = runner.run
+    finish = if run.time is none { none } else { run.visits[race.finish()].time() }
+    out.add(row([
+      place(runner, runners, _ => true),
+      "{runner.bib}",
+      runner.name,
+      runner.gender,
+      runner.group,
+      runner.wave.name,
+      runner.team,
+      run.status.name,
+      time(run.time),
+      time(if finish is some(at) { Size.of(at - runner.wave.gun) } else { none }),
+      time(if run.penalty > 0 { run.penalty } else { none }),
+      place(runner, runners, other => other.gender == runner.gender),
+      group_place(runner, runners),
+    ]))
+  }
+
+  out
+}
+
+fn age_groups(race: Course, runners: [Runner]) -> Text {
+  var out = "age_group,place,bib,name,age,time,overall_place\n"
+  in_order = finishers(runners)
+    .sorted_by(runner => (runner.gender[..], race.rules.age_group(runner.age else 0)))
+  for runner in in_order {
+    age = runner.age else continue
+    out.add(row([
+      runner.group,
+      group_place(runner, runners),
+      "{runner.bib}",
+      runner.name,
+      "{age}",
+      time(runner.run.time),
+      place(runner, runners, _ => true),
+    ]))
+  }
+
+  out
+}
+
+fn teams(race: Course, runners: [Runner]) -> Text {
+  var all = List<(Text, Size?, List<Runner>)>()
+  for name in Set.of(runners.map(runner => runner.team)) {
+    if name == "" { continue }
+    var scorers = finishers(runners.filter(runner => runner.team == name))
+    scorers.truncate(race.rules.team_size)
+    total = Size(scorers.sum(scorer => scorer.time()))
+    all.push((name, if scorers.size == race.rules.team_size { total } else { none }, scorers))
+  }
+
+  all.sort_by(team => (team.1 is none, team.1 else 0, team.0[..]))
+  var out = "place,team,total,scorers,bibs\n"
+  for (name, total, scorers) in all {
+    team_place = total.map(own => "{1 + all.count(other => other.1 is some(sum) and sum < own)}")
+    bibs = scorers.map(scorer => "{scorer.bib}").join(" ")
+    out.add(row([team_place else "", name, time(total), "{scorers.size}", bibs]))
+  }
+
+  out
+}
+
+fn splits(race: Course, runners: [Runner]) -> Text {
+  var out = "bib,name,status,started_at"
+  for checkpoint in race.checkpoints[1..] {
+    out.add(",split_{checkpoint.name},leg_{checkpoint.name}")
+  }
+
+  out.add("\n")
+  for runner in runners {
+    run = runner.run
+    if run.status is :did_not_start { continue }
+    var texts: List<Text> = ["{runner.bib}", runner.name, run.status.name, time(run.start)]
+    for checkpoint in 1..run.visits.size {
+      texts.extend([time(run.split(checkpoint)), time(run.leg(checkpoint))])
+    }
+
+    out.add(cells(texts))
+  }
+
+  out
+}
+
+fn missed(race: Course, runners: [Runner]) -> Text {
+  var out = "bib,name,status,checkpoint,finding,last_seen,last_seen_at,next_seen,next_seen_at\n"
+  for runner in runners {
+    run = runner.run
+    if run.visits.all(visit => visit is :not_reached) { continue }
+    for checkpoint, visit in run.visits {
+      if visit.time() is not none { continue }
+      name = race.checkpoint(checkpoint).name
+      var texts: List<Text> = ["{runner.bib}", runner.name, run.status.name, name, visit.word()]
+      for seen in [run.last_seen_before(checkpoint), run.next_seen_after(checkpoint)] {
+        texts.push(if seen is some(at) { race.checkpoint(at.checkpoint).name } else { "" })
+        texts.push(time(seen?.time))
+      }
+
+      out.add(cells(texts))
+      if visit is :not_reached { break }
+    }
+  }
+
+  out
+}
+
+fn set_aside_row(read: Read, verdict: Verdict) -> (Text, Verdict) {
+  log = cells([read.log]).trim_suffix("\n")
+  ("{log},{read.line},{verdict.name},{read.bib},{clock.text(read.time)}\n", verdict)
+}
+
+fn summary(race: Course, runners: [Runner], set_aside: [Verdict], log_count: Int) -> Text {
+  var out = "{runners.size.with_commas()} entered\n"
+  for status in Status.all {
+    out.add(count(runners.count(runner => runner.run.status == status), status.name))
+  }
+
+  all = runners.flat_map(runner => runner.run.verdicts.filter(verdict => verdict is :used))
+    + set_aside.list()
+  out.add("{all.size.with_commas()} read, from {log_count.with_noun("log", "logs")}\n")
+  for verdict in Verdict.all {
+    out.add(count(all.count(each => each == verdict), "{verdict.name}: {verdict.meaning}"))
+  }
+
+  out.add("Runners with no time at a checkpoint, and one further on\n")
+  for index, checkpoint in race.checkpoints[..race.finish()] {
+    gaps = runners.count(runner => runner.run.visits[index] is :missed | :doubtful | :excused)
+    out.add(count(gaps, checkpoint.name))
+  }
+
+  out
+}
+
+fn count(number: Int, label: Str) -> Text { "{number.with_commas().pad_start(11)}  {label}\n" }
+
+fn time(value: Size?) -> Text { value.map(ms => clock.text(ms)) else "" }
+
+// A Writer quotes a whole row differently from one that it's given a cell at a time.
+pub fn row(texts: [Text]) -> Text {
+  var out = Writer.for_people(',', line_ending: :lf)
+  out.write_row(texts)
+  out.take_text()
+}
+
+pub fn cells(texts: [Text]) -> Text {
+  var out = Writer.for_people(',', line_ending: :lf)
+  for text in texts { out.write_cell(text) }
+  out.take_text()
+}
