@@ -1,35 +1,44 @@
 // Accounts for every read: the list of those that were set aside, and the totals.
-import csv { Writer }
 import parallel
-import ./clock
 import ./event { Event, Results }
 import ./key
 import ./reads { Read }
 import ./run { Status }
+import ./sheet { Labels, Sheet }
 import ./verdict { Verdict }
 
 const runners_per_piece = 4096
 
 // Returns set-aside.csv in pieces: the lines that gave no read, then the unknown bibs by time, and
-// then each runner's reads. It can have millions of rows, so they're written without a Writer.
-pub fn set_aside(event: Event, results: Results) -> List<Text> {
-  log_cells = event.reads.logs.map(log => cell(log.name))
-  var first = "log,line,reason,bib,time\n"
+// then each runner's reads.
+pub fn set_aside(event: Event, results: Results) -> List<Sheet> {
+  words = Words {
+    logs: sheet.escaped_labels(event.reads.logs.map(log => log.name)),
+    reasons: sheet.labels(Verdict.all.map(verdict => Text(verdict.name))),
+  }
+
+  var first = Sheet.new()
+  first.header("log,line,reason,bib,time")
   for number, log in event.reads.logs {
     for bad in log.bad_lines {
-      first.add("{log_cells[number]},{bad.line},{bad.verdict.name},,\n")
+      first.label(words.logs, number)
+      first.number(bad.line)
+      first.label(words.reasons, Int(bad.verdict))
+      first.blank()
+      first.blank()
+      first.end_row(:by_cell)
     }
   }
 
-  for read in event.reads.of_unknown_bibs() { add_row(edit first, log_cells, read, :unknown_bib) }
+  for read in event.reads.of_unknown_bibs() { add_row(edit first, words, read, :unknown_bib) }
 
   runs = results.runs
   [first] + parallel.filled_by(runs.size.ceil_div(runners_per_piece), piece => {
-    var out = ""
+    var out = Sheet.new()
     for runner in piece * runners_per_piece..min((piece + 1) * runners_per_piece, runs.size) {
       for i, read in event.reads.of(runner) {
         verdict = runs[runner].verdicts[i]
-        if verdict is not :used { add_row(edit out, log_cells, read, verdict) }
+        if verdict is not :used { add_row(edit out, words, read, verdict) }
       }
     }
 
@@ -37,16 +46,15 @@ pub fn set_aside(event: Event, results: Results) -> List<Text> {
   })
 }
 
-fn add_row(edit out: Text, log_cells: [Text], read: Read, verdict: Verdict) {
-  out.add("{log_cells[key.log_of(read.key)]},{read.line},{verdict.name},{key.bib_of(read.key)},")
-  clock.add(edit out, key.time_of(read.key))
-  out.push('\n')
-}
+type Words { logs: Labels, reasons: Labels }
 
-fn cell(text: Str) -> Text {
-  var out = Writer.for_people(',', line_ending: :lf)
-  out.write_cell(text)
-  out.take_text().trim_suffix("\n")
+fn add_row(edit out: Sheet, words: Words, read: Read, verdict: Verdict) {
+  out.label(words.logs, key.log_of(read.key))
+  out.number(read.line)
+  out.label(words.reasons, Int(verdict))
+  out.number(key.bib_of(read.key))
+  out.time(key.time_of(read.key))
+  out.end_row(:by_cell)
 }
 
 pub fn summary(event: Event, results: Results) -> Text {

@@ -31,7 +31,9 @@ fn load(files: [File]) -> Event {
   }
 }
 
-fn published(event: Event, report: Report) -> Text { report.text(event, event.results()).join("") }
+fn published(event: Event, report: Report) -> Text {
+  report.text(event, event.results()).map(piece => piece.bytes().utf8_lossy()).join("")
+}
 
 fn rows(event: Event, report: Report) -> List<List<Text>> {
   copy csv.rows(published(event, report), ',')[1..]

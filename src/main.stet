@@ -49,7 +49,7 @@ fn publish(path: Path, out: Path) {
     io.make_folders(out)
     for report in Report.all {
       io.save_with("{out}/{report.file_name}", add => {
-        for piece in report.text(race, results) { add(piece) }
+        for piece in report.text(race, results) { add(piece.bytes()) }
       })
     }
   } catch io.Error(e) {

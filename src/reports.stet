@@ -1,12 +1,13 @@
 // The CSV files that are published.
-import csv { Writer }
 import parallel
 import ./accounting
 import ./clock
-import ./course { Rules }
-import ./entries { Entry }
+import ./course { Course, Rules }
+import ./entries { Entry, Gender }
 import ./event { Event, Results }
 import ./ranking { Finisher }
+import ./run { Status }
+import ./sheet { Labels, Sheet }
 
 pub table Report | file_name: Str {
   overall        | "overall.csv"
@@ -18,7 +19,7 @@ pub table Report | file_name: Str {
 }
 
 // Returns the file in pieces, which were made side by side.
-pub fn Report.text(self, event: Event, results: Results) -> List<Text> {
+pub fn Report.text(self, event: Event, results: Results) -> List<Sheet> {
   match self {
     :overall => overall(event, results)
     :age_groups => age_groups(event, results)
@@ -29,124 +30,160 @@ pub fn Report.text(self, event: Event, results: Results) -> List<Text> {
   }
 }
 
+// The cells that many rows share. `groups` is by `ranking.category`.
+type Words { genders: Labels, groups: Labels, waves: Labels, statuses: Labels }
+
+fn Words.new(course: Course) -> Words {
+  group_count = course.rules.age_limits.size + 1
+  groups = Gender.all.flat_map(
+    gender => List.filled_by(group_count, i => "{gender.letter}{course.rules.age_group_name(i)}")
+  )
+  Words {
+    genders: sheet.labels(Gender.all.map(gender => Text(gender.letter))),
+    groups: sheet.labels(groups),
+    waves: sheet.labels(course.waves.map(wave => wave.name)),
+    statuses: sheet.labels(Status.all.map(status => Text(status.name))),
+  }
+}
+
 // The finishers by place, and then everyone else by bib.
-fn overall(event: Event, results: Results) -> List<Text> {
-  header = "place,bib,name,gender,age_group,wave,team,status,time,gun_time,penalty,"
-    + "gender_place,group_place\n"
+fn overall(event: Event, results: Results) -> List<Sheet> {
+  words = Words.new(event.course)
+  names = "place,bib,name,gender,age_group,wave,team,status,time,gun_time,penalty,"
+    + "gender_place,group_place"
   placed = rows(results.finishers.size, (edit out, i) => {
-    overall_row(edit out, event, results, results.finishers[i].runner, results.finishers[i])
+    overall_row(edit out, event, words, results, results.finishers[i].runner, results.finishers[i])
   })
 
   unplaced = rows(results.runs.size, (edit out, runner) => {
-    if results.runs[runner].time is none { overall_row(edit out, event, results, runner, none) }
+    if results.runs[runner].time is none {
+      overall_row(edit out, event, words, results, runner, none)
+    }
   })
 
-  [header] + placed + unplaced
+  [header(names)] + placed + unplaced
 }
 
-fn overall_row(edit out: Writer, event: Event, results: Results, runner: Size, placed: Finisher?) {
+fn overall_row(
+  edit out: Sheet,
+  event: Event,
+  words: Words,
+  results: Results,
+  runner: Size,
+  placed: Finisher?,
+) {
   entry = event.entries.at(runner)
   run = results.runs[runner]
-  wave = event.course.wave(entry.wave)
   finish = run.visits[event.course.finish()].time()
-  out.write_row([
-    number(placed?.place),
-    "{entry.bib}",
-    entry.name,
-    entry.gender.letter,
-    age_group(entry, event.course.rules) else "",
-    wave.name,
-    entry.team else "",
-    run.status.name,
-    time(run.time),
-    time(if placed is not none and finish is some(at) { Size.of(at - wave.gun) } else { none }),
-    time(if run.penalty > 0 { run.penalty } else { none }),
-    number(placed?.gender_place),
-    number(placed?.group_place),
-  ])
-}
-
-fn age_groups(event: Event, results: Results) -> List<Text> {
-  rules = event.course.rules
-  var grouped = results.finishers.filter(finisher => finisher.group_place is not none)
-  grouped.sort_by_int(
-    finisher => ranking.category(event.entries.at(finisher.runner), rules)
-      else panic("whoever has a place in a group has a group")
-  )
-  ["age_group,place,bib,name,age,time,overall_place\n"] + rows(grouped.size, (edit out, i) => {
-    finisher = grouped[i]
-    entry = event.entries.at(finisher.runner)
-    out.write_row([
-      age_group(entry, rules) else "",
-      number(finisher.group_place),
-      "{entry.bib}",
-      entry.name,
-      number(entry.age),
-      time(finisher.time),
-      "{finisher.place}",
-    ])
-  })
-}
-
-fn teams(event: Event, results: Results) -> List<Text> {
-  ["place,team,total,scorers,bibs\n"] + rows(results.teams.size, (edit out, i) => {
-    team = results.teams[i]
-    bibs = team.scorers.map(scorer => "{event.entries.at(scorer.runner).bib}").join(" ")
-    out.write_row([
-      number(team.score?.place),
-      team.name,
-      time(team.score?.total),
-      "{team.scorers.size}",
-      bibs,
-    ])
-  })
-}
-
-fn splits(event: Event, results: Results) -> List<Text> {
-  var header = "bib,name,status,started_at"
-  for checkpoint in event.course.checkpoints[1..] {
-    header.add(",split_{checkpoint.name},leg_{checkpoint.name}")
+  gun = event.course.wave(entry.wave).gun
+  out.number_or_blank(placed?.place)
+  out.number(entry.bib)
+  out.text(entry.name)
+  out.label(words.genders, Int(entry.gender))
+  if ranking.category(entry, event.course.rules) is some(group) {
+    out.label(words.groups, group)
+  } else {
+    out.blank()
   }
 
-  ["{header}\n"] + rows(results.runs.size, (edit out, runner) => {
+  out.label(words.waves, entry.wave)
+  out.text(entry.team else "")
+  out.label(words.statuses, Int(run.status))
+  out.time_or_blank(run.time)
+  out.time_or_blank(
+    if placed is not none and finish is some(at) { Size.of(at - gun) } else { none }
+  )
+  out.time_or_blank(if run.penalty > 0 { run.penalty } else { none })
+  out.number_or_blank(placed?.gender_place)
+  out.number_or_blank(placed?.group_place)
+  out.end_row(:whole_row)
+}
+
+fn age_groups(event: Event, results: Results) -> List<Sheet> {
+  words = Words.new(event.course)
+  var grouped = results.finishers.filter(finisher => finisher.group_place is not none)
+  grouped.sort_by_int(finisher => category_of(event, finisher))
+  [header("age_group,place,bib,name,age,time,overall_place")]
+    + rows(grouped.size, (edit out, i) => {
+      finisher = grouped[i]
+      entry = event.entries.at(finisher.runner)
+      out.label(words.groups, category_of(event, finisher))
+      out.number_or_blank(finisher.group_place)
+      out.number(entry.bib)
+      out.text(entry.name)
+      out.number_or_blank(entry.age)
+      out.time(finisher.time)
+      out.number(finisher.place)
+      out.end_row(:whole_row)
+    })
+}
+
+fn category_of(event: Event, finisher: Finisher) -> Int {
+  ranking.category(event.entries.at(finisher.runner), event.course.rules)
+    else panic("whoever has a place in a group has a group")
+}
+
+fn teams(event: Event, results: Results) -> List<Sheet> {
+  [header("place,team,total,scorers,bibs")] + rows(results.teams.size, (edit out, i) => {
+    team = results.teams[i]
+    out.number_or_blank(team.score?.place)
+    out.text(team.name)
+    out.time_or_blank(team.score?.total)
+    out.number(team.scorers.size)
+    out.text(team.scorers.map(scorer => "{event.entries.at(scorer.runner).bib}").join(" "))
+    out.end_row(:whole_row)
+  })
+}
+
+fn splits(event: Event, results: Results) -> List<Sheet> {
+  words = Words.new(event.course)
+  var names = "bib,name,status,started_at"
+  for checkpoint in event.course.checkpoints[1..] {
+    names.add(",split_{checkpoint.name},leg_{checkpoint.name}")
+  }
+
+  [header(names)] + rows(results.runs.size, (edit out, runner) => {
     run = results.runs[runner]
     if run.status is :did_not_start { return }
     entry = event.entries.at(runner)
-    for cell in ["{entry.bib}", entry.name, run.status.name, time(run.start)] {
-      out.write_cell(cell)
-    }
-
+    out.number(entry.bib)
+    out.text(entry.name)
+    out.label(words.statuses, Int(run.status))
+    out.time(run.start)
     for checkpoint in 1..run.visits.size {
-      out.write_cell(time(run.split(checkpoint)))
-      out.write_cell(time(run.leg(checkpoint)))
+      out.time_or_blank(run.split(checkpoint))
+      out.time_or_blank(run.leg(checkpoint))
     }
 
-    out.end_row()
+    out.end_row(:by_cell)
   })
 }
 
 // A row for each gap in a run, and one for where an unfinished run was last seen.
-fn missed(event: Event, results: Results) -> List<Text> {
-  header = "bib,name,status,checkpoint,finding,last_seen,last_seen_at,next_seen,next_seen_at\n"
-  [header] + rows(results.runs.size, (edit out, runner) => {
+fn missed(event: Event, results: Results) -> List<Sheet> {
+  names = "bib,name,status,checkpoint,finding,last_seen,last_seen_at,next_seen,next_seen_at"
+  [header(names)] + rows(results.runs.size, (edit out, runner) => {
     run = results.runs[runner]
     if run.visits.all(visit => visit is :not_reached) { return }
     entry = event.entries.at(runner)
     for checkpoint, visit in run.visits {
       if visit.time() is not none { continue }
-      name = event.course.checkpoint(checkpoint).name
-      for cell in ["{entry.bib}", entry.name, run.status.name, name, visit.word()] {
-        out.write_cell(cell)
+      out.number(entry.bib)
+      for cell in [
+        entry.name[..],
+        run.status.name,
+        event.course.checkpoint(checkpoint).name,
+        visit.word(),
+      ] {
+        out.text(cell)
       }
 
       for seen in [run.last_seen_before(checkpoint), run.next_seen_after(checkpoint)] {
-        out.write_cell(
-          if seen is some(at) { event.course.checkpoint(at.checkpoint).name } else { "" }
-        )
-        out.write_cell(time(seen?.time))
+        out.text(if seen is some(at) { event.course.checkpoint(at.checkpoint).name } else { "" })
+        out.time_or_blank(seen?.time)
       }
 
-      out.end_row()
+      out.end_row(:by_cell)
       if visit is :not_reached { break }
     }
   })
@@ -158,19 +195,20 @@ pub fn age_group(entry: Entry, rules: Rules) -> Text? {
 
 const items_per_piece = 4096
 
-// Lets `add` write any number of rows for each of `count` items. Names come from the public, so the
-// writer is one that stops a spreadsheet from running them as formulas.
-fn rows(count: Size, add: pure fn(edit Writer, Size)) -> List<Text> {
+// Lets `add` write any number of rows for each of `count` items.
+fn rows(count: Size, add: pure fn(edit Sheet, Size)) -> List<Sheet> {
   parallel.filled_by(count.ceil_div(items_per_piece), piece => {
-    var out = Writer.for_people(',', line_ending: :lf)
+    var out = Sheet.new()
     first = piece * items_per_piece
     for item in first..min(first + items_per_piece, count) { add(edit out, item) }
-    out.take_text()
+    out
   })
 }
 
-fn number(value: Int?) -> Text {
-  if value is some(n) { "{n}" } else { "" }
+fn header(names: Str) -> Sheet {
+  var out = Sheet.new()
+  out.header(names)
+  out
 }
 
 pub fn time(value: Size?) -> Text {
