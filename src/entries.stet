@@ -1,10 +1,13 @@
 // The entry list.
-must only panic explicitly
-
 import csv
+import masks
+import parallel
 import ./course { Age, Course, max_age }
 import ./input { Invalid }
 import ./key { Bib }
+import ./pool { Pool }
+import ./source { Piece, Source }
+import ./spread
 
 pub table Gender | letter: Str {
   female         | "F"
@@ -12,77 +15,255 @@ pub table Gender | letter: Str {
   other          | "X"
 }
 
-// `wave` is an index into the course's waves.
-pub data Entry { bib: Bib, name: Text, gender: Gender, age: Age?, wave: Size, team: Text? }
+// There may be millions, so each takes 16 bytes. `wave` is an index into the course's waves.
+pub type Entry {
+  name_and_bib: Size,
+  pub readonly wave: u32,
+  years: u8,
+  pub readonly gender: Gender,
+  pub readonly has_team: Bool,
+}
+
+const bib_bits = 24
+const no_age = 255
+
+pub fn Entry.bib(self) -> Size { @name_and_bib & ((1 << bib_bits) - 1) }
+pub fn Entry.age(self) -> Age? { Age.of(@years) }
+
+// Where the name is in the list's `texts`. The team's name, which may be blank, is the next text.
+pub fn Entry.name_at(self) -> Size { @name_and_bib >> bib_bits }
 
 // Elsewhere, a `runner` is an index into `all`, which is in order of bib.
 pub type Entries {
   pub readonly all: List<Entry>,
+  pub readonly texts: Pool,
 
-  // Every read is looked up here, so it's a flat table and not a map. It has -1 for an unused bib.
-  runner_by_bib: List<i32>,
+  // Every read is looked up here, so it's a bit for each bib, which fits in the processor's cache.
+  is_entered: List<u64>,
+  runners_before: List<u32>,  // for each word of those bits
 }
 
-pub fn Entries.find(self, bib: Int) -> Size? { Size.of(try @runner_by_bib.get(bib)) }
+pub inline fn Entries.has(self, bib: Size) -> Bool {
+  @is_entered.get(bib >> 6) is some(word) and (word >> (bib & 63)) & 1 == 1
+}
+
+// Counts the runners whose bibs are lower.
+pub fn Entries.count_below(self, bib: Size) -> Size {
+  word = @is_entered.get(bib >> 6) else return @all.size
+  @runners_before[bib >> 6] + (word & ((u64(1) << (bib & 63)) - 1)).count_ones()
+}
+
+pub fn Entries.find(self, bib: Int) -> Size? {
+  if bib >= 0 and @has(bib) { @count_below(bib) } else { none }
+}
 
 pub fn Entries.at(self, runner: Size) -> read Entry {
   @all.get(runner) else panic("a runner's index comes from this list")
 }
 
+pub fn Entries.name(self, runner: Size) -> Str { @texts.text(@at(runner).name_at()) }
+pub fn Entries.team(self, runner: Size) -> Str { @texts.text(@texts.after(@at(runner).name_at())) }
+
 const columns: List<Text> = ["bib", "name", "gender", "age", "wave", "team"]
 
+// Reads any valid list, and says what's wrong with any other.
 pub fn parse(text: Str, course: Course) -> Entries {
-  var all = read_rows(text, course) catch csv.ParseError(e) {
+  rows = read_rows(text, course) catch csv.ParseError(e) {
     fail Invalid { line: e.line, message: "{e.kind.message()}" }
   }
 
-  all.sort_by_int(entry => entry.bib)
-  var runner_by_bib = List.filled(if all.last() is some(last) { last.bib + 1 } else { 0 }, i32(-1))
-  for runner, entry in all {
-    edit slot = runner_by_bib.get(entry.bib) else panic("the last bib is the highest")
-    slot = i32.of(runner) else panic("there are no more runners than bibs")
-  }
-
-  Entries { all, runner_by_bib }
+  join([rows]) else panic("a repeated bib was refused")
 }
 
-fn read_rows(text: Str, course: Course) -> List<Entry> {
-  var reader = csv.named_reader(text, ','), all = List<Entry>(), bibs = Set<Int>()
-  for column in columns {
-    if not reader.names.has(column) { fail Invalid { message: "there's no '{column}' column" } }
-  }
-
+fn read_rows(text: Str, course: Course) -> Rows {
+  var reader = csv.named_reader(text, ','), rows = Rows {}, bibs = Set<Int>()
+  layout = Layout.new(reader.names, course)
   while reader.next() {
     line = reader.line
-    entry = read_entry(reader, course) catch e { fail Invalid { ..e, line } }
-    if bibs.has(entry.bib) {
-      fail Invalid { line, message: "bib {entry.bib} is entered twice" }
+    bib = rows.add_cells(layout, reader.row) catch e { fail Invalid { ..e, line } }
+    if bibs.has(bib) { fail Invalid { line, message: "bib {bib} is entered twice" } }
+    bibs.add(bib)
+  }
+
+  rows
+}
+
+// Gives what `parse` does, on all cores, if the list is valid and each row is on one line.
+pub fn parse_quickly(file: Source, course: Course, piece_size: Size = 1 << 18) -> Entries? {
+  require piece_size > 0
+
+  var header = Piece {}
+  file.read(0, 1, edit header)
+  names = cells_of(header.lines()) else return none
+  layout = Layout.new(names, course) catch _ { return none }
+  named = names.filter(name => not name.is_empty())
+  if Set.of(named).size < named.size { return none }
+
+  pieces = spread.map((file.size() - 1).ceil_div(piece_size), Piece {}, (edit piece, number) => {
+    file.read(1 + number * piece_size, 1 + (number + 1) * piece_size, edit piece)
+    read_lines(piece, layout)
+  })
+
+  var parts = List<Rows>()
+  for rows in take pieces { parts.push(try rows) }
+  join(parts)
+}
+
+fn cells_of(line: [u8]) -> List<Text>? {
+  var reader = csv.reader_with_blank_lines(try line.utf8(), ',')
+  has_row = reader.next() catch _ { false }
+  if has_row { reader.row } else { none }
+}
+
+simd fn read_lines(piece: Piece, layout: Layout) -> Rows? {
+  if piece.lines().utf8() is none { return none }
+  bytes = piece.bytes[..]
+  var rows = Rows {}, at = piece.start
+
+  // Cell k lies between marks[k] and marks[k + 1].
+  var marks = List.filled(layout.width + 65, 0)
+  while at < piece.end {
+    var end = at, count = 1, quotes: u64 = 0
+    marks[0] = at - 1
+    loop {
+      window = bytes[end..end + 64]
+      ends = masks.bitmask_x64(k => (window[k] == '\n') | (window[k] == '\r'))
+      size = min(masks.first_set_bit(ends), piece.end - end)
+      inside = if size == 64 { ~u64(0) } else { (u64(1) << size) - 1 }
+      quotes |= masks.bitmask_x64(k => window[k] == '"') & inside
+      var commas = masks.bitmask_x64(k => window[k] == ',') & inside
+      while commas != 0 and count <= layout.width {
+        marks[count] = end + masks.first_set_bit(commas)
+        count += 1
+        commas = masks.clear_first_set_bit(commas)
+      }
+
+      end += size
+      if size < 64 { break }
     }
 
-    bibs.add(entry.bib)
-    all.push(entry)
+    marks[count] = end
+    var next = min(end + 1, piece.end)
+    if end < piece.end and bytes[end] == '\r' {
+      if next == piece.end or bytes[next] != '\n' { return none }
+      next += 1
+    }
+
+    if quotes != 0 {
+      if not rows.add_quoted(layout, bytes[at..end]) { return none }
+    } else if end > at {
+      if count != layout.width { return none }
+      _ = rows.add(layout, bytes, marks) catch _ { return none }
+    }
+
+    at = next
   }
 
-  all
+  rows
 }
 
-fn read_entry(row: csv.Reader, course: Course) -> Entry {
-  (gender, age, wave, team) =
-    (cell(row, "gender"), cell(row, "age"), cell(row, "wave"), cell(row, "team"))
-  Entry {
-    bib: input.number(cell(row, "bib"), "a bib", 0, key.max_bib),
-    name: cell(row, "name"),
-    gender: Gender.all.first_where(known => known.letter.equals_no_case_ascii(gender))
-      else fail Invalid { message: "the gender must be F, M or X, not '{gender}'" },
-    age: if age.is_empty() { none } else { input.number(age, "an age", 0, max_age) },
-    wave: course.waves.find_where(known => known.name == wave)
-      else fail Invalid { message: "the course has no wave called '{wave}'" },
-    team: if team.is_empty() { none } else { team },
+// `places` has where each of `columns` is among the file's `width`.
+data Layout { width: Size, places: [Size; 6], waves: Map<List<u8>, u32> }
+
+fn Layout.new(names: [Text], course: Course) -> Layout {
+  var places = [Size(0); 6], waves = Map<List<u8>, u32>()
+  for i, column in columns {
+    places[i] = names.find(column) else fail Invalid { message: "there's no '{column}' column" }
   }
+
+  for i, wave in course.waves { waves[copy wave.name.bytes] = u32(i) }
+  Layout { width: names.size, places, waves }
 }
 
-fn cell(row: csv.Reader, column: Str) -> Str {
-  from row
+// Some of the list, in the file's order.
+data Rows { entries: List<Entry> = [], texts: Pool = Pool.new() }
 
-  (row.get(column) else panic("every row has each of the header's columns")).trim()
+fn Rows.add_quoted(edit self, layout: Layout, line: [u8]) -> Bool {
+  cells = cells_of(line) else return false
+  if cells.size != layout.width { return false }
+  _ = @add_cells(layout, cells) catch _ { return false }
+  true
+}
+
+fn Rows.add_cells(edit self, layout: Layout, cells: [Text]) -> Bib {
+  var marks: List<Int> = [-1]
+  for i, text in cells { marks.push(marks[i] + 1 + text.size) }
+  @add(layout, cells.join(","), marks)
+}
+
+inline fn Rows.add(edit self, layout: Layout, bytes: [u8], marks: [Int]) -> Bib {
+  bib = number(cell(bytes, marks, layout.places[0]), "a bib", key.max_bib)
+  letter = cell(bytes, marks, layout.places[2])
+  gender = (if letter is [byte] { gender_of_byte[byte] } else { none })
+    else fail Invalid { message: "the gender must be F, M or X, not '{letter.utf8_lossy()}'" }
+  age = cell(bytes, marks, layout.places[3])
+  years = if age.is_empty() { no_age } else { number(age, "an age", max_age) }
+  wave_name = cell(bytes, marks, layout.places[4])
+  wave = layout.waves.get(wave_name)
+    else fail Invalid { message: "the course has no wave called '{wave_name.utf8_lossy()}'" }
+
+  team = cell(bytes, marks, layout.places[5])
+  name_at = @texts.add(cell(bytes, marks, layout.places[1]))
+  _ = @texts.add(team)
+  @entries.push(Entry {
+    name_and_bib: (name_at << bib_bits) | bib,
+    wave,
+    years: u8(years),
+    gender,
+    has_team: not team.is_empty(),
+  })
+
+  bib
+}
+
+const gender_of_byte: List<Gender?> = List.filled_by(256, byte => gender_of(u8(byte)))
+
+fn gender_of(byte: u8) -> Gender? {
+  Gender.all.first_where(known => known.letter.bytes.equals_no_case_ascii([byte]))
+}
+
+inline fn cell(bytes: [u8], marks: [Int], place: Size) -> [u8] {
+  from bytes
+
+  bytes[marks[place] + 1..marks[place + 1]].trim()
+}
+
+inline fn number(digits: [u8], what: Str, high: Size) -> Size {
+  if digits.parse_digits(10) is some(n) and n <= high { return n }
+  input.number(digits.utf8_lossy(), what, 0, high)
+}
+
+// Returns none if a bib is entered twice.
+fn join(take parts: List<Rows>) -> Entries? {
+  var bounds: List<Int> = [0], pools = List<Pool>()
+  for i, edit part in parts {
+    bounds.push(bounds[i] + part.entries.size)
+    pools.push(replace(edit part.texts, Pool.new()))
+  }
+
+  (texts, offsets) = pool.join(pools)
+  nobody = Entry { name_and_bib: 0, wave: 0, years: 0, gender: :female, has_team: false }
+  var all = List.filled(bounds[parts.size], nobody)
+  parallel.parts(edit all, bounds, (number, edit share) => {
+    for i, entry in parts[number].entries {
+      share[i] = Entry { ..entry, name_and_bib: entry.name_and_bib + (offsets[number] << bib_bits) }
+    }
+  })
+
+  if not all.is_sorted_by(entry => entry.bib()) {
+    parallel.sort_by_int(edit all, entry => entry.bib())
+  }
+
+  var is_entered =
+    List.filled(if all.last() is some(last) { last.bib() / 64 + 1 } else { 0 }, u64(0))
+  for entry in all { is_entered[entry.bib() >> 6] |= u64(1) << (entry.bib() & 63) }
+
+  var runners_before = List<u32>(), count = 0
+  for word in is_entered {
+    runners_before.push(u32(count))
+    count += word.count_ones()
+  }
+
+  if count < all.size { return none }
+  Entries { all, texts, is_entered, runners_before }
 }

@@ -1,3 +1,4 @@
+import random
 import ./course
 
 const header = "bib,name,gender,age,wave,team\n"
@@ -6,15 +7,20 @@ fn two_waves() -> Course {
   course.parse("checkpoint start 0\ncheckpoint finish 5000\nwave A 8:00:00\nwave B 8:10:00")
 }
 
+fn shown(entries: Entries) -> List<Text> {
+  List.filled_by(entries.all.size, runner => {
+    entry = entries.at(runner)
+    age = entry.age().map(years => "{years}") else ""
+    "{entry.bib()}|{entries.name(runner)}|{entry.gender.letter}|{age}|{entry.wave}|{entries.team(runner)}"
+  })
+}
+
 test "entries are put in order of bib, whatever the order of the rows and columns" {
   entries = parse(
     "team,shirt,bib,name,gender,age,wave\r\n Owls ,L,12,\"Ng, Zoë\",f,34,B\r\n,S,3,Al,M,,A\r\n",
     two_waves(),
   )
-  expect entries.all == [
-    Entry { bib: 3, name: "Al", gender: :male, age: none, wave: 0, team: none },
-    Entry { bib: 12, name: "Ng, Zoë", gender: :female, age: 34, wave: 1, team: "Owls" },
-  ]
+  expect shown(entries) == ["3|Al|M||0|", "12|Ng, Zoë|F|34|1|Owls"]
   expect [-1, 0, 3, 4, 12, 13].map(bib => entries.find(bib)) == [none, none, 0, none, 1, none]
 }
 
@@ -36,3 +42,45 @@ test refusal {
 }
 
 expect refusal("{header}1,Al,M,30,A,\n2,Bo\n").starts_with("3: ")
+
+fn quickly(text: Str, piece_size: Size) -> List<Text>? {
+  shown(try parse_quickly(:in_memory(copy text.bytes), two_waves(), piece_size))
+}
+
+test "a usual list is read quickly, in pieces of any size" {
+  long = "y".repeat(300)
+  text = "\u{feff}{header}70,{long},x,0,B,\"A, B\"\r\n\n 8 , Al ,M,,A,{long}\n9,,F,150,A,"
+  expect quickly(text, each(1, 7, 64, 1000))
+    == ["8|Al|M||0|{long}", "9||F|150|0|", "70|{long}|X|0|1|A, B"]
+}
+
+const damage: List<Text> = [
+  ",",
+  "\"",
+  "\"\"",
+  "\r",
+  "\n",
+  "\r\n",
+  " ",
+  "1",
+  "x",
+  "\u{feff}",
+  "name,",
+]
+
+test "whatever is read quickly is valid, and is what the full reader gives" (seed: u32) {
+  var rng = random.new(seed), text: Text = header
+  for bib in 0..rng.below(6) {
+    name = "n".repeat(rng.below(70))
+    text.add(if rng.chance(0.3) { "{bib},\"{name}\",F,3,A,T\n" } else { "{bib},{name},M,,B,\n" })
+  }
+
+  for _ in 0..rng.below(3) {
+    at = rng.below(text.size + 1)
+    if text.is_boundary(at) { text.insert(at, damage[rng.below(damage.size)]) }
+  }
+
+  if quickly(text, 1 + rng.below(100)) is some(rows) {
+    expect rows == shown(parse(text, two_waves()))
+  }
+}

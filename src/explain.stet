@@ -41,7 +41,7 @@ fn heading(event: Event, runner: Size) -> Text {
   entry = event.entries.at(runner)
   wave = event.course.wave(entry.wave)
   group = reports.age_group(entry, event.course.rules) else entry.gender.letter
-  "Bib {entry.bib}: {safe(entry.name)}, {group}, wave {safe(wave.name)} at {clock.text(wave.gun)}\n"
+  "Bib {entry.bib()}: {safe(event.entries.name(runner))}, {group}, wave {safe(wave.name)} at {clock.text(wave.gun)}\n"
 }
 
 fn outcome(event: Event, run: Run) -> Text {
@@ -72,7 +72,8 @@ fn places(event: Event, results: Results, finisher: Finisher) -> Text {
   }
 
   out.add("\n")
-  if results.teams.first_where(team => team.name == entry.team) is some(team) {
+  if results.teams.first_where(team => team.name == event.entries.team(finisher.runner))
+      is some(team) {
     role = if team.scorers.has(finisher) { "Scores" } else { "Doesn't score" }
     standing = if team.score is some(score) {
       "is in place {score.place}"

@@ -2,11 +2,12 @@
 import io
 import ./corrections
 import ./course { Course }
-import ./entries
+import ./entries { Entries }
 import ./event { Event }
 import ./input { Invalid }
 import ./key
 import ./reads { LogFile, LogFiles }
+import ./source
 
 // `file` is a name within the event's folder.
 pub data BadFile { file: Text, problem: Invalid }
@@ -21,7 +22,7 @@ pub fn load(folder: Path) -> Event {
     fail BadFile { file: "course.txt", problem }
   }
 
-  entered = entries.parse(io.read_text("{folder}/entries.csv"), race) catch Invalid(problem) {
+  entered = read_entries("{folder}/entries.csv", race) catch Invalid(problem) {
     fail BadFile { file: "entries.csv", problem }
   }
 
@@ -32,6 +33,18 @@ pub fn load(folder: Path) -> Event {
 
   merged = reads.load(read_logs("{folder}/logs", race), entered)
   Event { course: race, entries: entered, corrections: corrected, reads: merged }
+}
+
+fn read_entries(path: Path, race: Course) -> Entries {
+  file = source.open(path)
+  quick = entries.parse_quickly(file, race)
+  whole = file.replacement()
+  if whole is none and take quick is some(entered) { return entered }
+  if (whole else file) is :in_memory(bytes) {
+    return entries.parse(bytes.utf8() else fail io.error(path, :not_utf8), race)
+  }
+
+  entries.parse(io.read_text(path), race)
 }
 
 // A file that belongs to no checkpoint is refused. If it's a misnamed log, skipping it would cost

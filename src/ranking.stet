@@ -33,7 +33,7 @@ pub data Finisher { runner: Size, time: Size, place: Int, gender_place: Int, gro
 
 // Numbers each gender's age groups from the youngest, one gender after another.
 pub fn category(entry: Entry, rules: Rules) -> Int? {
-  Int(entry.gender) * (rules.age_limits.size + 1) + rules.age_group(try entry.age)
+  Int(entry.gender) * (rules.age_limits.size + 1) + rules.age_group(try entry.age())
 }
 
 // Takes each runner's time, if they have one. Returns the finishers by time, and then by bib.

@@ -77,8 +77,8 @@ fn overall_row(
   finish = run.visits[event.course.finish()].time()
   gun = event.course.wave(entry.wave).gun
   out.number_or_blank(placed?.place)
-  out.number(entry.bib)
-  out.text(entry.name)
+  out.number(entry.bib())
+  out.pooled(event.entries.texts, entry.name_at())
   out.label(words.genders, Int(entry.gender))
   if ranking.category(entry, event.course.rules) is some(group) {
     out.label(words.groups, group)
@@ -87,7 +87,7 @@ fn overall_row(
   }
 
   out.label(words.waves, entry.wave)
-  out.text(entry.team else "")
+  out.pooled(event.entries.texts, event.entries.texts.after(entry.name_at()))
   out.label(words.statuses, Int(run.status))
   out.time_or_blank(run.time)
   out.time_or_blank(
@@ -109,9 +109,9 @@ fn age_groups(event: Event, results: Results) -> List<Sheet> {
       entry = event.entries.at(finisher.runner)
       out.label(words.groups, category_of(event, finisher))
       out.number_or_blank(finisher.group_place)
-      out.number(entry.bib)
-      out.text(entry.name)
-      out.number_or_blank(entry.age)
+      out.number(entry.bib())
+      out.pooled(event.entries.texts, entry.name_at())
+      out.number_or_blank(entry.age())
       out.time(finisher.time)
       out.number(finisher.place)
       out.end_row(:whole_row)
@@ -130,7 +130,7 @@ fn teams(event: Event, results: Results) -> List<Sheet> {
     out.text(team.name)
     out.time_or_blank(team.score?.total)
     out.number(team.scorers.size)
-    out.text(team.scorers.map(scorer => "{event.entries.at(scorer.runner).bib}").join(" "))
+    out.text(team.scorers.map(scorer => "{event.entries.at(scorer.runner).bib()}").join(" "))
     out.end_row(:whole_row)
   })
 }
@@ -146,8 +146,8 @@ fn splits(event: Event, results: Results) -> List<Sheet> {
     run = results.runs[runner]
     if run.status is :did_not_start { return }
     entry = event.entries.at(runner)
-    out.number(entry.bib)
-    out.text(entry.name)
+    out.number(entry.bib())
+    out.pooled(event.entries.texts, entry.name_at())
     out.label(words.statuses, Int(run.status))
     out.time(run.start)
     for checkpoint in 1..run.visits.size {
@@ -168,9 +168,9 @@ fn missed(event: Event, results: Results) -> List<Sheet> {
     entry = event.entries.at(runner)
     for checkpoint, visit in run.visits {
       if visit.time() is not none { continue }
-      out.number(entry.bib)
+      out.number(entry.bib())
       for cell in [
-        entry.name[..],
+        event.entries.name(runner),
         run.status.name,
         event.course.checkpoint(checkpoint).name,
         visit.word(),
@@ -190,7 +190,7 @@ fn missed(event: Event, results: Results) -> List<Sheet> {
 }
 
 pub fn age_group(entry: Entry, rules: Rules) -> Text? {
-  "{entry.gender.letter}{rules.age_group_name(rules.age_group(try entry.age))}"
+  "{entry.gender.letter}{rules.age_group_name(rules.age_group(try entry.age()))}"
 }
 
 const items_per_piece = 4096

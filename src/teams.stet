@@ -11,12 +11,13 @@ pub data Score { total: Size, place: Int }
 // that have no score last.
 pub fn score(finishers: [Finisher], entries: Entries, team_size: TeamSize) -> List<Team> {
   var scorers_by_team = Map<Text, List<Finisher>>()
-  for entry in entries.all {
-    if entry.team is some(name) { _ = scorers_by_team.get_or_insert(name, []) }
+  for runner, entry in entries.all {
+    if entry.has_team { _ = scorers_by_team.get_or_insert(entries.team(runner), []) }
   }
 
   for finisher in finishers {
-    name = entries.at(finisher.runner).team else continue
+    if not entries.at(finisher.runner).has_team { continue }
+    name = entries.team(finisher.runner)
     edit scorers = scorers_by_team.get(name) else panic("every team was added above")
     if scorers.size < team_size { scorers.push(finisher) }
   }

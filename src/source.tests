@@ -1,0 +1,38 @@
+import system { FakeDisk }
+
+with Fs, Disk, FileInfo, FileControl = FakeDisk.new()
+
+table Part | text: Str {
+  newline  | "\n"
+  letter   | "a"
+  mark     | "\u{feff}"
+  long     | "x"
+}
+
+test "the pieces are whole lines, and together are the whole file" (parts: List<Part>, size: u8) {
+  text = parts.map(part => part.text.repeat(if part is :long { 300 } else { 1 })).join("")
+  io.save("file", text)
+  step = 1 + size % 16
+  for file in [open("file"), :in_memory(copy text.bytes)] {
+    var piece = Piece {}, joined = List<u8>()
+    for from in 0..file.size() by step {
+      file.read(from, from + step, edit piece)
+      expect piece.lines().is_empty() or joined.is_empty() or joined.ends_with("\n")
+      expect piece.bytes.size >= piece.end + margin
+      joined.extend(piece.lines())
+    }
+
+    expect joined.utf8() == text.trim_prefix("\u{feff}")
+    expect file.replacement() is none
+  }
+}
+
+test "a file that changes after it's opened is replaced by what it holds now" {
+  io.save("file", "one\ntwo\n")
+  file = open("file")
+  now = each("", "one\ntwo\nthree\n")
+  io.save("file", now)
+  var piece = Piece {}
+  file.read(4, 8, edit piece)
+  expect file.replacement() is some(:in_memory(bytes)) and bytes.utf8() == now
+}
