@@ -2,12 +2,11 @@
 import parallel
 import ./event { Event, Results }
 import ./key
-import ./reads { Read }
+import ./parcel { Read }
+import ./reads { Hand }
 import ./run { Status }
 import ./sheet { Labels, Sheet }
 import ./verdict { Verdict }
-
-const runners_per_piece = 4096
 
 // Returns set-aside.csv in pieces: the lines that gave no read, then the unknown bibs by time, and
 // then each runner's reads.
@@ -20,7 +19,7 @@ pub fn set_aside(event: Event, results: Results) -> List<Sheet> {
   var first = Sheet.new()
   first.header("log,line,reason,bib,time")
   for number, log in event.reads.logs {
-    for bad in log.bad_lines {
+    for bad in log.parcels.flat_map(each => each.bad_lines) {
       first.label(words.logs, number)
       first.number(bad.line)
       first.label(words.reasons, Int(bad.verdict))
@@ -30,13 +29,15 @@ pub fn set_aside(event: Event, results: Results) -> List<Sheet> {
     }
   }
 
-  for read in event.reads.of_unknown_bibs() { add_row(edit first, words, read, :unknown_bib) }
+  for read in event.reads.unknown_bibs { add_row(edit first, words, read, :unknown_bib) }
 
   runs = results.runs
-  [first] + parallel.filled_by(runs.size.ceil_div(runners_per_piece), piece => {
-    var out = Sheet.new()
-    for runner in piece * runners_per_piece..min((piece + 1) * runners_per_piece, runs.size) {
-      for i, read in event.reads.of(runner) {
+  [first] + parallel.filled_by(parcel.batch_count(event.entries), batch => {
+    var out = Sheet.new(), hand = Hand.new()
+    event.reads.deal(batch, edit hand)
+    (first_runner, end) = event.runners_in(batch)
+    for runner in first_runner..end {
+      for i, read in hand.of(event.entries.at(runner).bib()) {
         verdict = runs[runner].verdicts[i]
         if verdict is not :used { add_row(edit out, words, read, verdict) }
       }
@@ -83,9 +84,9 @@ pub fn summary(event: Event, results: Results) -> Text {
 
 fn count_verdicts(event: Event, results: Results) -> List<Int> {
   var counts = List.filled(Verdict.all.size, 0)
-  counts[Int(Verdict.unknown_bib)] = event.reads.of_unknown_bibs().size
+  counts[Int(Verdict.unknown_bib)] = event.reads.unknown_bibs.size
   for log in event.reads.logs {
-    for bad in log.bad_lines { counts[Int(bad.verdict)] += 1 }
+    for bad in log.parcels.flat_map(each => each.bad_lines) { counts[Int(bad.verdict)] += 1 }
   }
 
   for run in results.runs {

@@ -3,8 +3,9 @@ import parallel
 import ./corrections { Corrections }
 import ./course { Course }
 import ./entries { Entries }
+import ./parcel { batch_size }
 import ./ranking { Finisher }
-import ./reads { Reads }
+import ./reads { Hand, Reads }
 import ./run { Run }
 import ./teams { Team }
 
@@ -13,18 +14,32 @@ pub data Event { course: Course, entries: Entries, corrections: Corrections, rea
 // There's a run for each entry, in the same order.
 pub data Results { runs: List<Run>, finishers: List<Finisher>, teams: List<Team> }
 
+// Returns the runners whose bibs are in the batch, as a range.
+pub fn Event.runners_in(self, batch: Size) -> (Size, Size) {
+  (@entries.count_below(batch * batch_size), @entries.count_below((batch + 1) * batch_size))
+}
+
 pub fn Event.results(self) -> Results {
-  runs = parallel.filled_by(@entries.all.size, runner => @judge(runner))
+  runs = parallel
+    .filled_by(parcel.batch_count(@entries), batch => {
+      var hand = Hand.new()
+      @reads.deal(batch, edit hand)
+      (first, end) = @runners_in(batch)
+      List.filled_by(end - first, i => @judge(first + i, hand))
+    })
+    .flatten()
+
   finishers = ranking.rank(runs.map(each => each.time), @entries, @course.rules)
   scored = teams.score(finishers, @entries, @course.rules.team_size)
   Results { runs, finishers, teams: scored }
 }
 
-fn Event.judge(self, runner: Size) -> Run {
+fn Event.judge(self, runner: Size, hand: Hand) -> Run {
+  entry = @entries.at(runner)
   run.judge(
     @course,
-    @course.wave(@entries.at(runner).wave).gun,
+    @course.wave(entry.wave).gun,
     @corrections.of(runner).map(correction => correction.ruling),
-    @reads.of(runner).map(read => @reads.sighting(read)),
+    hand.of(entry.bib()).map(read => @reads.sighting(read)),
   )
 }

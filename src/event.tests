@@ -20,7 +20,7 @@ fn load(files: [File]) -> Event {
   for file in files {
     name = file.name.strip_prefix("logs/") else continue
     checkpoint = race.find_checkpoint(name.cut('.').0) else panic("it's named for one")
-    logs.push(LogFile { name, checkpoint, bytes: copy file.text.bytes })
+    logs.push(LogFile { name, checkpoint, source: :in_memory(copy file.text.bytes) })
   }
 
   Event {

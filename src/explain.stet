@@ -4,8 +4,9 @@ import unicode
 import ./clock
 import ./event { Event, Results }
 import ./key
+import ./parcel { Read }
 import ./ranking { Finisher }
-import ./reads { Read }
+import ./reads { Hand }
 import ./reports
 import ./run { Run }
 import ./verdict { Verdict }
@@ -27,11 +28,13 @@ pub fn explain(event: Event, results: Results, bib: Int) -> Text? {
     out.add("corrections.txt:{correction.line}  {safe(correction.statement)}\n")
   }
 
-  out + "\n" + read_table(event, event.reads.of(runner), run.verdicts)
+  var hand = Hand.new()
+  event.reads.deal(bib / parcel.batch_size, edit hand)
+  out + "\n" + read_table(event, hand.of(bib), run.verdicts)
 }
 
 fn unknown_bib(event: Event, bib: Int) -> Text? {
-  reads = event.reads.of_unknown_bibs().filter(read => key.bib_of(read.key) == bib)
+  reads = event.reads.unknown_bibs.filter(read => key.bib_of(read.key) == bib)
   if reads.is_empty() { return none }
   verdicts = List.filled(reads.size, Verdict.unknown_bib)
   "Bib {bib} isn't on the entry list.\n\n{read_table(event, reads, verdicts)}"

@@ -58,7 +58,7 @@ fn read_logs(folder: Path, race: Course) -> LogFiles {
       problem: Invalid { message: "a log's name must be a checkpoint's, up to its first dot" },
     }
 
-    files.push(LogFile { name, checkpoint, bytes: io.read("{folder}/{name}") })
+    files.push(LogFile { name, checkpoint, source: source.open("{folder}/{name}") })
   }
 
   if files.size > key.max_logs {

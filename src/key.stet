@@ -11,8 +11,11 @@ import ./clock { Time }
 pub const max_bib = 9_999_999
 pub const max_logs = 1 << 11
 
-const bib_unit = max_logs
-const time_unit = bib_unit << 24
+pub const bib_shift = 11
+pub const time_shift = 35
+
+const bib_unit = 1 << bib_shift
+const time_unit = 1 << time_shift
 
 pub type Bib = Int where 0 <= it <= max_bib
 pub type LogNumber = Int where 0 <= it < max_logs
@@ -24,8 +27,8 @@ pub fn pack(time: Time, bib: Bib, log: LogNumber) -> Int {
   time * time_unit + bib * bib_unit + log
 }
 
-pub fn time_of(key: Int) -> Int { key >> 35 }
-pub fn bib_of(key: Int) -> Int { (key >> 11) & 0xff_ffff }
+pub fn time_of(key: Int) -> Int { key >> time_shift }
+pub fn bib_of(key: Int) -> Int { (key >> bib_shift) & 0xff_ffff }
 pub fn log_of(key: Int) -> LogNumber { key & (max_logs - 1) }
 
 // Keys are in order of time, then of bib, and only then of log.

@@ -1,5 +1,4 @@
 // Merges sorted streams of keys with a bitonic network, a block at a time.
-import parallel
 
 // Sixteen keys fill two AVX-512 registers or four AVX2 ones. Each pass through the network waits
 // for the one before, so with blocks of eight the processor had too little to do meanwhile.
@@ -11,15 +10,15 @@ type Block = [Int; block_size]
 // unless it stands in for a real key with the same value.
 const padding = Int.max_value()
 
-// Merges neighbors in rounds, so that a key passes through the network once for each doubling.
+// Merges the two shortest streams each time, which passes the fewest keys through the network.
 pub fn merge_all(take streams: List<List<Int>>) -> List<Int> {
-  while streams.size > 1 {
-    odd_one = if streams.size % 2 == 1 { streams.pop() } else { none }
-    streams = parallel.filled_by(streams.size / 2, i => merge(streams[2 * i], streams[2 * i + 1]))
-    if odd_one is some(stream) { streams.push(stream) }
+  streams.sort_by_int(stream => -stream.size)
+  loop {
+    shortest = streams.pop() else return []
+    second = streams.pop() else return shortest
+    merged = merge(shortest, second)
+    streams.insert(streams.partition_point(stream => stream.size > merged.size), merged)
   }
-
-  streams.pop() else []
 }
 
 // The largest block so far is held back. Each pass loads a block from the stream whose next key is

@@ -1,23 +1,21 @@
-// Merges every log into one stream, and deals it out to the runners.
-import parallel
+// Holds every log's reads. For each batch, merges them into one stream and deals it out to the
+// runners.
 import ./course { Sighting }
 import ./entries { Entries }
-import ./key
-import ./logs { BadLine }
+import ./key { LogNumber }
+import ./logs
 import ./merge
+import ./parcel { Parcel, Read, batch_size }
+import ./source { Piece, Source }
+import ./spread
 
-pub data LogFile { name: Text, checkpoint: Size, bytes: List<u8> }
+pub data LogFile { name: Text, checkpoint: Size, source: Source }
 pub type LogFiles = List<LogFile> where it.size <= key.max_logs
 
-pub data Log { name: Text, checkpoint: Size, bad_lines: List<BadLine> }
-pub data Read { key: Int, line: Size }
+pub data Log { name: Text, checkpoint: Size, parcels: List<Parcel> }
 
-// `all` has a bucket for each runner, and then one for unknown bibs. Each is in order of time.
-// `bounds` has the start of each bucket, and the end of the last.
-pub type Reads { pub readonly logs: List<Log>, all: List<Read>, bounds: List<Size> }
-
-pub fn Reads.of(self, runner: Size) -> [Read] { @all[@bounds[runner]..@bounds[runner + 1]] }
-pub fn Reads.of_unknown_bibs(self) -> [Read] { @of(@bounds.size - 2) }
+// `unknown_bibs` is in order of time.
+pub type Reads { pub readonly logs: List<Log>, pub readonly unknown_bibs: List<Read> }
 
 pub fn Reads.log_of(self, read: Read) -> read Log { @logs[key.log_of(read.key)] }
 
@@ -25,44 +23,171 @@ pub fn Reads.sighting(self, read: Read) -> Sighting {
   Sighting { checkpoint: @log_of(read).checkpoint, time: key.time_of(read.key) }
 }
 
-pub fn load(files: LogFiles, entries: Entries) -> Reads {
-  streams = parallel.filled_by(files.size, number => logs.parse(files[number].bytes, number))
-  var logs_read = List<Log>(), keys = List<List<Int>>(), lines = List<List<Size>>()
-  for number, stream in take streams {
-    file = files[number]
-    logs_read.push(Log {
-      name: file.name,
-      checkpoint: file.checkpoint,
-      bad_lines: take stream.bad_lines,
-    })
+// A record has room for the lines of a piece of up to 16 MB.
+pub type PieceSize = Int where 1 <= it <= 1 << 24
 
-    keys.push(take stream.keys)
-    lines.push(take stream.lines)
+pub fn load(files: LogFiles, entries: Entries, piece_size: PieceSize = 1 << 19) -> Reads {
+  var all = List<Log>()
+  for number, parcels in take parse_files(files, 0, entries, piece_size) {
+    file = files[number]
+    var log = Log { name: file.name, checkpoint: file.checkpoint, parcels }
+    if file.source.replacement() is some(source) {
+      log.parcels = parse_files([LogFile { ..file, source }], number, entries, piece_size).remove(0)
+    }
+
+    all.push(log)
   }
 
-  (all, bounds) = deal(merge.merge_all(keys), lines, entries)
-  Reads { logs: logs_read, all, bounds }
+  Reads { unknown_bibs: merge_unknown_bibs(all), logs: all }
+}
+
+data Scratch { piece: Piece = Piece {}, keys: List<Int> = [] }
+
+// Returns each file's parcels. The files' numbers begin at `first_log`.
+fn parse_files(
+  files: [LogFile],
+  first_log: LogNumber,
+  entries: Entries,
+  piece_size: PieceSize,
+) -> List<List<Parcel>> {
+  var jobs = List<(Size, Size)>()
+  for i, file in files {
+    for from in 0..file.source.size() by piece_size { jobs.push((i, from)) }
+  }
+
+  parsed = spread.map(jobs.size, Scratch {}, (edit scratch, job) => {
+    (i, from) = jobs[job]
+    files[i].source.read(from, from + piece_size, edit scratch.piece)
+    logs.parse(scratch.piece, first_log + i, edit scratch.keys)
+    parcel.pack(scratch.keys, first_log + i, entries)
+  })
+
+  var by_file = List.filled(files.size, List<Parcel>()), next_line = List.filled(files.size, 1)
+  for job, each in take parsed {
+    i = jobs[job].0
+    var numbered = each
+    numbered.number_from(next_line[i])
+    next_line[i] += numbered.line_count
+    by_file[i].push(numbered)
+  }
+
+  by_file
+}
+
+fn merge_unknown_bibs(all: [Log]) -> List<Read> {
+  var streams = List<List<Int>>(), lines = List<Size>(), next_line = List<Size>()
+  for log in all {
+    var keys = List<Int>()
+    next_line.push(lines.size)
+    for each in log.parcels {
+      for read in each.unknown_bibs {
+        keys.push(read.key)
+        lines.push(read.line)
+      }
+    }
+
+    sort_together(edit keys, edit lines[lines.size - keys.size..])
+    streams.push(keys)
+  }
+
+  var out = List<Read>()
+  for packed in merge.merge_all(streams) {
+    edit next = next_line[key.log_of(packed)]
+    out.push(Read { key: packed, line: lines[next] })
+    next += 1
+  }
+
+  out
+}
+
+// One batch's reads, with a bucket for each bib, which is in order of time. Dealing another batch
+// reuses the memory.
+pub type Hand { all: List<Read> = [], bounds: List<Size> = [], lines: List<Size> = [] }
+
+pub fn Hand.new() -> Hand { Hand {} }
+
+pub inline fn Hand.of(self, bib: Size) -> [Read] {
+  @all[@bounds[bib % batch_size]..@bounds[bib % batch_size + 1]]
+}
+
+pub simd fn Reads.deal(self, batch: Size, edit hand: Hand) {
+  var streams = List<List<Int>>(), next_line = List<Size>(), total: Size = 0
+  for log in @logs {
+    count = log.parcels.sum(each => each.count(batch))
+    next_line.push(total)
+    hand.lines.grow_to(total + count, 0)
+    if count > 0 {
+      streams.push(stream_of(log, batch, edit hand.lines[total..total + count]))
+    }
+
+    total += count
+  }
+
+  hand.all.grow_to(total, Read { key: 0, line: 0 })
+  hand.bounds.clear()
+  hand.bounds.grow_to(batch_size + 2, 0)
+  sort_by_bib(merge.merge_all(streams), hand.lines, edit next_line, edit hand.bounds, edit hand.all)
+}
+
+// Returns the log's sorted keys for the batch, and fills `lines` with the line that each came from.
+simd fn stream_of(log: Log, batch: Size, edit lines: [Size]) -> List<Int> {
+  var keys = List.filled(lines.size, 0), at: Size = 0
+  for i, each in log.parcels {
+    if log.parcels.get(i + 2) is some(later) { later.prefetch(batch) }
+    end = at + each.count(batch)
+    each.unpack(batch, edit keys[at..end], edit lines[at..end])
+    at = end
+  }
+
+  sort_together(edit keys, edit lines)
+  keys
+}
+
+// A reader with several antennas writes a little out of order, and any reader may write two reads
+// from one millisecond with the higher bib first. An insertion sort mends that, and gives way to a
+// general one if the keys have to move further.
+fn sort_together(edit keys: [Int], edit lines: [Size]) {
+  require keys.size == lines.size
+
+  var moves_left = 8 * keys.size
+  for i in 1..keys.size {
+    if keys[i - 1] <= keys[i] { continue }
+    var at = i
+    while at > 0 and keys[at - 1] > keys[at] {
+      keys.swap(at - 1, at)
+      lines.swap(at - 1, at)
+      at -= 1
+    }
+
+    moves_left -= i - at
+    if moves_left < 0 { break }
+  }
+
+  if moves_left >= 0 { return }
+  var pairs = List.filled_by(keys.size, i => (keys[i], lines[i]))
+  pairs.sort_by_int(pair => pair.0)
+  for i, pair in pairs { (keys[i], lines[i]) = pair }
 }
 
 // A counting sort, which keeps each bucket in the merged stream's order. A log's keys come out of
 // the merge in the order that they went in, so its line numbers needn't pass through the network.
-fn deal(merged: [Int], lines: [List<Size>], entries: Entries) -> (List<Read>, List<Size>) {
-  var bounds = List<Size>.filled(entries.all.size + 2, 0)
-  for packed in merged { bounds[bucket_of(packed, entries) + 1] += 1 }
+fn sort_by_bib(
+  merged: [Int],
+  lines: [Size],
+  edit next_line: [Size],
+  edit bounds: [Size],
+  edit all: [Read],
+) {
+  require bounds.size == batch_size + 2
+
+  // Each bucket's bound is at first its start, one place late, and moves up to its end.
+  for packed in merged { bounds[key.bib_of(packed) % batch_size + 2] += 1 }
   for bucket in 1..bounds.size { bounds[bucket] += bounds[bucket - 1] }
-
-  var all = List.filled(merged.size, Read { key: 0, line: 0 })
-  var next_slot = copy bounds, next_line = List<Size>.filled(lines.size, 0)
   for packed in merged {
-    (bucket, log) = (bucket_of(packed, entries), key.log_of(packed))
-    all[next_slot[bucket]] = Read { key: packed, line: lines[log][next_line[log]] }
-    next_slot[bucket] += 1
-    next_line[log] += 1
+    edit slot = bounds[key.bib_of(packed) % batch_size + 1]
+    edit next = next_line[key.log_of(packed)]
+    all[slot] = Read { key: packed, line: lines[next] }
+    slot += 1
+    next += 1
   }
-
-  (all, bounds)
-}
-
-inline fn bucket_of(packed: Int, entries: Entries) -> Size {
-  entries.find(key.bib_of(packed)) else entries.all.size
 }

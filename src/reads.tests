@@ -1,35 +1,69 @@
+import io
+import system { FakeDisk }
+import ./clock
 import ./course
 import ./entries
 
-type Second = Int where 0 <= it <= 9
-type SmallBib = Int where 0 <= it <= 4
-
-// Bibs 1 and 3 are entered.
-fn two_runners() -> Entries {
+// Bibs 1, 3 and 5000 are entered.
+fn three_runners() -> Entries {
   race = course.parse("checkpoint start 0\ncheckpoint finish 1\nwave A 0:00:00")
-  entries.parse("bib,name,gender,age,wave,team\n3,,F,,A,\n1,,M,,A,\n", race)
+  entries.parse("bib,name,gender,age,wave,team\n3,,F,,A,\n1,,M,,A,\n5000,,X,,A,\n", race)
 }
 
-test "each read reaches its runner once, in order of time, with its log and line" (
-  contents: List<List<(Second, SmallBib)>>,
-) {
+const bibs: List<Int> = [0, 1, 2, 3, 5000, 9_999_999]
+const times: List<Int> = [0, 1, 2, 1000, 70_000, 172_799_999]
+
+type Choice = Int where 0 <= it <= 5
+
+// Each line of each log is a choice of time and of bib.
+fn expect_dealt(contents: [List<(Choice, Choice)>], piece_size: PieceSize) {
   // Each expected read is its time, bib, log and line.
   var files = List<LogFile>(), expected = List<(Int, Int, Int, Int)>()
   for number, lines in contents {
     var text = ""
-    for index, (second, bib) in lines {
-      text.add("0:00:0{second},{bib}\n")
-      expected.push((1000 * second, bib, number, index + 1))
+    for index, (time, bib) in lines {
+      text.add("{clock.text(times[time])},{bibs[bib]}\n")
+      expected.push((times[time], bibs[bib], number, index + 1))
     }
 
-    files.push(LogFile { name: "{number}", checkpoint: number, bytes: text.into_bytes() })
+    source = Source.in_memory(text.into_bytes())
+    files.push(LogFile { name: "{number}", checkpoint: number, source })
   }
 
   expected.sort()
-  reads = load(files, two_runners())
-  expect unpacked(reads, reads.of(0)) == expected.filter(read => read.1 == 1)
-  expect unpacked(reads, reads.of(1)) == expected.filter(read => read.1 == 3)
-  expect unpacked(reads, reads.of_unknown_bibs()) == expected.filter(read => read.1 is 0 | 2 | 4)
+  reads = load(files, three_runners(), piece_size)
+  var hand = Hand.new()
+  for bib in [1, 5000, 3] {
+    reads.deal(bib / batch_size, edit hand)
+    expect unpacked(reads, hand.of(bib)) == expected.filter(read => read.1 == bib)
+  }
+
+  expect unpacked(reads, reads.unknown_bibs) == expected.filter(read => read.1 is not 1 | 3 | 5000)
+}
+
+test "each read reaches its runner once, in order of time, with its log and line" (
+  contents: List<List<(Choice, Choice)>>,
+  piece_size: u8,
+) {
+  expect_dealt(contents, 1 + Int(piece_size))
+}
+
+test "so it does from a long log that's far out of order" {
+  expect_dealt(
+    [List.filled_by(9000, i => (Choice(5 - i % 6), Choice(i / 7 % 6)))],
+    each(4000, 1 << 20),
+  )
+}
+
+test "a log that grows while it's loaded is read as it ends up"
+    with Fs, Disk, FileInfo, FileControl = FakeDisk.new() {
+  io.save("log", "0:00:01,1\n0:00:02,")
+  files: LogFiles = [LogFile { name: "log", checkpoint: 0, source: source.open("log") }]
+  io.save("log", "0:00:01,1\n0:00:02,3\n")
+  reads = load(files, three_runners())
+  var hand = Hand.new()
+  reads.deal(0, edit hand)
+  expect unpacked(reads, hand.of(3)) == [(2000, 3, 0, 2)]
 }
 
 fn unpacked(reads: Reads, bucket: [Read]) -> List<(Int, Int, Int, Int)> {
