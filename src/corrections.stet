@@ -1,6 +1,7 @@
 // The officials' corrections.
 must only panic explicitly
 
+import bitset { BitSet }
 import ./clock
 import ./course { Course, Sighting }
 import ./entries { Entries }
@@ -17,9 +18,12 @@ pub type Ruling =
 
 pub data Correction { ruling: Ruling, line: Int, statement: Text }
 
-pub type Corrections { by_runner: Map<Size, List<Correction>> }
+// Few runners have any, and `is_corrected` is much quicker to ask than the Map.
+pub type Corrections { by_runner: Map<Size, List<Correction>>, is_corrected: BitSet }
 
-pub fn Corrections.of(self, runner: Size) -> [Correction] { @by_runner.get(runner) else [] }
+pub inline fn Corrections.of(self, runner: Size) -> [Correction] {
+  if @is_corrected.has(runner) { @by_runner.get(runner) else [] } else { [] }
+}
 
 const max_penalty_seconds = clock.end_of_clock / 1000 - 1
 
@@ -33,11 +37,13 @@ pub fn parse(text: Str, course: Course, entries: Entries) -> Corrections {
     by_runner.get_or_insert(runner, []).push(Correction { ruling, line, statement })
   })
 
+  var is_corrected = BitSet.new()
   for runner, corrections in by_runner {
+    is_corrected.add(runner)
     check_times(corrections, course, course.wave(entries.at(runner).wave).gun)
   }
 
-  Corrections { by_runner }
+  Corrections { by_runner, is_corrected }
 }
 
 // Each kind ends with a reason of at least one word.

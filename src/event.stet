@@ -6,7 +6,7 @@ import ./entries { Entries }
 import ./parcel { batch_size }
 import ./ranking { Finisher }
 import ./reads { Hand, Reads }
-import ./run { Run }
+import ./run { Judge, Run }
 import ./teams { Team }
 
 pub data Event { course: Course, entries: Entries, corrections: Corrections, reads: Reads }
@@ -22,10 +22,13 @@ pub fn Event.runners_in(self, batch: Size) -> (Size, Size) {
 pub fn Event.results(self) -> Results {
   runs = parallel
     .filled_by(parcel.batch_count(@entries), batch => {
-      var hand = Hand.new()
-      @reads.deal(batch, edit hand)
+      var hand = Hand.new(), judge = Judge.new(@course, @reads.logs.map(log => log.checkpoint))
+      @reads.deal(batch, edit hand, with_lines: false)
       (first, end) = @runners_in(batch)
-      List.filled_by(end - first, i => @judge(first + i, hand))
+      List.filled_by(end - first, i => {
+        @judge(first + i, hand, edit judge)
+        judge.run
+      })
     })
     .flatten()
 
@@ -34,12 +37,8 @@ pub fn Event.results(self) -> Results {
   Results { runs, finishers, teams: scored }
 }
 
-fn Event.judge(self, runner: Size, hand: Hand) -> Run {
+inline fn Event.judge(self, runner: Size, hand: Hand, edit judge: Judge) {
   entry = @entries.at(runner)
-  run.judge(
-    @course,
-    @course.wave(entry.wave).gun,
-    @corrections.of(runner).map(correction => correction.ruling),
-    hand.of(entry.bib()).map(read => @reads.sighting(read)),
-  )
+  rulings = @corrections.of(runner).map(correction => correction.ruling)
+  judge.decide(@course, @course.wave(entry.wave).gun, rulings, hand.keys_of(entry.bib()))
 }

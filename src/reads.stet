@@ -1,5 +1,6 @@
 // Holds every log's reads. For each batch, merges them into one stream and deals it out to the
 // runners.
+import hint
 import ./course { Sighting }
 import ./entries { Entries }
 import ./key { LogNumber }
@@ -102,31 +103,59 @@ fn merge_unknown_bibs(all: [Log]) -> List<Read> {
 
 // One batch's reads, with a bucket for each bib, which is in order of time. Dealing another batch
 // reuses the memory.
-pub type Hand { all: List<Read> = [], bounds: List<Size> = [], lines: List<Size> = [] }
+pub type Hand {
+  keys: List<Int> = [],
+  lines: List<Size> = [],
+  bounds: List<Size> = [],
+  lines_by_log: List<Size> = [],
+}
 
 pub fn Hand.new() -> Hand { Hand {} }
 
-pub inline fn Hand.of(self, bib: Size) -> [Read] {
-  @all[@bounds[bib % batch_size]..@bounds[bib % batch_size + 1]]
+pub inline fn Hand.keys_of(self, bib: Size) -> [Int] {
+  @keys[@bounds[bib % batch_size]..@bounds[bib % batch_size + 1]]
 }
 
-pub simd fn Reads.deal(self, batch: Size, edit hand: Hand) {
+// These two need a hand that was dealt with its lines.
+pub inline fn Hand.lines_of(self, bib: Size) -> [Size] {
+  @lines[@bounds[bib % batch_size]..@bounds[bib % batch_size + 1]]
+}
+
+pub fn Hand.of(self, bib: Size) -> List<Read> {
+  (keys, lines) = (@keys_of(bib), @lines_of(bib))
+  List.filled_by(keys.size, i => Read { key: keys[i], line: lines[i] })
+}
+
+pub fn Reads.deal(self, batch: Size, edit hand: Hand, with_lines: Bool = true) {
   var streams = List<List<Int>>(), next_line = List<Size>(), total: Size = 0
   for log in @logs {
     count = log.parcels.sum(each => each.count(batch))
     next_line.push(total)
-    hand.lines.grow_to(total + count, 0)
-    if count > 0 {
-      streams.push(stream_of(log, batch, edit hand.lines[total..total + count]))
-    }
-
+    hand.lines_by_log.grow_to(total + count, 0)
+    edit lines = hand.lines_by_log[total..total + count]
+    if count > 0 { streams.push(stream_of(log, batch, edit lines)) }
     total += count
   }
 
-  hand.all.grow_to(total, Read { key: 0, line: 0 })
+  merged = merge.merge_all(streams)
+  hand.keys.grow_to(total, 0)
   hand.bounds.clear()
   hand.bounds.grow_to(batch_size + 2, 0)
-  sort_by_bib(merge.merge_all(streams), hand.lines, edit next_line, edit hand.bounds, edit hand.all)
+  find_buckets(merged, edit hand.bounds)
+  if with_lines {
+    hand.lines.grow_to(total, 0)
+    deal_with_lines(
+      merged,
+      hand.lines_by_log,
+      edit next_line,
+      edit hand.bounds,
+      edit hand.keys,
+      edit hand.lines,
+    )
+  } else {
+    hand.lines.clear()
+    deal_keys(merged, edit hand.bounds, edit hand.keys)
+  }
 }
 
 // Returns the log's sorted keys for the batch, and fills `lines` with the line that each came from.
@@ -169,25 +198,46 @@ fn sort_together(edit keys: [Int], edit lines: [Size]) {
   for i, pair in pairs { (keys[i], lines[i]) = pair }
 }
 
-// A counting sort, which keeps each bucket in the merged stream's order. A log's keys come out of
-// the merge in the order that they went in, so its line numbers needn't pass through the network.
-fn sort_by_bib(
+// Dealing is a counting sort, which keeps each bucket in the merged stream's order. This puts each
+// bucket's start where its end belongs, and dealing moves it up to there.
+fn find_buckets(merged: [Int], edit bounds: [Size]) {
+  require bounds.size == batch_size + 2
+
+  for packed in merged { bounds[key.bib_of(packed) % batch_size + 2] += 1 }
+  for bucket in 1..bounds.size { bounds[bucket] += bounds[bucket - 1] }
+}
+
+inline fn take_slot(packed: Int, edit bounds: [Size]) -> Size {
+  edit slot = bounds[key.bib_of(packed) % batch_size + 1]
+  slot += 1
+  slot - 1
+}
+
+fn deal_keys(merged: [Int], edit bounds: [Size], edit keys: [Int]) {
+  require bounds.size == batch_size + 2
+
+  hint.no_inline()
+  for packed in merged { keys[take_slot(packed, edit bounds)] = packed }
+}
+
+// A log's keys come out of the merge in the order that they went in, so its line numbers needn't
+// pass through the network.
+fn deal_with_lines(
   merged: [Int],
-  lines: [Size],
+  lines_by_log: [Size],
   edit next_line: [Size],
   edit bounds: [Size],
-  edit all: [Read],
+  edit keys: [Int],
+  edit lines: [Size],
 ) {
   require bounds.size == batch_size + 2
 
-  // Each bucket's bound is at first its start, one place late, and moves up to its end.
-  for packed in merged { bounds[key.bib_of(packed) % batch_size + 2] += 1 }
-  for bucket in 1..bounds.size { bounds[bucket] += bounds[bucket - 1] }
+  hint.no_inline()
   for packed in merged {
-    edit slot = bounds[key.bib_of(packed) % batch_size + 1]
+    slot = take_slot(packed, edit bounds)
     edit next = next_line[key.log_of(packed)]
-    all[slot] = Read { key: packed, line: lines[next] }
-    slot += 1
+    keys[slot] = packed
+    lines[slot] = lines_by_log[next]
     next += 1
   }
 }

@@ -3,6 +3,7 @@
 import ./clock { Time }
 import ./corrections { Ruling }
 import ./course { Course, Sighting }
+import ./key
 import ./route
 import ./verdict { Verdict }
 
@@ -105,13 +106,102 @@ pub fn judge(course: Course, gun: Time, rulings: [Ruling], reads: [Sighting]) ->
 
   start = visits[0].time() else gun
   status = status_of(visits, course.rules.may_miss, rulings.has(:disqualify))
-  var time: Size? = none
-  if status is :finished {
-    finish = visits[visits.size - 1].time() else panic("a finisher has a time at the finish")
-    time = finish - start + penalty
+  Run { visits, verdicts, start, penalty, status, time: time_of(visits, status, start, penalty) }
+}
+
+// Judges one runner after another, in the same memory. `run` is the latest one's.
+pub type Judge {
+  pub readonly run: Run,
+  checkpoint_of_log: List<Size>,
+  least_times: List<Int>,  // from the start to each checkpoint, at the fastest pace
+  firsts: List<Int>,       // each checkpoint's first read that's late enough, or `unseen`
+}
+
+const unseen = Int.max_value()
+
+pub fn Judge.new(course: Course, take checkpoint_of_log: List<Size>) -> Judge {
+  Judge {
+    run: judge(course, 0, [], []),
+    checkpoint_of_log,
+    least_times: course.checkpoints.map(checkpoint => checkpoint.metres * course.rules.fastest),
+    firsts: List.filled(course.checkpoints.size, unseen),
+  }
+}
+
+// Gives what `judge` does. `keys` are the runner's reads, in order.
+pub inline fn Judge.decide(edit self, course: Course, gun: Time, rulings: [Ruling], keys: [Int]) {
+  if not rulings.is_empty() or not @take_first_reads(course, gun, keys) {
+    @run = judge(course, gun, rulings, @sightings(keys))
+  }
+}
+
+fn Judge.sightings(self, keys: [Int]) -> List<Sighting> {
+  keys.map(read => Sighting {
+    checkpoint: @checkpoint_of_log[key.log_of(read)],
+    time: key.time_of(read),
+  })
+}
+
+// Nearly always, the first read at each checkpoint that could be reached from the gun fits the
+// others. No route is longer or earlier than that, so there's no need to search. Returns false if
+// they don't fit.
+inline fn Judge.take_first_reads(edit self, course: Course, gun: Time, keys: [Int]) -> Bool {
+  @run.verdicts.truncate(keys.size)
+  @run.verdicts.grow_to(keys.size, :used)
+  mark_first_reads(keys, gun, @checkpoint_of_log, @least_times, edit @firsts, edit @run.verdicts)
+
+  // A leg is possible just if it doesn't lose any of the lead over the fastest pace.
+  var lead = 0, do_fit = true, is_complete = true
+  for checkpoint, edit visit in @run.visits {
+    time = replace(edit @firsts[checkpoint], unseen)
+    if time == unseen {
+      visit = :not_reached
+      is_complete = false
+    } else {
+      visit = :chip(time)
+      do_fit = do_fit & (time - @least_times[checkpoint] >= lead)
+      lead = time - @least_times[checkpoint]
+    }
   }
 
-  Run { visits, verdicts, start, penalty, status, time }
+  if not do_fit { return false }
+  @run.status = if is_complete { :finished } else { @settle_gaps(course, keys) }
+  @run.start = @run.visits[0].time() else gun
+  @run.penalty = 0
+  @run.time = time_of(@run.visits, @run.status, @run.start, 0)
+  true
+}
+
+inline fn mark_first_reads(
+  keys: [Int],
+  gun: Time,
+  checkpoint_of_log: [Size],
+  least_times: [Int],
+  edit firsts: [Int],
+  edit verdicts: [Verdict],
+) {
+  require verdicts.size == keys.size, firsts.size == least_times.size
+
+  for i, read in keys {
+    (checkpoint, time) = (checkpoint_of_log[key.log_of(read)], key.time_of(read))
+    if time - gun >= least_times[checkpoint] {
+      verdicts[i] = if firsts[checkpoint] == unseen { :used } else { :repeat }
+      firsts[checkpoint] = min(firsts[checkpoint], time)
+    } else {
+      verdicts[i] = if time < gun { :before_start } else { :out_of_sequence }
+    }
+  }
+}
+
+fn Judge.settle_gaps(edit self, course: Course, keys: [Int]) -> Status {
+  mark_gaps(edit @run.visits, [], @sightings(keys))
+  status_of(@run.visits, course.rules.may_miss, false)
+}
+
+inline fn time_of(visits: [Visit], status: Status, start: Time, penalty: Size) -> Size? {
+  if status is not :finished { return none }
+  finish = visits[visits.size - 1].time() else panic("a finisher has a time at the finish")
+  finish - start + penalty
 }
 
 // Adds the runner's route to `visits`, which so far has the official times.
