@@ -35,7 +35,7 @@ pub fn set_aside(event: Event, results: Results) -> List<Sheet> {
   [first] + parallel.filled_by(parcel.batch_count(event.entries), batch => {
     var out = Sheet.new(), hand = Hand.new()
     event.reads.deal(batch, edit hand)
-    (first_runner, end) = event.runners_in(batch)
+    (first_runner, end) = parcel.runners_in(event.entries, batch)
     for runner in first_runner..end {
       for i, read in hand.of(event.entries.at(runner).bib()) {
         verdict = runs[runner].verdicts[i]

@@ -3,7 +3,7 @@ import parallel
 import ./corrections { Corrections }
 import ./course { Course }
 import ./entries { Entries }
-import ./parcel { batch_size }
+import ./parcel
 import ./ranking { Finisher }
 import ./reads { Hand, Reads }
 import ./run { Judge, Run }
@@ -11,30 +11,37 @@ import ./teams { Team }
 
 pub data Event { course: Course, entries: Entries, corrections: Corrections, reads: Reads }
 
-// There's a run for each entry, in the same order.
-pub data Results { runs: List<Run>, finishers: List<Finisher>, teams: List<Team> }
-
-// Returns the runners whose bibs are in the batch, as a range.
-pub fn Event.runners_in(self, batch: Size) -> (Size, Size) {
-  (@entries.count_below(batch * batch_size), @entries.count_below((batch + 1) * batch_size))
-}
+// There's a run for each entry, in the same order, and a list of finishers for each batch.
+pub data Results { runs: List<Run>, finishers: List<List<Finisher>>, teams: List<Team> }
 
 pub fn Event.results(self) -> Results {
-  runs = parallel
-    .filled_by(parcel.batch_count(@entries), batch => {
-      var hand = Hand.new(), judge = Judge.new(@course, @reads.logs.map(log => log.checkpoint))
-      @reads.deal(batch, edit hand, with_lines: false)
-      (first, end) = @runners_in(batch)
-      List.filled_by(end - first, i => {
-        @judge(first + i, hand, edit judge)
-        judge.run
-      })
-    })
-    .flatten()
+  batches = parallel.filled_by(parcel.batch_count(@entries), batch => {
+    var hand = Hand.new(), judge = Judge.new(@course, @reads.logs.map(log => log.checkpoint))
+    var runs = List<Run>(), finishers = List<Finisher>()
+    @reads.deal(batch, edit hand, with_lines: false)
+    (first, end) = parcel.runners_in(@entries, batch)
+    for runner in first..end {
+      @judge(runner, hand, edit judge)
+      runs.push(judge.run)
+      if finisher_of(runner, judge.run) is some(finisher) { finishers.push(finisher) }
+    }
 
-  finishers = ranking.rank(runs.map(each => each.time), @entries, @course.rules)
-  scored = teams.score(finishers, @entries, @course.rules.team_size)
-  Results { runs, finishers, teams: scored }
+    (runs, finishers)
+  })
+
+  var runs = List<Run>(), finishers = List<List<Finisher>>()
+  for batch in take batches {
+    runs.append(take batch.0)
+    finishers.push(take batch.1)
+  }
+
+  Results { runs, teams: teams.score(finishers, @entries, @course.rules.team_size), finishers }
+}
+
+pub inline fn finisher_of(runner: Size, run: Run) -> Finisher? {
+  time = try run.time
+  finish = run.visits[run.visits.size - 1].time() else panic("a finisher reached the finish")
+  Finisher { time, runner: u32(runner), finish: u32(finish) }
 }
 
 inline fn Event.judge(self, runner: Size, hand: Hand, edit judge: Judge) {

@@ -2,7 +2,7 @@
 import printf
 import unicode
 import ./clock
-import ./event { Event, Results }
+import ./event { Event, Results, finisher_of }
 import ./key
 import ./parcel { Read }
 import ./ranking { Finisher }
@@ -17,9 +17,7 @@ pub fn explain(event: Event, results: Results, bib: Int) -> Text? {
   runner = event.entries.find(bib) else return unknown_bib(event, bib)
   run = results.runs[runner]
   var out = heading(event, runner) + outcome(event, run)
-  if results.finishers.first_where(finisher => finisher.runner == runner) is some(finisher) {
-    out.add(places(event, results, finisher))
-  }
+  if finisher_of(runner, run) is some(finisher) { out.add(places(event, results, finisher)) }
 
   out.add("\n{checkpoints(event, run)}")
   corrections = event.corrections.of(runner)
@@ -67,10 +65,10 @@ fn outcome(event: Event, run: Run) -> Text {
 
 fn places(event: Event, results: Results, finisher: Finisher) -> Text {
   entry = event.entries.at(finisher.runner)
-  var out = "Place {finisher.place} of {results.finishers.size}, "
-    + "{finisher.gender_place} in {entry.gender.letter}"
-  if (finisher.group_place, reports.age_group(entry, event.course.rules))
-      is (some(place), some(group)) {
+  own = ranking.standing(finisher, results.finishers, event.entries, event.course.rules)
+  var out = "Place {own.place} of {results.finishers.sum(batch => batch.size)}, "
+    + "{own.gender_place} in {entry.gender.letter}"
+  if (own.group_place, reports.age_group(entry, event.course.rules)) is (some(place), some(group)) {
     out.add(", {place} in {group}")
   }
 

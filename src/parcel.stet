@@ -16,6 +16,11 @@ pub fn batch_count(entries: Entries) -> Size {
   if entries.all.last() is some(last) { last.bib() / batch_size + 1 } else { 0 }
 }
 
+// Returns the runners whose bibs are in the batch, as a range.
+pub fn runners_in(entries: Entries, batch: Size) -> (Size, Size) {
+  (entries.count_below(batch * batch_size), entries.count_below((batch + 1) * batch_size))
+}
+
 pub data Read { key: Int, line: Size }
 
 // A line that gave no key.

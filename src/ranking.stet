@@ -1,6 +1,7 @@
 // Places overall, by gender and by age group.
+import parallel
 import ./course { Rules }
-import ./entries { Entries, Entry }
+import ./entries { Entries, Entry, Gender }
 
 // Returns the place of each time, in the same order. Ties go 1, 2, 2, 4.
 pub fn places(times: [Int]) -> List<Int> {
@@ -28,48 +29,130 @@ fn count_below(in_order: [Int], time: Int) -> Size {
   in_order.partition_point(other => other < time)
 }
 
-// A runner who gave no age has no place in an age group.
-pub data Finisher { runner: Size, time: Size, place: Int, gender_place: Int, group_place: Int? }
+// `time` is the one that's ranked, and `finish` is on the race clock.
+pub data Finisher { time: Size, runner: u32, finish: u32 }
 
 // Numbers each gender's age groups from the youngest, one gender after another.
 pub fn category(entry: Entry, rules: Rules) -> Int? {
   Int(entry.gender) * (rules.age_limits.size + 1) + rules.age_group(try entry.age())
 }
 
-// Takes each runner's time, if they have one. Returns the finishers by time, and then by bib.
-pub fn rank(times: [Size?], entries: Entries, rules: Rules) -> List<Finisher> {
-  var timed = List<Timed>()
-  for runner, maybe in times {
-    if maybe is some(time) { timed.push(Timed { runner, time }) }
-  }
+fn category_count(rules: Rules) -> Size { Gender.all.size * (rules.age_limits.size + 1) }
 
-  timed.sort_by_int(each => each.time)
-  overall = places(timed.map(each => Int(each.time)))
-  by_gender = places_within(timed, runner => Int(entries.at(runner).gender))
-  by_group = places_within(timed, runner => category(entries.at(runner), rules))
-  List.filled_by(timed.size, i => Finisher {
-    runner: timed[i].runner,
-    time: timed[i].time,
-    place: overall[i],
-    gender_place: by_gender[i] else panic("everyone has a gender"),
-    group_place: by_group[i],
+// A runner who gave no age has no place in an age group.
+pub data Standing { place: Size, gender_place: Size, group_place: Size? }
+
+// Finds one finisher's places by counting, which is quicker than ranking everyone.
+pub fn standing(
+  own: Finisher,
+  batches: [List<Finisher>],
+  entries: Entries,
+  rules: Rules,
+) -> Standing {
+  entry = entries.at(own.runner)
+  group = category(entry, rules)
+  counts = parallel.map(batches, batch => {
+    var faster = 0, of_gender = 0, of_group = 0
+    for other in batch {
+      (rival, is_faster) = (entries.at(other.runner), other.time < own.time)
+      faster += Int(is_faster)
+      of_gender += Int(is_faster & (rival.gender == entry.gender))
+      of_group += Int(is_faster & (category(rival, rules) == group))
+    }
+
+    (faster, of_gender, of_group)
   })
+
+  Standing {
+    place: 1 + counts.sum(count => count.0),
+    gender_place: 1 + counts.sum(count => count.1),
+    group_place: if group is none { none } else { 1 + counts.sum(count => count.2) },
+  }
 }
 
-data Timed { runner: Size, time: Size }
+// `finishers` is by time, and then by bib. A *position* is an index into it, and into the lists of
+// groups and places. Those who gave no age have the category after the last.
+pub type Ranking {
+  pub readonly finishers: List<Finisher>,
+  pub readonly by_category: List<u32>,  // the positions of those who have one
+  categories: List<u16>,
+  no_category: Size,
+  places: List<List<u32>>,  // overall, by gender and by category
+}
 
-fn places_within(timed: [Timed], group_of: fn(Size) -> Int?) -> List<Int?> {
-  var groups = Map<Int, List<Size>>()
-  for position, each in timed {
-    if group_of(each.runner) is some(group) { groups.get_or_insert(group, []).push(position) }
+pub inline fn Ranking.category(self, position: Size) -> Size? {
+  if @categories[position] == @no_category { none } else { @categories[position] }
+}
+
+pub inline fn Ranking.standing(self, position: Size) -> Standing {
+  Standing {
+    place: @places[0][position],
+    gender_place: @places[1][position],
+    group_place: if @category(position) is none { none } else { @places[2][position] },
   }
+}
 
-  var out = List<Int?>.filled(timed.size, none)
-  for _, members in groups {
-    for i, place in places(members.map(position => Int(timed[position].time))) {
-      out[members[i]] = place
-    }
+// Takes the finishers in order of bib.
+pub fn rank(take batches: List<List<Finisher>>, entries: Entries, rules: Rules) -> Ranking {
+  var finishers = joined(batches)
+  parallel.sort_by_int(edit finishers, finisher => finisher.time)
+  no_category = category_count(rules)
+  var groups = List.filled(3, List.filled(finishers.size, u16(0)))
+  groups.edit_two(1, 2, (edit genders, edit categories) => {
+    parallel.each_index(finishers.size, i => {
+      entry = entries.at(finishers[i].runner)
+      genders[i] = u16(Int(entry.gender))
+      categories[i] = u16(category(entry, rules) else no_category)
+    })
+  })
+
+  (all_places, by_category) = parallel.both_complete(
+    () => parallel.map(groups, each => places_within(finishers, each, no_category + 1)),
+    () => positions_by_group(groups[2], no_category),
+  )
+  Ranking { finishers, by_category, categories: groups.remove(2), no_category, places: all_places }
+}
+
+fn joined(take batches: List<List<Finisher>>) -> List<Finisher> {
+  var bounds: List<Int> = [0]
+  for i, batch in batches { bounds.push(bounds[i] + batch.size) }
+  var all = List.filled(bounds[batches.size], Finisher { time: 0, runner: 0, finish: 0 })
+  parallel.parts(edit all, bounds, (i, edit share) => share.copy_from(batches[i]))
+  all
+}
+
+// How many of a group have been passed, and the time and place of the last.
+data Progress { count: u32 = 0, time: Int = -1, place: u32 = 0 }
+
+// Returns each finisher's place among those in the same group. They have to be in order of time.
+fn places_within(finishers: [Finisher], groups: [u16], group_count: Size) -> List<u32> {
+  require groups.size == finishers.size
+
+  var progress = List.filled(group_count, Progress {}), out = List.filled(finishers.size, u32(0))
+  for i, finisher in finishers {
+    edit group = progress[groups[i]]
+    group.count += 1
+    group.place = if finisher.time == group.time { group.place } else { group.count }
+    group.time = finisher.time
+    out[i] = group.place
   }
 
   out
+}
+
+// A counting sort, which leaves out the group that's numbered `count`.
+fn positions_by_group(groups: [u16], count: Size) -> List<u32> {
+  var next = List<Size>.filled(count + 2, 0)
+  for group in groups { next[Int(group) + 1] += 1 }
+  for group in 1..next.size { next[group] += next[group - 1] }
+
+  kept = next[count]
+  var positions = List.filled(groups.size, u32(0))
+  for position, group in groups {
+    positions[next[group]] = u32(position)
+    next[group] += 1
+  }
+
+  positions.truncate(kept)
+  positions
 }

@@ -1,5 +1,5 @@
 import ./course
-import ./entries { Gender }
+import ./entries
 
 expect places([]) == []
 expect places([30, 20, 10, 20]) == [4, 2, 1, 2]
@@ -16,24 +16,29 @@ test "a place counts those in the same group who were faster" (people: List<Pers
     list.add("{bib},,{person.gender.letter},{age},A,\n")
   }
 
-  var expected = List<Finisher>(), times = List<Size?>()
+  var expected = List<(Finisher, Standing)>(), batches = List.filled(2, List<Finisher>())
   for runner, person in people {
-    times.push(person.time)
     time = person.time else continue
     faster = people.filter(other => other.time is some(theirs) and theirs < time)
     alike = faster.filter(other => other.gender == person.gender)
     group_place = person.age.map(
-      age => 1 + alike.count(other => other.age is some(theirs) and (theirs < 40) == (age < 40))
+      age => Size(
+        1 + alike.count(other => other.age is some(theirs) and (theirs < 40) == (age < 40))
+      )
     )
-    expected.push(Finisher {
-      runner,
-      time,
-      place: 1 + faster.size,
-      gender_place: 1 + alike.size,
-      group_place,
-    })
+    finisher = Finisher { time, runner: u32(runner), finish: 0 }
+    batches[Int(runner > 2)].push(finisher)
+    expected.push(
+      (finisher, Standing { place: 1 + faster.size, gender_place: 1 + alike.size, group_place })
+    )
   }
 
-  expected.sort_by(finisher => (finisher.time, finisher.runner))
-  expect rank(times, entries.parse(list, race), race.rules) == expected
+  expected.sort_by(pair => (pair.0.time, pair.0.runner))
+  entered = entries.parse(list, race)
+  ranked = rank(batches, entered, race.rules)
+  expect List.filled_by(ranked.finishers.size, i => (ranked.finishers[i], ranked.standing(i)))
+    == expected
+  for (finisher, own) in expected {
+    expect standing(finisher, batches, entered, race.rules) == own
+  }
 }

@@ -5,7 +5,7 @@ import ./clock
 import ./course { Course, Rules }
 import ./entries { Entry, Gender }
 import ./event { Event, Results }
-import ./ranking { Finisher }
+import ./ranking { Standing }
 import ./run { Status }
 import ./sheet { Labels, Sheet }
 
@@ -51,8 +51,9 @@ fn overall(event: Event, results: Results) -> List<Sheet> {
   words = Words.new(event.course)
   names = "place,bib,name,gender,age_group,wave,team,status,time,gun_time,penalty,"
     + "gender_place,group_place"
-  placed = rows(results.finishers.size, (edit out, i) => {
-    overall_row(edit out, event, words, results, results.finishers[i].runner, results.finishers[i])
+  ranked = ranking.rank(results.finishers, event.entries, event.course.rules)
+  placed = rows(ranked.finishers.size, (edit out, i) => {
+    overall_row(edit out, event, words, results, ranked.finishers[i].runner, ranked.standing(i))
   })
 
   unplaced = rows(results.runs.size, (edit out, runner) => {
@@ -70,7 +71,7 @@ fn overall_row(
   words: Words,
   results: Results,
   runner: Size,
-  placed: Finisher?,
+  placed: Standing?,
 ) {
   entry = event.entries.at(runner)
   run = results.runs[runner]
@@ -101,26 +102,21 @@ fn overall_row(
 
 fn age_groups(event: Event, results: Results) -> List<Sheet> {
   words = Words.new(event.course)
-  var grouped = results.finishers.filter(finisher => finisher.group_place is not none)
-  grouped.sort_by_int(finisher => category_of(event, finisher))
-  [header("age_group,place,bib,name,age,time,overall_place")]
-    + rows(grouped.size, (edit out, i) => {
-      finisher = grouped[i]
-      entry = event.entries.at(finisher.runner)
-      out.label(words.groups, category_of(event, finisher))
-      out.number_or_blank(finisher.group_place)
-      out.number(entry.bib())
-      out.pooled(event.entries.texts, entry.name_at())
-      out.number_or_blank(entry.age())
-      out.time(finisher.time)
-      out.number(finisher.place)
-      out.end_row(:whole_row)
-    })
-}
-
-fn category_of(event: Event, finisher: Finisher) -> Int {
-  ranking.category(event.entries.at(finisher.runner), event.course.rules)
-    else panic("whoever has a place in a group has a group")
+  ranked = ranking.rank(results.finishers, event.entries, event.course.rules)
+  names = "age_group,place,bib,name,age,time,overall_place"
+  [header(names)] + rows(ranked.by_category.size, (edit out, i) => {
+    position = ranked.by_category[i]
+    (finisher, standing) = (ranked.finishers[position], ranked.standing(position))
+    entry = event.entries.at(finisher.runner)
+    out.label(words.groups, ranked.category(position) else panic("it's listed by its category"))
+    out.number_or_blank(standing.group_place)
+    out.number(entry.bib())
+    out.pooled(event.entries.texts, entry.name_at())
+    out.number_or_blank(entry.age())
+    out.time(finisher.time)
+    out.number(standing.place)
+    out.end_row(:whole_row)
+  })
 }
 
 fn teams(event: Event, results: Results) -> List<Sheet> {

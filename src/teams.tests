@@ -7,8 +7,14 @@ fn pairs_scored(runners: [(Str, Size?)]) -> List<Text> {
   var list = "bib,name,gender,age,wave,team\n"
   for bib, (team, _) in runners { list.add("{bib},,X,,A,{team}\n") }
   entered = entries.parse(list, race)
-  finishers = ranking.rank(runners.map(runner => runner.1), entered, race.rules)
-  score(finishers, entered, 2).map(team => {
+  var finishers = List<Finisher>()
+  for runner, (_, maybe) in runners {
+    if maybe is some(time) {
+      finishers.push(Finisher { time, runner: u32(runner), finish: 0 })
+    }
+  }
+
+  score([finishers], entered, 2).map(team => {
     result = if team.score is some(scored) { "{scored.total} {scored.place}" } else { "unplaced" }
     "{team.name} {team.scorers.map(scorer => scorer.runner)} {result}"
   })
