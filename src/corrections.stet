@@ -25,6 +25,10 @@ pub inline fn Corrections.of(self, runner: Size) -> [Correction] {
   if @is_corrected.has(runner) { @by_runner.get(runner) else [] } else { [] }
 }
 
+pub inline fn Corrections.penalty(self, runner: Size) -> Size {
+  @of(runner).sum(correction => if correction.ruling is :penalty(ms) { Int(ms) } else { 0 })
+}
+
 const max_penalty_seconds = clock.end_of_clock / 1000 - 1
 
 // Corrections that contradict each other are refused, so their order never matters.

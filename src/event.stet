@@ -1,5 +1,4 @@
 // Everything that's known about a race, and the results that follow from it.
-import parallel
 import ./corrections { Corrections }
 import ./course { Course }
 import ./entries { Entries }
@@ -7,45 +6,58 @@ import ./parcel
 import ./ranking { Finisher }
 import ./reads { Hand, Reads }
 import ./run { Judge, Run }
-import ./teams { Team }
+import ./spread
 
 pub data Event { course: Course, entries: Entries, corrections: Corrections, reads: Reads }
 
-// There's a run for each entry, in the same order, and a list of finishers for each batch.
-pub data Results { runs: List<Run>, finishers: List<List<Finisher>>, teams: List<Team> }
+// Where a batch is dealt out and its runners are judged. Each core has its own.
+pub type Desk { pub readonly hand: Hand, referee: Judge }
 
-pub fn Event.results(self) -> Results {
-  batches = parallel.filled_by(parcel.batch_count(@entries), batch => {
-    var hand = Hand.new(), judge = Judge.new(@course, @reads.logs.map(log => log.checkpoint))
-    var runs = List<Run>(), finishers = List<Finisher>()
-    @reads.deal(batch, edit hand, with_lines: false)
-    (first, end) = parcel.runners_in(@entries, batch)
-    for runner in first..end {
-      @judge(runner, hand, edit judge)
-      runs.push(judge.run)
-      if finisher_of(runner, judge.run) is some(finisher) { finishers.push(finisher) }
-    }
+pub fn Desk.new(event: Event) -> Desk {
+  referee = Judge.new(event.course, event.reads.logs.map(log => log.checkpoint))
+  Desk { hand: Hand.new(), referee }
+}
 
-    (runs, finishers)
-  })
+// Returns the batch's runners, as a range.
+pub fn Desk.deal(edit self, event: Event, batch: Size, with_lines: Bool) -> (Size, Size) {
+  (first, end) = parcel.runners_in(event.entries, batch)
+  if first < end { event.reads.deal(batch, edit @hand, with_lines) }
+  (first, end)
+}
 
-  var runs = List<Run>(), finishers = List<List<Finisher>>()
-  for batch in take batches {
-    runs.append(take batch.0)
-    finishers.push(take batch.1)
+// Takes a runner from the batch that was dealt. The result is `run()`.
+pub inline fn Desk.judge(edit self, event: Event, runner: Size) {
+  entry = event.entries.at(runner)
+  rulings = event.corrections.of(runner).map(correction => correction.ruling)
+  gun = event.course.wave(entry.wave).gun
+  @referee.decide(event.course, gun, rulings, @hand.keys_of(entry.bib()))
+}
+
+pub inline fn Desk.run(self) -> read Run { @referee.run }
+
+// Returns each batch's finishers, in order of bib.
+pub fn Event.finishers(self) -> List<List<Finisher>> {
+  spread.map(
+    parcel.batch_count(@entries),
+    Desk.new(self),
+    (edit desk, batch) => desk.finishers(self, batch),
+  )
+}
+
+simd fn Desk.finishers(edit self, event: Event, batch: Size) -> List<Finisher> {
+  var found = List<Finisher>()
+  (first, end) = @deal(event, batch, with_lines: false)
+  found.reserve_exact(end - first)
+  for runner in first..end {
+    @judge(event, runner)
+    if finisher_of(runner, @run()) is some(finisher) { found.push(finisher) }
   }
 
-  Results { runs, teams: teams.score(finishers, @entries, @course.rules.team_size), finishers }
+  found
 }
 
 pub inline fn finisher_of(runner: Size, run: Run) -> Finisher? {
   time = try run.time
   finish = run.visits[run.visits.size - 1].time() else panic("a finisher reached the finish")
   Finisher { time, runner: u32(runner), finish: u32(finish) }
-}
-
-inline fn Event.judge(self, runner: Size, hand: Hand, edit judge: Judge) {
-  entry = @entries.at(runner)
-  rulings = @corrections.of(runner).map(correction => correction.ruling)
-  judge.decide(@course, @course.wave(entry.wave).gun, rulings, hand.keys_of(entry.bib()))
 }

@@ -1,7 +1,8 @@
 // Tests the rules that must always hold, on whole events, from their files to their reports.
 import csv
+import io
 import random { Rng }
-import ./accounting
+import system { FakeDisk }
 import ./clock
 import ./corrections
 import ./course
@@ -9,8 +10,8 @@ import ./entries
 import ./explain
 import ./invent { File }
 import ./plain { text_of }
+import ./publish
 import ./reads { LogFile }
-import ./reports { Report }
 
 // Loads the logs in the order that they're given.
 fn load(files: [File]) -> Event {
@@ -31,12 +32,34 @@ fn load(files: [File]) -> Event {
   }
 }
 
-fn published(event: Event, report: Report) -> Text {
-  report.text(event, event.results()).map(piece => piece.bytes().utf8_lossy()).join("")
+with Fs, Disk, FileInfo, FileControl = FakeDisk.new()
+
+// Returns the totals, and leaves the reports for `report` to read.
+fn save(event: Event) -> Text {
+  io.make_folders("out")
+  publish.save(event, "out")
 }
 
-fn rows(event: Event, report: Report) -> List<List<Text>> {
-  copy csv.rows(published(event, report), ',')[1..]
+fn report(name: Str) -> Text { io.read_text("out/{name}.csv") }
+fn rows(name: Str) -> List<List<Text>> { copy csv.rows(report(name), ',')[1..] }
+
+fn runs(event: Event) -> List<Run> {
+  var desk = Desk.new(event), all = List<Run>()
+  for batch in 0..parcel.batch_count(event.entries) {
+    (first, end) = desk.deal(event, batch, with_lines: false)
+    for runner in first..end {
+      desk.judge(event, runner)
+      all.push(desk.run())
+    }
+  }
+
+  all
+}
+
+// set-aside.csv gives line numbers, so only its totals can be compared.
+fn published(event: Event) -> List<Text> {
+  summary = save(event)
+  ["overall", "age-groups", "teams", "splits", "missed"].map(name => report(name)) + [summary]
 }
 
 // A short race on a coarse clock, so that ties, strays and identical reads are common.
@@ -90,13 +113,7 @@ test "the order of the logs, and of their lines, changes nothing that's publishe
     file.text = lines.join("\n")
   }
 
-  after = load(files)
-  for report in Report.all {
-    // This one gives line numbers, so only its totals can be compared.
-    if report is not :set_aside { expect published(after, report) == published(before, report) }
-  }
-
-  expect accounting.summary(after, after.results()) == accounting.summary(before, before.results())
+  expect published(load(files)) == published(before)
 }
 
 test "the reads that aren't listed as set aside are exactly those that were used" (seed: u32) {
@@ -111,13 +128,14 @@ test "the reads that aren't listed as set aside are exactly those that were used
     for index, line in file.text.lines() { remaining["{log}:{index + 1}"] = "{log[..1]} 0{line}" }
   }
 
-  for row in rows(event, :set_aside) {
+  _ = save(event)
+  for row in rows("set-aside") {
     expect remaining.swap_remove("{row[0]}:{row[1]}") is not none
     expect row[2] != "used" and row[2] != ""
   }
 
   var used = List<Text>()
-  for runner, run in event.results().runs {
+  for runner, run in runs(event) {
     for mat, visit in run.visits {
       if visit is :chip(time) {
         used.push("{["a", "b", "c"][mat]} {clock.text(time).trim_suffix(".000")},{runner + 1}")
@@ -131,20 +149,21 @@ test "the reads that aren't listed as set aside are exactly those that were used
 test "only finishers are placed or score, and the evidence agrees with the results" (seed: u32) {
   var rng = random.new(seed)
   event = load(messy_event(edit rng))
-  overall = rows(event, :overall)
+  _ = save(event)
+  overall = rows("overall")
   finishers = overall.filter(row => row[7] == "finished")
   expect overall.size == 6
 
   for row in overall {
     (place, bib, status, time) = (row[0], row[1], row[7], row[8])
-    evidence = explain.explain(event, event.results(), bib.to_int() else -1) else ""
+    evidence = explain.explain(event, bib.to_int() else -1) else ""
     if status == "finished" {
       expect place == "{1 + finishers.count(other => other[8] < time)}"
       expect evidence.contains("\nTime {time} = ") and evidence.contains("\nPlace {place} of ")
     } else {
       expect place == "" and evidence.contains("\nNot placed: ")
-      expect not rows(event, :teams).any(team => team[4].words().has(bib))
-      expect not rows(event, :age_groups).any(ranked => ranked[2] == bib)
+      expect not rows("teams").any(team => team[4].words().has(bib))
+      expect not rows("age-groups").any(ranked => ranked[2] == bib)
     }
   }
 }
@@ -152,7 +171,7 @@ test "only finishers are placed or score, and the evidence agrees with the resul
 test "in an invented event, nobody's time is faster than they ran, and most are exact" {
   invention = invent.invent(3000, 7)
   var exact = 0
-  for runner, run in load(invention.files).results().runs {
+  for runner, run in runs(load(invention.files)) {
     time = run.time else continue
     expect invention.true_times[runner] is some(truth) and time >= truth
     exact += Int(invention.true_times[runner] == time)

@@ -2,22 +2,25 @@
 import printf
 import unicode
 import ./clock
-import ./event { Event, Results, finisher_of }
+import ./event { Desk, Event, finisher_of }
 import ./key
 import ./parcel { Read }
 import ./ranking { Finisher }
-import ./reads { Hand }
 import ./reports
 import ./run { Run }
+import ./teams
 import ./verdict { Verdict }
 
-// It takes the same `results` as the published files do. Returns none if nothing is known of the
-// bib.
-pub fn explain(event: Event, results: Results, bib: Int) -> Text? {
+// Runners are judged just as they are for the published files. Returns none if nothing is known of
+// the bib.
+pub fn explain(event: Event, bib: Int) -> Text? {
   runner = event.entries.find(bib) else return unknown_bib(event, bib)
-  run = results.runs[runner]
+  var desk = Desk.new(event)
+  _ = desk.deal(event, bib / parcel.batch_size, with_lines: true)
+  desk.judge(event, runner)
+  run = desk.run()
   var out = heading(event, runner) + outcome(event, run)
-  if finisher_of(runner, run) is some(finisher) { out.add(places(event, results, finisher)) }
+  if finisher_of(runner, run) is some(finisher) { out.add(places(event, finisher)) }
 
   out.add("\n{checkpoints(event, run)}")
   corrections = event.corrections.of(runner)
@@ -26,9 +29,7 @@ pub fn explain(event: Event, results: Results, bib: Int) -> Text? {
     out.add("corrections.txt:{correction.line}  {safe(correction.statement)}\n")
   }
 
-  var hand = Hand.new()
-  event.reads.deal(bib / parcel.batch_size, edit hand)
-  out + "\n" + read_table(event, hand.of(bib), run.verdicts)
+  out + "\n" + read_table(event, desk.hand.of(bib), run.verdicts)
 }
 
 fn unknown_bib(event: Event, bib: Int) -> Text? {
@@ -63,18 +64,21 @@ fn outcome(event: Event, run: Run) -> Text {
   }
 }
 
-fn places(event: Event, results: Results, finisher: Finisher) -> Text {
+fn places(event: Event, finisher: Finisher) -> Text {
   entry = event.entries.at(finisher.runner)
-  own = ranking.standing(finisher, results.finishers, event.entries, event.course.rules)
-  var out = "Place {own.place} of {results.finishers.sum(batch => batch.size)}, "
+  finishers = event.finishers()
+  own = ranking.standing(finisher, finishers, event.entries, event.course.rules)
+  var out = "Place {own.place} of {finishers.sum(batch => batch.size)}, "
     + "{own.gender_place} in {entry.gender.letter}"
   if (own.group_place, reports.age_group(entry, event.course.rules)) is (some(place), some(group)) {
     out.add(", {place} in {group}")
   }
 
   out.add("\n")
-  if results.teams.first_where(team => team.name == event.entries.team(finisher.runner))
-      is some(team) {
+  if entry.has_team {
+    scored = teams.score(finishers, event.entries, event.course.rules.team_size)
+    name = event.entries.team(finisher.runner)
+    team = scored.first_where(each => each.name == name) else panic("every team is listed")
     role = if team.scorers.has(finisher) { "Scores" } else { "Doesn't score" }
     standing = if team.score is some(score) {
       "is in place {score.place}"

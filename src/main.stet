@@ -1,12 +1,11 @@
 import cli
 import io
 import system
-import ./accounting
 import ./event
 import ./explain
 import ./folder { BadFile }
 import ./invent
-import ./reports { Report }
+import ./publish
 
 // Turns a fun run's checkpoint logs into results. An EVENT is a folder that has course.txt,
 // entries.csv, logs/ and perhaps corrections.txt.
@@ -41,28 +40,23 @@ fn load(path: Path) -> event.Event {
   }
 }
 
-fn publish(path: Path, out: Path) {
+fn save_results(path: Path, out: Path) {
   race = load(path)
-  results = race.results()
-  {
+  summary = {
     if io.is_within(out, "{path}/logs") { fail Failure.bad_input("--out is among the logs") }
     io.make_folders(out)
-    for report in Report.all {
-      io.save_with("{out}/{report.file_name}", add => {
-        for piece in report.text(race, results) { add(piece.bytes()) }
-      })
-    }
+    publish.save(race, out)
   } catch io.Error(e) {
     fail Failure.write_failed("the results are incomplete: {e}")
   }
 
-  print(accounting.summary(race, results))
+  print(summary)
 }
 
 fn show_evidence(path: Path, bib: Int) {
   race = load(path)
   print(
-    explain.explain(race, race.results(), bib)
+    explain.explain(race, bib)
       else fail Failure.not_found("bib {bib} isn't on the entry list, and was never read")
   )
 }
@@ -89,7 +83,7 @@ fn print(text: Str) {
 
 fn run(command: Command) {
   match command {
-    :results(path, options) => publish(path.path(), options.out.path())
+    :results(path, options) => save_results(path.path(), options.out.path())
     :explain(path, bib) => show_evidence(path.path(), bib)
     :invent(options) => save_invention(options.out.path(), options.runners, options.seed)
   }

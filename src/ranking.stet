@@ -92,6 +92,13 @@ pub inline fn Ranking.standing(self, position: Size) -> Standing {
   }
 }
 
+pub inline fn Ranking.prefetch(self, position: Size) {
+  @finishers.prefetch(position)
+  @categories.prefetch(position)
+  @places[0].prefetch(position)
+  @places[2].prefetch(position)
+}
+
 // Takes the finishers in order of bib.
 pub fn rank(take batches: List<List<Finisher>>, entries: Entries, rules: Rules) -> Ranking {
   var finishers = joined(batches)

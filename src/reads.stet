@@ -18,6 +18,8 @@ pub data Log { name: Text, checkpoint: Size, parcels: List<Parcel> }
 // `unknown_bibs` is in order of time.
 pub type Reads { pub readonly logs: List<Log>, pub readonly unknown_bibs: List<Read> }
 
+pub fn Reads.empty() -> Reads { Reads { logs: [], unknown_bibs: [] } }
+
 pub fn Reads.log_of(self, read: Read) -> read Log { @logs[key.log_of(read.key)] }
 
 pub fn Reads.sighting(self, read: Read) -> Sighting {
@@ -104,26 +106,25 @@ fn merge_unknown_bibs(all: [Log]) -> List<Read> {
 // One batch's reads, with a bucket for each bib, which is in order of time. Dealing another batch
 // reuses the memory.
 pub type Hand {
-  keys: List<Int> = [],
-  lines: List<Size> = [],
+  pub readonly keys: List<Int> = [],
+  pub readonly lines: List<Size> = [],
   bounds: List<Size> = [],
   lines_by_log: List<Size> = [],
 }
 
 pub fn Hand.new() -> Hand { Hand {} }
 
+// Where the bib's bucket begins in `keys` and `lines`.
+pub inline fn Hand.first_of(self, bib: Size) -> Size { @bounds[bib % batch_size] }
+
 pub inline fn Hand.keys_of(self, bib: Size) -> [Int] {
-  @keys[@bounds[bib % batch_size]..@bounds[bib % batch_size + 1]]
+  @keys[@first_of(bib)..@bounds[bib % batch_size + 1]]
 }
 
-// These two need a hand that was dealt with its lines.
-pub inline fn Hand.lines_of(self, bib: Size) -> [Size] {
-  @lines[@bounds[bib % batch_size]..@bounds[bib % batch_size + 1]]
-}
-
+// This needs a hand that was dealt with its lines.
 pub fn Hand.of(self, bib: Size) -> List<Read> {
-  (keys, lines) = (@keys_of(bib), @lines_of(bib))
-  List.filled_by(keys.size, i => Read { key: keys[i], line: lines[i] })
+  keys = @keys_of(bib)
+  List.filled_by(keys.size, i => Read { key: keys[i], line: @lines[@first_of(bib) + i] })
 }
 
 pub fn Reads.deal(self, batch: Size, edit hand: Hand, with_lines: Bool = true) {

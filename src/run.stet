@@ -51,6 +51,10 @@ pub data Run {
   time: Size?,
 }
 
+pub inline fn Run.is_complete(self) -> Bool {
+  @visits.all(visit => visit is :chip(_) | :official(_))
+}
+
 // The time from the runner's start.
 pub fn Run.split(self, checkpoint: Size) -> Size? { try @visits[checkpoint].time() - @start }
 

@@ -17,6 +17,9 @@ pub type Sheet { buffer: List<u8> = [], size: Size = 0, row_start: Size = 0, hel
 pub fn Sheet.new() -> Sheet { Sheet {} }
 pub fn Sheet.bytes(self) -> [u8] { @buffer[..@size] }
 
+// Keeps the memory, for more rows.
+pub fn Sheet.emptied(take self) -> Sheet { Sheet { buffer: take @buffer } }
+
 inline fn Sheet.make_room(edit self, room: Size) {
   if @size + room > @buffer.size {
     hint.cold_path()

@@ -1,0 +1,135 @@
+// Works out the results and writes the reports, a batch at a time.
+import file_changes { Writer }
+import ./accounting { Auditor, Totals }
+import ./event { Desk, Event, finisher_of }
+import ./output
+import ./parcel
+import ./ranking { Finisher }
+import ./reads { Reads }
+import ./reports { Unplaced, Words }
+import ./sheet { Sheet }
+import ./teams
+
+// Returns the totals. The reports on each run are written as it's judged, so no run is kept.
+pub fn save(take event: Event, folder: Path) -> Text {
+  var summary = ""
+  output.save_three(folder, ["overall.csv", "age-groups.csv", "teams.csv"], (edit rankings) => {
+    output.save_three(folder, ["splits.csv", "missed.csv", "set-aside.csv"], (edit runs) => {
+      var totals = Totals.new(event.course)
+      var finishers = List<List<Finisher>>(), unplaced = List<Unplaced>()
+      for outcome in take write_runs(event, edit runs) {
+        totals.add(outcome.totals)
+        unplaced.extend(outcome.unplaced)
+        if take outcome.finishers is some(batch) { finishers.push(batch) }
+      }
+
+      summary = totals.summary(event)
+      event.reads = Reads.empty()  // Ranking can have their memory.
+      write_rankings(event, finishers, unplaced, edit rankings)
+    })
+  })
+
+  summary
+}
+
+// What's kept from a job. Only one that judged a batch has `finishers`.
+data Outcome { finishers: List<Finisher>? = none, unplaced: List<Unplaced> = [], totals: Totals }
+
+data Scratch { desk: Desk, auditor: Auditor }
+
+// The jobs write the headers, then the reads that are nobody's, and then each batch.
+fn write_runs(event: Event, edit writers: List<Writer>) -> List<Outcome> {
+  words = Words.new(event.course)
+  strays = accounting.strays(event.reads)
+  first_batch = 1 + strays.size
+  count = first_batch + parcel.batch_count(event.entries)
+  scratch = Scratch { desk: Desk.new(event), auditor: Auditor.new(event.reads) }
+  output.write_jobs(edit writers, count, scratch, (edit own, job, edit sheets) => {
+    if job >= first_batch {
+      return write_batch(event, words, job - first_batch, edit own, edit sheets)
+    }
+
+    var totals = Totals.new(event.course)
+    if job == 0 {
+      sheets[0].header(reports.splits_header(event.course))
+      sheets[1].header(reports.missed_header)
+      sheets[2].header(accounting.header)
+    } else {
+      own.auditor.write_strays(edit sheets[2], event.reads, strays[job - 1], edit totals)
+    }
+
+    Outcome { totals }
+  })
+}
+
+simd fn write_batch(
+  event: Event,
+  words: Words,
+  batch: Size,
+  edit own: Scratch,
+  edit sheets: [Sheet],
+) -> Outcome {
+  var finishers = List<Finisher>(), unplaced = List<Unplaced>(), totals = Totals.new(event.course)
+  (first, end) = own.desk.deal(event, batch, with_lines: true)
+  finishers.reserve_exact(end - first)
+  for runner in first..end {
+    own.desk.judge(event, runner)
+    run = own.desk.run()
+    reports.add_splits(edit sheets[0], event, words, runner, run)
+    if not run.is_complete() {
+      reports.add_missed(edit sheets[1], event, words, runner, run)
+    }
+
+    own.auditor.note(run, own.desk.hand.first_of(event.entries.at(runner).bib()), edit totals)
+    if finisher_of(runner, run) is some(finisher) {
+      finishers.push(finisher)
+    } else {
+      unplaced.push(Unplaced { runner: u32(runner), status: run.status })
+    }
+  }
+
+  own.auditor.write_noted(edit sheets[2], own.desk.hand, edit totals)
+  Outcome { finishers, unplaced, totals }
+}
+
+const rows_per_job = 8192
+
+// After the headers, each job writes its share of each file. overall.csv has the finishers by
+// place, and then everyone else by bib.
+fn write_rankings(
+  event: Event,
+  take finishers: List<List<Finisher>>,
+  unplaced: [Unplaced],
+  edit writers: List<Writer>,
+) {
+  words = Words.new(event.course)
+  scored = teams.score(finishers, event.entries, event.course.rules.team_size)
+  ranked = ranking.rank(finishers, event.entries, event.course.rules)
+  placed = ranked.finishers.size
+  count = 1 + (placed + unplaced.size).ceil_div(rows_per_job)
+  _ = output.write_jobs(edit writers, count, 0, (edit _, job, edit sheets) => {
+    if job == 0 {
+      sheets[0].header(reports.overall_header)
+      sheets[1].header(reports.age_groups_header)
+      sheets[2].header(reports.teams_header)
+      return 0
+    }
+
+    (from, to) = ((job - 1) * rows_per_job, job * rows_per_job)
+    reports.add_placed(edit sheets[0], event, words, ranked, from, min(to, placed))
+    for row in max(from - placed, 0)..min(to - placed, unplaced.size) {
+      reports.add_unplaced(edit sheets[0], event, words, unplaced[row])
+    }
+
+    reports.add_age_groups(
+      edit sheets[1],
+      event,
+      words,
+      ranked,
+      from,
+      min(to, ranked.by_category.size),
+    )
+    for row in from..min(to, scored.size) { reports.add_team(edit sheets[2], event, scored[row]) }
+    0
+  })
+}
