@@ -1,4 +1,5 @@
 // Loads an event from its folder.
+import cores
 import io
 import ./corrections
 import ./course { Course }
@@ -35,8 +36,13 @@ pub fn load(folder: Path) -> Event {
   Event { course: race, entries: entered, corrections: corrected, reads: merged }
 }
 
+// An event's reads are kept in thousands of short lists, which huge pages make quicker to fill and
+// to visit. They'd only cost a small event memory, and the entry list's size tells which this is.
+const large_list = 1 << 21
+
 fn read_entries(path: Path, race: Course) -> Entries {
   file = source.open(path)
+  if file.size() > large_list { cores.use_huge_pages() }
   quick = entries.parse_quickly(file, race)
   whole = file.replacement()
   if whole is none and take quick is some(entered) { return entered }

@@ -31,13 +31,12 @@ inline fn parse_read(text: [u8], log: LogNumber) -> Int? {
 }
 
 // Lines are found a stretch at a time, so that they're still in the cache when they're parsed.
-const stretch = 4096
+const stretch = 1024
 const lanes = 8
 
-// Sets `keys` to each line's key, or its negative code.
+// Appends each line's key, or its negative code.
 pub simd fn parse(piece: Piece, log: LogNumber, edit keys: List<Int>) {
   bytes = piece.bytes[..piece.end + source.margin]
-  keys.clear()
 
   // Line i is from starts[i] to just before starts[i + 1].
   var starts = [piece.start; stretch + 2 * lanes]

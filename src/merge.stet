@@ -3,6 +3,7 @@
 // Sixteen keys fill two AVX-512 registers or four AVX2 ones. Each pass through the network waits
 // for the one before, so with blocks of eight the processor had too little to do meanwhile.
 const block_size = 16
+const half = block_size / 2
 
 type Block = [Int; block_size]
 
@@ -24,27 +25,37 @@ pub fn merge_all(take streams: List<List<Int>>) -> List<Int> {
 // The largest block so far is held back. Each pass loads a block from the stream whose next key is
 // smaller. The lower half of those two blocks can't be above any key that's still to be loaded, so
 // it's final.
-simd fn merge(a: [Int], b: [Int]) -> List<Int> {
+simd fn merge(take a: List<Int>, take b: List<Int>) -> List<Int> {
   tested claim if a.is_sorted() and b.is_sorted() { result == (a + b).sorted() }
 
   size = a.size + b.size
-  var out = List.filled(size.round_up(block_size), 0)
-  var held = load(a, 0), in_a: Size = block_size, in_b: Size = 0
-  for at in 0..out.size by block_size {
-    // Which stream is next can't be predicted, so both are loaded and a mask chooses.
-    from_a = load(a, in_a)
-    from_b = load(b, in_b)
-    is_a_next = next_key(a, in_a) <= next_key(b, in_b)
-    in_a += block_size * Int(is_a_next)
+  var out = with_room(size)
+  a.grow_by(slack, padding)
+  b.grow_by(slack, padding)
+  var held = load(a), in_a: Size = block_size, in_b: Size = 0
+  for _ in 0..size by block_size {
+    // Which stream is next can't be predicted, so this has no branches.
+    (rest_of_a, rest_of_b) = (a[in_a..in_a + block_size], b[in_b..in_b + block_size])
+    is_a_next = rest_of_a[0] <= rest_of_b[0]
+    in_a += block_size * Int(is_a_next & (rest_of_a[0] != padding))
     in_b += block_size * Int(not is_a_next)
 
-    (low, high) = merge_blocks(held, choose(is_a_next, from_a, from_b))
-    store(edit out, at, low)
+    (low, high) = merge_blocks(held, load(if is_a_next { rest_of_a } else { rest_of_b }))
+    out.extend(low)
     held = high
   }
 
   out.truncate(size)
   out
+}
+
+const slack = 2 * block_size
+
+// Returns an empty stream that won't have to move when it's padded.
+pub fn with_room(size: Size) -> List<Int> {
+  var keys = List<Int>()
+  keys.reserve_exact(size + slack)
+  keys
 }
 
 // The network. Takes two sorted blocks, and returns their lower and upper halves, each sorted.
@@ -60,45 +71,23 @@ inline fn merge_blocks(a: Block, b: Block) -> (Block, Block) {
   (sort_bitonic(low), sort_bitonic(high))
 }
 
-inline fn sort_bitonic(block: Block) -> Block {
-  exchange(exchange(exchange(exchange(block, 8), 4), 2), 1)
-}
+inline fn sort_bitonic(block: Block) -> Block { exchange(exchange(exchange(exchange(block)))) }
 
-// One stage of the network, which puts in order each pair of lanes that are `gap` apart.
-inline fn exchange(block: Block, gap: Int) -> Block {
-  require gap is 1 | 2 | 4 | 8
-
-  var partner = [0; block_size], out = [0; block_size]
-  for k in 0..block_size { partner[k] = block[k ^ gap] }
-  for k in 0..block_size {
-    out[k] = if k & gap == 0 { min(block[k], partner[k]) } else { max(block[k], partner[k]) }
-  }
-
+// One stage of the network. It puts in order each pair of lanes that are half a block apart, and
+// then interleaves the halves, so the next stage compares keys that began half as far apart. The
+// keys in a pair are always in different registers, so no comparison is made twice.
+inline fn exchange(block: Block) -> Block {
+  var pairs = [0; block_size], out = [0; block_size]
+  for k in 0..half { pairs[k] = min(block[k], block[k + half]) }
+  for k in 0..half { pairs[k + half] = max(block[k], block[k + half]) }
+  for k in 0..block_size { out[k] = pairs[k / 2 + k % 2 * half] }
   out
 }
 
-inline fn choose(is_first: Bool, first: Block, second: Block) -> Block {
-  mask = -Int(is_first)
-  var out = [0; block_size]
-  for k in 0..block_size { out[k] = (first[k] & mask) | (second[k] & ~mask) }
-  out
-}
+inline fn load(stream: [Int]) -> Block {
+  require stream.size >= block_size
 
-inline fn next_key(stream: [Int], at: Size) -> Int { stream.get(at) else padding }
-
-inline fn load(stream: [Int], at: Size) -> Block {
-  var block = [padding; block_size]
-  if at + block_size <= stream.size {
-    for k in 0..block_size { block[k] = stream[at + k] }
-  } else if at < stream.size {
-    for k in 0..block_size { block[k] = next_key(stream, at + k) }
-  }
-
+  var block = [0; block_size]
+  for k in 0..block_size { block[k] = stream[k] }
   block
-}
-
-inline fn store(edit out: [Int], at: Size, block: Block) {
-  require at + block_size <= out.size
-
-  for k in 0..block_size { out[at + k] = block[k] }
 }

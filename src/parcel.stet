@@ -26,6 +26,9 @@ pub data Read { key: Int, line: Size }
 // A line that gave no key.
 pub data BadLine { line: Size, verdict: Verdict }
 
+type LineBits = Int where 0 <= it <= 25
+type Width = Int where 4 <= it <= 8
+
 // A record has a read's time after `earliest`, its bib's place in the batch, and its line's place
 // in the piece, in as few bytes as this piece needs. Each batch's records are in the log's order.
 pub type Parcel {
@@ -33,8 +36,8 @@ pub type Parcel {
   records: List<u8>,
   starts: List<u32>,  // the number of records before each batch, and then of all of them
   earliest: clock.Time,
-  line_bits: Int where 0 <= it <= 25,
-  width: Int where 4 <= it <= 8,
+  line_bits: LineBits,
+  width: Width,
   first_line: Size = 0,
   pub readonly line_count: Size,
   pub readonly unknown_bibs: List<Read>,
@@ -98,13 +101,11 @@ simd fn scatter(
   keys: [Int],
   from: Size,
   earliest: clock.Time,
-  line_bits: Int,
-  width: Int,
+  line_bits: LineBits,
+  width: Width,
   edit next: [u32],
   edit records: [u8],
 ) {
-  require 0 <= line_bits <= 25, 4 <= width <= 8
-
   hint.no_inline()
   for line in from..keys.size {
     bib = key.bib_of(keys[line])
@@ -133,19 +134,30 @@ pub inline fn Parcel.prefetch(self, batch: Size) {
   }
 }
 
-// Fills `keys` and `lines`, which are as long as the batch's count.
+// Fills `keys`, and `lines` unless it's empty. They're as long as the batch's count.
 pub inline fn Parcel.unpack(self, batch: Size, edit keys: [Int], edit lines: [Size]) {
-  require keys.size == lines.size
+  records = @records[Int(@starts[batch]) * @width..]
+  base = u64(key.pack(@earliest, batch * batch_size, @log))
+  unpack_keys(records, @width, @line_bits, base, edit keys)
+  (first_line, line_mask) = (@first_line, (1 << @line_bits) - 1)
+  for i in 0..lines.size {
+    lines[i] = first_line + (Int(records.load_le32(i * @width)) & line_mask)
+  }
+}
 
-  (records, width, line_bits, first_line) = (@records[..], @width, @line_bits, @first_line)
-  record_mask = ~u64(0) >> (64 - 8 * width)
-  base = key.pack(@earliest, batch * batch_size, @log)
-  var at = Int(@starts[batch]) * width
+inline fn unpack_keys(
+  records: [u8],
+  width: Width,
+  line_bits: LineBits,
+  base: u64,
+  edit keys: [Int],
+) {
+  require keys.size * width + 4 <= records.size
+
+  (unused, time_at) = (64 - 8 * width, line_bits + batch_bits)
   for i in 0..keys.size {
-    record = records.load_le64(at) & record_mask
-    read = record >> line_bits
-    keys[i] = base + key.pack(Int(read >> batch_bits), Int(read % batch_size), 0)
-    lines[i] = first_line + Int(record & ((u64(1) << line_bits) - 1))
-    at += width
+    record = (records.load_le64(i * width) <<% unused) >> unused
+    bib = (record >> line_bits) % batch_size
+    keys[i] = Int.wrap(base +% ((record >> time_at) <<% key.time_shift) +% (bib << key.bib_shift))
   }
 }

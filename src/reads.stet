@@ -29,7 +29,7 @@ pub fn Reads.sighting(self, read: Read) -> Sighting {
 // A record has room for the lines of a piece of up to 16 MB.
 pub type PieceSize = Int where 1 <= it <= 1 << 24
 
-pub fn load(files: LogFiles, entries: Entries, piece_size: PieceSize = 1 << 19) -> Reads {
+pub fn load(files: LogFiles, entries: Entries, piece_size: PieceSize = 1 << 20) -> Reads {
   var all = List<Log>()
   for number, parcels in take parse_files(files, 0, entries, piece_size) {
     file = files[number]
@@ -43,6 +43,9 @@ pub fn load(files: LogFiles, entries: Entries, piece_size: PieceSize = 1 << 19) 
 
   Reads { unknown_bibs: merge_unknown_bibs(all), logs: all }
 }
+
+// A piece is read a little at a time, so that its text doesn't push its keys out of the cache.
+const bytes_per_read = 1 << 17
 
 data Scratch { piece: Piece = Piece {}, keys: List<Int> = [] }
 
@@ -60,8 +63,13 @@ fn parse_files(
 
   parsed = spread.map(jobs.size, Scratch {}, (edit scratch, job) => {
     (i, from) = jobs[job]
-    files[i].source.read(from, from + piece_size, edit scratch.piece)
-    logs.parse(scratch.piece, first_log + i, edit scratch.keys)
+    scratch.keys.clear()
+    end = min(from + piece_size, files[i].source.size())
+    for at in from..end by bytes_per_read {
+      files[i].source.read(at, min(at + bytes_per_read, end), edit scratch.piece)
+      logs.parse(scratch.piece, first_log + i, edit scratch.keys)
+    }
+
     parcel.pack(scratch.keys, first_log + i, entries)
   })
 
@@ -161,7 +169,8 @@ pub fn Reads.deal(self, batch: Size, edit hand: Hand, with_lines: Bool = true) {
 
 // Returns the log's sorted keys for the batch, and fills `lines` with the line that each came from.
 simd fn stream_of(log: Log, batch: Size, edit lines: [Size]) -> List<Int> {
-  var keys = List.filled(lines.size, 0), at: Size = 0
+  var keys = merge.with_room(lines.size), at: Size = 0
+  keys.grow_by(lines.size, 0)
   for i, each in log.parcels {
     if log.parcels.get(i + 2) is some(later) { later.prefetch(batch) }
     end = at + each.count(batch)
