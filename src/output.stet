@@ -1,84 +1,132 @@
 // Saves several files at once, from pieces that the cores make in any order.
-import file_changes { Writer }
+import file_changes { PendingFile, SaveOptions }
 import io
+import system { Disk, FsError }
+import tasks
 import ./sheet { Sheet }
 import ./spread
 
-// Each operation's first argument picks the file.
-pub port Files {
-  // Takes the file's piece with this number, counting from 0, and returns an empty sheet to fill.
-  put(file: Int, number: Size, take piece: Sheet) -> Sheet fails io.Error
-  finish(file: Int) -> Writer
-}
+// A file that's written under a temporary name, and replaces the old one when it's committed.
+pub type Draft { pending: read PendingFile, name: Text }
 
-// `early` has the pieces that are waiting for one before them.
-locked type OpenFile {
-  writer: Writer,
-  next: Size = 0,
-  early: Map<Size, Sheet> = Map(),
-  spare: List<Sheet> = [],
-}
-
-OpenFile is Files {
-  fn put(edit self, _file: Int, number: Size, take piece: Sheet) -> Sheet fails io.Error {
-    @early[number] = piece
-    while @early.swap_remove(@next) is some(ready) {
-      @writer.add(ready.bytes())
-      @next += 1
-      @spare.push(ready.emptied())
-    }
-
-    @spare.pop() else Sheet.new()
-  }
-
-  fn finish(edit self, _file: Int) -> Writer {
-    if not @early.is_empty() { panic("a piece never came") }
-    @writer.take()
-  }
-}
-
-// Replaces three files, each whole, if `fill` succeeds. It's given a Writer for each.
-pub fn save_three<E>(
-  folder: Path,
-  names: [Str; 3],
-  fill: fn(edit List<Writer>) fails E | io.Error,
-) {
-  file_changes.save_by_writer("{folder}/{names[0]}", (edit first) => {
-    file_changes.save_by_writer("{folder}/{names[1]}", (edit second) => {
-      file_changes.save_by_writer("{folder}/{names[2]}", (edit third) => {
-        var writers: List<Writer> = [first.take(), second.take(), third.take()]
-        fill(edit writers)
-        third = writers.remove(2)
-        second = writers.remove(1)
-        first = writers.remove(0)
+// Calls `f` with a draft of each of three files. Any that it doesn't commit are removed.
+pub fn with_drafts<E>(folder: io.Folder, names: [Str; 3], f: fn([Draft]) fails E | io.Error) {
+  options = SaveOptions { mode: 0o666 }
+  file_changes.with_uncommitted_file_in(folder, names[0], options, first => {
+    file_changes.with_uncommitted_file_in(folder, names[1], options, second => {
+      file_changes.with_uncommitted_file_in(folder, names[2], options, third => {
+        f([
+          Draft { pending: first, name: folder.name_of(names[0]) },
+          Draft { pending: second, name: folder.name_of(names[1]) },
+          Draft { pending: third, name: folder.name_of(names[2]) },
+        ])
       })
     })
   })
 }
 
-// Runs `count` jobs on the cores. Each fills a sheet for each file, which are written in the jobs'
+// Syncs each file, and puts it in place. The syncs overlap.
+pub fn commit_all(drafts: [Draft]) {
+  tasks.each_index(drafts.size, i => drafts[i].pending.commit())
+}
+
+fn Draft.error(self, reason: FsError) -> io.Error { io.Error { path: @name, reason } }
+
+// Gives each piece of a file its offset, once the sizes of all those before it are known.
+type Layout {
+  size: Size = 0,
+  next: Size = 0,
+  early: Map<Size, Sheet> = Map(),
+  spare: List<Sheet> = [],
+}
+
+// Takes the piece with this number, counting from 0. Returns the pieces that can now be written.
+fn Layout.place(edit self, number: Size, take piece: Sheet) -> List<(Size, Sheet)> {
+  var ready = List<(Size, Sheet)>()
+  @early[number] = piece
+  while @early.swap_remove(@next) is some(found) {
+    at = @size
+    @size += found.bytes().size
+    @next += 1
+    ready.push((at, found))
+  }
+
+  ready
+}
+
+// Has a Layout for each file.
+type Layouts { files: List<Layout> }
+
+fn Layouts.place(edit self, file: Size, number: Size, take piece: Sheet) -> List<(Size, Sheet)> {
+  @files[file].place(number, piece)
+}
+
+// Takes back the pieces that were written, and returns an empty one.
+fn Layouts.recycle(edit self, file: Size, take written: List<(Size, Sheet)>) -> Sheet {
+  for (_, piece) in take written { @files[file].spare.push(piece.emptied()) }
+  @files[file].spare.pop() else Sheet.new()
+}
+
+locked port Pieces = Layouts { place, recycle }
+
+// Runs `count` jobs on the cores. Each fills a sheet for each draft, which are written in the jobs'
 // order. Returns the jobs' results.
 pub fn write_jobs<S: Copy + Owned, R: Copy + Owned>(
-  edit writers: List<Writer>,
+  drafts: [Draft],
   count: Size,
   scratch: S,
   job: pure fn(edit S, Size, edit [Sheet]) -> R,
 ) -> List<R> {
-  file_count = writers.size
-  var files = List<OpenFile>()
-  for writer in take writers.take() { files.push(OpenFile { writer }) }
-  with Files = take files {
-    sheets = List.filled(file_count, Sheet.new())
-    results = spread.map(count, (scratch, sheets), (edit own, number) => {
+  var results = List<R>()
+  failures = tasks.race(
+    () => {
+      results = run_jobs(drafts, count, scratch, job) catch e { return e }
+      none
+    },
+    () => keep_syncing(drafts),
+  )
+
+  if (failures.1 else failures.0) is some(e) { fail e }
+  results
+}
+
+fn run_jobs<S: Copy + Owned, R: Copy + Owned>(
+  drafts: [Draft],
+  count: Size,
+  scratch: S,
+  job: pure fn(edit S, Size, edit [Sheet]) -> R,
+) -> List<R> {
+  with Pieces = Layouts { files: List.filled(drafts.size, Layout {}) } {
+    spread.map(count, (scratch, List.filled(drafts.size, Sheet.new())), (edit own, number) => {
       result = job(edit own.0, number, edit own.1)
       for file, edit piece in own.1 {
-        piece = Files.put(file, number, replace(edit piece, Sheet.new()))
+        ready = Pieces.place(file, number, replace(edit piece, Sheet.new()))
+        for (at, each) in ready {
+          drafts[file].pending.file.write_at(at, each.bytes()) catch e {
+            fail drafts[file].error(e)
+          }
+        }
+
+        piece = Pieces.recycle(file, ready)
       }
 
+      _ = tasks.yield_now()
       result
     })
+  }
+}
 
-    for file in 0..file_count { writers.push(Files.finish(file)) }
-    results
+// Keeps the disk busy while the cores work, so that little is left to sync at the commit. It goes
+// on until it's canceled, or returns a failure.
+fn keep_syncing(drafts: [Draft]) -> io.Error? {
+  loop {
+    for draft in drafts {
+      if tasks.sleep(1ms) is not :woke { return none }
+      match Disk.sync_yielding(draft.pending.file, false) {
+        :done => {}
+        :failed(reason) => return draft.error(reason)
+        :timed_out | :canceled | :malformed => return none  // The commit will sync it again.
+      }
+    }
   }
 }

@@ -4,32 +4,33 @@ with Fs, Disk, FileInfo, FileControl = FakeDisk.new()
 
 const names: [Str; 3] = ["a", "b", "c"]
 
-test "pieces are written in order, whichever comes first" (unsorted: List<u8>) {
-  numbers = unsorted.sorted_indexes((a, b) => a < b)
-  file_changes.save_by_writer("file", (edit writer) => {
-    var file = OpenFile { writer: writer.take() }
-    for number in numbers {
-      var piece = Sheet.new()
-      piece.number(number)
-      expect file.put(0, number, piece).bytes().is_empty()
+test "pieces are placed in order, whichever comes first" (unsorted: List<u8>) {
+  var layout = Layout {}, text = List<u8>()
+  for number in unsorted.sorted_indexes((a, b) => a < b) {
+    var piece = Sheet.new()
+    piece.number(number)
+    for (at, ready) in layout.place(number, piece) {
+      expect at == text.size
+      text.extend(ready.bytes())
     }
+  }
 
-    writer = file.finish(0)
-  })
-
-  expect io.read_text("file") == List.filled_by(numbers.size, n => "{n},").join("")
+  expect text.utf8() == List.filled_by(unsorted.size, n => "{n},").join("")
 }
 
 test "with several cores and a failing disk, each file is the old one or the whole new one" {
   io.make_folders("out")
   for name in names { io.save("out/{name}", "old") }
+  folder = io.Folder.open_to_edit("out")
   var is_saved = true
   simulate(() => {
-    save_three("out", names, (edit writers) => {
-      _ = write_jobs(edit writers, 5, 0, (edit _, job, edit sheets) => {
+    with_drafts(folder, names, drafts => {
+      _ = write_jobs(drafts, 5, 0, (edit _, job, edit sheets) => {
         for edit piece in sheets { piece.number(job) }
         job
       })
+
+      commit_all(drafts)
     }) catch _ {
       is_saved = false
     }

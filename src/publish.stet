@@ -1,8 +1,9 @@
 // Works out the results and writes the reports, a batch at a time.
-import file_changes { Writer }
+import io
+import tasks
 import ./accounting { Auditor, Totals }
 import ./event { Desk, Event, finisher_of }
-import ./output
+import ./output { Draft }
 import ./parcel
 import ./ranking { Finisher }
 import ./reads { Reads }
@@ -11,13 +12,14 @@ import ./sheet { Sheet }
 import ./teams
 
 // Returns the totals. The reports on each run are written as it's judged, so no run is kept.
-pub fn save(take event: Event, folder: Path) -> Text {
+pub fn save(take event: Event, path: Path) -> Text {
   var summary = ""
-  output.save_three(folder, ["overall.csv", "age-groups.csv", "teams.csv"], (edit rankings) => {
-    output.save_three(folder, ["splits.csv", "missed.csv", "set-aside.csv"], (edit runs) => {
+  folder = io.Folder.open_to_edit(path)
+  output.with_drafts(folder, ["overall.csv", "age-groups.csv", "teams.csv"], rankings => {
+    output.with_drafts(folder, ["splits.csv", "missed.csv", "set-aside.csv"], runs => {
       var totals = Totals.new(event.course)
       var finishers = List<List<Finisher>>(), unplaced = List<Unplaced>()
-      for outcome in take write_runs(event, edit runs) {
+      for outcome in take write_runs(event, runs) {
         totals.add(outcome.totals)
         unplaced.extend(outcome.unplaced)
         if take outcome.finishers is some(batch) { finishers.push(batch) }
@@ -25,7 +27,13 @@ pub fn save(take event: Event, folder: Path) -> Text {
 
       summary = totals.summary(event)
       event.reads = Reads.empty()  // Ranking can have their memory.
-      write_rankings(event, finishers, unplaced, edit rankings)
+      _ = tasks.all(
+        () => {
+          write_rankings(event, finishers.take(), unplaced, rankings)
+          output.commit_all(rankings)
+        },
+        () => output.commit_all(runs),
+      )
     })
   })
 
@@ -38,13 +46,13 @@ data Outcome { finishers: List<Finisher>? = none, unplaced: List<Unplaced> = [],
 data Scratch { desk: Desk, auditor: Auditor }
 
 // The jobs write the headers, then the reads that are nobody's, and then each batch.
-fn write_runs(event: Event, edit writers: List<Writer>) -> List<Outcome> {
+fn write_runs(event: Event, drafts: [Draft]) -> List<Outcome> {
   words = Words.new(event.course)
   strays = accounting.strays(event.reads)
   first_batch = 1 + strays.size
   count = first_batch + parcel.batch_count(event.entries)
   scratch = Scratch { desk: Desk.new(event), auditor: Auditor.new(event.reads) }
-  output.write_jobs(edit writers, count, scratch, (edit own, job, edit sheets) => {
+  output.write_jobs(drafts, count, scratch, (edit own, job, edit sheets) => {
     if job >= first_batch {
       return write_batch(event, words, job - first_batch, edit own, edit sheets)
     }
@@ -100,14 +108,14 @@ fn write_rankings(
   event: Event,
   take finishers: List<List<Finisher>>,
   unplaced: [Unplaced],
-  edit writers: List<Writer>,
+  drafts: [Draft],
 ) {
   words = Words.new(event.course)
   scored = teams.score(finishers, event.entries, event.course.rules.team_size)
   ranked = ranking.rank(finishers, event.entries, event.course.rules)
   placed = ranked.finishers.size
   count = 1 + (placed + unplaced.size).ceil_div(rows_per_job)
-  _ = output.write_jobs(edit writers, count, 0, (edit _, job, edit sheets) => {
+  _ = output.write_jobs(drafts, count, 0, (edit _, job, edit sheets) => {
     if job == 0 {
       sheets[0].header(reports.overall_header)
       sheets[1].header(reports.age_groups_header)
