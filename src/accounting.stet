@@ -4,7 +4,7 @@ import ./event { Event }
 import ./key
 import ./reads { Hand, Reads }
 import ./run { Run, Status }
-import ./sheet { Labels, Sheet }
+import ./sheet { Sheet, ShortNumber }
 import ./verdict { Verdict }
 
 // set-aside.csv has the lines that gave no read, then the unknown bibs by time, and then each
@@ -32,14 +32,33 @@ pub fn strays(reads: Reads) -> List<Strays> {
 }
 
 // Writes the rows of set-aside.csv. `noted[..count]` has the reads of a hand that are to be listed.
-pub type Auditor { logs: Labels, reasons: Labels, noted: List<Noted> = [], count: Size = 0 }
+pub type Auditor {
+  logs: List<Text>,
+  log_stamps: List<Stamp>,
+  reason_stamps: List<Stamp>,
+  noted: List<Noted> = [],
+  count: Size = 0,
+}
 
 data Noted { slot: Size, verdict: Verdict }
 
+// A short text that's copied in one piece. Its size is 0 if the text was too long.
+data Stamp { bytes: [u8; stamp_size], size: StampSize }
+type StampSize = Int where 0 <= it <= stamp_size
+const stamp_size = 64
+
+fn Stamp.new(text: [u8]) -> Stamp {
+  var stamp = Stamp { bytes: [0; stamp_size], size: StampSize.of(text.size) else 0 }
+  stamp.bytes[..stamp.size].copy_from(text[..stamp.size])
+  stamp
+}
+
 pub fn Auditor.new(reads: Reads) -> Auditor {
+  logs = reads.logs.map(log => sheet.escaped(log.name))
   Auditor {
-    logs: sheet.escaped_labels(reads.logs.map(log => log.name)),
-    reasons: sheet.labels(Verdict.all.map(verdict => Text(verdict.name))),
+    log_stamps: logs.map(name => Stamp.new("{name},")),
+    reason_stamps: Verdict.all.map(verdict => Stamp.new(",{verdict.name},")),
+    logs,
   }
 }
 
@@ -52,19 +71,43 @@ pub fn Auditor.write_strays(
 ) {
   match some_of {
     :bad_lines(log, parcel) => for bad in reads.logs[log].parcels[parcel].bad_lines {
-      out.label(@logs, log)
-      out.number(bad.line)
-      out.label(@reasons, Int(bad.verdict))
+      @start_row(edit out, log, bad.line, bad.verdict, edit totals)
       out.blank()
       out.blank()
       out.end_row(:by_cell)
-      totals.verdicts[Int(bad.verdict)] += 1
     }
     :unknown_bibs(from, to) => for read in reads.unknown_bibs[from..to] {
-      @add_row(edit out, read.key, read.line, :unknown_bib)
-      totals.verdicts[Int(Verdict.unknown_bib)] += 1
+      @add_row(edit out, read.key, read.line, :unknown_bib, edit totals)
     }
   }
+}
+
+fn Auditor.start_row(
+  self,
+  edit out: Sheet,
+  log: Size,
+  line: Size,
+  verdict: Verdict,
+  edit totals: Totals,
+) {
+  out.verbatim(@logs[log])
+  out.number(line)
+  out.verbatim(verdict.name)
+  totals.verdicts[Int(verdict)] += 1
+}
+
+fn Auditor.add_row(
+  self,
+  edit out: Sheet,
+  read: Int,
+  line: Size,
+  verdict: Verdict,
+  edit totals: Totals,
+) {
+  @start_row(edit out, key.log_of(read), line, verdict, edit totals)
+  out.number(key.bib_of(read))
+  out.time(key.time_of(read))
+  out.end_row(:by_cell)
 }
 
 // Counts a run, whose reads begin at `first_slot` of the hand.
@@ -89,22 +132,76 @@ pub inline fn Auditor.note(edit self, run: Run, first_slot: Size, edit totals: T
   totals.verdicts[Int(Verdict.used)] += run.verdicts.size - kept
 }
 
-pub simd fn Auditor.write_noted(edit self, edit out: Sheet, hand: Hand, edit totals: Totals) {
-  for each in @noted[..@count] {
-    @add_row(edit out, hand.keys[each.slot], hand.lines[each.slot], each.verdict)
-    totals.verdicts[Int(each.verdict)] += 1
+pub fn Auditor.write_noted(edit self, edit out: Sheet, hand: Hand, edit totals: Totals) {
+  var done: Size = 0
+  while done < @count {
+    some_rows = @noted[done..min(done + 256, @count)]
+    var stamped: Size = 0
+    out.rows(some_rows.size * most_per_row, (edit room) => {
+      (count, size) = stamp_rows(
+        edit room,
+        some_rows,
+        hand.keys,
+        hand.lines,
+        @log_stamps,
+        @reason_stamps,
+        edit totals.verdicts,
+      )
+      stamped = count
+      size
+    })
+
+    done += stamped
+    if some_rows.get(stamped) is some(each) {
+      @add_row(edit out, hand.keys[each.slot], hand.lines[each.slot], each.verdict, edit totals)
+      done += 1
+    }
   }
 
   @count = 0
 }
 
-inline fn Auditor.add_row(self, edit out: Sheet, read: Int, line: Size, verdict: Verdict) {
-  out.label(@logs, key.log_of(read))
-  out.number(line)
-  out.label(@reasons, Int(verdict))
-  out.number(key.bib_of(read))
-  out.time(key.time_of(read))
-  out.end_row(:by_cell)
+const most_per_row = 2 * stamp_size + 48
+
+// Writes what `add_row` does, until a log's name or a line's number is too long. Returns the number
+// of rows, and their size.
+simd fn stamp_rows(
+  edit room: [u8],
+  noted: [Noted],
+  keys: [Int],
+  lines: [Size],
+  logs: [Stamp],
+  reasons: [Stamp],
+  edit counts: [Int],
+) -> (Size, Size) {
+  require keys.size <= lines.size, reasons.size == Verdict.all.size, counts.size == reasons.size
+
+  var size: Size = 0
+  for i, each in noted {
+    read = keys[each.slot]
+    (log, reason) = (logs[key.log_of(read)], reasons[Int(each.verdict)])
+    line = ShortNumber.of(lines[each.slot]) else return (i, size)
+    if log.size == 0 { return (i, size) }
+
+    edit row = room[size..size + most_per_row]
+    row[..32].copy_from(log.bytes[..32])
+    if log.size > 32 { row[32..64].copy_from(log.bytes[32..]) }
+    (line_digits, line_size) = sheet.digits_of(line)
+    row.store_le64(log.size, line_digits)
+    reason_at = log.size + line_size
+    row[reason_at..reason_at + 32].copy_from(reason.bytes[..32])
+    bib_at = reason_at + reason.size
+    (bib_digits, bib_size) = sheet.digits_of(key.bib_of(read))
+    row.store_le64(bib_at, bib_digits)
+    row[bib_at + bib_size] = ','
+    time_at = bib_at + bib_size + 1
+    sheet.store_time(edit row[time_at..time_at + 16], key.time_of(read))
+    row[time_at + sheet.time_size - 1] = '\n'
+    size += time_at + sheet.time_size
+    counts[Int(each.verdict)] += 1
+  }
+
+  (noted.size, size)
 }
 
 // Counts by status, by verdict, and of the runners who have a gap at each checkpoint.

@@ -1,7 +1,6 @@
 // The officials' corrections.
 must only panic explicitly
 
-import bitset { BitSet }
 import ./clock
 import ./course { Course, Sighting }
 import ./entries { Entries }
@@ -18,12 +17,15 @@ pub type Ruling =
 
 pub data Correction { ruling: Ruling, line: Int, statement: Text }
 
-// Few runners have any, and `is_corrected` is much quicker to ask than the Map.
-pub type Corrections { by_runner: Map<Size, List<Correction>>, is_corrected: BitSet }
+// Few runners have any, and a bit for each runner is much quicker to ask than the Map.
+pub type Corrections { by_runner: Map<Size, List<Correction>>, is_corrected: List<u64> }
 
 pub inline fn Corrections.of(self, runner: Size) -> [Correction] {
-  if @is_corrected.has(runner) { @by_runner.get(runner) else [] } else { [] }
+  is_corrected = @is_corrected.get(runner >> 6) is some(word) and (word >> (runner & 63)) & 1 == 1
+  if is_corrected { @by_runner.get(runner) else [] } else { [] }
 }
+
+pub inline fn Corrections.prefetch(self, runner: Size) { @is_corrected.prefetch(runner >> 6) }
 
 pub inline fn Corrections.penalty(self, runner: Size) -> Size {
   @of(runner).sum(correction => if correction.ruling is :penalty(ms) { Int(ms) } else { 0 })
@@ -41,9 +43,10 @@ pub fn parse(text: Str, course: Course, entries: Entries) -> Corrections {
     by_runner.get_or_insert(runner, []).push(Correction { ruling, line, statement })
   })
 
-  var is_corrected = BitSet.new()
+  var is_corrected = List.filled(entries.all.size / 64 + 1, u64(0))
   for runner, corrections in by_runner {
-    is_corrected.add(runner)
+    edit word = is_corrected.get(runner >> 6) else panic("the runner is on the list")
+    word |= u64(1) << (runner & 63)
     check_times(corrections, course, course.wave(entries.at(runner).wave).gun)
   }
 

@@ -299,7 +299,8 @@ fn odd_event(edit rng: Rng) -> List<File> {
   ]
 
   for log, text in logs {
-    name = "logs/{mats[log / 2]}.{["x", "y,z"][log % 2]}"
+    lane: Text = if log % 2 == 0 { "x" } else if log == 5 { "y".repeat(40) } else { "y,z" }
+    name = "logs/{mats[log / 2]}.{lane}"
     files.push(File { name, text: if rng.chance(0.1) { text.trim_end() } else { text } })
   }
 

@@ -4,8 +4,8 @@ import ./course { Course, Rules }
 import ./entries { Entry, Gender }
 import ./event { Event }
 import ./ranking { Ranking }
-import ./run { Run, Status }
-import ./sheet { Labels, Sheet }
+import ./run { Run, Status, Visit }
+import ./sheet { Labels, Sheet, time_size }
 import ./teams { Team }
 
 // The cells that many rows share. `groups` is by `ranking.category`.
@@ -36,14 +36,14 @@ pub const overall_header = "place,bib,name,gender,age_group,wave,team,status,tim
 
 // In order of time, the entries are all over memory. So each is asked for this many rows before its
 // name is, and that this many before it's written.
-const rows_ahead = 8
+const rows_ahead = 12
 
 inline fn prefetch_entries(event: Event, runner_at: fn(Size) -> Size, row: Size, end: Size) {
   if row + 2 * rows_ahead < end {
     event.entries.all.prefetch(runner_at(row + 2 * rows_ahead))
     name_at = event.entries.at(runner_at(row + rows_ahead)).name_at()
     event.entries.texts.bytes.prefetch(name_at)
-    event.entries.texts.bytes.prefetch(name_at + 32)
+    event.entries.texts.bytes.prefetch(name_at + 63)
   }
 }
 
@@ -58,6 +58,10 @@ pub simd fn add_placed(
 ) {
   for position in from..to {
     prefetch_entries(event, row => ranked.finishers[row].runner, position, to)
+    if ranked.finishers.get(position + rows_ahead) is some(later) {
+      event.corrections.prefetch(later.runner)
+    }
+
     (finisher, standing) = (ranked.finishers[position], ranked.standing(position))
     entry = event.entries.at(finisher.runner)
     out.number(standing.place)
@@ -156,23 +160,38 @@ pub simd fn add_splits(edit out: Sheet, event: Event, words: Words, runner: Size
   if run.status is :did_not_start { return }
   add_bib_and_name(edit out, event, event.entries.at(runner))
   out.label(words.statuses, Int(run.status))
-  out.time(run.start)
+  out.cells(
+    32 * run.visits.size,
+    (edit room) => store_splits(edit room, run.start, run.visits[1..]),
+  )
+  out.end_row(:by_cell)
+}
 
-  // The first leg runs from the gun if it has to.
-  var before: Int? = run.start
-  for visit in run.visits[1..] {
-    if visit.time() is some(time) {
-      out.time(time - run.start)
-      if before is some(earlier) { out.time(time - earlier) } else { out.blank() }
+// Stores the start, and then each split and leg. The first leg runs from the gun if it has to.
+inline fn store_splits(edit room: [u8], start: clock.Time, visits: [Visit]) -> Size {
+  sheet.store_time(edit room, start)
+  var size: Size = time_size, before: Int? = start
+  for visit in visits {
+    edit cells = room[size..size + 32]
+    if visit is :chip(time) | :official(time) {
+      sheet.store_time(edit cells, time - start)
+      if before is some(earlier) {
+        sheet.store_time(edit cells[time_size..], time - earlier)
+        size += 2 * time_size
+      } else {
+        cells[time_size] = ','
+        size += time_size + 1
+      }
+
       before = time
     } else {
-      out.blank()
-      out.blank()
+      cells[..2].copy_from(",,")
+      size += 2
       before = none
     }
   }
 
-  out.end_row(:by_cell)
+  size
 }
 
 pub const missed_header =

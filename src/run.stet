@@ -17,10 +17,7 @@ pub type Visit =
   | not_reached  // They weren't timed any further on.
 
 pub fn Visit.time(self) -> Time? {
-  match self {
-    :chip(time) | :official(time) => time
-    :excused | :missed | :doubtful | :not_reached => none
-  }
+  if self is :chip(time) | :official(time) { time } else { none }
 }
 
 pub table Visit.word(self) -> Str {

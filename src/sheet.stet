@@ -20,6 +20,18 @@ pub fn Sheet.bytes(self) -> [u8] { @buffer[..@size] }
 // Keeps the memory, for more rows.
 pub fn Sheet.emptied(take self) -> Sheet { Sheet { buffer: take @buffer } }
 
+// Lets `fill` store up to `most` bytes of cells itself. It returns how many it means to keep.
+pub inline fn Sheet.cells(edit self, most: Size, fill: fn(edit [u8]) -> Size) {
+  @make_room(most)
+  @size += fill(edit @buffer[@size..@size + most])
+}
+
+// The same for whole rows, with their line endings.
+pub inline fn Sheet.rows(edit self, most: Size, fill: fn(edit [u8]) -> Size) {
+  @cells(most, fill)
+  @row_start = @size
+}
+
 inline fn Sheet.make_room(edit self, room: Size) {
   if @size + room > @buffer.size {
     hint.cold_path()
@@ -63,17 +75,11 @@ pub fn labels(texts: [Text]) -> Labels {
   Labels { all, places }
 }
 
-// The same, for cells that are each escaped by themselves, and don't affect the rest of their row.
-pub fn escaped_labels(texts: [Text]) -> Labels {
-  var all = Pool.new(), places = List<Size>()
-  for text in texts {
-    var out = Writer.for_people(',', line_ending: :lf)
-    out.write_cell(text)
-    places.push(all.add_verbatim(out.take_text().trim_suffix("\n")))
-  }
-
-  _ = all.add_verbatim(" ".repeat(reach))
-  Labels { all, places }
+// Returns a cell as it's written when it's the only one that might need quotes.
+pub fn escaped(text: Str) -> Text {
+  var out = Writer.for_people(',', line_ending: :lf)
+  out.write_cell(text)
+  out.take_text().trim_suffix("\n")
 }
 
 // The texts that a column chooses among, by number.
@@ -83,7 +89,7 @@ pub inline fn Sheet.label(edit self, choices: Labels, number: Int) {
   @pooled(choices.all, choices.places[number])
 }
 
-fn Sheet.verbatim(edit self, cell: [u8]) {
+pub fn Sheet.verbatim(edit self, cell: [u8]) {
   @make_room(cell.size)
   @buffer[@size..@size + cell.size].copy_from(cell)
   @size += cell.size
@@ -97,20 +103,29 @@ fn Sheet.hold(edit self, cell: Str) {
 
 const four_digits: List<u32> = List.filled_by(10_000, n => n.zero_pad(4).bytes.load_le32(0))
 
-pub inline fn Sheet.number(edit self, n: Size) {
-  if n >= 100_000_000 {
-    hint.cold_path()
-    @verbatim("{n}")
-    return
-  }
+// The digits of such a number fit in one word.
+pub type ShortNumber = Int where 0 <= it < 100_000_000
+type DigitCount = Int where 1 <= it <= 8
 
+pub inline fn digits_of(n: ShortNumber) -> (u64, DigitCount) {
   digits = u64(four_digits[n / 10_000]) | (u64(four_digits[n % 10_000]) << 32)
   zeros = ((digits & 0x0f0f_0f0f_0f0f_0f0f) | (1 << 56)).trailing_zeros() >> 3
+  (digits >> (8 * zeros), 8 - zeros)
+}
+
+pub inline fn Sheet.number(edit self, n: Size) {
+  short = ShortNumber.of(n) else return @long_number(n)
+  (digits, count) = digits_of(short)
   @make_room(reach)
   edit cell = @buffer[@size..@size + reach]
-  cell.store_le64(0, digits >> (8 * zeros))
-  cell[8 - zeros] = ','
-  @size += 9 - zeros
+  cell.store_le64(0, digits)
+  cell[count] = ','
+  @size += count + 1
+}
+
+fn Sheet.long_number(edit self, n: Size) {
+  hint.no_inline()
+  @verbatim("{n}")
 }
 
 // The parts of "HH:MM:SS" and ".mmm,", each in its place in a word.
@@ -120,19 +135,28 @@ const milliseconds: List<u64> = List.filled_by(1000, n => word(".{n.zero_pad(3)}
 
 fn word(text: [u8]) -> u64 { text.load_le64_padded() }
 
-pub inline fn Sheet.time(edit self, ms: Size) {
-  if ms >= 6000 * 60_000 {
-    hint.cold_path()
-    @verbatim(clock.text(ms))
-    return
-  }
+// A time of under 100 hours takes `time_size` bytes with its comma.
+pub type ShortTime = Int where 0 <= it < 6000 * 60_000
+pub const time_size = 13
+
+pub inline fn store_time(edit cell: [u8], ms: ShortTime) {
+  require cell.size >= 16
 
   (minute, rest) = (ms / 60_000, ms % 60_000)
-  @make_room(reach)
-  edit cell = @buffer[@size..@size + reach]
   cell.store_le64(0, minutes[minute] | seconds[rest / 1000])
   cell.store_le64(8, milliseconds[rest % 1000])
-  @size += 13
+}
+
+pub inline fn Sheet.time(edit self, ms: Size) {
+  short = ShortTime.of(ms) else return @long_time(ms)
+  @make_room(reach)
+  store_time(edit @buffer[@size..@size + reach], short)
+  @size += time_size
+}
+
+fn Sheet.long_time(edit self, ms: Size) {
+  hint.no_inline()
+  @verbatim(clock.text(ms))
 }
 
 pub inline fn Sheet.number_or_blank(edit self, value: Size?) {
