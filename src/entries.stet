@@ -1,5 +1,6 @@
 // The entry list.
 import csv
+import hint
 import masks
 import parallel
 import ./course { Age, Course, max_age }
@@ -120,7 +121,6 @@ simd fn read_lines(piece: Piece, layout: Layout) -> Rows? {
   bytes = piece.bytes[..]
   var rows = Rows {}, at = piece.start
 
-  // Cell k lies between marks[k] and marks[k + 1].
   var marks = List.filled(layout.width + 65, 0)
   while at < piece.end {
     var end = at, count = 1, quotes: u64 = 0
@@ -162,8 +162,14 @@ simd fn read_lines(piece: Piece, layout: Layout) -> Rows? {
   rows
 }
 
-// `places` has where each of `columns` is among the file's `width`.
-data Layout { width: Size, places: [Size; 6], waves: Map<List<u8>, u32> }
+// `places` has where each of `columns` is among the file's `width`. `short_waves` is a quick first
+// place to look, which has most waves whose names are short.
+data Layout {
+  width: Size,
+  places: [Size; 6],
+  waves: Map<List<u8>, u32>,
+  short_waves: [(u64, u32); 256],
+}
 
 fn Layout.new(names: [Text], course: Course) -> Layout {
   var places = [Size(0); 6], waves = Map<List<u8>, u32>()
@@ -171,9 +177,36 @@ fn Layout.new(names: [Text], course: Course) -> Layout {
     places[i] = names.find(column) else fail Invalid { message: "there's no '{column}' column" }
   }
 
-  for i, wave in course.waves { waves[copy wave.name.bytes] = u32(i) }
-  Layout { width: names.size, places, waves }
+  var short_waves = [(u64(0), u32(0)); 256]
+  for i, wave in course.waves {
+    waves[copy wave.name.bytes] = u32(i)
+    if short_text(wave.name + "padding!", Span { from: 0, to: wave.name.size }) is some(word) {
+      short_waves[slot_of(word)] = (word, u32(i))
+    }
+  }
+
+  Layout { width: names.size, places, waves, short_waves }
 }
+
+inline fn Layout.find_wave(self, bytes: [u8], name: Span) -> u32 {
+  if short_text(bytes, name) is some(word) {
+    (known, wave) = @short_waves[slot_of(word)]
+    if known == word { return wave }
+  }
+
+  @waves.get(cell(bytes, name)) else fail Invalid {
+    message: "the course has no wave called '{cell(bytes, name).utf8_lossy()}'",
+  }
+}
+
+// Returns a text of one to seven bytes as a number, with the text at its top and the size below.
+inline fn short_text(bytes: [u8], span: Span) -> u64? {
+  size = span.to - span.from
+  if not (1 <= size <= 7) { return none }
+  (try bytes.le64(span.from) <<% (64 - 8 * size)) | u64(size)
+}
+
+inline fn slot_of(word: u64) -> Size { Int(((word ^ (word >> 32)) *% 0x9e37_79b9_7f4a_7c15) >> 56) }
 
 // Some of the list, in the file's order.
 data Rows { entries: List<Entry> = [], texts: Pool = Pool.new() }
@@ -191,26 +224,25 @@ fn Rows.add_cells(edit self, layout: Layout, cells: [Text]) -> Bib {
   @add(layout, cells.join(","), marks)
 }
 
+// Cell k lies between marks[k] and marks[k + 1].
 inline fn Rows.add(edit self, layout: Layout, bytes: [u8], marks: [Int]) -> Bib {
-  bib = number(cell(bytes, marks, layout.places[0]), "a bib", key.max_bib)
-  letter = cell(bytes, marks, layout.places[2])
+  bib = number(bytes, trimmed(bytes, marks, layout.places[0]), "a bib", key.max_bib)
+  letter = cell(bytes, trimmed(bytes, marks, layout.places[2]))
   gender = (if letter is [byte] { gender_of_byte[byte] } else { none })
     else fail Invalid { message: "the gender must be F, M or X, not '{letter.utf8_lossy()}'" }
-  age = cell(bytes, marks, layout.places[3])
-  years = if age.is_empty() { no_age } else { number(age, "an age", max_age) }
-  wave_name = cell(bytes, marks, layout.places[4])
-  wave = layout.waves.get(wave_name)
-    else fail Invalid { message: "the course has no wave called '{wave_name.utf8_lossy()}'" }
+  age = trimmed(bytes, marks, layout.places[3])
+  years = if age.from == age.to { no_age } else { number(bytes, age, "an age", max_age) }
+  wave = layout.find_wave(bytes, trimmed(bytes, marks, layout.places[4]))
 
-  team = cell(bytes, marks, layout.places[5])
-  name_at = @texts.add(cell(bytes, marks, layout.places[1]))
-  _ = @texts.add(team)
+  (name, team) = (trimmed(bytes, marks, layout.places[1]), trimmed(bytes, marks, layout.places[5]))
+  name_at = @texts.add_part(bytes, name.from, name.to)
+  _ = @texts.add_part(bytes, team.from, team.to)
   @entries.push(Entry {
     name_and_bib: (name_at << bib_bits) | bib,
     wave,
     years: u8(years),
     gender,
-    has_team: not team.is_empty(),
+    has_team: team.from < team.to,
   })
 
   bib
@@ -222,15 +254,31 @@ fn gender_of(byte: u8) -> Gender? {
   Gender.all.first_where(known => known.letter.bytes.equals_no_case_ascii([byte]))
 }
 
-inline fn cell(bytes: [u8], marks: [Int], place: Size) -> [u8] {
-  from bytes
+data Span { from: Size, to: Size }
 
-  bytes[marks[place] + 1..marks[place + 1]].trim()
+inline fn cell(bytes: [u8], span: Span) -> [u8] { bytes[span.from..span.to] }
+
+// Whether a cell is blank can't be predicted, so that has no branch of its own.
+inline fn trimmed(bytes: [u8], marks: [Int], place: Size) -> Span {
+  span = Span { from: marks[place] + 1, to: marks[place + 1] }
+  if bytes.get(span.from) is some(first)
+      and bytes.get(span.to - 1) is some(last)
+      and (min(first, last) > ' ') | (span.from == span.to) {
+    return span
+  }
+
+  trim(bytes, span)
 }
 
-inline fn number(digits: [u8], what: Str, high: Size) -> Size {
-  if digits.parse_digits(10) is some(n) and n <= high { return n }
-  input.number(digits.utf8_lossy(), what, 0, high)
+fn trim(bytes: [u8], span: Span) -> Span {
+  hint.no_inline()
+  from = span.to - cell(bytes, span).trim_start().size
+  Span { from, to: from + cell(bytes, span).trim().size }
+}
+
+inline fn number(bytes: [u8], span: Span, what: Str, high: Size) -> Size {
+  if cell(bytes, span).parse_digits(10) is some(n) and n <= high { return n }
+  input.number(cell(bytes, span).utf8_lossy(), what, 0, high)
 }
 
 // Returns none if a bib is entered twice.

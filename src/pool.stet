@@ -1,5 +1,6 @@
 // Many short texts in one list of bytes, each ready to be copied into a CSV file.
 import csv { Writer }
+import masks
 import parallel
 
 // A text is known by where it begins in `bytes`. A short and plain one has its size there, in one
@@ -13,10 +14,23 @@ const long_header = 10
 pub fn Pool.new() -> Pool { Pool {} }
 
 // `text` has to be UTF-8.
-pub inline fn Pool.add(edit self, text: [u8]) -> Size { @add_marked(text, is_plain(text)) }
+pub fn Pool.add(edit self, text: [u8]) -> Size { @add_marked(text, is_plain(text)) }
 
-// For a text that has already been quoted as it needs to be.
-pub fn Pool.add_verbatim(edit self, text: Str) -> Size { @add_marked(text, true) }
+// Adds `bytes[from..to]`. It's quicker if a few more bytes follow.
+pub inline fn Pool.add_part(edit self, bytes: [u8], from: Size, to: Size) -> Size {
+  size = to - from
+  if size < window_size
+      and bytes.slice(from, from + window_size) is some(window)
+      and is_ordinary(window, size) {
+    at = @bytes.size
+    @bytes.push(u8(size))
+    @bytes.extend(window[..window_size])
+    @bytes.truncate(at + 1 + size)
+    at
+  } else {
+    @add(bytes[from..to])
+  }
+}
 
 inline fn Pool.add_marked(edit self, text: [u8], is_verbatim: Bool) -> Size {
   at = @bytes.size
@@ -59,7 +73,12 @@ pub fn Pool.is_verbatim(self, at: Size) -> Bool { @bytes[at] != long_form or @by
 
 // Says whether a cell can be written as it is, and leaves the rest of its row as it is too. Names
 // come from the public, so the judge is a Writer that stops a spreadsheet from running formulas.
-pub inline fn is_plain(cell: [u8]) -> Bool { is_ordinary(cell) or is_left_alone(cell) }
+pub simd fn is_plain(cell: [u8]) -> Bool {
+  if cell.size >= window_size { return is_left_alone(cell) }
+  var window = [u8(0); window_size]
+  window[..cell.size].copy_from(cell)
+  is_ordinary(window, cell.size) or is_left_alone(cell)
+}
 
 fn is_left_alone(bytes: [u8]) -> Bool {
   cell = bytes.utf8() else panic("a cell is text")
@@ -69,24 +88,22 @@ fn is_left_alone(bytes: [u8]) -> Bool {
   out.take_text() == "{cell},x\n"
 }
 
-// Accepts most names without asking a Writer. Some spreadsheets take ID for another format's mark.
-inline fn is_ordinary(cell: [u8]) -> Bool {
-  if cell.is_empty() { return true }
-  var kinds: u8 = 0
-  for byte in cell { kinds |= kind_of_byte[byte] }
-  kinds < unusual
-    and kind_of_byte[cell[0]] == letter
-    and cell[cell.size - 1] != ' '
-    and not cell.starts_with("ID")
+const window_size = 32
+
+// Accepts most names without asking a Writer: letters and digits, with spaces, points and
+// apostrophes between them. The cell is `window[..size]`. Some spreadsheets take ID for another
+// format's mark.
+inline fn is_ordinary(window: [u8], size: Size) -> Bool {
+  require window.size >= window_size, size < window_size
+
+  letters = masks.bitmask_x32(k => is_letter(window[k]))
+  joiners = masks.bitmask_x32(k => (window[k] == ' ') | (window[k] == '\'') | (window[k] == '.'))
+  inside = (u32(1) << size) - 1
+  between = (inside >> 1) & ~u32(1)
+  (inside & ~(letters | (joiners & between)) == 0) & (window.load_le16(0) != 0x4449)
 }
 
-const letter: u8 = 0
-const joiner: u8 = 1
-const unusual: u8 = 2
-
-// The letters include the characters from U+00C0 to U+07FF.
-const kind_of_byte: List<u8> = List.filled_by(256, byte => match u8(byte) {
-  'a'..='z' | 'A'..='Z' | '0'..='9' | 0x80..=0xbf | 0xc3..=0xdf => letter
-  ' ' | '\'' | '.' => joiner
-  else => unusual
-})
+// These include the digits, and the characters from U+00C0 to U+07FF.
+inline fn is_letter(byte: u8) -> Bool {
+  ((byte | 0x20) -% 'a' < 26) | (byte -% '0' < 10) | ((byte -% 0x80 < 0x60) & (byte != 0xc2))
+}

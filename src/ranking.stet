@@ -1,6 +1,6 @@
 // Places overall, by gender and by age group.
 import parallel
-import ./course { Rules }
+import ./course { Age, Rules }
 import ./entries { Entries, Entry, Gender }
 
 // Returns the place of each time, in the same order. Ties go 1, 2, 2, 4.
@@ -34,10 +34,32 @@ pub data Finisher { time: Size, runner: u32, finish: u32 }
 
 // Numbers each gender's age groups from the youngest, one gender after another.
 pub fn category(entry: Entry, rules: Rules) -> Int? {
-  Int(entry.gender) * (rules.age_limits.size + 1) + rules.age_group(try entry.age())
+  category_at(entry.gender, try entry.age(), rules)
+}
+
+fn category_at(gender: Gender, age: Age, rules: Rules) -> Int {
+  Int(gender) * (rules.age_limits.size + 1) + rules.age_group(age)
 }
 
 fn category_count(rules: Rules) -> Size { Gender.all.size * (rules.age_limits.size + 1) }
+
+// Each gender's category for each age, and `category_count` for a runner who gave none.
+type Categories { by_gender: [[u16; 256]; 3] }
+
+fn Categories.new(rules: Rules) -> Categories {
+  var by_gender = [[u16(category_count(rules)); 256]; 3]
+  for gender in Gender.all {
+    for age in 0..=course.max_age {
+      by_gender[Int(gender)][age] = u16(category_at(gender, age, rules))
+    }
+  }
+
+  Categories { by_gender }
+}
+
+inline fn Categories.of(self, entry: Entry) -> u16 {
+  @by_gender[Int(entry.gender)][entry.age() else 255]
+}
 
 // A runner who gave no age has no place in an age group.
 pub data Standing { place: Size, gender_place: Size, group_place: Size? }
@@ -50,14 +72,15 @@ pub fn standing(
   rules: Rules,
 ) -> Standing {
   entry = entries.at(own.runner)
-  group = category(entry, rules)
+  categories = Categories.new(rules)
+  group = categories.of(entry)
   counts = parallel.map(batches, batch => {
     var faster = 0, of_gender = 0, of_group = 0
     for other in batch {
-      (rival, is_faster) = (entries.at(other.runner), other.time < own.time)
+      (rival, is_faster) = (entries.all[other.runner], other.time < own.time)
       faster += Int(is_faster)
       of_gender += Int(is_faster & (rival.gender == entry.gender))
-      of_group += Int(is_faster & (category(rival, rules) == group))
+      of_group += Int(is_faster & (categories.of(rival) == group))
     }
 
     (faster, of_gender, of_group)
@@ -66,7 +89,7 @@ pub fn standing(
   Standing {
     place: 1 + counts.sum(count => count.0),
     gender_place: 1 + counts.sum(count => count.1),
-    group_place: if group is none { none } else { 1 + counts.sum(count => count.2) },
+    group_place: if entry.age() is none { none } else { 1 + counts.sum(count => count.2) },
   }
 }
 
@@ -104,20 +127,22 @@ pub fn rank(take batches: List<List<Finisher>>, entries: Entries, rules: Rules) 
   var finishers = joined(batches)
   parallel.sort_by_int(edit finishers, finisher => finisher.time)
   no_category = category_count(rules)
-  var groups = List.filled(3, List.filled(finishers.size, u16(0)))
-  groups.edit_two(1, 2, (edit genders, edit categories) => {
-    parallel.each_index(finishers.size, i => {
-      entry = entries.at(finishers[i].runner)
-      genders[i] = u16(Int(entry.gender))
-      categories[i] = u16(category(entry, rules) else no_category)
-    })
+
+  // In order of time the entries are all over memory, so their groups are first copied out.
+  categories = Categories.new(rules)
+  by_runner = parallel.map(entries.all, entry => (u16(Int(entry.gender)), categories.of(entry)))
+  both = parallel.map(finishers, finisher => by_runner[finisher.runner])
+  groups: List<List<u16>> = parallel.filled_by(3, kind => match kind {
+    0 => List.filled(both.size, u16(0))
+    1 => both.map(pair => pair.0)
+    else => both.map(pair => pair.1)
   })
 
   (all_places, by_category) = parallel.both_complete(
     () => parallel.map(groups, each => places_within(finishers, each, no_category + 1)),
     () => positions_by_group(groups[2], no_category),
   )
-  Ranking { finishers, by_category, categories: groups.remove(2), no_category, places: all_places }
+  Ranking { finishers, by_category, categories: groups[2], no_category, places: all_places }
 }
 
 fn joined(take batches: List<List<Finisher>>) -> List<Finisher> {

@@ -71,7 +71,7 @@ fn Sheet.pooled_slowly(edit self, texts: Pool, at: Size) {
 pub fn labels(texts: [Text]) -> Labels {
   var all = Pool.new(), places = List<Size>()
   for text in texts { places.push(all.add(text)) }
-  _ = all.add_verbatim(" ".repeat(reach))
+  _ = all.add(" ".repeat(reach))
   Labels { all, places }
 }
 
