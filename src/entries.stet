@@ -42,9 +42,11 @@ pub type Entries {
   // Every read is looked up here, so it's a bit for each bib, which fits in the processor's cache.
   is_entered: List<u64>,
   runners_before: List<u32>,  // for each word of those bits
+  unbroken_from: Size?,       // the first bib, if they're numbered on from there without a gap
 }
 
 pub inline fn Entries.has(self, bib: Size) -> Bool {
+  if @unbroken_from is some(first) { return 0 <= bib - first < @all.size }
   @is_entered.get(bib >> 6) is some(word) and (word >> (bib & 63)) & 1 == 1
 }
 
@@ -292,19 +294,28 @@ fn join(take parts: List<Rows>) -> Entries? {
   (texts, offsets) = pool.join(pools)
   nobody = Entry { name_and_bib: 0, wave: 0, years: 0, gender: :female, has_team: false }
   var all = List.filled(bounds[parts.size], nobody)
-  parallel.parts(edit all, bounds, (number, edit share) => {
+  are_sorted = parallel.map_parts(edit all, bounds, (number, edit share) => {
     for i, entry in parts[number].entries {
       share[i] = Entry { ..entry, name_and_bib: entry.name_and_bib + (offsets[number] << bib_bits) }
     }
+
+    share.is_sorted_by(entry => entry.bib())
   })
 
-  if not all.is_sorted_by(entry => entry.bib()) {
+  if are_sorted.has(false)
+      or bounds.any(at => 0 < at < all.size and all[at - 1].bib() > all[at].bib()) {
     parallel.sort_by_int(edit all, entry => entry.bib())
   }
 
-  var is_entered =
-    List.filled(if all.last() is some(last) { last.bib() / 64 + 1 } else { 0 }, u64(0))
-  for entry in all { is_entered[entry.bib() >> 6] |= u64(1) << (entry.bib() & 63) }
+  end_bib = if all.last() is some(last) { last.bib() + 1 } else { 0 }
+  var is_entered = List.filled(end_bib.ceil_div(64), u64(0))
+  is_entered.parallel_chunks(1024, (first_word, edit words) => {
+    from = all.partition_point(entry => entry.bib() < 64 * first_word)
+    for entry in all[from..] {
+      edit word = words.get((entry.bib() >> 6) - first_word) else break
+      word |= u64(1) << (entry.bib() & 63)
+    }
+  })
 
   var runners_before = List<u32>(), count = 0
   for word in is_entered {
@@ -313,5 +324,7 @@ fn join(take parts: List<Rows>) -> Entries? {
   }
 
   if count < all.size { return none }
-  Entries { all, texts, is_entered, runners_before }
+  first_bib = all.first()?.bib() else 0
+  unbroken_from: Size? = if end_bib - first_bib == count { first_bib } else { none }
+  Entries { all, texts, is_entered, runners_before, unbroken_from }
 }

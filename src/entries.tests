@@ -84,3 +84,11 @@ test "whatever is read quickly is valid, and is what the full reader gives" (see
     expect rows == shown(parse(text, two_waves()))
   }
 }
+
+test "exactly the entered bibs are found, with or without gaps between them" {
+  bibs = each<List<Int>>([0], [63, 64, 65], [63, 65], [65_536, 65_535, 2], [9_999_999, 9_999_998])
+  entries = parse(header + bibs.map(bib => "{bib},,F,,A,\n").join(""), two_waves())
+  for bib in bibs.flat_map(near => [near - 1, near, near + 1].list()) {
+    expect entries.find(bib) == bibs.sorted().find(bib)
+  }
+}

@@ -6,6 +6,7 @@ import ./event { Desk, Event, finisher_of }
 import ./key
 import ./parcel { Read }
 import ./ranking { Finisher }
+import ./reads { Reads }
 import ./reports
 import ./run { Run }
 import ./teams
@@ -13,14 +14,19 @@ import ./verdict { Verdict }
 
 // Runners are judged just as they are for the published files. Returns none if nothing is known of
 // the bib.
-pub fn explain(event: Event, bib: Int) -> Text? {
+pub fn explain(take event: Event, bib: Int) -> Text? {
   runner = event.entries.find(bib) else return unknown_bib(event, bib)
   var desk = Desk.new(event)
   _ = desk.deal(event, bib / parcel.batch_size, with_lines: true)
   desk.judge(event, runner)
   run = desk.run()
   var out = heading(event, runner) + outcome(event, run)
-  if finisher_of(runner, run) is some(finisher) { out.add(places(event, finisher)) }
+  reads = read_table(event, desk.hand.of(bib), run.verdicts)
+  if finisher_of(runner, run) is some(finisher) {
+    finishers = event.finishers()
+    event.reads = Reads.empty()  // The teams can have their memory.
+    out.add(places(event, finishers, finisher))
+  }
 
   out.add("\n{checkpoints(event, run)}")
   corrections = event.corrections.of(runner)
@@ -29,7 +35,7 @@ pub fn explain(event: Event, bib: Int) -> Text? {
     out.add("corrections.txt:{correction.line}  {safe(correction.statement)}\n")
   }
 
-  out + "\n" + read_table(event, desk.hand.of(bib), run.verdicts)
+  out + "\n" + reads
 }
 
 fn unknown_bib(event: Event, bib: Int) -> Text? {
@@ -64,9 +70,8 @@ fn outcome(event: Event, run: Run) -> Text {
   }
 }
 
-fn places(event: Event, finisher: Finisher) -> Text {
+fn places(event: Event, finishers: [List<Finisher>], finisher: Finisher) -> Text {
   entry = event.entries.at(finisher.runner)
-  finishers = event.finishers()
   own = ranking.standing(finisher, finishers, event.entries, event.course.rules)
   var out = "Place {own.place} of {finishers.sum(batch => batch.size)}, "
     + "{own.gender_place} in {entry.gender.letter}"
@@ -76,9 +81,9 @@ fn places(event: Event, finisher: Finisher) -> Text {
 
   out.add("\n")
   if entry.has_team {
-    scored = teams.score(finishers, event.entries, event.course.rules.team_size)
     name = event.entries.team(finisher.runner)
-    team = scored.first_where(each => each.name == name) else panic("every team is listed")
+    team = teams.score_one(name, finishers, event.entries, event.course.rules.team_size)
+      else panic("every team is listed")
     role = if team.scorers.has(finisher) { "Scores" } else { "Doesn't score" }
     standing = if team.score is some(score) {
       "is in place {score.place}"

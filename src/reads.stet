@@ -116,7 +116,7 @@ fn merge_unknown_bibs(all: [Log]) -> List<Read> {
 pub type Hand {
   pub readonly keys: List<Int> = [],
   pub readonly lines: List<Size> = [],
-  bounds: List<Size> = [],
+  bounds: List<Int> = [],
   lines_by_log: List<Size> = [],
 }
 
@@ -136,13 +136,14 @@ pub fn Hand.of(self, bib: Size) -> List<Read> {
 }
 
 pub fn Reads.deal(self, batch: Size, edit hand: Hand, with_lines: Bool = true) {
-  var streams = List<List<Int>>(), next_line = List<Size>(), total: Size = 0
+  var streams = List<List<Int>>(), next_line = List<Int>(), total: Size = 0
   for log in @logs {
     count = log.parcels.sum(each => each.count(batch))
     next_line.push(total)
-    hand.lines_by_log.grow_to(total + count, 0)
-    edit lines = hand.lines_by_log[total..total + count]
-    if count > 0 { streams.push(stream_of(log, batch, edit lines)) }
+    if count == 0 { continue }
+    (from, to) = if with_lines { (total, total + count) } else { (0, 0) }
+    hand.lines_by_log.grow_to(to, 0)
+    streams.push(stream_of(log, batch, count, edit hand.lines_by_log[from..to]))
     total += count
   }
 
@@ -167,14 +168,15 @@ pub fn Reads.deal(self, batch: Size, edit hand: Hand, with_lines: Bool = true) {
   }
 }
 
-// Returns the log's sorted keys for the batch, and fills `lines` with the line that each came from.
-simd fn stream_of(log: Log, batch: Size, edit lines: [Size]) -> List<Int> {
-  var keys = merge.with_room(lines.size), at: Size = 0
-  keys.grow_by(lines.size, 0)
+// Returns the log's sorted keys for the batch, and fills `lines`, unless it's empty, with the line
+// that each came from.
+simd fn stream_of(log: Log, batch: Size, count: Size, edit lines: [Size]) -> List<Int> {
+  var keys = merge.with_room(count), at: Size = 0
+  keys.grow_by(count, 0)
   for i, each in log.parcels {
-    if log.parcels.get(i + 2) is some(later) { later.prefetch(batch) }
+    if log.parcels.get(i + 4) is some(later) { later.prefetch(batch) }
     end = at + each.count(batch)
-    each.unpack(batch, edit keys[at..end], edit lines[at..end])
+    each.unpack(batch, edit keys[at..end], edit lines[min(at, lines.size)..min(end, lines.size)])
     at = end
   }
 
@@ -184,9 +186,9 @@ simd fn stream_of(log: Log, batch: Size, edit lines: [Size]) -> List<Int> {
 
 // A reader with several antennas writes a little out of order, and any reader may write two reads
 // from one millisecond with the higher bib first. An insertion sort mends that, and gives way to a
-// general one if the keys have to move further.
+// general one if the keys have to move further. `lines` may be empty.
 fn sort_together(edit keys: [Int], edit lines: [Size]) {
-  require keys.size == lines.size
+  require keys.size == lines.size or lines.is_empty()
 
   var moves_left = 8 * keys.size
   for i in 1..keys.size {
@@ -194,7 +196,7 @@ fn sort_together(edit keys: [Int], edit lines: [Size]) {
     var at = i
     while at > 0 and keys[at - 1] > keys[at] {
       keys.swap(at - 1, at)
-      lines.swap(at - 1, at)
+      if not lines.is_empty() { lines.swap(at - 1, at) }
       at -= 1
     }
 
@@ -203,6 +205,7 @@ fn sort_together(edit keys: [Int], edit lines: [Size]) {
   }
 
   if moves_left >= 0 { return }
+  if lines.is_empty() { return keys.sort() }
   var pairs = List.filled_by(keys.size, i => (keys[i], lines[i]))
   pairs.sort_by_int(pair => pair.0)
   for i, pair in pairs { (keys[i], lines[i]) = pair }
@@ -210,20 +213,20 @@ fn sort_together(edit keys: [Int], edit lines: [Size]) {
 
 // Dealing is a counting sort, which keeps each bucket in the merged stream's order. This puts each
 // bucket's start where its end belongs, and dealing moves it up to there.
-fn find_buckets(merged: [Int], edit bounds: [Size]) {
+fn find_buckets(merged: [Int], edit bounds: [Int]) {
   require bounds.size == batch_size + 2
 
   for packed in merged { bounds[key.bib_of(packed) % batch_size + 2] += 1 }
   for bucket in 1..bounds.size { bounds[bucket] += bounds[bucket - 1] }
 }
 
-inline fn take_slot(packed: Int, edit bounds: [Size]) -> Size {
+inline fn take_slot(packed: Int, edit bounds: [Int]) -> Int {
   edit slot = bounds[key.bib_of(packed) % batch_size + 1]
   slot += 1
   slot - 1
 }
 
-fn deal_keys(merged: [Int], edit bounds: [Size], edit keys: [Int]) {
+fn deal_keys(merged: [Int], edit bounds: [Int], edit keys: [Int]) {
   require bounds.size == batch_size + 2
 
   hint.no_inline()
@@ -235,8 +238,8 @@ fn deal_keys(merged: [Int], edit bounds: [Size], edit keys: [Int]) {
 fn deal_with_lines(
   merged: [Int],
   lines_by_log: [Size],
-  edit next_line: [Size],
-  edit bounds: [Size],
+  edit next_line: [Int],
+  edit bounds: [Int],
   edit keys: [Int],
   edit lines: [Size],
 ) {

@@ -34,7 +34,10 @@ fn expect_dealt(contents: [List<(Choice, Choice)>], piece_size: PieceSize) {
   reads = load(files, three_runners(), piece_size)
   var hand = Hand.new()
   for bib in [1, 5000, 3] {
+    reads.deal(bib / batch_size, edit hand, with_lines: false)
+    keys = copy hand.keys_of(bib)
     reads.deal(bib / batch_size, edit hand)
+    expect hand.keys_of(bib) == keys
     expect unpacked(reads, hand.of(bib)) == expected.filter(read => read.1 == bib)
   }
 

@@ -12,10 +12,8 @@ pub data Score { total: Size, place: Int }
 // Takes each batch's finishers in order of bib. Returns the teams by place and then by name, with
 // those that have no score last.
 pub fn score(batches: [List<Finisher>], entries: Entries, team_size: TeamSize) -> List<Team> {
-  members =
-    parallel.filled_by(batches.size, batch => members_by_shard(batch, batches[batch], entries))
   var complete = List<Team>(), incomplete = List<Team>()
-  for shard in take parallel.filled_by(shard_count, i => gather(members, i, entries, team_size)) {
+  for shard in take gather_all(batches, entries, team_size) {
     for team in take shard {
       edit list = if team.scorers.size == team_size { complete } else { incomplete }
       list.push(team)
@@ -37,10 +35,38 @@ pub fn score(batches: [List<Finisher>], entries: Entries, team_size: TeamSize) -
   complete
 }
 
+// Returns one of the teams that `score` would, without putting the others in order.
+pub fn score_one(
+  name: Str,
+  batches: [List<Finisher>],
+  entries: Entries,
+  team_size: TeamSize,
+) -> Team? {
+  shards = gather_all(batches, entries, team_size)
+  team = try shards[shard_of(name)].first_where(each => each.name == name)
+  if team.scorers.size < team_size { return team }
+  total = total_of(team)
+  faster = shards.sum(
+    shard => shard.count(other => other.scorers.size == team_size and total_of(other) < total)
+  )
+  Team { ..team, score: Score { total, place: 1 + faster } }
+}
+
+// Returns each shard's teams, with their scorers and no scores.
+fn gather_all(
+  batches: [List<Finisher>],
+  entries: Entries,
+  team_size: TeamSize,
+) -> List<List<Team>> {
+  members =
+    parallel.filled_by(batches.size, batch => members_by_shard(batch, batches[batch], entries))
+  parallel.filled_by(shard_count, shard => gather(members, shard, entries, team_size))
+}
+
 fn total_of(team: Team) -> Int { team.scorers.sum(scorer => scorer.time) }
 
 // The teams are divided into shards by their names, so that each can be gathered on its own core.
-const shard_bits = 4
+const shard_bits = 3
 const shard_count = 1 << shard_bits
 
 fn shard_of(name: [u8]) -> Size {

@@ -15,6 +15,7 @@ fn pairs_scored(runners: [(Str, Size?)]) -> List<Text> {
   }
 
   score([finishers], entered, 2).map(team => {
+    expect score_one(team.name, [finishers], entered, 2) == team
     result = if team.score is some(scored) { "{scored.total} {scored.place}" } else { "unplaced" }
     "{team.name} {team.scorers.map(scorer => scorer.runner)} {result}"
   })
