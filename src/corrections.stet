@@ -28,7 +28,14 @@ pub inline fn Corrections.of(self, runner: Size) -> [Correction] {
 pub inline fn Corrections.prefetch(self, runner: Size) { @is_corrected.prefetch(runner >> 6) }
 
 pub inline fn Corrections.penalty(self, runner: Size) -> Size {
-  @of(runner).sum(correction => if correction.ruling is :penalty(ms) { Int(ms) } else { 0 })
+  var total: Size = 0
+  for correction in @of(runner) {
+    if correction.ruling is :penalty(ms) {
+      total = Size.of(total + ms) else panic("no file holds 400 million penalties")
+    }
+  }
+
+  total
 }
 
 const max_penalty_seconds = clock.end_of_clock / 1000 - 1

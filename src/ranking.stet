@@ -153,15 +153,57 @@ fn joined(take batches: List<List<Finisher>>) -> List<Finisher> {
   all
 }
 
+spec fn is_by_time(finishers: [Finisher]) -> Bool {
+  every j in 0..finishers.size {
+    every i in 0..j { finishers[i].time <= finishers[j].time }
+  }
+}
+
+// Counts those of the first `count` finishers who are in the group and beat the time.
+spec fn faster_among(
+  finishers: [Finisher],
+  groups: [u16],
+  group: Int,
+  time: Int,
+  count: Int,
+) -> Int {
+  if not (0 < count <= min(finishers.size, groups.size)) { return 0 }
+  faster_among(finishers, groups, group, time, count - 1)
+    + Int(groups[count - 1] == group and finishers[count - 1].time < time)
+}
+
 // How many of a group have been passed, and the time and place of the last.
 data Progress { count: u32 = 0, time: Int = -1, place: u32 = 0 }
 
-// Returns each finisher's place among those in the same group. They have to be in order of time.
+// Returns each finisher's place among those in the same group.
 fn places_within(finishers: [Finisher], groups: [u16], group_count: Size) -> List<u32> {
   require groups.size == finishers.size
+  proved require is_by_time(finishers)
+
+  claim result.size == finishers.size
+
+  // A place is one more than the number in the group who were faster.
+  claim every i in 0..finishers.size {
+    result[i] == 1 + faster_among(finishers, groups, groups[i], finishers[i].time, finishers.size)
+  }
 
   var progress = List.filled(group_count, Progress {}), out = List.filled(finishers.size, u32(0))
   for i, finisher in finishers {
+    invariant every j in 0..i {
+      out[j] == 1 + faster_among(finishers, groups, groups[j], finishers[j].time, i)
+    }
+
+    invariant every g, own in progress {
+      (every later in i..finishers.size { own.time <= finishers[later].time })
+        and (own.time < 0 or own.place == 1 + faster_among(finishers, groups, g, own.time, i))
+    }
+
+    invariant every g, own in progress {
+      every time: Int {
+        if time > own.time { faster_among(finishers, groups, g, time, i) == own.count }
+      }
+    }
+
     edit group = progress[groups[i]]
     group.count += 1
     group.place = if finisher.time == group.time { group.place } else { group.count }

@@ -131,6 +131,16 @@ pub fn Judge.new(course: Course, take checkpoint_of_log: List<Size>) -> Judge {
 
 // Gives what `judge` does. `keys` are the runner's reads, in order.
 pub inline fn Judge.decide(edit self, course: Course, gun: Time, rulings: [Ruling], keys: [Int]) {
+  // All that `judge` claims holds here too.
+  claim @run.verdicts.size == keys.size
+  claim (@run.time is not none) == (@run.status is :finished)
+  claim if rulings.has(:disqualify) { @run.time is none }
+  claim (@run.status is :finished)
+    == (not rulings.has(:disqualify)
+      and @run.visits.last() is some(:chip(_) | :official(_))
+      and not @run.visits.has(:doubtful)
+      and @run.visits[1..].count(visit => visit is :missed) <= course.rules.may_miss)
+
   if not rulings.is_empty() or not @take_first_reads(course, gun, keys) {
     @run = judge(course, gun, rulings, @sightings(keys))
   }
@@ -154,6 +164,10 @@ inline fn Judge.take_first_reads(edit self, course: Course, gun: Time, keys: [In
   // A leg is possible just if it doesn't lose any of the lead over the fastest pace.
   var lead = 0, do_fit = true, is_complete = true
   for checkpoint, edit visit in @run.visits {
+    invariant if is_complete {
+      every i in 0..checkpoint { @run.visits[i] is :chip(_) }
+    }
+
     time = replace(edit @firsts[checkpoint], unseen)
     if time == unseen {
       visit = :not_reached
