@@ -1,6 +1,5 @@
 // The entry list.
 import csv
-import hint
 import masks
 import parallel
 import ./course { Age, Course, max_age }
@@ -273,7 +272,6 @@ inline fn trimmed(bytes: [u8], marks: [Int], place: Size) -> Span {
 }
 
 fn trim(bytes: [u8], span: Span) -> Span {
-  hint.no_inline()
   from = span.to - cell(bytes, span).trim_start().size
   Span { from, to: from + cell(bytes, span).trim().size }
 }

@@ -2,7 +2,6 @@
 //
 // A *batch* is a range of bibs. It's few enough that all of its reads can be merged, dealt out and
 // judged without leaving the processor's cache.
-import hint
 import ./clock
 import ./entries { Entries }
 import ./key { LogNumber }
@@ -53,7 +52,6 @@ pub simd fn pack(keys: [Int], log: LogNumber, entries: Entries) -> Parcel {
     if found >= 0 and entries.has(bib) {
       starts[(bib >> batch_bits) + 1] += 1
     } else {
-      hint.cold_path()
       gaps.push(line)
       if found >= 0 { unknown_bibs.push(Read { key: found, line }) }
       if logs.problem(found) is some(verdict) { bad_lines.push(BadLine { line, verdict }) }
@@ -106,7 +104,6 @@ simd fn scatter(
   edit next: [u32],
   edit records: [u8],
 ) {
-  hint.no_inline()
   for line in from..keys.size {
     bib = key.bib_of(keys[line])
     delay = u64(u32(key.time_of(keys[line]) - earliest))

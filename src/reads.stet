@@ -1,7 +1,5 @@
 // Holds every log's reads. For each batch, merges them into one stream and deals it out to the
 // runners.
-import hint
-import ./course { Sighting }
 import ./entries { Entries }
 import ./key { LogNumber }
 import ./logs
@@ -21,10 +19,6 @@ pub type Reads { pub readonly logs: List<Log>, pub readonly unknown_bibs: List<R
 pub fn Reads.empty() -> Reads { Reads { logs: [], unknown_bibs: [] } }
 
 pub fn Reads.log_of(self, read: Read) -> read Log { @logs[key.log_of(read.key)] }
-
-pub fn Reads.sighting(self, read: Read) -> Sighting {
-  Sighting { checkpoint: @log_of(read).checkpoint, time: key.time_of(read.key) }
-}
 
 // A record has room for the lines of a piece of up to 16 MB.
 pub type PieceSize = Int where 1 <= it <= 1 << 24
@@ -229,7 +223,6 @@ inline fn take_slot(packed: Int, edit bounds: [Int]) -> Int {
 fn deal_keys(merged: [Int], edit bounds: [Int], edit keys: [Int]) {
   require bounds.size == batch_size + 2
 
-  hint.no_inline()
   for packed in merged { keys[take_slot(packed, edit bounds)] = packed }
 }
 
@@ -245,7 +238,6 @@ fn deal_with_lines(
 ) {
   require bounds.size == batch_size + 2
 
-  hint.no_inline()
   for packed in merged {
     slot = take_slot(packed, edit bounds)
     edit next = next_line[key.log_of(packed)]

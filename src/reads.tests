@@ -72,8 +72,9 @@ test "a log that grows while it's loaded is read as it ends up"
 fn unpacked(reads: Reads, bucket: [Read]) -> List<(Int, Int, Int, Int)> {
   var out = List<(Int, Int, Int, Int)>()
   for read in bucket {
-    sighting = reads.sighting(read)
-    out.push((sighting.time, key.bib_of(read.key), sighting.checkpoint, read.line))
+    out.push(
+      (key.time_of(read.key), key.bib_of(read.key), reads.log_of(read).checkpoint, read.line)
+    )
   }
 
   out

@@ -1,7 +1,6 @@
 // Writes CSV a word at a time, just as `csv.Writer.for_people` would. The rare row that has a cell
 // to quote or escape is handed to that Writer.
 import csv { Writer }
-import hint
 import ./clock
 import ./pool { Pool }
 
@@ -33,10 +32,7 @@ pub inline fn Sheet.rows(edit self, most: Size, fill: fn(edit [u8]) -> Size) {
 }
 
 inline fn Sheet.make_room(edit self, room: Size) {
-  if @size + room > @buffer.size {
-    hint.cold_path()
-    @buffer.grow_to(@size + room + min(@size, 1 << 16), 0)
-  }
+  if @size + room > @buffer.size { @buffer.grow_to(@size + room + min(@size, 1 << 16), 0) }
 }
 
 pub inline fn Sheet.blank(edit self) {
@@ -63,7 +59,6 @@ pub inline fn Sheet.pooled(edit self, texts: Pool, at: Size) {
 }
 
 fn Sheet.pooled_slowly(edit self, texts: Pool, at: Size) {
-  hint.no_inline()
   if texts.is_verbatim(at) { @verbatim(texts.text(at)) } else { @hold(texts.text(at)) }
 }
 
@@ -114,18 +109,13 @@ pub inline fn digits_of(n: ShortNumber) -> (u64, DigitCount) {
 }
 
 pub inline fn Sheet.number(edit self, n: Size) {
-  short = ShortNumber.of(n) else return @long_number(n)
+  short = ShortNumber.of(n) else return @verbatim("{n}")
   (digits, count) = digits_of(short)
   @make_room(reach)
   edit cell = @buffer[@size..@size + reach]
   cell.store_le64(0, digits)
   cell[count] = ','
   @size += count + 1
-}
-
-fn Sheet.long_number(edit self, n: Size) {
-  hint.no_inline()
-  @verbatim("{n}")
 }
 
 // The parts of "HH:MM:SS" and ".mmm,", each in its place in a word.
@@ -148,15 +138,10 @@ pub inline fn store_time(edit cell: [u8], ms: ShortTime) {
 }
 
 pub inline fn Sheet.time(edit self, ms: Size) {
-  short = ShortTime.of(ms) else return @long_time(ms)
+  short = ShortTime.of(ms) else return @verbatim(clock.text(ms))
   @make_room(reach)
   store_time(edit @buffer[@size..@size + reach], short)
   @size += time_size
-}
-
-fn Sheet.long_time(edit self, ms: Size) {
-  hint.no_inline()
-  @verbatim(clock.text(ms))
 }
 
 pub inline fn Sheet.number_or_blank(edit self, value: Size?) {
@@ -178,7 +163,6 @@ pub inline fn Sheet.end_row(edit self, quoting: Quoting) {
 }
 
 fn Sheet.rewrite_row(edit self, quoting: Quoting) {
-  hint.no_inline()
   var cells = List<Text>(), out = Writer.for_people(',', line_ending: :lf)
   for cell in @buffer[@row_start..@size - 1].split(',') {
     cells.push(if cell.utf8() is some(text) { text } else { @held.remove(0) })
