@@ -33,6 +33,20 @@ winner=$(awk -F, 'NR == 2 { print $2; exit }' first/overall.csv)
 "$PROGRAM" explain race "$winner" > evidence
 grep -q '^Place 1 of ' evidence || fail "the winner's evidence disagrees"
 
+# The cores finish their pieces in any order, and that changes nothing.
+STET_CORES=1 "$PROGRAM" results race --out alone | cmp - summary
+diff -r first alone > /dev/null || fail "one core wrote different results"
+
+# explain counts those who were faster, and doesn't rank everyone as the published files do.
+awk -F, 'NR > 100000 && $7 != "" && $13 != "" { print $1, $2, $4, $5, $7, $12, $13; exit }' \
+  first/overall.csv > row
+read -r place bib gender group _ club gender_place group_place < row
+"$PROGRAM" explain race "$bib" > evidence
+grep -q "^Place $place of [0-9]*, $gender_place in $gender, $group_place in $group\$" evidence \
+  || fail "bib $bib's places disagree"
+team_place=$(awk -F, -v team="Club $club" '$2 == team { print $1 }' first/teams.csv)
+grep -q "for Club $club, which is in place $team_place\$" evidence || fail "Club $club's place disagrees"
+
 # Logs are loaded by name, so renaming them changes the order. The lines are also dealt out afresh
 # and turned backward, which gives the vector merge quite different streams.
 for checkpoint in start 5k 10k 15k 20k finish; do
