@@ -6,7 +6,7 @@
 - SPEC.md doesn't say that the readers' clocks may disagree. They're taken to be in step, and no correction shifts a whole log.
 
 ## Rules that must always hold
-1. The merged stream is exactly what an ordinary merge produces, even when logs are empty or uneven in length.
+1. The merged stream, for each batch of bibs, is exactly what an ordinary merge produces, even when logs are empty or uneven in length.
 2. Every read is either used or set aside with a stated reason.
 3. Loading the logs in a different order never changes anyone's place.
 4. Nobody is placed behind a slower runner, and runners with the same time share a place.
@@ -17,6 +17,8 @@
 ## Other rules
 - A mistake in course.txt, entries.csv or corrections.txt stops the run before anything is written. A bad line in a log doesn't, and is set aside.
 - A file in logs/ that isn't named for a checkpoint stops the run, unless its name begins with a dot. So does an `--out` inside logs/.
+- A log or entry list that changes while it's being read is read again, whole.
+- If one of the reports can't be opened for writing, none is replaced.
 - A log's line whose time or bib is out of range is `unreadable`. Leading zeros in a bib are ignored.
 - Of two equally long series of reads, the one that gets further is used, and then the earlier one, comparing from the end.
 - Of identical reads, the one in the log whose name sorts first is used, and then the one on the earlier line.

@@ -11,8 +11,10 @@ reports of missed checkpoints, and shows the evidence behind any runner's result
     tmp/funrun invent --out tmp/city --runners 300000
     tmp/funrun results tmp/city --out tmp/city-results
 
-That made-up event has 4.3 million reads. Its results take 0.7 s and 320 MB on four cores of an AMD
-EPYC, or 1.4 s on one.
+That made-up event has 4.3 million reads, and its results take 0.4 s and 95 MB. With 1.5 million
+runners and 22 million reads, `results` takes 1.3 s and 300 MB, and `explain` 0.4 s and 230 MB. Those
+are from four cores of a busy virtual machine, and [slow/time.sh](slow/time.sh) measures the larger
+event on yours.
 
 The exit code is 1 if `explain` knows nothing of the bib, 2 for a mistake in the input, and 3 if the
 output couldn't be written.
@@ -69,7 +71,7 @@ line with no line ending is set aside, since `10` may be all that's left of `104
   earlier wave or cuts the course. An official settles it with `time`, `excuse` or `disqualify`.
 
 `results` prints the totals, and writes these files. Each is replaced whole, but one at a time, so
-run it again if it's interrupted.
+run it again if it's interrupted. The disk needs room for all the new files beside the old ones.
 
 | File | A row for each |
 |-|-|
@@ -80,20 +82,34 @@ run it again if it's interrupted.
 | missed.csv | gap in a run, and for where each unfinished run was last seen |
 | set-aside.csv | read that wasn't used, with its log, line and reason |
 
-## How the logs are merged
+## How it works
 
 A read becomes one integer, with its time above its bib and its log's number
-([src/key.stet](src/key.stet)). The logs' sorted keys are merged in pairs by a bitonic network that
-takes 16 keys at a time, in AVX-512 or AVX2 registers where the processor has them
-([src/merge.stet](src/merge.stet)). On random keys that's about three times as fast as an ordinary
-merge with AVX-512, and twice as fast with AVX2.
+([src/key.stet](src/key.stet)).
+
+1. The cores read the logs in pieces, parse eight lines at a time ([src/logs.stet](src/logs.stet)),
+   and keep each read in about six bytes, grouped into batches of 2,048 bibs
+   ([src/parcel.stet](src/parcel.stet)).
+2. Each core then takes a batch, which fits in its cache. The logs' sorted keys for that batch are
+   merged by a bitonic network that takes 16 keys at a time, in AVX-512 or AVX2 registers where the
+   processor has them ([src/merge.stet](src/merge.stet)). The merged stream is dealt out to the
+   runners, who are judged, and their splits, gaps and set-aside reads are written at once.
+3. Only the finishers' times are kept, to be ranked and scored.
+
+`explain` judges everyone in the same way, and counts those who were faster.
+
+Slower code gives the same answers for what's unusual: a read that isn't written as
+`HH:MM:SS.mmm,BIB`, a log that's far out of order, a quoted cell, a name that needs escaping, and a
+runner who has corrections or whose first reads don't fit together.
 
 ## What's proved, and what's only tested
 
 Proved:
-- Packing a key loses nothing, and keys sort by time, then bib, then log.
-- Given a group's times, each place is one more than the number who were faster, so nobody is behind
-  or level with someone slower. Choosing each group's members is only tested.
+- Packing a key's fields with `key.pack` loses nothing, and keys sort by time, then bib, then log.
+  That the vector parser and the six-byte records give those same keys is only tested.
+- In the published files, each place is one more than the number in the group who were faster, so
+  nobody is behind or level with someone slower. That holds for runners, and for teams given their
+  totals. Choosing each group's members, and putting each place in its row, are only tested.
 - Judging a runner gives as many verdicts as they have reads. That each is the right one is only
   tested.
 - A runner gets a time to rank only if their status is `finished`, and never if they're judged with a
@@ -104,8 +120,13 @@ Proved:
 Only tested:
 - The merged stream equals an ordinary merge's: on every two blocks of zeros and ones, every two
   lengths up to 50, and generated sets of long, short and empty streams.
+- Every report equals a slow, plain model's ([src/plain.tests](src/plain.tests)), on made-up and
+  generated events.
+- The quick ways to read logs and entries, judge a run and write a row agree with the plain ways, and
+  no log or entry list makes them panic.
 - Every line of a log that's a read is used or is in set-aside.csv, once.
-- The order of the logs, and of their lines, changes no result.
+- The order of the logs, and of their lines, changes no result, and nor does the number of cores.
 - The reads that are used are the best of every possible choice, and in a made-up event nobody is
   given a faster time than they ran.
-- The team scores, the files' formats, and that `explain` agrees with the published results.
+- The team scores, the files' formats, and that `explain` agrees with the published results, places
+  included.
