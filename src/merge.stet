@@ -1,4 +1,5 @@
 // Merges sorted streams of keys with a bitonic network, a block at a time.
+part proofs/merge
 
 // Sixteen keys fill two AVX-512 registers or four AVX2 ones. Each pass through the network waits
 // for the one before, so with blocks of eight the processor had too little to do meanwhile.
@@ -11,10 +12,23 @@ type Block = [Int; block_size]
 // unless it stands in for a real key with the same value.
 const padding = Int.max_value()
 
+pub spec fn count_in(streams: [List<Int>], key: Int) -> Int {
+  streams.sum(stream => stream.count_of(key))
+}
+
 // Merges the two shortest streams each time, which passes the fewest keys through the network.
 pub fn merge_all(take streams: List<List<Int>>) -> List<Int> {
+  proved require every stream in streams { stream.is_sorted() }
+
+  // It's exactly what an ordinary merge produces: every key, once, in order.
+  claim result.is_sorted()
+  claim every key: Int { result.count_of(key) == count_in(old streams, key) }
+
   streams.sort_by_int(stream => -stream.size)
   loop {
+    invariant every stream in streams { stream.is_sorted() }
+    invariant every key: Int { count_in(streams, key) == count_in(old streams, key) }
+
     shortest = streams.pop() else return []
     second = streams.pop() else return shortest
     merged = merge(shortest, second)
@@ -26,26 +40,70 @@ pub fn merge_all(take streams: List<List<Int>>) -> List<Int> {
 // smaller. The lower half of those two blocks can't be above any key that's still to be loaded, so
 // it's final.
 simd fn merge(take a: List<Int>, take b: List<Int>) -> List<Int> {
-  tested claim if a.is_sorted() and b.is_sorted() { result == (a + b).sorted() }
+  proved require a.is_sorted() and b.is_sorted()
+
+  claim result == (old a + old b).sorted()
+  claim result.is_sorted()
+  claim every key: Int {
+    result.count_of(key) == (old a).count_of(key) + (old b).count_of(key)
+  }
 
   size = a.size + b.size
   var out = with_room(size)
   a.grow_by(slack, padding)
   b.grow_by(slack, padding)
+  prove every limit: Int { is_cut(a, limit, count_below(old a, limit)) } by {
+    sorted_is_cut(old a, limit)
+  }
+
+  prove every limit: Int { is_cut(b, limit, count_below(old b, limit)) } by {
+    sorted_is_cut(old b, limit)
+  }
+
   var held = load(a), in_a: Size = block_size, in_b: Size = 0
-  for _ in 0..size by block_size {
+  for done in 0..size by block_size {
+    invariant out.size == done
+    invariant every limit: Int {
+      is_merging(out, held, in_a, in_b, limit, count_below(old a, limit), count_below(old b, limit))
+    }
+
     // Which stream is next can't be predicted, so this has no branches.
     (rest_of_a, rest_of_b) = (a[in_a..in_a + block_size], b[in_b..in_b + block_size])
     is_a_next = rest_of_a[0] <= rest_of_b[0]
+    spec was_in_a = in_a
+    spec was_in_b = in_b
     in_a += block_size * Int(is_a_next & (rest_of_a[0] != padding))
     in_b += block_size * Int(not is_a_next)
 
-    (low, high) = merge_blocks(held, load(if is_a_next { rest_of_a } else { rest_of_b }))
+    next = load(if is_a_next { rest_of_a } else { rest_of_b })
+    (low, high) = merge_blocks(held, next)
+    prove every limit: Int {
+      is_merging(
+        out + low,
+        high,
+        in_a,
+        in_b,
+        limit,
+        count_below(old a, limit),
+        count_below(old b, limit),
+      )
+    } by {
+      spec low_a = count_below(old a, limit)
+      spec low_b = count_below(old b, limit)
+      spec in_held = min(low_a, was_in_a) + min(low_b, was_in_b) - out.size
+      spec in_next = if is_a_next { low_a - was_in_a } else { low_b - was_in_b }
+      prove (rest_of_a[0] < limit) == (was_in_a < low_a)
+      prove (rest_of_b[0] < limit) == (was_in_b < low_b)
+      prove is_cut(next, limit, in_next)
+      network_adds_cuts(held, next, limit, within_block(in_held), within_block(in_next))
+    }
+
     out.extend(low)
     held = high
   }
 
   out.truncate(size)
+  proof same_cuts_sort(out, old a + old b)
   out
 }
 
@@ -86,6 +144,8 @@ inline fn exchange(block: Block) -> Block {
 
 inline fn load(stream: [Int]) -> Block {
   require stream.size >= block_size
+
+  claim every k in 0..block_size { result[k] == stream[k] }
 
   var block = [0; block_size]
   for k in 0..block_size { block[k] = stream[k] }

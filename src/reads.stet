@@ -165,6 +165,8 @@ pub fn Reads.deal(self, batch: Size, edit hand: Hand, with_lines: Bool = true) {
 // Returns the log's sorted keys for the batch, and fills `lines`, unless it's empty, with the line
 // that each came from.
 simd fn stream_of(log: Log, batch: Size, count: Size, edit lines: [Size]) -> List<Int> {
+  claim result.is_sorted()
+
   var keys = merge.with_room(count), at: Size = 0
   keys.grow_by(count, 0)
   for i, each in log.parcels {
@@ -184,11 +186,20 @@ simd fn stream_of(log: Log, batch: Size, count: Size, edit lines: [Size]) -> Lis
 fn sort_together(edit keys: [Int], edit lines: [Size]) {
   require keys.size == lines.size or lines.is_empty()
 
+  claim keys.is_sorted() and is_permutation(keys, old keys)
+
   var moves_left = 8 * keys.size
   for i in 1..keys.size {
+    invariant is_permutation(keys, old keys) and moves_left >= 0
+    invariant every k in 1..i { keys[k - 1] <= keys[k] }
+
     if keys[i - 1] <= keys[i] { continue }
     var at = i
     while at > 0 and keys[at - 1] > keys[at] {
+      invariant is_permutation(keys, old keys)
+      invariant every k in 1..=i { k == at or keys[k - 1] <= keys[k] }
+      invariant if 0 < at < i { keys[at - 1] <= keys[at + 1] }
+
       keys.swap(at - 1, at)
       if not lines.is_empty() { lines.swap(at - 1, at) }
       at -= 1
@@ -201,8 +212,13 @@ fn sort_together(edit keys: [Int], edit lines: [Size]) {
   if moves_left >= 0 { return }
   if lines.is_empty() { return keys.sort() }
   var pairs = List.filled_by(keys.size, i => (keys[i], lines[i]))
+  spec before = keys
+  spec unsorted = pairs
+  prove pairs.map(pair => pair.0) == keys
   pairs.sort_by_int(pair => pair.0)
+  proof permutation_map(pairs, unsorted, pair => pair.0)
   for i, pair in pairs { (keys[i], lines[i]) = pair }
+  prove pairs.map(pair => pair.0) == keys
 }
 
 // Dealing is a counting sort, which keeps each bucket in the merged stream's order. This puts each
