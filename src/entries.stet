@@ -94,14 +94,14 @@ fn read_rows(text: Str, course: Course) -> Rows {
 pub fn parse_quickly(file: Source, course: Course, piece_size: Size = 1 << 18) -> Entries? {
   require piece_size > 0
 
-  var header = Piece {}
+  var header = Piece.new()
   file.read(0, 1, edit header)
   names = cells_of(header.lines()) else return none
   layout = Layout.new(names, course) catch _ { return none }
   named = names.filter(name => not name.is_empty())
   if Set.of(named).size < named.size { return none }
 
-  pieces = spread.map((file.size() - 1).ceil_div(piece_size), Piece {}, (edit piece, number) => {
+  pieces = spread.map((file.size() - 1).ceil_div(piece_size), Piece.new(), (edit piece, number) => {
     file.read(1 + number * piece_size, 1 + (number + 1) * piece_size, edit piece)
     read_lines(piece, layout)
   })

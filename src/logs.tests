@@ -2,7 +2,7 @@ import random
 import ./plain
 
 fn keys_of(bytes: [u8], log: LogNumber) -> List<Int> {
-  var piece = source.Piece {}, keys = List<Int>()
+  var piece = source.Piece.new(), keys = List<Int>()
   source.Source.in_memory(copy bytes).read(0, bytes.size + 1, edit piece)
   parse(piece, log, edit keys)
   keys

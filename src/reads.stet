@@ -41,7 +41,7 @@ pub fn load(files: LogFiles, entries: Entries, piece_size: PieceSize = 1 << 20) 
 // A piece is read a little at a time, so that its text doesn't push its keys out of the cache.
 const bytes_per_read = 1 << 17
 
-data Scratch { piece: Piece = Piece {}, keys: List<Int> = [] }
+data Scratch { piece: Piece = Piece.new(), keys: List<Int> = [] }
 
 // Returns each file's parcels. The files' numbers begin at `first_log`.
 fn parse_files(

@@ -1,15 +1,20 @@
 // A file that's read in pieces of whole lines, so that the cores can share it and none holds it
 // all.
+must only panic explicitly
+
 import io
 
 // A pipe can only be read once, and a file that's being written has to be read in one go.
-pub type Source = on_disk(path: Path, stat: io.Stat) | in_memory(List<u8>)
+pub type Source = on_disk(path: Path, stat: io.Stat, size: Size) | in_memory(List<u8>)
 
 pub fn open(path: Path) -> Source {
   stat = io.stat(path) catch _ { none }
-  if stat is some(found) and found.kind is :file and found.size > 0 {
+  if stat is some(found)
+      and found.kind is :file
+      and Size.of(found.size) is some(size)
+      and size > 0 {
     _ = io.open(path)
-    :on_disk(path, found)
+    :on_disk(path, found, size)
   } else {
     :in_memory(io.read(path))  // This also reports whatever kept `stat` from looking.
   }
@@ -17,7 +22,7 @@ pub fn open(path: Path) -> Source {
 
 pub fn Source.size(self) -> Size {
   match self {
-    :on_disk(_, stat) => stat.size
+    :on_disk(_, _, size) => size
     :in_memory(bytes) => bytes.size
   }
 }
@@ -25,54 +30,67 @@ pub fn Source.size(self) -> Size {
 // Ask after reading the pieces. If the file has changed since it was opened, they may not fit
 // together, so this returns all that it holds now, to be read in their place.
 pub fn Source.replacement(self) -> Source? {
-  :on_disk(path, stat) = self else return none
+  :on_disk(path, stat, _) = self else return none
   if io.stat(path) == stat { none } else { :in_memory(io.read(path)) }
 }
 
 // A piece's lines are `bytes[start..end]`. At least `margin` bytes of no meaning come after them,
 // so that they can be scanned in whole vectors.
-pub data Piece { bytes: List<u8> = [], start: Size = 0, end: Size = 0 }
+pub type Piece { pub readonly bytes: List<u8>, pub readonly start: Size, pub readonly end: Size }
+  claim @start <= @end and @end + margin <= @bytes.size
 
 pub const margin = 64
+
+pub fn Piece.new() -> Piece {
+  Piece { bytes: List.filled(margin, u8(0)), start: 0, end: 0 }
+}
 
 pub fn Piece.lines(self) -> [u8] { @bytes[@start..@end] }
 
 // Reads the lines that begin at the offsets `from..to`, without any byte-order mark.
-pub fn Source.read(self, from: Size, to: Size, edit piece: Piece) {
-  require from < to
+pub fn Source.read(self, from: Size, to: Int, edit piece: Piece) {
+  require from < to <= 1 << 62, from <= @size()
 
   // The byte before tells whether a line begins at `from`.
   first = max(from - 1, 0)
   var filled = @read_more(first, 0, to - first + 256, edit piece.bytes)
   last = min(to - first, filled)
-  piece.start = if from == 0 { 0 } else { min(piece.bytes[..last].find_or_end('\n') + 1, last) }
-  piece.end = last
-  if piece.start == last { return }
+  var start = if from == 0 { 0 } else { min(piece.bytes[..last].find_or_end('\n') + 1, last) }
+  var end = last
+  if start < last {
+    end -= 1
+    loop {
+      end += piece.bytes[end..filled].find_or_end('\n')
+      if end < filled {
+        end += 1
+        break
+      }
 
-  piece.end -= 1
-  loop {
-    piece.end += piece.bytes[piece.end..filled].find_or_end('\n')
-    if piece.end < filled {
-      piece.end += 1
-      break
+      filled = @read_more(first, filled, filled, edit piece.bytes)
+      if filled == end { break }
     }
-
-    filled = @read_more(first, filled, filled, edit piece.bytes)
-    if filled == piece.end { break }
   }
 
-  if from == 0 and piece.lines().starts_with("\u{feff}") { piece.start = 3 }
+  if from == 0 and piece.bytes[..end].starts_with("\u{feff}") { start = 3 }
+  (piece.start, piece.end) = (start, end)
 }
 
 // `buffer[..filled]` has the bytes from the offset `first`. Adds up to `more`, and returns the
 // total.
-fn Source.read_more(self, first: Size, filled: Size, more: Size, edit buffer: List<u8>) -> Size {
+fn Source.read_more(self, first: Size, filled: Size, more: Int, edit buffer: List<u8>) -> Size {
+  require first + filled <= @size(), more >= 0
+
+  claim buffer.size >= old buffer.size
+  claim if succeeds {
+    filled <= result <= @size() - first and result + margin <= buffer.size
+  }
+
   at = first + filled
   wanted = min(more, @size() - at)
   buffer.grow_to(filled + wanted + margin, 0)
   edit room = buffer[filled..filled + wanted]
   match self {
-    :on_disk(path, _) => filled + io.open(path).read_at(at, edit room)
+    :on_disk(path, _, _) => filled + io.open(path).read_at(at, edit room)
     :in_memory(bytes) => {
       room.copy_from(bytes[at..at + wanted])
       filled + wanted

@@ -14,7 +14,7 @@ test "the pieces are whole lines, and together are the whole file" (parts: List<
   io.save("file", text)
   step = 1 + size % 16
   for file in [open("file"), :in_memory(copy text.bytes)] {
-    var piece = Piece {}, joined = List<u8>()
+    var piece = Piece.new(), joined = List<u8>()
     for from in 0..file.size() by step {
       file.read(from, from + step, edit piece)
       expect piece.lines().is_empty() or joined.is_empty() or joined.ends_with("\n")
@@ -32,7 +32,7 @@ test "a file that changes after it's opened is replaced by what it holds now" {
   file = open("file")
   now = each("", "one\ntwo\nthree\n")
   io.save("file", now)
-  var piece = Piece {}
+  var piece = Piece.new()
   file.read(4, 8, edit piece)
   expect file.replacement() is some(:in_memory(bytes)) and bytes.utf8() == now
 }
