@@ -20,9 +20,15 @@ const time_unit = 1 << time_shift
 pub type Bib = Int where 0 <= it <= max_bib
 pub type LogNumber = Int where 0 <= it < max_logs
 
+// Whether a number is one that `pack` can give.
+pub spec fn is_key(key: Int) -> Bool {
+  0 <= key < clock.end_of_clock * time_unit and bib_of(key) <= max_bib
+}
+
 pub fn pack(time: Time, bib: Bib, log: LogNumber) -> Int {
   // Packing loses nothing.
   claim time_of(result) == time and bib_of(result) == bib and log_of(result) == log
+  claim is_key(result)
 
   time * time_unit + bib * bib_unit + log
 }
