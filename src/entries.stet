@@ -1,4 +1,8 @@
 // The entry list.
+part proofs/entries
+
+must only panic explicitly
+
 import csv
 import masks
 import parallel
@@ -17,21 +21,28 @@ pub table Gender | letter: Str {
 
 // There may be millions, so each takes 16 bytes. `wave` is an index into the course's waves.
 pub type Entry {
-  name_and_bib: Size,
+  name_and_bib: u64,
   pub readonly wave: u32,
   years: u8,
   pub readonly gender: Gender,
   pub readonly has_team: Bool,
-}
+} where name_and_bib & ((1 << bib_bits) - 1) <= key.max_bib
 
 const bib_bits = 24
 const no_age = 255
 
-pub fn Entry.bib(self) -> Size { @name_and_bib & ((1 << bib_bits) - 1) }
+pub fn Entry.bib(self) -> Bib { Int(@name_and_bib & ((1 << bib_bits) - 1)) }
 pub fn Entry.age(self) -> Age? { Age.of(@years) }
 
 // Where the name is in the list's `texts`. The team's name, which may be blank, is the next text.
-pub fn Entry.name_at(self) -> Size { @name_and_bib >> bib_bits }
+pub fn Entry.name_at(self) -> Size { Int(@name_and_bib >> bib_bits) }
+
+inline fn name_and_bib(name_at: Int, bib: Bib) -> u64 {
+  claim result & ((1 << bib_bits) - 1) == bib and result >> bib_bits == name_at
+
+  if not (0 <= name_at < 1 << (64 - bib_bits)) { panic("no list has a terabyte of names") }
+  (u64(name_at) << bib_bits) | u64(bib)
+}
 
 // Elsewhere, a `runner` is an index into `all`, which is in order of bib.
 pub type Entries {
@@ -43,20 +54,49 @@ pub type Entries {
   runners_before: List<u32>,  // for each word of those bits
   unbroken_from: Size?,       // the first bib, if they're numbered on from there without a gap
 }
+  claim is_by_bib(@all)
+  claim is_index_of(@all, @is_entered, @runners_before)
+  claim if @unbroken_from is some(first) {
+    every runner, entry in @all { entry.bib() == first + runner }
+  }
+
+// No bib is entered twice.
+pub spec fn is_by_bib(all: [Entry]) -> Bool {
+  every j in 0..all.size {
+    every i in 0..j { all[i].bib() < all[j].bib() }
+  }
+}
+
+pub spec fn is_among(all: [Entry], bib: Int) -> Bool { all.any(entry => entry.bib() == bib) }
+pub spec fn lower_bibs(all: [Entry], bib: Int) -> Int { all.count(entry => entry.bib() < bib) }
 
 pub inline fn Entries.has(self, bib: Size) -> Bool {
+  claim result == is_among(@all, bib)
+
+  prove if @unbroken_from is some(first) and 0 <= bib - first < @all.size {
+    @all[bib - first].bib() == bib
+  }
+
+  prove is_among(@all, bib) == has_bib(@is_entered, bib)
   if @unbroken_from is some(first) { return 0 <= bib - first < @all.size }
   @is_entered.get(bib >> 6) is some(word) and (word >> (bib & 63)) & 1 == 1
 }
 
 // Counts the runners whose bibs are lower.
 pub fn Entries.count_below(self, bib: Size) -> Size {
+  claim result == lower_bibs(@all, bib)
+
+  proof index_counts(@all, @is_entered, @runners_before, bib)
   word = @is_entered.get(bib >> 6) else return @all.size
   @runners_before[bib >> 6] + (word & ((u64(1) << (bib & 63)) - 1)).count_ones()
 }
 
 pub fn Entries.find(self, bib: Int) -> Size? {
-  if bib >= 0 and @has(bib) { @count_below(bib) } else { none }
+  claim (result is not none) == is_among(@all, bib)
+  claim if result is some(runner) { runner < @all.size and @all[runner].bib() == bib }
+
+  proof runners_below(@all, bib)
+  if 0 <= bib <= key.max_bib and @has(bib) { @count_below(bib) } else { none }
 }
 
 pub fn Entries.at(self, runner: Size) -> read Entry {
@@ -82,6 +122,7 @@ fn read_rows(text: Str, course: Course) -> Rows {
   layout = Layout.new(reader.names, course)
   while reader.next() {
     line = reader.line
+    if reader.row.size != layout.width { panic("the reader refuses a row of another width") }
     bib = rows.add_cells(layout, reader.row) catch e { fail Invalid { ..e, line } }
     if bibs.has(bib) { fail Invalid { line, message: "bib {bib} is entered twice" } }
     bibs.add(bib)
@@ -102,7 +143,8 @@ pub fn parse_quickly(file: Source, course: Course, piece_size: Size = 1 << 18) -
   if Set.of(named).size < named.size { return none }
 
   pieces = spread.map((file.size() - 1).ceil_div(piece_size), Piece.new(), (edit piece, number) => {
-    file.read(1 + number * piece_size, 1 + (number + 1) * piece_size, edit piece)
+    from = 1 + number * piece_size
+    file.read(from, from + piece_size, edit piece)
     read_lines(piece, layout)
   })
 
@@ -124,16 +166,30 @@ simd fn read_lines(piece: Piece, layout: Layout) -> Rows? {
 
   var marks = List.filled(layout.width + 65, 0)
   while at < piece.end {
+    invariant marks.size == layout.width + 65
+
     var end = at, count = 1, quotes: u64 = 0
     marks[0] = at - 1
     loop {
+      invariant at <= end <= piece.end
+        and 1 <= count <= layout.width + 1
+        and marks.size == layout.width + 65
+      invariant are_marks(marks, count - 1, end - 1)
+
       window = bytes[end..end + 64]
       ends = masks.bitmask_x64(k => (window[k] == '\n') | (window[k] == '\r'))
       size = min(masks.first_set_bit(ends), piece.end - end)
       inside = if size == 64 { ~u64(0) } else { (u64(1) << size) - 1 }
       quotes |= masks.bitmask_x64(k => window[k] == '"') & inside
       var commas = masks.bitmask_x64(k => window[k] == ',') & inside
+      prove every k in 0..64 { has_bit(inside, k) == (k < size) }
       while commas != 0 and count <= layout.width {
+        invariant 1 <= count <= layout.width + 1 and marks.size == layout.width + 65
+        invariant are_marks(marks, count - 1, end + size - 1)
+        invariant every k in 0..64 {
+          not has_bit(commas, k) or (marks[count - 1] < end + k and k < size)
+        }
+
         marks[count] = end + masks.first_set_bit(commas)
         count += 1
         commas = masks.clear_first_set_bit(commas)
@@ -170,7 +226,7 @@ data Layout {
   places: [Size; 6],
   waves: Map<List<u8>, u32>,
   short_waves: [(u64, u32); 256],
-}
+} where places.all(place => place < width)
 
 fn Layout.new(names: [Text], course: Course) -> Layout {
   var places = [Size(0); 6], waves = Map<List<u8>, u32>()
@@ -180,9 +236,10 @@ fn Layout.new(names: [Text], course: Course) -> Layout {
 
   var short_waves = [(u64(0), u32(0)); 256]
   for i, wave in course.waves {
-    waves[copy wave.name.bytes] = u32(i)
+    number = u32.of(i) else panic("no course has four billion waves")
+    waves[copy wave.name.bytes] = number
     if short_text(wave.name + "padding!", Span { from: 0, to: wave.name.size }) is some(word) {
-      short_waves[slot_of(word)] = (word, u32(i))
+      short_waves[slot_of(word)] = (word, number)
     }
   }
 
@@ -190,6 +247,8 @@ fn Layout.new(names: [Text], course: Course) -> Layout {
 }
 
 inline fn Layout.find_wave(self, bytes: [u8], name: Span) -> u32 {
+  proved require name.is_in(bytes)
+
   if short_text(bytes, name) is some(word) {
     (known, wave) = @short_waves[slot_of(word)]
     if known == word { return wave }
@@ -220,13 +279,30 @@ fn Rows.add_quoted(edit self, layout: Layout, line: [u8]) -> Bool {
 }
 
 fn Rows.add_cells(edit self, layout: Layout, cells: [Text]) -> Bib {
-  var marks: List<Int> = [-1]
-  for i, text in cells { marks.push(marks[i] + 1 + text.size) }
-  @add(layout, cells.join(","), marks)
+  proved require cells.size == layout.width
+
+  var bytes = List<u8>(), marks: List<Int> = [-1]
+  for i, text in cells {
+    invariant marks.size == i + 1 and are_marks(marks, i, bytes.size - 1)
+
+    bytes.extend(text)
+    marks.push(bytes.size)
+    bytes.push(',')
+  }
+
+  @add(layout, bytes, marks)
 }
 
-// Cell k lies between marks[k] and marks[k + 1].
+// Cell k lies between marks[k] and marks[k + 1], and none goes past `end`.
+spec fn are_marks(marks: [Int], cell_count: Int, end: Int) -> Bool {
+  0 <= cell_count < marks.size
+    and (every k in 0..=cell_count { -1 <= marks[k] <= end })
+    and every k in 0..cell_count { marks[k] < marks[k + 1] }
+}
+
 inline fn Rows.add(edit self, layout: Layout, bytes: [u8], marks: [Int]) -> Bib {
+  proved require are_marks(marks, layout.width, bytes.size)
+
   bib = number(bytes, trimmed(bytes, marks, layout.places[0]), "a bib", key.max_bib)
   letter = cell(bytes, trimmed(bytes, marks, layout.places[2]))
   gender = (if letter is [byte] { gender_of_byte[byte] } else { none })
@@ -239,7 +315,7 @@ inline fn Rows.add(edit self, layout: Layout, bytes: [u8], marks: [Int]) -> Bib 
   name_at = @texts.add_part(bytes, name.from, name.to)
   _ = @texts.add_part(bytes, team.from, team.to)
   @entries.push(Entry {
-    name_and_bib: (name_at << bib_bits) | bib,
+    name_and_bib: name_and_bib(name_at, bib),
     wave,
     years: u8(years),
     gender,
@@ -257,10 +333,20 @@ fn gender_of(byte: u8) -> Gender? {
 
 data Span { from: Size, to: Size }
 
-inline fn cell(bytes: [u8], span: Span) -> [u8] { bytes[span.from..span.to] }
+spec fn Span.is_in(self, bytes: [u8]) -> Bool { @from <= @to <= bytes.size }
+
+inline fn cell(bytes: [u8], span: Span) -> [u8] {
+  proved require span.is_in(bytes)
+
+  bytes[span.from..span.to]
+}
 
 // Whether a cell is blank can't be predicted, so that has no branch of its own.
 inline fn trimmed(bytes: [u8], marks: [Int], place: Size) -> Span {
+  proved require place + 1 < marks.size and -1 <= marks[place] < marks[place + 1] <= bytes.size
+
+  claim result.is_in(bytes)
+
   span = Span { from: marks[place] + 1, to: marks[place + 1] }
   if bytes.get(span.from) is some(first)
       and bytes.get(span.to - 1) is some(last)
@@ -272,57 +358,124 @@ inline fn trimmed(bytes: [u8], marks: [Int], place: Size) -> Span {
 }
 
 fn trim(bytes: [u8], span: Span) -> Span {
+  proved require span.is_in(bytes)
+
+  claim result.is_in(bytes)
+
   from = span.to - cell(bytes, span).trim_start().size
   Span { from, to: from + cell(bytes, span).trim().size }
 }
 
 inline fn number(bytes: [u8], span: Span, what: Str, high: Size) -> Size {
+  proved require span.is_in(bytes)
+
+  claim if succeeds { result <= high }
+
   if cell(bytes, span).parse_digits(10) is some(n) and n <= high { return n }
   input.number(cell(bytes, span).utf8_lossy(), what, 0, high)
 }
 
 // Returns none if a bib is entered twice.
 fn join(take parts: List<Rows>) -> Entries? {
-  var bounds: List<Int> = [0], pools = List<Pool>()
-  for i, edit part in parts {
-    bounds.push(bounds[i] + part.entries.size)
-    pools.push(replace(edit part.texts, Pool.new()))
+  var pools = List<Pool>()
+  for edit part in parts { pools.push(replace(edit part.texts, Pool.new())) }
+  (texts, offsets) = pool.join(pools)
+  index(in_order_of_bib(parts, offsets), texts)
+}
+
+spec fn never_falls(all: [Entry]) -> Bool {
+  every j in 0..all.size {
+    every i in 0..j { all[i].bib() <= all[j].bib() }
+  }
+}
+
+// `offsets` says how far each part's texts have moved.
+fn in_order_of_bib(parts: [Rows], offsets: [Int]) -> List<Entry> {
+  claim never_falls(result)
+
+  var bounds: List<Size> = [0]
+  for i, part in parts {
+    invariant bounds.size == i + 1 and bounds[0] == 0
+    invariant every k in 0..i { bounds[k + 1] == bounds[k] + parts[k].entries.size }
+    invariant every bound in bounds { bound <= bounds[i] }
+
+    bounds.push(Size.of(bounds[i] + part.entries.size) else panic("the parts are all in memory"))
   }
 
-  (texts, offsets) = pool.join(pools)
   nobody = Entry { name_and_bib: 0, wave: 0, years: 0, gender: :female, has_team: false }
   var all = List.filled(bounds[parts.size], nobody)
-  are_sorted = parallel.map_parts(edit all, bounds, (number, edit share) => {
+  parallel.parts(edit all, bounds, (number, edit share) => {
+    moved = Size.of(offsets.get(number) else -1) else panic("each part has an offset")
     for i, entry in parts[number].entries {
-      share[i] = Entry { ..entry, name_and_bib: entry.name_and_bib + (offsets[number] << bib_bits) }
+      share[i] = Entry { ..entry, name_and_bib: name_and_bib(entry.name_at() + moved, entry.bib()) }
     }
-
-    share.is_sorted_by(entry => entry.bib())
   })
 
-  if are_sorted.has(false)
-      or bounds.any(at => 0 < at < all.size and all[at - 1].bib() > all[at].bib()) {
-    parallel.sort_by_int(edit all, entry => entry.bib())
+  if not is_in_order(all) { parallel.sort_by_int(edit all, entry => entry.bib()) }
+  all
+}
+
+fn is_in_order(all: [Entry]) -> Bool {
+  claim if result { never_falls(all) }
+
+  // Each stretch ends with the next one's first entry.
+  stretch = 1 << 14
+  answers = parallel.filled_by(all.size / stretch + 1, k => {
+    all[k * stretch..min((k + 1) * stretch + 1, all.size)].is_sorted_by(entry => entry.bib())
+  })
+
+  prove if not answers.has(false) {
+    every i in 1..all.size { all[i - 1].bib() <= all[i].bib() }
+  } by {
+    prove every i in 1..all.size { all[i - 1].bib() <= all[i].bib() } by {
+      prove answers[(i - 1) / stretch]
+    }
   }
 
+  not answers.has(false)
+}
+
+// Returns none if a bib is there twice.
+fn index(take all: List<Entry>, take texts: Pool) -> Entries? {
+  proved require never_falls(all)
+
   end_bib = if all.last() is some(last) { last.bib() + 1 } else { 0 }
-  var is_entered = List.filled(end_bib.ceil_div(64), u64(0))
-  is_entered.parallel_chunks(1024, (first_word, edit words) => {
-    from = all.partition_point(entry => entry.bib() < 64 * first_word)
-    for entry in all[from..] {
-      edit word = words.get((entry.bib() >> 6) - first_word) else break
-      word |= u64(1) << (entry.bib() & 63)
-    }
-  })
+  is_entered = parallel.filled_by(end_bib.ceil_div(64), word => bits_of(all, 64 * word))
+  prove every bib: Int { has_bib(is_entered, bib) == is_among(all, bib) }
 
   var runners_before = List<u32>(), count = 0
-  for word in is_entered {
+  for i, word in is_entered {
+    invariant count == bits_before(is_entered, 64 * i) and runners_before.size == i
+    invariant every k in 0..i { runners_before[k] == bits_before(is_entered, 64 * k) }
+
+    proof bits_in_word(is_entered, i, 64)
     runners_before.push(u32(count))
     count += word.count_ones()
   }
 
   if count < all.size { return none }
+  proof enough_bits_are_distinct(all, is_entered)
   first_bib = all.first()?.bib() else 0
   unbroken_from: Size? = if end_bib - first_bib == count { first_bib } else { none }
+  proof bibs_are_apart(all)
   Entries { all, texts, is_entered, runners_before, unbroken_from }
+}
+
+// Returns a bit for each of 64 bibs.
+fn bits_of(all: [Entry], first_bib: Size) -> u64 {
+  proved require never_falls(all)
+
+  claim every k in 0..64 { has_bit(result, k) == is_among(all, first_bib + k) }
+
+  var word: u64 = 0
+  for at in all.partition_point(entry => entry.bib() < first_bib)..all.size {
+    invariant every k in 0..64 { has_bit(word, k) == is_among(all[..at], first_bib + k) }
+
+    bit = all[at].bib() - first_bib
+    if bit >= 64 { break }
+    proof set_bit_if(word, bit, true)
+    word |= u64(1) << bit
+  }
+
+  word
 }

@@ -92,3 +92,9 @@ test "exactly the entered bibs are found, with or without gaps between them" {
     expect entries.find(bib) == bibs.sorted().find(bib)
   }
 }
+
+test "a name can be more than 4 GB into the list's texts" {
+  packed = name_and_bib(5 << 30, key.max_bib)
+  entry = Entry { name_and_bib: packed, wave: 0, years: 0, gender: :other, has_team: false }
+  expect (entry.name_at(), entry.bib()) == (5 << 30, key.max_bib)
+}

@@ -62,6 +62,8 @@ pub fn Pool.text(self, at: Size) -> Str { @bytes_of(at).utf8() else panic("only 
 
 // Also returns how far each pool's texts have moved.
 pub fn join(take pools: List<Pool>) -> (Pool, List<Int>) {
+  claim result.1.size == pools.size + 1
+
   var offsets: List<Int> = [0]
   for i, each in pools { offsets.push(offsets[i] + each.bytes.size) }
   var bytes = List.filled(offsets[pools.size], u8(0))
