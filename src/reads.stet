@@ -20,8 +20,8 @@ pub fn Reads.empty() -> Reads { Reads { logs: [], unknown_bibs: [] } }
 
 pub fn Reads.log_of(self, read: Read) -> read Log { @logs[key.log_of(read.key)] }
 
-// A record has room for the lines of a piece of up to 16 MB.
-pub type PieceSize = Int where 1 <= it <= 1 << 24
+// A piece has no more lines than bytes.
+pub type PieceSize = Int where 1 <= it <= parcel.max_lines
 
 pub fn load(files: LogFiles, entries: Entries, piece_size: PieceSize = 1 << 20) -> Reads {
   var all = List<Log>()
@@ -60,6 +60,8 @@ fn parse_files(
     scratch.keys.clear()
     end = min(from + piece_size, files[i].source.size())
     for at in from..end by bytes_per_read {
+      invariant every found in scratch.keys { logs.is_code(found, first_log + i) }
+
       files[i].source.read(at, min(at + bytes_per_read, end), edit scratch.piece)
       logs.parse(scratch.piece, first_log + i, edit scratch.keys)
     }
@@ -170,6 +172,8 @@ simd fn stream_of(log: Log, batch: Size, count: Size, edit lines: [Size]) -> Lis
   var keys = merge.with_room(count), at: Size = 0
   keys.grow_by(count, 0)
   for i, each in log.parcels {
+    invariant keys.size == count
+
     if log.parcels.get(i + 4) is some(later) { later.prefetch(batch) }
     end = at + each.count(batch)
     each.unpack(batch, edit keys[at..end], edit lines[min(at, lines.size)..min(end, lines.size)])
