@@ -25,6 +25,12 @@ pub spec fn is_key(key: Int) -> Bool {
   0 <= key < clock.end_of_clock * time_unit and bib_of(key) <= max_bib
 }
 
+pub spec fn are_in_order(keys: [Int]) -> Bool {
+  every j, later in keys {
+    is_key(later) and every i in 0..j { keys[i] <= later }
+  }
+}
+
 pub fn pack(time: Time, bib: Bib, log: LogNumber) -> Int {
   // Packing loses nothing.
   claim time_of(result) == time and bib_of(result) == bib and log_of(result) == log

@@ -1,10 +1,13 @@
 // Holds every log's reads. For each batch, merges them into one stream and deals it out to the
 // runners.
+part proofs/reads
+
+import ./buckets
 import ./entries { Entries }
 import ./key { LogNumber }
 import ./logs
 import ./merge
-import ./parcel { Parcel, Read, batch_size }
+import ./parcel { Batch, Parcel, Read, batch_of, batch_size }
 import ./source { Piece, Source }
 import ./spread
 
@@ -15,6 +18,14 @@ pub data Log { name: Text, checkpoint: Size, parcels: List<Parcel> }
 
 // `unknown_bibs` is in order of time.
 pub type Reads { pub readonly logs: List<Log>, pub readonly unknown_bibs: List<Read> }
+  claim every found: Int {
+    parcel.keys_of(@unknown_bibs).count_of(found) == unknown_in(@logs, found)
+  }
+
+// How many of the logs' lines gave this key.
+pub spec fn Reads.copies_of(self, found: Int) -> Int {
+  @logs.sum(log => log.parcels.sum(each => each.parsed.count_of(found)))
+}
 
 pub fn Reads.empty() -> Reads { Reads { logs: [], unknown_bibs: [] } }
 
@@ -82,29 +93,57 @@ fn parse_files(
 }
 
 fn merge_unknown_bibs(all: [Log]) -> List<Read> {
+  claim parcel.keys_of(result).is_sorted()
+  claim every found: Int {
+    parcel.keys_of(result).count_of(found) == unknown_in(all, found)
+  }
+
   var streams = List<List<Int>>(), lines = List<Size>(), next_line = List<Size>()
-  for log in all {
-    var keys = List<Int>()
-    next_line.push(lines.size)
-    for each in log.parcels {
-      for read in each.unknown_bibs {
-        keys.push(read.key)
-        lines.push(read.line)
-      }
+  for number, log in all {
+    invariant every stream in streams { stream.is_sorted() }
+    invariant every found: Int {
+      merge.count_in(streams, found) == unknown_in(all[..number], found)
     }
 
+    next_line.push(lines.size)
+    var keys = unknown_keys(log, edit lines)
     sort_together(edit keys, edit lines[lines.size - keys.size..])
     streams.push(keys)
   }
 
+  merged = merge.merge_all(streams)
   var out = List<Read>()
-  for packed in merge.merge_all(streams) {
+  for i, packed in merged {
+    invariant parcel.keys_of(out) == merged[..i]
+
     edit next = next_line[key.log_of(packed)]
     out.push(Read { key: packed, line: lines[next] })
     next += 1
   }
 
   out
+}
+
+// Also appends the line that each came from.
+fn unknown_keys(log: Log, edit lines: List<Size>) -> List<Int> {
+  claim every found: Int { result.count_of(found) == unknown_among(log.parcels, found) }
+
+  var keys = List<Int>()
+  for i, each in log.parcels {
+    invariant every found: Int {
+      keys.count_of(found) == unknown_among(log.parcels[..i], found)
+    }
+
+    spec before = keys
+    for k, read in each.unknown_bibs {
+      invariant keys == before + parcel.keys_of(each.unknown_bibs)[..k]
+
+      keys.push(read.key)
+      lines.push(read.line)
+    }
+  }
+
+  keys
 }
 
 // One batch's reads, with a bucket for each bib, which is in order of time. Dealing another batch
@@ -115,6 +154,20 @@ pub type Hand {
   bounds: List<Int> = [],
   lines_by_log: List<Size> = [],
 }
+  claim every bib in 0..batch_size { key.are_in_order(bucket_of(@keys, @bounds, bib)) }
+
+// What `keys_of` returns.
+pub spec fn Hand.bucket(self, bib: Int) -> [Int] { bucket_of(@keys, @bounds, bib % batch_size) }
+
+// Says that the hand has all of the bib's reads that aren't among the unknown bibs, and no others.
+pub spec fn Hand.has_reads_of(self, bib: Int, reads: Reads) -> Bool {
+  (every found in @bucket(bib) { key.bib_of(found) == bib }) and every found: Int {
+    if found >= 0 and key.bib_of(found) == bib {
+      @bucket(bib).count_of(found) + parcel.keys_of(reads.unknown_bibs).count_of(found)
+        == reads.copies_of(found)
+    }
+  }
+}
 
 pub fn Hand.new() -> Hand { Hand {} }
 
@@ -122,6 +175,8 @@ pub fn Hand.new() -> Hand { Hand {} }
 pub inline fn Hand.first_of(self, bib: Size) -> Size { @bounds[bib % batch_size] }
 
 pub inline fn Hand.keys_of(self, bib: Size) -> [Int] {
+  claim result == @bucket(bib) and key.are_in_order(result)
+
   @keys[@first_of(bib)..@bounds[bib % batch_size + 1]]
 }
 
@@ -131,25 +186,18 @@ pub fn Hand.of(self, bib: Size) -> List<Read> {
   List.filled_by(keys.size, i => Read { key: keys[i], line: @lines[@first_of(bib) + i] })
 }
 
-pub fn Reads.deal(self, batch: Size, edit hand: Hand, with_lines: Bool = true) {
-  var streams = List<List<Int>>(), next_line = List<Int>(), total: Size = 0
-  for log in @logs {
-    count = log.parcels.sum(each => each.count(batch))
-    next_line.push(total)
-    if count == 0 { continue }
-    (from, to) = if with_lines { (total, total + count) } else { (0, 0) }
-    hand.lines_by_log.grow_to(to, 0)
-    streams.push(stream_of(log, batch, count, edit hand.lines_by_log[from..to]))
-    total += count
-  }
+pub fn Reads.deal(self, batch: Batch, edit hand: Hand, with_lines: Bool = true) {
+  // The batches and the unknown bibs together hold every read, once.
+  claim every bib in batch * batch_size..(batch + 1) * batch_size { hand.has_reads_of(bib, self) }
 
-  merged = merge.merge_all(streams)
-  hand.keys.grow_to(total, 0)
+  var next_line = List<Int>()
+  merged = @merge_batch(batch, with_lines, edit hand.lines_by_log, edit next_line)
+  hand.keys.grow_to(merged.size, 0)
   hand.bounds.clear()
   hand.bounds.grow_to(batch_size + 2, 0)
   find_buckets(merged, edit hand.bounds)
   if with_lines {
-    hand.lines.grow_to(total, 0)
+    hand.lines.grow_to(merged.size, 0)
     deal_with_lines(
       merged,
       hand.lines_by_log,
@@ -162,17 +210,87 @@ pub fn Reads.deal(self, batch: Size, edit hand: Hand, with_lines: Bool = true) {
     hand.lines.clear()
     deal_keys(merged, edit hand.bounds, edit hand.keys)
   }
+
+  prove every place in 0..batch_size {
+    key.are_in_order(bucket_of(hand.keys, hand.bounds, place))
+  } by {
+    dealing_filters(merged, hand.bounds, hand.keys, batch, place)
+  }
+
+  prove every bib in batch * batch_size..(batch + 1) * batch_size {
+    hand.has_reads_of(bib, self)
+  } by {
+    dealing_filters(merged, hand.bounds, hand.keys, batch, bib % batch_size)
+    reads_are_shared_out(@logs, batch)
+  }
+}
+
+// Returns the batch's merged stream. `next_line` gets where each log's lines begin.
+fn Reads.merge_batch(
+  self,
+  batch: Batch,
+  with_lines: Bool,
+  edit lines_by_log: List<Size>,
+  edit next_line: List<Int>,
+) -> List<Int> {
+  claim result.is_sorted()
+  claim every found: Int { result.count_of(found) == packed_in(@logs, batch, found) }
+  claim every found in result { key.is_key(found) and batch_of(found) == batch }
+
+  var streams = List<List<Int>>(), total: Size = 0
+  for number, log in @logs {
+    invariant every stream in streams { stream.is_sorted() }
+    invariant every found: Int {
+      merge.count_in(streams, found) == packed_in(@logs[..number], batch, found)
+    }
+
+    count = log.count(batch)
+    next_line.push(total)
+    if count == 0 { continue }
+    (from, to) = if with_lines { (total, total + count) } else { (0, 0) }
+    lines_by_log.grow_to(to, 0)
+    streams.push(stream_of(log, batch, count, edit lines_by_log[from..to]))
+    total += count
+  }
+
+  merged = merge.merge_all(streams)
+  prove every found in merged { key.is_key(found) and batch_of(found) == batch } by {
+    prove merged.count_of(found) > 0
+    packed_keys_are_in_batch(@logs, batch, found)
+  }
+
+  merged
+}
+
+fn Log.count(self, batch: Batch) -> Size {
+  claim result == keys_among(@parcels, batch).size
+
+  var count: Size = 0
+  for i, each in @parcels {
+    invariant count == keys_among(@parcels[..i], batch).size
+
+    count += each.count(batch)
+  }
+
+  count
 }
 
 // Returns the log's sorted keys for the batch, and fills `lines`, unless it's empty, with the line
 // that each came from.
-simd fn stream_of(log: Log, batch: Size, count: Size, edit lines: [Size]) -> List<Int> {
+simd fn stream_of(log: Log, batch: Batch, count: Size, edit lines: [Size]) -> List<Int> {
+  proved require count == keys_among(log.parcels, batch).size
+
   claim result.is_sorted()
+  claim every found: Int {
+    result.count_of(found) == keys_among(log.parcels, batch).count_of(found)
+  }
 
   var keys = merge.with_room(count), at: Size = 0
   keys.grow_by(count, 0)
   for i, each in log.parcels {
     invariant keys.size == count
+      and at <= count
+      and keys[..at] == keys_among(log.parcels[..i], batch)
 
     if log.parcels.get(i + 4) is some(later) { later.prefetch(batch) }
     end = at + each.count(batch)
@@ -229,21 +347,57 @@ fn sort_together(edit keys: [Int], edit lines: [Size]) {
 // bucket's start where its end belongs, and dealing moves it up to there.
 fn find_buckets(merged: [Int], edit bounds: [Int]) {
   require bounds.size == batch_size + 2
+  proved require every bound in bounds { bound == 0 }
 
-  for packed in merged { bounds[key.bib_of(packed) % batch_size + 2] += 1 }
-  for bucket in 1..bounds.size { bounds[bucket] += bounds[bucket - 1] }
+  spec places = places_of(merged)
+  claim are_bounds(merged, 0, bounds)
+
+  for i, packed in merged {
+    invariant bounds[0] == 0 and bounds[1] == 0
+    invariant every k in 2..bounds.size { bounds[k] == buckets.seen(places, k - 2, i) }
+
+    bounds[place_of(packed) + 2] += 1
+  }
+
+  for bucket in 1..bounds.size {
+    invariant bounds[0] == 0 and every k in 1..bucket { bounds[k] == buckets.start(places, k - 1) }
+    invariant every k in bucket..bounds.size {
+      bounds[k] == if k == 1 { 0 } else { buckets.seen(places, k - 2, merged.size) }
+    }
+
+    bounds[bucket] += bounds[bucket - 1]
+  }
 }
 
-inline fn take_slot(packed: Int, edit bounds: [Int]) -> Int {
-  edit slot = bounds[key.bib_of(packed) % batch_size + 1]
-  slot += 1
-  slot - 1
+// Which of its batch's buckets a key goes in.
+inline fn place_of(packed: Int) -> Size { key.bib_of(packed) % batch_size }
+
+// Deals `merged[at]`, and returns its slot.
+inline fn deal_one(merged: [Int], at: Size, edit bounds: [Int], edit keys: [Int]) -> Int {
+  proved require is_dealt(merged, at, bounds, keys)
+
+  claim is_dealt(merged, at + 1, bounds, keys)
+
+  packed = merged[at]
+  proof buckets.slot_is_free(places_of(merged), at, batch_size)
+  edit next = bounds[place_of(packed) + 1]
+  slot = next
+  next += 1
+  keys[slot] = packed
+  slot
 }
 
 fn deal_keys(merged: [Int], edit bounds: [Int], edit keys: [Int]) {
   require bounds.size == batch_size + 2
+  proved require are_bounds(merged, 0, bounds)
 
-  for packed in merged { keys[take_slot(packed, edit bounds)] = packed }
+  claim is_dealt(merged, merged.size, bounds, keys)
+
+  for at in 0..merged.size {
+    invariant is_dealt(merged, at, bounds, keys)
+
+    _ = deal_one(merged, at, edit bounds, edit keys)
+  }
 }
 
 // A log's keys come out of the merge in the order that they went in, so its line numbers needn't
@@ -257,11 +411,15 @@ fn deal_with_lines(
   edit lines: [Size],
 ) {
   require bounds.size == batch_size + 2
+  proved require are_bounds(merged, 0, bounds)
 
-  for packed in merged {
-    slot = take_slot(packed, edit bounds)
+  claim is_dealt(merged, merged.size, bounds, keys)
+
+  for at, packed in merged {
+    invariant is_dealt(merged, at, bounds, keys)
+
+    slot = deal_one(merged, at, edit bounds, edit keys)
     edit next = next_line[key.log_of(packed)]
-    keys[slot] = packed
     lines[slot] = lines_by_log[next]
     next += 1
   }
