@@ -83,6 +83,11 @@ pub simd fn parse(piece: Piece, log: LogNumber, edit keys: List<Int>) {
   }
 
   claim every i in old keys.size..keys.size { is_code(keys[i], log) }
+  claim every size: Int {
+    if size > 0 and piece.has_lines_within(size) { keys.size <= old keys.size + size }
+  } by {
+    prove every i, bound in bounds { bound >= piece.start + i }
+  }
 
   bytes = piece.bytes[..]
 

@@ -95,7 +95,7 @@ pub spec fn Parcel.keys_in(self, batch: Int) -> [Int] {
 
 // Takes what `logs.parse` gave for a piece. Its lines count from 0 until they're numbered.
 pub simd fn pack(keys: [Int], log: LogNumber, entries: Entries) -> Parcel {
-  require keys.size <= max_lines
+  proved require keys.size <= max_lines
   proved require every found in keys { logs.is_code(found, log) }
 
   claim result.parsed == keys and result.line_count == keys.size

@@ -71,6 +71,7 @@ fn parse_files(
     scratch.keys.clear()
     end = min(from + piece_size, files[i].source.size())
     for at in from..end by bytes_per_read {
+      invariant scratch.keys.size <= min(at, end) - from
       invariant every found in scratch.keys { logs.is_code(found, first_log + i) }
 
       files[i].source.read(at, min(at + bytes_per_read, end), edit scratch.piece)

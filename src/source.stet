@@ -47,9 +47,17 @@ pub fn Piece.new() -> Piece {
 
 pub fn Piece.lines(self) -> [u8] { @bytes[@start..@end] }
 
+// Says that each line begins in the first `size` bytes.
+pub spec fn Piece.has_lines_within(self, size: Int) -> Bool {
+  every at in @start + size..@end { @bytes.get(at - 1) != '\n' }
+}
+
 // Reads the lines that begin at the offsets `from..to`, without any byte-order mark.
 pub fn Source.read(self, from: Size, to: Int, edit piece: Piece) {
   require from < to <= 1 << 62, from <= @size()
+
+  // However the file changes, the lines are no more than the offsets.
+  claim if succeeds { piece.has_lines_within(to - from) }
 
   // The byte before tells whether a line begins at `from`.
   first = max(from - 1, 0)
@@ -60,6 +68,8 @@ pub fn Source.read(self, from: Size, to: Int, edit piece: Piece) {
   if start < last {
     end -= 1
     loop {
+      invariant every at in last - 1..end { piece.bytes[at] != '\n' }
+
       end += piece.bytes[end..filled].find_or_end('\n')
       if end < filled {
         end += 1
@@ -81,6 +91,7 @@ fn Source.read_more(self, first: Size, filled: Size, more: Int, edit buffer: Lis
   require first + filled <= @size(), more >= 0
 
   claim buffer.size >= old buffer.size
+  claim every at in 0..min(filled, old buffer.size) { buffer[at] == (old buffer)[at] }
   claim if succeeds {
     filled <= result <= @size() - first and result + margin <= buffer.size
   }
