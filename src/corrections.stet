@@ -15,6 +15,27 @@ pub type Ruling =
   | penalty(ms: clock.Time)
   | disqualify
 
+pub spec fn gives_time(rulings: [Ruling], checkpoint: Int) -> Bool {
+  any ruling in rulings {
+    ruling is :time(official) and official.checkpoint == checkpoint
+  }
+}
+
+// The official times are possible from each other, and from the gun unless one is for the start.
+pub spec fn times_fit(course: Course, gun: clock.Time, rulings: [Ruling]) -> Bool {
+  every ruling in rulings {
+    ruling is not :time(a)
+      or ((gives_time(rulings, 0) or a.time - gun >= course.least_time(a.checkpoint))
+        and every other in rulings {
+          other is not :time(b) or a == b or course.allows(a, b) or course.allows(b, a)
+        })
+  }
+}
+
+pub spec fn rulings_of(corrections: [Correction]) -> [Ruling] {
+  corrections.map(correction => correction.ruling)
+}
+
 pub data Correction { ruling: Ruling, line: Int, statement: Text }
 
 // Few runners have any, and a bit for each runner is much quicker to ask than the Map.
@@ -42,6 +63,14 @@ const max_penalty_seconds = clock.end_of_clock / 1000 - 1
 
 // Corrections that contradict each other are refused, so their order never matters.
 pub fn parse(text: Str, course: Course, entries: Entries) -> Corrections {
+  claim if succeeds {
+    every runner, entry in entries.all {
+      if course.waves.get(entry.wave) is some(wave) {
+        times_fit(course, wave.gun, rulings_of(result.of(runner)))
+      }
+    }
+  }
+
   var by_runner = Map<Size, List<Correction>>()
   input.each_statement(text, (line, statement) => {
     (bib, ruling) = parse_statement(statement.words().list(), course)
@@ -89,16 +118,40 @@ fn checkpoint(name: Str, course: Course) -> Size {
     else fail Invalid { message: "the course has no checkpoint called '{name}'" }
 }
 
+spec fn are_times_of(corrections: [Correction], times: [(Sighting, Int)]) -> Bool {
+  (every correction in corrections {
+    correction.ruling is not :time(official) or any pair in times { pair.0 == official }
+  })
+    and every pair in times {
+      any correction in corrections { correction.ruling is :time(official) and official == pair.0 }
+    }
+}
+
 // A slip in typing a time could hand someone the race, so official times must be possible too.
 fn check_times(corrections: [Correction], course: Course, gun: clock.Time) {
+  claim if succeeds { times_fit(course, gun, rulings_of(corrections)) }
+
   var times = List<(Sighting, Int)>()
-  for correction in corrections {
+  for i, correction in corrections {
+    invariant are_times_of(corrections[..i], times)
+
     if correction.ruling is :time(official) { times.push((official, correction.line)) }
   }
 
   times.sort_by_int(pair => pair.0.checkpoint)
+  prove are_times_of(corrections, times)
   var before: (Sighting, Int)? = none
-  for (official, line) in times {
+  for k, (official, line) in times {
+    invariant before == times.get(k - 1)
+    invariant every j in 0..k {
+      every i in 0..j { course.allows(times[i].0, times[j].0) }
+    }
+
+    invariant every j in 0..k {
+      times[0].0.checkpoint == 0
+        or times[j].0.time - gun >= course.least_time(times[j].0.checkpoint)
+    }
+
     if before is some((earlier, earlier_line)) {
       if earlier.checkpoint == official.checkpoint {
         fail Invalid { line, message: "line {earlier_line} already gives this time" }

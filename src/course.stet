@@ -22,7 +22,18 @@ pub data Wave { name: Text, gun: Time }
 // In course order. The first is the start, and the last is the finish.
 pub type Checkpoints = List<Checkpoint> where it.size >= 2
 
-pub data Course { checkpoints: Checkpoints, waves: List<Wave>, rules: Rules }
+spec fn go_further(checkpoints: [Checkpoint]) -> Bool {
+  every j, later in checkpoints {
+    (j > 0 or later.metres == 0) and every i in 0..j { checkpoints[i].metres < later.metres }
+  }
+}
+
+pub type Course {
+  pub readonly checkpoints: Checkpoints,
+  pub readonly waves: List<Wave>,
+  pub readonly rules: Rules,
+}
+  claim go_further(@checkpoints)
 
 pub data Rules {
   age_limits: List<Age> = [20, 30, 40, 50, 60, 70],  // where each group but the youngest begins
@@ -45,12 +56,33 @@ pub fn Course.find_checkpoint(self, name: Str) -> Size? {
   @checkpoints.find_where(checkpoint => checkpoint.name == name)
 }
 
-// One runner's being at a checkpoint at a time.
-pub data Sighting { checkpoint: Size, time: Time }
+// One runner's being at a checkpoint at a time. They sort by time.
+pub data Sighting { time: Time, checkpoint: Size }
+
+Sighting is Ordered
+
+// How long the fastest pace takes from the start to the checkpoint.
+pub spec fn Course.least_time(self, checkpoint: Int) -> Int {
+  claim result >= 0 and (checkpoint != 0 or result == 0)
+
+  (@checkpoints.get(checkpoint)?.metres else 0) * @rules.fastest
+}
+
+pub proof fn further_takes_longer(course: Course) {
+  claim every j in 0..course.checkpoints.size {
+    every i in 0..j { course.least_time(i) < course.least_time(j) }
+  }
+}
+
+pub spec fn Course.allows(self, from: Sighting, to: Sighting) -> Bool {
+  from.checkpoint < to.checkpoint < @checkpoints.size
+    and to.time - from.time >= @least_time(to.checkpoint) - @least_time(from.checkpoint)
+}
 
 // Says whether someone could get from one to the other, going forward at the fastest pace.
 pub fn Course.is_possible(self, from: Sighting, to: Sighting) -> Bool {
   claim if result { from.checkpoint < to.checkpoint and from.time < to.time }
+  claim result == @allows(from, to)
 
   metres = @checkpoint(to.checkpoint).metres - @checkpoint(from.checkpoint).metres
   from.checkpoint < to.checkpoint and metres > 0 and to.time - from.time >= metres * @rules.fastest
@@ -70,6 +102,8 @@ pub fn parse(text: Str) -> Course {
   var checkpoints = List<Checkpoint>(), waves = List<Wave>(), rules = Rules {}
   var rules_given = Set<Text>()
   input.each_statement(text, (_, statement) => {
+    invariant go_further(checkpoints)
+
     words = statement.words().list()
     match words {
       ["checkpoint", name, metres] => add_checkpoint(edit checkpoints, name, metres)

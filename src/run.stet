@@ -1,8 +1,10 @@
 // Judges one runner. It sees only checkpoints and times, and not which log a read came from, so the
 // order of the logs can't affect it.
+part rules, proofs/run
+
 import ./clock { Time }
-import ./corrections { Ruling }
-import ./course { Course, Sighting }
+import ./corrections { Ruling, gives_time, times_fit }
+import ./course { Course, Sighting, further_takes_longer }
 import ./key
 import ./route
 import ./verdict { Verdict }
@@ -76,10 +78,28 @@ fn Run.sighting(self, checkpoint: Size) -> Sighting? {
   Sighting { checkpoint, time: try @visits[checkpoint].time() }
 }
 
-// `reads` has to be in order of time.
 pub fn judge(course: Course, gun: Time, rulings: [Ruling], reads: [Sighting]) -> Run {
-  // Every read gets a verdict.
+  // Every read gets a verdict, and it's the true one.
   claim result.verdicts.size == reads.size
+  claim result.has_reasons(gun, rulings, reads)
+
+  // A read is used just if it gives the time at its checkpoint, and no other read already has.
+  claim every i, read in reads {
+    (result.verdicts[i] is :used)
+      == (result.visits.get(read.checkpoint) == :chip(read.time) and not reads[..i].has(read))
+  }
+
+  claim result.visits.size == course.checkpoints.size
+  claim has_evidence(result.visits, gun, rulings, reads)
+  claim names_its_gaps(result.visits, rulings, reads)
+  claim result.adds_up(gun, rulings)
+
+  // Nobody is given a time that couldn't have been run. The corrections' reader proves this `if`.
+  claim if times_fit(course, gun, rulings) {
+    is_possible_run(result.visits, course, gun)
+      and (result.time is not some(time)
+        or time >= course.least_time(course.finish()) + penalties(rulings))
+  }
 
   // Only a finisher has a time to rank, and a disqualified runner never does.
   claim (result.time is not none) == (result.status is :finished)
@@ -93,18 +113,9 @@ pub fn judge(course: Course, gun: Time, rulings: [Ruling], reads: [Sighting]) ->
       and not result.visits.has(:doubtful)
       and result.visits[1..].count(visit => visit is :missed) <= course.rules.may_miss)
 
-  var visits = List.filled(course.checkpoints.size, Visit.not_reached), penalty: Size = 0
-  for ruling in rulings {
-    match ruling {
-      :time(official) => visits[official.checkpoint] = :official(official.time)
-      :penalty(ms) => penalty += ms
-      :void(_) | :excuse(_) | :disqualify => {}
-    }
-  }
-
-  verdicts = use_reads(edit visits, course, gun, rulings, reads)
-  mark_gaps(edit visits, rulings, reads)
-
+  visits = visits_of(course, gun, rulings, distinct(reads))
+  verdicts = verdicts_of(reads, visits, gun, rulings)
+  penalty = penalty_of(rulings)
   start = visits[0].time() else gun
   status = status_of(visits, course.rules.may_miss, rulings.has(:disqualify))
   Run { visits, verdicts, start, penalty, status, time: time_of(visits, status, start, penalty) }
@@ -168,6 +179,8 @@ inline fn Judge.take_first_reads(edit self, course: Course, gun: Time, keys: [In
       every i in 0..checkpoint { @run.visits[i] is :chip(_) }
     }
 
+    invariant has_no_gaps_yet(@run.visits[..checkpoint])
+
     time = replace(edit @firsts[checkpoint], unseen)
     if time == unseen {
       visit = :not_reached
@@ -209,6 +222,8 @@ inline fn mark_first_reads(
 }
 
 fn Judge.settle_gaps(edit self, course: Course, keys: [Int]) -> Status {
+  proved require has_no_gaps_yet(@run.visits)
+
   mark_gaps(edit @run.visits, [], @sightings(keys))
   status_of(@run.visits, course.rules.may_miss, false)
 }
@@ -219,6 +234,52 @@ inline fn time_of(visits: [Visit], status: Status, start: Time, penalty: Size) -
   finish - start + penalty
 }
 
+// Leaves no trace of the order that the reads came in, or of how many logs had the same one.
+fn distinct(reads: [Sighting]) -> List<Sighting> {
+  claim route.is_by_time(result) and have_same_reads(result, reads)
+
+  var all = reads.sorted()
+  all.dedup()
+  all
+}
+
+fn penalty_of(rulings: [Ruling]) -> Size {
+  claim result == penalties(rulings)
+
+  var penalty: Size = 0
+  for ruling in rulings {
+    if ruling is :penalty(ms) { penalty += ms }
+  }
+
+  penalty
+}
+
+fn visits_of(course: Course, gun: Time, rulings: [Ruling], reads: [Sighting]) -> List<Visit> {
+  proved require route.is_by_time(reads)
+
+  claim result.size == course.checkpoints.size
+  claim has_evidence(result, gun, rulings, reads) and names_its_gaps(result, rulings, reads)
+  claim if times_fit(course, gun, rulings) { is_possible_run(result, course, gun) }
+
+  var visits = official_visits(course, rulings)
+  use_reads(edit visits, course, gun, rulings, reads)
+  mark_gaps(edit visits, rulings, reads)
+  visits
+}
+
+fn official_visits(course: Course, rulings: [Ruling]) -> List<Visit> {
+  claim result.size == course.checkpoints.size and are_official(result, rulings)
+
+  var visits = List.filled(course.checkpoints.size, Visit.not_reached)
+  for i, ruling in rulings {
+    invariant visits.size == course.checkpoints.size and are_official(visits, rulings[..i])
+
+    if ruling is :time(official) { visits[official.checkpoint] = :official(official.time) }
+  }
+
+  visits
+}
+
 // Adds the runner's route to `visits`, which so far has the official times.
 fn use_reads(
   edit visits: [Visit],
@@ -226,58 +287,118 @@ fn use_reads(
   gun: Time,
   rulings: [Ruling],
   reads: [Sighting],
-) -> List<Verdict> {
-  claim result.size == reads.size
+) {
+  proved require route.is_by_time(reads)
+    and visits.size == course.checkpoints.size
+    and are_official(visits, rulings)
 
-  earliest_start = visits[0].time() else gun
-  var verdicts = reads.map(read => objection(course, earliest_start, rulings, read) else :used)
-  var candidates = List<Sighting>(), positions = List<Size>()
-  for position, read in reads {
-    if verdicts[position] is :used {
-      verdicts[position] = :out_of_sequence
-      candidates.push(read)
-      positions.push(position)
+  claim has_evidence(visits, gun, rulings, reads) and has_no_gaps_yet(visits)
+  claim if times_fit(course, gun, rulings) { is_possible_run(visits, course, gun) }
+
+  start = visits[0].time() else gun
+  candidates = reads.filter(
+    read => objection(start, rulings, read) is none and fits(course, start, rulings, read)
+  )
+  chosen = route.longest(course, candidates)
+  prove every read in candidates {
+    reads.has(read)
+      and objection(start, rulings, read) is none
+      and is_in_reach(course, start, rulings, read)
+  }
+
+  for k, index in chosen {
+    invariant every checkpoint, visit in visits {
+      visit == (old visits)[checkpoint] or any j in 0..k {
+        candidates[chosen[j]].checkpoint == checkpoint
+          and visit == :chip(candidates[chosen[j]].time)
+      }
     }
-  }
 
-  for index in route.longest(course, candidates) {
+    invariant every j in 0..k {
+      visits.get(candidates[chosen[j]].checkpoint) == :chip(candidates[chosen[j]].time)
+    }
+
     visits[candidates[index].checkpoint] = :chip(candidates[index].time)
-    verdicts[positions[index]] = :used
   }
 
-  for position, read in reads {
-    is_after_used = visits[read.checkpoint] is :chip(time) and time <= read.time
-    if is_after_used and verdicts[position] is :out_of_sequence { verdicts[position] = :repeat }
-  }
-
-  verdicts
+  prove earliest_start(visits, gun) == start
+  proof further_takes_longer(course)
 }
 
-// Says why a read can't be used, whatever the other reads are.
-fn objection(course: Course, earliest_start: Time, rulings: [Ruling], read: Sighting) -> Verdict? {
+// Says why a read can't be used, whatever its pace.
+fn objection(start: Time, rulings: [Ruling], read: Sighting) -> Verdict? {
   if rulings.has(:void(read.checkpoint)) { return :voided }
   if rulings.any(ruling => ruling is :time(official) and official.checkpoint == read.checkpoint) {
     return :overruled
   }
 
-  if read.time < earliest_start { return :before_start }
+  if read.time < start { :before_start } else { none }
+}
 
-  is_reachable = read.checkpoint == 0
-    or course.is_possible(Sighting { checkpoint: 0, time: earliest_start }, read)
-  fits_officials = rulings.all(
-    ruling => ruling is not :time(official)
-      or course.is_possible(official, read)
-      or course.is_possible(read, official)
-  )
-  if is_reachable and fits_officials { none } else { :out_of_sequence }
+// Says whether a read is possible from the start, and beside the official times.
+fn fits(course: Course, start: Time, rulings: [Ruling], read: Sighting) -> Bool {
+  claim result == is_in_reach(course, start, rulings, read)
+
+  is_reachable =
+    read.checkpoint == 0 or course.is_possible(Sighting { checkpoint: 0, time: start }, read)
+  is_reachable
+    and rulings.all(
+      ruling => ruling is not :time(official)
+        or course.is_possible(official, read)
+        or course.is_possible(read, official)
+    )
+}
+
+fn verdicts_of(reads: [Sighting], visits: [Visit], gun: Time, rulings: [Ruling]) -> List<Verdict> {
+  claim result.size == reads.size
+  claim every i, verdict in result { verdict == reason_for(reads, i, visits, gun, rulings) }
+
+  start = if visits[0] is :official(time) { time } else { gun }
+  var verdicts = List<Verdict>(), is_taken = List.filled(visits.size, false)
+  for i, read in reads {
+    invariant verdicts.size == i
+      and every j, verdict in verdicts { verdict == reason_for(reads, j, visits, gun, rulings) }
+    invariant is_taken.size == visits.size and every checkpoint, taken in is_taken {
+      taken == any j in 0..i {
+        reads[j].checkpoint == checkpoint
+          and visits[checkpoint] == :chip(reads[j].time)
+          and objection(start, rulings, reads[j]) is none
+      }
+    }
+
+    verdicts.push(objection(start, rulings, read) else match visits[read.checkpoint] {
+      :chip(used) if used == read.time => if replace(edit is_taken[read.checkpoint], true) {
+        :repeat
+      } else {
+        :used
+      }
+      :chip(used) if used < read.time => :repeat
+      else => :out_of_sequence
+    })
+  }
+
+  verdicts
 }
 
 // A mat that failed is forgiven more readily than a read that doesn't fit. Someone who went with an
 // earlier wave, or cut the course, would otherwise gain by having the telling read set aside.
 fn mark_gaps(edit visits: [Visit], rulings: [Ruling], reads: [Sighting]) {
+  proved require has_no_gaps_yet(visits)
+
+  claim have_same_times(visits, old visits) and names_its_gaps(visits, rulings, reads)
+
   furthest = visits.find_last_where(visit => visit.time() is not none) else return
   last_time = visits[furthest].time() else panic("that visit has a time")
   for checkpoint in 0..furthest {
+    invariant every i, visit in old visits {
+      visits[i]
+        == if i < checkpoint and visit.time() is none {
+          gap_at(i, last_seen(old visits), rulings, reads)
+        } else {
+          visit
+        }
+    }
+
     if visits[checkpoint].time() is not none { continue }
     was_read = not rulings.has(:void(checkpoint))
       and reads.any(read => read.checkpoint == checkpoint and read.time <= last_time)
@@ -289,6 +410,8 @@ fn mark_gaps(edit visits: [Visit], rulings: [Ruling], reads: [Sighting]) {
       :missed
     }
   }
+
+  proof same_times_end_alike(visits, old visits)
 }
 
 // A missed start isn't counted against `may_miss`, since being timed from the gun is its own cost.

@@ -1,0 +1,97 @@
+// What a judged run has to be, for the claims in run.stet. There's no code here.
+part of run
+
+// The time that the runner can't have begun before: an official start, or else their gun.
+pub spec fn earliest_start(visits: [Visit], gun: Time) -> Time {
+  if visits.first() is some(:official(time)) { time } else { gun }
+}
+
+// Each time is an official's, or else from one of the runner's reads there that wasn't thrown out.
+pub spec fn has_evidence(visits: [Visit], gun: Time, rulings: [Ruling], reads: [Sighting]) -> Bool {
+  every checkpoint, visit in visits {
+    (visit is :official(_)) == gives_time(rulings, checkpoint)
+      and (visit is not :official(given)
+        or rulings.has(:time(Sighting { time: given, checkpoint })))
+      and (visit is not :chip(time)
+        or (reads.has(Sighting { time, checkpoint })
+          and not rulings.has(:void(checkpoint))
+          and time >= earliest_start(visits, gun)))
+  }
+}
+
+// The times are in course order, and at a possible pace from the gun and from each other.
+pub spec fn is_possible_run(visits: [Visit], course: Course, gun: Time) -> Bool {
+  every j, visit in visits {
+    visit.time() is not some(time)
+      or (time - earliest_start(visits, gun) >= course.least_time(j) and every i in 0..j {
+        visits[i].time() is not some(before)
+          or time - before >= course.least_time(j) - course.least_time(i)
+      })
+  }
+}
+
+pub spec fn penalties(rulings: [Ruling]) -> Int {
+  rulings.sum(ruling => if ruling is :penalty(ms) { Int(ms) } else { 0 })
+}
+
+// The time is the finish, less the start, plus penalties.
+pub spec fn Run.adds_up(self, gun: Time, rulings: [Ruling]) -> Bool {
+  @visits.size >= 2
+    and @start == (@visits[0].time() else gun)
+    and @penalty == penalties(rulings)
+    and (@time is not some(time)
+      or (@visits[@visits.size - 1].time() is some(finish) and time == finish - @start + @penalty))
+}
+
+// Each read has the verdict that's true of it.
+pub spec fn Run.has_reasons(self, gun: Time, rulings: [Ruling], reads: [Sighting]) -> Bool {
+  @verdicts.size == reads.size
+    and every i, verdict in @verdicts { verdict == reason_for(reads, i, @visits, gun, rulings) }
+}
+
+pub spec fn reason_for(
+  reads: [Sighting],
+  i: Int,
+  visits: [Visit],
+  gun: Time,
+  rulings: [Ruling],
+) -> Verdict {
+  require 0 <= i < reads.size
+
+  read = reads[i]
+  if rulings.has(:void(read.checkpoint)) { return :voided }
+  if gives_time(rulings, read.checkpoint) { return :overruled }
+  if read.time < earliest_start(visits, gun) { return :before_start }
+  some(:chip(used)) = visits.get(read.checkpoint) else return :out_of_sequence
+  if read.time < used { return :out_of_sequence }
+  if read.time == used and every j in 0..i { reads[j] != read } { :used } else { :repeat }
+}
+
+// Each checkpoint that has no time says why.
+pub spec fn names_its_gaps(visits: [Visit], rulings: [Ruling], reads: [Sighting]) -> Bool {
+  every checkpoint, visit in visits {
+    visit.time() is not none or visit == gap_at(checkpoint, last_seen(visits), rulings, reads)
+  }
+}
+
+pub spec fn last_seen(visits: [Visit]) -> Sighting? {
+  checkpoint = try visits.find_last_where(visit => visit.time() is not none)
+  Sighting { time: try visits[checkpoint].time(), checkpoint: try Size.of(checkpoint) }
+}
+
+pub spec fn gap_at(
+  checkpoint: Int,
+  last: Sighting?,
+  rulings: [Ruling],
+  reads: [Sighting],
+) -> Visit {
+  furthest = last else return :not_reached
+  if not (0 <= checkpoint < furthest.checkpoint) { return :not_reached }
+  if rulings.has(:excuse(checkpoint)) { return :excused }
+  was_read = any read in reads { read.checkpoint == checkpoint and read.time <= furthest.time }
+  if was_read and not rulings.has(:void(checkpoint)) { :doubtful } else { :missed }
+}
+
+pub spec fn have_same_reads(a: [Sighting], b: [Sighting]) -> Bool {
+  (every read in a { b.has(read) }) and every read in b { a.has(read) }
+}
