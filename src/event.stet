@@ -30,7 +30,7 @@ pub inline fn Desk.judge(edit self, event: Event, runner: Size) {
   entry = event.entries.at(runner)
   rulings = event.corrections.of(runner).map(correction => correction.ruling)
   gun = event.course.wave(entry.wave).gun
-  @referee.decide(event.course, gun, rulings, @hand.keys_of(entry.bib()))
+  @referee.decide(gun, rulings, @hand.keys_of(entry.bib()))
 }
 
 pub inline fn Desk.run(self) -> read Run { @referee.run }

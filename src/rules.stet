@@ -95,3 +95,65 @@ pub spec fn gap_at(
 pub spec fn have_same_reads(a: [Sighting], b: [Sighting]) -> Bool {
   (every read in a { b.has(read) }) and every read in b { a.has(read) }
 }
+
+// Given the times at the checkpoints, this decides all the rest of a run.
+pub spec fn Run.is_settled(
+  self,
+  course: Course,
+  gun: Time,
+  rulings: [Ruling],
+  reads: [Sighting],
+) -> Bool {
+  @visits.size == course.checkpoints.size
+    and @has_reasons(gun, rulings, reads)
+    and names_its_gaps(@visits, rulings, reads)
+    and @adds_up(gun, rulings)
+    and @status == status_of(@visits, course.rules.may_miss, rulings.has(:disqualify))
+    and (@time is not none) == (@status is :finished)
+}
+
+pub spec fn is_late_enough(course: Course, gun: Time, read: Sighting) -> Bool {
+  read.checkpoint < course.checkpoints.size
+    and read.time - gun >= course.least_time(read.checkpoint)
+}
+
+// Of the reads at its checkpoint that could be reached from the gun, none is earlier.
+pub spec fn is_first(course: Course, gun: Time, reads: [Sighting], own: Sighting) -> Bool {
+  is_late_enough(course, gun, own) and every other in reads {
+    other.checkpoint != own.checkpoint
+      or own.time <= other.time
+      or not is_late_enough(course, gun, other)
+  }
+}
+
+pub spec fn are_usual(course: Course, gun: Time, reads: [Sighting]) -> Bool {
+  every a in reads {
+    every b in reads {
+      if a.checkpoint < b.checkpoint
+          and is_first(course, gun, reads, a)
+          and is_first(course, gun, reads, b) {
+        course.allows(a, b)
+      }
+    }
+  }
+}
+
+pub spec fn has_first_reads(visits: [Visit], course: Course, gun: Time, reads: [Sighting]) -> Bool {
+  every checkpoint, visit in visits {
+    if visit is :chip(time) {
+      reads.has(Sighting { time, checkpoint })
+        and is_first(course, gun, reads, Sighting { time, checkpoint })
+    } else {
+      visit.time() is none and every read in reads {
+        read.checkpoint != checkpoint or not is_late_enough(course, gun, read)
+      }
+    }
+  }
+}
+
+pub spec fn sightings_of(checkpoint_of_log: [Size], keys: [Int]) -> [Sighting] {
+  keys.map(read => Sighting {
+    checkpoint: checkpoint_of_log.get(key.log_of(read)) else 0,
+    time: Time.of(key.time_of(read)) else 0,
+  })
+}

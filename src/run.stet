@@ -101,6 +101,13 @@ pub fn judge(course: Course, gun: Time, rulings: [Ruling], reads: [Sighting]) ->
         or time >= course.least_time(course.finish()) + penalties(rulings))
   }
 
+  claim result.is_settled(course, gun, rulings, reads)
+
+  // If the first reads that could be reached from the gun fit each other, those are used.
+  claim if rulings.is_empty() and are_usual(course, gun, reads) {
+    has_first_reads(result.visits, course, gun, reads)
+  }
+
   // Only a finisher has a time to rank, and a disqualified runner never does.
   claim (result.time is not none) == (result.status is :finished)
   claim if rulings.has(:disqualify) { result.time is none }
@@ -123,26 +130,43 @@ pub fn judge(course: Course, gun: Time, rulings: [Ruling], reads: [Sighting]) ->
 
 // Judges one runner after another, in the same memory. `run` is the latest one's.
 pub type Judge {
+  pub readonly course: Course,
+  pub readonly checkpoint_of_log: List<Size>,
   pub readonly run: Run,
-  checkpoint_of_log: List<Size>,
   least_times: List<Int>,  // from the start to each checkpoint, at the fastest pace
   firsts: List<Int>,       // each checkpoint's first read that's late enough, or `unseen`
 }
+  claim are_least_times(@least_times, @course) and @run.visits.size == @course.checkpoints.size
+  claim @firsts.size == @least_times.size and every first in @firsts { first == unseen }
 
 const unseen = Int.max_value()
 
-pub fn Judge.new(course: Course, take checkpoint_of_log: List<Size>) -> Judge {
+pub fn Judge.new(take course: Course, take checkpoint_of_log: List<Size>) -> Judge {
+  claim result.course == course and result.checkpoint_of_log == checkpoint_of_log
+
   Judge {
     run: judge(course, 0, [], []),
     checkpoint_of_log,
     least_times: course.checkpoints.map(checkpoint => checkpoint.metres * course.rules.fastest),
     firsts: List.filled(course.checkpoints.size, unseen),
+    course,
   }
 }
 
-// Gives what `judge` does. `keys` are the runner's reads, in order.
-pub inline fn Judge.decide(edit self, course: Course, gun: Time, rulings: [Ruling], keys: [Int]) {
-  // All that `judge` claims holds here too.
+// `keys` are the runner's reads.
+pub inline fn Judge.decide(edit self, gun: Time, rulings: [Ruling], keys: [Int]) {
+  proved require key.are_in_order(keys)
+
+  spec reads = sightings_of(old @checkpoint_of_log, keys)
+  claim @course == old @course and @checkpoint_of_log == old @checkpoint_of_log
+
+  // It gives just what `judge` does.
+  claim if judge(@course, gun, rulings, reads) returns full { @run == full }
+
+  // So what `judge` claims holds here too.
+  claim @run.is_settled(@course, gun, rulings, reads)
+    and has_evidence(@run.visits, gun, rulings, reads)
+  claim if times_fit(@course, gun, rulings) { is_possible_run(@run.visits, @course, gun) }
   claim @run.verdicts.size == keys.size
   claim (@run.time is not none) == (@run.status is :finished)
   claim if rulings.has(:disqualify) { @run.time is none }
@@ -150,16 +174,30 @@ pub inline fn Judge.decide(edit self, course: Course, gun: Time, rulings: [Rulin
     == (not rulings.has(:disqualify)
       and @run.visits.last() is some(:chip(_) | :official(_))
       and not @run.visits.has(:doubtful)
-      and @run.visits[1..].count(visit => visit is :missed) <= course.rules.may_miss)
+      and @run.visits[1..].count(visit => visit is :missed) <= @course.rules.may_miss)
 
-  if not rulings.is_empty() or not @take_first_reads(course, gun, keys) {
-    @run = judge(course, gun, rulings, @sightings(keys))
+  if rulings.is_empty() and @take_first_reads(gun, keys) {
+    prove every full: Run {
+      if full.is_settled(@course, gun, rulings, reads)
+          and has_first_reads(full.visits, @course, gun, reads) {
+        @run == full
+      }
+    } by {
+      usual_runs_are_alike(@run, full, @course, gun, reads)
+    }
+
+    prove are_usual(@course, gun, reads)
+  } else {
+    @run = judge(@course, gun, rulings, sightings(@checkpoint_of_log, keys))
   }
 }
 
-fn Judge.sightings(self, keys: [Int]) -> List<Sighting> {
+// Says where and when each read was.
+pub fn sightings(checkpoint_of_log: [Size], keys: [Int]) -> List<Sighting> {
+  claim result == sightings_of(checkpoint_of_log, keys)
+
   keys.map(read => Sighting {
-    checkpoint: @checkpoint_of_log[key.log_of(read)],
+    checkpoint: checkpoint_of_log[key.log_of(read)],
     time: key.time_of(read),
   })
 }
@@ -167,33 +205,34 @@ fn Judge.sightings(self, keys: [Int]) -> List<Sighting> {
 // Nearly always, the first read at each checkpoint that could be reached from the gun fits the
 // others. No route is longer or earlier than that, so there's no need to search. Returns false if
 // they don't fit.
-inline fn Judge.take_first_reads(edit self, course: Course, gun: Time, keys: [Int]) -> Bool {
+inline fn Judge.take_first_reads(edit self, gun: Time, keys: [Int]) -> Bool {
+  proved require key.are_in_order(keys)
+
+  spec reads = sightings_of(old @checkpoint_of_log, keys)
+  claim @course == old @course and @checkpoint_of_log == old @checkpoint_of_log
+  claim if result {
+    has_first_reads(@run.visits, @course, gun, reads)
+      and is_possible_run(@run.visits, @course, gun)
+      and @run.is_settled(@course, gun, [], reads)
+  }
+
   @run.verdicts.truncate(keys.size)
   @run.verdicts.grow_to(keys.size, :used)
   mark_first_reads(keys, gun, @checkpoint_of_log, @least_times, edit @firsts, edit @run.verdicts)
+  spec firsts = @firsts
+  (do_fit, is_complete) = visit_firsts(edit @firsts, @least_times, edit @run.visits)
+  if not do_fit { return false }
+  proof firsts_are_visited(reads, @course, gun, @least_times, firsts, @run.verdicts, @run.visits)
 
-  // A leg is possible just if it doesn't lose any of the lead over the fastest pace.
-  var lead = 0, do_fit = true, is_complete = true
-  for checkpoint, edit visit in @run.visits {
-    invariant if is_complete {
-      every i in 0..checkpoint { @run.visits[i] is :chip(_) }
-    }
-
-    invariant has_no_gaps_yet(@run.visits[..checkpoint])
-
-    time = replace(edit @firsts[checkpoint], unseen)
-    if time == unseen {
-      visit = :not_reached
-      is_complete = false
-    } else {
-      visit = :chip(time)
-      do_fit = do_fit & (time - @least_times[checkpoint] >= lead)
-      lead = time - @least_times[checkpoint]
-    }
+  @run.status = if is_complete {
+    :finished
+  } else {
+    spec timed = @run.visits
+    status = settle_gaps(edit @run.visits, @course, sightings(@checkpoint_of_log, keys))
+    proof gaps_change_no_reason(timed, @run.visits, reads, gun)
+    status
   }
 
-  if not do_fit { return false }
-  @run.status = if is_complete { :finished } else { @settle_gaps(course, keys) }
   @run.start = @run.visits[0].time() else gun
   @run.penalty = 0
   @run.time = time_of(@run.visits, @run.status, @run.start, 0)
@@ -209,9 +248,17 @@ inline fn mark_first_reads(
   edit verdicts: [Verdict],
 ) {
   require verdicts.size == keys.size, firsts.size == least_times.size
+  proved require key.are_in_order(keys) and every first in firsts { first == unseen }
+
+  spec reads = sightings_of(checkpoint_of_log, keys)
+  claim are_marked(reads, keys.size, gun, least_times, firsts, verdicts)
 
   for i, read in keys {
+    invariant are_marked(reads, i, gun, least_times, firsts, verdicts)
+
     (checkpoint, time) = (checkpoint_of_log[key.log_of(read)], key.time_of(read))
+    prove reads[i].checkpoint == checkpoint and reads[i].time == time
+    prove every j in 0..i { reads[j].time <= time }
     if time - gun >= least_times[checkpoint] {
       verdicts[i] = if firsts[checkpoint] == unseen { :used } else { :repeat }
       firsts[checkpoint] = min(firsts[checkpoint], time)
@@ -221,11 +268,56 @@ inline fn mark_first_reads(
   }
 }
 
-fn Judge.settle_gaps(edit self, course: Course, keys: [Int]) -> Status {
-  proved require has_no_gaps_yet(@run.visits)
+// Moves the first reads to `visits`. Says whether they fit each other, and whether all are there.
+inline fn visit_firsts(
+  edit firsts: [Int],
+  least_times: [Int],
+  edit visits: [Visit],
+) -> (Bool, Bool) {
+  proved require firsts.size == visits.size and least_times.size == visits.size
 
-  mark_gaps(edit @run.visits, [], @sightings(keys))
-  status_of(@run.visits, course.rules.may_miss, false)
+  claim every first in firsts { first == unseen }
+  claim are_visits_of(old firsts, visits.size, visits)
+  claim if result.0 { keep_their_lead(old firsts, visits.size, least_times) }
+  claim result.1 == every visit in visits { visit is :chip(_) }
+
+  // A leg is possible just if it doesn't lose any of the lead over the fastest pace.
+  var lead = 0, do_fit = true, is_complete = true
+  for checkpoint, edit visit in visits {
+    invariant every i, first in firsts {
+      first == if i < checkpoint { unseen } else { (old firsts)[i] }
+    }
+
+    invariant are_visits_of(old firsts, checkpoint, visits)
+    invariant is_complete == every i in 0..checkpoint { visits[i] is :chip(_) }
+    invariant if do_fit {
+      keep_their_lead(old firsts, checkpoint, least_times) and every i in 0..checkpoint {
+        (old firsts)[i] == unseen or (old firsts)[i] - least_times[i] <= lead
+      }
+    }
+
+    time = replace(edit firsts[checkpoint], unseen)
+    if time == unseen {
+      visit = :not_reached
+      is_complete = false
+    } else {
+      visit = :chip(time)
+      do_fit = do_fit & (time - least_times[checkpoint] >= lead)
+      lead = time - least_times[checkpoint]
+    }
+  }
+
+  (do_fit, is_complete)
+}
+
+fn settle_gaps(edit visits: [Visit], course: Course, reads: [Sighting]) -> Status {
+  proved require has_no_gaps_yet(visits)
+
+  claim have_same_times(visits, old visits) and names_its_gaps(visits, [], reads)
+  claim result == status_of(visits, course.rules.may_miss, false)
+
+  mark_gaps(edit visits, [], reads)
+  status_of(visits, course.rules.may_miss, false)
 }
 
 inline fn time_of(visits: [Visit], status: Status, start: Time, penalty: Size) -> Size? {
@@ -260,6 +352,9 @@ fn visits_of(course: Course, gun: Time, rulings: [Ruling], reads: [Sighting]) ->
   claim result.size == course.checkpoints.size
   claim has_evidence(result, gun, rulings, reads) and names_its_gaps(result, rulings, reads)
   claim if times_fit(course, gun, rulings) { is_possible_run(result, course, gun) }
+  claim if rulings.is_empty() and are_usual(course, gun, reads) {
+    has_first_reads(result, course, gun, reads)
+  }
 
   var visits = official_visits(course, rulings)
   use_reads(edit visits, course, gun, rulings, reads)
@@ -294,6 +389,9 @@ fn use_reads(
 
   claim has_evidence(visits, gun, rulings, reads) and has_no_gaps_yet(visits)
   claim if times_fit(course, gun, rulings) { is_possible_run(visits, course, gun) }
+  claim if rulings.is_empty() and are_usual(course, gun, reads) {
+    has_first_reads(visits, course, gun, reads)
+  }
 
   start = visits[0].time() else gun
   candidates = reads.filter(
@@ -323,6 +421,19 @@ fn use_reads(
 
   prove earliest_start(visits, gun) == start
   proof further_takes_longer(course)
+  prove if rulings.is_empty() {
+    every read in reads { candidates.has(read) == is_late_enough(course, gun, read) }
+  }
+
+  prove if rulings.is_empty() {
+    every read in candidates {
+      route.is_earliest(candidates, read) == is_first(course, gun, reads, read)
+    }
+  }
+
+  prove if rulings.is_empty() and are_usual(course, gun, reads) {
+    route.is_usual(course, candidates)
+  }
 }
 
 // Says why a read can't be used, whatever its pace.

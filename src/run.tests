@@ -119,7 +119,7 @@ test "a Judge gives what `judge` does, for one runner after another" (
   for (ticks, is_penalized) in runners {
     keys = ticks.map(((mat, tick)) => key.pack(90 + 5 * tick, 7, 3 - mat)).sorted()
     rulings: List<Ruling> = if is_penalized { [:penalty(5)] } else { [] }
-    quick.decide(tiny_course(), gun, rulings, keys)
+    quick.decide(gun, rulings, keys)
     expect quick.run
       == run_of(keys.map(read => at(3 - key.log_of(read), key.time_of(read))), rulings)
   }
@@ -136,7 +136,7 @@ test "a Judge gives what `judge` does for every choice of early, exact and late 
       if (choice >> bit) & 1 == 1 { keys.push(key.pack(gun + 10 * mat + lateness, 7, mat)) }
     }
 
-    quick.decide(course, gun, [], keys)
-    expect quick.run == judge(course, gun, [], quick.sightings(keys))
+    quick.decide(gun, [], keys)
+    expect quick.run == judge(course, gun, [], sightings([0, 1, 2, 3], keys))
   }
 }

@@ -35,3 +35,108 @@ proof fn same_times_end_alike(a: [Visit], b: [Visit]) {
 
   claim last_seen(a) == last_seen(b)
 }
+
+spec fn are_least_times(least_times: [Int], course: Course) -> Bool {
+  least_times.size == course.checkpoints.size
+    and every checkpoint, time in least_times { time == course.least_time(checkpoint) }
+}
+
+spec fn is_late(read: Sighting, gun: Time, least_times: [Int]) -> Bool {
+  read.checkpoint < least_times.size and read.time - gun >= least_times[read.checkpoint]
+}
+
+// What `mark_first_reads` has done, after `count` reads.
+spec fn are_marked(
+  reads: [Sighting],
+  count: Int,
+  gun: Time,
+  least_times: [Int],
+  firsts: [Int],
+  verdicts: [Verdict],
+) -> Bool {
+  count <= reads.size
+    and reads.size == verdicts.size
+    and firsts.size == least_times.size
+    and (every checkpoint, first in firsts {
+      first == unseen or any i in 0..count {
+        reads[i].checkpoint == checkpoint
+          and reads[i].time == first
+          and is_late(reads[i], gun, least_times)
+      }
+    })
+    and every i in 0..count {
+      if is_late(reads[i], gun, least_times) {
+        firsts[reads[i].checkpoint] <= reads[i].time
+          and verdicts[i]
+            == if firsts[reads[i].checkpoint] == reads[i].time
+                and every j in 0..i { reads[j] != reads[i] } {
+                  :used
+                } else {
+                  :repeat
+                }
+      } else {
+        verdicts[i] == if reads[i].time < gun { :before_start } else { :out_of_sequence }
+      }
+    }
+}
+
+spec fn are_visits_of(firsts: [Int], count: Int, visits: [Visit]) -> Bool {
+  count <= min(firsts.size, visits.size) and every i in 0..count {
+    if firsts[i] == unseen {
+      visits[i] is :not_reached
+    } else {
+      visits[i] is :chip(time) and time == firsts[i]
+    }
+  }
+}
+
+spec fn keep_their_lead(firsts: [Int], count: Int, least_times: [Int]) -> Bool {
+  count <= min(firsts.size, least_times.size) and every j in 0..count {
+    every i in 0..j {
+      firsts[i] == unseen
+        or firsts[j] == unseen
+        or firsts[i] - least_times[i] <= firsts[j] - least_times[j]
+    }
+  }
+}
+
+proof fn firsts_are_visited(
+  reads: [Sighting],
+  course: Course,
+  gun: Time,
+  least_times: [Int],
+  firsts: [Int],
+  verdicts: [Verdict],
+  visits: [Visit],
+) {
+  require are_least_times(least_times, course), visits.size == least_times.size
+  require are_marked(reads, reads.size, gun, least_times, firsts, verdicts)
+  require are_visits_of(firsts, visits.size, visits),
+    keep_their_lead(firsts, visits.size, least_times)
+
+  claim has_first_reads(visits, course, gun, reads) and is_possible_run(visits, course, gun)
+  claim has_no_gaps_yet(visits)
+  claim every i, verdict in verdicts { verdict == reason_for(reads, i, visits, gun, []) }
+}
+
+proof fn gaps_change_no_reason(a: [Visit], b: [Visit], reads: [Sighting], gun: Time) {
+  require have_same_times(b, a)
+
+  claim every i in 0..reads.size {
+    reason_for(reads, i, a, gun, []) == reason_for(reads, i, b, gun, [])
+  }
+}
+
+proof fn usual_runs_are_alike(quick: Run, full: Run, course: Course, gun: Time, reads: [Sighting]) {
+  require quick.is_settled(course, gun, [], reads),
+    has_first_reads(quick.visits, course, gun, reads)
+  require full.is_settled(course, gun, [], reads), has_first_reads(full.visits, course, gun, reads)
+
+  claim quick == full
+
+  prove have_same_times(quick.visits, full.visits)
+
+  same_times_end_alike(quick.visits, full.visits)
+  prove quick.visits == full.visits
+  prove quick.verdicts == full.verdicts
+}
