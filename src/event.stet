@@ -1,7 +1,9 @@
 // Everything that's known about a race, and the results that follow from it.
+import ./clock
 import ./corrections { Corrections }
-import ./course { Course }
+import ./course { Course, Sighting }
 import ./entries { Entries }
+import ./key
 import ./parcel
 import ./ranking { Finisher }
 import ./reads { Hand, Reads }
@@ -13,20 +15,55 @@ pub data Event { course: Course, entries: Entries, corrections: Corrections, rea
 // Where a batch is dealt out and its runners are judged. Each core has its own.
 pub type Desk { pub readonly hand: Hand, referee: Judge }
 
+pub spec fn Desk.is_for(self, event: Event) -> Bool {
+  @referee.course == event.course
+    and @referee.checkpoint_of_log == event.reads.logs.map(log => log.checkpoint)
+}
+
 pub fn Desk.new(event: Event) -> Desk {
+  claim result.is_for(event)
+
   referee = Judge.new(event.course, event.reads.logs.map(log => log.checkpoint))
   Desk { hand: Hand.new(), referee }
 }
 
 // Returns the batch's runners, as a range.
-pub fn Desk.deal(edit self, event: Event, batch: Size, with_lines: Bool) -> (Size, Size) {
+pub fn Desk.deal(edit self, event: Event, batch: parcel.Batch, with_lines: Bool) -> (Size, Size) {
+  claim @referee == old @referee
+  claim every runner, entry in event.entries.all {
+    (result.0 <= runner < result.1) == (entry.bib() / parcel.batch_size == batch)
+  }
+
+  claim every runner in result.0..result.1 {
+    event.entries.all.get(runner) is some(entry) and @hand.has_reads_of(entry.bib(), event.reads)
+  }
+
   (first, end) = parcel.runners_in(event.entries, batch)
   if first < end { event.reads.deal(batch, edit @hand, with_lines) }
   (first, end)
 }
 
+// Where and when the hand says that the bib was read.
+pub spec fn sightings_in(hand: Hand, reads: Reads, bib: Int) -> [Sighting] {
+  run.sightings_of(reads.logs.map(log => log.checkpoint), hand.bucket(bib))
+}
+
 // Takes a runner from the batch that was dealt. The result is `run()`.
 pub inline fn Desk.judge(edit self, event: Event, runner: Size) {
+  claim identical(@hand, old @hand) and (@is_for(event) == (old self).is_for(event))
+
+  // A runner is judged on their own reads, their own wave's gun and their own corrections.
+  spec own = event.entries.at(runner)
+  claim if @is_for(event)
+      and run.judge(
+        event.course,
+        event.course.wave(own.wave).gun,
+        corrections.rulings_of(event.corrections.of(runner)),
+        sightings_in(@hand, event.reads, own.bib()),
+      ) returns full {
+    @run() == full
+  }
+
   entry = event.entries.at(runner)
   rulings = event.corrections.of(runner).map(correction => correction.ruling)
   gun = event.course.wave(entry.wave).gun
@@ -34,6 +71,70 @@ pub inline fn Desk.judge(edit self, event: Event, runner: Size) {
 }
 
 pub inline fn Desk.run(self) -> read Run { @referee.run }
+
+// Says that the bib's reads were all dealt to the hand, and came from these logs.
+pub spec fn is_dealt(hand: Hand, reads: Reads, bib: Int) -> Bool {
+  hand.has_reads_of(bib, reads)
+    and (every read in reads.unknown_bibs { key.bib_of(read.key) != bib })
+    and every found in hand.bucket(bib) { key.log_of(found) < reads.logs.size }
+}
+
+// However the same reads are ordered, or shared among logs, a runner has the same status and times.
+// Places are worked out from those alone.
+pub proof fn order_of_logs_changes_no_time(
+  course: Course,
+  gun: clock.Time,
+  rulings: [corrections.Ruling],
+  bib: key.Bib,
+  a: (Reads, Hand),
+  b: (Reads, Hand),
+) {
+  require every seen: Sighting { a.0.saw(bib, seen) == b.0.saw(bib, seen) }
+  require is_dealt(a.1, a.0, bib), is_dealt(b.1, b.0, bib)
+
+  spec in_a = sightings_in(a.1, a.0, bib)
+  spec in_b = sightings_in(b.1, b.0, bib)
+  claim if run.judge(course, gun, rulings, in_a) returns first
+      and run.judge(course, gun, rulings, in_b) returns second {
+    first.is_like(second)
+  }
+
+  hand_has_what_was_seen(a.1, a.0, bib)
+  hand_has_what_was_seen(b.1, b.0, bib)
+  run.order_changes_no_time(course, gun, rulings, in_a, in_b)
+}
+
+// A runner's evidence is exactly what the logs saw of their bib.
+pub proof fn hand_has_what_was_seen(hand: Hand, reads: Reads, bib: key.Bib) {
+  require is_dealt(hand, reads, bib)
+
+  claim every seen: Sighting {
+    sightings_in(hand, reads, bib).has(seen) == reads.saw(bib, seen)
+  }
+
+  spec keys = hand.bucket(bib)
+  spec all = sightings_in(hand, reads, bib)
+  prove key.are_in_order(keys)
+  prove every i, found in keys { reads.saw(bib, all[i]) } by {
+    prove found == key.pack(all[i].time, bib, key.log_of(found))
+    prove reads.copies_of(found) > 0
+  }
+
+  prove every seen: Sighting {
+    every number, log in reads.logs {
+      if number < key.max_logs
+          and log.checkpoint == seen.checkpoint
+          and reads.copies_of(key.pack(seen.time, bib, number)) > 0 {
+        all.has(seen)
+      }
+    }
+  } by {
+    spec found = key.pack(seen.time, bib, number)
+    prove parcel.keys_of(reads.unknown_bibs).count_of(found) == 0
+    prove keys.has(found)
+    prove every i, each in keys { each != found or all[i] == seen }
+  }
+}
 
 // Returns each batch's finishers, in order of bib.
 pub fn Event.finishers(self) -> List<List<Finisher>> {

@@ -3,6 +3,7 @@
 part proofs/reads
 
 import ./buckets
+import ./course { Sighting }
 import ./entries { Entries }
 import ./key { LogNumber }
 import ./logs
@@ -25,6 +26,15 @@ pub type Reads { pub readonly logs: List<Log>, pub readonly unknown_bibs: List<R
 // How many of the logs' lines gave this key.
 pub spec fn Reads.copies_of(self, found: Int) -> Int {
   @logs.sum(log => log.parcels.sum(each => each.parsed.count_of(found)))
+}
+
+// Whether any of the checkpoint's logs has a read of the bib at that time.
+pub spec fn Reads.saw(self, bib: key.Bib, seen: Sighting) -> Bool {
+  any number, log in @logs {
+    number < key.max_logs
+      and log.checkpoint == seen.checkpoint
+      and @copies_of(key.pack(seen.time, bib, number)) > 0
+  }
 }
 
 pub fn Reads.empty() -> Reads { Reads { logs: [], unknown_bibs: [] } }

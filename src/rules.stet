@@ -157,3 +157,6 @@ pub spec fn sightings_of(checkpoint_of_log: [Size], keys: [Int]) -> [Sighting] {
     time: Time.of(key.time_of(read)) else 0,
   })
 }
+
+// All that's published of them is the same, apart from the reads' verdicts.
+pub spec fn Run.is_like(self, other: Run) -> Bool { self == Run { ..other, verdicts: @verdicts } }

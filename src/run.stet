@@ -103,6 +103,9 @@ pub fn judge(course: Course, gun: Time, rulings: [Ruling], reads: [Sighting]) ->
 
   claim result.is_settled(course, gun, rulings, reads)
 
+  // Only where and when they were read matters, and not in what order or how often.
+  claim result.visits == visits_of(course, gun, rulings, distinct(reads))
+
   // If the first reads that could be reached from the gun fit each other, those are used.
   claim if rulings.is_empty() and are_usual(course, gun, reads) {
     has_first_reads(result.visits, course, gun, reads)
@@ -126,6 +129,24 @@ pub fn judge(course: Course, gun: Time, rulings: [Ruling], reads: [Sighting]) ->
   start = visits[0].time() else gun
   status = status_of(visits, course.rules.may_miss, rulings.has(:disqualify))
   Run { visits, verdicts, start, penalty, status, time: time_of(visits, status, start, penalty) }
+}
+
+// The order of a runner's reads changes nothing but which of two identical ones is called used.
+pub proof fn order_changes_no_time(
+  course: Course,
+  gun: Time,
+  rulings: [Ruling],
+  a: [Sighting],
+  b: [Sighting],
+) {
+  require have_same_reads(a, b)
+
+  claim if judge(course, gun, rulings, a) returns first
+      and judge(course, gun, rulings, b) returns second {
+    first.is_like(second)
+  }
+
+  same_members_sorted(distinct(a), distinct(b), (x, y) => x < y)
 }
 
 // Judges one runner after another, in the same memory. `run` is the latest one's.
@@ -329,6 +350,7 @@ inline fn time_of(visits: [Visit], status: Status, start: Time, penalty: Size) -
 // Leaves no trace of the order that the reads came in, or of how many logs had the same one.
 fn distinct(reads: [Sighting]) -> List<Sighting> {
   claim route.is_by_time(result) and have_same_reads(result, reads)
+  claim result.strictly_sorted((a, b) => a < b)
 
   var all = reads.sorted()
   all.dedup()
