@@ -1,4 +1,6 @@
 // Places overall, by gender and by age group.
+part proofs/ranking
+
 import parallel
 import ./course { Age, Rules }
 import ./entries { Entries, Entry, Gender }
@@ -47,9 +49,15 @@ fn category_count(rules: Rules) -> Size { Gender.all.size * (rules.age_limits.si
 type Categories { by_gender: [[u16; 256]; 3] }
 
 fn Categories.new(rules: Rules) -> Categories {
+  claim result.are_for(rules)
+
   var by_gender = [[u16(category_count(rules)); 256]; 3]
-  for gender in Gender.all {
-    for age in 0..=course.max_age {
+  for done, gender in Gender.all {
+    invariant are_filled(by_gender, rules, done, 0)
+
+    for age in 0..course.max_age + 1 {
+      invariant are_filled(by_gender, rules, done, age)
+
       by_gender[Int(gender)][age] = u16(category_at(gender, age, rules))
     }
   }
@@ -64,6 +72,40 @@ inline fn Categories.of(self, entry: Entry) -> u16 {
 // A runner who gave no age has no place in an age group.
 pub data Standing { place: Size, gender_place: Size, group_place: Size? }
 
+pub spec fn is_same_gender(a: Finisher, b: Finisher, entries: Entries) -> Bool {
+  entries.all.get(a.runner)?.gender == entries.all.get(b.runner)?.gender
+}
+
+pub spec fn age_group_of(finisher: Finisher, entries: Entries, rules: Rules) -> Int? {
+  age = try (try entries.all.get(finisher.runner)).age()
+  rules.age_limits.count(limit => limit <= age)
+}
+
+// Each place is one more than the number in that group who were faster. The published files and
+// `explain` both claim this, and it allows only one answer.
+pub spec fn Standing.is_right(
+  self,
+  own: Finisher,
+  all: [Finisher],
+  entries: Entries,
+  rules: Rules,
+) -> Bool {
+  group = age_group_of(own, entries, rules)
+  @place == 1 + all.count(other => other.time < own.time)
+    and @gender_place
+      == 1 + all.count(other => other.time < own.time and is_same_gender(other, own, entries))
+    and (@group_place is none) == (group is none)
+    and (@group_place is not some(place)
+      or place
+        == 1 + all.count(
+          other => other.time < own.time
+            and is_same_gender(other, own, entries)
+            and age_group_of(other, entries, rules) == group
+        ))
+}
+
+pub spec fn everyone(batches: [List<Finisher>]) -> [Finisher] { batches.flat_map(batch => batch) }
+
 // Finds one finisher's places by counting, which is quicker than ranking everyone.
 pub fn standing(
   own: Finisher,
@@ -71,26 +113,42 @@ pub fn standing(
   entries: Entries,
   rules: Rules,
 ) -> Standing {
-  entry = entries.at(own.runner)
+  claim result.is_right(own, everyone(batches), entries, rules)
+
   categories = Categories.new(rules)
-  group = categories.of(entry)
-  counts = parallel.map(batches, batch => {
-    var faster = 0, of_gender = 0, of_group = 0
-    for other in batch {
-      (rival, is_faster) = (entries.all[other.runner], other.time < own.time)
-      faster += Int(is_faster)
-      of_gender += Int(is_faster & (rival.gender == entry.gender))
-      of_group += Int(is_faster & (categories.of(rival) == group))
-    }
-
-    (faster, of_gender, of_group)
-  })
-
+  counts = parallel.map(batches, batch => count_faster(own, batch, entries, categories))
+  proof counts_add_up(counts, batches, own, entries, categories)
+  proof categories_are_groups(own, everyone(batches), entries, rules, categories)
+  has_age = entries.at(own.runner).age() is not none
   Standing {
     place: 1 + counts.sum(count => count.0),
     gender_place: 1 + counts.sum(count => count.1),
-    group_place: if entry.age() is none { none } else { 1 + counts.sum(count => count.2) },
+    group_place: if has_age { 1 + counts.sum(count => count.2) } else { none },
   }
+}
+
+// Counts overall, by gender and by category.
+fn count_faster(
+  own: Finisher,
+  batch: [Finisher],
+  entries: Entries,
+  categories: Categories,
+) -> (Int, Int, Int) {
+  claim are_counts(result, own, batch, entries, categories)
+
+  entry = entries.at(own.runner)
+  group = categories.of(entry)
+  var faster = 0, of_gender = 0, of_group = 0
+  for i, other in batch {
+    invariant are_counts((faster, of_gender, of_group), own, batch[..i], entries, categories)
+
+    (rival, is_faster) = (entries.all[other.runner], other.time < own.time)
+    faster += Int(is_faster)
+    of_gender += Int(is_faster & (rival.gender == entry.gender))
+    of_group += Int(is_faster & (categories.of(rival) == group))
+  }
+
+  (faster, of_gender, of_group)
 }
 
 // `finishers` is by time, and then by bib. A *position* is an index into it, and into the lists of
@@ -122,8 +180,28 @@ pub inline fn Ranking.prefetch(self, position: Size) {
   @places[2].prefetch(position)
 }
 
+// Only the finishers' times and entries decide a place, and not the order that they're in.
+pub proof fn order_changes_no_standing(
+  standing: Standing,
+  own: Finisher,
+  a: [Finisher],
+  b: [Finisher],
+  entries: Entries,
+  rules: Rules,
+) {
+  require is_permutation(a, b)
+
+  claim standing.is_right(own, a, entries, rules) == standing.is_right(own, b, entries, rules)
+}
+
 // Takes the finishers in order of bib.
 pub fn rank(take batches: List<List<Finisher>>, entries: Entries, rules: Rules) -> Ranking {
+  // Everyone is listed once, in order of time, beside their own places.
+  claim is_permutation(result.finishers, everyone(batches)) and is_by_time(result.finishers)
+  claim every position, own in result.finishers {
+    result.standing(position).is_right(own, everyone(batches), entries, rules)
+  }
+
   var finishers = joined(batches)
   parallel.sort_by_int(edit finishers, finisher => finisher.time)
   no_category = category_count(rules)
@@ -142,18 +220,65 @@ pub fn rank(take batches: List<List<Finisher>>, entries: Entries, rules: Rules) 
     () => parallel.map(groups, each => places_within(finishers, each, no_category + 1)),
     () => positions_by_group(groups[2], no_category),
   )
-  Ranking { finishers, by_category, categories: groups[2], no_category, places: all_places }
+  spec in_order = finishers
+  spec kinds = groups
+  ranked = Ranking {
+    finishers,
+    by_category,
+    categories: groups[2],
+    no_category,
+    places: all_places,
+  }
+
+  prove every position, own in in_order {
+    ranked.standing(position).is_right(own, everyone(old batches), entries, rules)
+  } by {
+    groups_are_counted(
+      in_order,
+      kinds[0],
+      kinds[1],
+      kinds[2],
+      position,
+      in_order.size,
+      entries,
+      categories,
+    )
+    categories_are_groups(own, in_order, entries, rules, categories)
+    order_changes_no_standing(
+      ranked.standing(position),
+      own,
+      in_order,
+      everyone(old batches),
+      entries,
+      rules,
+    )
+  }
+
+  ranked
 }
 
 fn joined(take batches: List<List<Finisher>>) -> List<Finisher> {
+  claim result == everyone(batches)
+
   var bounds: List<Int> = [0]
-  for i, batch in batches { bounds.push(bounds[i] + batch.size) }
+  for i, batch in batches {
+    invariant bounds.size == i + 1
+      and every k, bound in bounds { bound == everyone(batches[..k]).size }
+
+    bounds.push(bounds[i] + batch.size)
+  }
+
   var all = List.filled(bounds[batches.size], Finisher { time: 0, runner: 0, finish: 0 })
-  parallel.parts(edit all, bounds, (i, edit share) => share.copy_from(batches[i]))
+  parallel.parts(edit all, bounds, (i, edit share) => {
+    invariant all[..bounds[i]] == everyone(batches[..i])
+
+    share.copy_from(batches[i])
+  })
+
   all
 }
 
-spec fn is_by_time(finishers: [Finisher]) -> Bool {
+pub spec fn is_by_time(finishers: [Finisher]) -> Bool {
   every j in 0..finishers.size {
     every i in 0..j { finishers[i].time <= finishers[j].time }
   }
