@@ -45,8 +45,21 @@ inline fn Pool.add_marked(edit self, text: [u8], is_verbatim: Bool) -> Size {
   at
 }
 
+// What `after` and `bytes_of` return.
+pub spec fn Pool.end_of(self, at: Int) -> Int {
+  size = @bytes.get(at) else return at
+  if size == long_form { at + long_header + (@bytes.le64(at + 2) else 0) } else { at + 1 + size }
+}
+
+pub spec fn Pool.text_at(self, at: Int) -> [u8] {
+  from = at + if @bytes.get(at) == long_form { long_header } else { 1 }
+  if 0 <= from <= @end_of(at) <= @bytes.size { @bytes[from..@end_of(at)] } else { [] }
+}
+
 // Returns where the text that was added next is.
 pub inline fn Pool.after(self, at: Size) -> Size {
+  claim result == @end_of(at)
+
   if @bytes[at] == long_form {
     at + long_header + Int(@bytes.load_le64(at + 2))
   } else {
@@ -55,6 +68,8 @@ pub inline fn Pool.after(self, at: Size) -> Size {
 }
 
 pub inline fn Pool.bytes_of(self, at: Size) -> [u8] {
+  claim result == @text_at(at)
+
   @bytes[at + if @bytes[at] == long_form { long_header } else { 1 }..@after(at)]
 }
 
