@@ -39,6 +39,7 @@ pub type Auditor {
   noted: List<Noted> = [],
   count: Size = 0,
 }
+  claim @count <= @noted.size
 
 data Noted { slot: Size, verdict: Verdict }
 
@@ -110,8 +111,20 @@ fn Auditor.add_row(
   out.end_row(:by_cell)
 }
 
+spec fn set_aside(verdicts: [Verdict], first_slot: Size) -> [Noted] {
+  verdict = verdicts.last() else return []
+  before = set_aside(verdicts[..verdicts.size - 1], first_slot)
+  slot = Size.of(first_slot + verdicts.size - 1) else 0
+  if verdict is :used { before } else { before + [Noted { slot, verdict }] }
+}
+
 // Counts a run, whose reads begin at `first_slot` of the hand.
 pub inline fn Auditor.note(edit self, run: Run, first_slot: Size, edit totals: Totals) {
+  // Each read is either counted as used, or noted with its reason after those that already were.
+  claim totals.verdicts.get(Int(Verdict.used))
+    == (old totals.verdicts)[Int(Verdict.used)] + run.verdicts.count_of(:used)
+  claim @noted[..@count] == (old @noted)[..old @count] + set_aside(run.verdicts, first_slot)
+
   totals.statuses[Int(run.status)] += 1
   if not run.is_complete() {
     for index, visit in run.visits {
@@ -124,6 +137,9 @@ pub inline fn Auditor.note(edit self, run: Run, first_slot: Size, edit totals: T
   edit room = @noted[@count..@count + run.verdicts.size]
   var kept: Size = 0
   for i, verdict in run.verdicts {
+    invariant kept == i - run.verdicts[..i].count_of(:used)
+      and room[..kept] == set_aside(run.verdicts[..i], first_slot)
+
     room[kept] = Noted { slot: first_slot + i, verdict }
     kept += Int(verdict is not :used)
   }

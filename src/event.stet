@@ -158,6 +158,10 @@ simd fn Desk.finishers(edit self, event: Event, batch: Size) -> List<Finisher> {
 }
 
 pub inline fn finisher_of(runner: Size, run: Run) -> Finisher? {
+  // Only a run that has a time is ranked, and by that time.
+  claim result?.time == run.time
+  claim if result is some(finisher) { finisher.runner == runner }
+
   time = try run.time
   finish = run.visits[run.visits.size - 1].time() else panic("a finisher reached the finish")
   Finisher { time, runner: u32(runner), finish: u32(finish) }
