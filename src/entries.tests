@@ -98,3 +98,16 @@ test "a name can be more than 4 GB into the list's texts" {
   entry = Entry { name_and_bib: packed, wave: 0, years: 0, gender: :other, has_team: false }
   expect (entry.name_at(), entry.bib()) == (5 << 30, key.max_bib)
 }
+
+test "waves whose names are long, or alike, are told apart" {
+  names: List<Text> = ["A", "AA", "Elite", "Elite-1", "Elite-10", "Elite-11", "Wheelchairs"]
+  race = course.parse(
+    "checkpoint start 0\ncheckpoint finish 1\n"
+      + names.map(name => "wave {name} 8:00:00\n").join("")
+  )
+  text = header + List.filled_by(names.size, bib => "{bib},,F,,{names[bib]},\n").join("")
+  quick = parse_quickly(:in_memory(copy text.bytes), race) else panic("it's a usual list")
+  for entered in [quick, parse(text, race)] {
+    expect entered.all.map(entry => race.wave(entry.wave).name) == names
+  }
+}

@@ -1,4 +1,5 @@
 // These tests run the real main on a simulated machine, which has the example event.
+import csv
 import random { Rng }
 import server/scenarios { CommandResult, read_file, run_command, write_file }
 import ./clock
@@ -191,6 +192,17 @@ test "a mistake in the input is named, and nothing is written" with scenarios {
   })
 }
 
+test "what the quick reader of entries gives up on is refused with its reason" with scenarios {
+  with_example(() => {
+    header = "bib,name,gender,age,wave,team\n"
+    write_file("race/entries.csv", "{header}7,Al,M,,A,\n9000,Bo,F,,A,\n07,Cy,X,,A,\n")
+    expect run_command("results race --out out") == refused("entries.csv:4: bib 7 is entered twice")
+    write_file("race/entries.csv", concat([header, "7,Zo", [0xeb], ",F,,A,\n"]))
+    expect run_command("results race --out out")
+      == refused(`"race/entries.csv": it isn't UTF-8 text`)
+  })
+}
+
 test "results that can't be written are an error" with scenarios {
   with_example(() => {
     write_file("out", "a file is in the way")
@@ -233,6 +245,42 @@ test "an invented event's results are the plain model's" with scenarios {
 test "an odd event's results are the plain model's" (seed: u32) with scenarios {
   var rng = random.new(seed)
   expect_plain_results(odd_event(edit rng))
+}
+
+// The proofs cover the places, given the finishers. This covers collecting those from each batch.
+test "in an odd event, explain agrees with every published row" (seed: u32) with scenarios {
+  set_time_limit(120s)
+  var rng = random.new(seed)
+  scenarios.run(main, autostart: false, () => {
+    for file in odd_event(edit rng) { write_file("race/{file.name}", file.text) }
+    expect run_command("results race --out out").exit_code == 0
+    (overall, teams) = (rows_of("overall"), rows_of("teams"))
+    finishers = overall.count(row => row[7] == "finished")
+    for row in overall {
+      (bib, gender, group, team) = (row[1], row[3], row[4], row[6])
+      lines = run_command("explain race {bib}").stdout.lines().map(line => Text(line))
+      outcome = lines[lines.find_where(line => line.contains(", wave ")) else 0..][1..]
+      if row[7] != "finished" {
+        expect outcome[0].starts_with("Not placed: ")
+        continue
+      }
+
+      in_group = if group == "" { "" } else { ", {row[12]} in {group}" }
+      expect outcome[0].starts_with("Time {row[8]} = ")
+      expect outcome[1] == "Place {row[0]} of {finishers}, {row[11]} in {gender}{in_group}"
+      if teams.first_where(each => each[1] == team) is some(listed) {
+        role = if listed[4].words().has(bib) { "Scores" } else { "Doesn't score" }
+        standing = if listed[0] == "" { "has too few finishers" } else { "is in place {listed[0]}" }
+        expect outcome[2] == "{role} for {team.trim_prefix("'")}, which {standing}"
+      } else {
+        expect team == "" and outcome[2] == ""
+      }
+    }
+  })
+}
+
+fn rows_of(report: Str) -> List<List<Text>> {
+  copy csv.rows(read_file("out/{report}.csv") else "", ',')[1..]
 }
 
 const odd_bibs: List<Int> = [0, 1, 9, 10, 63, 64, 2047, 2048, 4095, 4096, 9999, 10_000, 9_999_999]

@@ -69,6 +69,23 @@ test "a log that grows while it's loaded is read as it ends up"
   expect unpacked(reads, hand.of(3)) == [(2000, 3, 0, 2)]
 }
 
+test "a log that's read again keeps its own checkpoint, and its neighbours' reads stay"
+    with Fs, Disk, FileInfo, FileControl = FakeDisk.new() {
+  names: List<Text> = ["a", "b", "c"]
+  var files = List<LogFile>()
+  for checkpoint, name in names {
+    io.save("./{name}", "0:00:0{checkpoint},3\n")
+    files.push(LogFile { name, checkpoint, source: source.open("./{name}") })
+  }
+
+  io.save("b", "0:00:01,2\n0:00:01,3\n")
+  reads = load(files, three_runners())
+  var hand = Hand.new()
+  reads.deal(0, edit hand)
+  expect unpacked(reads, hand.of(3)) == [(0, 3, 0, 1), (1000, 3, 1, 2), (2000, 3, 2, 1)]
+  expect unpacked(reads, reads.unknown_bibs) == [(1000, 2, 1, 1)]
+}
+
 fn unpacked(reads: Reads, bucket: [Read]) -> List<(Int, Int, Int, Int)> {
   var out = List<(Int, Int, Int, Int)>()
   for read in bucket {
