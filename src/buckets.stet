@@ -58,13 +58,7 @@ pub proof fn slot_is_free(buckets: [Int], item: Int, bucket_count: Int) {
     buckets[other] < 0 or slot(buckets, other) != slot(buckets, item)
   } by {
     seen_grows(buckets, buckets[other], other + 1, item)
-    seen_grows(buckets, buckets[other], other + 1, buckets.size)
-    if buckets[other] < buckets[item] { starts_rise(buckets, buckets[other] + 1, buckets[item]) }
-    if buckets[other] > buckets[item] { starts_rise(buckets, buckets[item] + 1, buckets[other]) }
   }
-
-  seen_grows(buckets, buckets[item], item + 1, buckets.size)
-  starts_rise(buckets, buckets[item] + 1, bucket_count)
 }
 
 // If each item is in its slot, then a bucket has just its own items, in their order.
@@ -87,7 +81,5 @@ pub proof fn bucket_is_filtered(
   prove every n in 0..=items.size {
     seen(buckets, bucket, n) <= found.size
       and found[..seen(buckets, bucket, n)] == items[..n].filter(is_in)
-  } by {
-    seen_grows(buckets, bucket, n, items.size)
   }
 }

@@ -132,9 +132,7 @@ fn check_times(corrections: [Correction], course: Course, gun: clock.Time) {
   claim if succeeds { times_fit(course, gun, rulings_of(corrections)) }
 
   var times = List<(Sighting, Int)>()
-  for i, correction in corrections {
-    invariant are_times_of(corrections[..i], times)
-
+  for correction in corrections {
     if correction.ruling is :time(official) { times.push((official, correction.line)) }
   }
 

@@ -102,8 +102,6 @@ pub fn parse(text: Str) -> Course {
   var checkpoints = List<Checkpoint>(), waves = List<Wave>(), rules = Rules {}
   var rules_given = Set<Text>()
   input.each_statement(text, (_, statement) => {
-    invariant go_further(checkpoints)
-
     words = statement.words().list()
     match words {
       ["checkpoint", name, metres] => add_checkpoint(edit checkpoints, name, metres)

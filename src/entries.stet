@@ -77,7 +77,6 @@ pub inline fn Entries.has(self, bib: Size) -> Bool {
     @all[bib - first].bib() == bib
   }
 
-  prove is_among(@all, bib) == has_bib(@is_entered, bib)
   if @unbroken_from is some(first) { return 0 <= bib - first < @all.size }
   @is_entered.get(bib >> 6) is some(word) and (word >> (bib & 63)) & 1 == 1
 }
@@ -135,6 +134,7 @@ fn read_rows(text: Str, course: Course) -> Rows {
 pub fn parse_quickly(file: Source, course: Course, piece_size: Size = 1 << 18) -> Entries? {
   require piece_size > 0
 
+  if file.size() == 0 { return none }
   var header = Piece.new()
   file.read(0, 1, edit header)
   names = cells_of(header.lines()) else return none
@@ -166,14 +166,9 @@ simd fn read_lines(piece: Piece, layout: Layout) -> Rows? {
 
   var marks = List.filled(layout.width + 65, 0)
   while at < piece.end {
-    invariant marks.size == layout.width + 65
-
     var end = at, count = 1, quotes: u64 = 0
     marks[0] = at - 1
     loop {
-      invariant at <= end <= piece.end
-        and 1 <= count <= layout.width + 1
-        and marks.size == layout.width + 65
       invariant are_marks(marks, count - 1, end - 1)
 
       window = bytes[end..end + 64]
@@ -184,8 +179,6 @@ simd fn read_lines(piece: Piece, layout: Layout) -> Rows? {
       var commas = masks.bitmask_x64(k => window[k] == ',') & inside
       prove every k in 0..64 { has_bit(inside, k) == (k < size) }
       while commas != 0 and count <= layout.width {
-        invariant 1 <= count <= layout.width + 1 and marks.size == layout.width + 65
-        invariant are_marks(marks, count - 1, end + size - 1)
         invariant every k in 0..64 {
           not has_bit(commas, k) or (marks[count - 1] < end + k and k < size)
         }
@@ -282,9 +275,7 @@ fn Rows.add_cells(edit self, layout: Layout, cells: [Text]) -> Bib {
   proved require cells.size == layout.width
 
   var bytes = List<u8>(), marks: List<Int> = [-1]
-  for i, text in cells {
-    invariant marks.size == i + 1 and are_marks(marks, i, bytes.size - 1)
-
+  for text in cells {
     bytes.extend(text)
     marks.push(bytes.size)
     bytes.push(',')
@@ -441,7 +432,6 @@ fn index(take all: List<Entry>, take texts: Pool) -> Entries? {
 
   end_bib = if all.last() is some(last) { last.bib() + 1 } else { 0 }
   is_entered = parallel.filled_by(end_bib.ceil_div(64), word => bits_of(all, 64 * word))
-  prove every bib: Int { has_bib(is_entered, bib) == is_among(all, bib) }
 
   var runners_before = List<u32>(), count = 0
   for i, word in is_entered {
@@ -473,7 +463,6 @@ fn bits_of(all: [Entry], first_bib: Size) -> u64 {
 
     bit = all[at].bib() - first_bib
     if bit >= 64 { break }
-    proof set_bit_if(word, bit, true)
     word |= u64(1) << bit
   }
 

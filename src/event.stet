@@ -114,11 +114,6 @@ pub proof fn hand_has_what_was_seen(hand: Hand, reads: Reads, bib: key.Bib) {
 
   spec keys = hand.bucket(bib)
   spec all = sightings_in(hand, reads, bib)
-  prove key.are_in_order(keys)
-  prove every i, found in keys { reads.saw(bib, all[i]) } by {
-    prove found == key.pack(all[i].time, bib, key.log_of(found))
-    prove reads.copies_of(found) > 0
-  }
 
   prove every seen: Sighting {
     every number, log in reads.logs {
@@ -130,9 +125,7 @@ pub proof fn hand_has_what_was_seen(hand: Hand, reads: Reads, bib: key.Bib) {
     }
   } by {
     spec found = key.pack(seen.time, bib, number)
-    prove parcel.keys_of(reads.unknown_bibs).count_of(found) == 0
     prove keys.has(found)
-    prove every i, each in keys { each != found or all[i] == seen }
   }
 }
 

@@ -99,7 +99,6 @@ pub simd fn parse(piece: Piece, log: LogNumber, edit keys: List<Int>) {
     spec lines = line_ends(bytes, piece.start, min(from, piece.end)).size
 
     invariant lines <= ended and keys.size == old keys.size + lines and starts[0] == bounds[lines]
-    invariant keys[..old keys.size] == old keys
     invariant every i in 0..lines {
       keys[old keys.size + i] == parse_line(bytes[bounds[i]..bounds[i + 1]], true, log)
     }
@@ -147,10 +146,6 @@ inline fn parse_lines(
   }
 
   for i in 0..count {
-    invariant every j in 0..i {
-      are_words_of(bytes, starts[j], heads[j], middles[j], tails[j])
-    }
-
     line = bytes[starts[i]..starts[i] + 21]
     heads[i] = line.load_le64(0)
     middles[i] = line.load_le64(8)
@@ -296,7 +291,6 @@ inline fn store_offsets(mask: u64, base: Size, first: Size, edit starts: Starts)
       invariant set_bits(left) == rest[min(k, rest.size)..]
       invariant every j in 0..min(k, rest.size) { slots[j] == base + rest[j] }
 
-      proof first_of_set_bits(left)
       slots[k] = base + masks.first_set_bit(left)
       left = masks.clear_first_set_bit(left)
     }
@@ -363,9 +357,9 @@ inline fn bib_digits_of(tail: u64, size: Int) -> (u64, Bool) {
   with_return = (tail ^ zeros) <<% Int((spare <<% 3) & 63)
   has_return = with_return >> 56 == u64('\r' ^ '0')
   digits = if has_return { with_return <<% 8 } else { with_return }
-  prove if spare < 8 { has_return == (byte_of(tail, size - 15) == '\r') } by { cases size }
-  prove if spare < 8 { is_moved_up(tail, size - 14, with_return) } by { cases size }
-  prove if spare < 7 { is_moved_up(tail, size - 15, with_return <<% 8) } by { cases size }
+  prove if spare < 8 { has_return == (byte_of(tail, size - 15) == '\r') }
+  prove if spare < 8 { is_moved_up(tail, size - 14, with_return) }
+  prove if spare < 7 { is_moved_up(tail, size - 15, with_return <<% 8) }
   (digits, spare < if has_return { u64(7) } else { u64(8) })
 }
 
@@ -376,18 +370,7 @@ inline fn number_of(digits: u64) -> (u64, u64) {
   faults = (digits +% 0x7676_7676_7676_7676) | digits
   twos = (times_ten(digits) +% (digits >> 8)) & 0x00ff_00ff_00ff_00ff
   fours = times_ten(times_ten(twos)) +% (twos >> 16)
-  prove if faults & top_bits == 0 {
-    every k in 0..8 { byte_of(digits, k) <= 9 }
-  } by bits
 
-  prove if faults & top_bits == 0 {
-    every k in 0..4 {
-      byte_of(twos, 2 * k) == 10 * byte_of(digits, 2 * k) + byte_of(digits, 2 * k + 1)
-    }
-  } by bits
-
-  prove fours & 0xffff == 100 * byte_of(twos, 0) + byte_of(twos, 2) by bits
-  prove (fours >> 32) & 0xffff == 100 * byte_of(twos, 4) + byte_of(twos, 6) by bits
   ((fours & 0xffff) * 10_000 + ((fours >> 32) & 0xffff), faults)
 }
 

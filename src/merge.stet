@@ -56,9 +56,7 @@ simd fn merge(take a: List<Int>, take b: List<Int>) -> List<Int> {
     sorted_is_cut(old a, limit)
   }
 
-  prove every limit: Int { is_cut(b, limit, count_below(old b, limit)) } by {
-    sorted_is_cut(old b, limit)
-  }
+  prove every limit: Int { is_cut(b, limit, count_below(old b, limit)) }
 
   var held = load(a), in_a: Size = block_size, in_b: Size = 0
   for done in 0..size by block_size {

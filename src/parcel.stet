@@ -119,18 +119,15 @@ pub simd fn pack(keys: [Int], log: LogNumber, entries: Entries) -> Parcel {
   var next = copy starts, from = 0
   for i, gap in gaps {
     invariant from == if i == 0 { 0 } else { gaps[i - 1] + 1 }
-    invariant next.size == starts.size
-      and records.size == Int(starts[starts.size - 1]) * format.width + 8
+
+    // Every line before `from` that gets a record has it, in its batch's next free slot.
     invariant is_scattered(keys, batches, from, format, next, records)
 
     scatter(keys, from, gap, format, proof_only(batches), edit next, edit records)
-    proof gap_is_skipped(keys, batches, gap, format, next, records)
     from = gap + 1
   }
 
-  prove are_bounds(starts, records, format.width) by {
-    starts_are_bounds(batches, starts, records, format.width)
-  }
+  prove are_bounds(starts, records, format.width)
 
   prove every batch: Int {
     stored_keys(records, starts, format, log, batch)
@@ -138,8 +135,6 @@ pub simd fn pack(keys: [Int], log: LogNumber, entries: Entries) -> Parcel {
   } by {
     batch_reads_back(keys, entries, log, format, starts, next, records, batch)
   }
-
-  proof reads_are_shared_out(keys, entries)
 
   Parcel {
     log,
@@ -232,7 +227,6 @@ inline fn format_for(keys: [Int]) -> Format {
   // A negative code is never the highest as it is, nor the lowest without its sign.
   var lowest = Int.max_value(), highest = 0
   for line, found in keys {
-    invariant lowest >= 0 and key.is_key(highest)
     invariant every earlier in keys[..line] { earlier < 0 or lowest <= earlier <= highest }
 
     lowest = min(lowest, found & Int.max_value())
@@ -243,10 +237,6 @@ inline fn format_for(keys: [Int]) -> Format {
   line_bits = u64(keys.size).bit_width()
   time_bits = u64(key.time_of(highest) - earliest).bit_width()
   width = max((time_bits + batch_bits + line_bits).ceil_div(8), 4)
-  prove line_bits <= 25 and keys.size < 1 << line_bits
-  prove time_bits <= 28 and key.time_of(highest) - earliest < 1 << time_bits
-  prove 1 << time_bits <= 1 << (8 * width - batch_bits - line_bits)
-    or 8 * width < batch_bits + line_bits
   Format { earliest, line_bits, width }
 }
 
@@ -291,7 +281,6 @@ inline fn record_of(found: Int, line: Size, format: Format) -> u64 {
 
   delay = u64(u32(key.time_of(found) - format.earliest))
   above_line = (delay << batch_bits) | u64(key.bib_of(found) % batch_size)
-  prove above_line == delay * batch_size + key.bib_of(found) % batch_size
   proof line_fits_below(above_line, line, format.line_bits, format.width)
   (above_line <<% format.line_bits) | u64(line)
 }
@@ -308,8 +297,6 @@ inline fn store(edit records: [u8], width: Width, slot: Size, record: u64) {
   edit bytes = records[slot * width..][..width]
   bytes.store_le32(0, u32.wrap(record))
   bytes.store_le32(width - 4, u32.wrap(record >> (8 * (width - 4))))
-  prove every k in 0..width { bytes[k] == byte_of(record, k) } by { cases width }
-  proof bytes_are_word(bytes, record)
 }
 
 // Numbers the lines, once it's known how many the log has before this piece.
@@ -356,8 +343,6 @@ pub inline fn Parcel.unpack(self, batch: Batch, edit keys: [Int], edit lines: [S
   records = @records[first * width..]
   prove every i in 0..keys.size {
     record_at(records, width, i) == record_at(@records, width, first + i)
-  } by {
-    cases width
   }
 
   base = key.pack(@format.earliest, batch * batch_size, @log)
@@ -381,13 +366,7 @@ inline fn unpack_keys(
     found == key_from(record_at(records, width, i), line_bits, base)
   }
 
-  for i in 0..keys.size {
-    invariant every j in 0..i {
-      keys[j] == key_from(record_at(records, width, j), line_bits, base)
-    }
-
-    keys[i] = key_from(load(records, width, i), line_bits, base)
-  }
+  for i in 0..keys.size { keys[i] = key_from(load(records, width, i), line_bits, base) }
 }
 
 inline fn load(records: [u8], width: Width, slot: Size) -> u64 {
@@ -397,14 +376,9 @@ inline fn load(records: [u8], width: Width, slot: Size) -> u64 {
 
   unused = 64 - 8 * width
   word = records.load_le64(slot * width)
-  proof loaded_word_has_bytes(records, slot * width)
   record = (word <<% unused) >> unused
-  prove record < 1 << (8 * width)
-      and every k in 0..width { byte_of(record, k) == byte_of(word, k) } by {
-    cases width
-  }
+  prove record < 1 << (8 * width) and every k in 0..width { byte_of(record, k) == byte_of(word, k) }
 
-  proof bytes_are_word(records[slot * width..(slot + 1) * width], record)
   record
 }
 

@@ -53,8 +53,6 @@ fn Categories.new(rules: Rules) -> Categories {
 
   var by_gender = [[u16(category_count(rules)); 256]; 3]
   for done, gender in Gender.all {
-    invariant are_filled(by_gender, rules, done, 0)
-
     for age in 0..course.max_age + 1 {
       invariant are_filled(by_gender, rules, done, age)
 
@@ -261,12 +259,7 @@ fn joined(take batches: List<List<Finisher>>) -> List<Finisher> {
   claim result == everyone(batches)
 
   var bounds: List<Int> = [0]
-  for i, batch in batches {
-    invariant bounds.size == i + 1
-      and every k, bound in bounds { bound == everyone(batches[..k]).size }
-
-    bounds.push(bounds[i] + batch.size)
-  }
+  for i, batch in batches { bounds.push(bounds[i] + batch.size) }
 
   var all = List.filled(bounds[batches.size], Finisher { time: 0, runner: 0, finish: 0 })
   parallel.parts(edit all, bounds, (i, edit share) => {

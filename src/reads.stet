@@ -82,7 +82,6 @@ fn parse_files(
     end = min(from + piece_size, files[i].source.size())
     for at in from..end by bytes_per_read {
       invariant scratch.keys.size <= min(at, end) - from
-      invariant every found in scratch.keys { logs.is_code(found, first_log + i) }
 
       files[i].source.read(at, min(at + bytes_per_read, end), edit scratch.piece)
       logs.parse(scratch.piece, first_log + i, edit scratch.keys)
@@ -111,7 +110,6 @@ fn merge_unknown_bibs(all: [Log]) -> List<Read> {
 
   var streams = List<List<Int>>(), lines = List<Size>(), next_line = List<Size>()
   for number, log in all {
-    invariant every stream in streams { stream.is_sorted() }
     invariant every found: Int {
       merge.count_in(streams, found) == unknown_in(all[..number], found)
     }
@@ -140,11 +138,7 @@ fn unknown_keys(log: Log, edit lines: List<Size>) -> List<Int> {
   claim every found: Int { result.count_of(found) == unknown_among(log.parcels, found) }
 
   var keys = List<Int>()
-  for i, each in log.parcels {
-    invariant every found: Int {
-      keys.count_of(found) == unknown_among(log.parcels[..i], found)
-    }
-
+  for each in log.parcels {
     spec before = keys
     for k, read in each.unknown_bibs {
       invariant keys == before + parcel.keys_of(each.unknown_bibs)[..k]
@@ -250,7 +244,6 @@ fn Reads.merge_batch(
 
   var streams = List<List<Int>>(), total: Size = 0
   for number, log in @logs {
-    invariant every stream in streams { stream.is_sorted() }
     invariant every found: Int {
       merge.count_in(streams, found) == packed_in(@logs[..number], batch, found)
     }
@@ -266,7 +259,6 @@ fn Reads.merge_batch(
 
   merged = merge.merge_all(streams)
   prove every found in merged { key.is_key(found) and batch_of(found) == batch } by {
-    prove merged.count_of(found) > 0
     packed_keys_are_in_batch(@logs, batch, found)
   }
 
@@ -277,11 +269,7 @@ fn Log.count(self, batch: Batch) -> Size {
   claim result == keys_among(@parcels, batch).size
 
   var count: Size = 0
-  for i, each in @parcels {
-    invariant count == keys_among(@parcels[..i], batch).size
-
-    count += each.count(batch)
-  }
+  for each in @parcels { count += each.count(batch) }
 
   count
 }
@@ -324,12 +312,13 @@ fn sort_together(edit keys: [Int], edit lines: [Size]) {
   var moves_left = 8 * keys.size
   for i in 1..keys.size {
     invariant is_permutation(keys, old keys) and moves_left >= 0
+
+    // The keys before this one are in order.
     invariant every k in 1..i { keys[k - 1] <= keys[k] }
 
     if keys[i - 1] <= keys[i] { continue }
     var at = i
     while at > 0 and keys[at - 1] > keys[at] {
-      invariant is_permutation(keys, old keys)
       invariant every k in 1..=i { k == at or keys[k - 1] <= keys[k] }
       invariant if 0 < at < i { keys[at - 1] <= keys[at + 1] }
 
@@ -346,10 +335,8 @@ fn sort_together(edit keys: [Int], edit lines: [Size]) {
   if lines.is_empty() { return keys.sort() }
   var pairs = List.filled_by(keys.size, i => (keys[i], lines[i]))
   spec before = keys
-  spec unsorted = pairs
   prove pairs.map(pair => pair.0) == keys
   pairs.sort_by_int(pair => pair.0)
-  proof permutation_map(pairs, unsorted, pair => pair.0)
   for i, pair in pairs { (keys[i], lines[i]) = pair }
   prove pairs.map(pair => pair.0) == keys
 }
@@ -372,9 +359,6 @@ fn find_buckets(merged: [Int], edit bounds: [Int]) {
 
   for bucket in 1..bounds.size {
     invariant bounds[0] == 0 and every k in 1..bucket { bounds[k] == buckets.start(places, k - 1) }
-    invariant every k in bucket..bounds.size {
-      bounds[k] == if k == 1 { 0 } else { buckets.seen(places, k - 2, merged.size) }
-    }
 
     bounds[bucket] += bounds[bucket - 1]
   }
@@ -404,11 +388,7 @@ fn deal_keys(merged: [Int], edit bounds: [Int], edit keys: [Int]) {
 
   claim is_dealt(merged, merged.size, bounds, keys)
 
-  for at in 0..merged.size {
-    invariant is_dealt(merged, at, bounds, keys)
-
-    _ = deal_one(merged, at, edit bounds, edit keys)
-  }
+  for at in 0..merged.size { _ = deal_one(merged, at, edit bounds, edit keys) }
 }
 
 // A log's keys come out of the merge in the order that they went in, so its line numbers needn't
@@ -427,8 +407,6 @@ fn deal_with_lines(
   claim is_dealt(merged, merged.size, bounds, keys)
 
   for at, packed in merged {
-    invariant is_dealt(merged, at, bounds, keys)
-
     slot = deal_one(merged, at, edit bounds, edit keys)
     edit next = next_line[key.log_of(packed)]
     lines[slot] = lines_by_log[next]

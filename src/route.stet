@@ -112,7 +112,6 @@ fn steps_through(course: Course, sightings: [Sighting]) -> List<Step> {
   claim are_steps(course, sightings, sightings.size, result)
   claim if is_usual(course, sightings) { is_one_route(sightings, sightings.size, result) }
 
-  proof further_takes_longer(course)
   var steps = List<Step>()
   for index, sighting in sightings {
     invariant are_steps(course, sightings, index, steps)

@@ -123,7 +123,11 @@ pub fn judge(course: Course, gun: Time, rulings: [Ruling], reads: [Sighting]) ->
       and not result.visits.has(:doubtful)
       and result.visits[1..].count(visit => visit is :missed) <= course.rules.may_miss)
 
-  visits = visits_of(course, gun, rulings, distinct(reads))
+  in_order = distinct(reads)
+  visits = visits_of(course, gun, rulings, in_order)
+
+  // What's claimed of the distinct reads is true of them all.
+  proof repeats_change_no_first(visits, course, gun, in_order, reads)
   verdicts = verdicts_of(reads, visits, gun, rulings)
   penalty = penalty_of(rulings)
   start = visits[0].time() else gun
@@ -248,9 +252,7 @@ inline fn Judge.take_first_reads(edit self, gun: Time, keys: [Int]) -> Bool {
   @run.status = if is_complete {
     :finished
   } else {
-    spec timed = @run.visits
     status = settle_gaps(edit @run.visits, @course, sightings(@checkpoint_of_log, keys))
-    proof gaps_change_no_reason(timed, @run.visits, reads, gun)
     status
   }
 
@@ -275,11 +277,10 @@ inline fn mark_first_reads(
   claim are_marked(reads, keys.size, gun, least_times, firsts, verdicts)
 
   for i, read in keys {
+    // The keys are in order of time, so a checkpoint's first is never replaced by a later read.
     invariant are_marked(reads, i, gun, least_times, firsts, verdicts)
 
     (checkpoint, time) = (checkpoint_of_log[key.log_of(read)], key.time_of(read))
-    prove reads[i].checkpoint == checkpoint and reads[i].time == time
-    prove every j in 0..i { reads[j].time <= time }
     if time - gun >= least_times[checkpoint] {
       verdicts[i] = if firsts[checkpoint] == unseen { :used } else { :repeat }
       firsts[checkpoint] = min(firsts[checkpoint], time)
@@ -305,12 +306,6 @@ inline fn visit_firsts(
   // A leg is possible just if it doesn't lose any of the lead over the fastest pace.
   var lead = 0, do_fit = true, is_complete = true
   for checkpoint, edit visit in visits {
-    invariant every i, first in firsts {
-      first == if i < checkpoint { unseen } else { (old firsts)[i] }
-    }
-
-    invariant are_visits_of(old firsts, checkpoint, visits)
-    invariant is_complete == every i in 0..checkpoint { visits[i] is :chip(_) }
     invariant if do_fit {
       keep_their_lead(old firsts, checkpoint, least_times) and every i in 0..checkpoint {
         (old firsts)[i] == unseen or (old firsts)[i] - least_times[i] <= lead
@@ -388,9 +383,7 @@ fn official_visits(course: Course, rulings: [Ruling]) -> List<Visit> {
   claim result.size == course.checkpoints.size and are_official(result, rulings)
 
   var visits = List.filled(course.checkpoints.size, Visit.not_reached)
-  for i, ruling in rulings {
-    invariant visits.size == course.checkpoints.size and are_official(visits, rulings[..i])
-
+  for ruling in rulings {
     if ruling is :time(official) { visits[official.checkpoint] = :official(official.time) }
   }
 
@@ -442,10 +435,6 @@ fn use_reads(
   }
 
   prove earliest_start(visits, gun) == start
-  proof further_takes_longer(course)
-  prove if rulings.is_empty() {
-    every read in reads { candidates.has(read) == is_late_enough(course, gun, read) }
-  }
 
   prove if rulings.is_empty() {
     every read in candidates {
@@ -489,8 +478,6 @@ fn verdicts_of(reads: [Sighting], visits: [Visit], gun: Time, rulings: [Ruling])
   start = if visits[0] is :official(time) { time } else { gun }
   var verdicts = List<Verdict>(), is_taken = List.filled(visits.size, false)
   for i, read in reads {
-    invariant verdicts.size == i
-      and every j, verdict in verdicts { verdict == reason_for(reads, j, visits, gun, rulings) }
     invariant is_taken.size == visits.size and every checkpoint, taken in is_taken {
       taken == any j in 0..i {
         reads[j].checkpoint == checkpoint

@@ -125,8 +125,6 @@ fn sort_by_total(edit teams: [Team]) {
   totals = teams.map(team => total_of(team))
   var tied_from = 0
   for i in 1..=totals.size {
-    invariant is_permutation(teams, old teams)
-
     if totals.get(i) == totals[tied_from] { continue }
     teams[tied_from..i].sort_by(team => team.name[..])
     tied_from = i
@@ -232,8 +230,6 @@ fn members_by_shard(batch: Size, finishers: [Finisher], entries: Entries) -> Lis
   var next: Size = 0
   (first, end) = parcel.runners_in(entries, batch)
   for runner in first..end {
-    invariant are_members(shards, finishers, entries)
-
     if finishers.get(next) is some(finisher) and finisher.runner == runner {
       next += 1
     } else {
@@ -343,11 +339,6 @@ fn fastest(take finishers: List<Finisher>, size: TeamSize) -> List<Finisher> {
   claim are_fastest(result, old finishers, size)
 
   finishers.sort_by_int(finisher => finisher.time)
-  spec cut = min(size, finishers.size)
-  prove every each in old finishers {
-    (old finishers).count_of(each)
-      == finishers[..cut].count_of(each) + finishers[cut..].count_of(each)
-  }
 
   finishers.truncate(size)
   finishers

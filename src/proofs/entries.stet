@@ -73,10 +73,7 @@ proof fn bits_fall_behind(all: [Entry], words: [u64], from: Int, to: Int) {
   claim bits_before(words, to) - bits_before(words, from)
     <= lower_bibs(all, to) - lower_bibs(all, from)
 
-  if from < to {
-    bits_fall_behind(all, words, from, to - 1)
-    one_more_bib(all, to - 1)
-  }
+  if from < to { bits_fall_behind(all, words, from, to - 1) }
 }
 
 proof fn enough_bits_are_distinct(all: [Entry], words: [u64]) {
@@ -84,7 +81,6 @@ proof fn enough_bits_are_distinct(all: [Entry], words: [u64]) {
   require words.size <= 1 << 48, bits_before(words, 64 * words.size) >= all.size
 
   claim every bib in 0..=64 * words.size { bits_before(words, bib) == lower_bibs(all, bib) } by {
-    bits_fall_behind(all, words, 0, bib)
     bits_fall_behind(all, words, bib, 64 * words.size)
   }
 
@@ -99,8 +95,6 @@ proof fn enough_bits_are_distinct(all: [Entry], words: [u64]) {
     bits_fall_behind(all, words, 0, bib)
     bits_fall_behind(all, words, bib + 1, 64 * words.size)
     one_more_bib(all, bib)
-    prove entries_for(all, bib) == 1
-    count_join(all[..j], all[j..], entry => entry.bib() == bib)
     prove entries_for(all[j..], bib) >= 1
     prove entries_for(all[..j], bib) == 0
   }

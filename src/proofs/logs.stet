@@ -77,12 +77,6 @@ proof fn digits_read_plainly(text: [u8], tail: u64, digits: u64) {
   spec zeros_before = 8 - text.size
   prove every k, c in text { c == byte_of(digits, zeros_before + k) + '0' } by {
     prove byte_of(digits, zeros_before + k) == c ^ '0'
-    prove if c ^ '0' <= 9 { c == (c ^ '0') + '0' } by bits
-  }
-
-  prove every k in 0..=zeros_before { value_of(digits, k) == 0 }
-  prove every k in 0..=text.size {
-    value_of_digits(text[..k], 10) == value_of(digits, zeros_before + k)
   }
 }
 
@@ -121,12 +115,8 @@ proof fn usual_line_reads_plainly(
   claim parse_line(bytes[start..end], true, log) == found + log
 
   spec line = bytes[start..end]
-  loaded_word_has_bytes(bytes, start)
-  loaded_word_has_bytes(bytes, start + 8)
-  loaded_word_has_bytes(bytes, start + 13)
   prove every k in 0..8 { byte_of(head, k) == line[k] }
   prove every k in 0..5 { byte_of(middle, k) == line[8 + k] }
-  prove every k in 0..min(line.size - 14, 8) { byte_of(tail, k) == line[13 + k] }
   spec count = bib_size(tail, line.size)
   spec text = line[..13 + count]
   spec digits = line[13..13 + count]
@@ -139,7 +129,6 @@ proof fn usual_line_reads_plainly(
   }
 
   prove line.trim() == text
-  prove every k in 0..12 { text[k] != ',' }
   prove text.cut(',') == (line[..12], some(digits))
   prove line[..12].trim_end() == line[..12]
   prove digits.trim_start() == digits
@@ -191,14 +180,11 @@ proof fn bits_from_are_line_ends(bytes: [u8], at: Int, from: Int, to: Int, mask:
 
   if from < to {
     line_ends_join(bytes, from, from + 1, to)
-    prove has_bit(mask, from - at) == (bytes[from] == '\n')
     if bytes[from] == '\n' {
       prove masks.first_set_bit(mask) == from - at
       bits_from_are_line_ends(bytes, at, from + 1, to, masks.clear_first_set_bit(mask))
     } else {
       bits_from_are_line_ends(bytes, at, from + 1, to, mask)
     }
-  } else {
-    prove not has_bit(mask, masks.first_set_bit(mask))
   }
 }

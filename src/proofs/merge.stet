@@ -57,8 +57,12 @@ proof fn same_cuts_sort(out: [Int], keys: [Int]) {
   spec in_order = keys.sorted()
   prove every i in 0..out.size { out[i] == in_order[i] } by {
     spec limit = max(out[i], in_order[i])
-    prove count_below(in_order, limit) == count_below(keys, limit)
     sorted_is_cut(in_order, limit)
+
+    // Sorting doesn't move the cut.
+    prove count_below(in_order, limit) == count_below(keys, limit)
+
+    // `out` is cut at the same place, so neither key can be below the other.
     prove is_cut(out, limit, count_below(keys, limit))
   }
 }

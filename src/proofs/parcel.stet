@@ -100,56 +100,8 @@ proof fn line_fits_below(above: u64, line: Size, line_bits: LineBits, width: Wid
 
   spec record = (above <<% line_bits) | u64(line)
   claim record < 1 << (8 * width)
-      and record >> line_bits == above
-      and record & ((u64(1) << line_bits) - 1) == line by {
-    cases line_bits
-  }
-}
-
-proof fn bytes_are_word(bytes: [u8], word: u64) {
-  require 4 <= bytes.size <= 8,
-    word < 1 << (8 * bytes.size),
-    every k, byte in bytes { byte == byte_of(word, k) }
-
-  claim little_endian(bytes) == word by { cases bytes.size }
-}
-
-proof fn gap_is_skipped(
-  keys: [Int],
-  batches: [Int],
-  gap: Int,
-  format: Format,
-  next: [u32],
-  records: [u8],
-) {
-  require is_scattered(keys, batches, gap, format, next, records),
-    0 <= gap <= batches.size,
-    gap == batches.size or batches[gap] < 0
-
-  claim is_scattered(keys, batches, gap + 1, format, next, records)
-}
-
-proof fn starts_are_bounds(batches: [Int], starts: [u32], records: [u8], width: Width) {
-  require are_starts(batches, starts), records.size == Int(starts[starts.size - 1]) * width + 8
-
-  claim are_bounds(starts, records, width)
-
-  prove every batch, start in starts { start <= starts[starts.size - 1] } by {
-    buckets.starts_rise(batches, batch, starts.size - 1)
-  }
-}
-
-proof fn record_reads_back(record: u64, found: Int, line: Int, format: Format, log: LogNumber) {
-  require key.is_key(found),
-    key.log_of(found) == log,
-    key.time_of(found) >= format.earliest,
-    stands_for(record, found, line, format)
-
-  claim key_from(
-    record,
-    format.line_bits,
-    key.pack(format.earliest, batch_of(found) * batch_size, log),
-  ) == found
+    and record >> line_bits == above
+    and record & ((u64(1) << line_bits) - 1) == line
 }
 
 proof fn batch_reads_back(
@@ -179,16 +131,7 @@ proof fn batch_reads_back(
     prove every line, found in keys {
       batches[line] != batch or stored.get(buckets.seen(batches, batch, line)) == found
     } by {
-      if batches[line] == batch {
-        buckets.slot_is_free(batches, line, starts.size - 1)
-        record_reads_back(
-          record_at(records, format.width, buckets.slot(batches, line)),
-          found,
-          line,
-          format,
-          log,
-        )
-      }
+      if batches[line] == batch { buckets.slot_is_free(batches, line, starts.size - 1) }
     }
 
     buckets.bucket_is_filtered(
@@ -198,22 +141,5 @@ proof fn batch_reads_back(
       stored,
       found => is_entered(found, entries) and batch_of(found) == batch,
     )
-  } else {
-    prove every line, found in keys {
-      not (is_entered(found, entries) and batch_of(found) == batch)
-    } by {
-      prove batches[line] < starts.size - 1
-    }
-  }
-}
-
-proof fn reads_are_shared_out(keys: [Int], entries: Entries) {
-  claim every read: Int {
-    read < 0
-      or keys.count_of(read)
-        == keys
-            .filter(found => is_entered(found, entries) and batch_of(found) == batch_of(read))
-            .count_of(read)
-          + keys.filter(found => found >= 0 and not is_entered(found, entries)).count_of(read)
   }
 }

@@ -72,7 +72,6 @@ proof fn counts_add_up(
   if counts.size > 0 {
     spec last = counts.size - 1
     counts_add_up(counts[..last], batches[..last], own, entries, categories)
-    prove all == everyone(batches[..last]) + batches[last]
   }
 }
 

@@ -108,8 +108,6 @@ proof fn dealing_filters(merged: [Int], bounds: [Int], keys: [Int], batch: Batch
 
   spec places = places_of(merged)
   buckets.start_counts(places, place + 1)
-  prove bounds[place] == buckets.start(places, place)
-    and bounds[place + 1] == buckets.start(places, place + 1)
   prove every i, found in merged {
     places[i] != place or bucket.get(buckets.seen(places, place, i)) == found
   } by {

@@ -119,14 +119,6 @@ proof fn firsts_are_visited(
   claim every i, verdict in verdicts { verdict == reason_for(reads, i, visits, gun, []) }
 }
 
-proof fn gaps_change_no_reason(a: [Visit], b: [Visit], reads: [Sighting], gun: Time) {
-  require have_same_times(b, a)
-
-  claim every i in 0..reads.size {
-    reason_for(reads, i, a, gun, []) == reason_for(reads, i, b, gun, [])
-  }
-}
-
 proof fn usual_runs_are_alike(quick: Run, full: Run, course: Course, gun: Time, reads: [Sighting]) {
   require quick.is_settled(course, gun, [], reads),
     has_first_reads(quick.visits, course, gun, reads)
@@ -135,8 +127,22 @@ proof fn usual_runs_are_alike(quick: Run, full: Run, course: Course, gun: Time, 
   claim quick == full
 
   prove have_same_times(quick.visits, full.visits)
+}
 
-  same_times_end_alike(quick.visits, full.visits)
-  prove quick.visits == full.visits
-  prove quick.verdicts == full.verdicts
+proof fn repeats_change_no_first(
+  visits: [Visit],
+  course: Course,
+  gun: Time,
+  a: [Sighting],
+  b: [Sighting],
+) {
+  require have_same_reads(a, b)
+
+  claim if are_usual(course, gun, b) { are_usual(course, gun, a) }
+  claim if has_first_reads(visits, course, gun, a) { has_first_reads(visits, course, gun, b) }
+
+  // This is all that the two lists have to agree on.
+  prove every own: Sighting {
+    is_first(course, gun, a, own) == is_first(course, gun, b, own)
+  }
 }
