@@ -6,13 +6,15 @@
 - SPEC.md doesn't say that the readers' clocks may disagree. They're taken to be in step, and no correction shifts a whole log.
 
 ## Rules that must always hold
-1. The merged stream, for each batch of bibs, is exactly what an ordinary merge produces, even when logs are empty or uneven in length.
+1. The merged stream is exactly what an ordinary merge produces, even when logs are empty or uneven in length. It's made a batch of bibs at a time, so the batches and the unknown bibs together have to hold every read, once.
 2. Every read is either used or set aside with a stated reason.
 3. Loading the logs in a different order never changes anyone's place.
 4. Nobody is placed behind a slower runner, and runners with the same time share a place.
 5. Nobody gets a time that the evidence doesn't support: it comes from their own reads, their wave's gun or an official, in course order and at a possible pace.
 6. Nobody who is disqualified, didn't finish or missed too many checkpoints takes a place or scores for a team.
 7. The evidence shown for a runner gives the same result as the published one.
+8. A time is the finish, less the start, plus penalties, and a team's score is the sum of its fastest finishers' times.
+9. No log or entry list makes the program panic.
 
 ## Other rules
 - A mistake in course.txt, entries.csv or corrections.txt stops the run before anything is written. A bad line in a log doesn't, and is set aside.

@@ -104,29 +104,70 @@ runner who has corrections or whose first reads don't fit together.
 
 ## What's proved, and what's only tested
 
-Proved:
-- Packing a key's fields with `key.pack` loses nothing, and keys sort by time, then bib, then log.
-  That the vector parser and the six-byte records give those same keys is only tested.
-- In the published files, each place is one more than the number in the group who were faster, so
-  nobody is behind or level with someone slower. That holds for runners, and for teams given their
-  totals. Choosing each group's members, and putting each place in its row, are only tested.
-- Judging a runner gives as many verdicts as they have reads. That each is the right one is only
-  tested.
-- A runner gets a time to rank only if their status is `finished`, and never if they're judged with a
-  disqualification. That status goes to exactly those who aren't disqualified, have a time at the
-  finish, have no doubtful checkpoint and missed no more than is allowed. Deciding which checkpoints
-  were missed or doubtful, and finding a runner's corrections, are only tested.
+The claims are beside the code, with the terms for a judged run in [src/rules.stet](src/rules.stet)
+and the lemmas in [src/proofs/](src/proofs). They're about calls that return.
 
-Only tested:
-- The merged stream equals an ordinary merge's: on every two blocks of zeros and ones, every two
-  lengths up to 50, and generated sets of long, short and empty streams.
+**Proved**
+
+- **Keys.** Packing a read loses nothing, and keys sort by time, then bib, then log. Each line of a
+  piece of a log gives just what the plain parser would, once and in order, which is a key or a
+  reason unless the line is blank or a comment. The six-byte records give those same keys back.
+- **The merge.** The streams that are merged are always sorted, and the result has exactly their
+  keys, in order, whatever their lengths.
+- **No read is lost on the way.** Each read of a piece goes to its batch if its bib is entered, and
+  otherwise to the unknown bibs, and each bad line is listed. Every runner is in one batch. Dealing a
+  batch gives each bib just its own reads, in order, and those and the unknown bibs together have
+  every read of the loaded pieces, once.
+- **Every read is used or has a true reason.** A read is used just if it gives the time at its
+  checkpoint, and no identical read already has. Each other one gets the reason that's true of it,
+  and is noted for set-aside.csv.
+- **Times.** A time is the finish, less the start or the gun, plus penalties. Each time at a
+  checkpoint is an official's, or from a read of the runner's there that wasn't voided or before
+  their start. The times are in course order at a possible pace, so nobody beats the fastest pace
+  over the course. That relies on the official times being possible, which is proved of every
+  corrections.txt that's accepted. With no corrections, if the first reads that could be reached from
+  the gun fit each other, those are the ones used.
+- **Who finishes.** A runner gets a time to rank only if their status is `finished`. That goes to
+  exactly those who aren't disqualified, have a time at the finish, have no doubtful checkpoint and
+  missed no more than is allowed. Each gap is rightly called missed, doubtful, excused or not
+  reached.
+- **The quick judge** gives just what the full one does, so all of that holds for it too.
+- **The order of the logs.** If two sets of logs saw a bib at the same checkpoints and times, the
+  runner gets the same status and times from both. Places depend only on the finishers' times and
+  entries, and not on their order.
+- **Places.** The ranking has each finisher once, in order of time. Each place, overall, by gender
+  and by age group, is one more than the number in that group who were faster. The places that
+  `explain` counts meet the same rule, so from the same finishers they're the same.
+- **Teams.** A team's scorers are its fastest finishers, and its score is the sum of their times. It
+  has a score just if it has enough of them, and its place is one more than the number of such teams
+  that were faster. That holds in the published list and in `explain`.
+- **No panics from input.** The code that reads the course, the corrections, the entry list and the
+  logs, and that packs the reads, can only stop at a `panic` that's written in it. Each of those names
+  what it assumes, such as that the names take less than a terabyte. That covers course, corrections,
+  input, source, entries, logs and parcel.stet, but not the code that they call.
+
+**Where the proofs stop.** These jobs join the proved parts, and are only tested:
+
+- Cutting a file into pieces that have each line once, running each piece and batch once on some
+  core, and filing each piece under its own log. The proof about the order of the logs supposes that
+  this was done, with the same entry list throughout.
+- Giving each core's judge the event's own course and logs, and collecting each batch's finishers,
+  both for the published files and for `explain`.
+- Turning text into values: an entry's cells, the course, the corrections and whose they are, and a
+  log's line that isn't written as `HH:MM:SS.mmm,BIB`.
+- Carrying a read's line number through to its row, and writing every row and total.
+
+**Also only tested**
+
 - Every report equals a slow, plain model's ([src/plain.tests](src/plain.tests)), on made-up and
-  generated events.
-- The quick ways to read logs and entries, judge a run and write a row agree with the plain ways, and
-  no log or entry list makes them panic.
-- Every line of a log that's a read is used or is in set-aside.csv, once.
-- The order of the logs, and of their lines, changes no result, and nor does the number of cores.
-- The reads that are used are the best of every possible choice, and in a made-up event nobody is
-  given a faster time than they ran.
-- The team scores, the files' formats, and that `explain` agrees with the published results, places
-  included.
+  generated events, and `explain` agrees with every published row.
+- Where the first reads don't fit, those that are used are the best of every possible choice. In a
+  made-up event, nobody is given a faster time than they ran.
+- Every line of a log that's a read is used or is in set-aside.csv, once. The order of the logs, and
+  of their lines, changes no report but that one, and the number of cores changes none.
+- Each team is listed once, and the order of teams, of age groups and of runners who tie.
+- The quick ways to read entries and write a row agree with the plain ways.
+
+**Checked at run time.** In the other modules, which merge, deal, judge, rank and write, and in
+pool.stet, which stores the names, an index or a sum that isn't proved safe is tested as it runs. If
+one failed, the program would stop with a panic rather than go on with a wrong value.
