@@ -168,6 +168,6 @@ and the lemmas in [src/proofs/](src/proofs). They're about calls that return.
 - Each team is listed once, and the order of teams, of age groups and of runners who tie.
 - The quick ways to read entries and write a row agree with the plain ways.
 
-**Checked at run time.** In the other modules, which merge, deal, judge, rank and write, and in
-pool.stet, which stores the names, an index or a sum that isn't proved safe is tested as it runs. If
-one failed, the program would stop with a panic rather than go on with a wrong value.
+**Checked at run time.** In the other modules, which hand out the pieces, store the names, merge,
+deal, judge, rank and write, an index or a sum that isn't proved safe is tested as it runs. If one
+failed, the program would stop with a panic rather than go on with a wrong value.
