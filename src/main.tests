@@ -203,6 +203,22 @@ test "what the quick reader of entries gives up on is refused with its reason" w
   })
 }
 
+test "corrections whose lines end in a lone CR are refused" with scenarios {
+  with_example(() => {
+    write_file("race/corrections.txt", "penalty 2 30 littering\rdisqualify 11 rode a scooter\r")
+    expect run_command("results race --out out")
+      == refused("corrections.txt:1: a line has to end with LF or CR LF")
+  })
+}
+
+test "a log whose lines end in a lone CR isn't taken for one long comment" with scenarios {
+  with_example(() => {
+    write_file("race/logs/hill.log", "# reader 4\r09:13:20.000,2\r09:13:31.000,1\r")
+    expect run_command("results race --out out").exit_code == 0
+    expect (read_file("out/set-aside.csv") else "").contains("hill.log,1,cut_off,,")
+  })
+}
+
 test "results that can't be written are an error" with scenarios {
   with_example(() => {
     write_file("out", "a file is in the way")
