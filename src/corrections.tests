@@ -49,3 +49,31 @@ test "official times must be possible, in whatever order they're written" {
   expect refusal("time 7 half 1:01:59 why") == "1: this time is too soon after the runner's wave"
   expect refusal("time 7 half 1:01:59 why\ntime 7 start 0:55:00 went early") == "accepted"
 }
+
+// Each of these starts a new line in some editor.
+table Ending     | text: Str  | is_allowed: Bool {
+  lf             | "\n"       | true
+  cr_lf          | "\r\n"     | true
+  cr             | "\r"       | false
+  vertical_tab   | "\u{b}"    | false
+  form_feed      | "\u{c}"    | false
+  next_line      | "\u{85}"   | false
+  line_mark      | "\u{2028}" | false
+  paragraph_mark | "\u{2029}" | false
+}
+
+test "however the lines end, every correction counts or the file is refused" (
+  lines: List<(Bool, Ending)>,
+) {
+  var text = ""
+  for (is_comment, ending) in lines {
+    text.add("{if is_comment { "# checked" } else { "penalty 7 1 littering" }}{ending.text}")
+  }
+
+  corrections = parse_for_two(text) catch _ {
+    expect lines.any(line => not line.1.is_allowed)
+    return
+  }
+
+  expect corrections.penalty(0) == 1000 * lines.count(line => not line.0)
+}

@@ -59,6 +59,27 @@ test "every line that's a read is accounted for once" (parts: List<Part>, log: L
   expect accounted_for == reads
 }
 
+table Ending | text: Str {
+  lf         | "\n"
+  cr_lf      | "\r\n"
+  cr         | "\r"
+}
+
+test "however the lines end, each read is in one that gives a key or a reason" (
+  lines: List<(Bool, Ending)>,
+) {
+  var text = "", with_reads = List<Int>()
+  for (is_comment, ending) in lines {
+    if not is_comment { with_reads.push(text.count("\n")) }
+    text.add("{if is_comment { "# reader 4" } else { "09:00:00.000,7" }}{ending.text}")
+  }
+
+  codes = keys_of(text, 0)
+  for index in with_reads {
+    expect codes[index] >= 0 or problem(codes[index]) is not none
+  }
+}
+
 fn expect_as_plain(bytes: [u8]) {
   lines = plain.parse_log("", bytes)
   good = lines.reads.sorted().map(read => "{read.line}={read.time}/{read.bib}")
