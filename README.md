@@ -23,7 +23,7 @@ output couldn't be written.
 
 [example/](example) has one of each file. Times are `H:MM:SS` with up to three decimals. For a race
 that crosses midnight, the hours run on to 47. Except in entries.csv, blank lines and lines that
-begin with `#` are skipped.
+begin with `#` are skipped. Lines end with LF or CR LF.
 
 **course.txt**
 

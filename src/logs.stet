@@ -27,16 +27,18 @@ pub spec fn is_code(code: Int, log: Int) -> Bool {
   }
 }
 
-// Each line is TIME,BIB. Only a blank line or a comment isn't counted as a read.
+// Each line is TIME,BIB. Only a blank line or a comment isn't counted as a read. A comment can't
+// have a CR inside it, since reads may follow that.
 fn parse_line(line: [u8], is_ended: Bool, log: LogNumber) -> Int {
   // A line that counts as a read gives a key of this log's, or else a reason.
-  claim (result == not_a_read) == (line.trim().size == 0 or line.trim()[0] == '#')
+  claim (result == not_a_read)
+    == (line.trim().size == 0 or (line.trim()[0] == '#' and not line.trim().has('\r')))
   claim is_code(result, log)
   claim never panics
   claim terminates
 
   text = line.trim()
-  if text.is_empty() or text[0] == '#' { return not_a_read }
+  if text.is_empty() or (text[0] == '#' and not text.has('\r')) { return not_a_read }
 
   // If a reader died while writing bib 1042, what's left would be a read for bib 10.
   if not is_ended { return cut_off }

@@ -19,7 +19,7 @@ pub fn parse_log(log: Str, bytes: [u8]) -> Lines {
   lines = (bytes.strip_prefix("\u{feff}") else bytes).split('\n').list()
   for index, whole_line in lines {
     text = whole_line.trim()
-    if text.is_empty() or text[0] == '#' { continue }
+    if text.is_empty() or (text[0] == '#' and not text.has('\r')) { continue }
     if index == lines.size - 1 {
       bad.push((index + 1, :cut_off))
     } else if text.cut(',') is (left, some(right))
