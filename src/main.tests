@@ -173,6 +173,24 @@ test "the evidence for a bib that isn't entered" with scenarios {
   })
 }
 
+test "someone who finished before their own wave's gun is put to an official" with scenarios {
+  with_example(() => {
+    write_file("race/logs/start.early", "08:30:10,10\n")
+    write_file("race/logs/bridge.early", "08:40:00,10\n")
+    write_file("race/logs/finish.early", "08:55:00,10\n")
+    summary = run_command("results race --out out").stdout
+    expect rows_of("overall").any(row => row[1] == "10" and row[7] == "in_doubt")
+    expect rows_of("missed").filter(row => row[0] == "10").map(row => "{row[3]} {row[4]}")
+      == ["start doubtful", "bridge doubtful", "hill missed", "finish doubtful"]
+
+    // They have no time further on, so they aren't counted against any mat.
+    expect summary.words().list().last_items(6) == ["2", "start", "1", "bridge", "2", "hill"]
+
+    write_file("race/corrections.txt", "time 10 start 08:30:10 went with an earlier wave\n")
+    expect evidence(10).contains("\nTime 00:24:50.000 = ")
+  })
+}
+
 fn refused(message: Str) -> CommandResult {
   CommandResult { exit_code: 2, stderr: "funrun: {message}\n" }
 }

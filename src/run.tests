@@ -52,6 +52,19 @@ test "cutting the course isn't forgiven as a failed mat" {
   expect run.status == :in_doubt and run.visits[2] == :doubtful
 }
 
+test "a finish that's too soon to be used is in doubt, until an official rules" {
+  reads = [at(0, 110), at(1, 120), at(3, 125)]
+  expect run_of(reads).status == :in_doubt
+  expect run_of(reads).visits == [:chip(110), :chip(120), :missed, :doubtful]
+  expect run_of(reads, [:void(3)]).status == :did_not_finish
+}
+
+test "a stray read at the finish leaves no doubt about someone who didn't get there" {
+  expect run_of([at(0, 50), at(3, 51)]).status == :did_not_start
+  expect run_of([at(0, 110), at(3, 111)]).status == :did_not_finish
+  expect run_of([at(0, 110), at(1, 120), at(3, 125), at(2, 150)]).status == :did_not_finish
+}
+
 test "runs that don't reach the finish" {
   expect run_of([]).status == :did_not_start
   expect run_of([at(0, 50)]).status == :did_not_start
