@@ -92,6 +92,20 @@ pub spec fn gap_at(
   if was_read and not rulings.has(:void(checkpoint)) { :doubtful } else { :missed }
 }
 
+// It's a read at the finish that's possible from an earlier one, and neither was thrown out.
+pub spec fn is_run_to_finish(
+  course: Course,
+  rulings: [Ruling],
+  reads: [Sighting],
+  arrival: Sighting,
+) -> Bool {
+  arrival.checkpoint == course.finish()
+    and not rulings.has(:void(arrival.checkpoint))
+    and any read in reads {
+      course.allows(read, arrival) and not rulings.has(:void(read.checkpoint))
+    }
+}
+
 pub spec fn have_same_reads(a: [Sighting], b: [Sighting]) -> Bool {
   (every read in a { b.has(read) }) and every read in b { a.has(read) }
 }

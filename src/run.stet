@@ -123,6 +123,16 @@ pub fn judge(course: Course, gun: Time, rulings: [Ruling], reads: [Sighting]) ->
       and not result.visits.has(:doubtful)
       and result.visits[1..].count(visit => visit is :missed) <= course.rules.may_miss)
 
+  // Whatever their gun, someone who was seen to run to the finish is never said not to have
+  // started. They're only said not to have finished if they were timed somewhere afterward.
+  claim every arrival in reads {
+    if is_run_to_finish(course, rulings, reads, arrival) {
+      result.status is not :did_not_start
+        and (result.status is not :did_not_finish
+          or any visit in result.visits { visit.time() is some(time) and time >= arrival.time })
+    }
+  }
+
   in_order = distinct(reads)
   visits = visits_of(course, gun, rulings, in_order)
 
