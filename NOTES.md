@@ -26,6 +26,7 @@
 - Of two equally long series of reads, the one that gets further is used, and then the earlier one, comparing from the end.
 - Of identical reads, the one in the log whose name sorts first is used, and then the one on the earlier line.
 - A runner's official times have to be possible from their gun and from each other, and there can be only one for a checkpoint. An official start may be before the gun, and then stands in for it.
+- A run with no time at the finish is `in_doubt` if the finish mat read the runner after they'd come round, and after any time that they have between the start and the finish. They've come round if they were read earlier in between, or at the start in time to run the course. Voided reads don't count.
 - An excused start is timed from the gun. A voided checkpoint counts as missed, unless it's excused or given a time. A runner's penalties add up.
 - `gun_time`, splits and legs leave out penalties. A leg is blank if the checkpoint before it has no time, except that the first leg may run from the gun.
 - Runners who tie are listed by bib, and teams by name. If teammates tie for the last scoring position, the lower bib scores.

@@ -68,7 +68,8 @@ line with no line ending is set aside, since `10` may be all that's left of `104
 - **Incomplete runs** are listed without a place, as `did_not_start`, `did_not_finish`,
   `missed_checkpoints` (more than `may-miss`), `disqualified` or `in_doubt`. A run is in doubt if a
   mat read the runner before they finished, but none of its reads fits, as when someone goes with an
-  earlier wave or cuts the course. An official settles it with `time`, `excuse` or `disqualify`.
+  earlier wave or cuts the course. That mat may be the finish itself. An official settles it with
+  `time`, `excuse`, `void` or `disqualify`.
 
 `results` prints the totals, and writes these files. Each is replaced whole, but one at a time, so
 run it again if it's interrupted. The disk needs room for all the new files beside the old ones.

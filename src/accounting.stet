@@ -128,7 +128,8 @@ pub inline fn Auditor.note(edit self, run: Run, first_slot: Size, edit totals: T
   totals.statuses[Int(run.status)] += 1
   if not run.is_complete() {
     for index, visit in run.visits {
-      totals.gaps[index] += Int(visit is :missed | :doubtful | :excused)
+      is_gap = visit is :missed | :doubtful | :excused
+      totals.gaps[index] += Int(is_gap and run.next_seen_after(index) is not none)
     }
   }
 

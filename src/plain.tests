@@ -271,7 +271,10 @@ fn summary(race: Course, runners: [Runner], set_aside: [Verdict], log_count: Int
 
   out.add("Runners with no time at a checkpoint, and one further on\n")
   for index, checkpoint in race.checkpoints[..race.finish()] {
-    gaps = runners.count(runner => runner.run.visits[index] is :missed | :doubtful | :excused)
+    gaps = runners.count(
+      runner => runner.run.visits[index].time() is none
+        and runner.run.visits[index + 1..].any(visit => visit.time() is not none)
+    )
     out.add(count(gaps, checkpoint.name))
   }
 

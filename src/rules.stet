@@ -68,9 +68,47 @@ pub spec fn reason_for(
 }
 
 // Each checkpoint that has no time says why.
-pub spec fn names_its_gaps(visits: [Visit], rulings: [Ruling], reads: [Sighting]) -> Bool {
+pub spec fn names_its_gaps(
+  visits: [Visit],
+  course: Course,
+  rulings: [Ruling],
+  reads: [Sighting],
+) -> Bool {
+  end = end_of_run(course, last_seen(visits), rulings, reads)
   every checkpoint, visit in visits {
-    visit.time() is not none or visit == gap_at(checkpoint, last_seen(visits), rulings, reads)
+    visit.time() is not none or visit == gap_at(checkpoint, end, rulings, reads)
+  }
+}
+
+// A run ends at its last time. If its finish is in doubt, it takes in every checkpoint and read.
+pub spec fn end_of_run(
+  course: Course,
+  last: Sighting?,
+  rulings: [Ruling],
+  reads: [Sighting],
+) -> Sighting? {
+  if not doubts_finish(course, last, rulings, reads) { return last }
+  Sighting { checkpoint: course.finish() + 1, time: clock.end_of_clock - 1 }
+}
+
+// The finish has no time, but its mat read the runner after they'd come round, and after any time
+// that they have between the start and the finish.
+pub spec fn doubts_finish(
+  course: Course,
+  last: Sighting?,
+  rulings: [Ruling],
+  reads: [Sighting],
+) -> Bool {
+  not rulings.has(:void(course.finish())) and any arrival in reads {
+    arrival.checkpoint == course.finish()
+      and (last is not some(seen)
+        or seen.checkpoint == 0
+        or (seen.checkpoint < arrival.checkpoint and seen.time < arrival.time))
+      and any read in reads {
+        not rulings.has(:void(read.checkpoint))
+          and (course.allows(read, arrival)
+            or (0 < read.checkpoint < arrival.checkpoint and read.time < arrival.time))
+      }
   }
 }
 
@@ -79,13 +117,8 @@ pub spec fn last_seen(visits: [Visit]) -> Sighting? {
   Sighting { time: try visits[checkpoint].time(), checkpoint: try Size.of(checkpoint) }
 }
 
-pub spec fn gap_at(
-  checkpoint: Int,
-  last: Sighting?,
-  rulings: [Ruling],
-  reads: [Sighting],
-) -> Visit {
-  furthest = last else return :not_reached
+pub spec fn gap_at(checkpoint: Int, end: Sighting?, rulings: [Ruling], reads: [Sighting]) -> Visit {
+  furthest = end else return :not_reached
   if not (0 <= checkpoint < furthest.checkpoint) { return :not_reached }
   if rulings.has(:excuse(checkpoint)) { return :excused }
   was_read = any read in reads { read.checkpoint == checkpoint and read.time <= furthest.time }
@@ -120,7 +153,7 @@ pub spec fn Run.is_settled(
 ) -> Bool {
   @visits.size == course.checkpoints.size
     and @has_reasons(gun, rulings, reads)
-    and names_its_gaps(@visits, rulings, reads)
+    and names_its_gaps(@visits, course, rulings, reads)
     and @adds_up(gun, rulings)
     and @status == status_of(@visits, course.rules.may_miss, rulings.has(:disqualify))
     and (@time is not none) == (@status is :finished)

@@ -14,9 +14,9 @@ pub type Visit =
   | chip(Time)
   | official(Time)
   | excused
-  | missed       // They were timed further on, and hadn't been read here.
-  | doubtful     // They were timed further on, and had been read here, but it doesn't fit.
-  | not_reached  // They weren't timed any further on.
+  | missed       // They got further, and hadn't been read here.
+  | doubtful     // They got this far, and had been read here, but it doesn't fit.
+  | not_reached  // Their run ended before here.
 
 pub fn Visit.time(self) -> Time? {
   if self is :chip(time) | :official(time) { time } else { none }
@@ -91,7 +91,7 @@ pub fn judge(course: Course, gun: Time, rulings: [Ruling], reads: [Sighting]) ->
 
   claim result.visits.size == course.checkpoints.size
   claim has_evidence(result.visits, gun, rulings, reads)
-  claim names_its_gaps(result.visits, rulings, reads)
+  claim names_its_gaps(result.visits, course, rulings, reads)
   claim result.adds_up(gun, rulings)
 
   // Nobody is given a time that couldn't have been run. The corrections' reader proves this `if`.
@@ -337,12 +337,12 @@ inline fn visit_firsts(
 }
 
 fn settle_gaps(edit visits: [Visit], course: Course, reads: [Sighting]) -> Status {
-  proved require has_no_gaps_yet(visits)
+  proved require has_no_gaps_yet(visits) and visits.size == course.checkpoints.size
 
-  claim have_same_times(visits, old visits) and names_its_gaps(visits, [], reads)
+  claim have_same_times(visits, old visits) and names_its_gaps(visits, course, [], reads)
   claim result == status_of(visits, course.rules.may_miss, false)
 
-  mark_gaps(edit visits, [], reads)
+  mark_gaps(edit visits, course, [], reads)
   status_of(visits, course.rules.may_miss, false)
 }
 
@@ -377,7 +377,7 @@ fn visits_of(course: Course, gun: Time, rulings: [Ruling], reads: [Sighting]) ->
   proved require route.is_by_time(reads)
 
   claim result.size == course.checkpoints.size
-  claim has_evidence(result, gun, rulings, reads) and names_its_gaps(result, rulings, reads)
+  claim has_evidence(result, gun, rulings, reads) and names_its_gaps(result, course, rulings, reads)
   claim if times_fit(course, gun, rulings) { is_possible_run(result, course, gun) }
   claim if rulings.is_empty() and are_usual(course, gun, reads) {
     has_first_reads(result, course, gun, reads)
@@ -385,7 +385,7 @@ fn visits_of(course: Course, gun: Time, rulings: [Ruling], reads: [Sighting]) ->
 
   var visits = official_visits(course, rulings)
   use_reads(edit visits, course, gun, rulings, reads)
-  mark_gaps(edit visits, rulings, reads)
+  mark_gaps(edit visits, course, rulings, reads)
   visits
 }
 
@@ -512,18 +512,23 @@ fn verdicts_of(reads: [Sighting], visits: [Visit], gun: Time, rulings: [Ruling])
 
 // A mat that failed is forgiven more readily than a read that doesn't fit. Someone who went with an
 // earlier wave, or cut the course, would otherwise gain by having the telling read set aside.
-fn mark_gaps(edit visits: [Visit], rulings: [Ruling], reads: [Sighting]) {
-  proved require has_no_gaps_yet(visits)
+fn mark_gaps(edit visits: [Visit], course: Course, rulings: [Ruling], reads: [Sighting]) {
+  proved require has_no_gaps_yet(visits) and visits.size == course.checkpoints.size
 
-  claim have_same_times(visits, old visits) and names_its_gaps(visits, rulings, reads)
+  claim have_same_times(visits, old visits) and names_its_gaps(visits, course, rulings, reads)
 
-  furthest = visits.find_last_where(visit => visit.time() is not none) else return
-  last_time = visits[furthest].time() else panic("that visit has a time")
-  for checkpoint in 0..furthest {
+  last = last_timed(visits)
+  end = if is_finish_in_doubt(course, last, rulings, reads) {
+    past_the_finish(course)
+  } else {
+    last else return
+  }
+
+  for checkpoint in 0..end.checkpoint {
     invariant every i, visit in old visits {
       visits[i]
         == if i < checkpoint and visit.time() is none {
-          gap_at(i, last_seen(old visits), rulings, reads)
+          gap_at(i, end, rulings, reads)
         } else {
           visit
         }
@@ -531,7 +536,7 @@ fn mark_gaps(edit visits: [Visit], rulings: [Ruling], reads: [Sighting]) {
 
     if visits[checkpoint].time() is not none { continue }
     was_read = not rulings.has(:void(checkpoint))
-      and reads.any(read => read.checkpoint == checkpoint and read.time <= last_time)
+      and reads.any(read => read.checkpoint == checkpoint and read.time <= end.time)
     visits[checkpoint] = if rulings.has(:excuse(checkpoint)) {
       :excused
     } else if was_read {
@@ -544,12 +549,52 @@ fn mark_gaps(edit visits: [Visit], rulings: [Ruling], reads: [Sighting]) {
   proof same_times_end_alike(visits, old visits)
 }
 
+fn last_timed(visits: [Visit]) -> Sighting? {
+  claim result == last_seen(visits)
+
+  checkpoint = try visits.find_last_where(visit => visit.time() is not none)
+  Sighting { checkpoint, time: try visits[checkpoint].time() }
+}
+
+// Every checkpoint and every read comes before this.
+fn past_the_finish(course: Course) -> Sighting {
+  Sighting { checkpoint: course.checkpoints.size, time: clock.end_of_clock - 1 }
+}
+
+// Someone who went with a much earlier wave, or cut the course, may have no read at the finish that
+// fits. But its mat also reads those who only pass it, as they start or on their way round.
+fn is_finish_in_doubt(
+  course: Course,
+  last: Sighting?,
+  rulings: [Ruling],
+  reads: [Sighting],
+) -> Bool {
+  claim result == doubts_finish(course, last, rulings, reads)
+
+  finish = course.finish()
+  if (last is some(seen) and seen.checkpoint >= finish) or rulings.has(:void(finish)) {
+    return false
+  }
+
+  at_finish = reads.filter(read => read.checkpoint == finish)
+  arrival = at_finish.max_by(read => read.time) else return false
+  if last is some(seen) and seen.checkpoint > 0 and seen.time >= arrival.time { return false }
+  reads.any(read => leads_to(course, read, arrival) and not rulings.has(:void(read.checkpoint)))
+}
+
+// The start may be beside the finish, so a read there has to leave time to run the course.
+fn leads_to(course: Course, read: Sighting, arrival: Sighting) -> Bool {
+  if read.checkpoint == 0 { return course.is_possible(read, arrival) }
+  read.checkpoint < arrival.checkpoint and read.time < arrival.time
+}
+
 // A missed start isn't counted against `may_miss`, since being timed from the gun is its own cost.
 fn status_of(visits: [Visit], may_miss: Size, is_disqualified: Bool) -> Status {
   require visits.size >= 2
 
   if is_disqualified { return :disqualified }
-  if visits[visits.size - 1].time() is none {
+  finish = visits[visits.size - 1]
+  if finish is :not_reached {
     return if visits.any(visit => visit.time() is not none) {
       :did_not_finish
     } else {
@@ -557,7 +602,7 @@ fn status_of(visits: [Visit], may_miss: Size, is_disqualified: Bool) -> Status {
     }
   }
 
-  if visits.has(:doubtful) { return :in_doubt }
+  if finish.time() is none or visits.has(:doubtful) { return :in_doubt }
   if visits[1..].count(visit => visit is :missed) > may_miss { return :missed_checkpoints }
   :finished
 }
