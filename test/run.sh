@@ -22,6 +22,13 @@ cp -R "$(dirname "$0")/../example" race
 expect_exit 0 "$PROGRAM" results race --out results/today
 expect_text results/today/overall.csv '1,1,Ada Okafor,F,F18-39,A,Harriers,finished,00:19:10.400'
 
+# An event needn't have corrections, but a link to some that have gone is a mistake.
+rm race/corrections.txt
+expect_exit 0 "$PROGRAM" results race --out results/uncorrected
+ln -s moved.txt race/corrections.txt
+expect_exit 2 "$PROGRAM" results race --out results/today
+expect_text err 'corrections.txt": no such file or folder'
+
 expect_exit 2 "$PROGRAM" results missing --out results
 expect_text err 'no such file or folder'
 
