@@ -17,7 +17,7 @@
 9. No log or entry list makes the program panic.
 
 ## Other rules
-- A mistake in course.txt, entries.csv or corrections.txt stops the run before anything is written. A bad line in a log doesn't, and is set aside.
+- A mistake in course.txt, entries.csv or corrections.txt stops the run before anything is written, and so does a broken link to one. A bad line in a log doesn't, and is set aside.
 - A lone CR or another kind of line break inside a line of course.txt or corrections.txt is a mistake, even in a comment. In a log, a comment with a CR inside it is a bad line.
 - A file in logs/ that isn't named for a checkpoint stops the run, unless its name begins with a dot. So does an `--out` inside logs/.
 - A log or entry list that changes while it's being read is read again, whole.

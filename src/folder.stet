@@ -27,7 +27,9 @@ pub fn load(folder: Path) -> Event {
     fail BadFile { file: "entries.csv", problem }
   }
 
-  rulings = io.read_text("{folder}/corrections.txt") catch io.Error { reason: :missing, .. } { "" }
+  // A broken link exists, and so is reported.
+  path: Path = "{folder}/corrections.txt"
+  rulings = if io.exists(path) { io.read_text(path) } else { "" }
   corrected = corrections.parse(rulings, race, entered) catch problem {
     fail BadFile { file: "corrections.txt", problem }
   }
