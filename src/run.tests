@@ -125,6 +125,41 @@ test "every time has evidence, in course order and at a possible pace" (
   if run.time is some(time) { expect time >= 30 }
 }
 
+type Few = List<(Mat, Tick)> where it.size <= 8
+
+// The claims would allow a corrected runner's good reads to be set aside as out of sequence.
+test "with corrections, as many reads are used as can fit" (
+  ticks: Few,
+  voided: Mat?,
+  timed: (Mat, Tick)?,
+) {
+  reads = ticks.map(((mat, tick)) => at(mat, 90 + 5 * tick))
+  var rulings: List<Ruling> = [:penalty(5)], officials = List<Sighting>(), start = gun
+  if voided is some(mat) { rulings.push(:void(mat)) }
+  if timed is some((mat, tick)) {
+    official = at(mat, if mat == 0 { 90 + tick } else { gun + 10 * mat + 3 * tick })
+    rulings.push(:time(official))
+    officials.push(official)
+    if mat == 0 { start = official.time }
+  }
+
+  var most = 0
+  for subset in 0..1 << reads.size {
+    var chosen = List<Sighting>()
+    for i, read in reads {
+      if (subset >> i) & 1 == 1 and voided != read.checkpoint { chosen.push(read) }
+    }
+
+    series = (chosen + officials).sorted_by(seen => seen.checkpoint)
+    leads = [start].list() + series.map(seen => seen.time - 10 * seen.checkpoint)
+    if leads.is_sorted() and Set.of(series.map(seen => seen.checkpoint)).size == series.size {
+      most = max(most, chosen.size)
+    }
+  }
+
+  expect run_of(reads, rulings).verdicts.count(verdict => verdict is :used) == most
+}
+
 test "a Judge gives what `judge` does, for one runner after another" (
   runners: List<(List<(Mat, Tick)>, Bool)>,
 ) {
