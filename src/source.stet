@@ -4,7 +4,7 @@ must only panic explicitly
 
 import io
 
-// A pipe can only be read once, and a file that's being written has to be read in one go.
+// A file that's being written, or that doesn't give its size, has to be read in one go.
 pub type Source = on_disk(path: Path, stat: io.Stat, size: Size) | in_memory(List<u8>)
 
 pub fn open(path: Path) -> Source {
