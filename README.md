@@ -119,9 +119,10 @@ and the lemmas in [src/proofs/](src/proofs). They're about calls that return.
   otherwise to the unknown bibs, and each bad line is listed. Every runner is in one batch. Dealing a
   batch gives each bib just its own reads, in order, and those and the unknown bibs together have
   every read of the loaded pieces, once.
-- **Every read is used or has a true reason.** A read is used just if it gives the time at its
-  checkpoint, and no identical read already has. Each other one gets the reason that's true of it,
-  and is noted for set-aside.csv.
+- **Every read is used or has a reason.** A read is used just if it gives the time at its
+  checkpoint, and no identical read already has. Each other one is noted for set-aside.csv, with a
+  reason. That reason is true, except that `out_of_sequence` is only proved to mean that no other
+  applies.
 - **Times.** A time is the finish, less the start or the gun, plus penalties. Each time at a
   checkpoint is an official's, or from a read of the runner's there that wasn't voided or before
   their start. The times are in course order at a possible pace, so nobody beats the fastest pace
@@ -130,8 +131,10 @@ and the lemmas in [src/proofs/](src/proofs). They're about calls that return.
   the gun fit each other, those are the ones used.
 - **Who finishes.** A runner gets a time to rank only if their status is `finished`. That goes to
   exactly those who aren't disqualified, have a time at the finish, have no doubtful checkpoint and
-  missed no more than is allowed. Each gap is rightly called missed, doubtful, excused or not
-  reached.
+  missed no more than is allowed. Each gap is called missed, doubtful, excused or not reached by the
+  rules above. Someone whose reads show a possible run to the finish is never `did_not_start`,
+  whatever their wave, and is only `did_not_finish` if they were timed on the course afterward.
+  None of this can tell a stray read at the finish from a real one: see [NOTES.md](NOTES.md).
 - **The quick judge** gives just what the full one does, so all of that holds for it too.
 - **The order of the logs.** If two sets of logs saw a bib at the same checkpoints and times, the
   runner gets the same status and times from both. Places depend only on the finishers' times and
@@ -161,12 +164,15 @@ and the lemmas in [src/proofs/](src/proofs). They're about calls that return.
 **Also only tested**
 
 - Every report equals a slow, plain model's ([src/plain.tests](src/plain.tests)), on made-up and
-  generated events, and `explain` agrees with every published row.
-- Where the first reads don't fit, those that are used are the best of every possible choice. In a
-  made-up event, nobody is given a faster time than they ran.
+  generated events, and `explain` agrees with every published row. The model uses the program's own
+  judge, and its readers of times, the course and the corrections, so those have tests of their own.
+- Where a runner has corrections or their first reads don't fit, as many reads are used as can fit,
+  so none is `out_of_sequence` needlessly. In a made-up event, nobody is given a faster time than
+  they ran.
 - Every line of a log that's a read is used or is in set-aside.csv, once. The order of the logs, and
   of their lines, changes no report but that one, and the number of cores changes none.
-- Each team is listed once, and the order of teams, of age groups and of runners who tie.
+- Each team is listed once, and so is each finisher in their age group. Teams, age groups and runners
+  who tie are in the right order.
 - The quick ways to read entries and write a row agree with the plain ways.
 
 **Checked at run time.** In the other modules, which hand out the pieces, store the names, merge,
