@@ -191,6 +191,139 @@ test "someone who finished before their own wave's gun is put to an official" wi
   })
 }
 
+// Bib 1 runs the example's course in 20:00. Bib 2 gets to the bridge, and the two texts are added
+// to the later logs.
+fn with_two_runners(hill: Str, finish: Str, scene: fn()) {
+  scenarios.run(main, autostart: false, () => {
+    write_file(
+      "race/course.txt",
+      """
+        checkpoint start 0
+        checkpoint bridge 2000
+        checkpoint hill 3500
+        checkpoint finish 5000
+        wave A 09:00:00
+        wave B 09:05:00
+        may-miss 1
+        """,
+    )
+    write_file(
+      "race/entries.csv",
+      "bib,name,gender,age,wave,team\n1,Runner One,F,34,A,\n2,Runner Two,F,35,A,\n",
+    )
+    write_file("race/logs/start.log", "09:00:05.000,1\n09:00:10.000,2\n")
+    write_file("race/logs/bridge.log", "09:08:00.000,1\n09:10:00.000,2\n")
+    write_file("race/logs/hill.log", "09:14:00.000,1\n{hill}")
+    write_file("race/logs/finish.log", "09:20:05.000,1\n{finish}")
+    scene()
+  })
+}
+
+test "a finish is in doubt if a missed mat read the runner afterward" with scenarios {
+  with_two_runners("09:17:30.000,2\n", "09:16:10.000,2\n", () => {
+    expect evidence(2) == """
+      Bib 2: Runner Two, F30-39, wave A at 09:00:00.000
+      Not placed: a checkpoint's reads don't fit the run, so an official has to rule.
+
+      Checkpoint  Evidence  Clock         Split         Leg
+      start       chip      09:00:10.000
+      bridge      chip      09:10:00.000  00:09:50.000  00:09:50.000
+      hill        doubtful
+      finish      chip      09:16:10.000  00:16:00.000
+
+      Read at       Log line      Verdict
+      09:00:10.000  start.log:2   used
+      09:10:00.000  bridge.log:2  used
+      09:16:10.000  finish.log:2  used
+      09:17:30.000  hill.log:2    out_of_sequence: it doesn't fit the run in course order at a possible pace
+
+      """
+
+    write_file("race/corrections.txt", "excuse 2 hill walked home over the mat\n")
+    expect evidence(2) == """
+      Bib 2: Runner Two, F30-39, wave A at 09:00:00.000
+      Time 00:16:00.000 = finish 09:16:10.000 - start 09:00:10.000
+      Place 1 of 2, 1 in F, 1 in F30-39
+
+      Checkpoint  Evidence  Clock         Split         Leg
+      start       chip      09:00:10.000
+      bridge      chip      09:10:00.000  00:09:50.000  00:09:50.000
+      hill        excused
+      finish      chip      09:16:10.000  00:16:00.000
+
+      Corrections
+      corrections.txt:1  excuse 2 hill walked home over the mat
+
+      Read at       Log line      Verdict
+      09:00:10.000  start.log:2   used
+      09:10:00.000  bridge.log:2  used
+      09:16:10.000  finish.log:2  used
+      09:17:30.000  hill.log:2    out_of_sequence: it doesn't fit the run in course order at a possible pace
+
+      """
+  })
+}
+
+test "a finish after a missed mat is in doubt if it's read again much later" with scenarios {
+  with_two_runners("", "09:16:10.000,2\n09:25:00.000,2\n", () => {
+    expect evidence(2) == """
+      Bib 2: Runner Two, F30-39, wave A at 09:00:00.000
+      Not placed: a checkpoint's reads don't fit the run, so an official has to rule.
+
+      Checkpoint  Evidence  Clock         Split         Leg
+      start       chip      09:00:10.000
+      bridge      chip      09:10:00.000  00:09:50.000  00:09:50.000
+      hill        doubtful
+      finish      chip      09:16:10.000  00:16:00.000
+
+      Read at       Log line      Verdict
+      09:00:10.000  start.log:2   used
+      09:10:00.000  bridge.log:2  used
+      09:16:10.000  finish.log:2  used
+      09:25:00.000  finish.log:3  repeat: an earlier read at the checkpoint was used
+
+      """
+  })
+}
+
+test "a finish that's read again exactly a minute later raises no doubt" with scenarios {
+  with_two_runners("", "09:16:10.000,2\n09:17:10.000,2\n", () => {
+    // Neither of these is a mistake.
+    write_file("race/logs/hill.b", "# spare mat\n09:1")
+    write_file("race/corrections.txt.bak", "disqualify 2 a slip\n")
+    expect evidence(2) == """
+      Bib 2: Runner Two, F30-39, wave A at 09:00:00.000
+      Time 00:16:00.000 = finish 09:16:10.000 - start 09:00:10.000
+      Place 1 of 2, 1 in F, 1 in F30-39
+
+      Checkpoint  Evidence  Clock         Split         Leg
+      start       chip      09:00:10.000
+      bridge      chip      09:10:00.000  00:09:50.000  00:09:50.000
+      hill        missed
+      finish      chip      09:16:10.000  00:16:00.000
+
+      Read at       Log line      Verdict
+      09:00:10.000  start.log:2   used
+      09:10:00.000  bridge.log:2  used
+      09:16:10.000  finish.log:2  used
+      09:17:10.000  finish.log:3  repeat: an earlier read at the checkpoint was used
+
+      """
+  })
+}
+
+test "a dropout whose finish is in doubt takes no place and scores for no team" with scenarios {
+  with_example(() => {
+    write_file("race/logs/hill.late", "09:27:00.000,4\n")
+    expect run_command("results race --out out").exit_code == 0
+    expect rows_of("overall").any(row => row[0] == "" and row[1] == "4" and row[7] == "in_doubt")
+    expect not rows_of("age-groups").any(row => row[2] == "4")
+    expect rows_of("teams").map(row => row.join(",")).has(",Bakers,,1,3")
+    expect rows_of("missed").filter(row => row[0] == "4").map(row => row.join(","))
+      == ["4,Dev Patel,in_doubt,hill,doubtful,bridge,09:13:02.000,finish,09:25:32.000"]
+  })
+}
+
 fn refused(message: Str) -> CommandResult {
   CommandResult { exit_code: 2, stderr: "funrun: {message}\n" }
 }
