@@ -125,6 +125,12 @@ pub spec fn gap_at(checkpoint: Int, end: Sighting?, rulings: [Ruling], reads: [S
   if was_read and not rulings.has(:void(checkpoint)) { :doubtful } else { :missed }
 }
 
+// It's between the start and the finish, and there's no time at it, or between it and the finish.
+pub spec fn is_in_last_gap(visits: [Visit], checkpoint: Int) -> Bool {
+  0 < checkpoint < visits.size - 1
+    and every later in checkpoint..visits.size - 1 { visits[later].time() is none }
+}
+
 // It's a read at the finish that's possible from an earlier one, and neither was thrown out.
 pub spec fn is_run_to_finish(
   course: Course,

@@ -123,6 +123,22 @@ pub fn judge(course: Course, gun: Time, rulings: [Ruling], reads: [Sighting]) ->
       and not result.visits.has(:doubtful)
       and result.visits[1..].count(visit => visit is :missed) <= course.rules.may_miss)
 
+  // Nobody is placed by a chip's finish while their reads say that they may still have been
+  // running. If they skipped a mat on the way in, it never read them, and they'd left the finish
+  // within a minute.
+  claim if result.time is not none and result.visits.last() is some(:chip(finish)) {
+    every skipped in 1..course.finish() {
+      if is_in_last_gap(result.visits, skipped)
+          and not rulings.has(:void(skipped))
+          and not rulings.has(:excuse(skipped)) {
+        every read in reads {
+          read.checkpoint != skipped
+            and (read.checkpoint != course.finish() or read.time <= finish + 60_000)
+        }
+      }
+    }
+  }
+
   // Whatever their gun, someone who was seen to run to the finish is never said not to have
   // started. They're only said not to have finished if they were timed somewhere afterward.
   claim every arrival in reads {

@@ -65,6 +65,32 @@ test "a stray read at the finish leaves no doubt about someone who didn't get th
   expect run_of([at(0, 110), at(1, 120), at(3, 125), at(2, 150)]).status == :did_not_finish
 }
 
+test "a finish is questioned by reads after it, at each mat that was missed on the way in" {
+  reads = [at(0, 110), at(3, 170)]
+  (again, too_late) = (at(3, 60_170), at(3, 60_171))
+  expect run_of(reads + [again]).visits[1..3] == [:missed, :missed]
+  expect run_of(reads + [again, too_late]).visits[1..3] == [:doubtful, :doubtful]
+  expect run_of(reads + [at(1, 171)]).visits[1..3] == [:doubtful, :missed]
+  expect run_of(reads + [at(2, 171)]).visits[1..3] == [:missed, :doubtful]
+
+  // The start isn't such a mat, and nor is one that has a time between it and the finish.
+  expect run_of([at(3, 170), at(0, 190), too_late]).visits[0] == :missed
+  expect run_of(reads + [at(2, 150), at(1, 190), too_late]).time == 60
+  expect run_of(reads + [at(1, 190), too_late], [:time(at(2, 150))]).time == 60
+}
+
+test "each of the usual corrections settles a finish that may be stray" {
+  reads = [at(0, 110), at(1, 130), at(3, 170), each(at(2, 180), at(3, 70_000))]
+  expect run_of(reads).status == :in_doubt
+  expect run_of(reads, [:penalty(5), :excuse(1)]).status == :in_doubt
+  expect run_of(reads, [:excuse(2)]).time == 60
+  expect run_of(reads, [:void(2)]).time == 60
+  expect run_of(reads, [:time(at(2, 150))]).time == 60
+  expect run_of(reads, [:time(at(3, 170))]).time == 60
+  expect run_of(reads, [:void(3)]).status == :did_not_finish
+  expect run_of(reads, [:disqualify]).status == :disqualified
+}
+
 test "runs that don't reach the finish" {
   expect run_of([]).status == :did_not_start
   expect run_of([at(0, 50)]).status == :did_not_start
