@@ -1,7 +1,6 @@
 # Notes
 
 ## Open questions
-- Should a run be in doubt when its finish may be a stray read? On a course that passes near the finish, with `may-miss` above 0, a read there that's at a possible pace counts as the finish if the runner then drops out, or a later mat misses them. On the example's course, start 9:00:10, bridge 9:10:00, finish 9:16:10 and hill 9:17:30 is placed with 16:00, and so is the same run with a second finish at 9:25:00 in place of the hill. The same reads could come from a finisher who crossed a mat on the way home, and doubting them all would hold up those places. `may-miss 0` rules out these two.
 - SPEC.md doesn't say whether a race is ranked by chip time or by gun time. It's ranked by chip time here, and the gun time is printed beside it.
 - SPEC.md doesn't say what happens to a runner who goes with an earlier wave. They're `in_doubt`, with no place, until an official rules. A race that allows it would need a `time` correction for each one's start. But if the start mat missed them and their other reads are possible from their own gun, nothing shows it, and they gain the gap between the waves. So does one whose start is excused or voided. Should a missed start need an official too?
 - SPEC.md doesn't say that the readers' clocks may disagree. They're taken to be in step, and no correction shifts a whole log.
@@ -18,6 +17,7 @@
 7. The evidence shown for a runner gives the same result as the published one.
 8. A time is the finish, less the start, plus penalties, and a team's score is the sum of its fastest finishers' times.
 9. No log or entry list makes the program panic.
+10. Nobody whose finish is in doubt by README.md's rule for stray finishes takes a place or scores for a team until an official rules.
 
 ## Other rules
 - A mistake in course.txt, entries.csv or corrections.txt stops the run before anything is written, and so does a broken link to one. A bad line in a log doesn't, and is set aside.

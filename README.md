@@ -70,6 +70,12 @@ line with no line ending is set aside, since `10` may be all that's left of `104
   mat read the runner before they finished, but none of its reads fits, as when someone goes with an
   earlier wave or cuts the course. That mat may be the finish itself. An official settles it with
   `time`, `excuse`, `void` or `disqualify`.
+- **Stray finishes.** Where the course passes near the finish, its mat may read someone who is still
+  on their way round. So if the finish time is the chip's, a missed checkpoint after the start that
+  isn't voided, and has no time between it and the finish, is `doubtful` if its own mat read the
+  runner after that finish time, or the finish mat read them again more than 60 seconds after it.
+  The run is then `in_doubt` too, and is settled in the same way. Other stray finishes can't be told
+  from real ones, so a dropout who is never read again may still be placed if `may-miss` allows it.
 
 `results` prints the totals, and writes these files. Each is replaced whole, but one at a time, so
 run it again if it's interrupted. The disk needs room for all the new files beside the old ones.
@@ -134,7 +140,7 @@ and the lemmas in [src/proofs/](src/proofs). They're about calls that return.
   missed no more than is allowed. Each gap is called missed, doubtful, excused or not reached by the
   rules above. Someone whose reads show a possible run to the finish is never `did_not_start`,
   whatever their wave, and is only `did_not_finish` if they were timed on the course afterward.
-  None of this can tell a stray read at the finish from a real one: see [NOTES.md](NOTES.md).
+  Nobody whose finish is in doubt by the rule for stray finishes gets a time to rank.
 - **The quick judge** gives just what the full one does, so all of that holds for it too.
 - **The order of the logs.** If two sets of logs saw a bib at the same checkpoints and times, the
   runner gets the same status and times from both. Places depend only on the finishers' times and

@@ -76,7 +76,7 @@ pub spec fn names_its_gaps(
 ) -> Bool {
   end = end_of_run(course, last_seen(visits), rulings, reads)
   every checkpoint, visit in visits {
-    visit.time() is not none or visit == gap_at(checkpoint, end, rulings, reads)
+    visit.time() is not none or visit == gap_at(visits, checkpoint, end, rulings, reads)
   }
 }
 
@@ -117,12 +117,30 @@ pub spec fn last_seen(visits: [Visit]) -> Sighting? {
   Sighting { time: try visits[checkpoint].time(), checkpoint: try Size.of(checkpoint) }
 }
 
-pub spec fn gap_at(checkpoint: Int, end: Sighting?, rulings: [Ruling], reads: [Sighting]) -> Visit {
+pub spec fn gap_at(
+  visits: [Visit],
+  checkpoint: Int,
+  end: Sighting?,
+  rulings: [Ruling],
+  reads: [Sighting],
+) -> Visit {
   furthest = end else return :not_reached
   if not (0 <= checkpoint < furthest.checkpoint) { return :not_reached }
   if rulings.has(:excuse(checkpoint)) { return :excused }
   was_read = any read in reads { read.checkpoint == checkpoint and read.time <= furthest.time }
-  if was_read and not rulings.has(:void(checkpoint)) { :doubtful } else { :missed }
+  is_questioned = was_read or hints_at_stray_finish(visits, checkpoint, reads)
+  if is_questioned and not rulings.has(:void(checkpoint)) { :doubtful } else { :missed }
+}
+
+// The checkpoint was skipped on the way to a chip's finish. But its mat read the runner after that,
+// or the finish mat did more than 60 seconds after it.
+pub spec fn hints_at_stray_finish(visits: [Visit], checkpoint: Int, reads: [Sighting]) -> Bool {
+  visits.last() is some(:chip(finish))
+    and is_in_last_gap(visits, checkpoint)
+    and any read in reads {
+      (read.checkpoint == checkpoint and read.time > finish)
+        or (read.checkpoint == visits.size - 1 and read.time - finish > 60_000)
+    }
 }
 
 // It's between the start and the finish, and there's no time at it, or between it and the finish.

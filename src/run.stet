@@ -15,7 +15,7 @@ pub type Visit =
   | official(Time)
   | excused
   | missed       // They got further, and hadn't been read here.
-  | doubtful     // They got this far, and had been read here, but it doesn't fit.
+  | doubtful     // A read here doesn't fit, or their finish may be a stray read from before here.
   | not_reached  // Their run ended before here.
 
 pub fn Visit.time(self) -> Time? {
@@ -544,18 +544,19 @@ fn mark_gaps(edit visits: [Visit], course: Course, rulings: [Ruling], reads: [Si
     invariant every i, visit in old visits {
       visits[i]
         == if i < checkpoint and visit.time() is none {
-          gap_at(i, end, rulings, reads)
+          gap_at(old visits, i, end, rulings, reads)
         } else {
           visit
         }
     }
 
     if visits[checkpoint].time() is not none { continue }
-    was_read = not rulings.has(:void(checkpoint))
-      and reads.any(read => read.checkpoint == checkpoint and read.time <= end.time)
+    is_doubtful = not rulings.has(:void(checkpoint))
+      and (reads.any(read => read.checkpoint == checkpoint and read.time <= end.time)
+        or may_be_still_ahead(visits, checkpoint, reads))
     visits[checkpoint] = if rulings.has(:excuse(checkpoint)) {
       :excused
-    } else if was_read {
+    } else if is_doubtful {
       :doubtful
     } else {
       :missed
@@ -563,6 +564,24 @@ fn mark_gaps(edit visits: [Visit], course: Course, rulings: [Ruling], reads: [Si
   }
 
   proof same_times_end_alike(visits, old visits)
+}
+
+// How long the finish mat may go on reading a finisher without raising a doubt.
+const linger_ms = 60_000
+
+// Where the course passes near the finish, its mat may read someone who still has this checkpoint
+// to come. Says whether their reads after the finish time suggest that.
+fn may_be_still_ahead(visits: [Visit], checkpoint: Size, reads: [Sighting]) -> Bool {
+  claim result == hints_at_stray_finish(visits, checkpoint, reads)
+
+  some(:chip(time)) = visits.last() else return false
+  finish = visits.size - 1
+  0 < checkpoint < finish
+    and reads.any(
+      read => (read.checkpoint == checkpoint and read.time > time)
+        or (read.checkpoint == finish and read.time > time + linger_ms)
+    )
+    and visits[checkpoint..finish].all(visit => visit.time() is none)
 }
 
 fn last_timed(visits: [Visit]) -> Sighting? {

@@ -74,7 +74,8 @@ test "a finish is questioned by reads after it, at each mat that was missed on t
   expect run_of(reads + [at(2, 171)]).visits[1..3] == [:missed, :doubtful]
 
   // The start isn't such a mat, and nor is one that has a time between it and the finish.
-  expect run_of([at(3, 170), at(0, 190), too_late]).visits[0] == :missed
+  expect run_of([at(3, 170), at(0, 190)]).visits[0] == :missed
+  expect run_of([at(3, 170), too_late]).visits[0] == :missed
   expect run_of(reads + [at(2, 150), at(1, 190), too_late]).time == 60
   expect run_of(reads + [at(1, 190), too_late], [:time(at(2, 150))]).time == 60
 }
