@@ -370,6 +370,38 @@ test "a log whose lines end in a lone CR isn't taken for one long comment" with 
   })
 }
 
+fn refused_log(name: Str) -> CommandResult {
+  refused(
+    "logs/{name}: no line gives a time and a bib, so save it as UTF-8, "
+      + "with lines such as 09:19:11.400,1042 that end with LF or CR LF"
+  )
+}
+
+fn expect_both_refuse(refusal: CommandResult) {
+  expect run_command("explain race 2") == refusal
+  expect run_command("results race --out out") == refusal
+  for report in ["overall", "age-groups", "teams", "splits", "missed", "set-aside"] {
+    expect read_file("out/{report}.csv") is none
+  }
+}
+
+test "a log with CR endings, or with its columns swapped, is refused" with scenarios {
+  with_two_runners("09:15:00.000,2\n", "", () => {
+    text = each("# right mat\r09:19:00.000,2\r", "2,09:19:00.000\n")
+    write_file("race/logs/finish.right.log", text)
+    expect_both_refuse(refused_log("finish.right.log"))
+  })
+}
+
+test "logs in UTF-16 are refused, by the name that sorts first" with scenarios {
+  with_example(() => {
+    var bytes: List<u8> = [0xff, 0xfe]
+    for byte in "09:19:00.000,2\r\n".bytes { bytes.extend([byte, 0]) }
+    for name in ["start.b", "finish.b", "hill.b"] { write_file("race/logs/{name}", bytes) }
+    expect_both_refuse(refused_log("finish.b"))
+  })
+}
+
 test "results that can't be written are an error" with scenarios {
   with_example(() => {
     write_file("out", "a file is in the way")
