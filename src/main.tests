@@ -430,6 +430,7 @@ test "an invented event has results, and never replaces a real one" with scenari
 fn expect_plain_results(files: [File]) {
   scenarios.run(main, autostart: false, () => {
     for file in files { write_file("race/{file.name}", file.text) }
+    if plain.first_refused(files) is some(log) { return expect_both_refuse(refused_log(log)) }
     summary = run_command("results race --out out").stdout
     for name, text in plain.results(files) {
       expect (if name == "summary" { summary } else { read_file("out/{name}") else "" }) == text
@@ -446,12 +447,25 @@ test "an odd event's results are the plain model's" (seed: u32) with scenarios {
   expect_plain_results(odd_event(edit rng))
 }
 
+test "whatever its logs hold, an event is refused just when the plain model says" (
+  logs: [plain.Scraps; 3],
+) with scenarios {
+  var files = invent.invent(2, 1).files
+  for i, mat in ["start", "finish", "5k"] {
+    files.push(File { name: "logs/{mat}.extra", text: plain.log_of(logs[i]) })
+  }
+
+  expect_plain_results(files)
+}
+
 // The proofs cover the places, given the finishers. This covers collecting those from each batch.
 test "in an odd event, explain agrees with every published row" (seed: u32) with scenarios {
   set_time_limit(120s)
   var rng = random.new(seed)
   scenarios.run(main, autostart: false, () => {
-    for file in odd_event(edit rng) { write_file("race/{file.name}", file.text) }
+    files = odd_event(edit rng)
+    for file in files { write_file("race/{file.name}", file.text) }
+    if plain.first_refused(files) is some(log) { return expect_both_refuse(refused_log(log)) }
     expect run_command("results race --out out").exit_code == 0
     (overall, teams) = (rows_of("overall"), rows_of("teams"))
     finishers = overall.count(row => row[7] == "finished")

@@ -35,6 +35,36 @@ pub fn parse_log(log: Str, bytes: [u8]) -> Lines {
   Lines { reads, bad }
 }
 
+pub fn is_refused(log: [u8]) -> Bool {
+  lines = parse_log("", log)
+  has_inner_cr =
+    (log.strip_prefix("\u{feff}") else log).split('\n').any(line => line.trim().has('\r'))
+  lines.reads.is_empty() and (has_inner_cr or lines.bad.any(bad => bad.1 is :unreadable))
+}
+
+// Returns the name of the log that stops the run, if one does.
+pub fn first_refused(files: [File]) -> Text? {
+  logs = files.filter(file => file.name.starts_with("logs/") and is_refused(file.text))
+  logs.map(file => Text(file.name.trim_prefix("logs/"))).min()
+}
+
+// What a log that may have no read is made of.
+pub table Scrap | text: Str {
+  good          | "09:19:00.000,1\n"
+  unknown_bib   | "9:19:00,404\r\n"
+  swapped       | "1,09:19:00.000\n"
+  unended       | "09:19:00.000,1"
+  comment       | "# a mat"
+  lf            | "\n"
+  cr            | "\r"
+  space         | " "
+  order_mark    | "\u{feff}"
+}
+
+pub type Scraps = List<Scrap> where it.size <= 5
+
+pub fn log_of(scraps: [Scrap]) -> Text { scraps.map(scrap => scrap.text).join("") }
+
 data Runner {
   bib: Int,
   name: Text,
