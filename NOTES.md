@@ -4,7 +4,6 @@
 - SPEC.md doesn't say whether a race is ranked by chip time or by gun time. It's ranked by chip time here, and the gun time is printed beside it.
 - SPEC.md doesn't say what happens to a runner who goes with an earlier wave. They're `in_doubt`, with no place, until an official rules. A race that allows it would need a `time` correction for each one's start. But if the start mat missed them and their other reads are possible from their own gun, nothing shows it, and they gain the gap between the waves. So does one whose start is excused or voided. Should a missed start need an official too?
 - SPEC.md doesn't say that the readers' clocks may disagree. They're taken to be in step, and no correction shifts a whole log.
-- Should a log with no readable line stop the run? One that's in UTF-16, or has CR endings, is set aside line by line, and shows only in the totals and set-aside.csv.
 - Should slips in keeping the corrections be caught? A file with another name, such as Corrections.txt, is ignored without a word, and a penalty that's pasted twice counts twice.
 
 ## Rules that must always hold
@@ -18,10 +17,12 @@
 8. A time is the finish, less the start, plus penalties, and a team's score is the sum of its fastest finishers' times.
 9. No log or entry list makes the program panic.
 10. Nobody whose finish is in doubt by README.md's rule for stray finishes takes a place or scores for a team until an official rules.
+11. Whether a log is refused doesn't depend on its size, where its good line comes, or the order of the logs.
 
 ## Other rules
-- A mistake in course.txt, entries.csv or corrections.txt stops the run before anything is written, and so does a broken link to one. A bad line in a log doesn't, and is set aside.
+- A mistake in course.txt, entries.csv or corrections.txt stops the run before anything is written, and so does a broken link to one. A bad line in a log that has a good one doesn't, and is set aside.
 - A lone CR or another kind of line break inside a line of course.txt or corrections.txt is a mistake, even in a comment. In a log, a comment with a CR inside it is a bad line.
+- A cut-off last line never counts as a log's good line, even if it looks whole. A CR is in the middle of a line only if there's more than white space on each side of it, so a log whose only line is a read and a CR is taken to be cut off, and is accepted.
 - A file in logs/ that isn't named for a checkpoint stops the run, unless its name begins with a dot. So does an `--out` inside logs/.
 - A log or entry list that changes while it's being read is read again, whole.
 - If one of the reports can't be opened for writing, none is replaced.

@@ -45,6 +45,12 @@ The last four are optional, and are shown with their defaults.
 `finish.left.log`, and has a line such as `09:19:11.400,1042` for each read, in any order. A last
 line with no line ending is set aside, since `10` may be all that's left of `1042`.
 
+A log in which no line gives a time and a bib, entered or not, is refused if it has an unreadable
+line or a line with a CR in the middle, as one in UTF-16, with CR endings or with its columns swapped
+does. Of several such logs, the one whose name sorts first is reported. A log may be empty, or have
+only blank lines, comments and a cut-off last line. If it has one good line, its bad ones are just
+set aside.
+
 **corrections.txt** is optional. Each line ends with a reason.
 
 | Line | Meaning |
@@ -125,6 +131,9 @@ and the lemmas in [src/proofs/](src/proofs). They're about calls that return.
   otherwise to the unknown bibs, and each bad line is listed. Every runner is in one batch. Dealing a
   batch gives each bib just its own reads, in order, and those and the unknown bibs together have
   every read of the loaded pieces, once.
+- **Unreadable logs.** A log is called unreadable just if no line of its loaded pieces gave a key,
+  and one was unreadable, or cut off with a CR inside it, wherever those lines come. That such a log
+  stops the run, and which is reported, is only tested.
 - **Every read is used or has a reason.** A read is used just if it gives the time at its
   checkpoint, and no identical read already has. Each other one is noted for set-aside.csv, with a
   reason. That reason is true, except that `out_of_sequence` is only proved to mean that no other

@@ -7,7 +7,7 @@ import ./entries { Entries }
 import ./event { Event }
 import ./input { Invalid }
 import ./key
-import ./reads { LogFile, LogFiles }
+import ./reads { Log, LogFile, LogFiles }
 import ./source
 
 // `file` is a name within the event's folder.
@@ -35,6 +35,7 @@ pub fn load(folder: Path) -> Event {
   }
 
   merged = reads.load(read_logs("{folder}/logs", race), entered)
+  check_readable(merged.logs)
   Event { course: race, entries: entered, corrections: corrected, reads: merged }
 }
 
@@ -75,4 +76,12 @@ fn read_logs(folder: Path, race: Course) -> LogFiles {
   }
 
   files
+}
+
+// Setting a whole log aside would cost its runners their places. The logs are in order of name.
+fn check_readable(logs: [Log]) {
+  log = logs.first_where(each => each.is_unreadable()) else return
+  message = "no line gives a time and a bib, so save it as UTF-8, "
+    + "with lines such as 09:19:11.400,1042 that end with LF or CR LF"
+  fail BadFile { file: "logs/{log.name}", problem: Invalid { message } }
 }

@@ -13,11 +13,16 @@ import ./verdict { Verdict }
 pub const not_a_read = -1
 const unreadable = -2
 const cut_off = -3
+const cut_off_with_cr = -4  // A log whose lines end with CR is one such line.
 
 // Says why a line that counts as a read has no key.
 pub fn problem(code: Int) -> Verdict? {
-  if code == unreadable { :unreadable } else if code == cut_off { :cut_off } else { none }
+  if code == unreadable { return :unreadable }
+  if code == cut_off or code == cut_off_with_cr { :cut_off } else { none }
 }
+
+// Says whether more is wrong with a line than that its reader stopped partway through it.
+pub fn is_garbled(code: Int) -> Bool { code == unreadable or code == cut_off_with_cr }
 
 pub spec fn is_code(code: Int, log: Int) -> Bool {
   if code >= 0 {
@@ -34,6 +39,7 @@ fn parse_line(line: [u8], is_ended: Bool, log: LogNumber) -> Int {
   claim (result == not_a_read)
     == (line.trim().size == 0 or (line.trim()[0] == '#' and not line.trim().has('\r')))
   claim is_code(result, log)
+  claim is_garbled(result) == (result < not_a_read and (is_ended or line.trim().has('\r')))
   claim never panics
   claim terminates
 
@@ -41,7 +47,10 @@ fn parse_line(line: [u8], is_ended: Bool, log: LogNumber) -> Int {
   if text.is_empty() or (text[0] == '#' and not text.has('\r')) { return not_a_read }
 
   // If a reader died while writing bib 1042, what's left would be a read for bib 10.
-  if not is_ended { return cut_off }
+  if not is_ended {
+    return if text.has('\r') { cut_off_with_cr } else { cut_off }
+  }
+
   parse_read(text, log) else unreadable
 }
 

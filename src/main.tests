@@ -121,7 +121,7 @@ test "the example's reads are all accounted for" with scenarios {
 
 test "a log's name is quoted where it needs to be" with scenarios {
   with_example(() => {
-    write_file("race/logs/hill.a,b", "junk\n")
+    write_file("race/logs/hill.a,b", "junk\n09:13:20.000,2\n")
     expect run_command("results race --out out").exit_code == 0
     expect (read_file("out/set-aside.csv") else "").contains(`"hill.a,b",1,unreadable,,`)
   })
@@ -364,9 +364,13 @@ test "corrections whose lines end in a lone CR are refused" with scenarios {
 
 test "a log whose lines end in a lone CR isn't taken for one long comment" with scenarios {
   with_example(() => {
-    write_file("race/logs/hill.log", "# reader 4\r09:13:20.000,2\r09:13:31.000,1\r")
+    lines = "# reader 4\r09:13:20.000,2\r09:13:31.000,1\r"
+    write_file("race/logs/hill.log", lines)
+    expect_both_refuse(refused_log("hill.log"))
+
+    write_file("race/logs/hill.log", "09:14:15.000,3\n{lines}")
     expect run_command("results race --out out").exit_code == 0
-    expect (read_file("out/set-aside.csv") else "").contains("hill.log,1,cut_off,,")
+    expect (read_file("out/set-aside.csv") else "").contains("hill.log,2,cut_off,,")
   })
 }
 

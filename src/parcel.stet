@@ -65,9 +65,13 @@ pub type Parcel {
   pub readonly line_count: Size,
   pub readonly unknown_bibs: List<Read>,
   pub readonly bad_lines: List<BadLine>,
+  pub readonly has_key: Bool,
+  pub readonly has_garbled_line: Bool,
   pub readonly parsed: ProofOnly<List<Int>>,
 }
   claim are_bounds(@starts, @records, @format.width)
+  claim @has_key == any found in @parsed { found >= 0 }
+  claim @has_garbled_line == any found in @parsed { logs.is_garbled(found) }
 
   // A batch has only its own bibs' keys.
   claim every batch: Batch {
@@ -144,6 +148,8 @@ pub simd fn pack(keys: [Int], log: LogNumber, entries: Entries) -> Parcel {
     line_count: keys.size,
     unknown_bibs,
     bad_lines,
+    has_key: keys.any(found => found >= 0),
+    has_garbled_line: not bad_lines.is_empty() and keys.any(found => logs.is_garbled(found)),
     parsed: proof_only(keys.list()),
   }
 }

@@ -17,6 +17,20 @@ pub type LogFiles = List<LogFile> where it.size <= key.max_logs
 
 pub data Log { name: Text, checkpoint: Size, parcels: List<Parcel> }
 
+// Says whether the log seems to be in another format, and not just to have read nobody.
+pub fn Log.is_unreadable(self) -> Bool {
+  // Only what its lines gave matters, and not where they come or how they fell into pieces.
+  claim result
+    == ((every each in @parcels {
+      every found in each.parsed { found < 0 }
+    })
+      and any each in @parcels {
+        any found in each.parsed { logs.is_garbled(found) }
+      })
+
+  not @parcels.any(each => each.has_key) and @parcels.any(each => each.has_garbled_line)
+}
+
 // `unknown_bibs` is in order of time.
 pub type Reads { pub readonly logs: List<Log>, pub readonly unknown_bibs: List<Read> }
   claim every found: Int {

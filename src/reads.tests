@@ -3,6 +3,7 @@ import system { FakeDisk }
 import ./clock
 import ./course
 import ./entries
+import ./plain
 
 // Bibs 1, 3 and 5000 are entered.
 fn three_runners() -> Entries {
@@ -84,6 +85,45 @@ test "a log that's read again keeps its own checkpoint, and its neighbours' read
   reads.deal(0, edit hand)
   expect unpacked(reads, hand.of(3)) == [(0, 3, 0, 1), (1000, 3, 1, 2), (2000, 3, 2, 1)]
   expect unpacked(reads, reads.unknown_bibs) == [(1000, 2, 1, 1)]
+}
+
+fn is_unreadable(take source: Source, piece_size: PieceSize = 1 << 20) -> Bool {
+  files: LogFiles = [LogFile { name: "log", checkpoint: 0, source }]
+  load(files, three_runners(), piece_size).logs[0].is_unreadable()
+}
+
+fn is_refused(text: Str) -> Bool { is_unreadable(:in_memory(copy text.bytes)) }
+
+test is_refused {
+  ""                                  => false
+  "\r\n# nothing yet\r\n \n"          => false
+  "# a mat\n0:00:01,1"                => false
+  "0:00:01,1\r"                       => false
+  "junk\n0:00:01,2\n"                 => false
+  "0:00:01,1\n0:00:02,1\r0:00:03,3\r" => false
+  "junk\n"                            => true
+  "junk\n0:00:01,1"                   => true
+  "0:00:01,1\r0:00:02,3"              => true
+  "# a mat\r# its reader\n"           => true
+}
+
+test "however a log is cut into pieces, it's unreadable just if the plain model refuses it" (
+  scraps: plain.Scraps,
+) {
+  text = plain.log_of(scraps)
+  for piece_size in [1, 7, 16, 1 << 20] {
+    expect is_unreadable(:in_memory(copy text.bytes), piece_size) == plain.is_refused(text)
+  }
+}
+
+test "a log that changes while it's loaded is unreadable just if it ends up so"
+    with Fs, Disk, FileInfo, FileControl = FakeDisk.new() {
+  (bad, good) = ("junk\n", "junk\n0:00:01,1\n")
+  (first, second) = each((bad, good), (good, bad))
+  io.save("log", first)
+  opened = source.open("log")
+  io.save("log", second)
+  expect is_unreadable(opened) == (second == bad)
 }
 
 fn unpacked(reads: Reads, bucket: [Read]) -> List<(Int, Int, Int, Int)> {

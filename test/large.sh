@@ -59,3 +59,19 @@ done
 for report in overall age-groups teams splits missed; do
   cmp "first/$report.csv" "second/$report.csv"
 done
+
+# A log of many pieces is refused too, unless it has one good line, however late.
+expect_refused() {
+  code=0
+  "$PROGRAM" results race --out refused > printed 2> message || code=$?
+  [ "$code" -eq 2 ] && [ ! -s printed ] && [ ! -e refused ] && grep -q 'logs/finish.bad: ' message \
+    || fail "a long log with $1 wasn't refused"
+}
+
+tr '\n' '\r' < lines > race/logs/finish.bad
+expect_refused "CR endings"
+awk -F, '{ print $2 "," $1 }' lines > race/logs/finish.bad
+expect_refused "its columns swapped"
+echo 09:00:00.000,0 >> race/logs/finish.bad
+"$PROGRAM" results race --out third > /dev/null
+cmp first/overall.csv third/overall.csv
