@@ -406,6 +406,20 @@ test "logs in UTF-16 are refused, by the name that sorts first" with scenarios {
   })
 }
 
+fn refused_name(name: Str) -> CommandResult {
+  refused(
+    "{name}: only corrections.txt is read, so put every correction in a file "
+      + "with exactly that name, and keep nothing under this one"
+  )
+}
+
+test "corrections that were saved as Corrections.txt are refused" with scenarios {
+  with_two_runners("09:15:00.000,2\n", "09:19:00.000,2\n", () => {
+    write_file("race/Corrections.txt", "disqualify 2 rode a bike\n")
+    expect_both_refuse(refused_name("Corrections.txt"))
+  })
+}
+
 test "results that can't be written are an error" with scenarios {
   with_example(() => {
     write_file("out", "a file is in the way")
