@@ -420,6 +420,43 @@ test "corrections that were saved as Corrections.txt are refused" with scenarios
   })
 }
 
+fn in_any_capitals(edit rng: Rng, name: Str) -> Text {
+  var mixed = ""
+  for c in name.chars {
+    mixed.add(if rng.chance(0.2) { "{c}".upper_ascii() } else { "{c}" })
+  }
+
+  mixed
+}
+
+test "the first of any names like corrections.txt is refused, even beside it" (seed: u32)
+    with scenarios {
+  var rng = random.new(seed), names = List<Text>()
+  while names.is_empty() or rng.chance(0.5) {
+    middle = pick(edit rng, ["", "s", "s.txt", "s (2)", "s-final", "s_révisées", "al"])
+    name = in_any_capitals(edit rng, "correction{middle}.txt")
+    if name != "corrections.txt" { names.push(name) }
+  }
+
+  with_example(() => {
+    for name in names { write_file("race/{name}", "") }
+    expect_both_refuse(refused_name(names.sorted()[0]))
+  })
+}
+
+test "other names in the event's folder are ignored" with scenarios {
+  with_example(() => {
+    for name in [
+      "corrections.txt.bak", "Corrections", "correctionstxt", "correct.txt",
+      "old-corrections.txt", ".corrections.txt", "old/Corrections.txt",
+    ] {
+      write_file("race/{name}", "disqualify 1 a slip\n")
+    }
+
+    expect evidence(1).contains("\nPlace 1 of 6")
+  })
+}
+
 test "results that can't be written are an error" with scenarios {
   with_example(() => {
     write_file("out", "a file is in the way")
