@@ -4,7 +4,7 @@
 - SPEC.md doesn't say whether a race is ranked by chip time or by gun time. It's ranked by chip time here, and the gun time is printed beside it.
 - SPEC.md doesn't say what happens to a runner who goes with an earlier wave. They're `in_doubt`, with no place, until an official rules. A race that allows it would need a `time` correction for each one's start. But if the start mat missed them and their other reads are possible from their own gun, nothing shows it, and they gain the gap between the waves. So does one whose start is excused or voided. Should a missed start need an official too?
 - SPEC.md doesn't say that the readers' clocks may disagree. They're taken to be in step, and no correction shifts a whole log.
-- Should slips in keeping the corrections be caught? A file with another name, such as Corrections.txt, is ignored without a word, and a penalty that's pasted twice counts twice.
+- Should slips in keeping the corrections be caught? A penalty that's pasted twice counts twice.
 
 ## Rules that must always hold
 1. The merged stream is exactly what an ordinary merge produces, even when logs are empty or uneven in length. It's made a batch of bibs at a time, so the batches and the unknown bibs together have to hold every read, once.
@@ -24,6 +24,8 @@
 - A lone CR or another kind of line break inside a line of course.txt or corrections.txt is a mistake, even in a comment. In a log, a comment with a CR inside it is a bad line.
 - A cut-off last line never counts as a log's good line, even if it looks whole. A CR is in the middle of a line only if there's more than white space on each side of it, so a log whose only line is a read and a CR is taken to be cut off, and is accepted.
 - A file in logs/ that isn't named for a checkpoint stops the run, unless its name begins with a dot. So does an `--out` inside logs/.
+- Files' names sort by their bytes, so capitals come first.
+- An event's folder that can't be listed stops the run, since it might hold misnamed corrections.
 - A log or entry list that changes while it's being read is read again, whole.
 - If one of the reports can't be opened for writing, none is replaced.
 - A log's line whose time or bib is out of range is `unreadable`. Leading zeros in a bib are ignored.

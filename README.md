@@ -51,7 +51,9 @@ does. Of several such logs, the one whose name sorts first is reported. A log ma
 only blank lines, comments and a cut-off last line. If it has one good line, its bad ones are just
 set aside.
 
-**corrections.txt** is optional. Each line ends with a reason.
+**corrections.txt** is optional. Any other name at the top of the folder that begins with
+`correction` and ends with `.txt`, in any mix of capitals, is refused, even if corrections.txt is
+there too. Of several, the one that sorts first is reported. Each line ends with a reason.
 
 | Line | Meaning |
 |-|-|

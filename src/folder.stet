@@ -27,6 +27,8 @@ pub fn load(folder: Path) -> Event {
     fail BadFile { file: "entries.csv", problem }
   }
 
+  check_names(io.list_names(folder))
+
   // A broken link exists, and so is reported.
   path: Path = "{folder}/corrections.txt"
   rulings = if io.exists(path) { io.read_text(path) } else { "" }
@@ -37,6 +39,18 @@ pub fn load(folder: Path) -> Event {
   merged = reads.load(read_logs("{folder}/logs", race), entered)
   check_readable(merged.logs)
   Event { course: race, entries: entered, corrections: corrected, reads: merged }
+}
+
+// An event needn't have corrections, so nothing else would notice that they were misnamed.
+fn check_names(names: [Text]) {
+  for name in names {
+    lower = name.lower_ascii()
+    if name != "corrections.txt" and lower.starts_with("correction") and lower.ends_with(".txt") {
+      message = "only corrections.txt is read, so put every correction in a file "
+        + "with exactly that name, and keep nothing under this one"
+      fail BadFile { file: name, problem: Invalid { message } }
+    }
+  }
 }
 
 // An event's reads are kept in thousands of short lists, which huge pages make quicker to fill and

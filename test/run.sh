@@ -22,6 +22,14 @@ cp -R "$(dirname "$0")/../example" race
 expect_exit 0 "$PROGRAM" results race --out results/today
 expect_text results/today/overall.csv '1,1,Ada Okafor,F,F18-39,A,Harriers,finished,00:19:10.400'
 
+# Any name like corrections.txt is refused, whatever it's the name of. Others needn't be UTF-8.
+touch "race/$(printf 'caf\351.txt')"
+ln -s moved.txt race/corrections.txt.txt
+expect_exit 2 "$PROGRAM" explain race 1
+expect_text err 'corrections.txt.txt: only corrections.txt is read'
+rm race/corrections.txt.txt
+expect_exit 0 "$PROGRAM" explain race 1
+
 # An event needn't have corrections, but a link to some that have gone is a mistake.
 rm race/corrections.txt
 expect_exit 0 "$PROGRAM" results race --out results/uncorrected
