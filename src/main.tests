@@ -457,6 +457,21 @@ test "other names in the event's folder are ignored" with scenarios {
   })
 }
 
+test "a penalty that was pasted twice is refused" with scenarios {
+  with_two_runners("09:15:00.000,2\n", "09:19:00.000,2\n", () => {
+    write_file(
+      "race/corrections.txt",
+      "penalty 2 60 litter\npenalty 2 60 litter again\npenalty 2 60 litter\n",
+    )
+    expect_both_refuse(
+      refused(
+        "corrections.txt:3: line 1 already gives this penalty, "
+          + "so remove one, or give them different reasons if both are meant"
+      )
+    )
+  })
+}
+
 test "results that can't be written are an error" with scenarios {
   with_example(() => {
     write_file("out", "a file is in the way")
