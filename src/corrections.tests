@@ -50,6 +50,44 @@ test "official times must be possible, in whatever order they're written" {
   expect refusal("time 7 half 1:01:59 why\ntime 7 start 0:55:00 went early") == "accepted"
 }
 
+table Reason | words: Str {
+  plain      | "litter"
+  capital    | "Litter"
+  longer     | "litter again"
+  joined     | "litteragain"
+  reordered  | "again litter"
+}
+
+// A padded one is written with leading zeros and more white space.
+data Penalty { is_for_nine: Bool, is_long: Bool, reason: Reason, is_padded: Bool }
+
+test "penalties add up, unless one says the same as an earlier one" (penalties: List<Penalty>) {
+  var text = "", meanings = List<(Int, Int, Reason)>()
+  for penalty in penalties {
+    (bib, seconds) = (if penalty.is_for_nine { 9 } else { 7 }, if penalty.is_long { 60 } else { 6 })
+    (zeros, space) = if penalty.is_padded { ("00", " \t") } else { ("", " ") }
+    line = "penalty {zeros}{bib} {zeros}{seconds} {penalty.reason.words} \n"
+    text.add(line.replace(" ", space))
+    meanings.push((bib, seconds, penalty.reason))
+  }
+
+  for later, meaning in meanings {
+    earlier = meanings[..later].find(meaning) else continue
+    expect refusal(text).starts_with("{later + 1}: line {earlier + 1} already gives this penalty")
+    return
+  }
+
+  for runner, bib in [7, 9] {
+    expect parse_for_two(text).penalty(runner)
+      == meanings.sum(meaning => if meaning.0 == bib { 1000 * meaning.1 } else { 0 })
+  }
+}
+
+test "a correction that means no more for being repeated is accepted" {
+  line = each("void 7 half why\n", "excuse 7 half why\n", "disqualify 7 why\n")
+  expect refusal(line.repeat(2)) == "accepted"
+}
+
 // Each of these starts a new line in some editor.
 table Ending     | text: Str  | is_allowed: Bool {
   lf             | "\n"       | true
