@@ -4,7 +4,6 @@
 - SPEC.md doesn't say whether a race is ranked by chip time or by gun time. It's ranked by chip time here, and the gun time is printed beside it.
 - SPEC.md doesn't say what happens to a runner who goes with an earlier wave. They're `in_doubt`, with no place, until an official rules. A race that allows it would need a `time` correction for each one's start. But if the start mat missed them and their other reads are possible from their own gun, nothing shows it, and they gain the gap between the waves. So does one whose start is excused or voided. Should a missed start need an official too?
 - SPEC.md doesn't say that the readers' clocks may disagree. They're taken to be in step, and no correction shifts a whole log.
-- Should slips in keeping the corrections be caught? A penalty that's pasted twice counts twice.
 
 ## Rules that must always hold
 1. The merged stream is exactly what an ordinary merge produces, even when logs are empty or uneven in length. It's made a batch of bibs at a time, so the batches and the unknown bibs together have to hold every read, once.
@@ -33,7 +32,8 @@
 - Of identical reads, the one in the log whose name sorts first is used, and then the one on the earlier line.
 - A runner's official times have to be possible from their gun and from each other, and there can be only one for a checkpoint. An official start may be before the gun, and then stands in for it.
 - A run with no time at the finish is `in_doubt` if the finish mat read the runner after they'd come round, and after any time that they have between the start and the finish. They've come round if they were read earlier in between, or at the start in time to run the course. Voided reads don't count.
-- An excused start is timed from the gun. A voided checkpoint counts as missed, unless it's excused or given a time. A runner's penalties add up.
+- An excused start is timed from the gun. A voided checkpoint counts as missed, unless it's excused or given a time.
+- Of several repeated penalties, the first in the file is reported. A repeated `void`, `excuse` or `disqualify` is accepted, and counts once.
 - `gun_time`, splits and legs leave out penalties. A leg is blank if the checkpoint before it has no time, except that the first leg may run from the gun.
 - Runners who tie are listed by bib, and teams by name. If teammates tie for the last scoring position, the lower bib scores.
 - Teams' names have to match exactly, apart from spaces around them. Genders score together.

@@ -63,6 +63,9 @@ there too. Of several, the one that sorts first is reported. Each line ends with
 | `penalty BIB SECONDS REASON` | Adds to the runner's time. |
 | `disqualify BIB REASON` | Takes away their place. |
 
+A penalty with the same bib, seconds and reason as an earlier one is refused. The numbers are
+compared by value, and the reasons word by word, with capitals counting. Penalties that differ add up.
+
 ## How results are decided
 
 - **Reads.** Those before the runner's gun are set aside. Of the rest, the longest series is used

@@ -72,10 +72,23 @@ pub fn parse(text: Str, course: Course, entries: Entries) -> Corrections {
   }
 
   var by_runner = Map<Size, List<Correction>>()
+  var penalty_lines = Map<(Size, clock.Time, Text), Int>()  // by runner, length and reason
   input.each_statement(text, (line, statement) => {
-    (bib, ruling) = parse_statement(statement.words().list(), course)
+    words = statement.words().list()
+    (bib, ruling) = parse_statement(words, course)
     runner = entries.find(input.number(bib, "a bib", 0, key.max_bib))
       else fail Invalid { message: "bib {bib} isn't on the entry list" }
+    if ruling is :penalty(ms) {
+      reason = words[3..].join(" ")
+      first_line = penalty_lines.get_or_insert((runner, ms, reason), line)
+      if first_line != line {
+        fail Invalid {
+          message: "line {first_line} already gives this penalty, "
+            + "so remove one, or give them different reasons if both are meant",
+        }
+      }
+    }
+
     by_runner.get_or_insert(runner, []).push(Correction { ruling, line, statement })
   })
 

@@ -104,8 +104,8 @@ test "however the lines end, every correction counts or the file is refused" (
   lines: List<(Bool, Ending)>,
 ) {
   var text = ""
-  for (is_comment, ending) in lines {
-    text.add("{if is_comment { "# checked" } else { "penalty 7 1 littering" }}{ending.text}")
+  for i, (is_comment, ending) in lines {
+    text.add("{if is_comment { "# checked" } else { "penalty 7 1 bottle {i}" }}{ending.text}")
   }
 
   corrections = parse_for_two(text) catch _ {
