@@ -1,9 +1,7 @@
 # Notes
 
 ## Open questions
-- SPEC.md doesn't say whether a race is ranked by chip time or by gun time. It's ranked by chip time here, and the gun time is printed beside it.
-- SPEC.md doesn't say what happens to a runner who goes with an earlier wave. They're `in_doubt`, with no place, until an official rules. A race that allows it would need a `time` correction for each one's start. But if the start mat missed them and their other reads are possible from their own gun, nothing shows it, and they gain the gap between the waves. So does one whose start is excused or voided. Should a missed start need an official too?
-- SPEC.md doesn't say that the readers' clocks may disagree. They're taken to be in step, and no correction shifts a whole log.
+None.
 
 ## Rules that must always hold
 1. The merged stream is exactly what an ordinary merge produces, even when logs are empty or uneven in length. It's made a batch of bibs at a time, so the batches and the unknown bibs together have to hold every read, once.

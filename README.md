@@ -70,10 +70,12 @@ compared by value, and the reasons word by word, with capitals counting. Penalti
 
 - **Reads.** Those before the runner's gun are set aside. Of the rest, the longest series is used
   that has one read at each checkpoint, in course order and at a possible pace, and that fits any
-  official times. Of repeated reads, the first that fits is used.
+  official times. Of repeated reads, the first that fits is used. The readers' clocks are taken to be
+  in step.
 - **Time** is the finish, less the start, plus penalties. A runner whom the start mat missed is timed
-  from the gun.
-- **Places** go by time, to the millisecond. Equal times share a place (1, 2, 2, 4).
+  from the gun, and needs no official.
+- **Places** go by that chip time, to the millisecond, and not by gun time. Equal times share a place
+  (1, 2, 2, 4).
 - **Teams** score the sum of their fastest finishers' times, and equal sums share a place. A team
   with too few finishers is listed without one.
 - **Incomplete runs** are listed without a place, as `did_not_start`, `did_not_finish`,
@@ -87,6 +89,11 @@ compared by value, and the reasons word by word, with capitals counting. Penalti
   runner after that finish time, or the finish mat read them again more than 60 seconds after it.
   The run is then `in_doubt` too, and is settled in the same way. Other stray finishes can't be told
   from real ones, so a dropout who is never read again may still be placed if `may-miss` allows it.
+
+**Take care with early starters.** Someone whom the start mat read going with an earlier wave is
+`in_doubt`. But if their start is missed, excused or voided, they're timed from their own wave's gun,
+and gain the gap between the waves. The correction to use is `time`, with when they really started,
+as in `time 6 start 09:00:20 went with wave A`.
 
 `results` prints the totals, and writes these files. Each is replaced whole, but one at a time, so
 run it again if it's interrupted. The disk needs room for all the new files beside the old ones.
@@ -191,6 +198,7 @@ and the lemmas in [src/proofs/](src/proofs). They're about calls that return.
   they ran.
 - Every line of a log that's a read is used or is in set-aside.csv, once. The order of the logs, and
   of their lines, changes no report but that one, and the number of cores changes none.
+- Misnamed corrections and repeated penalties are refused.
 - Each team is listed once, and so is each finisher in their age group. Teams, age groups and runners
   who tie are in the right order.
 - The quick ways to read entries and write a row agree with the plain ways.

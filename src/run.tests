@@ -47,6 +47,13 @@ test "going with an earlier wave gains nothing" {
   expect run_of(reads, [:time(at(0, 80))]).time == 70
 }
 
+test "an early starter gains the gap if their start is missed, excused or voided" {
+  reads = [at(0, 80), at(1, 110), at(2, 130), at(3, 150)]
+  expect run_of(reads[1..]).time == 50
+  expect run_of(reads, [each(Ruling.excuse(0), Ruling.void(0))]).time == 50
+  expect run_of(reads[1..], [:time(at(0, 80))]).time == 70
+}
+
 test "cutting the course isn't forgiven as a failed mat" {
   run = run_of([at(0, 110), at(1, 130), at(2, 150), at(3, 151)])
   expect run.status == :in_doubt and run.visits[2] == :doubtful
