@@ -8,13 +8,16 @@ None.
 2. Every read is either used or set aside with a stated reason.
 3. Loading the logs in a different order never changes anyone's place.
 4. Nobody is placed behind a slower runner, and runners with the same time share a place.
-5. Nobody gets a time that the evidence doesn't support: it comes from their own reads, their wave's gun or an official, in course order and at a possible pace.
+5. Nobody gets a time that the evidence doesn't support: it comes from the reads of the chips that they wore, their wave's gun or an official, in course order and at a possible pace.
 6. Nobody who is disqualified, didn't finish or missed too many checkpoints takes a place or scores for a team.
 7. The evidence shown for a runner gives the same result as the published one.
 8. A time is the finish, less the start, plus penalties, and a team's score is the sum of its fastest finishers' times.
 9. No log or entry list makes the program panic.
 10. Nobody whose finish is in doubt by README.md's rule for stray finishes takes a place or scores for a team until an official rules.
 11. Whether a log is refused doesn't depend on its size, where its good line comes, or the order of the logs.
+12. With `clock` and `chip`, the six reports are exactly as if the logs had held the right times and bibs.
+13. An outage only turns `missed` into `excused`. It never changes a checkpoint's time or a read's verdict, or settles a doubt.
+14. The corrections' order never changes a report.
 
 ## Other rules
 - A mistake in course.txt, entries.csv or corrections.txt stops the run before anything is written, and so does a broken link to one. A bad line in a log that has a good one doesn't, and is set aside.
@@ -30,8 +33,12 @@ None.
 - Of identical reads, the one in the log whose name sorts first is used, and then the one on the earlier line.
 - A runner's official times have to be possible from their gun and from each other, and there can be only one for a checkpoint. An official start may be before the gun, and then stands in for it.
 - A run with no time at the finish is `in_doubt` if the finish mat read the runner after they'd come round, and after any time that they have between the start and the finish. They've come round if they were read earlier in between, or at the start in time to run the course. Voided reads don't count.
-- An excused start is timed from the gun. A voided checkpoint counts as missed, unless it's excused or given a time.
+- An excused start is timed from the gun. A voided checkpoint counts as missed, unless it's given an `excuse` or a `time`.
 - Of several repeated penalties, the first in the file is reported. A repeated `void`, `excuse` or `disqualify` is accepted, and counts once.
+- A `clock`'s LOG may have spaces in it, and runs up to the first later word that's valid as SECONDS. SECONDS needs a digit on each side of any point. It may be zero, and then `explain` lists the `clock` but shows no read as changed by it.
+- Each `clock` is checked against the logs once the rest of corrections.txt has been accepted and the logs are loaded. The first in the file that's wrong is reported, ahead of any unreadable log. A cut-off last line isn't one of the reads that a `clock` moves.
+- `explain` doesn't list an `outage` at a checkpoint where the runner has their own `excuse`, since it wouldn't have been `missed`. For a bib that's neither entered nor a CHIP, it shows how each read was logged, but lists no corrections.
+- A repeated `outage` is accepted, and `explain` lists each of its lines.
 - `gun_time`, splits and legs leave out penalties. A leg is blank if the checkpoint before it has no time, except that the first leg may run from the gun.
 - Runners who tie are listed by bib, and teams by name. If teammates tie for the last scoring position, the lower bib scores.
 - Teams' names have to match exactly, apart from spaces around them. Genders score together.
