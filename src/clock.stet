@@ -7,6 +7,9 @@ pub const end_of_clock = 48 * 3_600_000
 // Milliseconds since the midnight before the race.
 pub type Time = Int where 0 <= it < end_of_clock
 
+// What's added to the times from a clock that was wrong.
+pub type Shift = Int where -end_of_clock < it < end_of_clock
+
 // Reads H:MM:SS or HH:MM:SS, with up to three decimals.
 pub fn parse(text: [u8]) -> Time? {
   hour_digits = if text.get(1) == ':' { 1 } else { 2 }
@@ -18,6 +21,21 @@ pub fn parse(text: [u8]) -> Time? {
   seconds = try digits(text[end - 2..end])
   if minutes > 59 or seconds > 59 { return none }
   Time.of(((hours * 60 + minutes) * 60 + seconds) * 1000 + try milliseconds(text[end..]))
+}
+
+// Reads + or -, and then seconds with up to three decimals.
+pub fn parse_shift(text: [u8]) -> Shift? {
+  sign = match text {
+    ['+', ..] => 1
+    ['-', ..] => -1
+    else => return none
+  }
+
+  number = text[1..]
+  point = number.find_or_end('.')
+  seconds = try number[..point].parse_digits(10)
+  if seconds >= end_of_clock / 1000 { return none }
+  sign * (seconds * 1000 + try milliseconds(number[point..]))
 }
 
 type Digits = Int where 0 <= it <= 999

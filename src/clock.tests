@@ -17,6 +17,28 @@ test parse {
   ""              => none
 }
 
+test parse_shift {
+  "+37.25"                => 37_250
+  "-3600"                 => -3_600_000
+  "-0.001"                => -1
+  "+007.5"                => 7500
+  "-0"                    => 0
+  "+172799.999"           => 172_799_999
+  "-172799.999"           => -172_799_999
+  "+172800"               => none
+  "-172800"               => none
+  "+99999999999999999999" => none
+  "37"                    => none
+  "+1.2345"               => none
+  "+1."                   => none
+  "+.5"                   => none
+  "+-1"                   => none
+  "+1e3"                  => none
+  "+0:00:01"              => none
+  "+"                     => none
+  ""                      => none
+}
+
 test text {
   0           => "00:00:00.000"
   28_862_050  => "08:01:02.050"

@@ -6,6 +6,7 @@ import ./course { Course, Sighting }
 import ./entries { Entries }
 import ./input { Invalid }
 import ./key
+import ./repair { Repairs }
 
 // A checkpoint is an index into the course's checkpoints.
 pub type Ruling =
@@ -14,6 +15,9 @@ pub type Ruling =
   | excuse(checkpoint: Size)
   | penalty(ms: clock.Time)
   | disqualify
+
+// A ruling on the equipment, which may bear on many runners.
+pub type Fault = clock(log: Text, shift: clock.Shift)
 
 pub spec fn gives_time(rulings: [Ruling], checkpoint: Int) -> Bool {
   any ruling in rulings {
@@ -32,16 +36,23 @@ pub spec fn times_fit(course: Course, gun: clock.Time, rulings: [Ruling]) -> Boo
   }
 }
 
-pub spec fn rulings_of(corrections: [Correction]) -> [Ruling] {
+pub spec fn rulings_of(corrections: [Correction<Ruling>]) -> [Ruling] {
   corrections.map(correction => correction.ruling)
 }
 
-pub data Correction { ruling: Ruling, line: Int, statement: Text }
+pub data Correction<R> { ruling: R, line: Int, statement: Text }
+
+// `all` is in the file's order. The rest says the same, in the form that it's used in.
+pub data Faults { all: List<Correction<Fault>> = [], repairs: Repairs = Repairs {} }
 
 // Few runners have any, and a bit for each runner is much quicker to ask than the Map.
-pub type Corrections { by_runner: Map<Size, List<Correction>>, is_corrected: List<u64> }
+pub type Corrections {
+  by_runner: Map<Size, List<Correction<Ruling>>>,
+  is_corrected: List<u64>,
+  pub readonly faults: Faults,
+}
 
-pub inline fn Corrections.of(self, runner: Size) -> [Correction] {
+pub inline fn Corrections.of(self, runner: Size) -> [Correction<Ruling>] {
   is_corrected = @is_corrected.get(runner >> 6) is some(word) and (word >> (runner & 63)) & 1 == 1
   if is_corrected { @by_runner.get(runner) else [] } else { [] }
 }
@@ -71,9 +82,14 @@ pub fn parse(text: Str, course: Course, entries: Entries) -> Corrections {
     }
   }
 
-  var by_runner = Map<Size, List<Correction>>()
+  var by_runner = Map<Size, List<Correction<Ruling>>>()
   var penalty_lines = Map<(Size, clock.Time, Text), Int>()  // by runner, length and reason
+  var faults = Faults {}
   input.each_statement(text, (line, statement) => {
+    if parse_fault(statement) is some(fault) {
+      return faults.add(Correction { ruling: fault, line, statement })
+    }
+
     words = statement.words().list()
     (bib, ruling) = parse_statement(words, course)
     runner = entries.find(input.number(bib, "a bib", 0, key.max_bib))
@@ -99,7 +115,52 @@ pub fn parse(text: Str, course: Course, entries: Entries) -> Corrections {
     check_times(corrections, course, course.wave(entries.at(runner).wave).gun)
   }
 
-  Corrections { by_runner, is_corrected }
+  Corrections { by_runner, is_corrected, faults }
+}
+
+// Returns none if the statement isn't about the equipment.
+fn parse_fault(statement: Str) -> Fault? {
+  match statement.words().list() {
+    ["clock", ..] => parse_clock(statement.trim_prefix("clock").trim_start())
+    else => none
+  }
+}
+
+// A log's name may have spaces in it, so it runs up to the first word that could be the seconds.
+fn parse_clock(text: Str) -> Fault {
+  var rest = text
+  for word in text.words() {
+    reason = rest.trim_prefix(word).trim_start()
+    if clock.parse_shift(word) is some(shift) and rest.size < text.size and not reason.is_empty() {
+      return :clock(text.trim_suffix(rest).trim_end(), shift)
+    }
+
+    rest = reason
+  }
+
+  fail Invalid {
+    message: "expected clock LOG SECONDS, and then a reason. SECONDS needs a + or -, "
+      + "has up to three decimals, and is under 48 hours",
+  }
+}
+
+fn Faults.add(edit self, take fault: Correction<Fault>) {
+  match fault.ruling {
+    :clock(log, shift) => {
+      if @repairs.shifts.has(log) {
+        earlier = @line_of(other => other is :clock(name, _) and name == log)
+        fail Invalid { message: "line {earlier} already corrects this log's clock" }
+      }
+
+      @repairs.shifts[log] = shift
+    }
+  }
+
+  @all.push(fault)
+}
+
+fn Faults.line_of(self, is_wanted: fn(Fault) -> Bool) -> Int {
+  (@all.first_where(fault => is_wanted(fault.ruling)) else panic("each repair has a line")).line
 }
 
 // Each kind ends with a reason of at least one word.
@@ -121,7 +182,7 @@ fn parse_statement(words: [Str], course: Course) -> (Text, Ruling) {
     ["disqualify", bib, _, ..] => (bib, :disqualify)
     else => fail Invalid {
       message: "expected time BIB CHECKPOINT TIME, void BIB CHECKPOINT, excuse BIB CHECKPOINT, "
-        + "penalty BIB SECONDS or disqualify BIB, and then a reason",
+        + "penalty BIB SECONDS, disqualify BIB or clock LOG SECONDS, and then a reason",
     }
   }
 }
@@ -131,7 +192,7 @@ fn checkpoint(name: Str, course: Course) -> Size {
     else fail Invalid { message: "the course has no checkpoint called '{name}'" }
 }
 
-spec fn are_times_of(corrections: [Correction], times: [(Sighting, Int)]) -> Bool {
+spec fn are_times_of(corrections: [Correction<Ruling>], times: [(Sighting, Int)]) -> Bool {
   (every correction in corrections {
     correction.ruling is not :time(official) or any pair in times { pair.0 == official }
   })
@@ -141,7 +202,7 @@ spec fn are_times_of(corrections: [Correction], times: [(Sighting, Int)]) -> Boo
 }
 
 // A slip in typing a time could hand someone the race, so official times must be possible too.
-fn check_times(corrections: [Correction], course: Course, gun: clock.Time) {
+fn check_times(corrections: [Correction<Ruling>], course: Course, gun: clock.Time) {
   claim if succeeds { times_fit(course, gun, rulings_of(corrections)) }
 
   var times = List<(Sighting, Int)>()

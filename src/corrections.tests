@@ -50,6 +50,20 @@ test "official times must be possible, in whatever order they're written" {
   expect refusal("time 7 half 1:01:59 why\ntime 7 start 0:55:00 went early") == "accepted"
 }
 
+test "a clock is for a log's exact name, even one with spaces" {
+  name = each("half.log", "half.left - Copy  (2).log", "half.é", "-5")
+  faults = parse_for_two("clock \t{name}  -1.5 was +2 before").faults
+  expect faults.repairs.shifts.keys() == [name] and faults.repairs.shift_of(name) == -1500
+}
+
+test "a clock that's badly formed, or is a log's second, is refused" {
+  line =
+    each("clock", "clock half +1", "clock half 1 why", "clock +1 why", "clock half +172800 why")
+  expect refusal(line).starts_with("1: expected clock LOG SECONDS")
+  expect refusal("clock start +1 why\nclock half +0 why\nclock half -2 other")
+    == "3: line 2 already corrects this log's clock"
+}
+
 table Reason | words: Str {
   plain      | "litter"
   capital    | "Litter"

@@ -24,9 +24,10 @@ fn load(files: [File]) -> Event {
     logs.push(LogFile { name, checkpoint, source: :in_memory(copy file.text.bytes) })
   }
 
+  corrected = corrections.parse(text_of(files, "corrections.txt"), race, entered)
   Event {
-    corrections: corrections.parse(text_of(files, "corrections.txt"), race, entered),
-    reads: reads.load(logs, entered),
+    reads: reads.load(logs, entered, corrected.faults.repairs),
+    corrections: corrected,
     course: race,
     entries: entered,
   }

@@ -21,21 +21,15 @@ pub fn explain(take event: Event, bib: Int) -> Text? {
   desk.judge(event, runner)
   run = desk.run()
   var out = heading(event, runner) + outcome(event, run)
-  reads = read_table(event, desk.hand.of(bib), run.verdicts)
+  reads = desk.hand.of(bib)
+  evidence = corrections_for(event, runner, reads) + "\n" + read_table(event, reads, run.verdicts)
   if finisher_of(runner, run) is some(finisher) {
     finishers = event.finishers()
     event.reads = Reads.empty()  // The teams can have their memory.
     out.add(places(event, finishers, finisher))
   }
 
-  out.add("\n{checkpoints(event, run)}")
-  corrections = event.corrections.of(runner)
-  if not corrections.is_empty() { out.add("\nCorrections\n") }
-  for correction in corrections {
-    out.add("corrections.txt:{correction.line}  {safe(correction.statement)}\n")
-  }
-
-  out + "\n" + reads
+  out + "\n" + checkpoints(event, run) + evidence
 }
 
 fn unknown_bib(event: Event, bib: Int) -> Text? {
@@ -112,6 +106,22 @@ fn checkpoints(event: Event, run: Run) -> Text {
   unicode.format_table(rows, [])
 }
 
+fn corrections_for(event: Event, runner: Size, reads: [Read]) -> Text {
+  var listed = event.corrections.of(runner).map(own => (own.line, safe(own.statement)))
+  for fault in event.corrections.faults.all {
+    is_theirs = match fault.ruling {
+      :clock(log, _) => reads.any(read => event.reads.log_of(read).name == log)
+    }
+
+    if is_theirs { listed.push((fault.line, safe(fault.statement))) }
+  }
+
+  if listed.is_empty() { return "" }
+  var out = "\nCorrections\n"
+  for (line, statement) in listed.sorted() { out.add("corrections.txt:{line}  {statement}\n") }
+  out
+}
+
 fn read_table(event: Event, reads: [Read], verdicts: [Verdict]) -> Text {
   require reads.size == verdicts.size
 
@@ -121,12 +131,19 @@ fn read_table(event: Event, reads: [Read], verdicts: [Verdict]) -> Text {
     verdict = verdicts[i]
     rows.push([
       clock.text(key.time_of(read.key)),
-      "{event.reads.log_of(read).name}:{read.line}",
+      log_line(event.reads, read),
       if verdict is :used { verdict.name } else { "{verdict.name}: {verdict.meaning}" },
     ])
   }
 
   unicode.format_table(rows, [])
+}
+
+fn log_line(reads: Reads, read: Read) -> Text {
+  line = "{reads.log_of(read).name}:{read.line}"
+  logged = reads.as_logged(read)
+  if logged == read.key { return line }
+  "{line} (logged {clock.text(key.time_of(logged))},{key.bib_of(logged)})"
 }
 
 // An entrant's name could hold a terminal's escape codes.

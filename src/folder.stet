@@ -1,7 +1,7 @@
 // Loads an event from its folder.
 import cores
 import io
-import ./corrections
+import ./corrections { Faults }
 import ./course { Course }
 import ./entries { Entries }
 import ./event { Event }
@@ -36,7 +36,8 @@ pub fn load(folder: Path) -> Event {
     fail BadFile { file: "corrections.txt", problem }
   }
 
-  merged = reads.load(read_logs("{folder}/logs", race), entered)
+  merged = reads.load(read_logs("{folder}/logs", race), entered, corrected.faults.repairs)
+  check_clocks(corrected.faults, merged.logs)
   check_readable(merged.logs)
   Event { course: race, entries: entered, corrections: corrected, reads: merged }
 }
@@ -90,6 +91,19 @@ fn read_logs(folder: Path, race: Course) -> LogFiles {
   }
 
   files
+}
+
+fn check_clocks(faults: Faults, logs: [Log]) {
+  for fault in faults.all {
+    :clock(name, _) = fault.ruling else continue
+    message = match logs.first_where(log => log.name == name) {
+      none => "there's no log called '{name}'"
+      some(log) if log.is_shifted_away() => "this moves every read in '{name}' out of range"
+      some(_) => continue
+    }
+
+    fail BadFile { file: "corrections.txt", problem: Invalid { line: fault.line, message } }
+  }
 }
 
 // Setting a whole log aside would cost its runners their places. The logs are in order of name.

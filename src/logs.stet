@@ -11,7 +11,7 @@ import ./verdict { Verdict }
 
 // What a line gives in place of a key.
 pub const not_a_read = -1
-const unreadable = -2
+pub const unreadable = -2
 const cut_off = -3
 const cut_off_with_cr = -4  // A log whose lines end with CR is one such line.
 

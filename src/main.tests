@@ -472,6 +472,113 @@ test "a penalty that was pasted twice is refused" with scenarios {
   })
 }
 
+// Each log is a name and its lines. No checkpoint may be missed.
+fn with_corrected_race(runners: Size, corrections: Str, logs: [(Text, Text)], scene: fn()) {
+  var list = "bib,name,gender,age,wave,team\n"
+  for i, name in ["One", "Two", "Three", "Four", "Five", "Six"][..runners] {
+    list.add("{i + 1},Runner {name},F,{34 + i},A,\n")
+  }
+
+  scenarios.run(main, autostart: false, () => {
+    write_file(
+      "race/course.txt",
+      "checkpoint start 0\ncheckpoint bridge 2000\ncheckpoint hill 3500\n"
+        + "checkpoint finish 5000\nwave A 09:00:00\n",
+    )
+    write_file("race/entries.csv", list)
+    write_file("race/corrections.txt", corrections)
+    for (name, lines) in logs { write_file("race/logs/{name}", lines) }
+    scene()
+  })
+}
+
+const slow_logs: List<(Text, Text)> = [
+  ("start.log", "08:59:55.000,1\n08:59:58.000,2\n"),
+  ("bridge.log", "09:08:00.000,1\n09:08:10.000,2\n"),
+  ("hill.log", "09:14:00.000,1\n09:14:10.000,2\n"),
+  ("finish.left.log", "09:19:43.000,2\n"),
+  ("finish.right.log", "09:20:05.000,1\n09:20:20.100,2\n"),
+]
+
+const slow_clocks = "clock finish.left.log +37.25 ran slow\nclock start.log +10 ran slow\n"
+
+test "a log's clock is corrected before its reads are judged" with scenarios {
+  with_corrected_race(2, slow_clocks, slow_logs, () => {
+    expect evidence(2) == """
+      Bib 2: Runner Two, F30-39, wave A at 09:00:00.000
+      Time 00:20:12.100 = finish 09:20:20.100 - start 09:00:08.000
+      Place 2 of 2, 2 in F, 2 in F30-39
+
+      Checkpoint  Evidence  Clock         Split         Leg
+      start       chip      09:00:08.000
+      bridge      chip      09:08:10.000  00:08:02.000  00:08:02.000
+      hill        chip      09:14:10.000  00:14:02.000  00:06:00.000
+      finish      chip      09:20:20.100  00:20:12.100  00:06:10.100
+
+      Corrections
+      corrections.txt:1  clock finish.left.log +37.25 ran slow
+      corrections.txt:2  clock start.log +10 ran slow
+
+      Read at       Log line                                   Verdict
+      09:00:08.000  start.log:2 (logged 08:59:58.000,2)        used
+      09:08:10.000  bridge.log:2                               used
+      09:14:10.000  hill.log:2                                 used
+      09:20:20.100  finish.right.log:2                         used
+      09:20:20.250  finish.left.log:1 (logged 09:19:43.000,2)  repeat: an earlier read at the checkpoint was used
+
+      """
+
+    // The left mat never read bib 1.
+    expect evidence(1)
+      .contains("\nCorrections\ncorrections.txt:2  clock start.log +10 ran slow\n\n")
+  })
+}
+
+test "a second clock for a log is refused" with scenarios {
+  with_corrected_race(2, slow_clocks + "clock finish.left.log +37.25 ran slow\n", slow_logs, () => {
+    expect_both_refuse(refused("corrections.txt:3: line 1 already corrects this log's clock"))
+  })
+}
+
+test "a clock for a log that isn't there is refused" with scenarios {
+  name = each("finish", "Start.log", "logs/start.log", ".hidden")
+  with_corrected_race(2, slow_clocks + "clock {name} +1 why\n", slow_logs, () => {
+    write_file("race/logs/.hidden", "09:00:00.000,1\n")
+    expect_both_refuse(refused("corrections.txt:3: there's no log called '{name}'"))
+  })
+}
+
+test "a clock may move some of a log's reads out of range, but not all" with scenarios {
+  (shift, lost, kept, moved) = each(
+    ("-10", "00:00:09.999", "00:00:10.000", "00:00:00.000"),
+    ("+10", "47:59:50.000", "47:59:49.999", "47:59:59.999"),
+  )
+  with_corrected_race(2, "clock hill.b {shift} why", slow_logs, () => {
+    write_file("race/logs/hill.b", "{lost},1\njunk\n{kept},1")
+    expect_both_refuse(refused("corrections.txt:1: this moves every read in 'hill.b' out of range"))
+
+    // A time that was out of range to begin with is no read, and isn't the clock's fault.
+    write_file("race/logs/hill.b", "48:00:01.000,1\n")
+    expect_both_refuse(refused_log("hill.b"))
+
+    write_file("race/logs/hill.b", "# nobody came\n{lost},1")
+    expect run_command("results race --out out").exit_code == 0
+
+    write_file("race/logs/hill.b", "{lost},1\n48:00:01.000,1\n{kept},404\n")
+    expect run_command("results race --out out").exit_code == 0
+    expect rows_of("set-aside")[..3].map(row => row.join(","))
+      == ["hill.b,1,unreadable,,", "hill.b,2,unreadable,,", "hill.b,3,unknown_bib,404,{moved}"]
+    expect evidence(404).contains("\n{moved}  hill.b:3 (logged {kept},404)  unknown_bib")
+    expect not evidence(404).contains("Corrections") and not evidence(1).contains("Corrections")
+  })
+}
+
+test "a clock that adds nothing is listed, but changes no read" with scenarios {
+  with_corrected_race(2, "clock hill.log -0 checked", slow_logs, () => {
+    expect evidence(1).contains("corrections.txt:1") and not evidence(1).contains("logged")
+  })
+}
+
 test "results that can't be written are an error" with scenarios {
   with_example(() => {
     write_file("out", "a file is in the way")

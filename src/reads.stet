@@ -3,19 +3,33 @@
 part proofs/reads
 
 import ./buckets
+import ./clock { Shift }
 import ./course { Sighting }
 import ./entries { Entries }
 import ./key { LogNumber }
 import ./logs
 import ./merge
 import ./parcel { Batch, Parcel, Read, batch_of, batch_size }
+import ./repair { Changes, Repairs }
 import ./source { Piece, Source }
 import ./spread
 
 pub data LogFile { name: Text, checkpoint: Size, source: Source }
 pub type LogFiles = List<LogFile> where it.size <= key.max_logs
 
-pub data Log { name: Text, checkpoint: Size, parcels: List<Parcel> }
+// The parcels hold its corrected reads.
+pub data Log {
+  name: Text,
+  checkpoint: Size,
+  shift: Shift,
+  parcels: List<Parcel> = [],
+  changes: Changes = Changes {},
+}
+
+// Says whether it had reads, and correcting its clock left none.
+pub fn Log.is_shifted_away(self) -> Bool {
+  @changes.out_of_range > 0 and not @parcels.any(each => each.has_key)
+}
 
 // Says whether the log seems to be in another format, and not just to have read nobody.
 pub fn Log.is_unreadable(self) -> Bool {
@@ -55,19 +69,27 @@ pub fn Reads.empty() -> Reads { Reads { logs: [], unknown_bibs: [] } }
 
 pub fn Reads.log_of(self, read: Read) -> read Log { @logs[key.log_of(read.key)] }
 
+// Returns the key that the read's line gave, before it was corrected.
+pub fn Reads.as_logged(self, read: Read) -> Int {
+  time = key.time_of(read.key) - @log_of(read).shift
+  key.pack(time, key.bib_of(read.key), key.log_of(read.key))
+}
+
 // A piece has no more lines than bytes.
 pub type PieceSize = Int where 1 <= it <= parcel.max_lines
 
-pub fn load(files: LogFiles, entries: Entries, piece_size: PieceSize = 1 << 20) -> Reads {
-  var all = List<Log>()
-  for number, parcels in take parse_files(files, 0, entries, piece_size) {
-    file = files[number]
-    var log = Log { name: file.name, checkpoint: file.checkpoint, parcels }
+pub fn load(
+  files: LogFiles,
+  entries: Entries,
+  repairs: Repairs = Repairs {},
+  piece_size: PieceSize = 1 << 20,
+) -> Reads {
+  var all = parse_files(files, 0, entries, repairs, piece_size)
+  for number, file in files {
     if file.source.replacement() is some(source) {
-      log.parcels = parse_files([LogFile { ..file, source }], number, entries, piece_size).remove(0)
+      whole = LogFile { ..file, source }
+      all[number] = parse_files([whole], number, entries, repairs, piece_size).remove(0)
     }
-
-    all.push(log)
   }
 
   Reads { unknown_bibs: merge_unknown_bibs(all), logs: all }
@@ -78,13 +100,20 @@ const bytes_per_read = 1 << 17
 
 data Scratch { piece: Piece = Piece.new(), keys: List<Int> = [] }
 
-// Returns each file's parcels. The files' numbers begin at `first_log`.
+// The files' numbers begin at `first_log`.
 fn parse_files(
   files: [LogFile],
   first_log: LogNumber,
   entries: Entries,
+  repairs: Repairs,
   piece_size: PieceSize,
-) -> List<List<Parcel>> {
+) -> List<Log> {
+  var all = files.map(file => Log {
+    name: file.name,
+    checkpoint: file.checkpoint,
+    shift: repairs.shift_of(file.name),
+  })
+
   var jobs = List<(Size, Size)>()
   for i, file in files {
     for from in 0..file.source.size() by piece_size { jobs.push((i, from)) }
@@ -101,19 +130,21 @@ fn parse_files(
       logs.parse(scratch.piece, first_log + i, edit scratch.keys)
     }
 
-    parcel.pack(scratch.keys, first_log + i, entries)
+    changes = repair.apply(edit scratch.keys, first_log + i, all[i].shift)
+    (parcel.pack(scratch.keys, first_log + i, entries), changes)
   })
 
-  var by_file = List.filled(files.size, List<Parcel>()), next_line = List.filled(files.size, 1)
-  for job, each in take parsed {
+  var next_line = List.filled(files.size, 1)
+  for job, (each, changes) in take parsed {
     i = jobs[job].0
     var numbered = each
     numbered.number_from(next_line[i])
+    all[i].changes.out_of_range += changes.out_of_range
     next_line[i] += numbered.line_count
-    by_file[i].push(numbered)
+    all[i].parcels.push(numbered)
   }
 
-  by_file
+  all
 }
 
 fn merge_unknown_bibs(all: [Log]) -> List<Read> {

@@ -32,7 +32,7 @@ fn expect_dealt(contents: [List<(Choice, Choice)>], piece_size: PieceSize) {
   }
 
   expected.sort()
-  reads = load(files, three_runners(), piece_size)
+  reads = load(files, three_runners(), piece_size: piece_size)
   var hand = Hand.new()
   for bib in [1, 5000, 3] {
     reads.deal(bib / batch_size, edit hand, with_lines: false)
@@ -89,7 +89,7 @@ test "a log that's read again keeps its own checkpoint, and its neighbours' read
 
 fn is_unreadable(take source: Source, piece_size: PieceSize = 1 << 20) -> Bool {
   files: LogFiles = [LogFile { name: "log", checkpoint: 0, source }]
-  load(files, three_runners(), piece_size).logs[0].is_unreadable()
+  load(files, three_runners(), piece_size: piece_size).logs[0].is_unreadable()
 }
 
 fn is_refused(text: Str) -> Bool { is_unreadable(:in_memory(copy text.bytes)) }
