@@ -17,7 +17,7 @@ pub type Ruling =
   | disqualify
 
 // A ruling on the equipment, which may bear on many runners.
-pub type Fault = clock(log: Text, shift: clock.Shift)
+pub type Fault = clock(log: Text, shift: clock.Shift) | chip(chip: key.Bib, wearer: key.Bib)
 
 pub spec fn gives_time(rulings: [Ruling], checkpoint: Int) -> Bool {
   any ruling in rulings {
@@ -86,14 +86,13 @@ pub fn parse(text: Str, course: Course, entries: Entries) -> Corrections {
   var penalty_lines = Map<(Size, clock.Time, Text), Int>()  // by runner, length and reason
   var faults = Faults {}
   input.each_statement(text, (line, statement) => {
-    if parse_fault(statement) is some(fault) {
+    if parse_fault(statement, entries) is some(fault) {
       return faults.add(Correction { ruling: fault, line, statement })
     }
 
     words = statement.words().list()
     (bib, ruling) = parse_statement(words, course)
-    runner = entries.find(input.number(bib, "a bib", 0, key.max_bib))
-      else fail Invalid { message: "bib {bib} isn't on the entry list" }
+    runner = entrant(bib, entries)
     if ruling is :penalty(ms) {
       reason = words[3..].join(" ")
       first_line = penalty_lines.get_or_insert((runner, ms, reason), line)
@@ -118,10 +117,19 @@ pub fn parse(text: Str, course: Course, entries: Entries) -> Corrections {
   Corrections { by_runner, is_corrected, faults }
 }
 
-// Returns none if the statement isn't about the equipment.
-fn parse_fault(statement: Str) -> Fault? {
+// Returns none if the statement doesn't have the form of one.
+fn parse_fault(statement: Str, entries: Entries) -> Fault? {
   match statement.words().list() {
     ["clock", ..] => parse_clock(statement.trim_prefix("clock").trim_start())
+    ["chip", number, bib, _, ..] => {
+      chip = input.number(number, "a chip", 0, key.max_bib)
+      wearer = entries.at(entrant(bib, entries)).bib()
+      if chip == wearer {
+        fail Invalid { message: "the chip and the bib are the same" }
+      }
+
+      :chip(chip, wearer)
+    }
     else => none
   }
 }
@@ -154,6 +162,14 @@ fn Faults.add(edit self, take fault: Correction<Fault>) {
 
       @repairs.shifts[log] = shift
     }
+    :chip(chip, wearer) => {
+      if @repairs.wearers.has(chip) {
+        earlier = @line_of(other => other is :chip(number, _) and number == chip)
+        fail Invalid { message: "line {earlier} already says who wore this chip" }
+      }
+
+      @repairs.wearers[chip] = wearer
+    }
   }
 
   @all.push(fault)
@@ -182,9 +198,15 @@ fn parse_statement(words: [Str], course: Course) -> (Text, Ruling) {
     ["disqualify", bib, _, ..] => (bib, :disqualify)
     else => fail Invalid {
       message: "expected time BIB CHECKPOINT TIME, void BIB CHECKPOINT, excuse BIB CHECKPOINT, "
-        + "penalty BIB SECONDS, disqualify BIB or clock LOG SECONDS, and then a reason",
+        + "penalty BIB SECONDS, disqualify BIB, clock LOG SECONDS or chip CHIP BIB, "
+        + "and then a reason",
     }
   }
+}
+
+fn entrant(bib: Str, entries: Entries) -> Size {
+  entries.find(input.number(bib, "a bib", 0, key.max_bib))
+    else fail Invalid { message: "bib {bib} isn't on the entry list" }
 }
 
 fn checkpoint(name: Str, course: Course) -> Size {

@@ -64,6 +64,17 @@ test "a clock that's badly formed, or is a log's second, is refused" {
     == "3: line 2 already corrects this log's clock"
 }
 
+test "a chip goes to one other entrant, who may have several" {
+  expect refusal("chip 7 9 why\nchip 9 7 why\nchip 0 7 why\nchip 9999999 7 why") == "accepted"
+  expect refusal("chip 404 7").ends_with("and then a reason")
+  expect refusal("chip {each("10000000", "-1", "x")} 7 why")
+    .starts_with("1: a chip must be a whole")
+  expect refusal("chip 7 8 why") == "1: bib 8 isn't on the entry list"
+  expect refusal("chip 007 7 why") == "1: the chip and the bib are the same"
+  expect refusal("chip 1 7 why\nchip 404 7 why\nchip 0404 {each(7, 9)} why")
+    == "3: line 2 already says who wore this chip"
+}
+
 table Reason | words: Str {
   plain      | "litter"
   capital    | "Litter"

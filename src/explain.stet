@@ -33,6 +33,10 @@ pub fn explain(take event: Event, bib: Int) -> Text? {
 }
 
 fn unknown_bib(event: Event, bib: Int) -> Text? {
+  if event.corrections.faults.repairs.wearers.get(try key.Bib.of(bib)) is some(wearer) {
+    return "Chip {bib} was worn by bib {wearer}.\n"
+  }
+
   reads = event.reads.unknown_bibs.filter(read => key.bib_of(read.key) == bib)
   if reads.is_empty() { return none }
   verdicts = List.filled(reads.size, Verdict.unknown_bib)
@@ -107,10 +111,12 @@ fn checkpoints(event: Event, run: Run) -> Text {
 }
 
 fn corrections_for(event: Event, runner: Size, reads: [Read]) -> Text {
+  bib = event.entries.at(runner).bib()
   var listed = event.corrections.of(runner).map(own => (own.line, safe(own.statement)))
   for fault in event.corrections.faults.all {
     is_theirs = match fault.ruling {
       :clock(log, _) => reads.any(read => event.reads.log_of(read).name == log)
+      :chip(chip, wearer) => chip == bib or wearer == bib
     }
 
     if is_theirs { listed.push((fault.line, safe(fault.statement))) }

@@ -71,8 +71,9 @@ pub fn Reads.log_of(self, read: Read) -> read Log { @logs[key.log_of(read.key)] 
 
 // Returns the key that the read's line gave, before it was corrected.
 pub fn Reads.as_logged(self, read: Read) -> Int {
-  time = key.time_of(read.key) - @log_of(read).shift
-  key.pack(time, key.bib_of(read.key), key.log_of(read.key))
+  log = @log_of(read)
+  chip = log.changes.chip_on(read.line) else key.bib_of(read.key)
+  key.pack(key.time_of(read.key) - log.shift, chip, key.log_of(read.key))
 }
 
 // A piece has no more lines than bytes.
@@ -130,7 +131,7 @@ fn parse_files(
       logs.parse(scratch.piece, first_log + i, edit scratch.keys)
     }
 
-    changes = repair.apply(edit scratch.keys, first_log + i, all[i].shift)
+    changes = repair.apply(edit scratch.keys, first_log + i, all[i].shift, repairs.wearers)
     (parcel.pack(scratch.keys, first_log + i, entries), changes)
   })
 
@@ -140,6 +141,7 @@ fn parse_files(
     var numbered = each
     numbered.number_from(next_line[i])
     all[i].changes.out_of_range += changes.out_of_range
+    for (line, chip) in changes.chips { all[i].changes.chips.push((next_line[i] + line, chip)) }
     next_line[i] += numbered.line_count
     all[i].parcels.push(numbered)
   }

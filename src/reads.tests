@@ -87,6 +87,49 @@ test "a log that's read again keeps its own checkpoint, and its neighbours' read
   expect unpacked(reads, reads.unknown_bibs) == [(1000, 2, 1, 1)]
 }
 
+test "however a log is cut into pieces, a corrected read says how its line was logged" (
+  lines: List<(Choice, Choice)>,
+  chips: List<(Choice, Choice)>,
+  shift: (Choice, Choice),
+  piece_size: u8,
+) {
+  ms = times[shift.0] - times[shift.1]
+  var repairs = Repairs {}
+  repairs.shifts["log"] = ms
+  for (chip, wearer) in chips { repairs.wearers[bibs[chip]] = bibs[wearer] }
+
+  text = lines.map(((time, bib)) => "{clock.text(times[time])},{bibs[bib]}\n").join("")
+  files: LogFiles = [LogFile { name: "log", checkpoint: 0, source: :in_memory(text.into_bytes()) }]
+  reads = load(files, three_runners(), repairs, 1 + Int(piece_size))
+  var hand = Hand.new(), kept = copy reads.unknown_bibs
+  for bib in [1, 3, 5000] {
+    reads.deal(bib / batch_size, edit hand)
+    kept.extend(hand.of(bib))
+  }
+
+  expect kept.size == lines.count(line => 0 <= times[line.0] + ms < clock.end_of_clock)
+  expect reads.logs[0].is_shifted_away() == (kept.is_empty() and not lines.is_empty())
+  for read in kept {
+    (time, bib) = lines[read.line - 1]
+    expect reads.as_logged(read) == key.pack(times[time], bibs[bib], 0)
+  }
+}
+
+test "a log that's read again is corrected once"
+    with Fs, Disk, FileInfo, FileControl = FakeDisk.new() {
+  io.save("log", "0:00:01,1\n")
+  files: LogFiles = [LogFile { name: "log", checkpoint: 0, source: source.open("log") }]
+  io.save("log", "0:00:01,3\n0:00:02,1\n")
+  var repairs = Repairs {}, hand = Hand.new()
+  repairs.shifts["log"] = 5
+  repairs.wearers[1] = 3
+  reads = load(files, three_runners(), repairs)
+  reads.deal(0, edit hand)
+  expect unpacked(reads, hand.of(3)) == [(1005, 3, 0, 1), (2005, 3, 0, 2)]
+  expect hand.of(3).map(read => reads.as_logged(read))
+    == [key.pack(1000, 3, 0), key.pack(2000, 1, 0)]
+}
+
 fn is_unreadable(take source: Source, piece_size: PieceSize = 1 << 20) -> Bool {
   files: LogFiles = [LogFile { name: "log", checkpoint: 0, source }]
   load(files, three_runners(), piece_size: piece_size).logs[0].is_unreadable()
