@@ -16,8 +16,14 @@ pub type Ruling =
   | penalty(ms: clock.Time)
   | disqualify
 
+// A checkpoint's mat was down at both of these times, and between them.
+pub data Outage { checkpoint: Size, from: clock.Time, to: clock.Time }
+
 // A ruling on the equipment, which may bear on many runners.
-pub type Fault = clock(log: Text, shift: clock.Shift) | chip(chip: key.Bib, wearer: key.Bib)
+pub type Fault =
+  | clock(log: Text, shift: clock.Shift)
+  | chip(chip: key.Bib, wearer: key.Bib)
+  | outage(Outage)
 
 pub spec fn gives_time(rulings: [Ruling], checkpoint: Int) -> Bool {
   any ruling in rulings {
@@ -43,7 +49,11 @@ pub spec fn rulings_of(corrections: [Correction<Ruling>]) -> [Ruling] {
 pub data Correction<R> { ruling: R, line: Int, statement: Text }
 
 // `all` is in the file's order. The rest says the same, in the form that it's used in.
-pub data Faults { all: List<Correction<Fault>> = [], repairs: Repairs = Repairs {} }
+pub data Faults {
+  all: List<Correction<Fault>> = [],
+  repairs: Repairs = Repairs {},
+  outages: List<Outage> = [],
+}
 
 // Few runners have any, and a bit for each runner is much quicker to ask than the Map.
 pub type Corrections {
@@ -86,7 +96,7 @@ pub fn parse(text: Str, course: Course, entries: Entries) -> Corrections {
   var penalty_lines = Map<(Size, clock.Time, Text), Int>()  // by runner, length and reason
   var faults = Faults {}
   input.each_statement(text, (line, statement) => {
-    if parse_fault(statement, entries) is some(fault) {
+    if parse_fault(statement, course, entries) is some(fault) {
       return faults.add(Correction { ruling: fault, line, statement })
     }
 
@@ -118,7 +128,7 @@ pub fn parse(text: Str, course: Course, entries: Entries) -> Corrections {
 }
 
 // Returns none if the statement doesn't have the form of one.
-fn parse_fault(statement: Str, entries: Entries) -> Fault? {
+fn parse_fault(statement: Str, course: Course, entries: Entries) -> Fault? {
   match statement.words().list() {
     ["clock", ..] => parse_clock(statement.trim_prefix("clock").trim_start())
     ["chip", number, bib, _, ..] => {
@@ -129,6 +139,23 @@ fn parse_fault(statement: Str, entries: Entries) -> Fault? {
       }
 
       :chip(chip, wearer)
+    }
+    ["outage", name, from, to, _, ..] => {
+      down = Outage {
+        checkpoint: checkpoint(name, course),
+        from: input.time(from),
+        to: input.time(to),
+      }
+
+      if not (0 < down.checkpoint < course.finish()) {
+        fail Invalid { message: "an outage can't be at the start or the finish" }
+      }
+
+      if down.to < down.from {
+        fail Invalid { message: "this outage ends before it begins" }
+      }
+
+      :outage(down)
     }
     else => none
   }
@@ -170,6 +197,7 @@ fn Faults.add(edit self, take fault: Correction<Fault>) {
 
       @repairs.wearers[chip] = wearer
     }
+    :outage(outage) => @outages.push(outage)
   }
 
   @all.push(fault)
@@ -198,8 +226,8 @@ fn parse_statement(words: [Str], course: Course) -> (Text, Ruling) {
     ["disqualify", bib, _, ..] => (bib, :disqualify)
     else => fail Invalid {
       message: "expected time BIB CHECKPOINT TIME, void BIB CHECKPOINT, excuse BIB CHECKPOINT, "
-        + "penalty BIB SECONDS, disqualify BIB, clock LOG SECONDS or chip CHIP BIB, "
-        + "and then a reason",
+        + "penalty BIB SECONDS, disqualify BIB, clock LOG SECONDS, chip CHIP BIB "
+        + "or outage CHECKPOINT FROM TO, and then a reason",
     }
   }
 }

@@ -75,6 +75,19 @@ test "a chip goes to one other entrant, who may have several" {
     == "3: line 2 already says who wore this chip"
 }
 
+test "an outage is between the start and the finish, and may be brief, overlap or be repeated" {
+  expect refusal(
+    "outage half 1:00:00 1:00:00 why\n" + "outage half 0:00:00 2:00:00 why\n".repeat(2)
+  ) == "accepted"
+  expect refusal("outage {each("start", "finish")} 1:00:00 2:00:00 why")
+    == "1: an outage can't be at the start or the finish"
+  expect refusal("outage hill 1:00:00 2:00:00 why")
+    == "1: the course has no checkpoint called 'hill'"
+  expect refusal("outage half 1:00:00.001 1:00:00 why") == "1: this outage ends before it begins"
+  expect refusal("outage half 1:00:00 48:00:00 why").starts_with("1: expected a time")
+  expect refusal("outage half 1:00:00 2:00:00").ends_with("and then a reason")
+}
+
 table Reason | words: Str {
   plain      | "litter"
   capital    | "Litter"

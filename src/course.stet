@@ -88,6 +88,13 @@ pub fn Course.is_possible(self, from: Sighting, to: Sighting) -> Bool {
   from.checkpoint < to.checkpoint and metres > 0 and to.time - from.time >= metres * @rules.fastest
 }
 
+// How long the fastest pace takes from one checkpoint to another.
+pub fn Course.least_leg(self, from: Size, to: Size) -> Int {
+  claim result == @least_time(to) - @least_time(from)
+
+  (@checkpoint(to).metres - @checkpoint(from).metres) * @rules.fastest
+}
+
 // Groups are numbered from the youngest.
 pub fn Rules.age_group(self, age: Age) -> Size { @age_limits.count(limit => limit <= age) }
 

@@ -68,6 +68,7 @@ pub inline fn Desk.judge(edit self, event: Event, runner: Size) {
   rulings = event.corrections.of(runner).map(correction => correction.ruling)
   gun = event.course.wave(entry.wave).gun
   @referee.decide(gun, rulings, @hand.keys_of(entry.bib()))
+  @referee.allow_for(event.corrections.faults.outages, gun, rulings)
 }
 
 pub inline fn Desk.run(self) -> read Run { @referee.run }

@@ -2,6 +2,7 @@
 import printf
 import unicode
 import ./clock
+import ./corrections { Outage }
 import ./event { Desk, Event, finisher_of }
 import ./key
 import ./parcel { Read }
@@ -22,7 +23,8 @@ pub fn explain(take event: Event, bib: Int) -> Text? {
   run = desk.run()
   var out = heading(event, runner) + outcome(event, run)
   reads = desk.hand.of(bib)
-  evidence = corrections_for(event, runner, reads) + "\n" + read_table(event, reads, run.verdicts)
+  evidence =
+    corrections_for(event, runner, run, reads) + "\n" + read_table(event, reads, run.verdicts)
   if finisher_of(runner, run) is some(finisher) {
     finishers = event.finishers()
     event.reads = Reads.empty()  // The teams can have their memory.
@@ -110,13 +112,14 @@ fn checkpoints(event: Event, run: Run) -> Text {
   unicode.format_table(rows, [])
 }
 
-fn corrections_for(event: Event, runner: Size, reads: [Read]) -> Text {
+fn corrections_for(event: Event, runner: Size, run: Run, reads: [Read]) -> Text {
   bib = event.entries.at(runner).bib()
   var listed = event.corrections.of(runner).map(own => (own.line, safe(own.statement)))
   for fault in event.corrections.faults.all {
     is_theirs = match fault.ruling {
       :clock(log, _) => reads.any(read => event.reads.log_of(read).name == log)
       :chip(chip, wearer) => chip == bib or wearer == bib
+      :outage(outage) => is_excused_by(outage, event, runner, run)
     }
 
     if is_theirs { listed.push((fault.line, safe(fault.statement))) }
@@ -126,6 +129,14 @@ fn corrections_for(event: Event, runner: Size, reads: [Read]) -> Text {
   var out = "\nCorrections\n"
   for (line, statement) in listed.sorted() { out.add("corrections.txt:{line}  {statement}\n") }
   out
+}
+
+// A checkpoint that an official excused wouldn't have been missed anyway.
+fn is_excused_by(outage: Outage, event: Event, runner: Size, run: Run) -> Bool {
+  gun = event.course.wave(event.entries.at(runner).wave).gun
+  run.visits[outage.checkpoint] is :excused
+    and not event.corrections.of(runner).any(own => own.ruling == :excuse(outage.checkpoint))
+    and run.could_pass_during([outage], outage.checkpoint, event.course, gun)
 }
 
 fn read_table(event: Event, reads: [Read], verdicts: [Verdict]) -> Text {

@@ -3,7 +3,7 @@
 part rules, proofs/run
 
 import ./clock { Time }
-import ./corrections { Ruling, gives_time, times_fit }
+import ./corrections { Outage, Ruling, gives_time, times_fit }
 import ./course { Course, Sighting, further_takes_longer }
 import ./key
 import ./route
@@ -241,6 +241,41 @@ pub inline fn Judge.decide(edit self, gun: Time, rulings: [Ruling], keys: [Int])
   } else {
     @run = judge(@course, gun, rulings, sightings(@checkpoint_of_log, keys))
   }
+}
+
+// Follows `decide`, so that an outage can't affect which reads are used or what's in doubt.
+pub inline fn Judge.allow_for(edit self, outages: [Outage], gun: Time, rulings: [Ruling]) {
+  if not outages.is_empty() { @run.allow_for(outages, @course, gun, rulings) }
+}
+
+fn Run.allow_for(edit self, outages: [Outage], course: Course, gun: Time, rulings: [Ruling]) {
+  for checkpoint in 0..@visits.size {
+    if @visits[checkpoint] is :missed
+        and not rulings.has(:void(checkpoint))
+        and @could_pass_during(outages, checkpoint, course, gun) {
+      @visits[checkpoint] = :excused
+    }
+  }
+
+  @status = status_of(@visits, course.rules.may_miss, rulings.has(:disqualify))
+  @time = time_of(@visits, @status, @start, @penalty)
+}
+
+// Says whether the runner could have passed the checkpoint while its mat was down.
+pub fn Run.could_pass_during(
+  self,
+  outages: [Outage],
+  checkpoint: Size,
+  course: Course,
+  gun: Time,
+) -> Bool {
+  before = @last_seen_before(checkpoint) else Sighting { checkpoint: 0, time: gun }
+  after = @next_seen_after(checkpoint) else return false
+  earliest = before.time + course.least_leg(before.checkpoint, checkpoint)
+  latest = after.time - course.least_leg(checkpoint, after.checkpoint)
+  outages.any(
+    down => down.checkpoint == checkpoint and max(earliest, down.from) <= min(latest, down.to)
+  )
 }
 
 // Says where and when each read was.
