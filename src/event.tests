@@ -149,7 +149,7 @@ test "the reads that aren't listed as set aside are exactly those that were used
 
 test "only finishers are placed or score, and the evidence agrees with the results" (seed: u32) {
   var rng = random.new(seed)
-  event = load(messy_event(edit rng))
+  event = load(if each(false, true) { faulty_event(edit rng) } else { messy_event(edit rng) })
   _ = save(event)
   overall = rows("overall")
   finishers = overall.filter(row => row[7] == "finished")
@@ -167,6 +167,55 @@ test "only finishers are placed or score, and the evidence agrees with the resul
       expect not rows("age-groups").any(ranked => ranked[2] == bib)
     }
   }
+}
+
+// Also has wrong clocks, wrong chips and outages. Bibs 0 and 7 aren't entered.
+fn faulty_event(edit rng: Rng) -> List<File> {
+  var files = messy_event(edit rng), faults = ""
+  for file in files {
+    log = file.name.strip_prefix("logs/") else continue
+    seconds = ["+10", "-10", "-20.0", "+0.001", "-0.001", "+0", "+172770"][rng.below(7)]
+    if rng.chance(0.4) { faults.add("\nclock {log} {seconds} why") }
+  }
+
+  for chip in 0..8 {
+    bib = 1 + rng.below(6)
+    if bib != chip and rng.chance(0.3) { faults.add("\nchip {chip} {bib} why") }
+  }
+
+  for _ in 0..rng.below(4) {
+    from = 10_000 * (2 + rng.below(3)) + rng.below(3) - 1
+    faults.add("\noutage b {clock.text(from)} {clock.text(from + [0, 1, 9998][rng.below(3)])} why")
+  }
+
+  files[2].text.add(faults)
+  files
+}
+
+fn all_reports(files: [File]) -> List<Text> { published(load(files)) + [report("set-aside")] }
+
+test "with clock and chip, the reports are as if the logs had been right" (seed: u32) {
+  var rng = random.new(seed)
+  files = faulty_event(edit rng)
+  expect all_reports(files) == all_reports(plain.with_right_logs(files))
+}
+
+test "with clocks, chips and outages, the reports are the plain model's" (seed: u32) {
+  var rng = random.new(seed)
+  files = faulty_event(edit rng)
+  summary = save(load(files.sorted_by(file => file.name[..])))  // as a folder lists them
+  for name, text in plain.results(files) {
+    expect (if name == "summary" { summary } else { io.read_text("out/{name}") }) == text
+  }
+}
+
+test "the order of the corrections changes no report" (seed: u32) {
+  var rng = random.new(seed), files = faulty_event(edit rng)
+  before = all_reports(files)
+  var lines = files[2].text.lines().map(line => Text(line))
+  rng.shuffle(edit lines)
+  files[2].text = lines.join("\n")
+  expect all_reports(files) == before
 }
 
 test "in an invented event, nobody's time is faster than they ran, and most are exact" {

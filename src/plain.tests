@@ -1,7 +1,7 @@
 // A slow and plain model of `results`, from an event's files to what's published.
 import csv { Writer }
 import ./clock
-import ./corrections
+import ./corrections { Ruling }
 import ./course { Course, Sighting }
 import ./entries
 import ./invent { File }
@@ -81,8 +81,44 @@ pub fn text_of(files: [File], name: Str) -> Text {
   (files.first_where(file => file.name == name) else panic("it's there")).text
 }
 
+// The words after the first, of each correction that begins with `kind`.
+fn statements(files: [File], kind: Str) -> List<List<Text>> {
+  text_of(files, "corrections.txt")
+    .lines()
+    .filter_map(line => (try line.strip_prefix("{kind} ")).words().map(word => Text(word)))
+}
+
+// Edits the logs to hold the right times and bibs, and drops the `clock` and `chip` lines.
+pub fn with_right_logs(files: [File]) -> List<File> {
+  (clocks, chips) = (statements(files, "clock"), statements(files, "chip"))
+  var edited = copy files
+  for edit file in edited {
+    var lines = file.text.split('\n').map(line => Text(line))
+    if file.name == "corrections.txt" {
+      lines.retain(line => not line.starts_with("clock ") and not line.starts_with("chip "))
+    } else if file.name.strip_prefix("logs/") is some(log) {
+      shift = clocks.sum(words => if words[0] == log { milliseconds(words[1]) } else { 0 })
+      for read in parse_log(log, file.text).reads {
+        chip = chips.first_where(words => words[0].to_int() == read.bib)
+        bib = if chip is some(words) { words[1] } else { "{read.bib}" }
+        right = read.time + shift
+        lines[read.line - 1] = "{if right < 0 { "-" } else { "" }}{clock.text(right.abs())},{bib}"
+      }
+    }
+
+    file.text = lines.join("\n")
+  }
+
+  edited
+}
+
+fn milliseconds(seconds: Str) -> Int {
+  (1000.0 * (seconds.to_float() else panic("it's valid"))).round().to_int() else panic("it's valid")
+}
+
 // Returns each report under its file's name, and the totals under "summary".
-pub fn results(files: [File]) -> Map<Text, Text> {
+pub fn results(given: [File]) -> Map<Text, Text> {
+  files = with_right_logs(given)
   race = course.parse(text_of(files, "course.txt"))
   var reads = List<Read>(), set_aside = List<(Text, Verdict)>(), log_count = 0
   for file in files.sorted_by(file => file.name[..]) {
@@ -124,6 +160,7 @@ fn judge_all(files: [File], race: Course, all_reads: [Read]) -> List<Runner> {
   list = text_of(files, "entries.csv")
   entered = entries.parse(list, race)
   corrected = corrections.parse(text_of(files, "corrections.txt"), race, entered)
+  outages = statements(files, "outage")
   var runners = List<Runner>(), reader = csv.named_reader(list, ',')
   while reader.next() {
     bib = column(reader, "bib").to_int() else panic("it's valid")
@@ -137,6 +174,8 @@ fn judge_all(files: [File], race: Course, all_reads: [Read]) -> List<Runner> {
     })
 
     rulings = corrected.of(entered.find(bib) else panic("it's entered")).map(each => each.ruling)
+    excuses =
+      excuses_for(run.judge(race, wave.gun, rulings, sightings), race, wave.gun, rulings, outages)
     group = age.map(years => "{gender}{race.rules.age_group_name(race.rules.age_group(years))}")
     runners.push(Runner {
       bib,
@@ -147,11 +186,42 @@ fn judge_all(files: [File], race: Course, all_reads: [Read]) -> List<Runner> {
       wave,
       team: column(reader, "team"),
       reads,
-      run: run.judge(race, wave.gun, rulings, sightings),
+      run: run.judge(race, wave.gun, rulings + excuses, sightings),
     })
   }
 
   runners.sorted_by(runner => runner.bib)
+}
+
+// What an official would have to write for this runner, in place of the outages.
+fn excuses_for(
+  run: Run,
+  race: Course,
+  gun: clock.Time,
+  rulings: [Ruling],
+  outages: [List<Text>],
+) -> List<Ruling> {
+  var times = [Sighting { checkpoint: 0, time: gun }].list(), excuses = List<Ruling>()
+  for checkpoint, visit in run.visits {
+    if visit.time() is some(at) { times.push(Sighting { checkpoint, time: at }) }
+  }
+
+  for words in outages {
+    checkpoint = race.find_checkpoint(words[0]) else panic("it's valid")
+    if run.visits[checkpoint] is not :missed or rulings.has(:void(checkpoint)) { continue }
+    before = times.last_where(seen => seen.checkpoint < checkpoint) else panic("there's the gun")
+    after = times.first_where(seen => seen.checkpoint > checkpoint) else continue
+    (some(from), some(to)) = (clock.parse(words[1]), clock.parse(words[2])) else panic("it's valid")
+    for moment in from..=to {
+      passing = Sighting { checkpoint, time: moment }
+      if race.is_possible(before, passing) and race.is_possible(passing, after) {
+        excuses.push(:excuse(checkpoint))
+        break
+      }
+    }
+  }
+
+  excuses
 }
 
 fn column(row: csv.Reader, name: Str) -> Text { (row.get(name) else "").trim() }
