@@ -17,7 +17,7 @@ pub type Ruling =
   | disqualify
 
 // A checkpoint's mat was down at both of these times, and between them.
-pub data Outage { checkpoint: Size, from: clock.Time, to: clock.Time }
+pub data Outage { checkpoint: Size, from: clock.Time, to: clock.Time } where checkpoint > 0
 
 // A ruling on the equipment, which may bear on many runners.
 pub type Fault =
@@ -141,16 +141,12 @@ fn parse_fault(statement: Str, course: Course, entries: Entries) -> Fault? {
       :chip(chip, wearer)
     }
     ["outage", name, from, to, _, ..] => {
-      down = Outage {
-        checkpoint: checkpoint(name, course),
-        from: input.time(from),
-        to: input.time(to),
-      }
-
-      if not (0 < down.checkpoint < course.finish()) {
+      mat = checkpoint(name, course)
+      if not (0 < mat < course.finish()) {
         fail Invalid { message: "an outage can't be at the start or the finish" }
       }
 
+      down = Outage { checkpoint: mat, from: input.time(from), to: input.time(to) }
       if down.to < down.from {
         fail Invalid { message: "this outage ends before it begins" }
       }

@@ -52,16 +52,21 @@ pub spec fn sightings_in(hand: Hand, reads: Reads, bib: Int) -> [Sighting] {
 pub inline fn Desk.judge(edit self, event: Event, runner: Size) {
   claim identical(@hand, old @hand) and (@is_for(event) == (old self).is_for(event))
 
-  // A runner is judged on their own reads, their own wave's gun and their own corrections.
+  // A runner is judged on their own reads, their own wave's gun and their own corrections,
+  // and then the event's outages are allowed for.
   spec own = event.entries.at(runner)
+  spec own_gun = event.course.wave(own.wave).gun
+  spec own_rulings = corrections.rulings_of(event.corrections.of(runner))
+  spec outages = event.corrections.faults.outages
   claim if @is_for(event)
       and run.judge(
         event.course,
-        event.course.wave(own.wave).gun,
-        corrections.rulings_of(event.corrections.of(runner)),
+        own_gun,
+        own_rulings,
         sightings_in(@hand, event.reads, own.bib()),
       ) returns full {
-    @run() == full
+    @run().allows_for(outages, full, event.course, own_gun, own_rulings)
+      and (@run() == full or not outages.is_empty())
   }
 
   entry = event.entries.at(runner)

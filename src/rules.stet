@@ -178,9 +178,68 @@ pub spec fn Run.is_settled(
   @visits.size == course.checkpoints.size
     and @has_reasons(gun, rulings, reads)
     and names_its_gaps(@visits, course, rulings, reads)
-    and @adds_up(gun, rulings)
+    and @follows_its_visits(course, gun, rulings)
+}
+
+pub spec fn Run.follows_its_visits(self, course: Course, gun: Time, rulings: [Ruling]) -> Bool {
+  @adds_up(gun, rulings)
     and @status == status_of(@visits, course.rules.may_miss, rulings.has(:disqualify))
     and (@time is not none) == (@status is :finished)
+}
+
+// Passing then allows a possible pace from the nearest time earlier on the course, or else the gun,
+// and to the nearest time further on, which there has to be.
+pub spec fn could_pass(visits: [Visit], course: Course, gun: Time, passing: Sighting) -> Bool {
+  if passing.checkpoint >= visits.size { return false }
+  before = last_seen(visits[..passing.checkpoint]) else Sighting { checkpoint: 0, time: gun }
+  after = seen_after(visits, passing.checkpoint) else return false
+  course.allows(before, passing) and course.allows(passing, after)
+}
+
+pub spec fn seen_after(visits: [Visit], checkpoint: Int) -> Sighting? {
+  if not (0 <= checkpoint < visits.size) { return none }
+  next = checkpoint + 1 + try visits[checkpoint + 1..].find_where(visit => visit.time() is not none)
+  Sighting { time: try visits[next].time(), checkpoint: try Size.of(next) }
+}
+
+pub spec fn is_in_outage(
+  visits: [Visit],
+  course: Course,
+  gun: Time,
+  checkpoint: Int,
+  outages: [Outage],
+) -> Bool {
+  any down in outages {
+    down.checkpoint == checkpoint and any time: Time {
+      down.from <= time <= down.to
+        and could_pass(visits, course, gun, Sighting { checkpoint: down.checkpoint, time })
+    }
+  }
+}
+
+// This is all that outages do to the run that was judged without them. Each missed checkpoint that
+// isn't voided, and could have been passed during one, is excused. The status and time follow.
+pub spec fn Run.allows_for(
+  self,
+  outages: [Outage],
+  judged: Run,
+  course: Course,
+  gun: Time,
+  rulings: [Ruling],
+) -> Bool {
+  @visits.size == judged.visits.size
+    and (every checkpoint, visit in judged.visits {
+      @visits[checkpoint]
+        == if visit is :missed
+            and not rulings.has(:void(checkpoint))
+            and is_in_outage(judged.visits, course, gun, checkpoint, outages) {
+              :excused
+            } else {
+              visit
+            }
+    })
+    and @verdicts == judged.verdicts
+    and @follows_its_visits(course, gun, rulings)
 }
 
 pub spec fn is_late_enough(course: Course, gun: Time, read: Sighting) -> Bool {

@@ -146,3 +146,20 @@ proof fn repeats_change_no_first(
     is_first(course, gun, a, own) == is_first(course, gun, b, own)
   }
 }
+
+proof fn same_times_pass_alike(
+  a: [Visit],
+  b: [Visit],
+  course: Course,
+  gun: Time,
+  checkpoint: Size,
+  outages: [Outage],
+) {
+  require have_same_times(a, b), checkpoint < a.size
+
+  claim is_in_outage(a, course, gun, checkpoint, outages)
+    == is_in_outage(b, course, gun, checkpoint, outages)
+
+  same_times_end_alike(a[..checkpoint], b[..checkpoint])
+  prove seen_after(a, checkpoint) == seen_after(b, checkpoint)
+}
