@@ -14,7 +14,8 @@ reports of missed checkpoints, and shows the evidence behind any runner's result
 That made-up event has 4.3 million reads, and its results take 0.4 s and 95 MB. With 1.5 million
 runners and 22 million reads, `results` takes 1.3 s and 300 MB, and `explain` 0.4 s and 230 MB. Those
 are from four cores of a busy virtual machine, and [slow/time.sh](slow/time.sh) measures the larger
-event on yours.
+event on yours. A `clock` for every log, 5,000 `chip` lines and a dead mat add about a tenth to the
+time for the smaller event's results.
 
 The exit code is 1 if `explain` knows nothing of the bib, 2 for a mistake in the input, and 3 if the
 output couldn't be written.
@@ -62,16 +63,44 @@ there too. Of several, the one that sorts first is reported. Each line ends with
 | `excuse BIB CHECKPOINT REASON` | Forgives having no time there. The finish can't be excused. |
 | `penalty BIB SECONDS REASON` | Adds to the runner's time. |
 | `disqualify BIB REASON` | Takes away their place. |
+| `clock LOG SECONDS REASON` | Adds to the time of every read in a log. |
+| `chip CHIP BIB REASON` | Gives every read of a chip to the entrant who wore it. |
+| `outage CHECKPOINT FROM TO REASON` | Excuses those who could have passed a mat while it was down. |
 
 A penalty with the same bib, seconds and reason as an earlier one is refused. The numbers are
 compared by value, and the reasons word by word, with capitals counting. Penalties that differ add up.
+The corrections' order never changes a report.
+
+The last three are for equipment that failed, so the logs never need editing:
+
+- **A wrong clock**, as in `clock finish.left.log +37.25 ran slow`. LOG is a log's exact name.
+  SECONDS needs a `+` or `-`, has up to three decimals, and is under 48 hours either way. Guns,
+  official times and outages don't move. A line whose time is out of range, before or after, is
+  `unreadable`. A `clock` is refused if its log isn't there or already has one, or if the log has
+  reads and it moves them all out of range.
+- **A wrong chip**, as in `chip 404 2 given a spare`. CHIP is the number in the logs, which needn't be
+  entered, and can have only one such line. BIB has to be entered, and differ from CHIP. They keep
+  their own number's reads, unless another line gives those away, and may have several chips. A read
+  moves only once, so `chip 1 2` with `chip 2 1` is a swap. Other corrections name the runner, and
+  cover all the reads that they end up with.
+- **A dead mat**, as in `outage hill 09:10:00 09:15:00 flat battery`. Both times are included, and TO
+  can't be before FROM. It can't be at the start or the finish. Where the checkpoint would be
+  `missed`, and isn't voided, it's `excused` if some moment of the outage allows a possible pace both
+  from the runner's nearest time earlier on the course, or else their gun, and to their nearest time
+  further on, which they must have. `doubtful` stays `doubtful`, and reads during an outage still
+  count. A checkpoint may have several outages, even overlapping.
+
+The reports give corrected times and bibs. `explain` also shows how a changed read was logged, as in
+`finish.left.log:3 (logged 09:19:23.000,404)`. With an entrant's own corrections, it lists each
+`clock` for a log that read them, each `chip` that has their number, and each `outage` that alone
+would excuse a checkpoint that they missed. For a CHIP that isn't entered, it just says who wore it.
 
 ## How results are decided
 
 - **Reads.** Those before the runner's gun are set aside. Of the rest, the longest series is used
   that has one read at each checkpoint, in course order and at a possible pace, and that fits any
   official times. Of repeated reads, the first that fits is used. The readers' clocks are taken to be
-  in step.
+  in step, once any `clock` is added.
 - **Time** is the finish, less the start, plus penalties. A runner whom the start mat missed is timed
   from the gun, and needs no official.
 - **Places** go by that chip time, to the millisecond, and not by gun time. Equal times share a place
@@ -137,6 +166,10 @@ and the lemmas in [src/proofs/](src/proofs). They're about calls that return.
 - **Keys.** Packing a read loses nothing, and keys sort by time, then bib, then log. Each line of a
   piece of a log gives just what the plain parser would, once and in order, which is a key or a
   reason unless the line is blank or a comment. The six-byte records give those same keys back.
+- **Clocks and chips.** Given a log's shift and the chips' wearers, correcting a piece gives each read
+  its right time and moves it once, to its wearer, or makes it unreadable if that time is out of
+  range. No other line changes. From here on, a read is a corrected one. That the reports are then as
+  if the logs had been right is only tested.
 - **The merge.** The streams that are merged are always sorted, and the result has exactly their
   keys, in order, whatever their lengths.
 - **No read is lost on the way.** Each read of a piece goes to its batch if its bib is entered, and
@@ -163,7 +196,10 @@ and the lemmas in [src/proofs/](src/proofs). They're about calls that return.
   whatever their wave, and is only `did_not_finish` if they were timed on the course afterward.
   Nobody whose finish is in doubt by the rule for stray finishes gets a time to rank.
 - **The quick judge** gives just what the full one does, so all of that holds for it too.
-- **The order of the logs.** If two sets of logs saw a bib at the same checkpoints and times, the
+- **Outages** are allowed for after either judge. They turn `missed` into `excused` just where the rule
+  above says, in whatever order they come, and change no other checkpoint and no read's verdict. The
+  only status or time that can change is that of a run with `missed_checkpoints`, to `finished`.
+ If two sets of logs saw a bib at the same checkpoints and times, the
   runner gets the same status and times from both. Places depend only on the finishers' times and
   entries, and not on their order.
 - **Places.** The ranking has each finisher once, in order of time. Each place, overall, by gender
@@ -173,15 +209,16 @@ and the lemmas in [src/proofs/](src/proofs). They're about calls that return.
   has a score just if it has enough of them, and its place is one more than the number of such teams
   that were faster. That holds in the published list and in `explain`.
 - **No panics from input.** The code that reads the course, the corrections, the entry list and the
-  logs, and that packs the reads, can only stop at a `panic` that's written in it. Each of those names
-  what it assumes, such as that the names take less than a terabyte. That covers course, corrections,
-  input, source, entries, logs and parcel.stet, but not the code that they call.
+  logs, and that corrects and packs the reads, can only stop at a `panic` that's written in it. Each
+  of those names what it assumes, such as that the names take less than a terabyte. That covers
+  course, corrections, input, source, entries, logs, repair and parcel.stet, but not the code that
+  they call.
 
 **Where the proofs stop.** These jobs join the proved parts, and are only tested:
 
 - Cutting a file into pieces that have each line once, running each piece and batch once on some
-  core, and filing each piece under its own log. The proof about the order of the logs supposes that
-  this was done, with the same entry list throughout.
+  core, and filing each piece under its own log, with that log's `clock`. The proof about the order
+  of the logs supposes that this was done, with the same entry list throughout.
 - Giving each core's judge the event's own course and logs, and collecting each batch's finishers,
   both for the published files and for `explain`.
 - Turning text into values: an entry's cells, the course, the corrections and whose they are, and a
@@ -192,13 +229,16 @@ and the lemmas in [src/proofs/](src/proofs). They're about calls that return.
 
 - Every report equals a slow, plain model's ([src/plain.tests](src/plain.tests)), on made-up and
   generated events, and `explain` agrees with every published row. The model uses the program's own
-  judge, and its readers of times, the course and the corrections, so those have tests of their own.
+  judge, and its readers of times, the course and the runners' corrections, so those have tests of
+  their own. For `clock` and `chip` it edits the logs, and for `outage` it tries every moment.
 - Where a runner has corrections or their first reads don't fit, as many reads are used as can fit,
   so none is `out_of_sequence` needlessly. In a made-up event, nobody is given a faster time than
   they ran.
 - Every line of a log that's a read is used or is in set-aside.csv, once. The order of the logs, and
   of their lines, changes no report but that one, and the number of cores changes none.
-- Misnamed corrections and repeated penalties are refused.
+- Misnamed corrections, repeated penalties and mistakes in `clock`, `chip` and `outage` are refused.
+  The corrections' order changes no report.
+- `explain` lists the right corrections, and shows how each changed read was logged.
 - Each team is listed once, and so is each finisher in their age group. Teams, age groups and runners
   who tie are in the right order.
 - The quick ways to read entries and write a row agree with the plain ways.
