@@ -283,6 +283,7 @@ fn Run.allow_for(edit self, outages: [Outage], course: Course, gun: Time, ruling
   }
 
   for checkpoint in 0..@visits.size {
+    // An excuse gives no time, so one never leads to another.
     invariant have_same_times(@visits, old @visits)
     invariant every i, visit in old @visits {
       @visits[i]
