@@ -199,7 +199,7 @@ and the lemmas in [src/proofs/](src/proofs). They're about calls that return.
 - **Outages** are allowed for after either judge. They turn `missed` into `excused` just where the rule
   above says, in whatever order they come, and change no other checkpoint and no read's verdict. The
   only status or time that can change is that of a run with `missed_checkpoints`, to `finished`.
- If two sets of logs saw a bib at the same checkpoints and times, the
+- **The order of the logs.** If two sets of logs saw a bib at the same checkpoints and times, the
   runner gets the same status and times from both. Places depend only on the finishers' times and
   entries, and not on their order.
 - **Places.** The ranking has each finisher once, in order of time. Each place, overall, by gender
