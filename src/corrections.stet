@@ -14,6 +14,7 @@ pub type Ruling =
   | void(checkpoint: Size)
   | excuse(checkpoint: Size)
   | penalty(ms: clock.Time)
+  | credit(ms: clock.Time)
   | disqualify
 
 // A checkpoint's mat was down at both of these times, and between them.
@@ -44,6 +45,10 @@ pub spec fn times_fit(course: Course, gun: clock.Time, rulings: [Ruling]) -> Boo
 
 pub spec fn rulings_of(corrections: [Correction<Ruling>]) -> [Ruling] {
   corrections.map(correction => correction.ruling)
+}
+
+pub fn without_credits(rulings: [Ruling]) -> List<Ruling> {
+  rulings.filter(ruling => ruling is not :credit(_))
 }
 
 pub data Correction<R> { ruling: R, line: Int, statement: Text }
@@ -80,7 +85,13 @@ pub inline fn Corrections.penalty(self, runner: Size) -> Size {
   total
 }
 
-const max_penalty_seconds = clock.end_of_clock / 1000 - 1
+// The runners who have a credit, in order of bib.
+pub fn Corrections.credited(self) -> List<Size> {
+  @by_runner.keys().filter(runner => @of(runner).any(own => own.ruling is :credit(_))).sorted()
+}
+
+// The most for one penalty or credit.
+const max_seconds = clock.end_of_clock / 1000 - 1
 
 // Corrections that contradict each other are refused, so their order never matters.
 pub fn parse(text: Str, course: Course, entries: Entries) -> Corrections {
@@ -93,7 +104,7 @@ pub fn parse(text: Str, course: Course, entries: Entries) -> Corrections {
   }
 
   var by_runner = Map<Size, List<Correction<Ruling>>>()
-  var penalty_lines = Map<(Size, clock.Time, Text), Int>()  // by runner, length and reason
+  var first_lines = Map<(Size, Ruling, Text), Int>()  // by runner, penalty or credit, and reason
   var faults = Faults {}
   input.each_statement(text, (line, statement) => {
     if parse_fault(statement, course, entries) is some(fault) {
@@ -103,12 +114,12 @@ pub fn parse(text: Str, course: Course, entries: Entries) -> Corrections {
     words = statement.words().list()
     (bib, ruling) = parse_statement(words, course)
     runner = entrant(bib, entries)
-    if ruling is :penalty(ms) {
+    if ruling is :penalty(_) | :credit(_) {
       reason = words[3..].join(" ")
-      first_line = penalty_lines.get_or_insert((runner, ms, reason), line)
+      first_line = first_lines.get_or_insert((runner, ruling, reason), line)
       if first_line != line {
         fail Invalid {
-          message: "line {first_line} already gives this penalty, "
+          message: "line {first_line} already gives this {words[0]}, "
             + "so remove one, or give them different reasons if both are meant",
         }
       }
@@ -218,12 +229,14 @@ fn parse_statement(words: [Str], course: Course) -> (Text, Ruling) {
       (bib, :excuse(excused))
     }
     ["penalty", bib, seconds, _, ..] =>
-      (bib, :penalty(1000 * input.number(seconds, "a penalty's seconds", 1, max_penalty_seconds)))
+      (bib, :penalty(1000 * input.number(seconds, "a penalty's seconds", 1, max_seconds)))
+    ["credit", bib, seconds, _, ..] =>
+      (bib, :credit(1000 * input.number(seconds, "a credit's seconds", 1, max_seconds)))
     ["disqualify", bib, _, ..] => (bib, :disqualify)
     else => fail Invalid {
       message: "expected time BIB CHECKPOINT TIME, void BIB CHECKPOINT, excuse BIB CHECKPOINT, "
-        + "penalty BIB SECONDS, disqualify BIB, clock LOG SECONDS, chip CHIP BIB "
-        + "or outage CHECKPOINT FROM TO, and then a reason",
+        + "penalty BIB SECONDS, credit BIB SECONDS, disqualify BIB, clock LOG SECONDS, "
+        + "chip CHIP BIB or outage CHECKPOINT FROM TO, and then a reason",
     }
   }
 }

@@ -15,6 +15,7 @@ test "each kind of correction goes to its runner" {
     excuse 9 half sent the wrong way
     penalty 9 30 littering
     disqualify 9 rode a bicycle
+    credit 9 45 held at the crossing
     """
   corrections = parse_for_two(text)
   expect corrections.of(0).is_empty()
@@ -24,6 +25,7 @@ test "each kind of correction goes to its runner" {
     :excuse(1),
     :penalty(30_000),
     :disqualify,
+    :credit(45_000),
   ]
   expect corrections.of(1)[4].line == 6
 }
@@ -119,6 +121,19 @@ test "penalties add up, unless one says the same as an earlier one" (penalties: 
     expect parse_for_two(text).penalty(runner)
       == meanings.sum(meaning => if meaning.0 == bib { 1000 * meaning.1 } else { 0 })
   }
+}
+
+test "a credit has a penalty's limits, and needs a reason" {
+  expect refusal("credit 7 {each(1, 172_799)} why") == "accepted"
+  expect refusal("credit 7 {each("0", "172800", "-5", "+5", "1.5")} why")
+    .starts_with("1: a credit's seconds must be a whole number from 1 to 172799")
+  expect refusal("credit 7 5").ends_with("and then a reason")
+}
+
+test "a credit only repeats a credit with the same bib, seconds and reason" {
+  all = "penalty 7 5 why\ncredit 7 5 why\ncredit 9 5 why\ncredit 7 6 why\ncredit 7 5 Why\n"
+  expect refusal(all + "penalty 9 5 why") == "accepted"
+  expect refusal(all + "credit 07 05 \twhy").starts_with("6: line 2 already gives this credit")
 }
 
 test "a correction that means no more for being repeated is accepted" {

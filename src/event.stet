@@ -69,8 +69,11 @@ pub inline fn Desk.judge(edit self, event: Event, runner: Size) {
       and (@run() == full or not outages.is_empty())
   }
 
+  @judge_by(event, runner, event.corrections.of(runner).map(correction => correction.ruling))
+}
+
+inline fn Desk.judge_by(edit self, event: Event, runner: Size, rulings: [corrections.Ruling]) {
   entry = event.entries.at(runner)
-  rulings = event.corrections.of(runner).map(correction => correction.ruling)
   gun = event.course.wave(entry.wave).gun
   @referee.decide(gun, rulings, @hand.keys_of(entry.bib()))
   @referee.allow_for(event.corrections.faults.outages, gun, rulings)
@@ -133,6 +136,34 @@ pub proof fn hand_has_what_was_seen(hand: Hand, reads: Reads, bib: key.Bib) {
     spec found = key.pack(seen.time, bib, number)
     prove keys.has(found)
   }
+}
+
+// Returns the first line of corrections.txt at which a finisher's credits so far would have them
+// beat the fastest pace. There has to be none before anyone is judged with their credits.
+pub fn Event.first_impossible_credit(self) -> Int? {
+  credited = @corrections.credited()
+  if credited.is_empty() { return none }
+  batches = credited.group_by(runner => @entries.at(runner).bib() / parcel.batch_size).entry_list()
+  lines = spread.map(batches.size, Desk.new(self), (edit desk, job) => {
+    _ = desk.deal(self, batches[job].key, with_lines: false)
+    batches[job].value.filter_map(runner => desk.first_impossible_credit(self, runner))
+  })
+
+  lines.flat_map(found => found).min()
+}
+
+// Takes a runner from the batch that was dealt.
+fn Desk.first_impossible_credit(edit self, event: Event, runner: Size) -> Int? {
+  own = event.corrections.of(runner)
+  @judge_by(event, runner, corrections.without_credits(own.map(correction => correction.ruling)))
+  var left: Int = try @run().time
+  for correction in own {
+    :credit(ms) = correction.ruling else continue
+    left -= ms
+    if left < event.course.least_leg(0, event.course.finish()) { return correction.line }
+  }
+
+  none
 }
 
 // Returns each batch's finishers, in order of bib.

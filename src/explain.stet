@@ -59,7 +59,9 @@ fn outcome(event: Event, run: Run) -> Text {
       finish = run.visits[event.course.finish()].time() else panic("a finisher reached the finish")
       origin = if run.visits[0].time() is none { "gun" } else { "start" }
       penalty = if run.penalty > 0 { " + penalty {clock.text(run.penalty)}" } else { "" }
-      "Time {clock.text(time)} = finish {clock.text(finish)} - {origin} {clock.text(run.start)}{penalty}\n"
+      credit = if run.credit > 0 { " - credit {clock.text(run.credit)}" } else { "" }
+      "Time {clock.text(time)} = finish {clock.text(finish)} - {origin} {clock.text(run.start)}"
+        + "{penalty}{credit}\n"
     }
     :in_doubt => "Not placed: a checkpoint's reads don't fit the run, so an official has to rule.\n"
     :missed_checkpoints =>

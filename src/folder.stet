@@ -1,6 +1,7 @@
 // Loads an event from its folder.
 import cores
 import io
+import ./clock
 import ./corrections { Faults }
 import ./course { Course }
 import ./entries { Entries }
@@ -39,7 +40,9 @@ pub fn load(folder: Path) -> Event {
   merged = reads.load(read_logs("{folder}/logs", race), entered, corrected.faults.repairs)
   check_clocks(corrected.faults, merged.logs)
   check_readable(merged.logs)
-  Event { course: race, entries: entered, corrections: corrected, reads: merged }
+  loaded = Event { course: race, entries: entered, corrections: corrected, reads: merged }
+  check_credits(loaded)
+  loaded
 }
 
 // An event needn't have corrections, so nothing else would notice that they were misnamed.
@@ -104,6 +107,14 @@ fn check_clocks(faults: Faults, logs: [Log]) {
 
     fail BadFile { file: "corrections.txt", problem: Invalid { line: fault.line, message } }
   }
+}
+
+// A slip in typing a credit could hand someone the race, as one in an official time could.
+fn check_credits(loaded: Event) {
+  line = loaded.first_impossible_credit() else return
+  least = clock.text(loaded.course.least_leg(0, loaded.course.finish()))
+  message = "this credit takes the runner's time below {least}, the fastest that's possible"
+  fail BadFile { file: "corrections.txt", problem: Invalid { line, message } }
 }
 
 // Setting a whole log aside would cost its runners their places. The logs are in order of name.

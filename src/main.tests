@@ -767,6 +767,213 @@ test "an outage at the finish is refused" with scenarios {
   })
 }
 
+// Uncorrected, bibs 1 to 3 take 20:00, 20:30 and 19:50, and bib 4 drops out. The fastest pace takes
+// 10:00.
+fn with_held_race(corrections: Str, scene: fn()) {
+  scenarios.run(main, autostart: false, () => {
+    write_file(
+      "race/course.txt",
+      """
+        checkpoint start 0
+        checkpoint bridge 2000
+        checkpoint finish 5000
+        wave A 09:00:00
+        team-size 1
+        """,
+    )
+    write_file(
+      "race/entries.csv",
+      """
+        bib,name,gender,age,wave,team
+        1,Runner One,F,34,A,Owls
+        2,Runner Two,F,35,A,Owls
+        3,Runner Three,M,41,A,Hares
+        4,Runner Four,M,44,A,Hares
+        """,
+    )
+    write_file("race/logs/start.log", "09:00:05.000,1\n09:00:10.000,2\n09:00:12.000,4\n")
+    write_file(
+      "race/logs/bridge.log",
+      "09:07:50.000,3\n09:08:00.000,1\n09:08:10.000,2\n09:09:00.000,4\n",
+    )
+    write_file("race/logs/finish.log", "09:19:50.000,3\n09:20:05.000,1\n09:20:40.000,2\n")
+    write_file("race/corrections.txt", corrections)
+    scene()
+  })
+}
+
+test "places and team scores go by the time that a credit leaves" with scenarios {
+  with_held_race("credit 2 45 held at the crossing\n", () => {
+    expect evidence(2) == """
+      Bib 2: Runner Two, F30-39, wave A at 09:00:00.000
+      Time 00:19:45.000 = finish 09:20:40.000 - start 09:00:10.000 - credit 00:00:45.000
+      Place 1 of 3, 1 in F, 1 in F30-39
+      Scores for Owls, which is in place 1
+
+      Checkpoint  Evidence  Clock         Split         Leg
+      start       chip      09:00:10.000
+      bridge      chip      09:08:10.000  00:08:00.000  00:08:00.000
+      finish      chip      09:20:40.000  00:20:30.000  00:12:30.000
+
+      Corrections
+      corrections.txt:1  credit 2 45 held at the crossing
+
+      Read at       Log line      Verdict
+      09:00:10.000  start.log:2   used
+      09:08:10.000  bridge.log:3  used
+      09:20:40.000  finish.log:3  used
+
+      """
+    expect evidence(1) == """
+      Bib 1: Runner One, F30-39, wave A at 09:00:00.000
+      Time 00:20:00.000 = finish 09:20:05.000 - start 09:00:05.000
+      Place 3 of 3, 2 in F, 2 in F30-39
+      Doesn't score for Owls, which is in place 1
+
+      Checkpoint  Evidence  Clock         Split         Leg
+      start       chip      09:00:05.000
+      bridge      chip      09:08:00.000  00:07:55.000  00:07:55.000
+      finish      chip      09:20:05.000  00:20:00.000  00:12:05.000
+
+      Read at       Log line      Verdict
+      09:00:05.000  start.log:1   used
+      09:08:00.000  bridge.log:2  used
+      09:20:05.000  finish.log:2  used
+
+      """
+  })
+}
+
+test "credits are totalled after any penalty, and never repeat one" with scenarios {
+  with_held_race(
+    "credit 2 15 marshal's report\npenalty 2 15 marshal's report\ncredit 2 45 held at the crossing\n",
+    () => {
+      expect evidence(2) == """
+        Bib 2: Runner Two, F30-39, wave A at 09:00:00.000
+        Time 00:19:45.000 = finish 09:20:40.000 - start 09:00:10.000 + penalty 00:00:15.000 - credit 00:01:00.000
+        Place 1 of 3, 1 in F, 1 in F30-39
+        Scores for Owls, which is in place 1
+
+        Checkpoint  Evidence  Clock         Split         Leg
+        start       chip      09:00:10.000
+        bridge      chip      09:08:10.000  00:08:00.000  00:08:00.000
+        finish      chip      09:20:40.000  00:20:30.000  00:12:30.000
+
+        Corrections
+        corrections.txt:1  credit 2 15 marshal's report
+        corrections.txt:2  penalty 2 15 marshal's report
+        corrections.txt:3  credit 2 45 held at the crossing
+
+        Read at       Log line      Verdict
+        09:00:10.000  start.log:2   used
+        09:08:10.000  bridge.log:3  used
+        09:20:40.000  finish.log:3  used
+
+        """
+    },
+  )
+}
+
+test "credits come off a time from the gun too" with scenarios {
+  with_held_race("credit 3 20 held at the crossing\ncredit 3 20 held for an ambulance\n", () => {
+    expect evidence(3) == """
+      Bib 3: Runner Three, M40-49, wave A at 09:00:00.000
+      Time 00:19:10.000 = finish 09:19:50.000 - gun 09:00:00.000 - credit 00:00:40.000
+      Place 1 of 3, 1 in M, 1 in M40-49
+      Scores for Hares, which is in place 1
+
+      Checkpoint  Evidence  Clock         Split         Leg
+      start       missed
+      bridge      chip      09:07:50.000  00:07:50.000  00:07:50.000
+      finish      chip      09:19:50.000  00:19:50.000  00:12:00.000
+
+      Corrections
+      corrections.txt:1  credit 3 20 held at the crossing
+      corrections.txt:2  credit 3 20 held for an ambulance
+
+      Read at       Log line      Verdict
+      09:07:50.000  bridge.log:1  used
+      09:19:50.000  finish.log:1  used
+
+      """
+  })
+}
+
+test "a credit doesn't give a dropout a place" with scenarios {
+  with_held_race("credit 4 45 held at the crossing\ncredit 2 45 held at the crossing\n", () => {
+    expect evidence(4) == """
+      Bib 4: Runner Four, M40-49, wave A at 09:00:00.000
+      Not placed: did not finish.
+
+      Checkpoint  Evidence     Clock         Split         Leg
+      start       chip         09:00:12.000
+      bridge      chip         09:09:00.000  00:08:48.000  00:08:48.000
+      finish      not_reached
+
+      Corrections
+      corrections.txt:1  credit 4 45 held at the crossing
+
+      Read at       Log line      Verdict
+      09:00:12.000  start.log:3   used
+      09:09:00.000  bridge.log:4  used
+
+      """
+  })
+}
+
+test "a credit that's repeated, is for no time or is for no entrant is refused" with scenarios {
+  (lines, message): (Text, Text) = each(
+    (
+      "credit 1 45 held at the crossing\ncredit 02 045 held  at the crossing",
+      "3: line 1 already gives this credit, "
+        + "so remove one, or give them different reasons if both are meant",
+    ),
+    (
+      "credit 1 0 held at the crossing",
+      "2: a credit's seconds must be a whole number from 1 to 172799, not '0'",
+    ),
+    ("credit 9 45 held at the crossing", "2: bib 9 isn't on the entry list"),
+  )
+  with_held_race("credit 2 45 held at the crossing\n{lines}\n", () => {
+    expect_both_refuse(refused("corrections.txt:{message}"))
+  })
+}
+
+fn refused_credit(line: Int) -> CommandResult {
+  refused(
+    "corrections.txt:{line}: this credit takes the runner's time below 00:10:00.000, "
+      + "the fastest that's possible"
+  )
+}
+
+test "the first credit that would have anyone beat the fastest pace is refused" with scenarios {
+  (lines, first): (Text, Int) = each(
+    ("credit 2 631 why", 1),
+    ("credit 2 1230 why", 1),
+    ("credit 2 172799 why", 1),
+    ("credit 1 600 why\ncredit 2 600 why\ncredit 2 31 why\ncredit 1 1 why\ncredit 2 1 why", 3),
+    ("credit 2 641 why\npenalty 2 10 why", 1),
+    ("credit 2 630 why\nclock finish.log -0.001 why", 1),
+    ("credit 4 601 why\ntime 4 finish 09:20:12 why", 1),
+  )
+  with_held_race(lines, () => expect_both_refuse(refused_credit(first)))
+}
+
+test "credits may leave just the fastest possible time" with scenarios {
+  with_held_race(each("credit 2 630 why", "credit 2 640 why\npenalty 2 10 why"), () => {
+    expect evidence(2).contains("\nTime 00:10:00.000 = ")
+  })
+}
+
+test "any credit is accepted for someone with no place, until they get one" with scenarios {
+  with_held_race("credit 2 172799 why", () => {
+    write_file("race/logs/bridge.log", "")
+    expect evidence(2).contains("\nNot placed: missed more")
+    write_file("race/corrections.txt", "credit 2 172799 why\noutage bridge 9:00:00 9:30:00 why")
+    expect_both_refuse(refused_credit(1))
+  })
+}
+
 test "results that can't be written are an error" with scenarios {
   with_example(() => {
     write_file("out", "a file is in the way")

@@ -34,13 +34,19 @@ pub spec fn penalties(rulings: [Ruling]) -> Int {
   rulings.sum(ruling => if ruling is :penalty(ms) { Int(ms) } else { 0 })
 }
 
-// The time is the finish, less the start, plus penalties.
+pub spec fn credits(rulings: [Ruling]) -> Int {
+  rulings.sum(ruling => if ruling is :credit(ms) { Int(ms) } else { 0 })
+}
+
+// The time is the finish, less the start, plus penalties, less credits.
 pub spec fn Run.adds_up(self, gun: Time, rulings: [Ruling]) -> Bool {
   @visits.size >= 2
     and @start == (@visits[0].time() else gun)
     and @penalty == penalties(rulings)
+    and @credit == credits(rulings)
     and (@time is not some(time)
-      or (@visits[@visits.size - 1].time() is some(finish) and time == finish - @start + @penalty))
+      or (@visits[@visits.size - 1].time() is some(finish)
+        and time == finish - @start + @penalty - @credit))
 }
 
 // Each read has the verdict that's true of it.

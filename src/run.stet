@@ -40,12 +40,13 @@ pub type Status =
   | disqualified
 
 // There's a visit for each checkpoint, and a verdict for each read. `start` is the gun's time if
-// the runner has none of their own. `time` is the one that's ranked, with the penalty.
+// the runner has none of their own. `time` is the one that's ranked, with the penalty and credit.
 pub data Run {
   visits: List<Visit>,
   verdicts: List<Verdict>,
   start: Time,
   penalty: Size,
+  credit: Size,
   status: Status,
   time: Size?,
 }
@@ -98,7 +99,8 @@ pub fn judge(course: Course, gun: Time, rulings: [Ruling], reads: [Sighting]) ->
   claim if times_fit(course, gun, rulings) {
     is_possible_run(result.visits, course, gun)
       and (result.time is not some(time)
-        or time >= course.least_time(course.finish()) + penalties(rulings))
+        or time
+          >= course.least_time(course.finish()) + max(penalties(rulings) - credits(rulings), 0))
   }
 
   claim result.is_settled(course, gun, rulings, reads)
@@ -155,10 +157,11 @@ pub fn judge(course: Course, gun: Time, rulings: [Ruling], reads: [Sighting]) ->
   // What's claimed of the distinct reads is true of them all.
   proof repeats_change_no_first(visits, course, gun, in_order, reads)
   verdicts = verdicts_of(reads, visits, gun, rulings)
-  penalty = penalty_of(rulings)
+  (penalty, credit) = penalty_and_credit(rulings)
   start = visits[0].time() else gun
   status = status_of(visits, course.rules.may_miss, rulings.has(:disqualify))
-  Run { visits, verdicts, start, penalty, status, time: time_of(visits, status, start, penalty) }
+  time = time_of(course, visits, status, start, penalty, credit)
+  Run { visits, verdicts, start, penalty, credit, status, time }
 }
 
 // The order of a runner's reads changes nothing but which of two identical ones is called used.
@@ -306,7 +309,7 @@ fn Run.allow_for(edit self, outages: [Outage], course: Course, gun: Time, ruling
   }
 
   @status = status_of(@visits, course.rules.may_miss, rulings.has(:disqualify))
-  @time = time_of(@visits, @status, @start, @penalty)
+  @time = time_of(course, @visits, @status, @start, @penalty, @credit)
 }
 
 // Says whether the runner could have passed the checkpoint while its mat was down.
@@ -379,7 +382,8 @@ inline fn Judge.take_first_reads(edit self, gun: Time, keys: [Int]) -> Bool {
 
   @run.start = @run.visits[0].time() else gun
   @run.penalty = 0
-  @run.time = time_of(@run.visits, @run.status, @run.start, 0)
+  @run.credit = 0
+  @run.time = time_of(@course, @run.visits, @run.status, @run.start, penalty: 0, credit: 0)
   true
 }
 
@@ -457,10 +461,22 @@ fn settle_gaps(edit visits: [Visit], course: Course, reads: [Sighting]) -> Statu
   status_of(visits, course.rules.may_miss, false)
 }
 
-inline fn time_of(visits: [Visit], status: Status, start: Time, penalty: Size) -> Size? {
+inline fn time_of(
+  course: Course,
+  visits: [Visit],
+  status: Status,
+  start: Time,
+  penalty: Size,
+  credit: Size,
+) -> Size? {
   if status is not :finished { return none }
   finish = visits[visits.size - 1].time() else panic("a finisher has a time at the finish")
-  finish - start + penalty
+  time = finish - start + penalty - credit
+  if credit > 0 and time < course.least_leg(0, course.finish()) {
+    panic("an event with an impossible credit is refused as it's loaded")
+  }
+
+  time
 }
 
 // Leaves no trace of the order that the reads came in, or of how many logs had the same one.
@@ -473,15 +489,16 @@ fn distinct(reads: [Sighting]) -> List<Sighting> {
   all
 }
 
-fn penalty_of(rulings: [Ruling]) -> Size {
-  claim result == penalties(rulings)
+fn penalty_and_credit(rulings: [Ruling]) -> (Size, Size) {
+  claim result.0 == penalties(rulings) and result.1 == credits(rulings)
 
-  var penalty: Size = 0
+  var penalty: Size = 0, credit: Size = 0
   for ruling in rulings {
     if ruling is :penalty(ms) { penalty += ms }
+    if ruling is :credit(ms) { credit += ms }
   }
 
-  penalty
+  (penalty, credit)
 }
 
 fn visits_of(course: Course, gun: Time, rulings: [Ruling], reads: [Sighting]) -> List<Visit> {

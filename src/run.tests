@@ -124,6 +124,12 @@ test "penalties add up, and a disqualified runner has no time" {
   expect run.status == :disqualified and run.time is none
 }
 
+test "credits add up, and give nobody a place" {
+  expect run_of(clean(), [:credit(5), :penalty(1), :credit(7)]).time == 49
+  expect run_of(clean(), [:credit(999), :disqualify]).time is none
+  expect run_of(clean()[..3], [:credit(999)]).status == :did_not_finish
+}
+
 fn down(checkpoint: Size, from: Time, to: Time) -> Outage { Outage { checkpoint, from, to } }
 
 fn run_with(outages: [Outage], reads: [Sighting], rulings: [Ruling] = []) -> Run {
@@ -153,6 +159,7 @@ test "an outage excuses a mat just if some moment of it is at a possible pace bo
 test "an outage gives a place only to a runner who lacked nothing else" {
   (all_day, reads) = ([down(1, 0, 99_999), down(2, 0, 99_999)], [at(0, 110), at(3, 170)])
   expect run_with(all_day, reads, [:penalty(5)]).time == 65
+  expect run_with(all_day, reads, [:credit(5)]).time == 55
   expect run_with(all_day, reads, [:disqualify]).time is none
   expect run_with(all_day, reads, [:void(1), :void(2)]).status == :missed_checkpoints
   expect run_with(all_day, reads + [each(at(1, 111), at(2, 171), at(3, 70_000))]).status
