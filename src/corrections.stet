@@ -75,11 +75,18 @@ pub inline fn Corrections.of(self, runner: Size) -> [Correction<Ruling>] {
 pub inline fn Corrections.prefetch(self, runner: Size) { @is_corrected.prefetch(runner >> 6) }
 
 pub inline fn Corrections.penalty(self, runner: Size) -> Size {
+  @total(runner, ruling => if ruling is :penalty(ms) { ms } else { 0 })
+}
+
+pub inline fn Corrections.credit(self, runner: Size) -> Size {
+  @total(runner, ruling => if ruling is :credit(ms) { ms } else { 0 })
+}
+
+inline fn Corrections.total(self, runner: Size, ms_of: fn(Ruling) -> clock.Time) -> Size {
   var total: Size = 0
   for correction in @of(runner) {
-    if correction.ruling is :penalty(ms) {
-      total = Size.of(total + ms) else panic("no file holds 400 million penalties")
-    }
+    total =
+      Size.of(total + ms_of(correction.ruling)) else panic("no file holds 400 million corrections")
   }
 
   total
@@ -87,7 +94,7 @@ pub inline fn Corrections.penalty(self, runner: Size) -> Size {
 
 // The runners who have a credit, in order of bib.
 pub fn Corrections.credited(self) -> List<Size> {
-  @by_runner.keys().filter(runner => @of(runner).any(own => own.ruling is :credit(_))).sorted()
+  @by_runner.keys().filter(runner => @credit(runner) > 0).sorted()
 }
 
 // The most for one penalty or credit.

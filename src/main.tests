@@ -19,18 +19,18 @@ test "the example's overall results" with scenarios {
   with_example(() => {
     expect run_command("results race --out out").exit_code == 0
     expect read_file("out/overall.csv") == """
-      place,bib,name,gender,age_group,wave,team,status,time,gun_time,penalty,gender_place,group_place
-      1,1,Ada Okafor,F,F18-39,A,Harriers,finished,00:19:10.400,00:19:11.400,,1,1
-      2,2,Ben Silva,M,M40-59,A,Harriers,finished,00:19:30.000,00:19:02.000,00:00:30.000,1,1
-      3,3,"Chen, Mei",F,F18-39,A,Bakers,finished,00:20:30.000,00:20:30.000,,2,2
-      3,4,Dev Patel,M,M0-17,B,Bakers,finished,00:20:30.000,00:20:32.000,,2,1
-      5,7,Gil Moreau,X,,B,Owls,finished,00:27:00.000,00:27:12.000,,1,
-      6,5,Eva Novák,F,F60+,B,Harriers,finished,00:31:00.000,00:31:10.000,,3,1
-      ,6,Finn Byrne,M,M40-59,B,Owls,in_doubt,,,,,
-      ,8,Hana Sato,F,F18-39,A,,missed_checkpoints,,,,,
-      ,9,Ivo Kovač,M,M40-59,B,,did_not_finish,,,,,
-      ,10,Jo Lind,F,F40-59,B,,did_not_start,,,,,
-      ,11,Kit Shaw,M,M18-39,A,Bakers,disqualified,,,,,
+      place,bib,name,gender,age_group,wave,team,status,time,gun_time,penalty,gender_place,group_place,credit
+      1,1,Ada Okafor,F,F18-39,A,Harriers,finished,00:19:10.400,00:19:11.400,,1,1,
+      2,2,Ben Silva,M,M40-59,A,Harriers,finished,00:19:30.000,00:19:02.000,00:00:30.000,1,1,
+      3,3,"Chen, Mei",F,F18-39,A,Bakers,finished,00:20:30.000,00:20:30.000,,2,2,
+      3,4,Dev Patel,M,M0-17,B,Bakers,finished,00:20:30.000,00:20:32.000,,2,1,
+      5,7,Gil Moreau,X,,B,Owls,finished,00:27:00.000,00:27:12.000,,1,,
+      6,5,Eva Novák,F,F60+,B,Harriers,finished,00:31:00.000,00:31:10.000,,3,1,
+      ,6,Finn Byrne,M,M40-59,B,Owls,in_doubt,,,,,,
+      ,8,Hana Sato,F,F18-39,A,,missed_checkpoints,,,,,,
+      ,9,Ivo Kovač,M,M40-59,B,,did_not_finish,,,,,,
+      ,10,Jo Lind,F,F40-59,B,,did_not_start,,,,,,
+      ,11,Kit Shaw,M,M18-39,A,Bakers,disqualified,,,,,,
 
       """
   })
@@ -918,6 +918,28 @@ test "a credit doesn't give a dropout a place" with scenarios {
       09:09:00.000  bridge.log:4  used
 
       """
+  })
+}
+
+test "the reports show each runner's credits, which may tie them but move no split" with scenarios {
+  with_held_race("", () => {
+    expect run_command("results race --out before").exit_code == 0
+    write_file(
+      "race/corrections.txt",
+      "credit 2 15 train\ncredit 2 30 ambulance\npenalty 2 5 litter\ncredit 4 172799 train\n",
+    )
+    expect run_command("results race --out out").exit_code == 0
+    expect rows_of("overall").map(row => row.join(",")) == [
+      "1,2,Runner Two,F,F30-39,A,Owls,finished,00:19:50.000,00:20:40.000,00:00:05.000,1,1,00:00:45.000",
+      "1,3,Runner Three,M,M40-49,A,Hares,finished,00:19:50.000,00:19:50.000,,1,1,",
+      "3,1,Runner One,F,F30-39,A,Owls,finished,00:20:00.000,00:20:05.000,,2,2,",
+      ",4,Runner Four,M,M40-49,A,Hares,did_not_finish,,,,,,47:59:59.000",
+    ]
+    expect rows_of("teams").map(row => row.join(","))
+      == ["1,Hares,00:19:50.000,1,3", "1,Owls,00:19:50.000,1,2"]
+    for report in ["splits", "missed", "set-aside"] {
+      expect read_file("out/{report}.csv") == read_file("before/{report}.csv")
+    }
   })
 }
 

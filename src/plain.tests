@@ -243,7 +243,7 @@ fn group_place(runner: Runner, runners: [Runner]) -> Text {
 
 fn overall(race: Course, runners: [Runner]) -> Text {
   var out = "place,bib,name,gender,age_group,wave,team,status,time,gun_time,penalty,"
-    + "gender_place,group_place\n"
+    + "gender_place,group_place,credit\n"
   for runner in finishers(runners) + runners.filter(runner => runner.run.time is none) {
     run = runner.run
     finish = if run.time is none { none } else { run.visits[race.finish()].time() }
@@ -261,6 +261,7 @@ fn overall(race: Course, runners: [Runner]) -> Text {
       time(if run.penalty > 0 { run.penalty } else { none }),
       place(runner, runners, other => other.gender == runner.gender),
       group_place(runner, runners),
+      time(if run.credit > 0 { run.credit } else { none }),
     ]))
   }
 

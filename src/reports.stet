@@ -32,7 +32,7 @@ pub fn Words.new(course: Course) -> Words {
 }
 
 pub const overall_header = "place,bib,name,gender,age_group,wave,team,status,time,gun_time,penalty,"
-  + "gender_place,group_place"
+  + "gender_place,group_place,credit"
 
 // In order of time, the entries are all over memory. So each is asked for this many rows before its
 // name is, and that this many before it's written.
@@ -69,9 +69,10 @@ pub simd fn add_placed(
     out.label(words.statuses, Int(Status.finished))
     out.time(finisher.time)
     out.time_or_blank(Size.of(Int(finisher.finish) - event.course.wave(entry.wave).gun))
-    add_penalty(edit out, event, finisher.runner)
+    add_total(edit out, event.corrections.penalty(finisher.runner))
     out.number(standing.gender_place)
     out.number_or_blank(standing.group_place)
+    add_total(edit out, event.corrections.credit(finisher.runner))
     out.end_row(:whole_row)
   }
 }
@@ -85,9 +86,10 @@ pub fn add_unplaced(edit out: Sheet, event: Event, words: Words, unplaced: Unpla
   out.label(words.statuses, Int(unplaced.status))
   out.blank()
   out.blank()
-  add_penalty(edit out, event, unplaced.runner)
+  add_total(edit out, event.corrections.penalty(unplaced.runner))
   out.blank()
   out.blank()
+  add_total(edit out, event.corrections.credit(unplaced.runner))
   out.end_row(:whole_row)
 }
 
@@ -104,9 +106,9 @@ inline fn add_bib_and_name(edit out: Sheet, event: Event, entry: Entry) {
   out.pooled(event.entries.texts, entry.name_at())
 }
 
-inline fn add_penalty(edit out: Sheet, event: Event, runner: Size) {
-  penalty = event.corrections.penalty(runner)
-  if penalty > 0 { out.time(penalty) } else { out.blank() }
+// Adds a runner's penalties or credits.
+inline fn add_total(edit out: Sheet, ms: Size) {
+  if ms > 0 { out.time(ms) } else { out.blank() }
 }
 
 pub const age_groups_header = "age_group,place,bib,name,age,time,overall_place"
