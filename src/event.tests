@@ -169,7 +169,7 @@ test "only finishers are placed or score, and the evidence agrees with the resul
   }
 }
 
-// Also has wrong clocks, wrong chips and outages. Bibs 0 and 7 aren't entered.
+// Also has wrong clocks, wrong chips, outages and credits. Bibs 0 and 7 aren't entered.
 fn faulty_event(edit rng: Rng) -> List<File> {
   var files = messy_event(edit rng), faults = ""
   for file in files {
@@ -188,8 +188,12 @@ fn faulty_event(edit rng: Rng) -> List<File> {
     faults.add("\noutage b {clock.text(from)} {clock.text(from + [0, 1, 9998][rng.below(3)])} why")
   }
 
+  for i in 0..rng.below(8) {
+    faults.add("\ncredit {1 + rng.below(6)} {[5, 10, 172_799][rng.below(3)]} train {i}")
+  }
+
   files[2].text.add(faults)
-  files
+  plain.without_impossible_credits(files)
 }
 
 fn all_reports(files: [File]) -> List<Text> { published(load(files)) + [report("set-aside")] }
@@ -200,7 +204,7 @@ test "with clock and chip, the reports are as if the logs had been right" (seed:
   expect all_reports(files) == all_reports(plain.with_right_logs(files))
 }
 
-test "with clocks, chips and outages, the reports are the plain model's" (seed: u32) {
+test "with clocks, chips, outages and credits, the reports are the plain model's" (seed: u32) {
   var rng = random.new(seed)
   files = faulty_event(edit rng)
   summary = save(load(files.sorted_by(file => file.name[..])))  // as a folder lists them

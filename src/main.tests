@@ -961,9 +961,9 @@ test "a credit that's repeated, is for no time or is for no entrant is refused" 
   })
 }
 
-fn refused_credit(line: Int) -> CommandResult {
+fn refused_credit(line: Int, least: Str) -> CommandResult {
   refused(
-    "corrections.txt:{line}: this credit takes the runner's time below 00:10:00.000, "
+    "corrections.txt:{line}: this credit takes the runner's time below {least}, "
       + "the fastest that's possible"
   )
 }
@@ -978,7 +978,7 @@ test "the first credit that would have anyone beat the fastest pace is refused" 
     ("credit 2 630 why\nclock finish.log -0.001 why", 1),
     ("credit 4 601 why\ntime 4 finish 09:20:12 why", 1),
   )
-  with_held_race(lines, () => expect_both_refuse(refused_credit(first)))
+  with_held_race(lines, () => expect_both_refuse(refused_credit(first, "00:10:00.000")))
 }
 
 test "credits may leave just the fastest possible time" with scenarios {
@@ -992,7 +992,7 @@ test "any credit is accepted for someone with no place, until they get one" with
     write_file("race/logs/bridge.log", "")
     expect evidence(2).contains("\nNot placed: missed more")
     write_file("race/corrections.txt", "credit 2 172799 why\noutage bridge 9:00:00 9:30:00 why")
-    expect_both_refuse(refused_credit(1))
+    expect_both_refuse(refused_credit(1, "00:10:00.000"))
   })
 }
 
@@ -1025,6 +1025,10 @@ fn expect_plain_results(files: [File]) {
   scenarios.run(main, autostart: false, () => {
     for file in files { write_file("race/{file.name}", file.text) }
     if plain.first_refused(files) is some(log) { return expect_both_refuse(refused_log(log)) }
+    if plain.first_impossible_credit(files) is some(line) {
+      return expect_both_refuse(refused_credit(line, clock.text(plain.least_time(files))))
+    }
+
     summary = run_command("results race --out out").stdout
     for name, text in plain.results(files) {
       expect (if name == "summary" { summary } else { read_file("out/{name}") else "" }) == text
@@ -1037,6 +1041,12 @@ test "an invented event's results are the plain model's" with scenarios {
 }
 
 test "an odd event's results are the plain model's" (seed: u32) with scenarios {
+  var rng = random.new(seed)
+  expect_plain_results(plain.without_impossible_credits(odd_event(edit rng)))
+}
+
+test "an odd event's credits are refused just where the plain model says" (seed: u32)
+    with scenarios {
   var rng = random.new(seed)
   expect_plain_results(odd_event(edit rng))
 }
@@ -1057,7 +1067,7 @@ test "in an odd event, explain agrees with every published row" (seed: u32) with
   set_time_limit(120s)
   var rng = random.new(seed)
   scenarios.run(main, autostart: false, () => {
-    files = odd_event(edit rng)
+    files = plain.without_impossible_credits(odd_event(edit rng))
     for file in files { write_file("race/{file.name}", file.text) }
     if plain.first_refused(files) is some(log) { return expect_both_refuse(refused_log(log)) }
     expect run_command("results race --out out").exit_code == 0
@@ -1128,6 +1138,7 @@ fn odd_event(edit rng: Rng) -> List<File> {
     for ruling in [
       "disqualify @", "void @ -b", "time @ d 0:01:00", "time @ a 0:00:00", "excuse @ a",
       "penalty @ 10", "penalty @ 172799", "penalty @ 172798", "penalty @ 100000",
+      "credit @ 1", "credit @ 10", "credit @ 20", "credit @ 30", "credit @ 172799",
     ] {
       if rng.chance(0.08) { rulings.add("{ruling.replace("@", "{bib}")} why\n") }
     }

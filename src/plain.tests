@@ -132,7 +132,7 @@ pub fn results(given: [File]) -> Map<Text, Text> {
   }
 
   reads.sort()
-  runners = judge_all(files, race, reads)
+  runners = judge_all(files, race, reads).map(runner => with_credits(runner, files))
   for read in reads {
     if not runners.any(runner => runner.bib == read.bib) {
       set_aside.push(set_aside_row(read, :unknown_bib))
@@ -156,6 +156,56 @@ pub fn results(given: [File]) -> Map<Text, Text> {
   ])
 }
 
+fn with_credits(runner: Runner, files: [File]) -> Runner {
+  credit = credit_in(text_of(files, "corrections.txt").lines(), runner.bib)
+  Runner {
+    ..runner,
+    run: Run { ..runner.run, credit, time: runner.run.time.map(ms => Size(ms - credit)) },
+  }
+}
+
+fn credit_in(lines: [Str], bib: Int) -> Int {
+  lines
+    .filter_map(line => line.strip_prefix("credit {bib} "))
+    .sum(rest => milliseconds(rest.cut(' ').0))
+}
+
+pub fn least_time(files: [File]) -> Size {
+  race = course.parse(text_of(files, "course.txt"))
+  race.checkpoints[race.finish()].metres * race.rules.fastest
+}
+
+// Returns the first line by which a finisher's credits have them beat the fastest pace.
+pub fn first_impossible_credit(given: [File]) -> Int? {
+  files = with_right_logs(given)
+  race = course.parse(text_of(files, "course.txt"))
+  logs = files.filter_map(file => parse_log(try file.name.strip_prefix("logs/"), file.text))
+  placed = finishers(judge_all(files, race, logs.flat_map(log => log.reads)))
+  least = least_time(files)
+  lines = text_of(files, "corrections.txt").lines()
+  for line in 1..=lines.size {
+    if placed.any(runner => runner.time() - credit_in(lines[..line], runner.bib) < least) {
+      return line
+    }
+  }
+
+  none
+}
+
+// Deletes each credit that's refused, as the crew would.
+pub fn without_impossible_credits(given: [File]) -> List<File> {
+  var files = copy given
+  while first_impossible_credit(files) is some(line) {
+    edit file = files.first_where(each => each.name == "corrections.txt") else panic("it's there")
+    var lines = file.text.lines().map(each => Text(each))
+    _ = lines.remove(line - 1)
+    file.text = lines.join("\n")
+  }
+
+  files
+}
+
+// The judge isn't shown the credits.
 fn judge_all(files: [File], race: Course, all_reads: [Read]) -> List<Runner> {
   list = text_of(files, "entries.csv")
   entered = entries.parse(list, race)
@@ -173,7 +223,9 @@ fn judge_all(files: [File], race: Course, all_reads: [Read]) -> List<Runner> {
       time: read.time,
     })
 
-    rulings = corrected.of(entered.find(bib) else panic("it's entered")).map(each => each.ruling)
+    rulings = corrected.of(entered.find(bib) else panic("it's entered"))
+      .map(each => each.ruling)
+      .filter(ruling => ruling is not :credit(_))
     excuses =
       excuses_for(run.judge(race, wave.gun, rulings, sightings), race, wave.gun, rulings, outages)
     group = age.map(years => "{gender}{race.rules.age_group_name(race.rules.age_group(years))}")
