@@ -296,3 +296,17 @@ pub spec fn sightings_of(checkpoint_of_log: [Size], keys: [Int]) -> [Sighting] {
 
 // All that's published of them is the same, apart from the reads' verdicts.
 pub spec fn Run.is_like(self, other: Run) -> Bool { self == Run { ..other, verdicts: @verdicts } }
+
+// It's the other run, with this much taken off any time that it has.
+pub spec fn Run.is_less(self, credit: Int, other: Run) -> Bool {
+  @visits == other.visits
+    and @verdicts == other.verdicts
+    and @start == other.start
+    and @penalty == other.penalty
+    and @status == other.status
+    and if other.time is some(before) {
+      @time is some(left) and left == before - credit
+    } else {
+      @time is none
+    }
+}

@@ -3,7 +3,7 @@
 part rules, proofs/run
 
 import ./clock { Time }
-import ./corrections { Outage, Ruling, gives_time, times_fit }
+import ./corrections { Outage, Ruling, gives_time, times_fit, without_credits }
 import ./course { Course, Sighting, further_takes_longer }
 import ./key
 import ./route
@@ -106,7 +106,7 @@ pub fn judge(course: Course, gun: Time, rulings: [Ruling], reads: [Sighting]) ->
   claim result.is_settled(course, gun, rulings, reads)
 
   // Only where and when they were read matters, and not in what order or how often.
-  claim result.visits == visits_of(course, gun, rulings, distinct(reads))
+  claim result.visits == visits_of(course, gun, without_credits(rulings), distinct(reads))
 
   // If the first reads that could be reached from the gun fit each other, those are used.
   claim if rulings.is_empty() and are_usual(course, gun, reads) {
@@ -152,7 +152,8 @@ pub fn judge(course: Course, gun: Time, rulings: [Ruling], reads: [Sighting]) ->
   }
 
   in_order = distinct(reads)
-  visits = visits_of(course, gun, rulings, in_order)
+  visits = visits_of(course, gun, without_credits(rulings), in_order)
+  proof credits_are_no_evidence(visits, course, gun, rulings, in_order)
 
   // What's claimed of the distinct reads is true of them all.
   proof repeats_change_no_first(visits, course, gun, in_order, reads)
@@ -180,6 +181,27 @@ pub proof fn order_changes_no_time(
   }
 
   same_members_sorted(distinct(a), distinct(b), (x, y) => x < y)
+}
+
+// Credits come off a runner's time, if they have one, and change nothing else about their run.
+pub proof fn credits_change_only_the_time(
+  course: Course,
+  gun: Time,
+  rulings: [Ruling],
+  reads: [Sighting],
+) {
+  claim if judge(course, gun, rulings, reads) returns credited
+      and judge(course, gun, without_credits(rulings), reads) returns plain {
+    credited.is_less(credits(rulings), plain)
+  }
+
+  spec others = without_credits(rulings)
+  prove without_credits(others) == others
+  prove every visits: List<Visit> {
+    every i in 0..reads.size {
+      reason_for(reads, i, visits, gun, rulings) == reason_for(reads, i, visits, gun, others)
+    }
+  }
 }
 
 // Runs that were alike stay so, in whatever order the outages are given.

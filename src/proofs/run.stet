@@ -163,3 +163,19 @@ proof fn same_times_pass_alike(
   same_times_end_alike(a[..checkpoint], b[..checkpoint])
   prove seen_after(a, checkpoint) == seen_after(b, checkpoint)
 }
+
+proof fn credits_are_no_evidence(
+  visits: [Visit],
+  course: Course,
+  gun: Time,
+  rulings: [Ruling],
+  reads: [Sighting],
+) {
+  spec others = without_credits(rulings)
+  claim if has_evidence(visits, gun, others, reads) { has_evidence(visits, gun, rulings, reads) }
+  claim if names_its_gaps(visits, course, others, reads) {
+    names_its_gaps(visits, course, rulings, reads)
+  }
+
+  claim if times_fit(course, gun, rulings) { times_fit(course, gun, others) }
+}
