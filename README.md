@@ -62,6 +62,7 @@ there too. Of several, the one that sorts first is reported. Each line ends with
 | `void BIB CHECKPOINT REASON` | Throws out the runner's reads there. |
 | `excuse BIB CHECKPOINT REASON` | Forgives having no time there. The finish can't be excused. |
 | `penalty BIB SECONDS REASON` | Adds to the runner's time. |
+| `credit BIB SECONDS REASON` | Takes that off the time of a runner who was held up. |
 | `disqualify BIB REASON` | Takes away their place. |
 | `clock LOG SECONDS REASON` | Adds to the time of every read in a log. |
 | `chip CHIP BIB REASON` | Gives every read of a chip to the entrant who wore it. |
@@ -71,7 +72,13 @@ A penalty with the same bib, seconds and reason as an earlier one is refused. Th
 compared by value, and the reasons word by word, with capitals counting. Penalties that differ add up.
 The corrections' order never changes a report.
 
-The last three are for equipment that failed, so the logs never need editing:
+A credit, as in `credit 2 45 held at the crossing`, is for 1 to 172799 whole seconds, as a penalty is.
+Credits add up and are refused as repeats in the same way, but never count as repeats of penalties.
+One for someone who has no place is accepted, and doesn't give them one. But a credit is refused if it
+leaves a placed runner with a time, after any penalties, that beats the `fastest` pace over the course.
+`explain` lists each credit, and ends its Time line with their total.
+
+The table's last three are for equipment that failed, so the logs never need editing:
 
 - **A wrong clock**, as in `clock finish.left.log +37.25 ran slow`. LOG is a log's exact name.
   SECONDS needs a `+` or `-`, has up to three decimals, and is under 48 hours either way. Guns,
@@ -101,8 +108,9 @@ would excuse a checkpoint that they missed. For a CHIP that isn't entered, it ju
   that has one read at each checkpoint, in course order and at a possible pace, and that fits any
   official times. Of repeated reads, the first that fits is used. The readers' clocks are taken to be
   in step, once any `clock` is added.
-- **Time** is the finish, less the start, plus penalties. A runner whom the start mat missed is timed
-  from the gun, and needs no official.
+- **Time** is the finish, less the start, plus penalties, less credits. A runner whom the start mat
+  missed is timed from the gun, and needs no official. `gun_time`, splits and legs leave out penalties
+  and credits.
 - **Places** go by that chip time, to the millisecond, and not by gun time. Equal times share a place
   (1, 2, 2, 4).
 - **Teams** score the sum of their fastest finishers' times, and equal sums share a place. A team
@@ -129,7 +137,7 @@ run it again if it's interrupted. The disk needs room for all the new files besi
 
 | File | A row for each |
 |-|-|
-| overall.csv | entrant, with their status, time and places |
+| overall.csv | entrant, with their status, time and places, and last their total `credit`, if they have any |
 | age-groups.csv | finisher who gave an age, by gender and age group |
 | teams.csv | team, with its scorers |
 | splits.csv | starter, with the time to each checkpoint and for each leg |
@@ -183,12 +191,16 @@ and the lemmas in [src/proofs/](src/proofs). They're about calls that return.
   checkpoint, and no identical read already has. Each other one is noted for set-aside.csv, with a
   reason. That reason is true, except that `out_of_sequence` is only proved to mean that no other
   applies.
-- **Times.** A time is the finish, less the start or the gun, plus penalties. Each time at a
-  checkpoint is an official's, or from a read of the runner's there that wasn't voided or before
-  their start. The times are in course order at a possible pace, so nobody beats the fastest pace
-  over the course. That relies on the official times being possible, which is proved of every
+- **Times.** A time is the finish, less the start or the gun, plus penalties, less credits. Each time
+  at a checkpoint is an official's, or from a read of the runner's there that wasn't voided or before
+  their start. The times are in course order at a possible pace, so before credits, nobody beats the
+  fastest pace over the course. That relies on official times being possible, which is proved of every
   corrections.txt that's accepted. With no corrections, if the first reads that could be reached from
   the gun fit each other, those are the ones used.
+- **Credits** come off the runner's time, if they have one, and change no checkpoint, read's verdict or
+  status. A runner is judged without anyone else's credits. That the time that's left doesn't beat the
+  fastest pace is checked each time it's worked out. Refusing such a credit beforehand, by its line, is
+  only tested.
 - **Who finishes.** A runner gets a time to rank only if their status is `finished`. That goes to
   exactly those who aren't disqualified, have a time at the finish, have no doubtful checkpoint and
   missed no more than is allowed. Each gap is called missed, doubtful, excused or not reached by the
@@ -230,14 +242,15 @@ and the lemmas in [src/proofs/](src/proofs). They're about calls that return.
 - Every report equals a slow, plain model's ([src/plain.tests](src/plain.tests)), on made-up and
   generated events, and `explain` agrees with every published row. The model uses the program's own
   judge, and its readers of times, the course and the runners' corrections, so those have tests of
-  their own. For `clock` and `chip` it edits the logs, and for `outage` it tries every moment.
+  their own. For `clock` and `chip` it edits the logs, and for `outage` it tries every moment. It
+  reads, subtracts and refuses credits by itself.
 - Where a runner has corrections or their first reads don't fit, as many reads are used as can fit,
   so none is `out_of_sequence` needlessly. In a made-up event, nobody is given a faster time than
   they ran.
 - Every line of a log that's a read is used or is in set-aside.csv, once. The order of the logs, and
   of their lines, changes no report but that one, and the number of cores changes none.
-- Misnamed corrections, repeated penalties and mistakes in `clock`, `chip` and `outage` are refused.
-  The corrections' order changes no report.
+- Misnamed corrections, repeated penalties and mistakes in `credit`, `clock`, `chip` and `outage` are
+  refused. The corrections' order changes no report.
 - `explain` lists the right corrections, and shows how each changed read was logged.
 - Each team is listed once, and so is each finisher in their age group. Teams, age groups and runners
   who tie are in the right order.
