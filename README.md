@@ -171,46 +171,48 @@ and the lemmas in [src/proofs/](src/proofs). They're about calls that return.
 
 **Proved**
 
-- **Keys.** Packing a read loses nothing, and keys sort by time, then bib, then log. Each line of a
-  piece of a log gives just what the plain parser would, once and in order, which is a key or a
-  reason unless the line is blank or a comment. The six-byte records give those same keys back.
-- **Clocks and chips.** Given a log's shift and the chips' wearers, correcting a piece gives each read
-  its right time and moves it once, to its wearer, or makes it unreadable if that time is out of
-  range. No other line changes. From here on, a read is a corrected one. That the reports are then as
-  if the logs had been right is only tested.
+These rules are proved of the steps between loading the files and writing the reports. The jobs around
+those steps are only tested, and are listed under "Where the proofs stop".
+
+- **Reading a log.** Each line that was loaded gives one read, or one reason why not, unless it's blank
+  or a comment. Reading eight lines at a time gives just what reading them singly would. Packing and
+  storing a read loses nothing of its time, bib or log, and reads sort by those, in that order.
+- **Clocks and chips.** Each read gets its log's `clock` added, and moves once, to its chip's wearer. It
+  becomes unreadable if its time is then out of range. No other line changes. From here on, a read is
+  a corrected one. That the reports are then as if the logs had been right is only tested.
 - **The merge.** The streams that are merged are always sorted, and the result has exactly their
-  keys, in order, whatever their lengths.
-- **No read is lost on the way.** Each read of a piece goes to its batch if its bib is entered, and
-  otherwise to the unknown bibs, and each bad line is listed. Every runner is in one batch. Dealing a
-  batch gives each bib just its own reads, in order, and those and the unknown bibs together have
-  every read of the loaded pieces, once.
-- **Unreadable logs.** A log is called unreadable just if no line of its loaded pieces gave a key,
-  and one was unreadable, or cut off with a CR inside it, wherever those lines come. That such a log
-  stops the run, and which is reported, is only tested.
+  reads, in order, whatever their lengths.
+- **No read is lost once it's loaded.** Each goes to the runner with its bib, or else to the unknown
+  bibs, once. A runner has only their own reads, in order of time. Each bad line is listed.
+- **Unreadable logs.** A log is called unreadable just if none of its lines gave a read, and one was
+  unreadable, or cut off with a CR inside it, wherever those lines come. That such a log stops the
+  run, and which is reported, is only tested.
 - **Every read is used or has a reason.** A read is used just if it gives the time at its
   checkpoint, and no identical read already has. Each other one is noted for set-aside.csv, with a
   reason. That reason is true, except that `out_of_sequence` is only proved to mean that no other
   applies.
+- **Which reads are used.** The longest series that fits is used. That's proved for the usual runner,
+  who has no corrections of their own, and whose first reads that could be reached from the gun fit
+  each other. For others it's only tested.
 - **Times.** A time is the finish, less the start or the gun, plus penalties, less credits. Each time
   at a checkpoint is an official's, or from a read of the runner's there that wasn't voided or before
-  their start. The times are in course order at a possible pace, so before credits, nobody beats the
-  fastest pace over the course. That relies on official times being possible, which is proved of every
-  corrections.txt that's accepted. With no corrections, if the first reads that could be reached from
-  the gun fit each other, those are the ones used.
+  their start. Those times, even official ones, are in course order at a possible pace, so before
+  credits, nobody beats the fastest pace over the course.
 - **Credits** come off the runner's time, if they have one, and change no checkpoint, read's verdict or
-  status. A runner is judged without anyone else's credits. That the time that's left doesn't beat the
-  fastest pace is checked each time it's worked out. Refusing such a credit beforehand, by its line, is
-  only tested.
-- **Who finishes.** A runner gets a time to rank only if their status is `finished`. That goes to
-  exactly those who aren't disqualified, have a time at the finish, have no doubtful checkpoint and
-  missed no more than is allowed. Each gap is called missed, doubtful, excused or not reached by the
-  rules above. Someone whose reads show a possible run to the finish is never `did_not_start`,
-  whatever their wave, and is only `did_not_finish` if they were timed on the course afterward.
-  Nobody whose finish is in doubt by the rule for stray finishes gets a time to rank.
-- **The quick judge** gives just what the full one does, so all of that holds for it too.
-- **Outages** are allowed for after either judge. They turn `missed` into `excused` just where the rule
-  above says, in whatever order they come, and change no other checkpoint and no read's verdict. The
-  only status or time that can change is that of a run with `missed_checkpoints`, to `finished`.
+  status. That they change nobody else's time rests on finding each runner's own corrections, which is
+  only tested. That the time that's left doesn't beat the fastest pace is checked each time it's worked
+  out. Refusing such a credit beforehand, by its line, is only tested.
+- **Who finishes.** A runner is `finished`, and gets a time to rank, just if they aren't disqualified,
+  have a time at the finish, have no doubtful checkpoint and missed no more than is allowed. Each gap
+  is called missed, doubtful, excused or not reached by the rules above, so nobody is ranked whose
+  finish is in doubt by the rule for stray finishes.
+- **Who doesn't.** Someone whose reads, leaving out voided ones, show a possible run to the finish is
+  never `did_not_start`, whatever their wave, and is only `did_not_finish` if they were timed on the
+  course afterward. Otherwise, which status an unplaced runner gets is only tested.
+- **The shortcut for usual runners** gives just what the full search does, so all of that holds for it.
+- **Outages** turn `missed` into `excused` just where the rule above says, in whatever order they come,
+  and change no other checkpoint and no read's verdict. The only status or time that can change is
+  that of a run with `missed_checkpoints`, to `finished`.
 - **The order of the logs.** If two sets of logs saw a bib at the same checkpoints and times, the
   runner gets the same status and times from both. Places depend only on the finishers' times and
   entries, and not on their order.
@@ -220,21 +222,22 @@ and the lemmas in [src/proofs/](src/proofs). They're about calls that return.
 - **Teams.** A team's scorers are its fastest finishers, and its score is the sum of their times. It
   has a score just if it has enough of them, and its place is one more than the number of such teams
   that were faster. That holds in the published list and in `explain`.
-- **No panics from input.** The code that reads the course, the corrections, the entry list and the
-  logs, and that corrects and packs the reads, can only stop at a `panic` that's written in it. Each
-  of those names what it assumes, such as that the names take less than a terabyte. That covers
-  course, corrections, input, source, entries, logs, repair and parcel.stet, but not the code that
-  they call.
+- **Panics while reading input.** No input should make the program panic, and that's proved in part.
+  The code that reads the course, the corrections, the entry list and the logs can only panic where it
+  names an assumption, such as that the names take less than a terabyte. That covers course,
+  corrections, input, source, entries, logs, repair and parcel.stet, but not the code that they call.
 
 **Where the proofs stop.** These jobs join the proved parts, and are only tested:
 
-- Cutting a file into pieces that have each line once, running each piece and batch once on some
-  core, and filing each piece under its own log, with that log's `clock`. The proof about the order
-  of the logs supposes that this was done, with the same entry list throughout.
-- Giving each core's judge the event's own course and logs, and collecting each batch's finishers,
-  both for the published files and for `explain`.
-- Turning text into values: an entry's cells, the course, the corrections and whose they are, and a
-  log's line that isn't written as `HH:MM:SS.mmm,BIB`.
+- Loading each line of a file, once, under its own log and with that log's `clock`. A log that's
+  rewritten during a run can lose reads here without warning ([REVIEWS.md](REVIEWS.md)), so finish
+  copying the logs first.
+- Turning text into values: an entry's cells, the course, the corrections, and a log's line that isn't
+  written as `HH:MM:SS.mmm,BIB`.
+- Finding all of a runner's corrections, and nobody else's.
+- Sharing the work among the cores, so that each runner is judged once, with the event's own course,
+  entries and logs, and every finisher is collected for the reports or for `explain`.
+- Working out splits, legs, `gun_time`, and the totals in the `penalty` and `credit` columns.
 - Carrying a read's line number through to its row, and writing every row and total.
 
 **Also only tested**
