@@ -1,8 +1,10 @@
+import cores
 import io
 import system { FakeDisk }
 import ./clock
 import ./course
 import ./entries
+import ./meddler { Meddler, Plan, Step, Turns }
 import ./plain
 
 // Bibs 1, 3 and 5000 are entered.
@@ -167,6 +169,46 @@ test "a log that changes while it's loaded is unreadable just if it ends up so"
   opened = source.open("log")
   io.save("log", second)
   expect is_unreadable(opened) == (second == bad)
+}
+
+// A log with a read of bib 3 at each of these seconds.
+fn log_at(seconds: [Int]) -> Text {
+  seconds.map(each => "{clock.text(1000 * each)},3\n").join("")
+}
+
+// Loads a log a line at a time while it's being changed. Returns the seconds of its reads, or none
+// if it's refused.
+fn load_while(first: [Int], steps: [Step], core_count: Size = 1) -> List<Int>? {
+  cores.at_most(core_count)
+  io.save("file", log_at(first))
+  files: LogFiles = [LogFile { name: "log", checkpoint: 0, source: source.open("file") }]
+  with Turns = Plan { steps }, Disk = Meddler {} {
+    reads = load(files, three_runners(), piece_size: 15) catch _ { return none }
+    var hand = Hand.new()
+    reads.deal(0, edit hand)
+    hand.of(3).map(read => key.time_of(read.key) / 1000)
+  }
+}
+
+test "a log that's found emptied is refused, even if it's then copied in as it was"
+    with Fs, Disk, FileInfo, FileControl = FakeDisk.new() {
+  emptied = Step { turn: 2, change: :copy_in("") }
+  restored = Step { turn: each(3, 99), change: :copy_in(log_at([1, 2, 3])) }
+  expect load_while([1, 2, 3], [emptied, restored]) is none
+}
+
+test "a log that was empty when it was opened is read as it ends up"
+    with Fs, Disk, FileInfo, FileControl = FakeDisk.new() {
+  io.save("file", "")
+  opened = source.open("file")
+  meddler.make(:append("junk\n"))
+  expect is_unreadable(opened)
+}
+
+test "a log that's swapped for another and back gives none of the other's reads"
+    with Fs, Disk, FileInfo, FileControl = FakeDisk.new() {
+  swapped = Step { turn: 1, change: :swap(log_at([4, 5, 6])) }
+  expect load_while([1, 2, 3], [swapped, Step { turn: 3, change: :swap_back }]) == [1, 2, 3]
 }
 
 fn unpacked(reads: Reads, bucket: [Read]) -> List<(Int, Int, Int, Int)> {
