@@ -178,11 +178,15 @@ fn log_at(seconds: [Int]) -> Text {
 
 // Loads a log a line at a time while it's being changed. Returns the seconds of its reads, or none
 // if it's refused.
-fn load_while(first: [Int], steps: [Step], core_count: Size = 1) -> List<Int>? {
+fn load_while(first: [Int], steps: [Step]) -> List<Int>? {
+  with Turns = Plan { steps } { load_on(1, first) }
+}
+
+fn load_on(core_count: Size, first: [Int]) -> List<Int>? {
   cores.at_most(core_count)
   io.save("file", log_at(first))
   files: LogFiles = [LogFile { name: "log", checkpoint: 0, source: source.open("file") }]
-  with Turns = Plan { steps }, Disk = Meddler {} {
+  with Disk = Meddler {} {
     reads = load(files, three_runners(), piece_size: 15) catch _ { return none }
     var hand = Hand.new()
     reads.deal(0, edit hand)
@@ -209,6 +213,53 @@ test "a log that's swapped for another and back gives none of the other's reads"
     with Fs, Disk, FileInfo, FileControl = FakeDisk.new() {
   swapped = Step { turn: 1, change: :swap(log_at([4, 5, 6])) }
   expect load_while([1, 2, 3], [swapped, Step { turn: 3, change: :swap_back }]) == [1, 2, 3]
+}
+
+type Meddling = append | copy_in | swap | swap_back
+type Turn = Int where 0 <= it <= 11
+type Meddlings = List<(Turn, Meddling, Choice)> where it.size <= 4
+
+test "however a log changes while it's loaded, it gives what it ends up with, unless it shrank" (
+  first_lines: Choice,
+  meddlings: Meddlings,
+) with Fs, Disk, FileInfo, FileControl = FakeDisk.new() {
+  // No two versions have a read in common.
+  var steps = List<Step>()
+  for i, (turn, kind, lines) in meddlings {
+    text = log_at(List.filled_by(lines, line => 10 * (i + 1) + line))
+    steps.push(Step {
+      turn,
+      change: match kind {
+        :append => :append(text)
+        :copy_in => :copy_in(text)
+        :swap => :swap(text)
+        :swap_back => :swap_back
+      },
+    })
+  }
+
+  first = List.filled_by(first_lines, line => line)
+  (loaded, plan) = with Turns = Plan { steps, sizes: [log_at(first).size] } {
+    (load_on(1, first), Turns.so_far())
+  }
+
+  last = io.read("file")
+  if loaded is some(seconds) {
+    expect seconds == plain.parse_log("", last).reads.map(read => read.time / 1000).sorted()
+    expect (plan.ends + [last.size]).all(end => end >= plan.sizes[0])
+  } else {
+    expect not plan.sizes.is_sorted()
+  }
+}
+
+test "a log that only grows isn't refused, though several cores are reading it" (turns: [Turn; 3])
+    with Fs, Disk, FileInfo, FileControl = FakeDisk.new() {
+  steps = turns.map(turn => Step { turn, change: :append(log_at([9])) })
+  with Turns = Plan { steps } {
+    simulate(only: [], () => {
+      expect load_on(4, [1, 2, 3, 4, 5, 6]) == [1, 2, 3, 4, 5, 6, 9, 9, 9]
+    })
+  }
 }
 
 fn unpacked(reads: Reads, bucket: [Read]) -> List<(Int, Int, Int, Int)> {
