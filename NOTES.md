@@ -19,6 +19,7 @@
 13. An outage only turns `missed` into `excused`. It never changes a checkpoint's time or a read's verdict, or settles a doubt.
 14. The corrections' order never changes a report.
 15. A credit never changes a checkpoint's time, a read's verdict or another runner's time, and never gives a place to someone who has none.
+16. A log that's seen to lose bytes during a run never gives results.
 
 ## Other rules
 - A mistake in course.txt, entries.csv or corrections.txt stops the run before anything is written, and so does a broken link to one. A bad line in a log that has a good one doesn't, and is set aside.
@@ -27,7 +28,9 @@
 - A file in logs/ that isn't named for a checkpoint stops the run, unless its name begins with a dot. So does an `--out` inside logs/.
 - Files' names sort by their bytes, so capitals come first.
 - An event's folder that can't be listed stops the run, since it might hold misnamed corrections.
-- A log or entry list that changes while it's being read is read again, whole.
+- An entry list that changes while it's being read is read again, whole, even if it got shorter.
+- A log's length is that of whichever file has its name. So one that's seen to be swapped for a longer file, and then back, has got shorter. That's reported ahead of any wrong `clock`.
+- A log or entry list that changes during each of five whole readings stops the run, unless it was just added to between the last two. Then the fourth is used.
 - If one of the reports can't be opened for writing, none is replaced.
 - A log's line whose time or bib is out of range is `unreadable`. Leading zeros in a bib are ignored.
 - Of two equally long series of reads, the one that gets further is used, and then the earlier one, comparing from the end.

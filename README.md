@@ -52,6 +52,17 @@ does. Of several such logs, the one whose name sorts first is reported. A log ma
 only blank lines, comments and a cut-off last line. If it has one good line, its bad ones are just
 set aside.
 
+A log that's found shorter than it was earlier in the run is refused, as it may be if it's copied in
+again just then. After any other change that's noticed, it's read again, whole. Changes are noticed
+by a file's size, times and identity, so some can't be, and it's best to finish copying first:
+
+- A copy that was already under way when the log was first looked at, or that catches up
+  between two looks, seems to be a growing log. Only what has arrived is counted.
+- A rewrite that keeps the size is missed if the disk doesn't give it a new time, as within one tick
+  of its clock (2 s on FAT), or on a share that reports changes late.
+- A change after the logs are loaded, or a log that arrives after logs/ is listed, is left for the
+  next run.
+
 **corrections.txt** is optional. Any other name at the top of the folder that begins with
 `correction` and ends with `.txt`, in any mix of capitals, is refused, even if corrections.txt is
 there too. Of several, the one that sorts first is reported. Each line ends with a reason.
@@ -225,13 +236,12 @@ those steps are only tested, and are listed under "Where the proofs stop".
 - **Panics while reading input.** No input should make the program panic, and that's proved in part.
   The code that reads the course, the corrections, the entry list and the logs can only panic where it
   names an assumption, such as that the names take less than a terabyte. That covers course,
-  corrections, input, source, entries, logs, repair and parcel.stet, but not the code that they call.
+  corrections, input, source, watch, entries, logs, repair and parcel.stet, but not the code that they call.
 
 **Where the proofs stop.** These jobs join the proved parts, and are only tested:
 
-- Loading each line of a file, once, under its own log and with that log's `clock`. A log that's
-  rewritten during a run can lose reads here without warning ([REVIEWS.md](REVIEWS.md)), so finish
-  copying the logs first.
+- Loading each line of a file, once, under its own log and with that log's `clock`. That includes
+  noticing that a log has changed, and reading it again or refusing it.
 - Turning text into values: an entry's cells, the course, the corrections, and a log's line that isn't
   written as `HH:MM:SS.mmm,BIB`.
 - Finding all of a runner's corrections, and nobody else's.

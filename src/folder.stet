@@ -8,7 +8,7 @@ import ./entries { Entries }
 import ./event { Event }
 import ./input { Invalid }
 import ./key
-import ./reads { Log, LogFile, LogFiles }
+import ./reads { Log, LogFile, LogFiles, Shrunk }
 import ./source
 
 // `file` is a name within the event's folder.
@@ -37,7 +37,12 @@ pub fn load(folder: Path) -> Event {
     fail BadFile { file: "corrections.txt", problem }
   }
 
-  merged = reads.load(read_logs("{folder}/logs", race), entered, corrected.faults.repairs)
+  files = read_logs("{folder}/logs", race)
+  merged = reads.load(files, entered, corrected.faults.repairs) catch Shrunk(shrunk) {
+    message = "it got shorter during the run, so run again once it's been copied in"
+    fail BadFile { file: "logs/{shrunk.log}", problem: Invalid { message } }
+  }
+
   check_clocks(corrected.faults, merged.logs)
   check_readable(merged.logs)
   loaded = Event { course: race, entries: entered, corrections: corrected, reads: merged }
@@ -67,11 +72,8 @@ fn read_entries(path: Path, race: Course) -> Entries {
   quick = entries.parse_quickly(file, race)
   whole = file.replacement()
   if whole is none and take quick is some(entered) { return entered }
-  if (whole else file) is :in_memory(bytes) {
-    return entries.parse(bytes.utf8() else fail io.error(path, :not_utf8), race)
-  }
-
-  entries.parse(io.read_text(path), race)
+  bytes = (whole else file).read_whole()
+  entries.parse(bytes.utf8() else fail io.error(path, :not_utf8), race)
 }
 
 // A file that belongs to no checkpoint is refused. If it's a misnamed log, skipping it would cost

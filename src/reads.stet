@@ -79,6 +79,9 @@ pub fn Reads.as_logged(self, read: Read) -> Int {
 // A piece has no more lines than bytes.
 pub type PieceSize = Int where 1 <= it <= parcel.max_lines
 
+// A log was found shorter than it had been, so what's left of it may not be all that was read.
+pub data Shrunk { log: Text }
+
 pub fn load(
   files: LogFiles,
   entries: Entries,
@@ -87,7 +90,9 @@ pub fn load(
 ) -> Reads {
   var all = parse_files(files, 0, entries, repairs, piece_size)
   for number, file in files {
-    if file.source.replacement() is some(source) {
+    replacement = file.source.replacement()
+    if file.source.has_shrunk() { fail Shrunk { log: file.name } }
+    if take replacement is some(source) {
       whole = LogFile { ..file, source }
       all[number] = parse_files([whole], number, entries, repairs, piece_size).remove(0)
     }

@@ -163,7 +163,7 @@ test "however a log is cut into pieces, it's unreadable just if the plain model 
 
 test "a log that changes while it's loaded is unreadable just if it ends up so"
     with Fs, Disk, FileInfo, FileControl = FakeDisk.new() {
-  (bad, good) = ("junk\n", "junk\n0:00:01,1\n")
+  (bad, good) = ("junk\n0:00:01;1\n", "junk\n0:00:01,1\n")
   (first, second) = each((bad, good), (good, bad))
   io.save("log", first)
   opened = source.open("log")
@@ -213,6 +213,26 @@ test "a log that's swapped for another and back gives none of the other's reads"
     with Fs, Disk, FileInfo, FileControl = FakeDisk.new() {
   swapped = Step { turn: 1, change: :swap(log_at([4, 5, 6])) }
   expect load_while([1, 2, 3], [swapped, Step { turn: 3, change: :swap_back }]) == [1, 2, 3]
+}
+
+test "a log that grows and is then found shorter is refused, though it's longer than it began"
+    with Fs, Disk, FileInfo, FileControl = FakeDisk.new() {
+  grown = Step { turn: 0, change: :append(log_at([4, 5])) }
+
+  // The first three reads are of pieces, and the rest are of the whole log.
+  cut = Step { turn: each(2..8), change: :copy_in(log_at([1, 2, 3, 4])) }
+  expect load_while([1, 2, 3], [grown, cut]) is none
+}
+
+test "a log that never stops changing is accepted only if it's just being added to"
+    with Fs, Disk, FileInfo, FileControl = FakeDisk.new() {
+  rewrites = List.filled_by(99, turn => Step { turn, change: :copy_in(log_at([turn])) })
+  expect load_while([0], rewrites) is none
+
+  // This one grows just after each time that its end is found.
+  additions = List.filled_by(99, i => Step { turn: 4 * i + 1, change: :append(log_at([i + 1])) })
+  seconds = load_while([0], additions) else []
+  expect seconds.size > 1 and seconds == List.filled_by(seconds.size, i => i)
 }
 
 type Meddling = append | copy_in | swap | swap_back

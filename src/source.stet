@@ -3,26 +3,22 @@
 must only panic explicitly
 
 import io
+import ./watch { Watched }
 
-// A file that's being written, or that doesn't give its size, has to be read in one go.
-pub type Source = on_disk(path: Path, stat: io.Stat, size: Size) | in_memory(List<u8>)
+// A pipe, or a file that's being written, has to be read in one go.
+pub type Source = on_disk(Watched) | in_memory(List<u8>)
 
 pub fn open(path: Path) -> Source {
-  stat = io.stat(path) catch _ { none }
-  if stat is some(found)
-      and found.kind is :file
-      and Size.of(found.size) is some(size)
-      and size > 0 {
-    _ = io.open(path)
-    :on_disk(path, found, size)
+  if watch.begin(path) is some(file) {
+    :on_disk(file)
   } else {
-    :in_memory(io.read(path))  // This also reports whatever kept `stat` from looking.
+    :in_memory(io.read(path))  // This also reports whatever kept `begin` from looking.
   }
 }
 
 pub fn Source.size(self) -> Size {
   match self {
-    :on_disk(_, _, size) => size
+    :on_disk(file) => file.first_size()
     :in_memory(bytes) => bytes.size
   }
 }
@@ -30,8 +26,22 @@ pub fn Source.size(self) -> Size {
 // Ask after reading the pieces. If the file has changed since it was opened, they may not fit
 // together, so this returns all that it holds now, to be read in their place.
 pub fn Source.replacement(self) -> Source? {
-  :on_disk(path, stat, _) = self else return none
-  if io.stat(path) == stat { none } else { :in_memory(io.read(path)) }
+  :on_disk(file) = self else return none
+
+  // A file that says that it's empty may just not give its size.
+  if @size() > 0 and not file.has_changed() { return none }
+  bytes = file.read_whole()
+  if @size() == 0 and bytes.is_empty() { none } else { :in_memory(bytes) }
+}
+
+// Ask after `replacement`.
+pub fn Source.has_shrunk(self) -> Bool { self is :on_disk(file) and file.has_shrunk() }
+
+pub fn Source.read_whole(take self) -> List<u8> {
+  match take self {
+    :on_disk(file) => file.read_whole()
+    :in_memory(bytes) => bytes
+  }
 }
 
 // A piece's lines are `bytes[start..end]`. At least `margin` bytes of no meaning come after them,
@@ -101,7 +111,7 @@ fn Source.read_more(self, first: Size, filled: Size, more: Int, edit buffer: Lis
   buffer.grow_to(filled + wanted + margin, 0)
   edit room = buffer[filled..filled + wanted]
   match self {
-    :on_disk(path, _, _) => filled + io.open(path).read_at(at, edit room)
+    :on_disk(file) => filled + file.read_at(at, edit room)
     :in_memory(bytes) => {
       room.copy_from(bytes[at..at + wanted])
       filled + wanted
