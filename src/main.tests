@@ -817,6 +817,89 @@ test "an outage at the finish is refused" with scenarios {
   })
 }
 
+// Bibs 1 and 2 finish for one team, and bib 3 is in a late wave. Each of `changes` is a file to add
+// or replace.
+fn with_owls(changes: [(Text, Text)], scene: fn()) {
+  scenarios.run(main, autostart: false, () => {
+    write_file(
+      "race/course.txt",
+      "checkpoint start 0\ncheckpoint bridge 2000\ncheckpoint hill 3500\ncheckpoint finish 5000\n"
+        + "wave A 09:00:00\nwave C 09:30:00\nteam-size 2\n",
+    )
+    write_file("race/entries.csv", owls("City Owls"))
+    write_file("race/logs/start.log", "09:00:05.000,1\n09:00:10.000,2\n")
+    write_file("race/logs/bridge.log", "09:08:00.000,1\n09:08:10.000,2\n")
+    write_file("race/logs/hill.log", "09:14:00.000,1\n09:14:20.000,2\n")
+    write_file("race/logs/finish.left.log", owls_finish)
+    for (name, text) in changes { write_file("race/{name}", text) }
+    scene()
+  })
+}
+
+fn owls(second_team: Str) -> Text {
+  "bib,name,gender,age,wave,team\n1,Runner One,F,34,A,City Owls\n"
+    + "2,Runner Two,M,41,A,{second_team}\n3,Runner Three,F,44,C,\n"
+}
+
+const owls_finish = "09:20:05.000,1\n09:20:40.000,2\n"
+
+fn refused_copy(line: Int, log: Str, other: Str) -> CommandResult {
+  refused(
+    "corrections.txt:{line}: '{log}' and '{other}' are moved by different amounts, "
+      + "but one is a copy of the other, so remove the copy or give both the same clock"
+  )
+}
+
+test "a clock is refused if a copy of its log would undo it" with scenarios {
+  (name, text, before, line): (Text, Text, Text, Int) = each(
+    ("finish.left.log.bak", owls_finish, "", 1),
+    ("finish.early.log", "09:20:05.000,1\n09:20", "penalty 2 30 litter\n", 2),
+  )
+  corrections = "{before}clock finish.left.log +60 ran slow\n"
+  with_owls([("logs/{name}", text), ("corrections.txt", corrections)], () => {
+    expect_both_refuse(refused_copy(line, "finish.left.log", name))
+  })
+}
+
+test "copies that are moved alike are accepted, and one with no good line is no copy"
+    with scenarios {
+  changes: List<(Text, Text)> = [
+    ("logs/finish.left.log.bak", owls_finish),
+    ("logs/finish.spare.log", each("09:20:4", "09:20:0")),
+    (
+      "corrections.txt",
+      "clock finish.left.log +60 ran slow\nclock finish.left.log.bak +60.0 its copy\n",
+    ),
+  ]
+
+  with_owls(changes, () => {
+    expect evidence(2) == """
+      Bib 2: Runner Two, M40-49, wave A at 09:00:00.000
+      Time 00:21:30.000 = finish 09:21:40.000 - start 09:00:10.000
+      Place 2 of 2, 1 in M, 1 in M40-49
+      Scores for City Owls, which is in place 1
+
+      Checkpoint  Evidence  Clock         Split         Leg
+      start       chip      09:00:10.000
+      bridge      chip      09:08:10.000  00:08:00.000  00:08:00.000
+      hill        chip      09:14:20.000  00:14:10.000  00:06:10.000
+      finish      chip      09:21:40.000  00:21:30.000  00:07:20.000
+
+      Corrections
+      corrections.txt:1  clock finish.left.log +60 ran slow
+      corrections.txt:2  clock finish.left.log.bak +60.0 its copy
+
+      Read at       Log line                                       Verdict
+      09:00:10.000  start.log:2                                    used
+      09:08:10.000  bridge.log:2                                   used
+      09:14:20.000  hill.log:2                                     used
+      09:21:40.000  finish.left.log:2 (logged 09:20:40.000,2)      used
+      09:21:40.000  finish.left.log.bak:2 (logged 09:20:40.000,2)  repeat: an earlier read at the checkpoint was used
+
+      """
+  })
+}
+
 // Uncorrected, bibs 1 to 3 take 20:00, 20:30 and 19:50, and bib 4 drops out. The fastest pace takes
 // 10:00.
 fn with_held_race(corrections: Str, scene: fn()) {
