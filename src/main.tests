@@ -1157,6 +1157,10 @@ test "an invented event has results, and never replaces a real one" with scenari
 fn expect_plain_results(files: [File]) {
   scenarios.run(main, autostart: false, () => {
     for file in files { write_file("race/{file.name}", file.text) }
+    if plain.first_undone_clock(files) is some((line, log, other)) {
+      return expect_both_refuse(refused_copy(line, log, other))
+    }
+
     if plain.first_refused(files) is some(log) { return expect_both_refuse(refused_log(log)) }
     if plain.first_impossible_credit(files) is some(line) {
       return expect_both_refuse(refused_credit(line, clock.text(plain.least_time(files))))
@@ -1192,6 +1196,27 @@ test "whatever its logs hold, an event is refused just when the plain model says
     files.push(File { name: "logs/{mat}.extra", text: plain.log_of(logs[i]) })
   }
 
+  expect_plain_results(files)
+}
+
+test "whatever copies there are, a clock is refused just when the plain model says" (seed: u32)
+    with scenarios {
+  var rng = random.new(seed), clocks = List<Text>()
+  var files = invent.invent(2, 1).files.filter(file => file.name != "corrections.txt")
+
+  // The logs are downloads of two that only differ near their ends, which may be a long way in.
+  comment = "#".repeat([40, 4096, 8192][rng.below(3)] - rng.below(34))
+  for name in ["finish.a", "finish.b", "finish.c", "finish.d", "5k.a"] {
+    whole = "{comment}\n09:40:00.000,1\n09:41:00.000,{1 + rng.below(2)}\n"
+    cut = [0, 0, 1, 15, 16, rng.below(30)][rng.below(6)]
+    files.push(File { name: "logs/{name}", text: whole[..whole.size - cut] })
+    if rng.chance(0.4) {
+      clocks.push("clock {name} {pick(edit rng, ["+60", "+60.0", "-0", "-0.001"])} why")
+    }
+  }
+
+  rng.shuffle(edit clocks)
+  files.push(File { name: "corrections.txt", text: clocks.join("\n") })
   expect_plain_results(files)
 }
 

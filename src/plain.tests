@@ -90,14 +90,14 @@ fn statements(files: [File], kind: Str) -> List<List<Text>> {
 
 // Edits the logs to hold the right times and bibs, and drops the `clock` and `chip` lines.
 pub fn with_right_logs(files: [File]) -> List<File> {
-  (clocks, chips) = (statements(files, "clock"), statements(files, "chip"))
+  chips = statements(files, "chip")
   var edited = copy files
   for edit file in edited {
     var lines = file.text.split('\n').map(line => Text(line))
     if file.name == "corrections.txt" {
       lines.retain(line => not line.starts_with("clock ") and not line.starts_with("chip "))
     } else if file.name.strip_prefix("logs/") is some(log) {
-      shift = clocks.sum(words => if words[0] == log { milliseconds(words[1]) } else { 0 })
+      shift = shift_of(files, log)
       for read in parse_log(log, file.text).reads {
         chip = chips.first_where(words => words[0].to_int() == read.bib)
         bib = if chip is some(words) { words[1] } else { "{read.bib}" }
@@ -110,6 +110,35 @@ pub fn with_right_logs(files: [File]) -> List<File> {
   }
 
   edited
+}
+
+// Returns the line and log of the first `clock` that parts a log from a copy or an original, and
+// the first of those by name.
+pub fn first_undone_clock(files: [File]) -> (Int, Text, Text)? {
+  logs = files
+    .filter_map(file => File { ..file, name: try file.name.strip_prefix("logs/") })
+    .sorted_by(log => log.name[..])
+  for index, line in text_of(files, "corrections.txt").lines() {
+    ["clock", name, ..] = line.words().list() else continue
+    own = text_of(logs, name)
+    for other in logs {
+      if other.name.cut('.').0 == name.cut('.').0
+          and shift_of(files, other.name) != shift_of(files, name)
+          and (is_copy(own, other.text) or is_copy(other.text, own)) {
+        return (index + 1, name, other.name)
+      }
+    }
+  }
+
+  none
+}
+
+fn is_copy(log: Str, original: Str) -> Bool {
+  original.starts_with(log) and not parse_log("", log).reads.is_empty()
+}
+
+fn shift_of(files: [File], log: Str) -> Int {
+  statements(files, "clock").sum(words => if words[0] == log { milliseconds(words[1]) } else { 0 })
 }
 
 fn milliseconds(seconds: Str) -> Int {
