@@ -41,6 +41,7 @@
 - Of several repeated penalties or credits, the first in the file is reported. A repeated `void`, `excuse` or `disqualify` is accepted, and counts once.
 - A `clock`'s LOG may have spaces in it, and runs up to the first later word that's valid as SECONDS. SECONDS needs a digit on each side of any point. It may be zero, and then `explain` lists the `clock` but shows no read as changed by it.
 - Each `clock` is checked against the logs once the rest of corrections.txt has been accepted and the logs are loaded. The first in the file that's wrong is reported, ahead of any unreadable log. A cut-off last line isn't one of the reads that a `clock` moves.
+- If a log and its copy each have a `clock`, and they differ, both lines are wrong, even one that adds zero. Of several copies, the one whose name sorts first is named. A copy's good line counts even if its `clock` moves it out of range.
 - Credits are checked against the runners' times after every other check of the event, by `results` and by `explain` of any bib. Each runner's are added up in the file's order, and the first line that takes anyone past the fastest pace is reported.
 - `explain` doesn't list an `outage` at a checkpoint where the runner has their own `excuse`, since it wouldn't have been `missed`. For a bib that's neither entered nor a CHIP, it shows how each read was logged, but lists no corrections.
 - A repeated `outage` is accepted, and `explain` lists each of its lines.

@@ -95,7 +95,11 @@ The table's last three are for equipment that failed, so the logs never need edi
   SECONDS needs a `+` or `-`, has up to three decimals, and is under 48 hours either way. Guns,
   official times and outages don't move. A line whose time is out of range, before or after, is
   `unreadable`. A `clock` is refused if its log isn't there or already has one, or if the log has
-  reads and it moves them all out of range.
+  reads and it moves them all out of range. It's also refused if another log of the same checkpoint is
+  moved by a different amount, counting no `clock` as zero, and one of the two is a copy of the other.
+  A copy has a good line, and the other log begins with all of its bytes, so an earlier, shorter
+  download counts. Other copies, such as one that was sorted, edited or saved with other line
+  endings, aren't recognized, and can still undo a `clock`. Keep spare copies out of logs/.
 - **A wrong chip**, as in `chip 404 2 given a spare`. CHIP is the number in the logs, which needn't be
   entered, and can have only one such line. BIB has to be entered, and differ from CHIP. They keep
   their own number's reads, unless another line gives those away, and may have several chips. A read
@@ -263,7 +267,8 @@ those steps are only tested, and are listed under "Where the proofs stop".
 - Every line of a log that's a read is used or is in set-aside.csv, once. The order of the logs, and
   of their lines, changes no report but that one, and the number of cores changes none.
 - Misnamed corrections, repeated penalties and mistakes in `credit`, `clock`, `chip` and `outage` are
-  refused. The corrections' order changes no report.
+  refused, and so is a `clock` that a copy of a log would undo. The corrections' order changes no
+  report.
 - `explain` lists the right corrections, and shows how each changed read was logged.
 - Each team is listed once, and so is each finisher in their age group. Teams, age groups and runners
   who tie are in the right order.

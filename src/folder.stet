@@ -104,7 +104,11 @@ fn check_clocks(faults: Faults, logs: [Log]) {
     message = match logs.first_where(log => log.name == name) {
       none => "there's no log called '{name}'"
       some(log) if log.is_shifted_away() => "this moves every read in '{name}' out of range"
-      some(_) => continue
+      some(log) => {
+        other = logs[log.moved_apart_from else continue].name
+        "'{name}' and '{other}' are moved by different amounts, but one is a copy of the other, "
+          + "so remove the copy or give both the same clock"
+      }
     }
 
     fail BadFile { file: "corrections.txt", problem: Invalid { line: fault.line, message } }

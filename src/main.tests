@@ -861,6 +861,26 @@ test "a clock is refused if a copy of its log would undo it" with scenarios {
   })
 }
 
+test "a clock that a copy undoes is reported in its turn among the wrong ones" with scenarios {
+  (lines, refusal): (Text, CommandResult) = each(
+    (
+      "clock finish.left.log +1 why\nclock finish.copy +172000 why\nclock nowhere +1 why",
+      refused_copy(1, "finish.left.log", "finish.copy"),
+    ),
+    (
+      "clock nowhere +1 why\nclock finish.left.log +1 why",
+      refused("corrections.txt:1: there's no log called 'nowhere'"),
+    ),
+  )
+  changes: List<(Text, Text)> = [
+    ("logs/bridge.bad", "junk\n"),
+    ("logs/finish.copy", "09:20:05.000,1\n"),
+    ("corrections.txt", lines),
+  ]
+
+  with_owls(changes, () => expect_both_refuse(refusal))
+}
+
 test "copies that are moved alike are accepted, and one with no good line is no copy"
     with scenarios {
   changes: List<(Text, Text)> = [

@@ -4,6 +4,7 @@ part proofs/reads
 
 import ./buckets
 import ./clock { Shift }
+import ./copies
 import ./course { Sighting }
 import ./entries { Entries }
 import ./key { LogNumber }
@@ -17,13 +18,20 @@ import ./spread
 pub data LogFile { name: Text, checkpoint: Size, source: Source }
 pub type LogFiles = List<LogFile> where it.size <= key.max_logs
 
-// The parcels hold its corrected reads.
+// The parcels hold its corrected reads. `moved_apart_from` is the number of a log that has another
+// shift, though one of the two is a copy.
 pub data Log {
   name: Text,
   checkpoint: Size,
   shift: Shift,
   parcels: List<Parcel> = [],
   changes: Changes = Changes {},
+  moved_apart_from: Size? = none,
+}
+
+// Says whether any line gave a time and a bib, before its clock was corrected.
+pub fn Log.has_good_line(self) -> Bool {
+  @changes.out_of_range > 0 or @parcels.any(each => each.has_key)
 }
 
 // Says whether it had reads, and correcting its clock left none.
@@ -83,22 +91,41 @@ pub type PieceSize = Int where 1 <= it <= parcel.max_lines
 pub data Shrunk { log: Text }
 
 pub fn load(
-  files: LogFiles,
+  take files: LogFiles,
   entries: Entries,
   repairs: Repairs = Repairs {},
   piece_size: PieceSize = 1 << 20,
 ) -> Reads {
   var all = parse_files(files, 0, entries, repairs, piece_size)
-  for number, file in files {
-    replacement = file.source.replacement()
-    if file.source.has_shrunk() { fail Shrunk { log: file.name } }
-    if take replacement is some(source) {
-      whole = LogFile { ..file, source }
-      all[number] = parse_files([whole], number, entries, repairs, piece_size).remove(0)
+
+  // Comparing the logs reads them too, so it's only good if none has changed by the end. A log is
+  // replaced at most once.
+  loop {
+    for number, other in copies.moved_apart(files, all) { all[number].moved_apart_from = other }
+    changed = replace_changed(edit files)
+    if changed.is_empty() { break }
+    for number in changed {
+      all[number] =
+        parse_files(files[number..number + 1], number, entries, repairs, piece_size).remove(0)
     }
   }
 
   Reads { unknown_bibs: merge_unknown_bibs(all), logs: all }
+}
+
+// Reads each log that has changed into memory, and returns their numbers.
+fn replace_changed(edit files: [LogFile]) -> List<Size> {
+  var changed = List<Size>()
+  for number, edit file in files {
+    replacement = file.source.replacement()
+    if file.source.has_shrunk() { fail Shrunk { log: file.name } }
+    if take replacement is some(whole) {
+      file.source = whole
+      changed.push(number)
+    }
+  }
+
+  changed
 }
 
 // A piece is read a little at a time, so that its text doesn't push its keys out of the cache.

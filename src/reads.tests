@@ -235,6 +235,25 @@ test "a log that never stops changing is accepted only if it's just being added 
   expect seconds.size > 1 and seconds == List.filled_by(seconds.size, i => i)
 }
 
+test "a log that changes while it's compared is a copy just if it ends up so"
+    with Fs, Disk, FileInfo, FileControl = FakeDisk.new() {
+  (same, other) = (log_at([1, 2]), log_at([1, 3]))
+  (first, second) = each((same, other), (other, same))
+  io.save("file", first)
+  files: LogFiles = [
+    LogFile { name: "log", checkpoint: 0, source: source.open("file") },
+    LogFile { name: "spare", checkpoint: 0, source: :in_memory(copy same.bytes) },
+  ]
+
+  // The log is read once to be parsed, and once to be compared.
+  repairs = Repairs { shifts: Map.of_pairs([("log", 5)]) }
+  steps: List<Step> = [Step { turn: each(0..4), change: :copy_in(second) }]
+  with Turns = Plan { steps }, Disk = Meddler {} {
+    expect load(files, three_runners(), repairs).logs[0].moved_apart_from
+      == if second == same { 1 } else { none }
+  }
+}
+
 type Meddling = append | copy_in | swap | swap_back
 type Turn = Int where 0 <= it <= 11
 type Meddlings = List<(Turn, Meddling, Choice)> where it.size <= 4

@@ -95,6 +95,16 @@ pub fn Source.read(self, from: Size, to: Int, edit piece: Piece) {
   (piece.start, piece.end) = (start, end)
 }
 
+// Returns up to `count` bytes from the offset `from`, just as they are.
+pub fn Source.read_bytes(self, from: Size, count: Size) -> List<u8> {
+  require from <= @size()
+
+  var bytes = List<u8>()
+  filled = @read_more(from, 0, count, edit bytes)
+  bytes.truncate(filled)
+  bytes
+}
+
 // `buffer[..filled]` has the bytes from the offset `first`. Adds up to `more`, and returns the
 // total.
 fn Source.read_more(self, first: Size, filled: Size, more: Int, edit buffer: List<u8>) -> Size {

@@ -47,3 +47,13 @@ for results in unexcused corrected; do
 done
 
 cmp unexcused.kept corrected.kept
+
+# A long log that only differs from another in its last line isn't a copy, but a shorter download is.
+log=$(ls wrong/logs | head -n 1)
+sed '$s/.*/# the end/' "wrong/logs/$log" > "wrong/logs/$log.bak"
+"$PROGRAM" explain wrong 120 > /dev/null
+head -c -20 "wrong/logs/$log" > "wrong/logs/$log.bak"
+code=0
+"$PROGRAM" results wrong --out undone 2> message || code=$?
+[ "$code" -eq 2 ] && [ ! -e undone ] && grep -qF "'$log' and '$log.bak'" message \
+  || fail "a shorter download of a long log wasn't refused"
