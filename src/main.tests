@@ -920,6 +920,13 @@ test "copies that are moved alike are accepted, and one with no good line is no 
   })
 }
 
+test "a log that's all zero bytes, or JSON with no line ending, is refused" with scenarios {
+  text: Text = each("\u{0}".repeat(45), "# reader 2\n" + `[{"time":"09:20:41.000","bib":2}]`)
+  with_owls([("logs/finish.right.log", text)], () => {
+    expect_both_refuse(refused_log("finish.right.log"))
+  })
+}
+
 // Uncorrected, bibs 1 to 3 take 20:00, 20:30 and 19:50, and bib 4 drops out. The fastest pace takes
 // 10:00.
 fn with_held_race(corrections: Str, scene: fn()) {
