@@ -39,7 +39,11 @@ fn parse_line(line: [u8], is_ended: Bool, log: LogNumber) -> Int {
   claim (result == not_a_read)
     == (line.trim().size == 0 or (line.trim()[0] == '#' and not line.trim().has('\r')))
   claim is_code(result, log)
-  claim is_garbled(result) == (result < not_a_read and (is_ended or line.trim().has('\r')))
+  claim is_garbled(result)
+    == (result < not_a_read
+      and (is_ended or line.trim().has('\r') or any byte in line.trim() {
+        byte is not '0'..='9' | ':' | '.' | ',' | ' ' | '\t' | '\n' | 12
+      }))
   claim never panics
   claim terminates
 

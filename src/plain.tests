@@ -39,7 +39,11 @@ pub fn is_refused(log: [u8]) -> Bool {
   lines = parse_log("", log)
   has_inner_cr =
     (log.strip_prefix("\u{feff}") else log).split('\n').any(line => line.trim().has('\r'))
-  lines.reads.is_empty() and (has_inner_cr or lines.bad.any(bad => bad.1 is :unreadable))
+  last = (log.strip_prefix("\u{feff}") else log).split('\n').last() else []
+  is_destroyed = lines.bad.any(bad => bad.1 is :cut_off)
+    and last.any(byte => not "0123456789:., \t\r\u{c}".bytes.has(byte))
+  lines.reads.is_empty()
+    and (has_inner_cr or is_destroyed or lines.bad.any(bad => bad.1 is :unreadable))
 }
 
 // Returns the name of the log that stops the run, if one does.
@@ -58,6 +62,8 @@ pub table Scrap | text: Str {
   lf            | "\n"
   cr            | "\r"
   space         | " "
+  zero          | "\u{0}"
+  json          | `{"bib":1}`
   order_mark    | "\u{feff}"
 }
 

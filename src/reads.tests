@@ -146,10 +146,22 @@ test is_refused {
   "0:00:01,1\r"                       => false
   "junk\n0:00:01,2\n"                 => false
   "0:00:01,1\n0:00:02,1\r0:00:03,3\r" => false
+  "09:19:11.400 ,\t10"                => false
+  "# nothing yet"                     => false
+  "0:00:01,1\njunk"                   => false
+  "junk"                              => true
   "junk\n"                            => true
   "junk\n0:00:01,1"                   => true
   "0:00:01,1\r0:00:02,3"              => true
   "# a mat\r# its reader\n"           => true
+}
+
+test "with any byte in its cut-off line, a log is unreadable just if the plain model refuses it" {
+  (before, after) = each(("", ""), ("09:1", ""), ("", "9,1"), ("# a", ""), ("0:00:01,1\n", ""))
+  for byte in 0..256 {
+    log = concat([before, [u8(byte)], after])
+    expect is_unreadable(:in_memory(log)) == plain.is_refused(log)
+  }
 }
 
 test "however a log is cut into pieces, it's unreadable just if the plain model refuses it" (
