@@ -24,7 +24,7 @@
 ## Other rules
 - A mistake in course.txt, entries.csv or corrections.txt stops the run before anything is written, and so does a broken link to one. A bad line in a log that has a good one doesn't, and is set aside.
 - A lone CR or another kind of line break inside a line of course.txt or corrections.txt is a mistake, even in a comment. In a log, a comment with a CR inside it is a bad line.
-- A cut-off last line never counts as a log's good line, even if it looks whole. A CR is in the middle of a line only if there's more than white space on each side of it, so a log whose only line is a read and a CR is taken to be cut off, and is accepted.
+- A cut-off last line never counts as a log's good line, even if it looks whole. A CR is in the middle of a line only if there's more than white space on each side of it, so a log whose only line is a read and a CR is taken to be cut off, and is accepted. In a log, white space is spaces, tabs, CRs and form feeds.
 - A file in logs/ that isn't named for a checkpoint stops the run, unless its name begins with a dot. So does an `--out` inside logs/.
 - Files' names sort by their bytes, so capitals come first.
 - An event's folder that can't be listed stops the run, since it might hold misnamed corrections.

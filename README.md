@@ -48,9 +48,11 @@ line with no line ending is set aside, since `10` may be all that's left of `104
 
 A log in which no line gives a time and a bib, entered or not, is refused if it has an unreadable
 line or a line with a CR in the middle, as one in UTF-16, with CR endings or with its columns swapped
-does. Of several such logs, the one whose name sorts first is reported. A log may be empty, or have
-only blank lines, comments and a cut-off last line. If it has one good line, its bad ones are just
-set aside.
+does. So it is if its cut-off last line has anything but digits, colons, points, commas and white
+space, as when a power cut leaves only zero bytes. Of several such logs, the one whose name sorts
+first is reported. A log may be empty, or have only blank lines, comments, even a cut-off one, and a
+last line that's cut off partway through a read. If it has one good line, its bad ones are just set
+aside.
 
 A log that's found shorter than it was earlier in the run is refused, as it may be if it's copied in
 again just then. After any other change that's noticed, it's read again, whole. Changes are noticed
@@ -200,8 +202,8 @@ those steps are only tested, and are listed under "Where the proofs stop".
 - **No read is lost once it's loaded.** Each goes to the runner with its bib, or else to the unknown
   bibs, once. A runner has only their own reads, in order of time. Each bad line is listed.
 - **Unreadable logs.** A log is called unreadable just if none of its lines gave a read, and one was
-  unreadable, or cut off with a CR inside it, wherever those lines come. That such a log stops the
-  run, and which is reported, is only tested.
+  unreadable, or cut off with a CR inside it or a byte that no read has, wherever those lines come.
+  That such a log stops the run, and which is reported, is only tested.
 - **Every read is used or has a reason.** A read is used just if it gives the time at its
   checkpoint, and no identical read already has. Each other one is noted for set-aside.csv, with a
   reason. That reason is true, except that `out_of_sequence` is only proved to mean that no other

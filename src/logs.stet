@@ -13,16 +13,16 @@ import ./verdict { Verdict }
 pub const not_a_read = -1
 pub const unreadable = -2
 const cut_off = -3
-const cut_off_with_cr = -4  // A log whose lines end with CR is one such line.
+const cut_off_garbled = -4  // A log that's all zeros, or whose lines end with CR, is one such line.
 
 // Says why a line that counts as a read has no key.
 pub fn problem(code: Int) -> Verdict? {
   if code == unreadable { return :unreadable }
-  if code == cut_off or code == cut_off_with_cr { :cut_off } else { none }
+  if code == cut_off or code == cut_off_garbled { :cut_off } else { none }
 }
 
 // Says whether more is wrong with a line than that its reader stopped partway through it.
-pub fn is_garbled(code: Int) -> Bool { code == unreadable or code == cut_off_with_cr }
+pub fn is_garbled(code: Int) -> Bool { code == unreadable or code == cut_off_garbled }
 
 pub spec fn is_code(code: Int, log: Int) -> Bool {
   if code >= 0 {
@@ -44,6 +44,7 @@ fn parse_line(line: [u8], is_ended: Bool, log: LogNumber) -> Int {
       and (is_ended or line.trim().has('\r') or any byte in line.trim() {
         byte is not '0'..='9' | ':' | '.' | ',' | ' ' | '\t' | '\n' | 12
       }))
+
   claim never panics
   claim terminates
 
@@ -52,10 +53,14 @@ fn parse_line(line: [u8], is_ended: Bool, log: LogNumber) -> Int {
 
   // If a reader died while writing bib 1042, what's left would be a read for bib 10.
   if not is_ended {
-    return if text.has('\r') { cut_off_with_cr } else { cut_off }
+    return if text.all(byte => may_be_in_read(byte)) { cut_off } else { cut_off_garbled }
   }
 
   parse_read(text, log) else unreadable
+}
+
+fn may_be_in_read(byte: u8) -> Bool {
+  byte.is_digit() or byte is ':' | '.' | ',' or (byte.is_space() and byte != '\r')
 }
 
 inline fn parse_read(text: [u8], log: LogNumber) -> Int? {
