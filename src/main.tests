@@ -927,6 +927,72 @@ test "a log that's all zero bytes, or JSON with no line ending, is refused" with
   })
 }
 
+fn with_early_owl(corrections: Str, scene: fn()) {
+  changes: List<(Text, Text)> = [
+    ("logs/start.log", "09:00:05.000,1\n09:00:10.000,2\n09:00:20.000,3\n"),
+    ("logs/hill.log", "09:14:00.000,1\n09:14:20.000,2\n09:17:00.000,3\n"),
+    ("corrections.txt", corrections),
+  ]
+
+  with_owls(changes, scene)
+}
+
+test "someone whom two mats read before their gun is out on the course" with scenarios {
+  with_early_owl("", () => {
+    expect evidence(3) == """
+      Bib 3: Runner Three, F40-49, wave C at 09:30:00.000
+      Not placed: did not finish.
+
+      Checkpoint  Evidence     Clock  Split  Leg
+      start       doubtful
+      bridge      missed
+      hill        doubtful
+      finish      not_reached
+
+      Read at       Log line     Verdict
+      09:00:20.000  start.log:3  before_start: it came before the runner's wave, or their official start
+      09:17:00.000  hill.log:3   before_start: it came before the runner's wave, or their official start
+
+      """
+  })
+}
+
+test "they're listed for the crew to look for, even if they're disqualified" with scenarios {
+  (corrections, status) = each(("", "did_not_finish"), ("disqualify 3 why", "disqualified"))
+  with_early_owl("excuse 3 start why\noutage bridge 9:00:00 9:59:00 why\n{corrections}", () => {
+    expect run_command("results race --out out").exit_code == 0
+    expect rows_of("overall")[2].join(",") == ",3,Runner Three,F,F40-49,C,,{status},,,,,,"
+    expect rows_of("splits")[2].join(",") == "3,Runner Three,{status},09:30:00.000,,,,,,"
+    expect rows_of("missed").map(row => row.join(","))
+      == ["start,excused", "bridge,missed", "hill,doubtful", "finish,not_reached"].map(
+        gap => "3,Runner Three,{status},{gap},,,,"
+      )
+  })
+}
+
+test "a voided read doesn't show that anyone started" with scenarios {
+  with_early_owl("void 3 hill was marshalling there\n", () => {
+    expect evidence(3) == """
+      Bib 3: Runner Three, F40-49, wave C at 09:30:00.000
+      Not placed: did not start.
+
+      Checkpoint  Evidence     Clock  Split  Leg
+      start       not_reached
+      bridge      not_reached
+      hill        not_reached
+      finish      not_reached
+
+      Corrections
+      corrections.txt:1  void 3 hill was marshalling there
+
+      Read at       Log line     Verdict
+      09:00:20.000  start.log:3  before_start: it came before the runner's wave, or their official start
+      09:17:00.000  hill.log:3   voided: an official threw out the runner's reads at the checkpoint
+
+      """
+  })
+}
+
 // Uncorrected, bibs 1 to 3 take 20:00, 20:30 and 19:50, and bib 4 drops out. The fastest pace takes
 // 10:00.
 fn with_held_race(corrections: Str, scene: fn()) {
