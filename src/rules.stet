@@ -155,18 +155,16 @@ pub spec fn is_in_last_gap(visits: [Visit], checkpoint: Int) -> Bool {
     and every later in checkpoint..visits.size - 1 { visits[later].time() is none }
 }
 
-// It's a read at the finish that's possible from an earlier one, and neither was thrown out.
-pub spec fn is_run_to_finish(
+// It's a read that's possible from an earlier one, and neither was thrown out.
+pub spec fn is_run_to(
   course: Course,
   rulings: [Ruling],
   reads: [Sighting],
   arrival: Sighting,
 ) -> Bool {
-  arrival.checkpoint == course.finish()
-    and not rulings.has(:void(arrival.checkpoint))
-    and any read in reads {
-      course.allows(read, arrival) and not rulings.has(:void(read.checkpoint))
-    }
+  not rulings.has(:void(arrival.checkpoint)) and any read in reads {
+    course.allows(read, arrival) and not rulings.has(:void(read.checkpoint))
+  }
 }
 
 pub spec fn have_same_reads(a: [Sighting], b: [Sighting]) -> Bool {

@@ -208,6 +208,46 @@ test "every time has evidence, in course order and at a possible pace" (
 
 type Few = List<(Mat, Tick)> where it.size <= 8
 
+test "someone with no times has gaps up to the furthest of any two reads at a possible pace" (
+  ticks: Few,
+  voided: Mat?,
+  excused: Mat?,
+  is_disqualified: Bool,
+) {
+  // These are all before the gun, and none is at the finish.
+  reads = ticks.map(((mat, tick)) => at(mat % 3, 2 * tick))
+  var rulings = List<Ruling>(), furthest = -1
+  if voided is some(mat) { rulings.push(:void(mat)) }
+  if excused is some(mat) { rulings.push(:excuse(mat % 3)) }
+  if is_disqualified { rulings.push(:disqualify) }
+  kept = reads.filter(read => voided != read.checkpoint)
+  for a in kept {
+    for b in kept {
+      legs = b.checkpoint - a.checkpoint
+      if legs > 0 and b.time - a.time >= 10 * legs { furthest = max(furthest, b.checkpoint) }
+    }
+  }
+
+  run = run_of(reads, rulings)
+  for mat, visit in run.visits {
+    expect visit
+      == if mat > furthest {
+        :not_reached
+      } else if rulings.has(:excuse(mat)) {
+        :excused
+      } else if kept.any(read => read.checkpoint == mat) {
+        :doubtful
+      } else {
+        :missed
+      }
+  }
+
+  usual: Status = if furthest < 0 { :did_not_start } else { :did_not_finish }
+  expect run.status == if is_disqualified { :disqualified } else { usual }
+  expect run.verdicts
+    == reads.map(read => if voided == read.checkpoint { Verdict.voided } else { :before_start })
+}
+
 // The claims would allow a corrected runner's good reads to be set aside as out of sequence.
 test "with corrections, as many reads are used as can fit" (
   ticks: Few,
