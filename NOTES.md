@@ -20,6 +20,7 @@
 14. The corrections' order never changes a report.
 15. A credit never changes a checkpoint's time, a read's verdict or another runner's time, and never gives a place to someone who has none.
 16. A log that's seen to lose bytes during a run never gives results.
+17. Nobody whom two mats read at a possible pace, unvoided, is `did_not_start`.
 
 ## Other rules
 - A mistake in course.txt, entries.csv or corrections.txt stops the run before anything is written, and so does a broken link to one. A bad line in a log that has a good one doesn't, and is set aside.
@@ -37,6 +38,7 @@
 - Of identical reads, the one in the log whose name sorts first is used, and then the one on the earlier line.
 - A runner's official times have to be possible from their gun and from each other, and there can be only one for a checkpoint. An official start may be before the gun, and then stands in for it.
 - A run with no time at the finish is `in_doubt` if the finish mat read the runner after they'd come round, and after any time that they have between the start and the finish. They've come round if they were read earlier in between, or at the start in time to run the course. Voided reads don't count.
+- In splits.csv, `started_at` is the wave's gun for anyone who has no time at the start, even if they have no time at all.
 - An excused start is timed from the gun. A voided checkpoint counts as missed, unless it's given an `excuse` or a `time`.
 - Of several repeated penalties or credits, the first in the file is reported. A repeated `void`, `excuse` or `disqualify` is accepted, and counts once.
 - A `clock`'s LOG may have spaces in it, and runs up to the first later word that's valid as SECONDS. SECONDS needs a digit on each side of any point. It may be zero, and then `explain` lists the `clock` but shows no read as changed by it.

@@ -137,6 +137,12 @@ would excuse a checkpoint that they missed. For a CHIP that isn't entered, it ju
   mat read the runner before they finished, but none of its reads fits, as when someone goes with an
   earlier wave or cuts the course. That mat may be the finish itself. An official settles it with
   `time`, `excuse`, `void` or `disqualify`.
+- **Runs with no times.** Someone who has no time anywhere, and isn't in doubt, is `did_not_finish` if
+  any two mats read them in course order at a possible pace, leaving out voided reads. Otherwise
+  they're `did_not_start`. Up to the furthest mat of any such pair, each checkpoint is `excused` if
+  they have an `excuse` there, else `doubtful` if it has an unvoided read of theirs, else `missed`.
+  The next is `not_reached`. They're in splits.csv and missed.csv, but gain no times, and their reads
+  keep their verdicts. A disqualified runner has the same gaps.
 - **Stray finishes.** Where the course passes near the finish, its mat may read someone who is still
   on their way round. So if the finish time is the chip's, a missed checkpoint after the start that
   isn't voided, and has no time between it and the finish, is `doubtful` if its own mat read the
@@ -145,9 +151,11 @@ would excuse a checkpoint that they missed. For a CHIP that isn't entered, it ju
   from real ones, so a dropout who is never read again may still be placed if `may-miss` allows it.
 
 **Take care with early starters.** Someone whom the start mat read going with an earlier wave is
-`in_doubt`. But if their start is missed, excused or voided, they're timed from their own wave's gun,
-and gain the gap between the waves. The correction to use is `time`, with when they really started,
-as in `time 6 start 09:00:20 went with wave A`.
+`in_doubt` once they come in at the finish. Until then they're `did_not_finish`, and are in missed.csv,
+or `did_not_start` if they have no time and no two mats read them at a possible pace. But if their
+start is missed, excused or voided, or its mat reads them again after their own gun, they may be placed
+and gain up to the gap between the waves. The correction to use is `time`, with when they really
+started, as in `time 6 start 09:00:20 went with wave A`.
 
 `results` prints the totals, and writes these files. Each is replaced whole, but one at a time, so
 run it again if it's interrupted. The disk needs room for all the new files beside the old ones.
@@ -223,9 +231,10 @@ those steps are only tested, and are listed under "Where the proofs stop".
   have a time at the finish, have no doubtful checkpoint and missed no more than is allowed. Each gap
   is called missed, doubtful, excused or not reached by the rules above, so nobody is ranked whose
   finish is in doubt by the rule for stray finishes.
-- **Who doesn't.** Someone whose reads, leaving out voided ones, show a possible run to the finish is
-  never `did_not_start`, whatever their wave, and is only `did_not_finish` if they were timed on the
-  course afterward. Otherwise, which status an unplaced runner gets is only tested.
+- **Who doesn't.** Someone whom two mats read in course order at a possible pace, leaving out voided
+  reads, is never `did_not_start`, whatever their wave. If the second is the finish, they're only
+  `did_not_finish` if they were timed on the course afterward. Otherwise, which status an unplaced
+  runner gets is only tested.
 - **The shortcut for usual runners** gives just what the full search does, so all of that holds for it.
 - **Outages** turn `missed` into `excused` just where the rule above says, in whatever order they come,
   and change no other checkpoint and no read's verdict. The only status or time that can change is

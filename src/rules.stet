@@ -82,8 +82,32 @@ pub spec fn names_its_gaps(
 ) -> Bool {
   end = end_of_run(course, last_seen(visits), rulings, reads)
   every checkpoint, visit in visits {
-    visit.time() is not none or visit == gap_at(visits, checkpoint, end, rulings, reads)
+    visit.time() is not none
+      or visit
+        == if end is some(furthest) {
+          gap_at(visits, checkpoint, furthest, rulings, reads)
+        } else {
+          untimed_gap_at(course, checkpoint, rulings, reads)
+        }
   }
+}
+
+// A run that has no times goes as far as any mat that read the runner at a possible pace from
+// another.
+pub spec fn untimed_gap_at(
+  course: Course,
+  checkpoint: Int,
+  rulings: [Ruling],
+  reads: [Sighting],
+) -> Visit {
+  is_reached = any arrival in reads {
+    0 <= checkpoint <= arrival.checkpoint and is_run_to(course, rulings, reads, arrival)
+  }
+
+  if not is_reached { return :not_reached }
+  if rulings.has(:excuse(checkpoint)) { return :excused }
+  was_read = any read in reads { read.checkpoint == checkpoint }
+  if was_read and not rulings.has(:void(checkpoint)) { :doubtful } else { :missed }
 }
 
 // A run ends at its last time. If its finish is in doubt, it takes in every checkpoint and read.
@@ -126,11 +150,10 @@ pub spec fn last_seen(visits: [Visit]) -> Sighting? {
 pub spec fn gap_at(
   visits: [Visit],
   checkpoint: Int,
-  end: Sighting?,
+  furthest: Sighting,
   rulings: [Ruling],
   reads: [Sighting],
 ) -> Visit {
-  furthest = end else return :not_reached
   if not (0 <= checkpoint < furthest.checkpoint) { return :not_reached }
   if rulings.has(:excuse(checkpoint)) { return :excused }
   was_read = any read in reads { read.checkpoint == checkpoint and read.time <= furthest.time }

@@ -168,6 +168,7 @@ pub fn judge(course: Course, gun: Time, rulings: [Ruling], reads: [Sighting]) ->
 
   // What's claimed of the distinct reads is true of them all.
   proof repeats_change_no_first(visits, course, gun, in_order, reads)
+  proof repeats_change_no_gap(visits, course, rulings, in_order, reads)
   verdicts = verdicts_of(reads, visits, gun, rulings)
   (penalty, credit) = penalty_and_credit(rulings)
   start = visits[0].time() else gun
@@ -680,9 +681,9 @@ fn mark_gaps(edit visits: [Visit], course: Course, rulings: [Ruling], reads: [Si
 
   last = last_timed(visits)
   end = if is_finish_in_doubt(course, last, rulings, reads) {
-    past_the_finish(course)
+    just_past(course.finish())
   } else {
-    last else return
+    last else just_past(furthest_run_to(course, rulings, reads) else return)
   }
 
   for checkpoint in 0..end.checkpoint {
@@ -736,9 +737,36 @@ fn last_timed(visits: [Visit]) -> Sighting? {
   Sighting { checkpoint, time: try visits[checkpoint].time() }
 }
 
-// Every checkpoint and every read comes before this.
-fn past_the_finish(course: Course) -> Sighting {
-  Sighting { checkpoint: course.checkpoints.size, time: clock.end_of_clock - 1 }
+// The checkpoint and every read come before this.
+fn just_past(checkpoint: Size) -> Sighting {
+  Sighting { checkpoint: checkpoint + 1, time: clock.end_of_clock - 1 }
+}
+
+// Someone who went with a much earlier wave may have no time at all, and still be out on the
+// course. Returns the furthest mat that read them at a possible pace from another.
+fn furthest_run_to(course: Course, rulings: [Ruling], reads: [Sighting]) -> Size? {
+  claim if result is some(furthest) {
+    any arrival in reads {
+      arrival.checkpoint == furthest and is_run_to(course, rulings, reads, arrival)
+    }
+  }
+
+  claim every arrival in reads {
+    not is_run_to(course, rulings, reads, arrival) or arrival.checkpoint <= (result else -1)
+  }
+
+  kept = reads.filter(read => not rulings.has(:void(read.checkpoint)))
+  for checkpoint in reverse 0..course.checkpoints.size {
+    invariant every arrival in reads {
+      arrival.checkpoint < checkpoint or not is_run_to(course, rulings, reads, arrival)
+    }
+
+    here = kept.filter(read => read.checkpoint == checkpoint)
+    latest = here.max_by(read => read.time) else continue
+    if kept.any(read => course.is_possible(read, latest)) { return checkpoint }
+  }
+
+  none
 }
 
 // Someone who went with a much earlier wave, or cut the course, may have no read at the finish that
@@ -775,11 +803,7 @@ fn status_of(visits: [Visit], may_miss: Size, is_disqualified: Bool) -> Status {
   if is_disqualified { return :disqualified }
   finish = visits[visits.size - 1]
   if finish is :not_reached {
-    return if visits.any(visit => visit.time() is not none) {
-      :did_not_finish
-    } else {
-      :did_not_start
-    }
+    return if visits.all(visit => visit is :not_reached) { :did_not_start } else { :did_not_finish }
   }
 
   if finish.time() is none or visits.has(:doubtful) { return :in_doubt }

@@ -147,6 +147,29 @@ proof fn repeats_change_no_first(
   }
 }
 
+proof fn repeats_change_no_gap(
+  visits: [Visit],
+  course: Course,
+  rulings: [Ruling],
+  a: [Sighting],
+  b: [Sighting],
+) {
+  require have_same_reads(a, b), names_its_gaps(visits, course, rulings, a)
+
+  claim names_its_gaps(visits, course, rulings, b)
+
+  prove every arrival: Sighting {
+    is_run_to(course, rulings, a, arrival) == is_run_to(course, rulings, b, arrival)
+  }
+
+  prove every checkpoint in 0..visits.size {
+    untimed_gap_at(course, checkpoint, rulings, a) == untimed_gap_at(course, checkpoint, rulings, b)
+  }
+
+  prove doubts_finish(course, last_seen(visits), rulings, a)
+    == doubts_finish(course, last_seen(visits), rulings, b)
+}
+
 proof fn same_times_pass_alike(
   a: [Visit],
   b: [Visit],
