@@ -54,6 +54,30 @@ test "a usual list is read quickly, in pieces of any size" {
     == ["8|Al|M||0|{long}", "9||F|150|0|", "70|{long}|X|0|1|A, B"]
 }
 
+// The first byte of U+00A0 is also £'s, and its second is also à's.
+table TeamPart | text: Str {
+  no_break     | "\u{a0}"
+  space        | " "
+  tab          | "\t"
+  word         | "Owls"
+  pound        | "£"
+  grave        | "à"
+  formula      | "="
+}
+
+test "a no-break space is an ordinary one in a team's name, and nowhere else" (
+  parts: List<TeamPart>,
+) {
+  (pasted, quote) = (parts.map(part => part.text).join(""), each("", "\""))
+  team = pasted.replace("\u{a0}", " ").trim()
+  text = "{header}1,A\u{a0}l,M,,A,{quote}{pasted}{quote}\n"
+  quick = parse_quickly(:in_memory(copy text.bytes), two_waves()) else panic("it's a usual list")
+  for entered in [quick, parse(text, two_waves())] {
+    expect shown(entered) == ["1|A\u{a0}l|M||0|{team}"]
+    expect entered.at(0).has_team == (team != "")
+  }
+}
+
 const damage: List<Text> = [
   ",",
   "\"",

@@ -1419,7 +1419,8 @@ fn odd_event(edit rng: Rng) -> List<File> {
   for bib in bibs {
     name = if rng.chance(0.01) { "\"Two\nlines\"" } else { pick(edit rng, odd_names) }
     list.add("{pick(edit rng, ["A", "A", "=B"])},{bib},{name},{pick(edit rng, ["F", "m", "X"])},")
-    list.add("{pick(edit rng, ["", "9", "30", "150"])},{pick(edit rng, odd_names[..5])}{ending}")
+    team = pick(edit rng, odd_names[..5]).replace(" ", pick(edit rng, [" ", "\u{a0}"]))
+    list.add("{pick(edit rng, ["", "9", "30", "150"])},{team}{ending}")
     for ruling in [
       "disqualify @", "void @ -b", "time @ d 0:01:00", "time @ a 0:00:00", "excuse @ a",
       "penalty @ 10", "penalty @ 172799", "penalty @ 172798", "penalty @ 100000",

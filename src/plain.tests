@@ -271,7 +271,7 @@ fn judge_all(files: [File], race: Course, all_reads: [Read]) -> List<Runner> {
       age,
       group: group else "",
       wave,
-      team: column(reader, "team"),
+      team: column(reader, "team").replace("\u{a0}", " ").trim(),
       reads,
       run: run.judge(race, wave.gun, rulings + excuses, sightings),
     })
