@@ -49,7 +49,7 @@
 - A repeated `outage` is accepted, and `explain` lists each of its lines.
 - `gun_time`, splits and legs leave out penalties and credits. A leg is blank if the checkpoint before it has no time, except that the first leg may run from the gun.
 - Runners who tie are listed by bib, and teams by name. If teammates tie for the last scoring position, the lower bib scores.
-- Teams' names have to match exactly, apart from spaces around them. Genders score together.
+- In a team, genders score together.
 - A cell that a spreadsheet would run as a formula is written with a ' before it.
 - A course is at most 10,000 km, an age 150, `fastest` 3600, and `team-size` and `may-miss` a million. A penalty or a credit is under 48 hours.
 - `invent` only writes to a new or empty folder.

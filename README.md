@@ -40,7 +40,9 @@ begin with `#` are skipped. Lines end with LF or CR LF.
 The last four are optional, and are shown with their defaults.
 
 **entries.csv** has the columns `bib` (0 to 9999999), `name`, `gender` (F, M or X), `age`, `wave` and
-`team`, in any order. The age and the team may be blank.
+`team`, in any order. The age and the team may be blank. In a team's name, a no-break space (U+00A0)
+is read and written as an ordinary one, and white space at either end is dropped. Otherwise names
+must match exactly, in capitals, accents and the spaces inside them, or they're different teams.
 
 **logs/** has up to 2,048 logs. Each is named for its checkpoint up to the first dot, as in
 `finish.left.log`, and has a line such as `09:19:11.400,1042` for each read, in any order. A last

@@ -304,16 +304,33 @@ inline fn Rows.add(edit self, layout: Layout, bytes: [u8], marks: [Int]) -> Bib 
 
   (name, team) = (trimmed(bytes, marks, layout.places[1]), trimmed(bytes, marks, layout.places[5]))
   name_at = @texts.add_part(bytes, name.from, name.to)
-  _ = @texts.add_part(bytes, team.from, team.to)
+  has_team = @add_team(bytes, team)
   @entries.push(Entry {
     name_and_bib: name_and_bib(name_at, bib),
     wave,
     years: u8(years),
     gender,
-    has_team: team.from < team.to,
+    has_team,
   })
 
   bib
+}
+
+// Pasting leaves these, and a team's name looks the same with one as without.
+const no_break_space = "\u{a0}"
+
+// Returns false if the name is blank.
+inline fn Rows.add_team(edit self, bytes: [u8], team: Span) -> Bool {
+  proved require team.is_in(bytes)
+
+  if cell(bytes, team).contains(no_break_space) {
+    spaced = cell(bytes, team).replace(no_break_space, " ")
+    _ = @texts.add(spaced.trim())
+    return not spaced.trim().is_empty()
+  }
+
+  _ = @texts.add_part(bytes, team.from, team.to)
+  team.from < team.to
 }
 
 const gender_of_byte: List<Gender?> = List.filled_by(256, byte => gender_of(u8(byte)))
