@@ -1,8 +1,5 @@
 # Notes
 
-## Open questions
-- The ticket for `credit` doesn't say what happens if credits leave a placed runner with a time that beats the course's `fastest` pace, or is even below zero. That would break rule 5, and stopping at the limit would break rule 8, so it's refused as a mistake in corrections.txt, as an impossible `time` is. Should the results go out instead, with that runner unplaced?
-
 ## Rules that must always hold
 1. The merged stream is exactly what an ordinary merge produces, even when logs are empty or uneven in length. It's made a batch of bibs at a time, so the batches and the unknown bibs together have to hold every read, once.
 2. Every read is either used or set aside with a stated reason.
