@@ -757,6 +757,7 @@ fn furthest_run_to(course: Course, rulings: [Ruling], reads: [Sighting]) -> Size
 
   kept = reads.filter(read => not rulings.has(:void(read.checkpoint)))
   for checkpoint in reverse 0..course.checkpoints.size {
+    // If any read at a mat is at a possible pace from another, its latest is, so none is skipped.
     invariant every arrival in reads {
       arrival.checkpoint < checkpoint or not is_run_to(course, rulings, reads, arrival)
     }

@@ -158,10 +158,6 @@ proof fn repeats_change_no_gap(
 
   claim names_its_gaps(visits, course, rulings, b)
 
-  prove every arrival: Sighting {
-    is_run_to(course, rulings, a, arrival) == is_run_to(course, rulings, b, arrival)
-  }
-
   prove every checkpoint in 0..visits.size {
     untimed_gap_at(course, checkpoint, rulings, a) == untimed_gap_at(course, checkpoint, rulings, b)
   }
