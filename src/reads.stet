@@ -97,26 +97,33 @@ pub fn load(
   piece_size: PieceSize = 1 << 20,
 ) -> Reads {
   var all = parse_files(files, 0, entries, repairs, piece_size)
-
-  // Comparing the logs reads them too, so it's only good if none has changed by the end. A log is
-  // replaced at most once.
-  loop {
-    for number, other in copies.moved_apart(files, all) { all[number].moved_apart_from = other }
-    changed = replace_changed(edit files)
-    if changed.is_empty() { break }
-    for number in changed {
-      all[number] =
-        parse_files(files[number..number + 1], number, entries, repairs, piece_size).remove(0)
+  by_checkpoint = List.filled_by(files.size, i => Size(i)).group_by(i => files[i].checkpoint)
+  for _, numbers in by_checkpoint {
+    // Comparing the logs reads them too, so it's only good if none has changed by the end. A log is
+    // replaced at most once.
+    loop {
+      apart = copies.moved_apart(numbers, files, all)
+      for number in numbers { all[number].moved_apart_from = apart.get(number) }
+      changed = replace_changed(numbers, edit files)
+      if changed.is_empty() { break }
+      for number in changed {
+        all[number] =
+          parse_files(files[number..number + 1], number, entries, repairs, piece_size).remove(0)
+      }
     }
+
+    // The next checkpoint's logs can have their memory.
+    for number in numbers { files[number].source = :in_memory([]) }
   }
 
   Reads { unknown_bibs: merge_unknown_bibs(all), logs: all }
 }
 
-// Reads each log that has changed into memory, and returns their numbers.
-fn replace_changed(edit files: [LogFile]) -> List<Size> {
+// Reads each of these logs that has changed into memory, and returns their numbers.
+fn replace_changed(numbers: [Size], edit files: [LogFile]) -> List<Size> {
   var changed = List<Size>()
-  for number, edit file in files {
+  for number in numbers {
+    edit file = files[number]
     replacement = file.source.replacement()
     if file.source.has_shrunk() { fail Shrunk { log: file.name } }
     if take replacement is some(whole) {

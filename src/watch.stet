@@ -95,10 +95,11 @@ const most_tries = 5
 // Returns all that it held at some moment from now on. `io.read` would miss a `cp -p`, and wouldn't
 // say that the file had shrunk.
 pub fn Watched.read_whole(self) -> List<u8> {
-  var previous = List<u8>()
+  var bytes = List<u8>(), previous = List<u8>()
   for attempt in 1..=most_tries {
     (file, before) = @look()
-    var bytes = List<u8>()
+    bytes.clear()
+    bytes.reserve(before.size)
     while file.read_more(bytes.size, edit bytes) {}
     (_, after) = @look()
     if after == before and (bytes.size == before.size or before.size == 0) { return bytes }
@@ -109,7 +110,7 @@ pub fn Watched.read_whole(self) -> List<u8> {
 
     // A log that's being added to may never be still.
     if attempt == most_tries and bytes.starts_with(previous) { return previous }
-    previous = bytes
+    swap(edit bytes, edit previous)
   }
 
   fail io.error(@path, :changed)
