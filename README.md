@@ -50,18 +50,18 @@ line with no line ending is set aside, since `10` may be all that's left of `104
 
 A log in which no line gives a time and a bib, entered or not, is refused if it has an unreadable
 line or a line with a CR in the middle, as one in UTF-16, with CR endings or with its columns swapped
-does. So it is if its cut-off last line has anything but digits, colons, points, commas and white
-space, as when a power cut leaves only zero bytes. Of several such logs, the one whose name sorts
-first is reported. A log may be empty, or have only blank lines, comments, even a cut-off one, and a
-last line that's cut off partway through a read. If it has one good line, its bad ones are just set
-aside.
+does. It's also refused if its cut-off last line has anything but digits, colons, points, commas and
+white space, as when a power cut leaves only zero bytes. Of several such logs, the one whose name
+sorts first is reported. A log may be empty, or have only blank lines, comments, even a cut-off one,
+and a last line that's cut off partway through a read. If it has one good line, its bad ones are just
+set aside.
 
 A log that's found shorter than it was earlier in the run is refused, as it may be if it's copied in
 again just then. After any other change that's noticed, it's read again, whole. Changes are noticed
 by a file's size, times and identity, so some can't be, and it's best to finish copying first:
 
-- A copy that was already under way when the log was first looked at, or that catches up
-  between two looks, seems to be a growing log. Only what has arrived is counted.
+- A copy that was already under way when the log was first looked at, or that gets past the old
+  length between two looks, seems to be a growing log. Only what has arrived is counted.
 - A rewrite that keeps the size is missed if the disk doesn't give it a new time, as within one tick
   of its clock (2 s on FAT), or on a share that reports changes late.
 - A change after the logs are loaded, or a log that arrives after logs/ is listed, is left for the
@@ -253,7 +253,8 @@ those steps are only tested, and are listed under "Where the proofs stop".
 - **Panics while reading input.** No input should make the program panic, and that's proved in part.
   The code that reads the course, the corrections, the entry list and the logs can only panic where it
   names an assumption, such as that the names take less than a terabyte. That covers course,
-  corrections, input, source, watch, entries, logs, repair and parcel.stet, but not the code that they call.
+  corrections, input, source, watch, entries, logs, repair and parcel.stet, but not the code that
+  they call.
 
 **Where the proofs stop.** These jobs join the proved parts, and are only tested:
 
