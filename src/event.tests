@@ -1,5 +1,4 @@
 // Tests the rules that must always hold, on whole events, from their files to their reports.
-import csv
 import io
 import random { Rng }
 import system { FakeDisk }
@@ -12,6 +11,7 @@ import ./invent { File }
 import ./plain { text_of }
 import ./publish
 import ./reads { LogFile }
+import ./tests/published { report, rows_of }
 
 // Loads the logs in the order that they're given.
 fn load(files: [File]) -> Event {
@@ -41,9 +41,6 @@ fn save(event: Event) -> Text {
   publish.save(event, "out")
 }
 
-fn report(name: Str) -> Text { io.read_text("out/{name}.csv") }
-fn rows(name: Str) -> List<List<Text>> { copy csv.rows(report(name), ',')[1..] }
-
 fn runs(event: Event) -> List<Run> {
   var desk = Desk.new(event), all = List<Run>()
   for batch in 0..parcel.batch_count(event.entries) {
@@ -58,7 +55,7 @@ fn runs(event: Event) -> List<Run> {
 }
 
 // set-aside.csv gives line numbers, so only its totals can be compared.
-fn published(event: Event) -> List<Text> {
+fn comparable_reports(event: Event) -> List<Text> {
   summary = save(event)
   ["overall", "age-groups", "teams", "splits", "missed"].map(name => report(name)) + [summary]
 }
@@ -114,7 +111,7 @@ test "the order of the logs, and of their lines, changes nothing that's publishe
     file.text = lines.join("\n")
   }
 
-  expect published(load(files)) == published(before)
+  expect comparable_reports(load(files)) == comparable_reports(before)
 }
 
 test "the reads that aren't listed as set aside are exactly those that were used" (seed: u32) {
@@ -130,9 +127,9 @@ test "the reads that aren't listed as set aside are exactly those that were used
   }
 
   _ = save(event)
-  for row in rows("set-aside") {
-    expect remaining.swap_remove("{row[0]}:{row[1]}") is not none
-    expect row[2] != "used" and row[2] != ""
+  for row in rows_of("set-aside") {
+    expect remaining.swap_remove("{row["log"]}:{row["line"]}") is not none
+    expect row["reason"] != "used" and row["reason"] != ""
   }
 
   var used = List<Text>()
@@ -151,20 +148,20 @@ test "only finishers are placed or score, and the evidence agrees with the resul
   var rng = random.new(seed)
   event = load(if each(false, true) { faulty_event(edit rng) } else { messy_event(edit rng) })
   _ = save(event)
-  overall = rows("overall")
-  finishers = overall.filter(row => row[7] == "finished")
+  overall = rows_of("overall")
+  finishers = overall.filter(row => row["status"] == "finished")
   expect overall.size == 6
 
   for row in overall {
-    (place, bib, status, time) = (row[0], row[1], row[7], row[8])
+    (place, bib, status, time) = (row["place"], row["bib"], row["status"], row["time"])
     evidence = explain.explain(event, bib.to_int() else -1) else ""
     if status == "finished" {
-      expect place == "{1 + finishers.count(other => other[8] < time)}"
+      expect place == "{1 + finishers.count(other => other["time"] < time)}"
       expect evidence.contains("\nTime {time} = ") and evidence.contains("\nPlace {place} of ")
     } else {
       expect place == "" and evidence.contains("\nNot placed: ")
-      expect not rows("teams").any(team => team[4].words().has(bib))
-      expect not rows("age-groups").any(ranked => ranked[2] == bib)
+      expect not rows_of("teams").any(team => team["bibs"].words().has(bib))
+      expect not rows_of("age-groups").any(ranked => ranked["bib"] == bib)
     }
   }
 }
@@ -196,7 +193,9 @@ fn faulty_event(edit rng: Rng) -> List<File> {
   plain.without_impossible_credits(files)
 }
 
-fn all_reports(files: [File]) -> List<Text> { published(load(files)) + [report("set-aside")] }
+fn all_reports(files: [File]) -> List<Text> {
+  comparable_reports(load(files)) + [report("set-aside")]
+}
 
 test "with clock and chip, the reports are as if the logs had been right" (seed: u32) {
   var rng = random.new(seed)

@@ -1,11 +1,11 @@
 // These tests run the real main on a simulated machine, which has the example event.
-import csv
 import random { Rng }
 import sim
 import server/scenarios { CommandResult, read_file, run_command, write_file }
 import ./clock
 import ./invent { File }
 import ./plain
+import ./tests/published { lines_of, report, rows_of }
 
 const example = embed "../example/"
 
@@ -67,7 +67,7 @@ test "the example's age groups, teams, splits and missed checkpoints" with scena
 
       """
 
-    splits = read_file("out/splits.csv") else ""
+    splits = report("splits")
     expect splits.lines().size == 11
     expect splits.lines()[0]
       == "bib,name,status,started_at,split_bridge,leg_bridge,"
@@ -124,7 +124,7 @@ test "a log's name is quoted where it needs to be" with scenarios {
   with_example(() => {
     write_file("race/logs/hill.a,b", "junk\n09:13:20.000,2\n")
     expect run_command("results race --out out").exit_code == 0
-    expect (read_file("out/set-aside.csv") else "").contains(`"hill.a,b",1,unreadable,,`)
+    expect report("set-aside").contains(`"hill.a,b",1,unreadable,,`)
   })
 }
 
@@ -180,8 +180,9 @@ test "someone who finished before their own wave's gun is put to an official" wi
     write_file("race/logs/bridge.early", "08:40:00,10\n")
     write_file("race/logs/finish.early", "08:55:00,10\n")
     summary = run_command("results race --out out").stdout
-    expect rows_of("overall").any(row => row[1] == "10" and row[7] == "in_doubt")
-    expect rows_of("missed").filter(row => row[0] == "10").map(row => "{row[3]} {row[4]}")
+    expect rows_of("overall").any(row => row["bib"] == "10" and row["status"] == "in_doubt")
+    gaps = rows_of("missed").filter(row => row["bib"] == "10")
+    expect gaps.map(row => "{row["checkpoint"]} {row["finding"]}")
       == ["start doubtful", "bridge doubtful", "hill missed", "finish doubtful"]
 
     // They have no time further on, so they aren't counted against any mat.
@@ -317,10 +318,11 @@ test "a dropout whose finish is in doubt takes no place and scores for no team" 
   with_example(() => {
     write_file("race/logs/hill.late", "09:27:00.000,4\n")
     expect run_command("results race --out out").exit_code == 0
-    expect rows_of("overall").any(row => row[0] == "" and row[1] == "4" and row[7] == "in_doubt")
-    expect not rows_of("age-groups").any(row => row[2] == "4")
-    expect rows_of("teams").map(row => row.join(",")).has(",Bakers,,1,3")
-    expect rows_of("missed").filter(row => row[0] == "4").map(row => row.join(","))
+    expect rows_of("overall")
+      .any(row => row["place"] == "" and row["bib"] == "4" and row["status"] == "in_doubt")
+    expect not rows_of("age-groups").any(row => row["bib"] == "4")
+    expect lines_of("teams").has(",Bakers,,1,3")
+    expect lines_of("missed").filter(line => line.starts_with("4,"))
       == ["4,Dev Patel,in_doubt,hill,doubtful,bridge,09:13:02.000,finish,09:25:32.000"]
   })
 }
@@ -371,7 +373,7 @@ test "a log whose lines end in a lone CR isn't taken for one long comment" with 
 
     write_file("race/logs/hill.log", "09:14:15.000,3\n{lines}")
     expect run_command("results race --out out").exit_code == 0
-    expect (read_file("out/set-aside.csv") else "").contains("hill.log,2,cut_off,,")
+    expect report("set-aside").contains("hill.log,2,cut_off,,")
   })
 }
 
@@ -385,8 +387,8 @@ fn refused_log(name: Str) -> CommandResult {
 fn expect_both_refuse(refusal: CommandResult) {
   expect run_command("explain race 2") == refusal
   expect run_command("results race --out out") == refusal
-  for report in ["overall", "age-groups", "teams", "splits", "missed", "set-aside"] {
-    expect read_file("out/{report}.csv") is none
+  for name in ["overall", "age-groups", "teams", "splits", "missed", "set-aside"] {
+    expect read_file("out/{name}.csv") is none
   }
 }
 
@@ -616,7 +618,7 @@ test "a clock may move some of a log's reads out of range, but not all" with sce
 
     write_file("race/logs/hill.b", "{lost},1\n48:00:01.000,1\n{kept},404\n")
     expect run_command("results race --out out").exit_code == 0
-    expect rows_of("set-aside")[..3].map(row => row.join(","))
+    expect lines_of("set-aside")[..3]
       == ["hill.b,1,unreadable,,", "hill.b,2,unreadable,,", "hill.b,3,unknown_bib,404,{moved}"]
     expect evidence(404).contains("\n{moved}  hill.b:3 (logged {kept},404)  unknown_bib")
     expect not evidence(404).contains("Corrections") and not evidence(1).contains("Corrections")
@@ -786,7 +788,7 @@ test "an outage excuses those who could have passed the mat while it was down" w
                 4  hill
 
       """
-    expect rows_of("missed").map(row => "{row[0]} {row[4]}")
+    expect rows_of("missed").map(row => "{row["bib"]} {row["finding"]}")
       == ["1 missed", "2 excused", "3 doubtful", "4 missed", "5 not_reached"]
     for bib in [1, 3, 4, 5, 6] { expect not evidence(bib).contains("outage") }
   })
@@ -961,9 +963,9 @@ test "they're listed for the crew to look for, even if they're disqualified" wit
   (corrections, status) = each(("", "did_not_finish"), ("disqualify 3 why", "disqualified"))
   with_early_owl("excuse 3 start why\noutage bridge 9:00:00 9:59:00 why\n{corrections}", () => {
     expect run_command("results race --out out").exit_code == 0
-    expect rows_of("overall")[2].join(",") == ",3,Runner Three,F,F40-49,C,,{status},,,,,,"
-    expect rows_of("splits")[2].join(",") == "3,Runner Three,{status},09:30:00.000,,,,,,"
-    expect rows_of("missed").map(row => row.join(","))
+    expect lines_of("overall")[2] == ",3,Runner Three,F,F40-49,C,,{status},,,,,,"
+    expect lines_of("splits")[2] == "3,Runner Three,{status},09:30:00.000,,,,,,"
+    expect lines_of("missed")
       == ["start,excused", "bridge,missed", "hill,doubtful", "finish,not_reached"].map(
         gap => "3,Runner Three,{status},{gap},,,,"
       )
@@ -1022,7 +1024,7 @@ test "a no-break space after a team's name doesn't cost it the win" with scenari
     list = read_file("race/entries.csv") else ""
     write_file("race/entries.csv", list.replace("41,A,Harriers", "41,A,Harriers\u{a0}"))
     expect run_command("results race --out out").exit_code == 0
-    expect rows_of("teams").map(row => row.join(","))
+    expect lines_of("teams")
       == ["1,Harriers,00:38:40.400,2,1 2", "2,Bakers,00:41:00.000,2,3 4", ",Owls,,1,7"]
   })
 }
@@ -1189,16 +1191,15 @@ test "the reports show each runner's credits, which may tie them but move no spl
       "credit 2 15 train\ncredit 2 30 ambulance\npenalty 2 5 litter\ncredit 4 172799 train\n",
     )
     expect run_command("results race --out out").exit_code == 0
-    expect rows_of("overall").map(row => row.join(",")) == [
+    expect lines_of("overall") == [
       "1,2,Runner Two,F,F30-39,A,Owls,finished,00:19:50.000,00:20:40.000,00:00:05.000,1,1,00:00:45.000",
       "1,3,Runner Three,M,M40-49,A,Hares,finished,00:19:50.000,00:19:50.000,,1,1,",
       "3,1,Runner One,F,F30-39,A,Owls,finished,00:20:00.000,00:20:05.000,,2,2,",
       ",4,Runner Four,M,M40-49,A,Hares,did_not_finish,,,,,,47:59:59.000",
     ]
-    expect rows_of("teams").map(row => row.join(","))
-      == ["1,Hares,00:19:50.000,1,3", "1,Owls,00:19:50.000,1,2"]
-    for report in ["splits", "missed", "set-aside"] {
-      expect read_file("out/{report}.csv") == read_file("before/{report}.csv")
+    expect lines_of("teams") == ["1,Hares,00:19:50.000,1,3", "1,Owls,00:19:50.000,1,2"]
+    for name in ["splits", "missed", "set-aside"] {
+      expect read_file("out/{name}.csv") == read_file("before/{name}.csv")
     }
   })
 }
@@ -1268,7 +1269,7 @@ test "a name can't run as a formula" with scenarios {
     write_file("race/entries.csv", "bib,name,gender,age,wave,team\n1,=1+1,F,,A,\n")
     write_file("race/corrections.txt", "")
     expect run_command("results race --out out").exit_code == 0
-    expect (read_file("out/overall.csv") else "").contains("'=1+1")
+    expect report("overall").contains("'=1+1")
   })
 }
 
@@ -1357,32 +1358,30 @@ test "in an odd event, explain agrees with every published row" (seed: u32) with
     if plain.first_refused(files) is some(log) { return expect_both_refuse(refused_log(log)) }
     expect run_command("results race --out out").exit_code == 0
     (overall, teams) = (rows_of("overall"), rows_of("teams"))
-    finishers = overall.count(row => row[7] == "finished")
+    finishers = overall.count(row => row["status"] == "finished")
     for row in overall {
-      (bib, gender, group, team) = (row[1], row[3], row[4], row[6])
+      (bib, gender, group, team) = (row["bib"], row["gender"], row["age_group"], row["team"])
       lines = run_command("explain race {bib}").stdout.lines().map(line => Text(line))
       outcome = lines[lines.find_where(line => line.contains(", wave ")) else 0..][1..]
-      if row[7] != "finished" {
+      if row["status"] != "finished" {
         expect outcome[0].starts_with("Not placed: ")
         continue
       }
 
-      in_group = if group == "" { "" } else { ", {row[12]} in {group}" }
-      expect outcome[0].starts_with("Time {row[8]} = ")
-      expect outcome[1] == "Place {row[0]} of {finishers}, {row[11]} in {gender}{in_group}"
-      if teams.first_where(each => each[1] == team) is some(listed) {
-        role = if listed[4].words().has(bib) { "Scores" } else { "Doesn't score" }
-        standing = if listed[0] == "" { "has too few finishers" } else { "is in place {listed[0]}" }
+      in_group = if group == "" { "" } else { ", {row["group_place"]} in {group}" }
+      expect outcome[0].starts_with("Time {row["time"]} = ")
+      expect outcome[1]
+        == "Place {row["place"]} of {finishers}, {row["gender_place"]} in {gender}{in_group}"
+      if teams.first_where(each => each["team"] == team) is some(listed) {
+        role = if listed["bibs"].words().has(bib) { "Scores" } else { "Doesn't score" }
+        place = listed["place"]
+        standing = if place == "" { "has too few finishers" } else { "is in place {place}" }
         expect outcome[2] == "{role} for {team.trim_prefix("'")}, which {standing}"
       } else {
         expect team == "" and outcome[2] == ""
       }
     }
   })
-}
-
-fn rows_of(report: Str) -> List<List<Text>> {
-  copy csv.rows(read_file("out/{report}.csv") else "", ',')[1..]
 }
 
 const odd_bibs: List<Int> = [0, 1, 9, 10, 63, 64, 2047, 2048, 4095, 4096, 9999, 10_000, 9_999_999]
