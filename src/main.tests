@@ -6,12 +6,15 @@ import ./clock
 import ./invent { File }
 import ./plain
 import ./tests/published { lines_of, report, rows_of }
+import ./tests/races {
+  Logs, Race, race_allowing_one_miss, race_with_clean_logs, race_with_slow_clocks,
+  race_with_teammates, teammates_finish, with_example, with_race, women,
+}
 
-const example = embed "../example/"
-
-fn with_example(scene: fn()) {
+// Runs the scene on a simulated machine that has the real main, and these files in race/.
+pub fn with_event(files: [File], scene: fn()) {
   scenarios.run(main, autostart: false, () => {
-    for (name, bytes) in example { write_file("race/{name}", bytes) }
+    for file in files { write_file("race/{file.name}", file.text) }
     scene()
   })
 }
@@ -193,36 +196,8 @@ test "someone who finished before their own wave's gun is put to an official" wi
   })
 }
 
-// Bib 1 runs the example's course in 20:00. Bib 2 gets to the bridge, and the two texts are added
-// to the later logs.
-fn with_two_runners(hill: Str, finish: Str, scene: fn()) {
-  scenarios.run(main, autostart: false, () => {
-    write_file(
-      "race/course.txt",
-      """
-        checkpoint start 0
-        checkpoint bridge 2000
-        checkpoint hill 3500
-        checkpoint finish 5000
-        wave A 09:00:00
-        wave B 09:05:00
-        may-miss 1
-        """,
-    )
-    write_file(
-      "race/entries.csv",
-      "bib,name,gender,age,wave,team\n1,Runner One,F,34,A,\n2,Runner Two,F,35,A,\n",
-    )
-    write_file("race/logs/start.log", "09:00:05.000,1\n09:00:10.000,2\n")
-    write_file("race/logs/bridge.log", "09:08:00.000,1\n09:10:00.000,2\n")
-    write_file("race/logs/hill.log", "09:14:00.000,1\n{hill}")
-    write_file("race/logs/finish.log", "09:20:05.000,1\n{finish}")
-    scene()
-  })
-}
-
 test "a finish is in doubt if a missed mat read the runner afterward" with scenarios {
-  with_two_runners("09:17:30.000,2\n", "09:16:10.000,2\n", () => {
+  with_race(race_allowing_one_miss("09:17:30.000,2\n", "09:16:10.000,2\n"), () => {
     expect evidence(2) == """
       Bib 2: Runner Two, F30-39, wave A at 09:00:00.000
       Not placed: a checkpoint's reads don't fit the run, so an official has to rule.
@@ -267,7 +242,7 @@ test "a finish is in doubt if a missed mat read the runner afterward" with scena
 }
 
 test "a finish after a missed mat is in doubt if it's read again much later" with scenarios {
-  with_two_runners("", "09:16:10.000,2\n09:25:00.000,2\n", () => {
+  with_race(race_allowing_one_miss("", "09:16:10.000,2\n09:25:00.000,2\n"), () => {
     expect evidence(2) == """
       Bib 2: Runner Two, F30-39, wave A at 09:00:00.000
       Not placed: a checkpoint's reads don't fit the run, so an official has to rule.
@@ -289,7 +264,7 @@ test "a finish after a missed mat is in doubt if it's read again much later" wit
 }
 
 test "a finish that's read again exactly a minute later raises no doubt" with scenarios {
-  with_two_runners("", "09:16:10.000,2\n09:17:10.000,2\n", () => {
+  with_race(race_allowing_one_miss("", "09:16:10.000,2\n09:17:10.000,2\n"), () => {
     // Neither of these is a mistake.
     write_file("race/logs/hill.b", "# spare mat\n09:1")
     write_file("race/corrections.txt.bak", "disqualify 2 a slip\n")
@@ -393,7 +368,7 @@ fn expect_both_refuse(refusal: CommandResult) {
 }
 
 test "a log with CR endings, or with its columns swapped, is refused" with scenarios {
-  with_two_runners("09:15:00.000,2\n", "", () => {
+  with_race(race_allowing_one_miss("09:15:00.000,2\n", ""), () => {
     text = each("# right mat\r09:19:00.000,2\r", "2,09:19:00.000\n")
     write_file("race/logs/finish.right.log", text)
     expect_both_refuse(refused_log("finish.right.log"))
@@ -438,7 +413,7 @@ fn outcome_with(command: Str, name: Str, text: Str) -> CommandResult {
 
 test "a log that's cut short during a run is refused by name" with scenarios {
   set_time_limit(120s)
-  with_two_runners("", "", () => {
+  with_race(race_allowing_one_miss("", ""), () => {
     (command, log) = (each("explain race 2", "results race --out out"), "logs/finish.log")
     (whole, short) = ("09:20:05.000,1\n09:21:00.000,2\n", "09:20:05.000,1\n")
     refusal = refused("{log}: it got shorter during the run, so run again once it's been copied in")
@@ -449,7 +424,7 @@ test "a log that's cut short during a run is refused by name" with scenarios {
 
 test "an entry list that's cut short during a run is read again" with scenarios {
   set_time_limit(120s)
-  with_two_runners("", "", () => {
+  with_race(race_allowing_one_miss("", ""), () => {
     (command, name) = ("explain race 2", "entries.csv")
     short = "bib,name,gender,age,wave,team\n1,Runner One,F,34,A,\n"
     whole = "{short}2,{each("Runner Two", "\"Two\nlines\"")},F,35,A,\n"
@@ -466,7 +441,7 @@ fn refused_name(name: Str) -> CommandResult {
 }
 
 test "corrections that were saved as Corrections.txt are refused" with scenarios {
-  with_two_runners("09:15:00.000,2\n", "09:19:00.000,2\n", () => {
+  with_race(race_allowing_one_miss("09:15:00.000,2\n", "09:19:00.000,2\n"), () => {
     write_file("race/Corrections.txt", "disqualify 2 rode a bike\n")
     expect_both_refuse(refused_name("Corrections.txt"))
   })
@@ -510,7 +485,7 @@ test "other names in the event's folder are ignored" with scenarios {
 }
 
 test "a penalty that was pasted twice is refused" with scenarios {
-  with_two_runners("09:15:00.000,2\n", "09:19:00.000,2\n", () => {
+  with_race(race_allowing_one_miss("09:15:00.000,2\n", "09:19:00.000,2\n"), () => {
     write_file(
       "race/corrections.txt",
       "penalty 2 60 litter\npenalty 2 60 litter again\npenalty 2 60 litter\n",
@@ -524,38 +499,10 @@ test "a penalty that was pasted twice is refused" with scenarios {
   })
 }
 
-// Each log is a name and its lines. No checkpoint may be missed.
-fn with_corrected_race(runners: Size, corrections: Str, logs: [(Text, Text)], scene: fn()) {
-  var list = "bib,name,gender,age,wave,team\n"
-  for i, name in ["One", "Two", "Three", "Four", "Five", "Six"][..runners] {
-    list.add("{i + 1},Runner {name},F,{34 + i},A,\n")
-  }
-
-  scenarios.run(main, autostart: false, () => {
-    write_file(
-      "race/course.txt",
-      "checkpoint start 0\ncheckpoint bridge 2000\ncheckpoint hill 3500\n"
-        + "checkpoint finish 5000\nwave A 09:00:00\n",
-    )
-    write_file("race/entries.csv", list)
-    write_file("race/corrections.txt", corrections)
-    for (name, lines) in logs { write_file("race/logs/{name}", lines) }
-    scene()
-  })
-}
-
-const slow_logs: List<(Text, Text)> = [
-  ("start.log", "08:59:55.000,1\n08:59:58.000,2\n"),
-  ("bridge.log", "09:08:00.000,1\n09:08:10.000,2\n"),
-  ("hill.log", "09:14:00.000,1\n09:14:10.000,2\n"),
-  ("finish.left.log", "09:19:43.000,2\n"),
-  ("finish.right.log", "09:20:05.000,1\n09:20:20.100,2\n"),
-]
-
 const slow_clocks = "clock finish.left.log +37.25 ran slow\nclock start.log +10 ran slow\n"
 
 test "a log's clock is corrected before its reads are judged" with scenarios {
-  with_corrected_race(2, slow_clocks, slow_logs, () => {
+  with_race(race_with_slow_clocks().corrected(slow_clocks), () => {
     expect evidence(2) == """
       Bib 2: Runner Two, F30-39, wave A at 09:00:00.000
       Time 00:20:12.100 = finish 09:20:20.100 - start 09:00:08.000
@@ -587,14 +534,15 @@ test "a log's clock is corrected before its reads are judged" with scenarios {
 }
 
 test "a second clock for a log is refused" with scenarios {
-  with_corrected_race(2, slow_clocks + "clock finish.left.log +37.25 ran slow\n", slow_logs, () => {
+  corrections = slow_clocks + "clock finish.left.log +37.25 ran slow\n"
+  with_race(race_with_slow_clocks().corrected(corrections), () => {
     expect_both_refuse(refused("corrections.txt:3: line 1 already corrects this log's clock"))
   })
 }
 
 test "a clock for a log that isn't there is refused" with scenarios {
   name = each("finish", "Start.log", "logs/start.log", ".hidden")
-  with_corrected_race(2, slow_clocks + "clock {name} +1 why\n", slow_logs, () => {
+  with_race(race_with_slow_clocks().corrected(slow_clocks + "clock {name} +1 why\n"), () => {
     write_file("race/logs/.hidden", "09:00:00.000,1\n")
     expect_both_refuse(refused("corrections.txt:3: there's no log called '{name}'"))
   })
@@ -605,7 +553,7 @@ test "a clock may move some of a log's reads out of range, but not all" with sce
     ("-10", "00:00:09.999", "00:00:10.000", "00:00:00.000"),
     ("+10", "47:59:50.000", "47:59:49.999", "47:59:59.999"),
   )
-  with_corrected_race(2, "clock hill.b {shift} why", slow_logs, () => {
+  with_race(race_with_slow_clocks().corrected("clock hill.b {shift} why"), () => {
     write_file("race/logs/hill.b", "{lost},1\njunk\n{kept},1")
     expect_both_refuse(refused("corrections.txt:1: this moves every read in 'hill.b' out of range"))
 
@@ -626,7 +574,7 @@ test "a clock may move some of a log's reads out of range, but not all" with sce
 }
 
 test "a clock that adds nothing is listed, but changes no read" with scenarios {
-  with_corrected_race(2, "clock hill.log -0 checked", slow_logs, () => {
+  with_race(race_with_slow_clocks().corrected("clock hill.log -0 checked"), () => {
     expect evidence(1).contains("corrections.txt:1") and not evidence(1).contains("logged")
   })
 }
@@ -636,14 +584,14 @@ test "a spare chip's reads join its wearer's own" with scenarios {
     chip 404 2 spare chip from the bridge marshal
     clock hill.log -3600 left on summer time
     """
-  logs: List<(Text, Text)> = [
+  logs: Logs = [
     ("start.log", "09:00:05.000,1\n09:00:10.000,2\n"),
     ("bridge.log", "09:08:00.000,1\n9:07:50,0404\n09:07:50.000,2\n"),
     ("hill.log", "10:14:00.000,1\n10:13:40.000,404\n"),
     ("finish.log", "09:20:05.000,1\n09:19:23.000,404\n"),
   ]
 
-  with_corrected_race(2, corrections, logs, () => {
+  with_race(Race { logs, corrections }, () => {
     expect evidence(2) == """
       Bib 2: Runner Two, F30-39, wave A at 09:00:00.000
       Time 00:19:13.000 = finish 09:19:23.000 - start 09:00:10.000
@@ -672,13 +620,6 @@ test "a spare chip's reads join its wearer's own" with scenarios {
   })
 }
 
-const swapped_logs: List<(Text, Text)> = [
-  ("start.log", "09:00:05.000,1\n09:00:10.000,2\n"),
-  ("bridge.log", "09:08:00.000,1\n09:10:00.000,2\n"),
-  ("hill.log", "09:14:00.000,1\n09:17:30.000,2\n"),
-  ("finish.log", "09:20:05.000,1\n09:25:00.000,2\n"),
-]
-
 test "two chips can be swapped, and other corrections stay with the runner" with scenarios {
   corrections = """
     chip 1 2 swapped at home
@@ -686,7 +627,7 @@ test "two chips can be swapped, and other corrections stay with the runner" with
     chip 2 1 swapped at home
     time 2 hill 09:14:02 seen on video
     """
-  with_corrected_race(2, corrections, swapped_logs, () => {
+  with_race(race_with_clean_logs().corrected(corrections), () => {
     expect evidence(2) == """
       Bib 2: Runner Two, F30-39, wave A at 09:00:00.000
       Time 00:20:30.000 = finish 09:20:05.000 - start 09:00:05.000 + penalty 00:00:30.000
@@ -715,7 +656,7 @@ test "two chips can be swapped, and other corrections stay with the runner" with
 }
 
 test "the evidence for a chip that was given away, or was never read" with scenarios {
-  with_corrected_race(2, "chip 1 2 lent\nchip 99 2 spare", swapped_logs, () => {
+  with_race(race_with_clean_logs().corrected("chip 1 2 lent\nchip 99 2 spare"), () => {
     expect evidence(1).ends_with("\nCorrections\ncorrections.txt:1  chip 1 2 lent\n\nNo reads\n")
     expect run_command("explain race 99")
       == CommandResult { stdout: "Chip 99 was worn by bib 2.\n" }
@@ -729,7 +670,7 @@ test "an outage excuses those who could have passed the mat while it was down" w
     outage hill 09:24:00.001 09:30:00 cable pulled out
     void 4 hill seen on the short cut
     """
-  logs: List<(Text, Text)> = [
+  logs: Logs = [
     ("start.log", [1, 2, 3, 4, 5, 6].map(bib => "09:00:0{bib}.000,{bib}\n").join("")),
     (
       "bridge.log",
@@ -743,7 +684,7 @@ test "an outage excuses those who could have passed the mat while it was down" w
     ),
   ]
 
-  with_corrected_race(6, corrections, logs, () => {
+  with_race(Race { entrants: women(6), logs, corrections }, () => {
     expect evidence(2) == """
       Bib 2: Runner Two, F30-39, wave A at 09:00:00.000
       Time 00:26:58.000 = finish 09:27:00.000 - start 09:00:02.000
@@ -798,7 +739,7 @@ test "explain lists each outage that would do alone, unless an official excused 
     with scenarios {
   outages = "outage hill 09:00:00 09:11:00 a\noutage hill 09:17:05.001 10:00:00 b\n"
     + "outage bridge 09:00:00 10:00:00 c\noutage hill 09:10:00 10:00:00 d\n"
-  with_corrected_race(2, outages, swapped_logs, () => {
+  with_race(race_with_clean_logs().corrected(outages), () => {
     write_file("race/logs/hill.log", "")
     expect corrections_listed(1) == ["1", "4"]
     write_file("race/corrections.txt", outages + "excuse 1 hill why")
@@ -814,36 +755,10 @@ fn corrections_listed(bib: Int) -> List<Text> {
 
 test "an outage at the finish is refused" with scenarios {
   corrections = "clock start.log +10 ran slow\noutage finish 09:19:00 09:21:00 power cut\n"
-  with_corrected_race(2, corrections, slow_logs, () => {
+  with_race(race_with_slow_clocks().corrected(corrections), () => {
     expect_both_refuse(refused("corrections.txt:2: an outage can't be at the start or the finish"))
   })
 }
-
-// Bibs 1 and 2 finish for one team, and bib 3 is in a late wave. Each of `changes` is a file to add
-// or replace.
-fn with_owls(changes: [(Text, Text)], scene: fn()) {
-  scenarios.run(main, autostart: false, () => {
-    write_file(
-      "race/course.txt",
-      "checkpoint start 0\ncheckpoint bridge 2000\ncheckpoint hill 3500\ncheckpoint finish 5000\n"
-        + "wave A 09:00:00\nwave C 09:30:00\nteam-size 2\n",
-    )
-    write_file("race/entries.csv", owls("City Owls"))
-    write_file("race/logs/start.log", "09:00:05.000,1\n09:00:10.000,2\n")
-    write_file("race/logs/bridge.log", "09:08:00.000,1\n09:08:10.000,2\n")
-    write_file("race/logs/hill.log", "09:14:00.000,1\n09:14:20.000,2\n")
-    write_file("race/logs/finish.left.log", owls_finish)
-    for (name, text) in changes { write_file("race/{name}", text) }
-    scene()
-  })
-}
-
-fn owls(second_team: Str) -> Text {
-  "bib,name,gender,age,wave,team\n1,Runner One,F,34,A,City Owls\n"
-    + "2,Runner Two,M,41,A,{second_team}\n3,Runner Three,F,44,C,\n"
-}
-
-const owls_finish = "09:20:05.000,1\n09:20:40.000,2\n"
 
 fn refused_copy(line: Int, log: Str, other: Str) -> CommandResult {
   refused(
@@ -854,11 +769,11 @@ fn refused_copy(line: Int, log: Str, other: Str) -> CommandResult {
 
 test "a clock is refused if a copy of its log would undo it" with scenarios {
   (name, text, before, line): (Text, Text, Text, Int) = each(
-    ("finish.left.log.bak", owls_finish, "", 1),
+    ("finish.left.log.bak", teammates_finish, "", 1),
     ("finish.early.log", "09:20:05.000,1\n09:20", "penalty 2 30 litter\n", 2),
   )
   corrections = "{before}clock finish.left.log +60 ran slow\n"
-  with_owls([("logs/{name}", text), ("corrections.txt", corrections)], () => {
+  with_race(race_with_teammates().with_log(name, text).corrected(corrections), () => {
     expect_both_refuse(refused_copy(line, "finish.left.log", name))
   })
 }
@@ -874,27 +789,20 @@ test "a clock that a copy undoes is reported in its turn among the wrong ones" w
       refused("corrections.txt:1: there's no log called 'nowhere'"),
     ),
   )
-  changes: List<(Text, Text)> = [
-    ("logs/bridge.bad", "junk\n"),
-    ("logs/finish.copy", "09:20:05.000,1\n"),
-    ("corrections.txt", lines),
-  ]
-
-  with_owls(changes, () => expect_both_refuse(refusal))
+  race = race_with_teammates()
+    .with_log("bridge.bad", "junk\n")
+    .with_log("finish.copy", "09:20:05.000,1\n")
+    .corrected(lines)
+  with_race(race, () => expect_both_refuse(refusal))
 }
 
 test "copies that are moved alike are accepted, and one with no good line is no copy"
     with scenarios {
-  changes: List<(Text, Text)> = [
-    ("logs/finish.left.log.bak", owls_finish),
-    ("logs/finish.spare.log", each("09:20:4", "09:20:0")),
-    (
-      "corrections.txt",
-      "clock finish.left.log +60 ran slow\nclock finish.left.log.bak +60.0 its copy\n",
-    ),
-  ]
-
-  with_owls(changes, () => {
+  race = race_with_teammates()
+    .with_log("finish.left.log.bak", teammates_finish)
+    .with_log("finish.spare.log", each("09:20:4", "09:20:0"))
+    .corrected("clock finish.left.log +60 ran slow\nclock finish.left.log.bak +60.0 its copy\n")
+  with_race(race, () => {
     expect evidence(2) == """
       Bib 2: Runner Two, M40-49, wave A at 09:00:00.000
       Time 00:21:30.000 = finish 09:21:40.000 - start 09:00:10.000
@@ -924,23 +832,20 @@ test "copies that are moved alike are accepted, and one with no good line is no 
 
 test "a log that's all zero bytes, or JSON with no line ending, is refused" with scenarios {
   text: Text = each("\u{0}".repeat(45), "# reader 2\n" + `[{"time":"09:20:41.000","bib":2}]`)
-  with_owls([("logs/finish.right.log", text)], () => {
+  with_race(race_with_teammates().with_log("finish.right.log", text), () => {
     expect_both_refuse(refused_log("finish.right.log"))
   })
 }
 
-fn with_early_owl(corrections: Str, scene: fn()) {
-  changes: List<(Text, Text)> = [
-    ("logs/start.log", "09:00:05.000,1\n09:00:10.000,2\n09:00:20.000,3\n"),
-    ("logs/hill.log", "09:14:00.000,1\n09:14:20.000,2\n09:17:00.000,3\n"),
-    ("corrections.txt", corrections),
-  ]
-
-  with_owls(changes, scene)
+// Bib 3 goes with wave A, half an hour before her own, and is read at the start and the hill.
+fn race_with_early_starter() -> Race {
+  race_with_teammates()
+    .with_log("start.log", "09:00:05.000,1\n09:00:10.000,2\n09:00:20.000,3\n")
+    .with_log("hill.log", "09:14:00.000,1\n09:14:20.000,2\n09:17:00.000,3\n")
 }
 
 test "someone whom two mats read before their gun is out on the course" with scenarios {
-  with_early_owl("", () => {
+  with_race(race_with_early_starter(), () => {
     expect evidence(3) == """
       Bib 3: Runner Three, F40-49, wave C at 09:30:00.000
       Not placed: did not finish.
@@ -961,7 +866,8 @@ test "someone whom two mats read before their gun is out on the course" with sce
 
 test "they're listed for the crew to look for, even if they're disqualified" with scenarios {
   (corrections, status) = each(("", "did_not_finish"), ("disqualify 3 why", "disqualified"))
-  with_early_owl("excuse 3 start why\noutage bridge 9:00:00 9:59:00 why\n{corrections}", () => {
+  lines = "excuse 3 start why\noutage bridge 9:00:00 9:59:00 why\n{corrections}"
+  with_race(race_with_early_starter().corrected(lines), () => {
     expect run_command("results race --out out").exit_code == 0
     expect lines_of("overall")[2] == ",3,Runner Three,F,F40-49,C,,{status},,,,,,"
     expect lines_of("splits")[2] == "3,Runner Three,{status},09:30:00.000,,,,,,"
@@ -973,7 +879,8 @@ test "they're listed for the crew to look for, even if they're disqualified" wit
 }
 
 test "a voided read doesn't show that anyone started" with scenarios {
-  with_early_owl("void 3 hill was marshalling there\n", () => {
+  corrections = "void 3 hill was marshalling there\n"
+  with_race(race_with_early_starter().corrected(corrections), () => {
     expect evidence(3) == """
       Bib 3: Runner Three, F40-49, wave C at 09:30:00.000
       Not placed: did not start.
@@ -996,7 +903,9 @@ test "a voided read doesn't show that anyone started" with scenarios {
 }
 
 test "no-break spaces don't split a team" with scenarios {
-  with_owls([("entries.csv", owls("City\u{a0}Owls\u{a0}"))], () => {
+  var race = race_with_teammates()
+  race.entrants[1] = "2,Runner Two,M,41,A,City\u{a0}Owls\u{a0}"
+  with_race(race, () => {
     expect evidence(2) == """
       Bib 2: Runner Two, M40-49, wave A at 09:00:00.000
       Time 00:20:30.000 = finish 09:20:40.000 - start 09:00:10.000
@@ -1029,43 +938,28 @@ test "a no-break space after a team's name doesn't cost it the win" with scenari
   })
 }
 
-// Uncorrected, bibs 1 to 3 take 20:00, 20:30 and 19:50, and bib 4 drops out. The fastest pace takes
-// 10:00.
-fn with_held_race(corrections: Str, scene: fn()) {
-  scenarios.run(main, autostart: false, () => {
-    write_file(
-      "race/course.txt",
-      """
-        checkpoint start 0
-        checkpoint bridge 2000
-        checkpoint finish 5000
-        wave A 09:00:00
-        team-size 1
-        """,
-    )
-    write_file(
-      "race/entries.csv",
-      """
-        bib,name,gender,age,wave,team
-        1,Runner One,F,34,A,Owls
-        2,Runner Two,F,35,A,Owls
-        3,Runner Three,M,41,A,Hares
-        4,Runner Four,M,44,A,Hares
-        """,
-    )
-    write_file("race/logs/start.log", "09:00:05.000,1\n09:00:10.000,2\n09:00:12.000,4\n")
-    write_file(
-      "race/logs/bridge.log",
-      "09:07:50.000,3\n09:08:00.000,1\n09:08:10.000,2\n09:09:00.000,4\n",
-    )
-    write_file("race/logs/finish.log", "09:19:50.000,3\n09:20:05.000,1\n09:20:40.000,2\n")
-    write_file("race/corrections.txt", corrections)
-    scene()
-  })
+// Bibs 1 to 3 take 20:00, 20:30 and 19:50, and bib 4 drops out. Each team's fastest scores.
+fn race_with_close_times() -> Race {
+  Race {
+    has_hill: false,
+    settings: "team-size 1",
+    entrants: [
+      "1,Runner One,F,34,A,Owls",
+      "2,Runner Two,F,35,A,Owls",
+      "3,Runner Three,M,41,A,Hares",
+      "4,Runner Four,M,44,A,Hares",
+    ],
+    logs: [
+      ("start.log", "09:00:05.000,1\n09:00:10.000,2\n09:00:12.000,4\n"),
+      ("bridge.log", "09:07:50.000,3\n09:08:00.000,1\n09:08:10.000,2\n09:09:00.000,4\n"),
+      ("finish.log", "09:19:50.000,3\n09:20:05.000,1\n09:20:40.000,2\n"),
+    ],
+  }
 }
 
 test "places and team scores go by the time that a credit leaves" with scenarios {
-  with_held_race("credit 2 45 held at the crossing\n", () => {
+  corrections = "credit 2 45 held at the crossing\n"
+  with_race(race_with_close_times().corrected(corrections), () => {
     expect evidence(2) == """
       Bib 2: Runner Two, F30-39, wave A at 09:00:00.000
       Time 00:19:45.000 = finish 09:20:40.000 - start 09:00:10.000 - credit 00:00:45.000
@@ -1107,37 +1001,37 @@ test "places and team scores go by the time that a credit leaves" with scenarios
 }
 
 test "credits are totalled after any penalty, and never repeat one" with scenarios {
-  with_held_race(
-    "credit 2 15 marshal's report\npenalty 2 15 marshal's report\ncredit 2 45 held at the crossing\n",
-    () => {
-      expect evidence(2) == """
-        Bib 2: Runner Two, F30-39, wave A at 09:00:00.000
-        Time 00:19:45.000 = finish 09:20:40.000 - start 09:00:10.000 + penalty 00:00:15.000 - credit 00:01:00.000
-        Place 1 of 3, 1 in F, 1 in F30-39
-        Scores for Owls, which is in place 1
+  corrections = "credit 2 15 marshal's report\npenalty 2 15 marshal's report\n"
+    + "credit 2 45 held at the crossing\n"
+  with_race(race_with_close_times().corrected(corrections), () => {
+    expect evidence(2) == """
+      Bib 2: Runner Two, F30-39, wave A at 09:00:00.000
+      Time 00:19:45.000 = finish 09:20:40.000 - start 09:00:10.000 + penalty 00:00:15.000 - credit 00:01:00.000
+      Place 1 of 3, 1 in F, 1 in F30-39
+      Scores for Owls, which is in place 1
 
-        Checkpoint  Evidence  Clock         Split         Leg
-        start       chip      09:00:10.000
-        bridge      chip      09:08:10.000  00:08:00.000  00:08:00.000
-        finish      chip      09:20:40.000  00:20:30.000  00:12:30.000
+      Checkpoint  Evidence  Clock         Split         Leg
+      start       chip      09:00:10.000
+      bridge      chip      09:08:10.000  00:08:00.000  00:08:00.000
+      finish      chip      09:20:40.000  00:20:30.000  00:12:30.000
 
-        Corrections
-        corrections.txt:1  credit 2 15 marshal's report
-        corrections.txt:2  penalty 2 15 marshal's report
-        corrections.txt:3  credit 2 45 held at the crossing
+      Corrections
+      corrections.txt:1  credit 2 15 marshal's report
+      corrections.txt:2  penalty 2 15 marshal's report
+      corrections.txt:3  credit 2 45 held at the crossing
 
-        Read at       Log line      Verdict
-        09:00:10.000  start.log:2   used
-        09:08:10.000  bridge.log:3  used
-        09:20:40.000  finish.log:3  used
+      Read at       Log line      Verdict
+      09:00:10.000  start.log:2   used
+      09:08:10.000  bridge.log:3  used
+      09:20:40.000  finish.log:3  used
 
-        """
-    },
-  )
+      """
+  })
 }
 
 test "credits come off a time from the gun too" with scenarios {
-  with_held_race("credit 3 20 held at the crossing\ncredit 3 20 held for an ambulance\n", () => {
+  corrections = "credit 3 20 held at the crossing\ncredit 3 20 held for an ambulance\n"
+  with_race(race_with_close_times().corrected(corrections), () => {
     expect evidence(3) == """
       Bib 3: Runner Three, M40-49, wave A at 09:00:00.000
       Time 00:19:10.000 = finish 09:19:50.000 - gun 09:00:00.000 - credit 00:00:40.000
@@ -1162,7 +1056,8 @@ test "credits come off a time from the gun too" with scenarios {
 }
 
 test "a credit doesn't give a dropout a place" with scenarios {
-  with_held_race("credit 4 45 held at the crossing\ncredit 2 45 held at the crossing\n", () => {
+  corrections = "credit 4 45 held at the crossing\ncredit 2 45 held at the crossing\n"
+  with_race(race_with_close_times().corrected(corrections), () => {
     expect evidence(4) == """
       Bib 4: Runner Four, M40-49, wave A at 09:00:00.000
       Not placed: did not finish.
@@ -1184,7 +1079,7 @@ test "a credit doesn't give a dropout a place" with scenarios {
 }
 
 test "the reports show each runner's credits, which may tie them but move no split" with scenarios {
-  with_held_race("", () => {
+  with_race(race_with_close_times(), () => {
     expect run_command("results race --out before").exit_code == 0
     write_file(
       "race/corrections.txt",
@@ -1217,7 +1112,8 @@ test "a credit that's repeated, is for no time or is for no entrant is refused" 
     ),
     ("credit 9 45 held at the crossing", "2: bib 9 isn't on the entry list"),
   )
-  with_held_race("credit 2 45 held at the crossing\n{lines}\n", () => {
+  corrections = "credit 2 45 held at the crossing\n{lines}\n"
+  with_race(race_with_close_times().corrected(corrections), () => {
     expect_both_refuse(refused("corrections.txt:{message}"))
   })
 }
@@ -1239,17 +1135,20 @@ test "the first credit that would have anyone beat the fastest pace is refused" 
     ("credit 2 630 why\nclock finish.log -0.001 why", 1),
     ("credit 4 601 why\ntime 4 finish 09:20:12 why", 1),
   )
-  with_held_race(lines, () => expect_both_refuse(refused_credit(first, "00:10:00.000")))
+  with_race(race_with_close_times().corrected(lines), () => {
+    expect_both_refuse(refused_credit(first, "00:10:00.000"))
+  })
 }
 
 test "credits may leave just the fastest possible time" with scenarios {
-  with_held_race(each("credit 2 630 why", "credit 2 640 why\npenalty 2 10 why"), () => {
+  corrections: Text = each("credit 2 630 why", "credit 2 640 why\npenalty 2 10 why")
+  with_race(race_with_close_times().corrected(corrections), () => {
     expect evidence(2).contains("\nTime 00:10:00.000 = ")
   })
 }
 
 test "any credit is accepted for someone with no place, until they get one" with scenarios {
-  with_held_race("credit 2 172799 why", () => {
+  with_race(race_with_close_times().corrected("credit 2 172799 why"), () => {
     write_file("race/logs/bridge.log", "")
     expect evidence(2).contains("\nNot placed: missed more")
     write_file("race/corrections.txt", "credit 2 172799 why\noutage bridge 9:00:00 9:30:00 why")
@@ -1283,8 +1182,7 @@ test "an invented event has results, and never replaces a real one" with scenari
 }
 
 fn expect_plain_results(files: [File]) {
-  scenarios.run(main, autostart: false, () => {
-    for file in files { write_file("race/{file.name}", file.text) }
+  with_event(files, () => {
     if plain.first_undone_clock(files) is some((line, log, other)) {
       return expect_both_refuse(refused_copy(line, log, other))
     }
@@ -1352,9 +1250,8 @@ test "whatever copies there are, a clock is refused just when the plain model sa
 test "in an odd event, explain agrees with every published row" (seed: u32) with scenarios {
   set_time_limit(120s)
   var rng = random.new(seed)
-  scenarios.run(main, autostart: false, () => {
-    files = plain.without_impossible_credits(odd_event(edit rng))
-    for file in files { write_file("race/{file.name}", file.text) }
+  files = plain.without_impossible_credits(odd_event(edit rng))
+  with_event(files, () => {
     if plain.first_refused(files) is some(log) { return expect_both_refuse(refused_log(log)) }
     expect run_command("results race --out out").exit_code == 0
     (overall, teams) = (rows_of("overall"), rows_of("teams"))
