@@ -11,7 +11,7 @@ import ./invent { File }
 import ./plain { text_of }
 import ./publish
 import ./reads { LogFile }
-import ./tests/published { report, rows_of }
+import ./tests/helpers/published { report, rows_of }
 
 // Loads the logs in the order that they're given.
 fn load(files: [File]) -> Event {

@@ -2,11 +2,15 @@
 import random { Rng }
 import sim
 import server/scenarios { CommandResult, read_file, run_command, write_file }
-import ./clock
 import ./invent { File }
 import ./plain
-import ./tests/published { lines_of, report, rows_of }
-import ./tests/races {
+import ./tests/helpers/commands {
+  evidence, expect_both_refuse, expect_plain_results, refused, refused_copy, refused_credit,
+  refused_log,
+}
+import ./tests/helpers/drawn { odd_event, pick }
+import ./tests/helpers/published { lines_of, report, rows_of }
+import ./tests/helpers/races {
   Logs, Race, race_allowing_one_miss, race_with_clean_logs, race_with_slow_clocks,
   race_with_teammates, teammates_finish, with_example, with_race, women,
 }
@@ -130,8 +134,6 @@ test "a log's name is quoted where it needs to be" with scenarios {
     expect report("set-aside").contains(`"hill.a,b",1,unreadable,,`)
   })
 }
-
-fn evidence(bib: Int) -> Text { run_command("explain race {bib}").stdout }
 
 test "the evidence behind a result" with scenarios {
   with_example(() => {
@@ -302,10 +304,6 @@ test "a dropout whose finish is in doubt takes no place and scores for no team" 
   })
 }
 
-fn refused(message: Str) -> CommandResult {
-  CommandResult { exit_code: 2, stderr: "funrun: {message}\n" }
-}
-
 test "a mistake in the input is named, and nothing is written" with scenarios {
   with_example(() => {
     expect run_command("results nowhere --out out")
@@ -350,21 +348,6 @@ test "a log whose lines end in a lone CR isn't taken for one long comment" with 
     expect run_command("results race --out out").exit_code == 0
     expect report("set-aside").contains("hill.log,2,cut_off,,")
   })
-}
-
-fn refused_log(name: Str) -> CommandResult {
-  refused(
-    "logs/{name}: no line gives a time and a bib, so save it as UTF-8, "
-      + "with lines such as 09:19:11.400,1042 that end with LF or CR LF"
-  )
-}
-
-fn expect_both_refuse(refusal: CommandResult) {
-  expect run_command("explain race 2") == refusal
-  expect run_command("results race --out out") == refusal
-  for name in ["overall", "age-groups", "teams", "splits", "missed", "set-aside"] {
-    expect read_file("out/{name}.csv") is none
-  }
 }
 
 test "a log with CR endings, or with its columns swapped, is refused" with scenarios {
@@ -760,13 +743,6 @@ test "an outage at the finish is refused" with scenarios {
   })
 }
 
-fn refused_copy(line: Int, log: Str, other: Str) -> CommandResult {
-  refused(
-    "corrections.txt:{line}: '{log}' and '{other}' are moved by different amounts, "
-      + "but one is a copy of the other, so remove the copy or give both the same clock"
-  )
-}
-
 test "a clock is refused if a copy of its log would undo it" with scenarios {
   (name, text, before, line): (Text, Text, Text, Int) = each(
     ("finish.left.log.bak", teammates_finish, "", 1),
@@ -1118,13 +1094,6 @@ test "a credit that's repeated, is for no time or is for no entrant is refused" 
   })
 }
 
-fn refused_credit(line: Int, least: Str) -> CommandResult {
-  refused(
-    "corrections.txt:{line}: this credit takes the runner's time below {least}, "
-      + "the fastest that's possible"
-  )
-}
-
 test "the first credit that would have anyone beat the fastest pace is refused" with scenarios {
   (lines, first): (Text, Int) = each(
     ("credit 2 631 why", 1),
@@ -1178,24 +1147,6 @@ test "an invented event has results, and never replaces a real one" with scenari
     expect run_command("invent --out made-up --runners {runners}") == CommandResult {}
     expect run_command("results made-up --out out").stdout.starts_with("{runners} entered")
     expect run_command("invent --out race --runners 1") == refused("--out isn't empty")
-  })
-}
-
-fn expect_plain_results(files: [File]) {
-  with_event(files, () => {
-    if plain.first_undone_clock(files) is some((line, log, other)) {
-      return expect_both_refuse(refused_copy(line, log, other))
-    }
-
-    if plain.first_refused(files) is some(log) { return expect_both_refuse(refused_log(log)) }
-    if plain.first_impossible_credit(files) is some(line) {
-      return expect_both_refuse(refused_credit(line, clock.text(plain.least_time(files))))
-    }
-
-    summary = run_command("results race --out out").stdout
-    for name, text in plain.results(files) {
-      expect (if name == "summary" { summary } else { read_file("out/{name}") else "" }) == text
-    }
   })
 }
 
@@ -1279,78 +1230,4 @@ test "in an odd event, explain agrees with every published row" (seed: u32) with
       }
     }
   })
-}
-
-const odd_bibs: List<Int> = [0, 1, 9, 10, 63, 64, 2047, 2048, 4095, 4096, 9999, 10_000, 9_999_999]
-
-// As they're written in entries.csv.
-const odd_names: List<Text> = [
-  "",
-  "Al",
-  " Zoë O'Neill ",
-  `"Ng, Mei"`,
-  "=1+1",
-  "a@b",
-  "-5",
-  "ID",
-  "Jean-Luc",
-  `"Bo ""B"" Li"`,
-  "李雷",
-  "Maria del Carmen Fernández de la Vega y Santiago",
-  `"Al"`,
-]
-
-fn pick(edit rng: Rng, choices: [Text]) -> Text { choices[rng.below(choices.size)] }
-
-// A short race on a coarse clock, with far-apart bibs, awkward names and every way to write a read.
-fn odd_event(edit rng: Rng) -> List<File> {
-  mats: List<Text> = ["a", "-b", "a_checkpoint_with_quite_a_long_name", "d"]
-  var race = "wave A 0:00:10\nwave =B 0:00:20\nfastest 100\nages 30\n"
-    + "team-size {1 + rng.below(3)}\nmay-miss {rng.below(3)}\n"
-  for i, mat in mats { race.add("checkpoint {mat} {100 * i}\n") }
-
-  bibs = rng.sample(odd_bibs, rng.below(odd_bibs.size))
-  ending = pick(edit rng, ["\n", "\r\n"])
-  var list = "wave,bib,name,gender,age,team{ending}", rulings = ""
-  for bib in bibs {
-    name = if rng.chance(0.01) { "\"Two\nlines\"" } else { pick(edit rng, odd_names) }
-    list.add("{pick(edit rng, ["A", "A", "=B"])},{bib},{name},{pick(edit rng, ["F", "m", "X"])},")
-    team = pick(edit rng, odd_names[..5]).replace(" ", pick(edit rng, [" ", "\u{a0}"]))
-    list.add("{pick(edit rng, ["", "9", "30", "150"])},{team}{ending}")
-    for ruling in [
-      "disqualify @", "void @ -b", "time @ d 0:01:00", "time @ a 0:00:00", "excuse @ a",
-      "penalty @ 10", "penalty @ 172799", "penalty @ 172798", "penalty @ 100000",
-      "credit @ 1", "credit @ 10", "credit @ 20", "credit @ 30", "credit @ 172799",
-    ] {
-      if rng.chance(0.08) { rulings.add("{ruling.replace("@", "{bib}")} why\n") }
-    }
-  }
-
-  var logs = List<Text>.filled(2 * mats.size, "")
-  for bib in odd_bibs {
-    for _ in 0..rng.below(14) {
-      log = rng.below(logs.size)
-      step = if rng.chance(0.1) { rng.below(9) } else { 1 + 2 * (log / 2) + rng.below(2) }
-      time = clock.text(10_000 * step + rng.below(2))
-      logs[log].add(match rng.below(16) {
-        0 => " {time[1..8]} , 00{bib}\n"
-        1 => "{time},{bib}x\n\n# a comment\n"
-        else => "{time},{bib}{ending}"
-      })
-    }
-  }
-
-  var files: List<File> = [
-    File { name: "course.txt", text: race },
-    File { name: "entries.csv", text: list },
-    File { name: "corrections.txt", text: rulings },
-  ]
-
-  for log, text in logs {
-    lane: Text = if log % 2 == 0 { "x" } else if log == 5 { "y".repeat(40) } else { "y,z" }
-    name = "logs/{mats[log / 2]}.{lane}"
-    files.push(File { name, text: if rng.chance(0.1) { text.trim_end() } else { text } })
-  }
-
-  files
 }

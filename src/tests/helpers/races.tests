@@ -1,9 +1,8 @@
 // The races that the tests are run on.
-import server/scenarios
-import ../invent { File }
-import ../main { with_event }
+import ../../invent { File }
+import ../../main { with_event }
 
-const example = embed "../../example/"
+const example = embed "../../../example/"
 
 pub fn with_example(scene: fn()) {
   files = example.map(((name, bytes)) => File { name, text: bytes.utf8() else panic("it's text") })
