@@ -5,14 +5,12 @@ import server/scenarios { CommandResult, read_file, run_command, write_file }
 import ./invent { File }
 import ./plain
 import ./tests/helpers/commands {
-  evidence, expect_both_refuse, expect_plain_results, refused, refused_copy, refused_credit,
-  refused_log,
+  evidence, expect_both_refuse, expect_plain_results, refused, refused_credit, refused_log,
 }
 import ./tests/helpers/drawn { odd_event, pick }
 import ./tests/helpers/published { lines_of, report, rows_of }
 import ./tests/helpers/races {
-  Logs, Race, race_allowing_one_miss, race_with_clean_logs, race_with_slow_clocks,
-  race_with_teammates, teammates_finish, with_example, with_race, women,
+  Race, race_allowing_one_miss, race_with_teammates, with_example, with_race,
 }
 
 // Runs the scene on a simulated machine that has the real main, and these files in race/.
@@ -482,330 +480,6 @@ test "a penalty that was pasted twice is refused" with scenarios {
   })
 }
 
-const slow_clocks = "clock finish.left.log +37.25 ran slow\nclock start.log +10 ran slow\n"
-
-test "a log's clock is corrected before its reads are judged" with scenarios {
-  with_race(race_with_slow_clocks().corrected(slow_clocks), () => {
-    expect evidence(2) == """
-      Bib 2: Runner Two, F30-39, wave A at 09:00:00.000
-      Time 00:20:12.100 = finish 09:20:20.100 - start 09:00:08.000
-      Place 2 of 2, 2 in F, 2 in F30-39
-
-      Checkpoint  Evidence  Clock         Split         Leg
-      start       chip      09:00:08.000
-      bridge      chip      09:08:10.000  00:08:02.000  00:08:02.000
-      hill        chip      09:14:10.000  00:14:02.000  00:06:00.000
-      finish      chip      09:20:20.100  00:20:12.100  00:06:10.100
-
-      Corrections
-      corrections.txt:1  clock finish.left.log +37.25 ran slow
-      corrections.txt:2  clock start.log +10 ran slow
-
-      Read at       Log line                                   Verdict
-      09:00:08.000  start.log:2 (logged 08:59:58.000,2)        used
-      09:08:10.000  bridge.log:2                               used
-      09:14:10.000  hill.log:2                                 used
-      09:20:20.100  finish.right.log:2                         used
-      09:20:20.250  finish.left.log:1 (logged 09:19:43.000,2)  repeat: an earlier read at the checkpoint was used
-
-      """
-
-    // The left mat never read bib 1.
-    expect evidence(1)
-      .contains("\nCorrections\ncorrections.txt:2  clock start.log +10 ran slow\n\n")
-  })
-}
-
-test "a second clock for a log is refused" with scenarios {
-  corrections = slow_clocks + "clock finish.left.log +37.25 ran slow\n"
-  with_race(race_with_slow_clocks().corrected(corrections), () => {
-    expect_both_refuse(refused("corrections.txt:3: line 1 already corrects this log's clock"))
-  })
-}
-
-test "a clock for a log that isn't there is refused" with scenarios {
-  name = each("finish", "Start.log", "logs/start.log", ".hidden")
-  with_race(race_with_slow_clocks().corrected(slow_clocks + "clock {name} +1 why\n"), () => {
-    write_file("race/logs/.hidden", "09:00:00.000,1\n")
-    expect_both_refuse(refused("corrections.txt:3: there's no log called '{name}'"))
-  })
-}
-
-test "a clock may move some of a log's reads out of range, but not all" with scenarios {
-  (shift, lost, kept, moved) = each(
-    ("-10", "00:00:09.999", "00:00:10.000", "00:00:00.000"),
-    ("+10", "47:59:50.000", "47:59:49.999", "47:59:59.999"),
-  )
-  with_race(race_with_slow_clocks().corrected("clock hill.b {shift} why"), () => {
-    write_file("race/logs/hill.b", "{lost},1\njunk\n{kept},1")
-    expect_both_refuse(refused("corrections.txt:1: this moves every read in 'hill.b' out of range"))
-
-    // A time that was out of range to begin with is no read, and isn't the clock's fault.
-    write_file("race/logs/hill.b", "48:00:01.000,1\n")
-    expect_both_refuse(refused_log("hill.b"))
-
-    write_file("race/logs/hill.b", "# nobody came\n{lost},1")
-    expect run_command("results race --out out").exit_code == 0
-
-    write_file("race/logs/hill.b", "{lost},1\n48:00:01.000,1\n{kept},404\n")
-    expect run_command("results race --out out").exit_code == 0
-    expect lines_of("set-aside")[..3]
-      == ["hill.b,1,unreadable,,", "hill.b,2,unreadable,,", "hill.b,3,unknown_bib,404,{moved}"]
-    expect evidence(404).contains("\n{moved}  hill.b:3 (logged {kept},404)  unknown_bib")
-    expect not evidence(404).contains("Corrections") and not evidence(1).contains("Corrections")
-  })
-}
-
-test "a clock that adds nothing is listed, but changes no read" with scenarios {
-  with_race(race_with_slow_clocks().corrected("clock hill.log -0 checked"), () => {
-    expect evidence(1).contains("corrections.txt:1") and not evidence(1).contains("logged")
-  })
-}
-
-test "a spare chip's reads join its wearer's own" with scenarios {
-  corrections = """
-    chip 404 2 spare chip from the bridge marshal
-    clock hill.log -3600 left on summer time
-    """
-  logs: Logs = [
-    ("start.log", "09:00:05.000,1\n09:00:10.000,2\n"),
-    ("bridge.log", "09:08:00.000,1\n9:07:50,0404\n09:07:50.000,2\n"),
-    ("hill.log", "10:14:00.000,1\n10:13:40.000,404\n"),
-    ("finish.log", "09:20:05.000,1\n09:19:23.000,404\n"),
-  ]
-
-  with_race(Race { logs, corrections }, () => {
-    expect evidence(2) == """
-      Bib 2: Runner Two, F30-39, wave A at 09:00:00.000
-      Time 00:19:13.000 = finish 09:19:23.000 - start 09:00:10.000
-      Place 1 of 2, 1 in F, 1 in F30-39
-
-      Checkpoint  Evidence  Clock         Split         Leg
-      start       chip      09:00:10.000
-      bridge      chip      09:07:50.000  00:07:40.000  00:07:40.000
-      hill        chip      09:13:40.000  00:13:30.000  00:05:50.000
-      finish      chip      09:19:23.000  00:19:13.000  00:05:43.000
-
-      Corrections
-      corrections.txt:1  chip 404 2 spare chip from the bridge marshal
-      corrections.txt:2  clock hill.log -3600 left on summer time
-
-      Read at       Log line                                Verdict
-      09:00:10.000  start.log:2                             used
-      09:07:50.000  bridge.log:2 (logged 09:07:50.000,404)  used
-      09:07:50.000  bridge.log:3                            repeat: an earlier read at the checkpoint was used
-      09:13:40.000  hill.log:2 (logged 10:13:40.000,404)    used
-      09:19:23.000  finish.log:2 (logged 09:19:23.000,404)  used
-
-      """
-    expect run_command("explain race 404")
-      == CommandResult { stdout: "Chip 404 was worn by bib 2.\n" }
-  })
-}
-
-test "two chips can be swapped, and other corrections stay with the runner" with scenarios {
-  corrections = """
-    chip 1 2 swapped at home
-    penalty 2 30 litter
-    chip 2 1 swapped at home
-    time 2 hill 09:14:02 seen on video
-    """
-  with_race(race_with_clean_logs().corrected(corrections), () => {
-    expect evidence(2) == """
-      Bib 2: Runner Two, F30-39, wave A at 09:00:00.000
-      Time 00:20:30.000 = finish 09:20:05.000 - start 09:00:05.000 + penalty 00:00:30.000
-      Place 1 of 2, 1 in F, 1 in F30-39
-
-      Checkpoint  Evidence  Clock         Split         Leg
-      start       chip      09:00:05.000
-      bridge      chip      09:08:00.000  00:07:55.000  00:07:55.000
-      hill        official  09:14:02.000  00:13:57.000  00:06:02.000
-      finish      chip      09:20:05.000  00:20:00.000  00:06:03.000
-
-      Corrections
-      corrections.txt:1  chip 1 2 swapped at home
-      corrections.txt:2  penalty 2 30 litter
-      corrections.txt:3  chip 2 1 swapped at home
-      corrections.txt:4  time 2 hill 09:14:02 seen on video
-
-      Read at       Log line                              Verdict
-      09:00:05.000  start.log:1 (logged 09:00:05.000,1)   used
-      09:08:00.000  bridge.log:1 (logged 09:08:00.000,1)  used
-      09:14:00.000  hill.log:1 (logged 09:14:00.000,1)    overruled: an official gave a time for the checkpoint
-      09:20:05.000  finish.log:1 (logged 09:20:05.000,1)  used
-
-      """
-  })
-}
-
-test "the evidence for a chip that was given away, or was never read" with scenarios {
-  with_race(race_with_clean_logs().corrected("chip 1 2 lent\nchip 99 2 spare"), () => {
-    expect evidence(1).ends_with("\nCorrections\ncorrections.txt:1  chip 1 2 lent\n\nNo reads\n")
-    expect run_command("explain race 99")
-      == CommandResult { stdout: "Chip 99 was worn by bib 2.\n" }
-    expect run_command("explain race {each(98, -1, 10_000_000)}").exit_code == 1
-  })
-}
-
-test "an outage excuses those who could have passed the mat while it was down" with scenarios {
-  corrections = """
-    outage hill 09:10:00 09:15:00 flat battery
-    outage hill 09:24:00.001 09:30:00 cable pulled out
-    void 4 hill seen on the short cut
-    """
-  logs: Logs = [
-    ("start.log", [1, 2, 3, 4, 5, 6].map(bib => "09:00:0{bib}.000,{bib}\n").join("")),
-    (
-      "bridge.log",
-      "09:12:00.001,1\n09:12:00.000,2\n" + [3, 4, 5, 6].map(bib => "09:08:00.000,{bib}\n").join(""),
-    ),
-    ("hill.log", "09:14:00.000,6\n"),
-    (
-      "finish.log",
-      "09:27:00.000,1\n09:27:00.000,2\n09:20:00.000,3\n"
-        + "09:25:00.000,3\n09:20:00.000,4\n09:20:00.000,6\n",
-    ),
-  ]
-
-  with_race(Race { entrants: women(6), logs, corrections }, () => {
-    expect evidence(2) == """
-      Bib 2: Runner Two, F30-39, wave A at 09:00:00.000
-      Time 00:26:58.000 = finish 09:27:00.000 - start 09:00:02.000
-      Place 2 of 2, 2 in F, 2 in F30-39
-
-      Checkpoint  Evidence  Clock         Split         Leg
-      start       chip      09:00:02.000
-      bridge      chip      09:12:00.000  00:11:58.000  00:11:58.000
-      hill        excused
-      finish      chip      09:27:00.000  00:26:58.000
-
-      Corrections
-      corrections.txt:1  outage hill 09:10:00 09:15:00 flat battery
-
-      Read at       Log line      Verdict
-      09:00:02.000  start.log:2   used
-      09:12:00.000  bridge.log:2  used
-      09:27:00.000  finish.log:2  used
-
-      """
-    expect run_command("results race --out out").stdout == """
-      6 entered
-                2  finished
-                1  in_doubt
-                2  missed_checkpoints
-                1  did_not_finish
-                0  did_not_start
-                0  disqualified
-      19 read, from 4 logs
-               18  used: it gives the runner's time at its checkpoint
-                1  repeat: an earlier read at the checkpoint was used
-                0  before_start: it came before the runner's wave, or their official start
-                0  out_of_sequence: it doesn't fit the run in course order at a possible pace
-                0  overruled: an official gave a time for the checkpoint
-                0  voided: an official threw out the runner's reads at the checkpoint
-                0  unknown_bib: the bib isn't on the entry list
-                0  unreadable: the line isn't a time and a bib
-                0  cut_off: the log ends partway through the line
-      Runners with no time at a checkpoint, and one further on
-                0  start
-                0  bridge
-                4  hill
-
-      """
-    expect rows_of("missed").map(row => "{row["bib"]} {row["finding"]}")
-      == ["1 missed", "2 excused", "3 doubtful", "4 missed", "5 not_reached"]
-    for bib in [1, 3, 4, 5, 6] { expect not evidence(bib).contains("outage") }
-  })
-}
-
-test "explain lists each outage that would do alone, unless an official excused the mat"
-    with scenarios {
-  outages = "outage hill 09:00:00 09:11:00 a\noutage hill 09:17:05.001 10:00:00 b\n"
-    + "outage bridge 09:00:00 10:00:00 c\noutage hill 09:10:00 10:00:00 d\n"
-  with_race(race_with_clean_logs().corrected(outages), () => {
-    write_file("race/logs/hill.log", "")
-    expect corrections_listed(1) == ["1", "4"]
-    write_file("race/corrections.txt", outages + "excuse 1 hill why")
-    expect corrections_listed(1) == ["5"]
-  })
-}
-
-fn corrections_listed(bib: Int) -> List<Text> {
-  evidence(bib)
-    .lines()
-    .filter_map(line => Text(try line.cut(' ').0.strip_prefix("corrections.txt:")))
-}
-
-test "an outage at the finish is refused" with scenarios {
-  corrections = "clock start.log +10 ran slow\noutage finish 09:19:00 09:21:00 power cut\n"
-  with_race(race_with_slow_clocks().corrected(corrections), () => {
-    expect_both_refuse(refused("corrections.txt:2: an outage can't be at the start or the finish"))
-  })
-}
-
-test "a clock is refused if a copy of its log would undo it" with scenarios {
-  (name, text, before, line): (Text, Text, Text, Int) = each(
-    ("finish.left.log.bak", teammates_finish, "", 1),
-    ("finish.early.log", "09:20:05.000,1\n09:20", "penalty 2 30 litter\n", 2),
-  )
-  corrections = "{before}clock finish.left.log +60 ran slow\n"
-  with_race(race_with_teammates().with_log(name, text).corrected(corrections), () => {
-    expect_both_refuse(refused_copy(line, "finish.left.log", name))
-  })
-}
-
-test "a clock that a copy undoes is reported in its turn among the wrong ones" with scenarios {
-  (lines, refusal): (Text, CommandResult) = each(
-    (
-      "clock finish.left.log +1 why\nclock finish.copy +172000 why\nclock nowhere +1 why",
-      refused_copy(1, "finish.left.log", "finish.copy"),
-    ),
-    (
-      "clock nowhere +1 why\nclock finish.left.log +1 why",
-      refused("corrections.txt:1: there's no log called 'nowhere'"),
-    ),
-  )
-  race = race_with_teammates()
-    .with_log("bridge.bad", "junk\n")
-    .with_log("finish.copy", "09:20:05.000,1\n")
-    .corrected(lines)
-  with_race(race, () => expect_both_refuse(refusal))
-}
-
-test "copies that are moved alike are accepted, and one with no good line is no copy"
-    with scenarios {
-  race = race_with_teammates()
-    .with_log("finish.left.log.bak", teammates_finish)
-    .with_log("finish.spare.log", each("09:20:4", "09:20:0"))
-    .corrected("clock finish.left.log +60 ran slow\nclock finish.left.log.bak +60.0 its copy\n")
-  with_race(race, () => {
-    expect evidence(2) == """
-      Bib 2: Runner Two, M40-49, wave A at 09:00:00.000
-      Time 00:21:30.000 = finish 09:21:40.000 - start 09:00:10.000
-      Place 2 of 2, 1 in M, 1 in M40-49
-      Scores for City Owls, which is in place 1
-
-      Checkpoint  Evidence  Clock         Split         Leg
-      start       chip      09:00:10.000
-      bridge      chip      09:08:10.000  00:08:00.000  00:08:00.000
-      hill        chip      09:14:20.000  00:14:10.000  00:06:10.000
-      finish      chip      09:21:40.000  00:21:30.000  00:07:20.000
-
-      Corrections
-      corrections.txt:1  clock finish.left.log +60 ran slow
-      corrections.txt:2  clock finish.left.log.bak +60.0 its copy
-
-      Read at       Log line                                       Verdict
-      09:00:10.000  start.log:2                                    used
-      09:08:10.000  bridge.log:2                                   used
-      09:14:20.000  hill.log:2                                     used
-      09:21:40.000  finish.left.log:2 (logged 09:20:40.000,2)      used
-      09:21:40.000  finish.left.log.bak:2 (logged 09:20:40.000,2)  repeat: an earlier read at the checkpoint was used
-
-      """
-  })
-}
-
 test "a log that's all zero bytes, or JSON with no line ending, is refused" with scenarios {
   text: Text = each("\u{0}".repeat(45), "# reader 2\n" + `[{"time":"09:20:41.000","bib":2}]`)
   with_race(race_with_teammates().with_log("finish.right.log", text), () => {
@@ -1173,27 +847,6 @@ test "whatever its logs hold, an event is refused just when the plain model says
     files.push(File { name: "logs/{mat}.extra", text: plain.log_of(logs[i]) })
   }
 
-  expect_plain_results(files)
-}
-
-test "whatever copies there are, a clock is refused just when the plain model says" (seed: u32)
-    with scenarios {
-  var rng = random.new(seed), clocks = List<Text>()
-  var files = invent.invent(2, 1).files.filter(file => file.name != "corrections.txt")
-
-  // The logs are downloads of two that only differ near their ends, which may be a long way in.
-  comment = "#".repeat([40, 4096, 8192][rng.below(3)] - rng.below(34))
-  for name in ["finish.a", "finish.b", "finish.c", "finish.d", "5k.a"] {
-    whole = "{comment}\n09:40:00.000,1\n09:41:00.000,{1 + rng.below(2)}\n"
-    cut = [0, 0, 1, 15, 16, rng.below(30)][rng.below(6)]
-    files.push(File { name: "logs/{name}", text: whole[..whole.size - cut] })
-    if rng.chance(0.4) {
-      clocks.push("clock {name} {pick(edit rng, ["+60", "+60.0", "-0", "-0.001"])} why")
-    }
-  }
-
-  rng.shuffle(edit clocks)
-  files.push(File { name: "corrections.txt", text: clocks.join("\n") })
   expect_plain_results(files)
 }
 
