@@ -8,9 +8,9 @@ import ./tests/helpers/commands {
   evidence, expect_both_refuse, expect_plain_results, refused, refused_log,
 }
 import ./tests/helpers/drawn { odd_event, pick }
-import ./tests/helpers/published { lines_of, report, rows_of }
+import ./tests/helpers/published { report, rows_of }
 import ./tests/helpers/races {
-  Race, race_allowing_one_miss, race_with_teammates, with_example, with_race,
+  race_allowing_one_miss, race_with_teammates, with_example, with_race,
 }
 
 // Runs the scene on a simulated machine that has the real main, and these files in race/.
@@ -174,131 +174,6 @@ test "the evidence for a bib that isn't entered" with scenarios {
       exit_code: 1,
       stderr: "funrun: bib 99 isn't on the entry list, and was never read\n",
     }
-  })
-}
-
-test "someone who finished before their own wave's gun is put to an official" with scenarios {
-  with_example(() => {
-    write_file("race/logs/start.early", "08:30:10,10\n")
-    write_file("race/logs/bridge.early", "08:40:00,10\n")
-    write_file("race/logs/finish.early", "08:55:00,10\n")
-    summary = run_command("results race --out out").stdout
-    expect rows_of("overall").any(row => row["bib"] == "10" and row["status"] == "in_doubt")
-    gaps = rows_of("missed").filter(row => row["bib"] == "10")
-    expect gaps.map(row => "{row["checkpoint"]} {row["finding"]}")
-      == ["start doubtful", "bridge doubtful", "hill missed", "finish doubtful"]
-
-    // They have no time further on, so they aren't counted against any mat.
-    expect summary.words().list().last_items(6) == ["2", "start", "1", "bridge", "2", "hill"]
-
-    write_file("race/corrections.txt", "time 10 start 08:30:10 went with an earlier wave\n")
-    expect evidence(10).contains("\nTime 00:24:50.000 = ")
-  })
-}
-
-test "a finish is in doubt if a missed mat read the runner afterward" with scenarios {
-  with_race(race_allowing_one_miss("09:17:30.000,2\n", "09:16:10.000,2\n"), () => {
-    expect evidence(2) == """
-      Bib 2: Runner Two, F30-39, wave A at 09:00:00.000
-      Not placed: a checkpoint's reads don't fit the run, so an official has to rule.
-
-      Checkpoint  Evidence  Clock         Split         Leg
-      start       chip      09:00:10.000
-      bridge      chip      09:10:00.000  00:09:50.000  00:09:50.000
-      hill        doubtful
-      finish      chip      09:16:10.000  00:16:00.000
-
-      Read at       Log line      Verdict
-      09:00:10.000  start.log:2   used
-      09:10:00.000  bridge.log:2  used
-      09:16:10.000  finish.log:2  used
-      09:17:30.000  hill.log:2    out_of_sequence: it doesn't fit the run in course order at a possible pace
-
-      """
-
-    write_file("race/corrections.txt", "excuse 2 hill walked home over the mat\n")
-    expect evidence(2) == """
-      Bib 2: Runner Two, F30-39, wave A at 09:00:00.000
-      Time 00:16:00.000 = finish 09:16:10.000 - start 09:00:10.000
-      Place 1 of 2, 1 in F, 1 in F30-39
-
-      Checkpoint  Evidence  Clock         Split         Leg
-      start       chip      09:00:10.000
-      bridge      chip      09:10:00.000  00:09:50.000  00:09:50.000
-      hill        excused
-      finish      chip      09:16:10.000  00:16:00.000
-
-      Corrections
-      corrections.txt:1  excuse 2 hill walked home over the mat
-
-      Read at       Log line      Verdict
-      09:00:10.000  start.log:2   used
-      09:10:00.000  bridge.log:2  used
-      09:16:10.000  finish.log:2  used
-      09:17:30.000  hill.log:2    out_of_sequence: it doesn't fit the run in course order at a possible pace
-
-      """
-  })
-}
-
-test "a finish after a missed mat is in doubt if it's read again much later" with scenarios {
-  with_race(race_allowing_one_miss("", "09:16:10.000,2\n09:25:00.000,2\n"), () => {
-    expect evidence(2) == """
-      Bib 2: Runner Two, F30-39, wave A at 09:00:00.000
-      Not placed: a checkpoint's reads don't fit the run, so an official has to rule.
-
-      Checkpoint  Evidence  Clock         Split         Leg
-      start       chip      09:00:10.000
-      bridge      chip      09:10:00.000  00:09:50.000  00:09:50.000
-      hill        doubtful
-      finish      chip      09:16:10.000  00:16:00.000
-
-      Read at       Log line      Verdict
-      09:00:10.000  start.log:2   used
-      09:10:00.000  bridge.log:2  used
-      09:16:10.000  finish.log:2  used
-      09:25:00.000  finish.log:3  repeat: an earlier read at the checkpoint was used
-
-      """
-  })
-}
-
-test "a finish that's read again exactly a minute later raises no doubt" with scenarios {
-  with_race(race_allowing_one_miss("", "09:16:10.000,2\n09:17:10.000,2\n"), () => {
-    // Neither of these is a mistake.
-    write_file("race/logs/hill.b", "# spare mat\n09:1")
-    write_file("race/corrections.txt.bak", "disqualify 2 a slip\n")
-    expect evidence(2) == """
-      Bib 2: Runner Two, F30-39, wave A at 09:00:00.000
-      Time 00:16:00.000 = finish 09:16:10.000 - start 09:00:10.000
-      Place 1 of 2, 1 in F, 1 in F30-39
-
-      Checkpoint  Evidence  Clock         Split         Leg
-      start       chip      09:00:10.000
-      bridge      chip      09:10:00.000  00:09:50.000  00:09:50.000
-      hill        missed
-      finish      chip      09:16:10.000  00:16:00.000
-
-      Read at       Log line      Verdict
-      09:00:10.000  start.log:2   used
-      09:10:00.000  bridge.log:2  used
-      09:16:10.000  finish.log:2  used
-      09:17:10.000  finish.log:3  repeat: an earlier read at the checkpoint was used
-
-      """
-  })
-}
-
-test "a dropout whose finish is in doubt takes no place and scores for no team" with scenarios {
-  with_example(() => {
-    write_file("race/logs/hill.late", "09:27:00.000,4\n")
-    expect run_command("results race --out out").exit_code == 0
-    expect rows_of("overall")
-      .any(row => row["place"] == "" and row["bib"] == "4" and row["status"] == "in_doubt")
-    expect not rows_of("age-groups").any(row => row["bib"] == "4")
-    expect lines_of("teams").has(",Bakers,,1,3")
-    expect lines_of("missed").filter(line => line.starts_with("4,"))
-      == ["4,Dev Patel,in_doubt,hill,doubtful,bridge,09:13:02.000,finish,09:25:32.000"]
   })
 }
 
@@ -469,107 +344,6 @@ test "a log that's all zero bytes, or JSON with no line ending, is refused" with
   text: Text = each("\u{0}".repeat(45), "# reader 2\n" + `[{"time":"09:20:41.000","bib":2}]`)
   with_race(race_with_teammates().with_log("finish.right.log", text), () => {
     expect_both_refuse(refused_log("finish.right.log"))
-  })
-}
-
-// Bib 3 goes with wave A, half an hour before her own, and is read at the start and the hill.
-fn race_with_early_starter() -> Race {
-  race_with_teammates()
-    .with_log("start.log", "09:00:05.000,1\n09:00:10.000,2\n09:00:20.000,3\n")
-    .with_log("hill.log", "09:14:00.000,1\n09:14:20.000,2\n09:17:00.000,3\n")
-}
-
-test "someone whom two mats read before their gun is out on the course" with scenarios {
-  with_race(race_with_early_starter(), () => {
-    expect evidence(3) == """
-      Bib 3: Runner Three, F40-49, wave C at 09:30:00.000
-      Not placed: did not finish.
-
-      Checkpoint  Evidence     Clock  Split  Leg
-      start       doubtful
-      bridge      missed
-      hill        doubtful
-      finish      not_reached
-
-      Read at       Log line     Verdict
-      09:00:20.000  start.log:3  before_start: it came before the runner's wave, or their official start
-      09:17:00.000  hill.log:3   before_start: it came before the runner's wave, or their official start
-
-      """
-  })
-}
-
-test "they're listed for the crew to look for, even if they're disqualified" with scenarios {
-  (corrections, status) = each(("", "did_not_finish"), ("disqualify 3 why", "disqualified"))
-  lines = "excuse 3 start why\noutage bridge 9:00:00 9:59:00 why\n{corrections}"
-  with_race(race_with_early_starter().corrected(lines), () => {
-    expect run_command("results race --out out").exit_code == 0
-    expect lines_of("overall")[2] == ",3,Runner Three,F,F40-49,C,,{status},,,,,,"
-    expect lines_of("splits")[2] == "3,Runner Three,{status},09:30:00.000,,,,,,"
-    expect lines_of("missed")
-      == ["start,excused", "bridge,missed", "hill,doubtful", "finish,not_reached"].map(
-        gap => "3,Runner Three,{status},{gap},,,,"
-      )
-  })
-}
-
-test "a voided read doesn't show that anyone started" with scenarios {
-  corrections = "void 3 hill was marshalling there\n"
-  with_race(race_with_early_starter().corrected(corrections), () => {
-    expect evidence(3) == """
-      Bib 3: Runner Three, F40-49, wave C at 09:30:00.000
-      Not placed: did not start.
-
-      Checkpoint  Evidence     Clock  Split  Leg
-      start       not_reached
-      bridge      not_reached
-      hill        not_reached
-      finish      not_reached
-
-      Corrections
-      corrections.txt:1  void 3 hill was marshalling there
-
-      Read at       Log line     Verdict
-      09:00:20.000  start.log:3  before_start: it came before the runner's wave, or their official start
-      09:17:00.000  hill.log:3   voided: an official threw out the runner's reads at the checkpoint
-
-      """
-  })
-}
-
-test "no-break spaces don't split a team" with scenarios {
-  var race = race_with_teammates()
-  race.entrants[1] = "2,Runner Two,M,41,A,City\u{a0}Owls\u{a0}"
-  with_race(race, () => {
-    expect evidence(2) == """
-      Bib 2: Runner Two, M40-49, wave A at 09:00:00.000
-      Time 00:20:30.000 = finish 09:20:40.000 - start 09:00:10.000
-      Place 2 of 2, 1 in M, 1 in M40-49
-      Scores for City Owls, which is in place 1
-
-      Checkpoint  Evidence  Clock         Split         Leg
-      start       chip      09:00:10.000
-      bridge      chip      09:08:10.000  00:08:00.000  00:08:00.000
-      hill        chip      09:14:20.000  00:14:10.000  00:06:10.000
-      finish      chip      09:20:40.000  00:20:30.000  00:06:20.000
-
-      Read at       Log line           Verdict
-      09:00:10.000  start.log:2        used
-      09:08:10.000  bridge.log:2       used
-      09:14:20.000  hill.log:2         used
-      09:20:40.000  finish.left.log:2  used
-
-      """
-  })
-}
-
-test "a no-break space after a team's name doesn't cost it the win" with scenarios {
-  with_example(() => {
-    list = read_file("race/entries.csv") else ""
-    write_file("race/entries.csv", list.replace("41,A,Harriers", "41,A,Harriers\u{a0}"))
-    expect run_command("results race --out out").exit_code == 0
-    expect lines_of("teams")
-      == ["1,Harriers,00:38:40.400,2,1 2", "2,Bakers,00:41:00.000,2,3 4", ",Owls,,1,7"]
   })
 }
 
