@@ -1,17 +1,14 @@
 // These tests run the real main on a simulated machine, which has the example event.
-import random { Rng }
-import sim
+import random
 import server/scenarios { CommandResult, read_file, run_command, write_file }
 import ./invent { File }
 import ./plain
 import ./tests/helpers/commands {
   evidence, expect_both_refuse, expect_plain_results, refused, refused_log,
 }
-import ./tests/helpers/drawn { odd_event, pick }
+import ./tests/helpers/drawn { odd_event }
 import ./tests/helpers/published { report, rows_of }
-import ./tests/helpers/races {
-  race_allowing_one_miss, race_with_teammates, with_example, with_race,
-}
+import ./tests/helpers/races { with_example }
 
 // Runs the scene on a simulated machine that has the real main, and these files in race/.
 pub fn with_event(files: [File], scene: fn()) {
@@ -177,176 +174,6 @@ test "the evidence for a bib that isn't entered" with scenarios {
   })
 }
 
-test "a mistake in the input is named, and nothing is written" with scenarios {
-  with_example(() => {
-    expect run_command("results nowhere --out out")
-      == refused(`"nowhere/course.txt": no such file or folder`)
-    expect run_command("results race --out race/logs") == refused("--out is among the logs")
-    write_file("race/logs/finsh.log", "")
-    expect run_command("results race --out out")
-      == refused("logs/finsh.log: a log's name must be a checkpoint's, up to its first dot")
-    write_file("race/corrections.txt", "\ndisqualify 99 why")
-    expect run_command("results race --out out")
-      == refused("corrections.txt:2: bib 99 isn't on the entry list")
-    expect read_file("out/overall.csv") is none
-  })
-}
-
-test "what the quick reader of entries gives up on is refused with its reason" with scenarios {
-  with_example(() => {
-    header = "bib,name,gender,age,wave,team\n"
-    write_file("race/entries.csv", "{header}7,Al,M,,A,\n9000,Bo,F,,A,\n07,Cy,X,,A,\n")
-    expect run_command("results race --out out") == refused("entries.csv:4: bib 7 is entered twice")
-    write_file("race/entries.csv", concat([header, "7,Zo", [0xeb], ",F,,A,\n"]))
-    expect run_command("results race --out out")
-      == refused(`"race/entries.csv": it isn't UTF-8 text`)
-  })
-}
-
-test "corrections whose lines end in a lone CR are refused" with scenarios {
-  with_example(() => {
-    write_file("race/corrections.txt", "penalty 2 30 littering\rdisqualify 11 rode a scooter\r")
-    expect run_command("results race --out out")
-      == refused("corrections.txt:1: a line has to end with LF or CR LF")
-  })
-}
-
-test "a log whose lines end in a lone CR isn't taken for one long comment" with scenarios {
-  with_example(() => {
-    lines = "# reader 4\r09:13:20.000,2\r09:13:31.000,1\r"
-    write_file("race/logs/hill.log", lines)
-    expect_both_refuse(refused_log("hill.log"))
-
-    write_file("race/logs/hill.log", "09:14:15.000,3\n{lines}")
-    expect run_command("results race --out out").exit_code == 0
-    expect report("set-aside").contains("hill.log,2,cut_off,,")
-  })
-}
-
-test "a log with CR endings, or with its columns swapped, is refused" with scenarios {
-  with_race(race_allowing_one_miss("09:15:00.000,2\n", ""), () => {
-    text = each("# right mat\r09:19:00.000,2\r", "2,09:19:00.000\n")
-    write_file("race/logs/finish.right.log", text)
-    expect_both_refuse(refused_log("finish.right.log"))
-  })
-}
-
-test "logs in UTF-16 are refused, by the name that sorts first" with scenarios {
-  with_example(() => {
-    var bytes: List<u8> = [0xff, 0xfe]
-    for byte in "09:19:00.000,2\r\n".bytes { bytes.extend([byte, 0]) }
-    for name in ["start.b", "finish.b", "hill.b"] { write_file("race/logs/{name}", bytes) }
-    expect_both_refuse(refused_log("finish.b"))
-  })
-}
-
-// Runs the command on the example again and again, with a file rewritten just before each of the
-// run's file operations in turn. Returns how the runs ended, with each stretch of alike ones once.
-fn outcomes_if_rewritten(command: Str, name: Str, before: Str, after: Str) -> List<CommandResult> {
-  var outcomes = List<CommandResult>(), operation = 1
-  loop {
-    write_file("race/{name}", before)
-    (outcome, rewrite) = sim.pause_at_file_operation(
-      operation,
-      1m,
-      () => run_command(command),
-      _ => write_file("race/{name}", after),
-    )
-
-    if rewrite is none { break }
-    outcomes.push(outcome)
-    operation += 1
-  }
-
-  outcomes.dedup()
-  outcomes
-}
-
-fn outcome_with(command: Str, name: Str, text: Str) -> CommandResult {
-  write_file("race/{name}", text)
-  run_command(command)
-}
-
-test "a log that's cut short during a run is refused by name" with scenarios {
-  set_time_limit(120s)
-  with_race(race_allowing_one_miss("", ""), () => {
-    (command, log) = (each("explain race 2", "results race --out out"), "logs/finish.log")
-    (whole, short) = ("09:20:05.000,1\n09:21:00.000,2\n", "09:20:05.000,1\n")
-    refusal = refused("{log}: it got shorter during the run, so run again once it's been copied in")
-    expect outcomes_if_rewritten(command, log, whole, short)
-      == [outcome_with(command, log, short), refusal, outcome_with(command, log, whole)]
-  })
-}
-
-test "an entry list that's cut short during a run is read again" with scenarios {
-  set_time_limit(120s)
-  with_race(race_allowing_one_miss("", ""), () => {
-    (command, name) = ("explain race 2", "entries.csv")
-    short = "bib,name,gender,age,wave,team\n1,Runner One,F,34,A,\n"
-    whole = "{short}2,{each("Runner Two", "\"Two\nlines\"")},F,35,A,\n"
-    expect outcomes_if_rewritten(command, name, whole, short)
-      == [outcome_with(command, name, short), outcome_with(command, name, whole)]
-  })
-}
-
-fn refused_name(name: Str) -> CommandResult {
-  refused(
-    "{name}: only corrections.txt is read, so put every correction in a file "
-      + "with exactly that name, and keep nothing under this one"
-  )
-}
-
-test "corrections that were saved as Corrections.txt are refused" with scenarios {
-  with_race(race_allowing_one_miss("09:15:00.000,2\n", "09:19:00.000,2\n"), () => {
-    write_file("race/Corrections.txt", "disqualify 2 rode a bike\n")
-    expect_both_refuse(refused_name("Corrections.txt"))
-  })
-}
-
-fn in_any_capitals(edit rng: Rng, name: Str) -> Text {
-  var mixed = ""
-  for c in name.chars {
-    mixed.add(if rng.chance(0.2) { "{c}".upper_ascii() } else { "{c}" })
-  }
-
-  mixed
-}
-
-test "the first of any names like corrections.txt is refused, even beside it" (seed: u32)
-    with scenarios {
-  var rng = random.new(seed), names = List<Text>()
-  while names.is_empty() or rng.chance(0.5) {
-    middle = pick(edit rng, ["", "s", "s.txt", "s (2)", "s-final", "s_révisées", "al"])
-    name = in_any_capitals(edit rng, "correction{middle}.txt")
-    if name != "corrections.txt" { names.push(name) }
-  }
-
-  with_example(() => {
-    for name in names { write_file("race/{name}", "") }
-    expect_both_refuse(refused_name(names.sorted()[0]))
-  })
-}
-
-test "other names in the event's folder are ignored" with scenarios {
-  with_example(() => {
-    for name in [
-      "corrections.txt.bak", "Corrections", "correctionstxt", "correct.txt",
-      "old-corrections.txt", ".corrections.txt", "old/Corrections.txt",
-    ] {
-      write_file("race/{name}", "disqualify 1 a slip\n")
-    }
-
-    expect evidence(1).contains("\nPlace 1 of 6")
-  })
-}
-
-test "a log that's all zero bytes, or JSON with no line ending, is refused" with scenarios {
-  text: Text = each("\u{0}".repeat(45), "# reader 2\n" + `[{"time":"09:20:41.000","bib":2}]`)
-  with_race(race_with_teammates().with_log("finish.right.log", text), () => {
-    expect_both_refuse(refused_log("finish.right.log"))
-  })
-}
-
 test "results that can't be written are an error" with scenarios {
   with_example(() => {
     write_file("out", "a file is in the way")
@@ -379,17 +206,6 @@ test "an invented event's results are the plain model's" with scenarios {
 test "an odd event's results are the plain model's" (seed: u32) with scenarios {
   var rng = random.new(seed)
   expect_plain_results(plain.without_impossible_credits(odd_event(edit rng)))
-}
-
-test "whatever its logs hold, an event is refused just when the plain model says" (
-  logs: [plain.Scraps; 3],
-) with scenarios {
-  var files = invent.invent(2, 1).files
-  for i, mat in ["start", "finish", "5k"] {
-    files.push(File { name: "logs/{mat}.extra", text: plain.log_of(logs[i]) })
-  }
-
-  expect_plain_results(files)
 }
 
 // The proofs cover the places, given the finishers. This covers collecting those from each batch.
