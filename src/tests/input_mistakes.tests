@@ -3,7 +3,9 @@ import random { Rng }
 import server/scenarios { CommandResult, read_file, run_command, write_file }
 import ./helpers/commands { evidence, expect_both_refuse, refused }
 import ./helpers/drawn { pick }
-import ./helpers/races { race_allowing_one_miss, with_example, with_race }
+import ./helpers/races {
+  Race, race_allowing_one_miss, race_with_clean_logs, with_example, with_race, women,
+}
 
 test "a mistake in the input is named, and nothing is written" with scenarios {
   with_example(() => {
@@ -29,6 +31,11 @@ test "what the quick reader of entries gives up on is refused with its reason" w
     expect run_command("results race --out out")
       == refused(`"race/entries.csv": it isn't UTF-8 text`)
   })
+}
+
+test "a bib that's entered again with a leading zero is refused by its line" with scenarios {
+  race = Race { ..race_with_clean_logs(), entrants: women(2) + ["01,Runner Three,M,41,A,"] }
+  with_race(race, () => expect_both_refuse(refused("entries.csv:4: bib 1 is entered twice")))
 }
 
 test "corrections whose lines end in a lone CR are refused" with scenarios {

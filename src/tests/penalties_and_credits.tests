@@ -239,3 +239,55 @@ test "an odd event's credits are refused just where the plain model says" (seed:
   var rng = random.new(seed)
   expect_plain_results(odd_event(edit rng))
 }
+
+// Bib 2 only has a place through the outage, and takes 20:40 once the clock and the penalty count.
+fn race_with_faults(second_credit: Int) -> Race {
+  Race {
+    has_hill: false,
+    logs: [
+      ("start.log", "09:00:05.000,1\n09:00:10.000,2\n"),
+      ("bridge.log", "09:08:00.000,1\n"),
+      ("finish.left (2).log", "09:20:10.000,1\n09:20:45.000,2\n"),
+    ],
+    corrections: """
+      credit 2 600 held at the crossing
+      credit 2 {second_credit} held for an ambulance
+      penalty 2 10 litter
+      outage bridge 09:08:05 09:12:00 flat battery
+      clock finish.left (2).log -5 ran fast
+      """,
+  }
+}
+
+test "credits come off the time that a clock, an outage and a penalty leave" with scenarios {
+  with_race(race_with_faults(40), () => {
+    expect evidence(2) == """
+      Bib 2: Runner Two, F30-39, wave A at 09:00:00.000
+      Time 00:10:00.000 = finish 09:20:40.000 - start 09:00:10.000 + penalty 00:00:10.000 - credit 00:10:40.000
+      Place 1 of 2, 1 in F, 1 in F30-39
+
+      Checkpoint  Evidence  Clock         Split         Leg
+      start       chip      09:00:10.000
+      bridge      excused
+      finish      chip      09:20:40.000  00:20:30.000
+
+      Corrections
+      corrections.txt:1  credit 2 600 held at the crossing
+      corrections.txt:2  credit 2 40 held for an ambulance
+      corrections.txt:3  penalty 2 10 litter
+      corrections.txt:4  outage bridge 09:08:05 09:12:00 flat battery
+      corrections.txt:5  clock finish.left (2).log -5 ran fast
+
+      Read at       Log line                                       Verdict
+      09:00:10.000  start.log:2                                    used
+      09:20:40.000  finish.left (2).log:2 (logged 09:20:45.000,2)  used
+
+      """
+  })
+}
+
+test "one second more is refused, even when another runner is explained" with scenarios {
+  with_race(race_with_faults(41), () => {
+    expect run_command("explain race 1") == refused_credit(2, "00:10:00.000")
+  })
+}
