@@ -2,7 +2,7 @@
 import cores
 import io
 import ./clock
-import ./corrections { Faults }
+import ./corrections { Corrections, Faults }
 import ./course { Course }
 import ./entries { Entries }
 import ./event { Event }
@@ -19,7 +19,12 @@ pub fn BadFile.message(self) -> Text {
   "{@file}{line}: {@problem.message}"
 }
 
-pub fn load(folder: Path) -> Event {
+pub fn load(folder: Path) -> Event { open(folder).load() }
+
+// An event whose hand-written files have been read, and whose logs haven't yet.
+pub data Opened { course: Course, entries: Entries, corrections: Corrections, logs: LogFiles }
+
+pub fn open(folder: Path) -> Opened {
   race = course.parse(io.read_text("{folder}/course.txt")) catch Invalid(problem) {
     fail BadFile { file: "course.txt", problem }
   }
@@ -37,8 +42,14 @@ pub fn load(folder: Path) -> Event {
     fail BadFile { file: "corrections.txt", problem }
   }
 
-  files = read_logs("{folder}/logs", race)
-  merged = reads.load(files, entered, corrected.faults.repairs) catch Shrunk(shrunk) {
+  logs = open_logs("{folder}/logs", race)
+  Opened { course: race, entries: entered, corrections: corrected, logs }
+}
+
+// Reads the logs, and checks them and the corrections against each other.
+pub fn Opened.load(take self) -> Event {
+  Opened { course: race, entries: entered, corrections: corrected, logs } = take self
+  merged = reads.load(logs, entered, corrected.faults.repairs) catch Shrunk(shrunk) {
     message = "it got shorter during the run, so run again once it's been copied in"
     fail BadFile { file: "logs/{shrunk.log}", problem: Invalid { message } }
   }
@@ -78,7 +89,7 @@ fn read_entries(path: Path, race: Course) -> Entries {
 
 // A file that belongs to no checkpoint is refused. If it's a misnamed log, skipping it would cost
 // runners their places.
-fn read_logs(folder: Path, race: Course) -> LogFiles {
+fn open_logs(folder: Path, race: Course) -> LogFiles {
   var files = List<LogFile>()
   for name in io.list_names(folder) {
     if name.starts_with(".") { continue }
