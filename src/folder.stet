@@ -81,9 +81,11 @@ fn read_entries(path: Path, race: Course) -> Entries {
   file = source.open(path)
   if file.size() > large_list { cores.use_huge_pages() }
   quick = entries.parse_quickly(file, race)
-  whole = file.replacement()
-  if whole is none and take quick is some(entered) { return entered }
-  bytes = (whole else file).read_whole()
+  bytes = match file.recheck() {
+    :unchanged => if take quick is some(entered) { return entered } else { file.read_whole() }
+    :changed(now) | :shrunk(now) => now
+  }
+
   entries.parse(bytes.utf8() else fail io.error(path, :not_utf8), race)
 }
 

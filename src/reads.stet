@@ -124,11 +124,13 @@ fn replace_changed(numbers: [Size], edit files: [LogFile]) -> List<Size> {
   var changed = List<Size>()
   for number in numbers {
     edit file = files[number]
-    replacement = file.source.replacement()
-    if file.source.has_shrunk() { fail Shrunk { log: file.name } }
-    if take replacement is some(whole) {
-      file.source = whole
-      changed.push(number)
+    match file.source.recheck() {
+      :unchanged => {}
+      :shrunk(_) => fail Shrunk { log: file.name }
+      :changed(bytes) => {
+        file.source = :in_memory(bytes)
+        changed.push(number)
+      }
     }
   }
 

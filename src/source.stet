@@ -23,19 +23,20 @@ pub fn Source.size(self) -> Size {
   }
 }
 
-// Ask after reading the pieces. If the file has changed since it was opened, they may not fit
-// together, so this returns all that it holds now, to be read in their place.
-pub fn Source.replacement(self) -> Source? {
-  :on_disk(file) = self else return none
+// The pieces of a file that has changed may not fit together, so those cases have all that it holds
+// now, to be read in their place. `shrunk` means that it was also seen to lose bytes.
+pub type Recheck = unchanged | changed(List<u8>) | shrunk(List<u8>)
+
+// Says what has become of the file since it was opened, and so whether the pieces so far are good.
+pub fn Source.recheck(self) -> Recheck {
+  :on_disk(file) = self else return :unchanged
 
   // A file that says that it's empty may just not give its size.
-  if @size() > 0 and not file.has_changed() { return none }
+  if @size() > 0 and not file.has_changed() { return :unchanged }
   bytes = file.read_whole()
-  if @size() == 0 and bytes.is_empty() { none } else { :in_memory(bytes) }
+  if file.has_shrunk() { return :shrunk(bytes) }
+  if @size() == 0 and bytes.is_empty() { :unchanged } else { :changed(bytes) }
 }
-
-// Ask after `replacement`.
-pub fn Source.has_shrunk(self) -> Bool { self is :on_disk(file) and file.has_shrunk() }
 
 pub fn Source.read_whole(take self) -> List<u8> {
   match take self {

@@ -23,16 +23,17 @@ test "the pieces are whole lines, and together are the whole file" (parts: List<
     }
 
     expect joined.utf8() == text.trim_prefix("\u{feff}")
-    expect file.replacement() is none
+    expect file.recheck() is :unchanged
   }
 }
 
-test "a file that changes after it's opened is replaced by what it holds now" {
+test "a file that changes after it's opened gives what it holds now, and says if it shrank" {
   io.save("file", "one\ntwo\n")
   file = open("file")
   now = each("", "one\ntwo\nthree\n")
   io.save("file", now)
   var piece = Piece.new()
   file.read(4, 8, edit piece)
-  expect file.replacement() is some(:in_memory(bytes)) and bytes.utf8() == now
+  bytes = copy now.bytes
+  expect file.recheck() == if now == "" { :shrunk(bytes) } else { :changed(bytes) }
 }
