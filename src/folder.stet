@@ -8,7 +8,8 @@ import ./entries { Entries }
 import ./event { Event }
 import ./input { Invalid }
 import ./key
-import ./reads { Log, LogFile, LogFiles, Shrunk }
+import ./loader { Loaded, LogFile, LogFiles, Shrunk }
+import ./reads { Log }
 import ./source
 
 // `file` is a name within the event's folder.
@@ -49,12 +50,14 @@ pub fn open(folder: Path) -> Opened {
 // Reads the logs, and checks them and the corrections against each other.
 pub fn Opened.load(take self) -> Event {
   Opened { course: race, entries: entered, corrections: corrected, logs } = take self
-  merged = reads.load(logs, entered, corrected.faults.repairs) catch Shrunk(shrunk) {
+  Loaded { reads: merged, moved_apart } = loader.load(
+    logs, entered, corrected.faults.repairs,
+  ) catch Shrunk(shrunk) {
     message = "it got shorter during the run, so run again once it's been copied in"
     fail BadFile { file: "logs/{shrunk.log}", problem: Invalid { message } }
   }
 
-  check_clocks(corrected.faults, merged.logs)
+  check_clocks(corrected.faults, merged.logs, moved_apart)
   check_readable(merged.logs)
   loaded = Event { course: race, entries: entered, corrections: corrected, reads: merged }
   check_credits(loaded)
@@ -111,14 +114,15 @@ fn open_logs(folder: Path, race: Course) -> LogFiles {
   files
 }
 
-fn check_clocks(faults: Faults, logs: [Log]) {
+fn check_clocks(faults: Faults, logs: [Log], moved_apart: Map<Size, Size>) {
   for fault in faults.all {
     :clock(name, _) = fault.ruling else continue
-    message = match logs.first_where(log => log.name == name) {
+    message = match logs.find_where(log => log.name == name) {
       none => "there's no log called '{name}'"
-      some(log) if log.is_shifted_away() => "this moves every read in '{name}' out of range"
-      some(log) => {
-        other = logs[log.moved_apart_from else continue].name
+      some(number) if logs[number].is_shifted_away() =>
+        "this moves every read in '{name}' out of range"
+      some(number) => {
+        other = logs[moved_apart.get(number) else continue].name
         "'{name}' and '{other}' are moved by different amounts, but one is a copy of the other, "
           + "so remove the copy or give both the same clock"
       }

@@ -4,29 +4,20 @@ part proofs/reads
 
 import ./buckets
 import ./clock { Shift }
-import ./copies
 import ./course { Sighting }
-import ./entries { Entries }
-import ./key { LogNumber }
+import ./key
 import ./logs
 import ./merge
 import ./parcel { Batch, Parcel, Read, batch_of, batch_size }
-import ./repair { Changes, Repairs }
-import ./source { Piece, Source }
-import ./spread
+import ./repair { Changes }
 
-pub data LogFile { name: Text, checkpoint: Size, source: Source }
-pub type LogFiles = List<LogFile> where it.size <= key.max_logs
-
-// The parcels hold its corrected reads. `moved_apart_from` is the number of a log that has another
-// shift, though one of the two is a copy.
+// The parcels hold its corrected reads.
 pub data Log {
   name: Text,
   checkpoint: Size,
   shift: Shift,
   parcels: List<Parcel> = [],
   changes: Changes = Changes {},
-  moved_apart_from: Size? = none,
 }
 
 // Says whether any line gave a time and a bib, before its clock was corrected.
@@ -73,6 +64,10 @@ pub spec fn Reads.saw(self, bib: key.Bib, seen: Sighting) -> Bool {
   }
 }
 
+pub fn Reads.new(take all: List<Log>) -> Reads {
+  Reads { unknown_bibs: merge_unknown_bibs(all), logs: all }
+}
+
 pub fn Reads.empty() -> Reads { Reads { logs: [], unknown_bibs: [] } }
 
 pub fn Reads.log_of(self, read: Read) -> read Log { @logs[key.log_of(read.key)] }
@@ -82,112 +77,6 @@ pub fn Reads.as_logged(self, read: Read) -> Int {
   log = @log_of(read)
   chip = log.changes.chip_on(read.line) else key.bib_of(read.key)
   key.pack(key.time_of(read.key) - log.shift, chip, key.log_of(read.key))
-}
-
-// A piece has no more lines than bytes.
-pub type PieceSize = Int where 1 <= it <= parcel.max_lines
-
-// A log was found shorter than it had been, so what's left of it may not be all that was read.
-pub data Shrunk { log: Text }
-
-pub fn load(
-  take files: LogFiles,
-  entries: Entries,
-  repairs: Repairs = Repairs {},
-  piece_size: PieceSize = 1 << 20,
-) -> Reads {
-  var all = parse_files(files, 0, entries, repairs, piece_size)
-  by_checkpoint = List.filled_by(files.size, i => Size(i)).group_by(i => files[i].checkpoint)
-  for _, numbers in by_checkpoint {
-    // Comparing the logs reads them too, so it's only good if none has changed by the end. A log is
-    // replaced at most once.
-    loop {
-      apart = copies.moved_apart(numbers, files, all)
-      for number in numbers { all[number].moved_apart_from = apart.get(number) }
-      changed = replace_changed(numbers, edit files)
-      if changed.is_empty() { break }
-      for number in changed {
-        all[number] =
-          parse_files(files[number..number + 1], number, entries, repairs, piece_size).remove(0)
-      }
-    }
-
-    // The next checkpoint's logs can have their memory.
-    for number in numbers { files[number].source = :in_memory([]) }
-  }
-
-  Reads { unknown_bibs: merge_unknown_bibs(all), logs: all }
-}
-
-// Reads each of these logs that has changed into memory, and returns their numbers.
-fn replace_changed(numbers: [Size], edit files: [LogFile]) -> List<Size> {
-  var changed = List<Size>()
-  for number in numbers {
-    edit file = files[number]
-    match file.source.recheck() {
-      :unchanged => {}
-      :shrunk(_) => fail Shrunk { log: file.name }
-      :changed(bytes) => {
-        file.source = :in_memory(bytes)
-        changed.push(number)
-      }
-    }
-  }
-
-  changed
-}
-
-// A piece is read a little at a time, so that its text doesn't push its keys out of the cache.
-const bytes_per_read = 1 << 17
-
-data Scratch { piece: Piece = Piece.new(), keys: List<Int> = [] }
-
-// The files' numbers begin at `first_log`.
-fn parse_files(
-  files: [LogFile],
-  first_log: LogNumber,
-  entries: Entries,
-  repairs: Repairs,
-  piece_size: PieceSize,
-) -> List<Log> {
-  var all = files.map(file => Log {
-    name: file.name,
-    checkpoint: file.checkpoint,
-    shift: repairs.shift_of(file.name),
-  })
-
-  var jobs = List<(Size, Size)>()
-  for i, file in files {
-    for from in 0..file.source.size() by piece_size { jobs.push((i, from)) }
-  }
-
-  parsed = spread.map(jobs.size, Scratch {}, (edit scratch, job) => {
-    (i, from) = jobs[job]
-    scratch.keys.clear()
-    end = min(from + piece_size, files[i].source.size())
-    for at in from..end by bytes_per_read {
-      invariant scratch.keys.size <= min(at, end) - from
-
-      files[i].source.read(at, min(at + bytes_per_read, end), edit scratch.piece)
-      logs.parse(scratch.piece, first_log + i, edit scratch.keys)
-    }
-
-    changes = repair.apply(edit scratch.keys, first_log + i, all[i].shift, repairs.wearers)
-    (parcel.pack(scratch.keys, first_log + i, entries), changes)
-  })
-
-  var next_line = List.filled(files.size, 1)
-  for job, (each, changes) in take parsed {
-    i = jobs[job].0
-    var numbered = each
-    numbered.number_from(next_line[i])
-    all[i].changes.out_of_range += changes.out_of_range
-    for (line, chip) in changes.chips { all[i].changes.chips.push((next_line[i] + line, chip)) }
-    next_line[i] += numbered.line_count
-    all[i].parcels.push(numbered)
-  }
-
-  all
 }
 
 fn merge_unknown_bibs(all: [Log]) -> List<Read> {

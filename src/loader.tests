@@ -1,3 +1,4 @@
+// Loads logs, and deals out their reads to see what arrived.
 import cores
 import io
 import system { FakeDisk }
@@ -5,7 +6,9 @@ import ./clock
 import ./course
 import ./entries
 import ./meddler { Meddler, Plan, Step, Turns }
+import ./parcel { Read, batch_size }
 import ./plain
+import ./reads { Hand }
 
 // Bibs 1, 3 and 5000 are entered.
 fn three_runners() -> Entries {
@@ -34,7 +37,7 @@ fn expect_dealt(contents: [List<(Choice, Choice)>], piece_size: PieceSize) {
   }
 
   expected.sort()
-  reads = load(files, three_runners(), piece_size: piece_size)
+  reads = load(files, three_runners(), piece_size: piece_size).reads
   var hand = Hand.new()
   for bib in [1, 5000, 3] {
     reads.deal(bib / batch_size, edit hand, with_lines: false)
@@ -66,7 +69,7 @@ test "a log that grows while it's loaded is read as it ends up"
   io.save("log", "0:00:01,1\n0:00:02,")
   files: LogFiles = [LogFile { name: "log", checkpoint: 0, source: source.open("log") }]
   io.save("log", "0:00:01,1\n0:00:02,3\n")
-  reads = load(files, three_runners())
+  reads = load(files, three_runners()).reads
   var hand = Hand.new()
   reads.deal(0, edit hand)
   expect unpacked(reads, hand.of(3)) == [(2000, 3, 0, 2)]
@@ -82,7 +85,7 @@ test "a log that's read again keeps its own checkpoint, and its neighbours' read
   }
 
   io.save("b", "0:00:01,2\n0:00:01,3\n")
-  reads = load(files, three_runners())
+  reads = load(files, three_runners()).reads
   var hand = Hand.new()
   reads.deal(0, edit hand)
   expect unpacked(reads, hand.of(3)) == [(0, 3, 0, 1), (1000, 3, 1, 2), (2000, 3, 2, 1)]
@@ -102,7 +105,7 @@ test "however a log is cut into pieces, a corrected read says how its line was l
 
   text = lines.map(((time, bib)) => "{clock.text(times[time])},{bibs[bib]}\n").join("")
   files: LogFiles = [LogFile { name: "log", checkpoint: 0, source: :in_memory(text.into_bytes()) }]
-  reads = load(files, three_runners(), repairs, 1 + Int(piece_size))
+  reads = load(files, three_runners(), repairs, 1 + Int(piece_size)).reads
   var hand = Hand.new(), kept = copy reads.unknown_bibs
   for bib in [1, 3, 5000] {
     reads.deal(bib / batch_size, edit hand)
@@ -125,7 +128,7 @@ test "a log that's read again is corrected once"
   var repairs = Repairs {}, hand = Hand.new()
   repairs.shifts["log"] = 5
   repairs.wearers[1] = 3
-  reads = load(files, three_runners(), repairs)
+  reads = load(files, three_runners(), repairs).reads
   reads.deal(0, edit hand)
   expect unpacked(reads, hand.of(3)) == [(1005, 3, 0, 1), (2005, 3, 0, 2)]
   expect hand.of(3).map(read => reads.as_logged(read))
@@ -134,7 +137,7 @@ test "a log that's read again is corrected once"
 
 fn is_unreadable(take source: Source, piece_size: PieceSize = 1 << 20) -> Bool {
   files: LogFiles = [LogFile { name: "log", checkpoint: 0, source }]
-  load(files, three_runners(), piece_size: piece_size).logs[0].is_unreadable()
+  load(files, three_runners(), piece_size: piece_size).reads.logs[0].is_unreadable()
 }
 
 fn is_refused(text: Str) -> Bool { is_unreadable(:in_memory(copy text.bytes)) }
@@ -199,7 +202,7 @@ fn load_on(core_count: Size, first: [Int]) -> List<Int>? {
   io.save("file", log_at(first))
   files: LogFiles = [LogFile { name: "log", checkpoint: 0, source: source.open("file") }]
   with Disk = Meddler {} {
-    reads = load(files, three_runners(), piece_size: 15) catch _ { return none }
+    reads = load(files, three_runners(), piece_size: 15).reads catch _ { return none }
     var hand = Hand.new()
     reads.deal(0, edit hand)
     hand.of(3).map(read => key.time_of(read.key) / 1000)
@@ -261,7 +264,7 @@ test "a log that changes while it's compared is a copy just if it ends up so"
   repairs = Repairs { shifts: Map.of_pairs([("log", 5)]) }
   steps: List<Step> = [Step { turn: each(0..4), change: :copy_in(second) }]
   with Turns = Plan { steps }, Disk = Meddler {} {
-    expect load(files, three_runners(), repairs).logs[0].moved_apart_from
+    expect load(files, three_runners(), repairs).moved_apart.get(0)
       == if second == same { 1 } else { none }
   }
 }
