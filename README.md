@@ -193,7 +193,7 @@ runner who has corrections or whose first reads don't fit together.
 
 ## What's proved, and what's only tested
 
-The claims are beside the code, with the terms for a judged run in [src/rules.stet](src/rules.stet)
+The claims are beside the code, with the terms for a judged run in [src/run/rules.stet](src/run/rules.stet)
 and the lemmas in [src/proofs/](src/proofs). They're about calls that return.
 
 **Proved**

@@ -1,4 +1,5 @@
-// What a judged run has to be, for the claims in run.stet. There's no code here.
+// What a judged run has to be, for the claims in run.stet and its other parts. There's no code
+// here.
 part of run
 
 // The time that the runner can't have begun before: an official start, or else their gun.
