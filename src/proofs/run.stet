@@ -24,6 +24,14 @@ spec fn has_no_gaps_yet(visits: [Visit]) -> Bool {
   every visit in visits { visit is :chip(_) | :official(_) | :not_reached }
 }
 
+// The end as `gap_at` takes it, which is a bound on the run's checkpoints and times.
+spec fn bound_of(end: End) -> Sighting {
+  Sighting {
+    checkpoint: Size.of(end.checkpoint + 1) else 0,
+    time: end.time else (clock.end_of_clock - 1),
+  }
+}
+
 spec fn have_same_times(a: [Visit], b: [Visit]) -> Bool {
   a.size == b.size and every i, visit in a {
     visit == b[i] or (visit.time() is none and b[i].time() is none)

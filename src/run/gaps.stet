@@ -1,6 +1,23 @@
 // Says of each checkpoint that has no time whether it's missed, doubtful, excused or not reached.
 part of run
 
+// The furthest checkpoint that a run got to. If it ended with a time there, any later read wasn't
+// part of it.
+data End { checkpoint: Size, time: Time? }
+
+fn End.takes_in(self, read: Sighting) -> Bool { @time is not some(last) or read.time <= last }
+
+// Returns none if nothing shows that they ran.
+inline fn end_of(visits: [Visit], course: Course, rulings: [Ruling], reads: [Sighting]) -> End? {
+  last = last_timed(visits)
+  if is_finish_in_doubt(course, last, rulings, reads) {
+    return End { checkpoint: course.finish(), time: none }
+  }
+
+  if last is some(seen) { return End { checkpoint: seen.checkpoint, time: seen.time } }
+  End { checkpoint: try furthest_run_to(course, rulings, reads), time: none }
+}
+
 // A mat that failed is forgiven more readily than a read that doesn't fit. Someone who went with an
 // earlier wave, or cut the course, would otherwise gain by having the telling read set aside.
 fn mark_gaps(edit visits: [Visit], course: Course, rulings: [Ruling], reads: [Sighting]) {
@@ -8,18 +25,12 @@ fn mark_gaps(edit visits: [Visit], course: Course, rulings: [Ruling], reads: [Si
 
   claim have_same_times(visits, old visits) and names_its_gaps(visits, course, rulings, reads)
 
-  last = last_timed(visits)
-  end = if is_finish_in_doubt(course, last, rulings, reads) {
-    just_past(course.finish())
-  } else {
-    last else just_past(furthest_run_to(course, rulings, reads) else return)
-  }
-
-  for checkpoint in 0..end.checkpoint {
+  end = end_of(visits, course, rulings, reads) else return
+  for checkpoint in 0..=end.checkpoint {
     invariant every i, visit in old visits {
       visits[i]
         == if i < checkpoint and visit.time() is none {
-          gap_at(old visits, i, end, rulings, reads)
+          gap_at(old visits, i, bound_of(end), rulings, reads)
         } else {
           visit
         }
@@ -27,7 +38,7 @@ fn mark_gaps(edit visits: [Visit], course: Course, rulings: [Ruling], reads: [Si
 
     if visits[checkpoint].time() is not none { continue }
     is_doubtful = not rulings.has(:void(checkpoint))
-      and (reads.any(read => read.checkpoint == checkpoint and read.time <= end.time)
+      and (reads.any(read => read.checkpoint == checkpoint and end.takes_in(read))
         or may_be_still_ahead(visits, checkpoint, reads))
     visits[checkpoint] = if rulings.has(:excuse(checkpoint)) {
       :excused
@@ -64,11 +75,6 @@ fn last_timed(visits: [Visit]) -> Sighting? {
 
   checkpoint = try visits.find_last_where(visit => visit.time() is not none)
   Sighting { checkpoint, time: try visits[checkpoint].time() }
-}
-
-// The checkpoint and every read come before this.
-fn just_past(checkpoint: Size) -> Sighting {
-  Sighting { checkpoint: checkpoint + 1, time: clock.end_of_clock - 1 }
 }
 
 // Someone who went with a much earlier wave may have no time at all, and still be out on the
