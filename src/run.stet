@@ -141,16 +141,6 @@ pub fn judge(course: Course, gun: Time, rulings: [Ruling], reads: [Sighting]) ->
     }
   }
 
-  // Whatever their gun, someone who was seen to run to the finish is never said not to have
-  // started. They're only said not to have finished if they were timed somewhere afterward.
-  claim every arrival in reads {
-    if arrival.checkpoint == course.finish() and is_run_to(course, rulings, reads, arrival) {
-      result.status is not :did_not_start
-        and (result.status is not :did_not_finish
-          or any visit in result.visits { visit.time() is some(time) and time >= arrival.time })
-    }
-  }
-
   // Nobody whom two mats read at a possible pace is said not to have started, so a crew will look
   // for them. Nor is the second of those mats said not to have been reached, unless they have a
   // time.
@@ -159,6 +149,15 @@ pub fn judge(course: Course, gun: Time, rulings: [Ruling], reads: [Sighting]) ->
       result.status is not :did_not_start
         and (result.visits.get(arrival.checkpoint) != :not_reached
           or any visit in result.visits { visit.time() is not none })
+    }
+  }
+
+  // Whatever their gun, someone who was seen to run to the finish is only said not to have finished
+  // if they were timed somewhere afterward.
+  claim every arrival in reads {
+    if arrival.checkpoint == course.finish() and is_run_to(course, rulings, reads, arrival) {
+      result.status is not :did_not_finish
+        or any visit in result.visits { visit.time() is some(time) and time >= arrival.time }
     }
   }
 
