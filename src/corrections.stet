@@ -20,12 +20,6 @@ pub type Ruling =
 // A checkpoint's mat was down at both of these times, and between them.
 pub data Outage { checkpoint: Size, from: clock.Time, to: clock.Time } where checkpoint > 0
 
-// A ruling on the equipment, which may bear on many runners.
-pub type Fault =
-  | clock(log: Text, shift: clock.Shift)
-  | chip(chip: key.Bib, wearer: key.Bib)
-  | outage(Outage)
-
 pub spec fn gives_time(rulings: [Ruling], checkpoint: Int) -> Bool {
   any ruling in rulings {
     ruling is :time(official) and official.checkpoint == checkpoint
@@ -43,7 +37,7 @@ pub spec fn times_fit(course: Course, gun: clock.Time, rulings: [Ruling]) -> Boo
   }
 }
 
-pub spec fn rulings_of(corrections: [Correction<Ruling>]) -> [Ruling] {
+pub spec fn rulings_of(corrections: [Correction]) -> [Ruling] {
   corrections.map(correction => correction.ruling)
 }
 
@@ -51,23 +45,39 @@ pub fn without_credits(rulings: [Ruling]) -> List<Ruling> {
   rulings.filter(ruling => ruling is not :credit(_))
 }
 
-pub data Correction<R> { ruling: R, line: Int, statement: Text }
+// A line of corrections.txt.
+pub data Line { number: Int, text: Text }
 
-// `all` is in the file's order. The rest says the same, in the form that it's used in.
+pub data Correction { ruling: Ruling, line: Line }
+
+pub data WrongClock { shift: clock.Shift, line: Line }
+pub data WrongChip { wearer: key.Bib, line: Line }
+pub data DeadMat { outage: Outage, line: Line }
+
+// The equipment that failed, which may bear on many runners. Each kind is in the file's order.
 pub data Faults {
-  all: List<Correction<Fault>> = [],
-  repairs: Repairs = Repairs {},
-  outages: List<Outage> = [],
+  clocks: Map<Text, WrongClock> = Map(),   // by the log's name
+  chips: Map<key.Bib, WrongChip> = Map(),  // by the number in the logs
+  mats: List<DeadMat> = [],
 }
+
+pub fn Faults.repairs(self) -> Repairs {
+  Repairs {
+    shifts: Map.of_pairs(@clocks.map((log, wrong) => (log, wrong.shift))),
+    wearers: Map.of_pairs(@chips.map((chip, wrong) => (chip, wrong.wearer))),
+  }
+}
+
+pub fn Faults.outages(self) -> List<Outage> { @mats.map(dead => dead.outage) }
 
 // Few runners have any, and a bit for each runner is much quicker to ask than the Map.
 pub type Corrections {
-  by_runner: Map<Size, List<Correction<Ruling>>>,
+  by_runner: Map<Size, List<Correction>>,
   is_corrected: List<u64>,
   pub readonly faults: Faults,
 }
 
-pub inline fn Corrections.of(self, runner: Size) -> [Correction<Ruling>] {
+pub inline fn Corrections.of(self, runner: Size) -> [Correction] {
   is_corrected = @is_corrected.get(runner >> 6) is some(word) and (word >> (runner & 63)) & 1 == 1
   if is_corrected { @by_runner.get(runner) else [] } else { [] }
 }
@@ -110,29 +120,24 @@ pub fn parse(text: Str, course: Course, entries: Entries) -> Corrections {
     }
   }
 
-  var by_runner = Map<Size, List<Correction<Ruling>>>()
-  var first_lines = Map<(Size, Ruling, Text), Int>()  // by runner, penalty or credit, and reason
-  var faults = Faults {}
-  input.each_statement(text, (line, statement) => {
-    if parse_fault(statement, course, entries) is some(fault) {
-      return faults.add(Correction { ruling: fault, line, statement })
-    }
-
-    words = statement.words().list()
-    (bib, ruling) = parse_statement(words, course)
-    runner = entrant(bib, entries)
-    if ruling is :penalty(_) | :credit(_) {
-      reason = words[3..].join(" ")
-      first_line = first_lines.get_or_insert((runner, ruling, reason), line)
-      if first_line != line {
-        fail Invalid {
-          message: "line {first_line} already gives this {words[0]}, "
-            + "so remove one, or give them different reasons if both are meant",
+  var by_runner = Map<Size, List<Correction>>()
+  var first_lines = FirstLines(), faults = Faults {}
+  input.each_statement(text, (number, statement) => {
+    (line, words) = (Line { number, text: statement }, statement.words().list())
+    match words {
+      ["clock", ..] => faults.add_clock(line)
+      ["chip", ..] => faults.add_chip(words, line, entries)
+      ["outage", ..] => faults.mats.push(DeadMat { outage: parse_outage(words, course), line })
+      else => {
+        (bib, ruling) = parse_ruling(words, course)
+        runner = entrant(bib, entries)
+        if ruling is :penalty(_) | :credit(_) {
+          refuse_repeat(edit first_lines, runner, ruling, words, number)
         }
+
+        by_runner.get_or_insert(runner, []).push(Correction { ruling, line })
       }
     }
-
-    by_runner.get_or_insert(runner, []).push(Correction { ruling, line, statement })
   })
 
   var is_corrected = List.filled(entries.all.size / 64 + 1, u64(0))
@@ -145,43 +150,82 @@ pub fn parse(text: Str, course: Course, entries: Entries) -> Corrections {
   Corrections { by_runner, is_corrected, faults }
 }
 
-// Returns none if the statement doesn't have the form of one.
-fn parse_fault(statement: Str, course: Course, entries: Entries) -> Fault? {
-  match statement.words().list() {
-    ["clock", ..] => parse_clock(statement.trim_prefix("clock").trim_start())
-    ["chip", number, bib, _, ..] => {
-      chip = input.number(number, "a chip", 0, key.max_bib)
-      wearer = entries.at(entrant(bib, entries)).bib()
-      if chip == wearer {
-        fail Invalid { message: "the chip and the bib are the same" }
-      }
+// The line that first gave a penalty or a credit, by its runner, ruling and reason.
+type FirstLines = Map<(Size, Ruling, Text), Int>
 
-      :chip(chip, wearer)
+fn refuse_repeat(
+  edit first_lines: FirstLines,
+  runner: Size,
+  ruling: Ruling,
+  words: [Str],
+  line: Int,
+) {
+  require words.size > 3
+
+  first_line = first_lines.get_or_insert((runner, ruling, words[3..].join(" ")), line)
+  if first_line != line {
+    fail Invalid {
+      message: "line {first_line} already gives this {words[0]}, "
+        + "so remove one, or give them different reasons if both are meant",
     }
-    ["outage", name, from, to, _, ..] => {
-      mat = checkpoint(name, course)
-      if not (0 < mat < course.finish()) {
-        fail Invalid { message: "an outage can't be at the start or the finish" }
-      }
-
-      down = Outage { checkpoint: mat, from: input.time(from), to: input.time(to) }
-      if down.to < down.from {
-        fail Invalid { message: "this outage ends before it begins" }
-      }
-
-      :outage(down)
-    }
-    else => none
   }
 }
 
+// The failure for a line of no known kind, or one that has too few words to end with a reason.
+fn malformed() -> Invalid {
+  Invalid {
+    message: "expected time BIB CHECKPOINT TIME, void BIB CHECKPOINT, excuse BIB CHECKPOINT, "
+      + "penalty BIB SECONDS, credit BIB SECONDS, disqualify BIB, clock LOG SECONDS, "
+      + "chip CHIP BIB or outage CHECKPOINT FROM TO, and then a reason",
+  }
+}
+
+fn Faults.add_chip(edit self, words: [Str], take line: Line, entries: Entries) {
+  [_, number, bib, _, ..] = words else fail malformed()
+  chip = input.number(number, "a chip", 0, key.max_bib)
+  wearer = entries.at(entrant(bib, entries)).bib()
+  if chip == wearer {
+    fail Invalid { message: "the chip and the bib are the same" }
+  }
+
+  if @chips.get(chip) is some(earlier) {
+    fail Invalid { message: "line {earlier.line.number} already says who wore this chip" }
+  }
+
+  @chips[chip] = WrongChip { wearer, line }
+}
+
+fn parse_outage(words: [Str], course: Course) -> Outage {
+  [_, name, from, to, _, ..] = words else fail malformed()
+  mat = checkpoint(name, course)
+  if not (0 < mat < course.finish()) {
+    fail Invalid { message: "an outage can't be at the start or the finish" }
+  }
+
+  down = Outage { checkpoint: mat, from: input.time(from), to: input.time(to) }
+  if down.to < down.from {
+    fail Invalid { message: "this outage ends before it begins" }
+  }
+
+  down
+}
+
+fn Faults.add_clock(edit self, take line: Line) {
+  (log, shift) = parse_clock(line.text.trim_prefix("clock").trim_start())
+  if @clocks.get(log) is some(earlier) {
+    fail Invalid { message: "line {earlier.line.number} already corrects this log's clock" }
+  }
+
+  @clocks[log] = WrongClock { shift, line }
+}
+
 // A log's name may have spaces in it, so it runs up to the first word that could be the seconds.
-fn parse_clock(text: Str) -> Fault {
+fn parse_clock(text: Str) -> (Text, clock.Shift) {
   var rest = text
   for word in text.words() {
     reason = rest.trim_prefix(word).trim_start()
     if clock.parse_shift(word) is some(shift) and rest.size < text.size and not reason.is_empty() {
-      return :clock(text.trim_suffix(rest).trim_end(), shift)
+      return (text.trim_suffix(rest).trim_end(), shift)
     }
 
     rest = reason
@@ -193,36 +237,8 @@ fn parse_clock(text: Str) -> Fault {
   }
 }
 
-fn Faults.add(edit self, take fault: Correction<Fault>) {
-  match fault.ruling {
-    :clock(log, shift) => {
-      if @repairs.shifts.has(log) {
-        earlier = @line_of(other => other is :clock(name, _) and name == log)
-        fail Invalid { message: "line {earlier} already corrects this log's clock" }
-      }
-
-      @repairs.shifts[log] = shift
-    }
-    :chip(chip, wearer) => {
-      if @repairs.wearers.has(chip) {
-        earlier = @line_of(other => other is :chip(number, _) and number == chip)
-        fail Invalid { message: "line {earlier} already says who wore this chip" }
-      }
-
-      @repairs.wearers[chip] = wearer
-    }
-    :outage(outage) => @outages.push(outage)
-  }
-
-  @all.push(fault)
-}
-
-fn Faults.line_of(self, is_wanted: fn(Fault) -> Bool) -> Int {
-  (@all.first_where(fault => is_wanted(fault.ruling)) else panic("each repair has a line")).line
-}
-
 // Each kind ends with a reason of at least one word.
-fn parse_statement(words: [Str], course: Course) -> (Text, Ruling) {
+fn parse_ruling(words: [Str], course: Course) -> (Text, Ruling) {
   match words {
     ["time", bib, name, time, _, ..] =>
       (bib, :time(Sighting { checkpoint: checkpoint(name, course), time: input.time(time) }))
@@ -240,11 +256,7 @@ fn parse_statement(words: [Str], course: Course) -> (Text, Ruling) {
     ["credit", bib, seconds, _, ..] =>
       (bib, :credit(1000 * input.number(seconds, "a credit's seconds", 1, max_seconds)))
     ["disqualify", bib, _, ..] => (bib, :disqualify)
-    else => fail Invalid {
-      message: "expected time BIB CHECKPOINT TIME, void BIB CHECKPOINT, excuse BIB CHECKPOINT, "
-        + "penalty BIB SECONDS, credit BIB SECONDS, disqualify BIB, clock LOG SECONDS, "
-        + "chip CHIP BIB or outage CHECKPOINT FROM TO, and then a reason",
-    }
+    else => fail malformed()
   }
 }
 
@@ -258,7 +270,7 @@ fn checkpoint(name: Str, course: Course) -> Size {
     else fail Invalid { message: "the course has no checkpoint called '{name}'" }
 }
 
-spec fn are_times_of(corrections: [Correction<Ruling>], times: [(Sighting, Int)]) -> Bool {
+spec fn are_times_of(corrections: [Correction], times: [(Sighting, Int)]) -> Bool {
   (every correction in corrections {
     correction.ruling is not :time(official) or any pair in times { pair.0 == official }
   })
@@ -268,12 +280,12 @@ spec fn are_times_of(corrections: [Correction<Ruling>], times: [(Sighting, Int)]
 }
 
 // A slip in typing a time could hand someone the race, so official times must be possible too.
-fn check_times(corrections: [Correction<Ruling>], course: Course, gun: clock.Time) {
+fn check_times(corrections: [Correction], course: Course, gun: clock.Time) {
   claim if succeeds { times_fit(course, gun, rulings_of(corrections)) }
 
   var times = List<(Sighting, Int)>()
   for correction in corrections {
-    if correction.ruling is :time(official) { times.push((official, correction.line)) }
+    if correction.ruling is :time(official) { times.push((official, correction.line.number)) }
   }
 
   times.sort_by_int(pair => pair.0.checkpoint)

@@ -27,7 +27,7 @@ test "each kind of correction goes to its runner" {
     :disqualify,
     :credit(45_000),
   ]
-  expect corrections.of(1)[4].line == 6
+  expect corrections.of(1)[4].line.number == 6
 }
 
 fn refusal(text: Str) -> Text {
@@ -54,8 +54,8 @@ test "official times must be possible, in whatever order they're written" {
 
 test "a clock is for a log's exact name, even one with spaces" {
   name = each("half.log", "half.left - Copy  (2).log", "half.é", "-5")
-  faults = parse_for_two("clock \t{name}  -1.5 was +2 before").faults
-  expect faults.repairs.shifts.keys() == [name] and faults.repairs.shift_of(name) == -1500
+  repairs = parse_for_two("clock \t{name}  -1.5 was +2 before").faults.repairs()
+  expect repairs.shifts.keys() == [name] and repairs.shift_of(name) == -1500
 }
 
 test "a clock that's badly formed, or is a log's second, is refused" {

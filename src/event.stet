@@ -1,6 +1,6 @@
 // Everything that's known about a race, and the results that follow from it.
 import ./clock
-import ./corrections { Corrections }
+import ./corrections { Corrections, Outage }
 import ./course { Course, Sighting }
 import ./entries { Entries }
 import ./key
@@ -13,23 +13,24 @@ import ./spread
 pub data Event { course: Course, entries: Entries, corrections: Corrections, reads: Reads }
 
 // Where a batch is dealt out and its runners are judged. Each core has its own.
-pub type Desk { pub readonly hand: Hand, referee: Judge }
+pub type Desk { pub readonly hand: Hand, referee: Judge, outages: List<Outage> }
 
 pub spec fn Desk.is_for(self, event: Event) -> Bool {
   @referee.course == event.course
     and @referee.checkpoint_of_log == event.reads.logs.map(log => log.checkpoint)
+    and @outages == event.corrections.faults.outages()
 }
 
 pub fn Desk.new(event: Event) -> Desk {
   claim result.is_for(event)
 
   referee = Judge.new(event.course, event.reads.logs.map(log => log.checkpoint))
-  Desk { hand: Hand.new(), referee }
+  Desk { hand: Hand.new(), referee, outages: event.corrections.faults.outages() }
 }
 
 // Returns the batch's runners, as a range.
 pub fn Desk.deal(edit self, event: Event, batch: parcel.Batch, with_lines: Bool) -> (Size, Size) {
-  claim @referee == old @referee
+  claim @referee == old @referee and @outages == old @outages
   claim every runner, entry in event.entries.all {
     (result.0 <= runner < result.1) == (entry.bib() / parcel.batch_size == batch)
   }
@@ -57,7 +58,7 @@ pub inline fn Desk.judge(edit self, event: Event, runner: Size) {
   spec own = event.entries.at(runner)
   spec own_gun = event.course.wave(own.wave).gun
   spec own_rulings = corrections.rulings_of(event.corrections.of(runner))
-  spec outages = event.corrections.faults.outages
+  spec outages = event.corrections.faults.outages()
   claim if @is_for(event)
       and run.judge(
         event.course,
@@ -76,7 +77,7 @@ inline fn Desk.judge_by(edit self, event: Event, runner: Size, rulings: [correct
   entry = event.entries.at(runner)
   gun = event.course.wave(entry.wave).gun
   @referee.decide(gun, rulings, @hand.keys_of(entry.bib()))
-  @referee.allow_for(event.corrections.faults.outages, gun, rulings)
+  @referee.allow_for(@outages, gun, rulings)
 }
 
 pub inline fn Desk.run(self) -> read Run { @referee.run }
@@ -160,7 +161,7 @@ fn Desk.first_impossible_credit(edit self, event: Event, runner: Size) -> Int? {
   for correction in own {
     :credit(ms) = correction.ruling else continue
     left -= ms
-    if left < event.course.least_leg(0, event.course.finish()) { return correction.line }
+    if left < event.course.least_leg(0, event.course.finish()) { return correction.line.number }
   }
 
   none

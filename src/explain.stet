@@ -35,8 +35,8 @@ pub fn explain(take event: Event, bib: Int) -> Text? {
 }
 
 fn unknown_bib(event: Event, bib: Int) -> Text? {
-  if event.corrections.faults.repairs.wearers.get(try key.Bib.of(bib)) is some(wearer) {
-    return "Chip {bib} was worn by bib {wearer}.\n"
+  if event.corrections.faults.chips.get(try key.Bib.of(bib)) is some(wrong) {
+    return "Chip {bib} was worn by bib {wrong.wearer}.\n"
   }
 
   reads = event.reads.unknown_bibs.filter(read => key.bib_of(read.key) == bib)
@@ -116,20 +116,27 @@ fn checkpoints(event: Event, run: Run) -> Text {
 
 fn corrections_for(event: Event, runner: Size, run: Run, reads: [Read]) -> Text {
   bib = event.entries.at(runner).bib()
-  var listed = event.corrections.of(runner).map(own => (own.line, safe(own.statement)))
-  for fault in event.corrections.faults.all {
-    is_theirs = match fault.ruling {
-      :clock(log, _) => reads.any(read => event.reads.log_of(read).name == log)
-      :chip(chip, wearer) => chip == bib or wearer == bib
-      :outage(outage) => is_excused_by(outage, event, runner, run)
-    }
+  faults = event.corrections.faults
+  var listed = event.corrections.of(runner).map(own => own.line)
+  for log, wrong in faults.clocks {
+    if reads.any(read => event.reads.log_of(read).name == log) { listed.push(wrong.line) }
+  }
 
-    if is_theirs { listed.push((fault.line, safe(fault.statement))) }
+  for chip, wrong in faults.chips {
+    if chip == bib or wrong.wearer == bib { listed.push(wrong.line) }
+  }
+
+  for dead in faults.mats {
+    if is_excused_by(dead.outage, event, runner, run) { listed.push(dead.line) }
   }
 
   if listed.is_empty() { return "" }
   var out = "\nCorrections\n"
-  for (line, statement) in listed.sorted() { out.add("corrections.txt:{line}  {statement}\n") }
+  listed.sort_by_int(line => line.number)
+  for line in listed {
+    out.add("corrections.txt:{line.number}  {safe(line.text)}\n")
+  }
+
   out
 }
 

@@ -50,9 +50,8 @@ pub fn open(folder: Path) -> Opened {
 // Reads the logs, and checks them and the corrections against each other.
 pub fn Opened.load(take self) -> Event {
   Opened { course: race, entries: entered, corrections: corrected, logs } = take self
-  Loaded { reads: merged, moved_apart } = loader.load(
-    logs, entered, corrected.faults.repairs,
-  ) catch Shrunk(shrunk) {
+  repairs = corrected.faults.repairs()
+  Loaded { reads: merged, moved_apart } = loader.load(logs, entered, repairs) catch Shrunk(shrunk) {
     message = "it got shorter during the run, so run again once it's been copied in"
     fail BadFile { file: "logs/{shrunk.log}", problem: Invalid { message } }
   }
@@ -115,8 +114,7 @@ fn open_logs(folder: Path, race: Course) -> LogFiles {
 }
 
 fn check_clocks(faults: Faults, logs: [Log], moved_apart: Map<Size, Size>) {
-  for fault in faults.all {
-    :clock(name, _) = fault.ruling else continue
+  for name, wrong in faults.clocks {
     message = match logs.find_where(log => log.name == name) {
       none => "there's no log called '{name}'"
       some(number) if logs[number].is_shifted_away() =>
@@ -128,7 +126,7 @@ fn check_clocks(faults: Faults, logs: [Log], moved_apart: Map<Size, Size>) {
       }
     }
 
-    fail BadFile { file: "corrections.txt", problem: Invalid { line: fault.line, message } }
+    fail BadFile { file: "corrections.txt", problem: Invalid { line: wrong.line.number, message } }
   }
 }
 
