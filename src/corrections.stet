@@ -45,6 +45,33 @@ pub fn without_credits(rulings: [Ruling]) -> List<Ruling> {
   rulings.filter(ruling => ruling is not :credit(_))
 }
 
+pub spec fn penalties(rulings: [Ruling]) -> Int {
+  rulings.sum(ruling => if ruling is :penalty(ms) { Int(ms) } else { 0 })
+}
+
+pub spec fn credits(rulings: [Ruling]) -> Int {
+  rulings.sum(ruling => if ruling is :credit(ms) { Int(ms) } else { 0 })
+}
+
+// What a runner's penalties and credits come to.
+pub data Adjustments { penalty: Size = 0, credit: Size = 0 }
+
+pub fn adjustments(rulings: [Ruling]) -> Adjustments {
+  claim result.penalty == penalties(rulings) and result.credit == credits(rulings)
+
+  var total = Adjustments {}
+  for ruling in rulings {
+    if ruling is :penalty(ms) { total.penalty = plus(total.penalty, ms) }
+    if ruling is :credit(ms) { total.credit = plus(total.credit, ms) }
+  }
+
+  total
+}
+
+fn plus(total: Size, ms: clock.Time) -> Size {
+  Size.of(total + ms) else panic("no file holds 400 million corrections")
+}
+
 // A line of corrections.txt.
 pub data Line { number: Int, text: Text }
 
@@ -84,27 +111,18 @@ pub inline fn Corrections.of(self, runner: Size) -> [Correction] {
 
 pub inline fn Corrections.prefetch(self, runner: Size) { @is_corrected.prefetch(runner >> 6) }
 
-pub inline fn Corrections.penalty(self, runner: Size) -> Size {
-  @total(runner, ruling => if ruling is :penalty(ms) { ms } else { 0 })
-}
-
-pub inline fn Corrections.credit(self, runner: Size) -> Size {
-  @total(runner, ruling => if ruling is :credit(ms) { ms } else { 0 })
-}
-
-inline fn Corrections.total(self, runner: Size, ms_of: fn(Ruling) -> clock.Time) -> Size {
-  var total: Size = 0
-  for correction in @of(runner) {
-    total =
-      Size.of(total + ms_of(correction.ruling)) else panic("no file holds 400 million corrections")
+pub inline fn Corrections.adjustments_for(self, runner: Size) -> Adjustments {
+  own = @of(runner)
+  if own.is_empty() {
+    Adjustments {}
+  } else {
+    adjustments(own.map(correction => correction.ruling))
   }
-
-  total
 }
 
 // The runners who have a credit, in order of bib.
 pub fn Corrections.credited(self) -> List<Size> {
-  @by_runner.keys().filter(runner => @credit(runner) > 0).sorted()
+  @by_runner.keys().filter(runner => @adjustments_for(runner).credit > 0).sorted()
 }
 
 // The most for one penalty or credit.

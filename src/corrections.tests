@@ -118,7 +118,7 @@ test "penalties add up, unless one says the same as an earlier one" (penalties: 
   }
 
   for runner, bib in [7, 9] {
-    expect parse_for_two(text).penalty(runner)
+    expect parse_for_two(text).adjustments_for(runner).penalty
       == meanings.sum(meaning => if meaning.0 == bib { 1000 * meaning.1 } else { 0 })
   }
 }
@@ -166,5 +166,5 @@ test "however the lines end, every correction counts or the file is refused" (
     return
   }
 
-  expect corrections.penalty(0) == 1000 * lines.count(line => not line.0)
+  expect corrections.adjustments_for(0).penalty == 1000 * lines.count(line => not line.0)
 }

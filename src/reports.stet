@@ -64,15 +64,16 @@ pub simd fn add_placed(
 
     (finisher, standing) = (ranked.finishers[position], ranked.standing(position))
     entry = event.entries.at(finisher.runner)
+    adjustments = event.corrections.adjustments_for(finisher.runner)
     out.number(standing.place)
     add_entry(edit out, event, words, entry, ranked.category(position))
     out.label(words.statuses, Int(Status.finished))
     out.time(finisher.time)
     out.time_or_blank(Size.of(Int(finisher.finish) - event.course.wave(entry.wave).gun))
-    add_total(edit out, event.corrections.penalty(finisher.runner))
+    add_total(edit out, adjustments.penalty)
     out.number(standing.gender_place)
     out.number_or_blank(standing.group_place)
-    add_total(edit out, event.corrections.credit(finisher.runner))
+    add_total(edit out, adjustments.credit)
     out.end_row(:whole_row)
   }
 }
@@ -81,15 +82,16 @@ pub data Unplaced { runner: u32, status: Status }
 
 pub fn add_unplaced(edit out: Sheet, event: Event, words: Words, unplaced: Unplaced) {
   entry = event.entries.at(unplaced.runner)
+  adjustments = event.corrections.adjustments_for(unplaced.runner)
   out.blank()
   add_entry(edit out, event, words, entry, ranking.category(entry, event.course.rules))
   out.label(words.statuses, Int(unplaced.status))
   out.blank()
   out.blank()
-  add_total(edit out, event.corrections.penalty(unplaced.runner))
+  add_total(edit out, adjustments.penalty)
   out.blank()
   out.blank()
-  add_total(edit out, event.corrections.credit(unplaced.runner))
+  add_total(edit out, adjustments.credit)
   out.end_row(:whole_row)
 }
 

@@ -3,7 +3,10 @@
 part run/gaps, run/outages, run/shortcut, run/rules, proofs/run
 
 import ./clock { Time }
-import ./corrections { Outage, Ruling, gives_time, times_fit, without_credits }
+import ./corrections {
+  Adjustments, Outage, Ruling, adjustments, credits, gives_time, penalties, times_fit,
+  without_credits,
+}
 import ./course { Course, Sighting, further_takes_longer }
 import ./key
 import ./route
@@ -169,7 +172,7 @@ pub fn judge(course: Course, gun: Time, rulings: [Ruling], reads: [Sighting]) ->
   proof repeats_change_no_first(visits, course, gun, in_order, reads)
   proof repeats_change_no_gap(visits, course, rulings, in_order, reads)
   verdicts = verdicts_of(reads, visits, gun, rulings)
-  (penalty, credit) = penalty_and_credit(rulings)
+  Adjustments { penalty, credit } = adjustments(rulings)
   start = visits[0].time() else gun
   status = status_of(visits, course.rules.may_miss, rulings.has(:disqualify))
   time = time_of(course, visits, status, start, penalty, credit)
@@ -241,18 +244,6 @@ fn distinct(reads: [Sighting]) -> List<Sighting> {
   var all = reads.sorted()
   all.dedup()
   all
-}
-
-fn penalty_and_credit(rulings: [Ruling]) -> (Size, Size) {
-  claim result.0 == penalties(rulings) and result.1 == credits(rulings)
-
-  var penalty: Size = 0, credit: Size = 0
-  for ruling in rulings {
-    if ruling is :penalty(ms) { penalty += ms }
-    if ruling is :credit(ms) { credit += ms }
-  }
-
-  (penalty, credit)
 }
 
 fn visits_of(course: Course, gun: Time, rulings: [Ruling], reads: [Sighting]) -> List<Visit> {

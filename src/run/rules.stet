@@ -31,14 +31,6 @@ pub spec fn is_possible_run(visits: [Visit], course: Course, gun: Time) -> Bool 
   }
 }
 
-pub spec fn penalties(rulings: [Ruling]) -> Int {
-  rulings.sum(ruling => if ruling is :penalty(ms) { Int(ms) } else { 0 })
-}
-
-pub spec fn credits(rulings: [Ruling]) -> Int {
-  rulings.sum(ruling => if ruling is :credit(ms) { Int(ms) } else { 0 })
-}
-
 // The time is the finish, less the start, plus penalties, less credits.
 pub spec fn Run.adds_up(self, gun: Time, rulings: [Ruling]) -> Bool {
   @visits.size >= 2
