@@ -95,6 +95,13 @@ pub fn Course.least_leg(self, from: Size, to: Size) -> Int {
   (@checkpoint(to).metres - @checkpoint(from).metres) * @rules.fastest
 }
 
+// How long the fastest pace takes over the whole course. No credit may take anyone below it.
+pub fn Course.fastest_time(self) -> Int {
+  claim result == @least_time(@finish())
+
+  @least_leg(0, @finish())
+}
+
 // Groups are numbered from the youngest.
 pub fn Rules.age_group(self, age: Age) -> Size { @age_limits.count(limit => limit <= age) }
 

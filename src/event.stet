@@ -161,7 +161,7 @@ fn Desk.first_impossible_credit(edit self, event: Event, runner: Size) -> Int? {
   for correction in own {
     :credit(ms) = correction.ruling else continue
     left -= ms
-    if left < event.course.least_leg(0, event.course.finish()) { return correction.line.number }
+    if left < event.course.fastest_time() { return correction.line.number }
   }
 
   none

@@ -133,7 +133,7 @@ fn check_clocks(faults: Faults, logs: [Log], moved_apart: Map<Size, Size>) {
 // A slip in typing a credit could hand someone the race, as one in an official time could.
 fn check_credits(loaded: Event) {
   line = loaded.first_impossible_credit() else return
-  least = clock.text(loaded.course.least_leg(0, loaded.course.finish()))
+  least = clock.text(loaded.course.fastest_time())
   message = "this credit takes the runner's time below {least}, the fastest that's possible"
   fail BadFile { file: "corrections.txt", problem: Invalid { line, message } }
 }

@@ -229,8 +229,8 @@ inline fn time_of(
   if status is not :finished { return none }
   finish = visits[visits.size - 1].time() else panic("a finisher has a time at the finish")
   time = finish - start + penalty - credit
-  if credit > 0 and time < course.least_leg(0, course.finish()) {
-    panic("an event with an impossible credit is refused as it's loaded")
+  if credit > 0 and time < course.fastest_time() {
+    panic("folder.check_credits refuses an event that has an impossible credit")
   }
 
   time
