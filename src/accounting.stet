@@ -12,12 +12,12 @@ import ./verdict { Verdict }
 pub const header = "log,line,reason,bib,time"
 
 // Some of the reads that are nobody's.
-pub type Strays = bad_lines(log: Size, parcel: Size) | unknown_bibs(from: Size, to: Size)
+pub type Unowned = bad_lines(log: Size, parcel: Size) | unknown_bibs(from: Size, to: Size)
 
 const reads_per_job = 1 << 15
 
-pub fn strays(reads: Reads) -> List<Strays> {
-  var all = List<Strays>()
+pub fn unowned(reads: Reads) -> List<Unowned> {
+  var all = List<Unowned>()
   for number, log in reads.logs {
     for i, parcel in log.parcels {
       if not parcel.bad_lines.is_empty() { all.push(:bad_lines(number, i)) }
@@ -63,11 +63,11 @@ pub fn Auditor.new(reads: Reads) -> Auditor {
   }
 }
 
-pub fn Auditor.write_strays(
+pub fn Auditor.write_unowned(
   self,
   edit out: Sheet,
   reads: Reads,
-  some_of: Strays,
+  some_of: Unowned,
   edit totals: Totals,
 ) {
   match some_of {

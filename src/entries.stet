@@ -52,7 +52,7 @@ pub type Entries {
   // Every read is looked up here, so it's a bit for each bib, which fits in the processor's cache.
   is_entered: List<u64>,
   runners_before: List<u32>,  // for each word of those bits
-  unbroken_from: Size?,       // the first bib, if they're numbered on from there without a gap
+  unbroken_from: Size?,       // the first bib, if they're numbered on from there with none left out
 }
   claim is_by_bib(@all)
   claim is_index_of(@all, @is_entered, @runners_before)

@@ -332,40 +332,40 @@ const top_bits: u64 = 0x8080_8080_8080_8080
 inline fn usual_key(head: u64, middle: u64, tail: u64, size: Int) -> Int {
   claim result == -1 or spells(head, middle, tail, size, result)
 
-  (time, time_faults) = usual_time(head, middle)
+  (time, time_flags) = usual_time(head, middle)
   (digits, is_short) = bib_digits_of(tail, size)
-  (bib, bib_faults) = number_of(digits)
-  is_usual = ((time_faults | bib_faults) & top_bits == 0)
+  (bib, bib_flags) = number_of(digits)
+  is_usual = ((time_flags | bib_flags) & top_bits == 0)
     & is_short
     & (time < clock.end_of_clock)
     & (bib <= key.max_bib)
   if is_usual { Int.wrap((time <<% key.time_shift) | (bib << key.bib_shift)) } else { -1 }
 }
 
-// Also returns a word that has one of the `top_bits` set if it isn't a time. A byte that's over its
-// limit gets its top bit set by the sum, if it wasn't already.
+// Also returns a word of flags, with one of the `top_bits` set if it isn't a time. A byte that's
+// over its limit gets its top bit set by the sum, if it wasn't already.
 inline fn usual_time(head: u64, middle: u64) -> (u64, u64) {
   claim if result.1 & top_bits == 0 { spells_time(head, middle, result.0) }
 
   // The XORs turn each digit into its value, and the right punctuation into zero.
   hms = head ^ 0x3030_3a30_303a_3030
   fraction = (middle ^ 0x2c_3030_302e) & 0xff_ffff_ffff
-  faults = (hms +% 0x767a_7f76_7a7f_767b) | hms | (fraction +% 0x7f_7676_767f) | fraction
+  flags = (hms +% 0x767a_7f76_7a7f_767b) | hms | (fraction +% 0x7f_7676_767f) | fraction
 
   pairs = times_ten(hms) +% (hms >> 8)
   hundredths = (times_ten(fraction >> 8) +% (fraction >> 16)) & 0xff
-  prove if faults & top_bits == 0 { has_time_form(head, middle) } by bits
-  prove if faults & top_bits == 0 { pairs & 0xff == two_digits(head, 0) } by bits
-  prove if faults & top_bits == 0 { (pairs >> 24) & 0xff == two_digits(head, 3) } by bits
-  prove if faults & top_bits == 0 { (pairs >> 48) & 0xff == two_digits(head, 6) } by bits
-  prove if faults & top_bits == 0 { hundredths == two_digits(middle, 1) } by bits
-  prove if faults & top_bits == 0 { (fraction >> 24) & 0xff == byte_of(middle, 3) - 48 } by bits
+  prove if flags & top_bits == 0 { has_time_form(head, middle) } by bits
+  prove if flags & top_bits == 0 { pairs & 0xff == two_digits(head, 0) } by bits
+  prove if flags & top_bits == 0 { (pairs >> 24) & 0xff == two_digits(head, 3) } by bits
+  prove if flags & top_bits == 0 { (pairs >> 48) & 0xff == two_digits(head, 6) } by bits
+  prove if flags & top_bits == 0 { hundredths == two_digits(middle, 1) } by bits
+  prove if flags & top_bits == 0 { (fraction >> 24) & 0xff == byte_of(middle, 3) - 48 } by bits
   time = (pairs & 0xff) * 3_600_000
     + ((pairs >> 24) & 0xff) * 60_000
     + ((pairs >> 48) & 0xff) * 1000
     + hundredths * 10
     + ((fraction >> 24) & 0xff)
-  (time, faults)
+  (time, flags)
 }
 
 // Moves the bib to the top of its word, which drops the line's ending and whatever follows, and
@@ -383,15 +383,15 @@ inline fn bib_digits_of(tail: u64, size: Int) -> (u64, Bool) {
   (digits, spare < if has_return { u64(7) } else { u64(8) })
 }
 
-// Joins eight digits, and returns any faults as `usual_time` does.
+// Joins eight digits, and returns a word of flags as `usual_time` does.
 inline fn number_of(digits: u64) -> (u64, u64) {
   claim if result.1 & top_bits == 0 { is_number(digits, result.0) }
 
-  faults = (digits +% 0x7676_7676_7676_7676) | digits
+  flags = (digits +% 0x7676_7676_7676_7676) | digits
   twos = (times_ten(digits) +% (digits >> 8)) & 0x00ff_00ff_00ff_00ff
   fours = times_ten(times_ten(twos)) +% (twos >> 16)
 
-  ((fours & 0xffff) * 10_000 + ((fours >> 32) & 0xffff), faults)
+  ((fours & 0xffff) * 10_000 + ((fours >> 32) & 0xffff), flags)
 }
 
 // Multiplies every field of a word at once. AVX2 can't multiply 64-bit lanes.

@@ -41,7 +41,7 @@ type Layout {
 }
 
 // Takes the piece with this number, counting from 0. Returns the pieces that can now be written.
-fn Layout.place(edit self, number: Size, take piece: Sheet) -> List<(Size, Sheet)> {
+fn Layout.arrange(edit self, number: Size, take piece: Sheet) -> List<(Size, Sheet)> {
   var ready = List<(Size, Sheet)>()
   @early[number] = piece
   while @early.swap_remove(@next) is some(found) {
@@ -57,8 +57,8 @@ fn Layout.place(edit self, number: Size, take piece: Sheet) -> List<(Size, Sheet
 // Has a Layout for each file.
 type Layouts { files: List<Layout> }
 
-fn Layouts.place(edit self, file: Size, number: Size, take piece: Sheet) -> List<(Size, Sheet)> {
-  @files[file].place(number, piece)
+fn Layouts.arrange(edit self, file: Size, number: Size, take piece: Sheet) -> List<(Size, Sheet)> {
+  @files[file].arrange(number, piece)
 }
 
 // Takes back the pieces that were written, and returns an empty one.
@@ -67,7 +67,7 @@ fn Layouts.recycle(edit self, file: Size, take written: List<(Size, Sheet)>) -> 
   @files[file].spare.pop() else Sheet.new()
 }
 
-locked port Pieces = Layouts { place, recycle }
+locked port Pieces = Layouts { arrange, recycle }
 
 // Runs `count` jobs on the cores. Each fills a sheet for each draft, which are written in the jobs'
 // order. Returns the jobs' results.
@@ -100,7 +100,7 @@ fn run_jobs<S: Copy + Owned, R: Copy + Owned>(
     spread.map(count, (scratch, List.filled(drafts.size, Sheet.new())), (edit own, number) => {
       result = job(edit own.0, number, edit own.1)
       for file, edit piece in own.1 {
-        ready = Pieces.place(file, number, replace(edit piece, Sheet.new()))
+        ready = Pieces.arrange(file, number, replace(edit piece, Sheet.new()))
         for (at, each) in ready {
           drafts[file].pending.file.write_at(at, each.bytes()) catch e {
             fail drafts[file].error(e)

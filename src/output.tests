@@ -4,12 +4,12 @@ with Fs, Disk, FileInfo, FileControl = FakeDisk.new()
 
 const names: [Str; 3] = ["a", "b", "c"]
 
-test "pieces are placed in order, whichever comes first" (unsorted: List<u8>) {
+test "pieces are arranged in order, whichever comes first" (unsorted: List<u8>) {
   var layout = Layout {}, text = List<u8>()
   for number in unsorted.sorted_indexes((a, b) => a < b) {
     var piece = Sheet.new()
     piece.number(number)
-    for (at, ready) in layout.place(number, piece) {
+    for (at, ready) in layout.arrange(number, piece) {
       expect at == text.size
       text.extend(ready.bytes())
     }

@@ -46,8 +46,8 @@ pub data BadLine { line: Size, verdict: Verdict }
 type LineBits = Int where 0 <= it <= 25
 type Width = Int where 4 <= it <= 8
 
-// A record has a read's time after `earliest`, its bib's place in the batch, and its line's place
-// in the piece, in as few bytes as this piece needs.
+// A record has a read's time after `earliest`, its bib's offset in the batch, and its line's
+// number in the piece, in as few bytes as this piece needs.
 data Format { earliest: clock.Time, line_bits: LineBits, width: Width }
 
 // A record has room for the number of any of these.
@@ -111,24 +111,24 @@ pub simd fn pack(keys: [Int], log: LogNumber, entries: Entries) -> Parcel {
   }
 
   // Every other line that counts as a read is listed, under its own number.
-  claim are_strays(keys, keys.size, entries, result.unknown_bibs, result.bad_lines)
+  claim are_listed(keys, keys.size, entries, result.unknown_bibs, result.bad_lines)
 
   spec batches = batches_of(keys, entries)
   var unknown_bibs = List<Read>(), bad_lines = List<BadLine>()
-  (starts, gaps) = sort_out(keys, entries, edit unknown_bibs, edit bad_lines)
+  (starts, skips) = sort_out(keys, entries, edit unknown_bibs, edit bad_lines)
   format = format_for(keys)
 
   // The last record is loaded as a whole word too.
   var records = List.filled(Int(starts[starts.size - 1]) * format.width + 8, u8(0))
   var next = copy starts, from = 0
-  for i, gap in gaps {
-    invariant from == if i == 0 { 0 } else { gaps[i - 1] + 1 }
+  for i, skip in skips {
+    invariant from == if i == 0 { 0 } else { skips[i - 1] + 1 }
 
     // Every line before `from` that gets a record has it, in its batch's next free slot.
     invariant is_scattered(keys, batches, from, format, next, records)
 
-    scatter(keys, from, gap, format, proof_only(batches), edit next, edit records)
-    from = gap + 1
+    scatter(keys, from, skip, format, proof_only(batches), edit next, edit records)
+    from = skip + 1
   }
 
   prove are_bounds(starts, records, format.width)
@@ -155,7 +155,7 @@ pub simd fn pack(keys: [Int], log: LogNumber, entries: Entries) -> Parcel {
 }
 
 // Says that the lists have what they should of the first `count` lines.
-pub spec fn are_strays(
+pub spec fn are_listed(
   keys: [Int],
   count: Int,
   entries: Entries,
@@ -174,7 +174,7 @@ pub spec fn are_strays(
     and every i in 1..bad_lines.size { bad_lines[i - 1].line < bad_lines[i].line }
 }
 
-// Returns where each batch's records will begin, and the *gaps*, which are the lines that get no
+// Returns where each batch's records will begin, and the *skips*, which are the lines that get no
 // record and then the one after the last.
 inline fn sort_out(
   keys: [Int],
@@ -189,29 +189,29 @@ inline fn sort_out(
 
   spec batches = batches_of(keys, entries)
   claim are_starts(batches, result.0)
-  claim are_gaps(batches, result.1) and result.1.last() == keys.size
-  claim are_strays(keys, keys.size, entries, unknown_bibs, bad_lines)
+  claim are_skips(batches, result.1) and result.1.last() == keys.size
+  claim are_listed(keys, keys.size, entries, unknown_bibs, bad_lines)
 
-  var starts = List.filled(batch_count(entries) + 1, u32(0)), gaps = List<Size>()
+  var starts = List.filled(batch_count(entries) + 1, u32(0)), skips = List<Size>()
   for line, found in keys {
     invariant starts[0] == 0
       and every batch in 1..starts.size { starts[batch] == buckets.seen(batches, batch - 1, line) }
     invariant every earlier in 0..line { batches[earlier] < starts.size - 1 }
-    invariant are_gaps(batches, gaps) and after(gaps, gaps.size) <= line
-    invariant every kept in after(gaps, gaps.size)..line { batches[kept] >= 0 }
-    invariant are_strays(keys, line, entries, unknown_bibs, bad_lines)
+    invariant are_skips(batches, skips) and after(skips, skips.size) <= line
+    invariant every kept in after(skips, skips.size)..line { batches[kept] >= 0 }
+    invariant are_listed(keys, line, entries, unknown_bibs, bad_lines)
 
     bib = key.bib_of(found)
     if found >= 0 and entries.has(bib) {
       starts[(bib >> batch_bits) + 1] += 1
     } else {
-      gaps.push(line)
+      skips.push(line)
       if found >= 0 { unknown_bibs.push(Read { key: found, line }) }
       if logs.problem(found) is some(verdict) { bad_lines.push(BadLine { line, verdict }) }
     }
   }
 
-  gaps.push(keys.size)
+  skips.push(keys.size)
   for batch in 1..starts.size {
     invariant every done in 0..batch { starts[done] == buckets.start(batches, done) }
     invariant every later in batch..starts.size {
@@ -222,7 +222,7 @@ inline fn sort_out(
     starts[batch] += starts[batch - 1]
   }
 
-  (starts, gaps)
+  (starts, skips)
 }
 
 inline fn format_for(keys: [Int]) -> Format {

@@ -48,8 +48,8 @@ data Scratch { desk: Desk, auditor: Auditor }
 // The jobs write the headers, then the reads that are nobody's, and then each batch.
 fn write_runs(event: Event, drafts: [Draft]) -> List<Outcome> {
   words = Words.new(event.course)
-  strays = accounting.strays(event.reads)
-  first_batch = 1 + strays.size
+  unowned = accounting.unowned(event.reads)
+  first_batch = 1 + unowned.size
   count = first_batch + parcel.batch_count(event.entries)
   scratch = Scratch { desk: Desk.new(event), auditor: Auditor.new(event.reads) }
   output.write_jobs(drafts, count, scratch, (edit own, job, edit sheets) => {
@@ -63,7 +63,7 @@ fn write_runs(event: Event, drafts: [Draft]) -> List<Outcome> {
       sheets[1].header(reports.missed_header)
       sheets[2].header(accounting.header)
     } else {
-      own.auditor.write_strays(edit sheets[2], event.reads, strays[job - 1], edit totals)
+      own.auditor.write_unowned(edit sheets[2], event.reads, unowned[job - 1], edit totals)
     }
 
     Outcome { totals }

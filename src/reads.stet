@@ -193,10 +193,10 @@ pub fn Reads.deal(self, batch: Batch, edit hand: Hand, with_lines: Bool = true) 
     deal_keys(merged, edit hand.bounds, edit hand.keys)
   }
 
-  prove every place in 0..batch_size {
-    key.are_in_order(bucket_of(hand.keys, hand.bounds, place))
+  prove every number in 0..batch_size {
+    key.are_in_order(bucket_of(hand.keys, hand.bounds, number))
   } by {
-    dealing_filters(merged, hand.bounds, hand.keys, batch, place)
+    dealing_filters(merged, hand.bounds, hand.keys, batch, number)
   }
 
   prove every bib in batch * batch_size..(batch + 1) * batch_size {
@@ -324,25 +324,25 @@ fn find_buckets(merged: [Int], edit bounds: [Int]) {
   require bounds.size == batch_size + 2
   proved require every bound in bounds { bound == 0 }
 
-  spec places = places_of(merged)
+  spec numbers = bucket_numbers(merged)
   claim are_bounds(merged, 0, bounds)
 
   for i, packed in merged {
     invariant bounds[0] == 0 and bounds[1] == 0
-    invariant every k in 2..bounds.size { bounds[k] == buckets.seen(places, k - 2, i) }
+    invariant every k in 2..bounds.size { bounds[k] == buckets.seen(numbers, k - 2, i) }
 
-    bounds[place_of(packed) + 2] += 1
+    bounds[bucket_number(packed) + 2] += 1
   }
 
   for bucket in 1..bounds.size {
-    invariant bounds[0] == 0 and every k in 1..bucket { bounds[k] == buckets.start(places, k - 1) }
+    invariant bounds[0] == 0 and every k in 1..bucket { bounds[k] == buckets.start(numbers, k - 1) }
 
     bounds[bucket] += bounds[bucket - 1]
   }
 }
 
 // Which of its batch's buckets a key goes in.
-inline fn place_of(packed: Int) -> Size { key.bib_of(packed) % batch_size }
+inline fn bucket_number(packed: Int) -> Size { key.bib_of(packed) % batch_size }
 
 // Deals `merged[at]`, and returns its slot.
 inline fn deal_one(merged: [Int], at: Size, edit bounds: [Int], edit keys: [Int]) -> Int {
@@ -351,8 +351,8 @@ inline fn deal_one(merged: [Int], at: Size, edit bounds: [Int], edit keys: [Int]
   claim is_dealt(merged, at + 1, bounds, keys)
 
   packed = merged[at]
-  proof buckets.slot_is_free(places_of(merged), at, batch_size)
-  edit next = bounds[place_of(packed) + 1]
+  proof buckets.slot_is_free(bucket_numbers(merged), at, batch_size)
+  edit next = bounds[bucket_number(packed) + 1]
   slot = next
   next += 1
   keys[slot] = packed

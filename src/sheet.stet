@@ -64,10 +64,10 @@ fn Sheet.pooled_slowly(edit self, texts: Pool, at: Size) {
 
 // Returns a pool of these texts and where each is. None is too near the end to be copied quickly.
 pub fn labels(texts: [Text]) -> Labels {
-  var all = Pool.new(), places = List<Size>()
-  for text in texts { places.push(all.add(text)) }
+  var all = Pool.new(), offsets = List<Size>()
+  for text in texts { offsets.push(all.add(text)) }
   _ = all.add(" ".repeat(reach))
-  Labels { all, places }
+  Labels { all, offsets }
 }
 
 // Returns a cell as it's written when it's the only one that might need quotes.
@@ -78,10 +78,10 @@ pub fn escaped(text: Str) -> Text {
 }
 
 // The texts that a column chooses among, by number.
-pub type Labels { all: Pool, places: List<Size> }
+pub type Labels { all: Pool, offsets: List<Size> }
 
 pub inline fn Sheet.label(edit self, choices: Labels, number: Int) {
-  @pooled(choices.all, choices.places[number])
+  @pooled(choices.all, choices.offsets[number])
 }
 
 pub fn Sheet.verbatim(edit self, cell: [u8]) {
@@ -118,7 +118,7 @@ pub inline fn Sheet.number(edit self, n: Size) {
   @size += count + 1
 }
 
-// The parts of "HH:MM:SS" and ".mmm,", each in its place in a word.
+// The parts of "HH:MM:SS" and ".mmm,", each where it goes in a word.
 const minutes: List<u64> = List.filled_by(6000, n => word(clock.text(n * 60_000)[..6]))
 const seconds: List<u64> = List.filled_by(60, n => word(n.zero_pad(2)) << 48)
 const milliseconds: List<u64> = List.filled_by(1000, n => word(".{n.zero_pad(3)},"))

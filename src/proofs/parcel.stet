@@ -19,14 +19,14 @@ spec fn are_starts(batches: [Int], starts: [u32]) -> Bool {
     and every batch, start in starts { start == buckets.start(batches, batch) }
 }
 
-// The line after the first `count` gaps.
-spec fn after(gaps: [Size], count: Int) -> Int { (gaps.get(count - 1) else -1) + 1 }
+// The line after the first `count` skips.
+spec fn after(skips: [Size], count: Int) -> Int { (skips.get(count - 1) else -1) + 1 }
 
-spec fn are_gaps(batches: [Int], gaps: [Size]) -> Bool {
-  every i, gap in gaps {
-    after(gaps, i) <= gap <= batches.size
-      and (gap == batches.size or batches[gap] < 0)
-      and every line in after(gaps, i)..gap { batches[line] >= 0 }
+spec fn are_skips(batches: [Int], skips: [Size]) -> Bool {
+  every i, skip in skips {
+    after(skips, i) <= skip <= batches.size
+      and (skip == batches.size or batches[skip] < 0)
+      and every line in after(skips, i)..skip { batches[line] >= 0 }
   }
 }
 

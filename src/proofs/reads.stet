@@ -63,7 +63,7 @@ proof fn packed_keys_are_in_batch(all: [Log], batch: Batch, found: Int) {
   }
 }
 
-spec fn places_of(merged: [Int]) -> [Int] {
+spec fn bucket_numbers(merged: [Int]) -> [Int] {
   opaque
 
   claim result.size == merged.size
@@ -74,45 +74,45 @@ spec fn places_of(merged: [Int]) -> [Int] {
 
 // `bounds` has where each bucket ends, once `count` keys have been dealt.
 spec fn are_bounds(merged: [Int], count: Int, bounds: [Int]) -> Bool {
-  places = places_of(merged)
+  numbers = bucket_numbers(merged)
   bounds.size == batch_size + 2 and bounds[0] == 0 and every k in 1..=batch_size {
-    bounds[k] == buckets.start(places, k - 1) + buckets.seen(places, k - 1, count)
+    bounds[k] == buckets.start(numbers, k - 1) + buckets.seen(numbers, k - 1, count)
   }
 }
 
 spec fn is_dealt(merged: [Int], count: Int, bounds: [Int], keys: [Int]) -> Bool {
-  count <= merged.size
-    and are_bounds(merged, count, bounds)
-    and every i in 0..count { keys.get(buckets.slot(places_of(merged), i)) == merged[i] }
+  count <= merged.size and are_bounds(merged, count, bounds) and every i in 0..count {
+    keys.get(buckets.slot(bucket_numbers(merged), i)) == merged[i]
+  }
 }
 
-spec fn bucket_of(keys: [Int], bounds: [Int], place: Int) -> [Int] {
-  if 0 <= place < bounds.size - 1 and 0 <= bounds[place] <= bounds[place + 1] <= keys.size {
-    keys[bounds[place]..bounds[place + 1]]
+spec fn bucket_of(keys: [Int], bounds: [Int], number: Int) -> [Int] {
+  if 0 <= number < bounds.size - 1 and 0 <= bounds[number] <= bounds[number + 1] <= keys.size {
+    keys[bounds[number]..bounds[number + 1]]
   } else {
     []
   }
 }
 
-proof fn dealing_filters(merged: [Int], bounds: [Int], keys: [Int], batch: Batch, place: Int) {
-  require 0 <= place < batch_size,
+proof fn dealing_filters(merged: [Int], bounds: [Int], keys: [Int], batch: Batch, number: Int) {
+  require 0 <= number < batch_size,
     merged.size <= keys.size,
     is_dealt(merged, merged.size, bounds, keys)
   require merged.is_sorted(),
     every found in merged { key.is_key(found) and batch_of(found) == batch }
 
-  spec bib = batch * batch_size + place
-  spec bucket = bucket_of(keys, bounds, place)
+  spec bib = batch * batch_size + number
+  spec bucket = bucket_of(keys, bounds, number)
   claim bucket == merged.filter(found => key.bib_of(found) == bib)
   claim key.are_in_order(bucket)
 
-  spec places = places_of(merged)
-  buckets.start_counts(places, place + 1)
+  spec numbers = bucket_numbers(merged)
+  buckets.start_counts(numbers, number + 1)
   prove every i, found in merged {
-    places[i] != place or bucket.get(buckets.seen(places, place, i)) == found
+    numbers[i] != number or bucket.get(buckets.seen(numbers, number, i)) == found
   } by {
-    buckets.slot_is_free(places, i, batch_size)
+    buckets.slot_is_free(numbers, i, batch_size)
   }
 
-  buckets.bucket_is_filtered(merged, places, place, bucket, found => key.bib_of(found) == bib)
+  buckets.bucket_is_filtered(merged, numbers, number, bucket, found => key.bib_of(found) == bib)
 }
