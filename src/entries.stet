@@ -105,8 +105,6 @@ pub fn Entries.at(self, runner: Size) -> read Entry {
 pub fn Entries.name(self, runner: Size) -> Str { @texts.text(@at(runner).name_at()) }
 pub fn Entries.team(self, runner: Size) -> Str { @texts.text(@texts.after(@at(runner).name_at())) }
 
-const columns: List<Text> = ["bib", "name", "gender", "age", "wave", "team"]
-
 // Reads any valid list, and says what's wrong with any other.
 pub fn parse(text: Str, course: Course) -> Entries {
   rows = read_rows(text, course) catch csv.ParseError(e) {
@@ -212,22 +210,44 @@ simd fn read_lines(piece: Piece, layout: Layout) -> Rows? {
   rows
 }
 
-// `places` has where each of `columns` is among the file's `width`. `short_waves` is a quick first
-// place to look, which has most waves whose names are short.
+// Which of a row's cells is which.
+data Columns { bib: Size, name: Size, gender: Size, age: Size, wave: Size, team: Size }
+
+fn Columns.are_within(self, width: Size) -> Bool {
+  @bib < width
+    and @name < width
+    and @gender < width
+    and @age < width
+    and @wave < width
+    and @team < width
+}
+
+fn find_column(names: [Text], name: Str) -> Size {
+  claim if succeeds { result < names.size }
+
+  names.find_where(each => each == name) else fail Invalid { message: "there's no '{name}' column" }
+}
+
+// Each row has `width` cells. `short_waves` is quick to look in first, and has most waves whose
+// names are short.
 data Layout {
   width: Size,
-  places: [Size; 6],
+  columns: Columns,
   waves: Map<List<u8>, u32>,
   short_waves: [(u64, u32); 256],
-} where places.all(place => place < width)
+} where columns.are_within(width)
 
 fn Layout.new(names: [Text], course: Course) -> Layout {
-  var places = [Size(0); 6], waves = Map<List<u8>, u32>()
-  for i, column in columns {
-    places[i] = names.find(column) else fail Invalid { message: "there's no '{column}' column" }
+  columns = Columns {
+    bib: find_column(names, "bib"),
+    name: find_column(names, "name"),
+    gender: find_column(names, "gender"),
+    age: find_column(names, "age"),
+    wave: find_column(names, "wave"),
+    team: find_column(names, "team"),
   }
 
-  var short_waves = [(u64(0), u32(0)); 256]
+  var waves = Map<List<u8>, u32>(), short_waves = [(u64(0), u32(0)); 256]
   for i, wave in course.waves {
     number = u32.of(i) else panic("no course has four billion waves")
     waves[copy wave.name.bytes] = number
@@ -236,7 +256,7 @@ fn Layout.new(names: [Text], course: Course) -> Layout {
     }
   }
 
-  Layout { width: names.size, places, waves, short_waves }
+  Layout { width: names.size, columns, waves, short_waves }
 }
 
 inline fn Layout.find_wave(self, bytes: [u8], name: Span) -> u32 {
@@ -294,15 +314,16 @@ spec fn are_marks(marks: [Int], cell_count: Int, end: Int) -> Bool {
 inline fn Rows.add(edit self, layout: Layout, bytes: [u8], marks: [Int]) -> Bib {
   proved require are_marks(marks, layout.width, bytes.size)
 
-  bib = number(bytes, trimmed(bytes, marks, layout.places[0]), "a bib", key.max_bib)
-  letter = cell(bytes, trimmed(bytes, marks, layout.places[2]))
+  bib = number(bytes, trimmed(bytes, marks, layout.columns.bib), "a bib", key.max_bib)
+  letter = cell(bytes, trimmed(bytes, marks, layout.columns.gender))
   gender = (if letter is [byte] { gender_of_byte[byte] } else { none })
     else fail Invalid { message: "the gender must be F, M or X, not '{letter.utf8_lossy()}'" }
-  age = trimmed(bytes, marks, layout.places[3])
+  age = trimmed(bytes, marks, layout.columns.age)
   years = if age.from == age.to { no_age } else { number(bytes, age, "an age", max_age) }
-  wave = layout.find_wave(bytes, trimmed(bytes, marks, layout.places[4]))
+  wave = layout.find_wave(bytes, trimmed(bytes, marks, layout.columns.wave))
 
-  (name, team) = (trimmed(bytes, marks, layout.places[1]), trimmed(bytes, marks, layout.places[5]))
+  name = trimmed(bytes, marks, layout.columns.name)
+  team = trimmed(bytes, marks, layout.columns.team)
   name_at = @texts.add_part(bytes, name.from, name.to)
   has_team = @add_team(bytes, team)
   @entries.push(Entry {
@@ -350,12 +371,12 @@ inline fn cell(bytes: [u8], span: Span) -> [u8] {
 }
 
 // Whether a cell is blank can't be predicted, so that has no branch of its own.
-inline fn trimmed(bytes: [u8], marks: [Int], place: Size) -> Span {
-  proved require place + 1 < marks.size and -1 <= marks[place] < marks[place + 1] <= bytes.size
+inline fn trimmed(bytes: [u8], marks: [Int], column: Size) -> Span {
+  proved require column + 1 < marks.size and -1 <= marks[column] < marks[column + 1] <= bytes.size
 
   claim result.is_in(bytes)
 
-  span = Span { from: marks[place] + 1, to: marks[place + 1] }
+  span = Span { from: marks[column] + 1, to: marks[column + 1] }
   if bytes.get(span.from) is some(first)
       and bytes.get(span.to - 1) is some(last)
       and (min(first, last) > ' ') | (span.from == span.to) {
