@@ -1,4 +1,5 @@
 // Works out the results and writes the reports, a batch at a time.
+import arrays
 import io
 import tasks
 import ./accounting { Auditor, Totals }
@@ -11,12 +12,25 @@ import ./reports { Unplaced, Words }
 import ./sheet { Sheet }
 import ./teams
 
+// Each table's files are written together, and a job has a sheet for each, in this order.
+table RunReport | file: Str {
+  splits        | "splits.csv"
+  missed        | "missed.csv"
+  set_aside     | "set-aside.csv"
+}
+
+table RankingReport | file: Str {
+  overall           | "overall.csv"
+  age_groups        | "age-groups.csv"
+  teams             | "teams.csv"
+}
+
 // Returns the totals. The reports on each run are written as it's judged, so no run is kept.
 pub fn save(take event: Event, path: Path) -> Text {
   var summary = ""
   folder = io.Folder.open_to_edit(path)
-  output.with_drafts(folder, ["overall.csv", "age-groups.csv", "teams.csv"], rankings => {
-    output.with_drafts(folder, ["splits.csv", "missed.csv", "set-aside.csv"], runs => {
+  output.with_drafts(folder, arrays.map(RankingReport.all, report => report.file), rankings => {
+    output.with_drafts(folder, arrays.map(RunReport.all, report => report.file), runs => {
       var totals = Totals.new(event.course)
       var finishers = List<List<Finisher>>(), unplaced = List<Unplaced>()
       for outcome in take write_runs(event, runs) {
@@ -59,11 +73,16 @@ fn write_runs(event: Event, drafts: [Draft]) -> List<Outcome> {
 
     var totals = Totals.new(event.course)
     if job == 0 {
-      sheets[0].header(reports.splits_header(event.course))
-      sheets[1].header(reports.missed_header)
-      sheets[2].header(accounting.header)
+      sheets[Int(RunReport.splits)].header(reports.splits_header(event.course))
+      sheets[Int(RunReport.missed)].header(reports.missed_header)
+      sheets[Int(RunReport.set_aside)].header(accounting.header)
     } else {
-      own.auditor.write_unowned(edit sheets[2], event.reads, unowned[job - 1], edit totals)
+      own.auditor.write_unowned(
+        edit sheets[Int(RunReport.set_aside)],
+        event.reads,
+        unowned[job - 1],
+        edit totals,
+      )
     }
 
     Outcome { totals }
@@ -83,9 +102,9 @@ simd fn write_batch(
   for runner in first..end {
     own.desk.judge(event, runner)
     run = own.desk.run()
-    reports.add_splits(edit sheets[0], event, words, runner, run)
+    reports.add_splits(edit sheets[Int(RunReport.splits)], event, words, runner, run)
     if not run.is_complete() {
-      reports.add_missed(edit sheets[1], event, words, runner, run)
+      reports.add_missed(edit sheets[Int(RunReport.missed)], event, words, runner, run)
     }
 
     own.auditor.note(run, own.desk.hand.first_of(event.entries.at(runner).bib()), edit totals)
@@ -96,7 +115,7 @@ simd fn write_batch(
     }
   }
 
-  own.auditor.write_noted(edit sheets[2], own.desk.hand, edit totals)
+  own.auditor.write_noted(edit sheets[Int(RunReport.set_aside)], own.desk.hand, edit totals)
   Outcome { finishers, unplaced, totals }
 }
 
@@ -117,27 +136,37 @@ fn write_rankings(
   count = 1 + (placed + unplaced.size).ceil_div(rows_per_job)
   _ = output.write_jobs(drafts, count, 0, (edit _, job, edit sheets) => {
     if job == 0 {
-      sheets[0].header(reports.overall_header)
-      sheets[1].header(reports.age_groups_header)
-      sheets[2].header(reports.teams_header)
+      sheets[Int(RankingReport.overall)].header(reports.overall_header)
+      sheets[Int(RankingReport.age_groups)].header(reports.age_groups_header)
+      sheets[Int(RankingReport.teams)].header(reports.teams_header)
       return 0
     }
 
     (from, to) = ((job - 1) * rows_per_job, job * rows_per_job)
-    reports.add_placed(edit sheets[0], event, words, ranked, from, min(to, placed))
+    reports.add_placed(
+      edit sheets[Int(RankingReport.overall)],
+      event,
+      words,
+      ranked,
+      from,
+      min(to, placed),
+    )
     for row in max(from - placed, 0)..min(to - placed, unplaced.size) {
-      reports.add_unplaced(edit sheets[0], event, words, unplaced[row])
+      reports.add_unplaced(edit sheets[Int(RankingReport.overall)], event, words, unplaced[row])
     }
 
     reports.add_age_groups(
-      edit sheets[1],
+      edit sheets[Int(RankingReport.age_groups)],
       event,
       words,
       ranked,
       from,
       min(to, ranked.by_category.size),
     )
-    for row in from..min(to, scored.size) { reports.add_team(edit sheets[2], event, scored[row]) }
+    for row in from..min(to, scored.size) {
+      reports.add_team(edit sheets[Int(RankingReport.teams)], event, scored[row])
+    }
+
     0
   })
 }

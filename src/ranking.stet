@@ -119,35 +119,40 @@ pub fn standing(
   proof categories_are_groups(own, everyone(batches), entries, rules, categories)
   has_age = entries.at(own.runner).age() is not none
   Standing {
-    place: 1 + counts.sum(count => count.0),
-    gender_place: 1 + counts.sum(count => count.1),
-    group_place: if has_age { 1 + counts.sum(count => count.2) } else { none },
+    place: 1 + counts.sum(count => count.overall),
+    gender_place: 1 + counts.sum(count => count.gender),
+    group_place: if has_age { 1 + counts.sum(count => count.category) } else { none },
   }
 }
 
-// Counts overall, by gender and by category.
+// How many were faster than a runner.
+data Faster { overall: Int, gender: Int, category: Int }
+
 fn count_faster(
   own: Finisher,
   batch: [Finisher],
   entries: Entries,
   categories: Categories,
-) -> (Int, Int, Int) {
+) -> Faster {
   claim are_counts(result, own, batch, entries, categories)
 
   entry = entries.at(own.runner)
   group = categories.of(entry)
-  var faster = 0, of_gender = 0, of_group = 0
+  var overall = 0, gender = 0, category = 0
   for i, other in batch {
-    invariant are_counts((faster, of_gender, of_group), own, batch[..i], entries, categories)
+    invariant are_counts(Faster { overall, gender, category }, own, batch[..i], entries, categories)
 
     (rival, is_faster) = (entries.all[other.runner], other.time < own.time)
-    faster += Int(is_faster)
-    of_gender += Int(is_faster & (rival.gender == entry.gender))
-    of_group += Int(is_faster & (categories.of(rival) == group))
+    overall += Int(is_faster)
+    gender += Int(is_faster & (rival.gender == entry.gender))
+    category += Int(is_faster & (categories.of(rival) == group))
   }
 
-  (faster, of_gender, of_group)
+  Faster { overall, gender, category }
 }
+
+// Whom a finisher is placed among.
+type Scope = overall | gender | category
 
 // `finishers` is by time, and then by bib. A *position* is an index into it, and into the lists of
 // groups and places. Those who gave no age have the category after the last.
@@ -156,7 +161,7 @@ pub type Ranking {
   pub readonly by_category: List<u32>,  // the positions of those who have one
   categories: List<u16>,
   no_category: Size,
-  places: List<List<u32>>,  // overall, by gender and by category
+  places: List<List<u32>>,  // for each Scope
 }
 
 pub inline fn Ranking.category(self, position: Size) -> Size? {
@@ -165,17 +170,21 @@ pub inline fn Ranking.category(self, position: Size) -> Size? {
 
 pub inline fn Ranking.standing(self, position: Size) -> Standing {
   Standing {
-    place: @places[0][position],
-    gender_place: @places[1][position],
-    group_place: if @category(position) is none { none } else { @places[2][position] },
+    place: @places[Int(Scope.overall)][position],
+    gender_place: @places[Int(Scope.gender)][position],
+    group_place: if @category(position) is none {
+      none
+    } else {
+      @places[Int(Scope.category)][position]
+    },
   }
 }
 
 pub inline fn Ranking.prefetch(self, position: Size) {
   @finishers.prefetch(position)
   @categories.prefetch(position)
-  @places[0].prefetch(position)
-  @places[2].prefetch(position)
+  @places[Int(Scope.overall)].prefetch(position)
+  @places[Int(Scope.category)].prefetch(position)
 }
 
 // Only the finishers' times and entries decide a place, and not the order that they're in.
@@ -192,6 +201,8 @@ pub proof fn order_changes_no_standing(
   claim standing.is_right(own, a, entries, rules) == standing.is_right(own, b, entries, rules)
 }
 
+data Groups { gender: u16, category: u16 }
+
 // Takes the finishers in order of bib.
 pub fn rank(take batches: List<List<Finisher>>, entries: Entries, rules: Rules) -> Ranking {
   // Everyone is listed once, in order of time, beside their own places.
@@ -206,24 +217,28 @@ pub fn rank(take batches: List<List<Finisher>>, entries: Entries, rules: Rules) 
 
   // In order of time the entries are all over memory, so their groups are first copied out.
   categories = Categories.new(rules)
-  by_runner = parallel.map(entries.all, entry => (u16(Int(entry.gender)), categories.of(entry)))
+  by_runner = parallel.map(entries.all, entry => Groups {
+    gender: u16(Int(entry.gender)),
+    category: categories.of(entry),
+  })
+
   both = parallel.map(finishers, finisher => by_runner[finisher.runner])
-  groups: List<List<u16>> = parallel.filled_by(3, kind => match kind {
-    0 => List.filled(both.size, u16(0))
-    1 => both.map(pair => pair.0)
-    else => both.map(pair => pair.1)
+  groups: List<List<u16>> = parallel.filled_by(Scope.all.size, i => match Scope.all[i] {
+    :overall => List.filled(both.size, u16(0))
+    :gender => both.map(own => own.gender)
+    :category => both.map(own => own.category)
   })
 
   (all_places, by_category) = parallel.both_complete(
     () => parallel.map(groups, each => places_within(finishers, each, no_category + 1)),
-    () => positions_by_group(groups[2], no_category),
+    () => positions_by_group(groups[Int(Scope.category)], no_category),
   )
   spec in_order = finishers
   spec kinds = groups
   ranked = Ranking {
     finishers,
     by_category,
-    categories: groups[2],
+    categories: groups[Int(Scope.category)],
     no_category,
     places: all_places,
   }
@@ -233,9 +248,9 @@ pub fn rank(take batches: List<List<Finisher>>, entries: Entries, rules: Rules) 
   } by {
     groups_are_counted(
       in_order,
-      kinds[0],
-      kinds[1],
-      kinds[2],
+      kinds[Int(Scope.overall)],
+      kinds[Int(Scope.gender)],
+      kinds[Int(Scope.category)],
       position,
       in_order.size,
       entries,

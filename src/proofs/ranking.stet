@@ -28,16 +28,16 @@ spec fn Categories.number_of(self, finisher: Finisher, entries: Entries) -> Int 
 }
 
 spec fn are_counts(
-  counts: (Int, Int, Int),
+  counts: Faster,
   own: Finisher,
   all: [Finisher],
   entries: Entries,
   categories: Categories,
 ) -> Bool {
-  counts.0 == all.count(other => other.time < own.time)
-    and counts.1
+  counts.overall == all.count(other => other.time < own.time)
+    and counts.gender
       == all.count(other => other.time < own.time and is_same_gender(other, own, entries))
-    and counts.2 == in_category(own, all, entries, categories)
+    and counts.category == in_category(own, all, entries, categories)
 }
 
 spec fn in_category(
@@ -53,7 +53,7 @@ spec fn in_category(
 }
 
 proof fn counts_add_up(
-  counts: [(Int, Int, Int)],
+  counts: [Faster],
   batches: [List<Finisher>],
   own: Finisher,
   entries: Entries,
@@ -64,10 +64,10 @@ proof fn counts_add_up(
   decreases counts.size
 
   spec all = everyone(batches)
-  claim counts.sum(count => count.0) == all.count(other => other.time < own.time)
-  claim counts.sum(count => count.1)
+  claim counts.sum(count => count.overall) == all.count(other => other.time < own.time)
+  claim counts.sum(count => count.gender)
     == all.count(other => other.time < own.time and is_same_gender(other, own, entries))
-  claim counts.sum(count => count.2) == in_category(own, all, entries, categories)
+  claim counts.sum(count => count.category) == in_category(own, all, entries, categories)
 
   if counts.size > 0 {
     spec last = counts.size - 1
