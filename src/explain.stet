@@ -3,12 +3,13 @@ import printf
 import unicode
 import ./clock
 import ./corrections { Outage }
+import ./course { Rules }
+import ./entries { Entry }
 import ./event { Desk, Event, finisher_of }
 import ./key
 import ./parcel { Read }
 import ./ranking { Finisher }
 import ./reads { Reads }
-import ./reports
 import ./run { Run }
 import ./teams
 import ./verdict { Verdict }
@@ -48,7 +49,7 @@ fn unknown_bib(event: Event, bib: Int) -> Text? {
 fn heading(event: Event, runner: Size) -> Text {
   entry = event.entries.at(runner)
   wave = event.course.wave(entry.wave)
-  group = reports.age_group(entry, event.course.rules) else entry.gender.letter
+  group = age_group(entry, event.course.rules) else entry.gender.letter
   "Bib {entry.bib()}: {safe(event.entries.name(runner))}, {group}, wave {safe(wave.name)} at {clock.text(wave.gun)}\n"
 }
 
@@ -77,7 +78,7 @@ fn places(event: Event, finishers: [List<Finisher>], finisher: Finisher) -> Text
   own = ranking.standing(finisher, finishers, event.entries, event.course.rules)
   var out = "Place {own.place} of {finishers.sum(batch => batch.size)}, "
     + "{own.gender_place} in {entry.gender.letter}"
-  if (own.group_place, reports.age_group(entry, event.course.rules)) is (some(place), some(group)) {
+  if (own.group_place, age_group(entry, event.course.rules)) is (some(place), some(group)) {
     out.add(", {place} in {group}")
   }
 
@@ -105,9 +106,9 @@ fn checkpoints(event: Event, run: Run) -> Text {
     rows.push([
       event.course.checkpoint(index).name,
       visit.word(),
-      reports.time(visit.time()),
-      reports.time(if index > 0 { run.split(index) } else { none }),
-      reports.time(if index > 0 { run.leg(index) } else { none }),
+      time_or_blank(visit.time()),
+      time_or_blank(if index > 0 { run.split(index) } else { none }),
+      time_or_blank(if index > 0 { run.leg(index) } else { none }),
     ])
   }
 
@@ -170,6 +171,14 @@ fn log_line(reads: Reads, read: Read) -> Text {
   logged = reads.as_logged(read)
   if logged == read.key { return line }
   "{line} (logged {clock.text(key.time_of(logged))},{key.bib_of(logged)})"
+}
+
+fn age_group(entry: Entry, rules: Rules) -> Text? {
+  "{entry.gender.letter}{rules.age_group_name(rules.age_group(try entry.age()))}"
+}
+
+fn time_or_blank(value: Size?) -> Text {
+  if value is some(ms) { clock.text(ms) } else { "" }
 }
 
 // An entrant's name could hold a terminal's escape codes.

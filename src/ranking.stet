@@ -5,32 +5,6 @@ import parallel
 import ./course { Age, Rules }
 import ./entries { Entries, Entry, Gender }
 
-// Returns the place of each time, in the same order. Ties go 1, 2, 2, 4.
-pub fn places(times: [Int]) -> List<Int> {
-  claim result.size == times.size
-
-  // A place is one more than the number who were faster.
-  claim every i in 0..times.size { result[i] == 1 + times.count(other => other < times[i]) }
-
-  // Nobody is placed behind or level with someone slower, and equal times share a place.
-  claim every i in 0..times.size {
-    every j in 0..times.size { (times[i] < times[j]) == (result[i] < result[j]) }
-  }
-
-  in_order = times.sorted()
-  times.map(time => 1 + count_below(in_order, time))
-}
-
-fn count_below(in_order: [Int], time: Int) -> Size {
-  proved require every j in 0..in_order.size {
-    every i in 0..j { in_order[i] <= in_order[j] }
-  }
-
-  claim result == in_order.count(other => other < time)
-
-  in_order.partition_point(other => other < time)
-}
-
 // `time` is the one that's ranked, and `finish` is on the race clock.
 pub data Finisher { time: Size, runner: u32, finish: u32 }
 

@@ -1,9 +1,6 @@
 import ./course
 import ./entries
 
-expect places([]) == []
-expect places([30, 20, 10, 20]) == [4, 2, 1, 2]
-
 type Lap = Int where 1 <= it <= 4
 type NearForty = Int where 39 <= it <= 41
 data Person { gender: Gender, age: NearForty?, time: Lap? }

@@ -1,6 +1,6 @@
 // The rows of the CSV files that are published.
 import ./clock
-import ./course { Course, Rules }
+import ./course { Course }
 import ./entries { Entry, Gender }
 import ./event { Event }
 import ./ranking { Ranking }
@@ -218,12 +218,4 @@ pub fn add_missed(edit out: Sheet, event: Event, words: Words, runner: Size, run
     out.end_row(:by_cell)
     if visit is :not_reached { break }
   }
-}
-
-pub fn age_group(entry: Entry, rules: Rules) -> Text? {
-  "{entry.gender.letter}{rules.age_group_name(rules.age_group(try entry.age()))}"
-}
-
-pub fn time(value: Size?) -> Text {
-  if value is some(ms) { clock.text(ms) } else { "" }
 }

@@ -63,7 +63,7 @@ pub fn score(batches: [List<Finisher>], entries: Entries, team_size: TeamSize) -
   spec unsorted = complete
   sort_by_total(edit complete)
   totals = complete.map(team => total_of(team))
-  places = ranking.places(totals)
+  places = places_by_total(totals)
   spec unscored = complete
   prove every team in unscored {
     team.has_its_fastest(all, entries, team_size) and team.scorers.size == team_size
@@ -91,6 +91,32 @@ pub fn score(batches: [List<Finisher>], entries: Entries, team_size: TeamSize) -
   incomplete.sort_by(team => team.name[..])
   complete.append(incomplete)
   complete
+}
+
+// Returns the place of each total, in the same order. Ties go 1, 2, 2, 4.
+fn places_by_total(totals: [Int]) -> List<Int> {
+  claim result.size == totals.size
+
+  // A place is one more than the number that were faster.
+  claim every i in 0..totals.size { result[i] == 1 + totals.count(other => other < totals[i]) }
+
+  // No team is placed behind or level with a slower one, and equal totals share a place.
+  claim every i in 0..totals.size {
+    every j in 0..totals.size { (totals[i] < totals[j]) == (result[i] < result[j]) }
+  }
+
+  in_order = totals.sorted()
+  totals.map(total => 1 + count_below(in_order, total))
+}
+
+fn count_below(in_order: [Int], total: Int) -> Size {
+  proved require every j in 0..in_order.size {
+    every i in 0..j { in_order[i] <= in_order[j] }
+  }
+
+  claim result == in_order.count(other => other < total)
+
+  in_order.partition_point(other => other < total)
 }
 
 // Returns the teams that have enough finishers, and the others.

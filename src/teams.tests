@@ -1,6 +1,9 @@
 import ./course
 import ./entries
 
+expect places_by_total([]) == []
+expect places_by_total([30, 20, 10, 20]) == [4, 2, 1, 2]
+
 // Takes each runner's team and time, and shows each team as NAME SCORERS TOTAL PLACE.
 fn pairs_scored(runners: [(Str, Size?)]) -> List<Text> {
   race = course.parse("checkpoint start 0\ncheckpoint finish 1\nwave A 0:00:00")
