@@ -1,5 +1,6 @@
 #!/bin/sh
-# Times the built program, $PROGRAM, on the load in TICKET.md. It runs in an empty folder.
+# Times the built program, $PROGRAM, on an invented half marathon with 1,500,000 runners, or
+# $RUNNERS, whose logs are a little out of order. It runs in an empty folder.
 set -eu
 
 "$PROGRAM" invent --out race --runners "${RUNNERS:-1500000}"

@@ -153,7 +153,9 @@ pub inline fn Sheet.time_or_blank(edit self, value: Size?) {
 }
 
 // A Writer that's given a whole row may quote all of it. One that's given a cell at a time only
-// quotes from the first cell that needs it.
+// quotes from the first cell that needs it. Both read back the same. overall.csv, age-groups.csv
+// and teams.csv were first written a row at a time, and the others a cell at a time, and each keeps
+// its way only so that its bytes don't change.
 pub type Quoting = whole_row | by_cell
 
 pub inline fn Sheet.end_row(edit self, quoting: Quoting) {
