@@ -1,52 +1,191 @@
 # funrun
 
-Turns a fun run's checkpoint logs into splits, overall and age-group rankings, team scores and
-reports of missed checkpoints, and shows the evidence behind any runner's result.
+funrun is a command for the timing crew of a fun run. It reads the course, the entry list and the logs
+from the timing mats, and writes splits, overall and age-group rankings, team scores and a report of
+missed checkpoints. It copes with wave starts, repeated reads, unknown bibs and officials'
+corrections, and it can show the evidence behind any runner's result.
+
+Most of the rules for times, places and teams are proved, while loading the files and writing the
+reports are mostly only tested. [The last section](#whats-proved-and-whats-only-tested) says which is
+which. Before you publish any results, read the [limits](#limits).
+
+## Getting the results
+
+Build the program, and give `results` an event's folder and a folder for the reports. The event in
+[example/](example) is a small race that has one of each kind of trouble.
 
     stet build -o tmp/funrun
 
-    tmp/funrun results example --out tmp/results    # a small race with one of each trouble
-    tmp/funrun explain example 6                    # why bib 6 has no place
+The command prints how many runners ended each way, and what became of the reads.
 
-    tmp/funrun invent --out tmp/city --runners 300000
-    tmp/funrun results tmp/city --out tmp/city-results
+    $ tmp/funrun results example --out tmp/results
+    11 entered
+              6  finished
+              1  in_doubt
+              1  missed_checkpoints
+              1  did_not_finish
+              1  did_not_start
+              1  disqualified
+    39 read, from 6 logs
+             32  used: it gives the runner's time at its checkpoint
+              2  repeat: an earlier read at the checkpoint was used
+              2  before_start: it came before the runner's wave, or their official start
+              0  out_of_sequence: it doesn't fit the run in course order at a possible pace
+              0  overruled: an official gave a time for the checkpoint
+              0  voided: an official threw out the runner's reads at the checkpoint
+              1  unknown_bib: the bib isn't on the entry list
+              1  unreadable: the line isn't a time and a bib
+              1  cut_off: the log ends partway through the line
+    Runners with no time at a checkpoint, and one further on
+              2  start
+              1  bridge
+              2  hill
 
-That made-up event has 4.3 million reads, and its results take 0.4 s and 95 MB. With 1.5 million
-runners and 22 million reads, `results` takes 1.3 s and 300 MB, and `explain` 0.4 s and 230 MB. Those
-are from four cores of a busy virtual machine, and [slow/time.sh](slow/time.sh) measures the larger
-event on yours. A `clock` for every log, 5,000 `chip` lines and a dead mat add about a tenth to the
-time for the smaller event's results.
+The places are in overall.csv.
+
+    $ head -4 tmp/results/overall.csv
+    place,bib,name,gender,age_group,wave,team,status,time,gun_time,penalty,gender_place,group_place,credit
+    1,1,Ada Okafor,F,F18-39,A,Harriers,finished,00:19:10.400,00:19:11.400,,1,1,
+    2,2,Ben Silva,M,M40-59,A,Harriers,finished,00:19:30.000,00:19:02.000,00:00:30.000,1,1,
+    3,3,"Chen, Mei",F,F18-39,A,Bakers,finished,00:20:30.000,00:20:30.000,,2,2,
+
+It's one of six reports.
+
+| File | A row for each |
+|-|-|
+| overall.csv | entrant, with their status, time and places, and last their total `credit`, if they have any |
+| age-groups.csv | finisher who gave an age, by gender and age group |
+| teams.csv | team, with its scorers |
+| splits.csv | starter, with the time to each checkpoint and for each leg |
+| missed.csv | gap in a run, and for where each unfinished run was last seen |
+| set-aside.csv | read that wasn't used, with its log, line and reason |
+
+To see why someone has their result, give `explain` their bib. This runner crossed the start before
+his own wave's gun.
+
+    $ tmp/funrun explain example 6
+    Bib 6: Finn Byrne, M40-59, wave B at 09:05:00.000
+    Not placed: a checkpoint's reads don't fit the run, so an official has to rule.
+
+    Checkpoint  Evidence  Clock         Split         Leg
+    start       doubtful
+    bridge      chip      09:10:00.000  00:05:00.000  00:05:00.000
+    hill        chip      09:17:30.000  00:12:30.000  00:07:30.000
+    finish      chip      09:25:00.000  00:20:00.000  00:07:30.000
+
+    Read at       Log line           Verdict
+    09:00:20.000  start.log:7        before_start: it came before the runner's wave, or their official start
+    09:10:00.000  bridge.log:5       used
+    09:17:30.000  hill.log:6         used
+    09:25:00.000  finish.left.log:5  used
+
+An official would settle that by adding `time 6 start 09:00:20 went with wave A` to corrections.txt,
+and running `results` again.
 
 The exit code is 1 if `explain` knows nothing of the bib, 2 for a mistake in the input, and 3 if the
 output couldn't be written.
 
 ## An event's folder
 
-[example/](example) has one of each file. Times are `H:MM:SS` with up to three decimals. For a race
-that crosses midnight, the hours run on to 47. Except in entries.csv, blank lines and lines that
-begin with `#` are skipped. Lines end with LF or CR LF.
+An event's folder has course.txt, entries.csv, a folder called logs and perhaps corrections.txt. Times
+are `H:MM:SS` with up to three decimals. For a race that crosses midnight, the hours run on to 47.
+Except in entries.csv, blank lines and lines that begin with `#` are skipped. Lines end with LF or
+CR LF.
 
-**course.txt**
+**course.txt** describes the race, with these lines. The last four are optional, and are shown with
+their defaults.
 
 | Line | Meaning |
 |-|-|
-| `checkpoint NAME METRES` | In course order. The first is the start, at 0, and the last is the finish. |
-| `wave NAME TIME` | A wave and its gun. |
-| `ages 20 30 40 50 60 70` | Where each age group after the youngest begins. |
-| `team-size 4` | How many score for a team. |
-| `may-miss 0` | How many checkpoints between the start and the finish a finisher may miss. |
-| `fastest 120` | The fastest possible pace, in seconds per kilometre. Lower it for wheelchairs. |
-
-The last four are optional, and are shown with their defaults.
+| `checkpoint NAME METRES` | These go in course order. The first is the start, at 0, and the last is the finish. |
+| `wave NAME TIME` | This names a wave, and gives the time of its gun. |
+| `ages 20 30 40 50 60 70` | Each age group after the youngest begins at one of these. |
+| `team-size 4` | This many runners score for a team. |
+| `may-miss 0` | A finisher may miss this many checkpoints between the start and the finish. |
+| `fastest 120` | Nobody can go faster than this, in seconds per kilometre. Lower it for wheelchairs. |
 
 **entries.csv** has the columns `bib` (0 to 9999999), `name`, `gender` (F, M or X), `age`, `wave` and
-`team`, in any order. The age and the team may be blank. In a team's name, a no-break space (U+00A0)
-is read and written as an ordinary one, and white space at either end is dropped. Otherwise names
-must match exactly, in capitals, accents and the spaces inside them, or they're different teams.
+`team`, in any order. The age and the team may be blank.
 
 **logs/** has up to 2,048 logs. Each is named for its checkpoint up to the first dot, as in
-`finish.left.log`, and has a line such as `09:19:11.400,1042` for each read, in any order. A last
-line with no line ending is set aside, since `10` may be all that's left of `1042`.
+`finish.left.log`, and has a line such as `09:19:11.400,1042` for each read, in any order. Finish
+copying the logs in before you run the command, and keep spare copies somewhere else.
+
+**corrections.txt** has the officials' decisions, in any order. Each line ends with a reason, as in
+`credit 2 45 held at the crossing`. The last three kinds are for equipment that failed, so the logs
+never need editing.
+
+| Line | Meaning |
+|-|-|
+| `time BIB CHECKPOINT TIME REASON` | This gives the time there, whatever the chip says. |
+| `void BIB CHECKPOINT REASON` | This throws out the runner's reads there. |
+| `excuse BIB CHECKPOINT REASON` | This forgives having no time there. The finish can't be excused. |
+| `penalty BIB SECONDS REASON` | This adds to the runner's time. |
+| `credit BIB SECONDS REASON` | This takes those seconds off the time of a runner who was held up. |
+| `disqualify BIB REASON` | This takes away the runner's place. |
+| `clock LOG SECONDS REASON` | This adds to the time of every read in a log. |
+| `chip CHIP BIB REASON` | This gives every read of a chip to the entrant who wore it. |
+| `outage CHECKPOINT FROM TO REASON` | This excuses those who could have passed a mat while it was down. |
+
+## How results are decided
+
+- **Reads.** Those before the runner's gun are set aside. Of the rest, the longest series is used
+  that has one read at each checkpoint, in course order and at a possible pace, and that fits any
+  official times. Of repeated reads, the first that fits is used. The readers' clocks are taken to be
+  in step, once any `clock` is added.
+- **Time** is the finish, less the start, plus penalties, less credits. A runner whom the start mat
+  missed is timed from the gun, and needs no official. `gun_time`, splits and legs leave out penalties
+  and credits.
+- **Places** go by that chip time, to the millisecond, and not by gun time. Equal times share a place
+  (1, 2, 2, 4).
+- **Teams** score the sum of their fastest finishers' times, and equal sums share a place. A team
+  with too few finishers is listed without one.
+- **Incomplete runs** are listed without a place, as `did_not_start`, `did_not_finish`,
+  `missed_checkpoints` (more than `may-miss`), `disqualified` or `in_doubt`. A run is in doubt if a
+  mat read the runner before they finished, but none of its reads fits, as when someone goes with an
+  earlier wave or cuts the course. That mat may be the finish itself. An official settles it with
+  `time`, `excuse`, `void` or `disqualify`.
+- **Stray finishes.** Where the course passes near the finish, its mat may read someone who is still
+  on their way round. So if the finish time is the chip's, a missed checkpoint after the start that
+  isn't voided, and has no time between it and the finish, is `doubtful` if its own mat read the
+  runner after that finish time, or the finish mat read them again more than 60 seconds after it.
+  The run is then `in_doubt` too, and is settled in the same way. Other stray finishes can't be told
+  from real ones, so a dropout who is never read again may still be placed if `may-miss` allows it.
+
+## Limits
+
+Some slips give a wrong result with no warning, so the crew has to watch for them.
+
+- A cool-down or a stroll over the mats afterward can replace a good finish.
+- A short `outage` can place a dropout who has a stray finish, even with `may-miss 0`.
+- Settle a doubtful finish with `time`, since `excuse` keeps the stray read.
+- An early starter whose start is missed, excused or voided, or whom the start mat reads again after
+  their own gun, may be placed and gain up to the gap between the waves. Use `time` to say when they
+  really started.
+- Half of a `chip` swap joins two people's runs, so write both lines.
+- A reason can swallow a mistyped number, so `credit 3 4 45 held` is a credit of 4 seconds. It also
+  swallows a correction that's appended to a line with no line ending.
+- Corrections in a file called corrections.csv, or one with no extension, are ignored.
+- A course.txt or entries.csv that's cut short or half copied may be accepted, and stray quotes can
+  join two entries into one.
+- A checkpoint with no log isn't questioned. Nor are times that wrap at midnight, so five past
+  midnight has to be written as `24:05:00`.
+
+A link that leaves the event's folder stops the run, so copy the files in.
+
+## Refusals and rare cases
+
+[NOTES.md](NOTES.md) has some finer rules besides these.
+
+### Teams' names
+
+In a team's name, a no-break space (U+00A0) is read and written as an ordinary one, and white space at
+either end is dropped. Otherwise names must match exactly, in capitals, accents and the spaces inside
+them, or they're different teams.
+
+### Damaged and changing logs
+
+A log's last line is set aside if it has no line ending, since `10` may be all that's left of `1042`.
 
 A log in which no line gives a time and a bib, entered or not, is refused if it has an unreadable
 line or a line with a CR in the middle, as one in UTF-16, with CR endings or with its columns swapped
@@ -67,122 +206,95 @@ by a file's size, times and identity, so some can't be, and it's best to finish 
 - A change after the logs are loaded, or a log that arrives after logs/ is listed, is left for the
   next run.
 
-**corrections.txt** is optional. Any other name at the top of the folder that begins with
-`correction` and ends with `.txt`, in any mix of capitals, is refused, even if corrections.txt is
-there too. Of several, the one that sorts first is reported. Each line ends with a reason.
+### Misnamed corrections
 
-| Line | Meaning |
-|-|-|
-| `time BIB CHECKPOINT TIME REASON` | Gives the time there, whatever the chip says. |
-| `void BIB CHECKPOINT REASON` | Throws out the runner's reads there. |
-| `excuse BIB CHECKPOINT REASON` | Forgives having no time there. The finish can't be excused. |
-| `penalty BIB SECONDS REASON` | Adds to the runner's time. |
-| `credit BIB SECONDS REASON` | Takes that off the time of a runner who was held up. |
-| `disqualify BIB REASON` | Takes away their place. |
-| `clock LOG SECONDS REASON` | Adds to the time of every read in a log. |
-| `chip CHIP BIB REASON` | Gives every read of a chip to the entrant who wore it. |
-| `outage CHECKPOINT FROM TO REASON` | Excuses those who could have passed a mat while it was down. |
+Any name at the top of the event's folder that begins with `correction` and ends with `.txt`, in any
+mix of capitals, is refused unless it's exactly corrections.txt, even if that file is there too. Of
+several, the one that sorts first is reported.
 
-A penalty with the same bib, seconds and reason as an earlier one is refused. The numbers are
-compared by value, and the reasons word by word, with capitals counting. Penalties that differ add up.
-The corrections' order never changes a report.
+### Penalties and credits
 
-A credit, as in `credit 2 45 held at the crossing`, is for 1 to 172799 whole seconds, as a penalty is.
-Credits add up and are refused as repeats in the same way, but never count as repeats of penalties.
-One for someone who has no place is accepted, and doesn't give them one. But a credit is refused if it
-leaves a placed runner with a time, after any penalties, that beats the `fastest` pace over the course.
-`explain` lists each credit, and ends its Time line with their total.
+A penalty or a credit is for 1 to 172799 whole seconds. A penalty with the same bib, seconds and reason
+as an earlier one is refused. The numbers are compared by value, and the reasons word by word, with
+capitals counting. Penalties that differ add up.
 
-The table's last three are for equipment that failed, so the logs never need editing:
+Credits add up and are refused as repeats in the same way, but never count as repeats of penalties. A
+credit is refused if it leaves a placed runner with a time, after any penalties, that beats the
+`fastest` pace over the course. One for someone who has no place is accepted, and doesn't give them
+one. `explain` lists each credit, and ends its Time line with their total.
 
-- **A wrong clock**, as in `clock finish.left.log +37.25 ran slow`. LOG is a log's exact name.
-  SECONDS needs a `+` or `-`, has up to three decimals, and is under 48 hours either way. Guns,
-  official times and outages don't move. A line whose time is out of range, before or after, is
-  `unreadable`. A `clock` is refused if its log isn't there or already has one, or if the log has
-  reads and it moves them all out of range. It's also refused if another log of the same checkpoint is
-  moved by a different amount, counting no `clock` as zero, and one of the two is a copy of the other.
-  A copy has a good line, and the other log begins with all of its bytes, so an earlier, shorter
-  download counts. Other copies, such as one that was sorted, edited or saved with other line
+### Equipment that failed
+
+- **A wrong clock** is corrected by a line such as `clock finish.left.log +37.25 ran slow`. LOG is a
+  log's exact name. SECONDS needs a `+` or `-`, has up to three decimals, and is under 48 hours either
+  way. Guns, official times and outages don't move. A line whose time is out of range, before or
+  after, is `unreadable`. A `clock` is refused if its log isn't there or already has one, or if the
+  log has reads and it moves them all out of range. It's also refused if another log of the same
+  checkpoint is moved by a different amount, counting no `clock` as zero, and one of the two is a copy
+  of the other. A copy has a good line, and the other log begins with all of its bytes, so an earlier,
+  shorter download counts. Other copies, such as one that was sorted, edited or saved with other line
   endings, aren't recognized, and can still undo a `clock`. Keep spare copies out of logs/.
-- **A wrong chip**, as in `chip 404 2 given a spare`. CHIP is the number in the logs, which needn't be
-  entered, and can have only one such line. BIB has to be entered, and differ from CHIP. They keep
-  their own number's reads, unless another line gives those away, and may have several chips. A read
-  moves only once, so `chip 1 2` with `chip 2 1` is a swap. Other corrections name the runner, and
-  cover all the reads that they end up with.
-- **A dead mat**, as in `outage hill 09:10:00 09:15:00 flat battery`. Both times are included, and TO
-  can't be before FROM. It can't be at the start or the finish. Where the checkpoint would be
-  `missed`, and isn't voided, it's `excused` if some moment of the outage allows a possible pace both
-  from the runner's nearest time earlier on the course, or else their gun, and to their nearest time
-  further on, which they must have. `doubtful` stays `doubtful`, and reads during an outage still
-  count. A checkpoint may have several outages, even overlapping.
+- **A wrong chip** is corrected by a line such as `chip 404 2 given a spare`. CHIP is the number in
+  the logs, which needn't be entered, and can have only one such line. BIB has to be entered, and
+  differ from CHIP. They keep their own number's reads, unless another line gives those away, and may
+  have several chips. A read moves only once, so `chip 1 2` with `chip 2 1` is a swap. Other
+  corrections name the runner, and cover all the reads that they end up with.
+- **A dead mat** is allowed for by a line such as `outage hill 09:10:00 09:15:00 flat battery`. Both
+  times are included, and TO can't be before FROM. It can't be at the start or the finish. Where the
+  checkpoint would be `missed`, and isn't voided, it's `excused` if some moment of the outage allows a
+  possible pace both from the runner's nearest time earlier on the course, or else their gun, and to
+  their nearest time further on, which they must have. `doubtful` stays `doubtful`, and reads during
+  an outage still count. A checkpoint may have several outages, even overlapping.
 
 The reports give corrected times and bibs. `explain` also shows how a changed read was logged, as in
 `finish.left.log:3 (logged 09:19:23.000,404)`. With an entrant's own corrections, it lists each
 `clock` for a log that read them, each `chip` that has their number, and each `outage` that alone
 would excuse a checkpoint that they missed. For a CHIP that isn't entered, it just says who wore it.
 
-## How results are decided
+### Early starters, and runs with no times
 
-- **Reads.** Those before the runner's gun are set aside. Of the rest, the longest series is used
-  that has one read at each checkpoint, in course order and at a possible pace, and that fits any
-  official times. Of repeated reads, the first that fits is used. The readers' clocks are taken to be
-  in step, once any `clock` is added.
-- **Time** is the finish, less the start, plus penalties, less credits. A runner whom the start mat
-  missed is timed from the gun, and needs no official. `gun_time`, splits and legs leave out penalties
-  and credits.
-- **Places** go by that chip time, to the millisecond, and not by gun time. Equal times share a place
-  (1, 2, 2, 4).
-- **Teams** score the sum of their fastest finishers' times, and equal sums share a place. A team
-  with too few finishers is listed without one.
-- **Incomplete runs** are listed without a place, as `did_not_start`, `did_not_finish`,
-  `missed_checkpoints` (more than `may-miss`), `disqualified` or `in_doubt`. A run is in doubt if a
-  mat read the runner before they finished, but none of its reads fits, as when someone goes with an
-  earlier wave or cuts the course. That mat may be the finish itself. An official settles it with
-  `time`, `excuse`, `void` or `disqualify`.
-- **Runs with no times.** Someone who has no time anywhere, and isn't in doubt, is `did_not_finish` if
-  any two mats read them in course order at a possible pace, leaving out voided reads. Otherwise
-  they're `did_not_start`. Up to the furthest mat of any such pair, each checkpoint is `excused` if
-  they have an `excuse` there, else `doubtful` if it has an unvoided read of theirs, else `missed`.
-  The next is `not_reached`. They're in splits.csv and missed.csv, but gain no times, and their reads
-  keep their verdicts. A disqualified runner has the same gaps.
-- **Stray finishes.** Where the course passes near the finish, its mat may read someone who is still
-  on their way round. So if the finish time is the chip's, a missed checkpoint after the start that
-  isn't voided, and has no time between it and the finish, is `doubtful` if its own mat read the
-  runner after that finish time, or the finish mat read them again more than 60 seconds after it.
-  The run is then `in_doubt` too, and is settled in the same way. Other stray finishes can't be told
-  from real ones, so a dropout who is never read again may still be placed if `may-miss` allows it.
+Someone whom the start mat read going with an earlier wave is `in_doubt` once they come in at the
+finish. Until then they're `did_not_finish`, and are in missed.csv, or `did_not_start` if they have no
+time and no two mats read them at a possible pace.
 
-**Take care with early starters.** Someone whom the start mat read going with an earlier wave is
-`in_doubt` once they come in at the finish. Until then they're `did_not_finish`, and are in missed.csv,
-or `did_not_start` if they have no time and no two mats read them at a possible pace. But if their
-start is missed, excused or voided, or its mat reads them again after their own gun, they may be placed
-and gain up to the gap between the waves. The correction to use is `time`, with when they really
-started, as in `time 6 start 09:00:20 went with wave A`.
+Someone who has no time anywhere, and isn't in doubt, is `did_not_finish` if any two mats read them in
+course order at a possible pace, leaving out voided reads. Otherwise they're `did_not_start`. Up to
+the furthest mat of any such pair, each checkpoint is `excused` if they have an `excuse` there, else
+`doubtful` if it has an unvoided read of theirs, else `missed`. The next is `not_reached`. They're in
+splits.csv and missed.csv, but gain no times, and their reads keep their verdicts. A disqualified
+runner has the same gaps.
 
-`results` prints the totals, and writes these files. Each is replaced whole, but one at a time, so
-run it again if it's interrupted. The disk needs room for all the new files beside the old ones.
+### Interrupted runs
 
-| File | A row for each |
-|-|-|
-| overall.csv | entrant, with their status, time and places, and last their total `credit`, if they have any |
-| age-groups.csv | finisher who gave an age, by gender and age group |
-| teams.csv | team, with its scorers |
-| splits.csv | starter, with the time to each checkpoint and for each leg |
-| missed.csv | gap in a run, and for where each unfinished run was last seen |
-| set-aside.csv | read that wasn't used, with its log, line and reason |
+Each report is replaced whole, but one at a time, so run `results` again if it's interrupted. The disk
+needs room for all the new files beside the old ones.
+
+## Speed
+
+`invent` makes up an event, so that you can try the program at full size.
+
+    tmp/funrun invent --out tmp/city --runners 300000
+    tmp/funrun results tmp/city --out tmp/city-results
+
+That made-up event has 4.3 million reads, and its results take 0.4 s and 95 MB. With 1.5 million
+runners and 22 million reads, `results` takes 1.3 s and 300 MB, and `explain` 0.4 s and 230 MB. Those
+are from four cores of a busy virtual machine, and [slow/time.sh](slow/time.sh) measures the larger
+event on yours. A `clock` for every log, 5,000 `chip` lines and a dead mat add about a tenth to the
+time for the smaller event's results.
 
 ## How it works
 
 A read becomes one integer, with its time above its bib and its log's number
 ([src/key.stet](src/key.stet)).
 
-1. The cores read the logs in pieces, parse eight lines at a time ([src/logs.stet](src/logs.stet)),
-   and keep each read in about six bytes, grouped into batches of 2,048 bibs
-   ([src/parcel.stet](src/parcel.stet)).
+1. The cores read the logs in pieces ([src/loader.stet](src/loader.stet)), parse eight lines at a time
+   ([src/logs.stet](src/logs.stet)), and keep each read in about six bytes, grouped into batches of
+   2,048 bibs ([src/parcel.stet](src/parcel.stet)).
 2. Each core then takes a batch, which fits in its cache. The logs' sorted keys for that batch are
    merged by a bitonic network that takes 16 keys at a time, in AVX-512 or AVX2 registers where the
    processor has them ([src/merge.stet](src/merge.stet)). The merged stream is dealt out to the
-   runners, who are judged, and their splits, gaps and set-aside reads are written at once.
+   runners, who are judged ([src/run.stet](src/run.stet)), and their splits, gaps and set-aside reads
+   are written at once.
 3. Only the finishers' times are kept, to be ranked and scored.
 
 `explain` judges everyone in the same way, and counts those who were faster.
@@ -193,8 +305,12 @@ runner who has corrections or whose first reads don't fit together.
 
 ## What's proved, and what's only tested
 
-The claims are beside the code, with the terms for a judged run in [src/run/rules.stet](src/run/rules.stet)
-and the lemmas in [src/proofs/](src/proofs). They're about calls that return.
+The claims are beside the code, with the terms for a judged run in
+[src/run/rules.stet](src/run/rules.stet) and the lemmas in [src/proofs/](src/proofs). They're about
+calls that return. Each module's tests are beside it, and [src/tests/](src/tests) runs the whole
+command, with a file for each rule. The scripts in [test/](test) run the built program, mostly at full
+size. `stet prove --thorough` checks the proofs, and `stet test --thorough --scripts` runs all of the
+tests.
 
 **Proved**
 
@@ -204,9 +320,9 @@ those steps are only tested, and are listed under "Where the proofs stop".
 - **Reading a log.** Each line that was loaded gives one read, or one reason why not, unless it's blank
   or a comment. Reading eight lines at a time gives just what reading them singly would. Packing and
   storing a read loses nothing of its time, bib or log, and reads sort by those, in that order.
-- **Clocks and chips.** Each read gets its log's `clock` added, and moves once, to its chip's wearer. It
-  becomes unreadable if its time is then out of range. No other line changes. From here on, a read is
-  a corrected one. That the reports are then as if the logs had been right is only tested.
+- **Clocks and chips.** Each read gets its log's `clock` added, and moves once, to its chip's wearer.
+  It becomes unreadable if its time is then out of range. No other line changes. From here on, a read
+  is a corrected one. That the reports are then as if the logs had been right is only tested.
 - **The merge.** The streams that are merged are always sorted, and the result has exactly their
   reads, in order, whatever their lengths.
 - **No read is lost once it's loaded.** Each goes to the runner with its bib, or else to the unknown
@@ -265,7 +381,7 @@ those steps are only tested, and are listed under "Where the proofs stop".
 - Finding all of a runner's corrections, and nobody else's.
 - Sharing the work among the cores, so that each runner is judged once, with the event's own course,
   entries and logs, and every finisher is collected for the reports or for `explain`.
-- Working out splits, legs, `gun_time`, and the totals in the `penalty` and `credit` columns.
+- Working out splits, legs and `gun_time`, and filling in the `penalty` and `credit` columns.
 - Carrying a read's line number through to its row, and writing every row and total.
 
 **Also only tested**
