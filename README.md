@@ -16,7 +16,7 @@ Build the program, and give `results` an event's folder and a folder for the rep
 
     stet build -o tmp/funrun
 
-The command prints how many runners ended each way, and what became of the reads.
+Then `results` prints how many runners ended each way, and what became of the reads.
 
     $ tmp/funrun results example --out tmp/results
     11 entered
