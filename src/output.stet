@@ -10,7 +10,9 @@ import ./spread
 pub type Draft { pending: read PendingFile, name: Text }
 
 // Calls `f` with a draft of each of three files. Any that it doesn't commit are removed.
-pub fn with_drafts<E>(folder: io.Folder, names: [Str; 3], f: fn([Draft]) fails E | io.Error) {
+pub fn with_drafts<E>(folder: io.Folder, names: [Str], f: fn([Draft]) fails E | io.Error) {
+  proved require names.size == 3
+
   options = SaveOptions { mode: 0o666 }
   file_changes.with_uncommitted_file_in(folder, names[0], options, first => {
     file_changes.with_uncommitted_file_in(folder, names[1], options, second => {

@@ -1,5 +1,4 @@
 // Works out the results and writes the reports, a batch at a time.
-import arrays
 import io
 import tasks
 import ./accounting { Auditor, Totals }
@@ -29,8 +28,8 @@ table RankingReport | file: Str {
 pub fn save(take event: Event, path: Path) -> Text {
   var summary = ""
   folder = io.Folder.open_to_edit(path)
-  output.with_drafts(folder, arrays.map(RankingReport.all, report => report.file), rankings => {
-    output.with_drafts(folder, arrays.map(RunReport.all, report => report.file), runs => {
+  output.with_drafts(folder, RankingReport.all.map(report => report.file), rankings => {
+    output.with_drafts(folder, RunReport.all.map(report => report.file), runs => {
       var totals = Totals.new(event.course)
       var finishers = List<List<Finisher>>(), unplaced = List<Unplaced>()
       for outcome in take write_runs(event, runs) {
